@@ -1,0 +1,105 @@
+// An archive is a folder on the fast disk and a folder on the slow disk. Both hold the same random
+// id, so that an empty mount point or another archive's disk is never taken for the slow disk.
+import file_details
+import io
+import json
+import unix { Process }
+import uuid
+import ./policy { Policy }
+
+// The program's own files on the fast disk. Only the account that runs it can reach them.
+pub const state_folder = ".shelve"
+const fast_id_file = ".shelve/archive-id"
+const policy_file = ".shelve/policy.json"
+
+const slow_id_file = "archive-id"
+const footage_folder = "footage"
+
+pub type Archive {
+  pub readonly fast: io.Folder,
+  pub readonly slow: io.Folder,
+  pub readonly policy: Policy,
+}
+
+pub table Unusable | message: LogLine {
+  nested           | "the fast folder and the slow folder can't be inside each other"
+  already_set_up   | "the fast folder is already an archive"
+  slow_in_use      | "the slow folder already holds other files"
+  not_set_up       | "the fast folder isn't an archive: run init first"
+  other_account    | "the archive belongs to another account"
+  slow_missing     | "the slow folder has no archive-id: is the slow disk mounted?"
+  other_archive    | "the slow folder belongs to another archive"
+}
+
+Unusable is Shown {
+  fn text(self) -> LogLine { @message }
+}
+
+// One of the program's own files can't be understood. It's never treated as empty.
+pub data Unreadable { path: Text, cause: json.Error }
+
+Unreadable is Shown {
+  fn text(self) -> LogLine { "{@path} can't be read: {@cause}" }
+}
+
+// Pairs the two folders. The fast folder's id is written last, so an interrupted run can be
+// repeated.
+pub fn create(fast_path: Path, slow_path: Path, policy: Policy) {
+  refuse_nesting(fast_path, slow_path)
+  fast = io.Folder.open_to_edit(fast_path)
+  slow = io.Folder.open_to_edit(slow_path)
+  _fast_lock = fast.lock()
+  if fast.exists(fast_id_file) {
+    fast.sync(state_folder)  // The run that wrote it may have been killed before its own sync.
+    fail Unusable.already_set_up
+  }
+
+  if not is_unused(slow) { fail Unusable.slow_in_use }
+
+  id = "{uuid.v4(Random.bytes(16))}\n"
+  slow.make_folders(footage_folder, mode: 0o700)
+  slow.save(slow_id_file, id)
+  fast.make_folders(state_folder, mode: 0o700)
+  fast.save(policy_file, json.pretty(json.encode(policy)) + "\n")
+  fast.save(fast_id_file, id)
+}
+
+pub fn open(fast_path: Path, slow_path: Path) -> Archive {
+  refuse_nesting(fast_path, slow_path)
+  fast = io.Folder.open_to_edit(fast_path)
+  state = file_details.metadata_in(fast, state_folder) else fail Unusable.not_set_up
+  if state.user != Process.user() { fail Unusable.other_account }
+  fast_id = read_if_there(fast, fast_id_file) else fail Unusable.not_set_up
+
+  slow = io.Folder.open_to_edit(slow_path)
+  slow_id = read_if_there(slow, slow_id_file) else fail Unusable.slow_missing
+  if slow_id != fast_id { fail Unusable.other_archive }
+
+  saved = fast.read(policy_file)
+  policy = json.decode_saved<Policy>(saved) catch cause {
+    fail Unreadable { path: fast.name_of(policy_file), cause }
+  }
+
+  Archive { fast, slow, policy }
+}
+
+pub fn read_if_there(folder: io.Folder, path: Str) -> List<u8>? {
+  folder.read(path) catch io.Error { reason: :missing, .. } { return none }
+}
+
+fn refuse_nesting(fast: Path, slow: Path) {
+  if io.is_within(fast, slow) or io.is_within(slow, fast) { fail Unusable.nested }
+}
+
+// True for a new disk, and for what an interrupted `create` leaves.
+fn is_unused(slow: io.Folder) -> Bool {
+  for name in slow.list_names() {
+    if name == footage_folder {
+      if not slow.list_names(name).is_empty() { return false }
+    } else if name != slow_id_file and name != "lost+found" and not name.starts_with(".") {
+      return false
+    }
+  }
+
+  true
+}
