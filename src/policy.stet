@@ -1,6 +1,7 @@
 // The operator's settings. `init` takes them as options, and saves them as JSON.
 import cli
 import json { Json }
+import ./placeholder
 
 pub type Percent = Int where 0 <= it <= 100
 
@@ -9,7 +10,7 @@ pub type IdleDays = Int where 0 <= it <= 36_500
 pub type GraceDays = Int where 1 <= it <= 36_500
 
 // A placeholder takes up a block, so moving a file that fits in one would free nothing.
-pub type EpisodeBytes = Int where it > 4096
+pub type EpisodeBytes = Int where it > placeholder.max_bytes
 
 pub data Policy {
   high: Percent = 85,                   // start moving when the fast disk is fuller than this

@@ -1,0 +1,29 @@
+// A placeholder is a small text file with the episode's name. It says everything that a recall
+// needs, and nothing about where it is, so it can be renamed or copied like any other file.
+import json { Json }
+import system { FileTime }
+import ./fingerprint { Digest, Fingerprint }
+
+// No larger file is taken for a placeholder, and no smaller one for an episode.
+pub const max_bytes = 4096
+
+const mark = "shelve placeholder"
+const heading = "{mark}: this episode is in storage. Recall it, and don't edit this file.\n"
+
+// The digest of an episode's first stored cut. It stays the same when the episode is edited.
+pub type EpisodeId = Digest
+
+pub data Placeholder { footage: Fingerprint, episode: EpisodeId, modified: FileTime }
+
+pub Placeholder is Json { is_saved = true }
+
+pub type Reading = intact(Placeholder) | damaged | other_file
+
+pub fn Placeholder.contents(self) -> Text { heading + json.encode(self) + "\n" }
+
+pub fn parse(contents: [u8]) -> Reading {
+  if not contents.starts_with(mark) { return :other_file }
+  text = contents.utf8() else return :damaged
+  (_, some(body)) = text.cut('\n') else return :damaged
+  :intact(json.try_decode<Placeholder>(body) else return :damaged)
+}
