@@ -6,6 +6,7 @@ import json
 import unix { Process }
 import uuid
 import ./policy { Policy }
+import ./store
 
 // The program's own files on the fast disk. Only the account that runs it can reach them.
 pub const state_folder = ".shelve"
@@ -13,7 +14,6 @@ const fast_id_file = ".shelve/archive-id"
 const policy_file = ".shelve/policy.json"
 
 const slow_id_file = "archive-id"
-const footage_folder = "footage"
 
 pub type Archive {
   pub readonly fast: io.Folder,
@@ -57,7 +57,7 @@ pub fn create(fast_path: Path, slow_path: Path, policy: Policy) {
   if not is_unused(slow) { fail Unusable.slow_in_use }
 
   id = "{uuid.v4(Random.bytes(16))}\n"
-  slow.make_folders(footage_folder, mode: 0o700)
+  slow.make_folders(store.folder, mode: 0o700)
   slow.save(slow_id_file, id)
   fast.make_folders(state_folder, mode: 0o700)
   fast.save(policy_file, json.pretty(json.encode(policy)) + "\n")
@@ -94,7 +94,7 @@ fn refuse_nesting(fast: Path, slow: Path) {
 // True for a new disk, and for what an interrupted `create` leaves.
 fn is_unused(slow: io.Folder) -> Bool {
   for name in slow.list_names() {
-    if name == footage_folder {
+    if name == store.folder {
       if not slow.list_names(name).is_empty() { return false }
     } else if name != slow_id_file and name != "lost+found" and not name.starts_with(".") {
       return false

@@ -1,0 +1,92 @@
+// The footage on the slow disk. Each cut is a plain file that's named by its digest, as in
+// footage/ab/abcd…, so an edit can never land on an older cut. Nothing here removes one.
+import io
+import system
+import ./fingerprint { Digest, Fingerprint }
+import ./page_cache
+
+pub const folder = "footage"
+const draft = "footage/incoming"
+
+// Only `keep` makes one. It stands for a durable copy that was read back from the slow disk.
+pub check Verified { pub footage: Fingerprint }
+
+pub type Condition = sound | missing | damaged
+
+pub table Refusal | message: LogLine {
+  no_room         | "the slow disk has no room for it"
+  bad_copy        | "its copy on the slow disk didn't read back the same"
+}
+
+Refusal is Shown {
+  fn text(self) -> LogLine { @message }
+}
+
+fn shelf_of(digest: Digest) -> Text { "{folder}/{digest.first_bytes(2)}" }
+
+pub fn path_of(digest: Digest) -> Text { "{shelf_of(digest)}/{digest}" }
+
+// Beside each cut is the path that it was stored from, for a person who has lost its placeholder.
+fn label_of(digest: Digest) -> Text { "{path_of(digest)}.name" }
+
+// Makes sure that the slow disk holds `footage`, and copies it from `episode` if it doesn't.
+// The caller has to have the archive's turn.
+pub fn keep(slow: io.Folder, footage: Fingerprint, episode: io.File, name: Str) -> Verified {
+  // It only succeeds if the last thing that it read back from the slow disk was this footage.
+  claim if succeeds {
+    result.footage == footage and last read_back(_, _) returned footage
+  }
+
+  // No copy gets a name in the store, or replaces a damaged one, until it has been verified.
+  claim before io.Folder.rename(_, from, to, _, _) {
+    to == path_of(footage.sha256) and last read_back(_, from) returned footage
+  }
+
+  // The only file that it removes is its own draft.
+  claim before io.Folder.remove(_, path, _) { path == draft }
+
+  slow.remove(draft, durable: false)
+  if inspect(slow, footage) is :sound {
+    slow.sync(shelf_of(footage.sha256))  // Whoever named it may have been killed before this sync.
+    return Verified { footage }
+  }
+
+  {
+    write_draft(slow, episode, footage.bytes)
+    if read_back(slow, draft) != footage { fail Refusal.bad_copy }
+  } catch e {
+    slow.remove(draft, durable: false)
+    fail e
+  }
+
+  slow.make_folders(shelf_of(footage.sha256))
+  slow.save(label_of(footage.sha256), system.raw_name_bytes(name))
+  slow.rename(draft, path_of(footage.sha256))
+  Verified { footage }
+}
+
+// Reads a stored copy in full. One that the disk can't read is damaged.
+pub fn inspect(slow: io.Folder, footage: Fingerprint) -> Condition {
+  found = read_back(slow, path_of(footage.sha256)) catch io.Error(e) {
+    match e.reason {
+      :missing => return :missing
+      :other => return :damaged
+      else => fail e
+    }
+  }
+
+  if found == footage { :sound } else { :damaged }
+}
+
+fn write_draft(slow: io.Folder, episode: io.File, bytes: Size) {
+  if Disk.free_space(slow.handle) is :ok(free) and free < bytes { fail Refusal.no_room }
+  copied = slow.create_new(draft, replacing: none, mode: 0o400)
+  episode.read_with(piece => copied.add(piece))
+  copied.sync()
+}
+
+fn read_back(slow: io.Folder, path: Str) -> Fingerprint {
+  file = slow.open(path)
+  page_cache.drop_file(file)
+  fingerprint.of_file(file)
+}
