@@ -6,6 +6,7 @@ import json
 import unix { Process }
 import uuid
 import ./policy { Policy }
+import ./saved
 import ./store
 
 // The program's own files on the fast disk. Only the account that runs it can reach them.
@@ -35,13 +36,6 @@ Unusable is Shown {
   fn text(self) -> LogLine { @message }
 }
 
-// One of the program's own files can't be understood. It's never treated as empty.
-pub data Unreadable { path: Text, cause: json.Error }
-
-Unreadable is Shown {
-  fn text(self) -> LogLine { "{@path} can't be read: {@cause}" }
-}
-
 // Pairs the two folders. The fast folder's id is written last, so an interrupted run can be
 // repeated.
 pub fn create(fast_path: Path, slow_path: Path, policy: Policy) {
@@ -69,22 +63,14 @@ pub fn open(fast_path: Path, slow_path: Path) -> Archive {
   fast = io.Folder.open_to_edit(fast_path)
   state = file_details.metadata_in(fast, state_folder) else fail Unusable.not_set_up
   if state.user != Process.user() { fail Unusable.other_account }
-  fast_id = read_if_there(fast, fast_id_file) else fail Unusable.not_set_up
+  fast_id = saved.read_if_there(fast, fast_id_file) else fail Unusable.not_set_up
 
   slow = io.Folder.open_to_edit(slow_path)
-  slow_id = read_if_there(slow, slow_id_file) else fail Unusable.slow_missing
+  slow_id = saved.read_if_there(slow, slow_id_file) else fail Unusable.slow_missing
   if slow_id != fast_id { fail Unusable.other_archive }
 
-  saved = fast.read(policy_file)
-  policy = json.decode_saved<Policy>(saved) catch cause {
-    fail Unreadable { path: fast.name_of(policy_file), cause }
-  }
-
+  policy = saved.load<Policy>(fast, policy_file) else fail fast.error(policy_file, :missing)
   Archive { fast, slow, policy }
-}
-
-pub fn read_if_there(folder: io.Folder, path: Str) -> List<u8>? {
-  folder.read(path) catch io.Error { reason: :missing, .. } { return none }
 }
 
 fn refuse_nesting(fast: Path, slow: Path) {

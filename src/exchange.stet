@@ -1,0 +1,144 @@
+// Replaces an episode with its placeholder, or the reverse, while editors use the folder.
+//
+// Linux can't rename over a file only if it's unchanged. So the new file is written as a draft in a
+// private folder and swapped with the old one, which can then be examined where nobody can open it.
+// It's removed only if it holds what was expected, and otherwise goes back. A note that's saved
+// before the swap lets the next run do the same after a crash.
+//
+// Callers have to have the archive's turn.
+import file_details
+import io
+import json { Json }
+import system { FileTime }
+import unix { Metadata }
+import ./fingerprint { Fingerprint }
+import ./saved
+
+pub const folder = ".shelve/work"
+pub const rescued_folder = ".shelve/rescued"
+pub const draft = ".shelve/work/draft"
+const note_file = ".shelve/work/note.json"
+
+// The slow disk has to hold whichever of the two is footage, since either may be removed.
+pub data Swap { path: Text, outgoing: Fingerprint, incoming: Fingerprint }
+
+pub Swap is Json { is_saved = true }
+
+pub table Refusal | message: LogLine {
+  changed         | "someone changed it meanwhile"
+  cannot_swap     | "the fast disk can't swap two files in one step"
+}
+
+pub Refusal is Shown {
+  fn text(self) -> LogLine { @message }
+}
+
+// Writes the draft, with the owner, permissions and attributes of the file at `path`.
+pub fn stage<E>(
+  fast: io.Folder,
+  path: Str,
+  modified: FileTime,
+  fill: fn(fn([u8]) fails io.Error) fails E | io.Error,
+) {
+  fast.stage_with(path, at: draft, durable: false, fill)
+  file_details.set_metadata(fast, draft, modified: modified)
+  fast.sync_all([draft, folder])
+}
+
+// Puts the draft in place of the file that `was` describes. After a failure, call `settle`.
+pub fn commit(fast: io.Folder, swap: Swap, was: Metadata) {
+  fast.save(note_file, json.encode(swap))
+  if not is_unchanged(fast, swap.path, was) { fail Refusal.changed }
+  if not fast.swap(draft, swap.path) { fail Refusal.cannot_swap }
+  if settle(fast) is :undone { fail Refusal.changed }
+}
+
+pub fn is_unchanged(fast: io.Folder, path: Str, was: Metadata) -> Bool {
+  now = file_details.metadata_in(fast, path) else return false
+  now.is_same_file(was)
+    and (now.size, now.modified, now.changed) == (was.size, was.modified, was.changed)
+}
+
+pub type Settled = done | undone
+
+// Finishes or undoes an exchange, wherever it stopped, and leaves no draft.
+pub fn settle(fast: io.Folder) -> Settled {
+  swap = saved.load<Swap>(fast, note_file) else {
+    // With no note there was no swap. The sync keeps a power cut from bringing back an old note,
+    // which would be taken to describe the next draft.
+    fast.remove(draft, durable: false)
+    fast.sync(folder)
+    return :done
+  }
+
+  // A killed run may not have synced its swap.
+  sync_folder_of(fast, swap.path)
+  fast.sync(folder)
+
+  var settled = Settled.done
+  if not discard_draft(fast, swap) {
+    settled = :undone
+    if not (swap_back(fast, swap) and discard_draft(fast, swap)) { rescue_draft(fast, swap.path) }
+  }
+
+  fast.remove(note_file)
+  settled
+}
+
+// Returns false, and leaves the draft, if it may hold an editor's work.
+fn discard_draft(fast: io.Folder, swap: Swap) -> Bool {
+  // After a swap, a file is removed only if it was just read, and was one of the two expected.
+  claim before io.Folder.remove(_, path, _) {
+    path == draft and any holds(_, checked, contents) returned is_held {
+      is_held and checked == draft and (contents == swap.outgoing or contents == swap.incoming)
+    }
+  }
+
+  if not fast.exists(draft) {
+    fast.sync(folder)
+    return true
+  }
+
+  if not (holds(fast, draft, swap.outgoing) or holds(fast, draft, swap.incoming)) { return false }
+  fast.remove(draft)
+  true
+}
+
+// Whether `path` is a file with these contents, which nobody is known to be writing.
+fn holds(fast: io.Folder, path: Str, contents: Fingerprint) -> Bool {
+  before = fast.stat(path) else return false
+  if before.kind is not :file or before.size != contents.bytes { return false }
+  if fast.is_open_for_writing(path) == true { return false }
+  fingerprint.of_file(fast.open(path)) == contents
+    and fast.is_open_for_writing(path) != true
+    and fast.stat(path) == before
+}
+
+// Returns false if the file that was swapped in has been moved or changed too.
+fn swap_back(fast: io.Folder, swap: Swap) -> Bool {
+  (holds(fast, swap.path, swap.incoming) and fast.swap(draft, swap.path)) catch e {
+    if not is_out_of_reach(e) { fail e }
+    false
+  }
+}
+
+// Keeps an editor's file whose name now belongs to something else. The audit lists these.
+fn rescue_draft(fast: io.Folder, path: Str) {
+  var number = 1
+  while fast.exists("{rescued_folder}/{number}") { number += 1 }
+  fast.make_folders(rescued_folder)
+  fast.rename_new(draft, "{rescued_folder}/{number}")
+  Log.line("shelve: an edit of {path} was rescued as {fast.name_of("{rescued_folder}/{number}")}")
+}
+
+fn sync_folder_of(fast: io.Folder, path: Str) {
+  (parent, name) = path.cut_last('/')
+  fast.sync(if name is none { "" } else { parent }) catch e {
+    if not is_out_of_reach(e) { fail e }
+  }
+}
+
+// The failures that an editor can cause, by moving, locking or replacing a file or its folder.
+fn is_out_of_reach(failure: io.Error) -> Bool {
+  failure.reason is :missing | :not_folder | :link | :denied | :busy
+}
