@@ -5,6 +5,7 @@ import io
 import json
 import unix { Process }
 import uuid
+import ./exchange
 import ./policy { Policy }
 import ./saved
 import ./store
@@ -54,6 +55,7 @@ pub fn create(fast_path: Path, slow_path: Path, policy: Policy) {
   slow.make_folders(store.folder, mode: 0o700)
   slow.save(slow_id_file, id)
   fast.make_folders(state_folder, mode: 0o700)
+  fast.make_folders(exchange.folder)
   fast.save(policy_file, json.pretty(json.encode(policy)) + "\n")
   fast.save(fast_id_file, id)
 }
@@ -72,6 +74,20 @@ pub fn open(fast_path: Path, slow_path: Path) -> Archive {
   policy = saved.load<Policy>(fast, policy_file) else fail fast.error(policy_file, :missing)
   Archive { fast, slow, policy }
 }
+
+// Keeps other runs from changing the archive until the result is dropped, and settles any exchange
+// that was interrupted. A turn is for one episode, so a recall needn't wait for a whole sweep.
+pub fn Archive.take_turn(self) -> io.Lock {
+  // Waiters for a lock aren't served in order, so a sweep could take the turn back at once. Having
+  // to pass through a second lock, which the waiter holds, puts the sweep behind it.
+  _queue = @fast.subfolder(state_folder).lock()
+  turn = @fast.subfolder(exchange.folder).lock()
+  _ = exchange.settle(@fast)
+  turn
+}
+
+// Two sweeps at once would each free all that's needed, so measure the disk only after this.
+pub fn Archive.wait_for_other_sweeps(self) -> io.Lock { @slow.lock() }
 
 fn refuse_nesting(fast: Path, slow: Path) {
   if io.is_within(fast, slow) or io.is_within(slow, fast) { fail Unusable.nested }

@@ -1,21 +1,5 @@
-// These tests run the real main on a simulated machine.
-import server/scenarios { CommandResult, main_host, read_file, run_command, write_file }
-
-fn with_disks(story: fn()) {
-  scenarios.run(main, autostart: false, () => {
-    main_host().edit_disk(disk => {
-      for folder in ["fast", "slow", "spare"] { disk.folders[folder] = true }
-    })
-
-    story()
-  })
-}
-
-fn shelve(command: Str) -> CommandResult { run_command("fast slow {command}") }
-
-fn refusal(message: Str) -> CommandResult {
-  CommandResult { exit_code: 2, stderr: "shelve: {message}\n" }
-}
+import server/scenarios { CommandResult, read_file, remove_file, run_command, write_file }
+import ./scenes { refusal, shelve, with_archive, with_disks }
 
 test "init saves the settings, once" with scenarios {
   with_disks(() => {
@@ -43,5 +27,19 @@ test "an interrupted init can be run again" with scenarios {
     _ = simulate(() => shelve("init"))
     _ = shelve("init")
     expect read_file("slow/archive-id") is some(id) and read_file("fast/.shelve/archive-id") == id
+  })
+}
+
+test "nothing runs on the wrong slow disk, or with a damaged policy" with scenarios {
+  with_archive(() => {
+    expect run_command("spare slow sweep")
+      == refusal("the fast folder isn't an archive: run init first")
+    write_file("fast/.shelve/policy.json", `{"hihg": 90}`)
+    expect shelve("sweep").stderr.contains(`policy.json" can't be read`)
+    write_file("slow/archive-id", "another\n")
+    expect shelve("sweep") == refusal("the slow folder belongs to another archive")
+    remove_file("slow/archive-id")
+    expect shelve("sweep")
+      == refusal("the slow folder has no archive-id: is the slow disk mounted?")
   })
 }

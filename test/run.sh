@@ -19,3 +19,24 @@ mkdir fast slow
 shelve 0 init --high 0 --low 0
 shelve 2 init
 expect_text err 'already an archive'
+
+mkdir fast/news
+head -c 3000000 /dev/urandom > original
+cp original fast/news/1.mxf
+cp original fast/news/today.mxf
+chmod 640 fast/news/1.mxf
+touch -d '2020-01-02 03:04:05.678' fast/news/1.mxf
+
+# A file that's open for writing stays, however old it looks.
+exec 7>> fast/news/1.mxf
+shelve 3 sweep
+expect_text out "left news/1.mxf: it's in use"
+exec 7>&-
+
+shelve 3 sweep
+expect_text out 'stored news/1.mxf (3.0 MB)'
+expect_text fast/news/1.mxf 'shelve placeholder'
+cmp original fast/news/today.mxf
+digest=$(sha256sum < original | cut -c1-64)
+stored=slow/footage/$(echo "$digest" | cut -c1-2)/$digest
+cmp original "$stored"

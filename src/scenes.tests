@@ -1,0 +1,77 @@
+// Helpers for the tests that run the real main on a simulated machine.
+import codec
+import io
+import sha256
+import server/scenarios {
+  CommandResult, day, main_host, move_clock, read_file, run_command, write_file,
+}
+import ./main
+
+pub fn with_disks(story: fn()) {
+  // The only other program is dd, and the simulated disk has no cache for it to drop.
+  scenarios.run(main.main, autostart: false, other_programs: _ => 0, () => {
+    main_host().edit_disk(disk => {
+      for folder in ["fast", "slow", "spare"] { disk.folders[folder] = true }
+    })
+
+    story()
+  })
+}
+
+// Episodes are idle after 14 days, and each recall adds 30 days of grace.
+pub fn with_archive(story: fn()) {
+  with_disks(() => {
+    expect shelve("init --high 80 --low 80 --min-bytes 5000").exit_code == 0
+    story()
+  })
+}
+
+pub fn shelve(command: Str) -> CommandResult { run_command("fast slow {command}") }
+
+pub fn refusal(message: Str) -> CommandResult {
+  CommandResult { exit_code: 2, stderr: "shelve: {message}\n" }
+}
+
+pub fn cut(letter: Str, kilobytes: Size = 10) -> Text { letter.repeat(kilobytes * 1000) }
+
+pub fn save(path: Str, contents: Str) {
+  write_file("fast/{path}", contents)
+  main_host().run_function(() => io.sync_tree("fast"))
+}
+
+pub fn contents_of(path: Str) -> Text? { read_file("fast/{path}") }
+
+pub fn pass_days(days: Int) { move_clock(day * days) }
+
+// The simulated disk holds 1 GB, so the threshold is at 200 MB free.
+pub fn overfill(bytes: Int = 100_000_000) {
+  main_host().edit_disk(disk => { disk.free_bytes = 200_000_000 - bytes })
+}
+
+// Sweeps a disk that's so full that everything which may move does.
+pub fn sweep_all() -> CommandResult {
+  overfill()
+  shelve("sweep")
+}
+
+pub fn is_placeholder(path: Str) -> Bool {
+  contents_of(path) is some(text) and text.starts_with("shelve placeholder") and text.size < 512
+}
+
+pub fn stored_path(contents: Str) -> Text {
+  digest = codec.hex(sha256.sha256(contents))
+  "slow/footage/{digest[..2]}/{digest}"
+}
+
+// What a person could get back by hand: the file, or the stored copy that it names.
+pub fn footage_at(path: Str) -> Text? {
+  text = try contents_of(path)
+  if not is_placeholder(path) { return text }
+  digest = (try text.cut_text(`"sha256":"`).1).first_bytes(64)
+  read_file("slow/footage/{digest[..2]}/{digest}")
+}
+
+// Runs an editor's or an operator's file calls on the simulated machine.
+pub fn by_hand<E>(calls: fn() fails E) {
+  main_host().run_function(() => calls() catch _ { expect false })
+}

@@ -1,0 +1,84 @@
+// Moves one episode to the slow disk, and leaves its placeholder.
+import file_details
+import io
+import ./archive { Archive }
+import ./choice
+import ./exchange
+import ./fingerprint
+import ./placeholder { Placeholder }
+import ./store
+import ./survey { Found }
+
+// `passed_over` means that an editor has used the episode since it was chosen.
+pub type Outcome = stored(gain: Int) | passed_over
+
+pub data WritersUnknown {}
+
+pub WritersUnknown is Shown {
+  fn text(self) -> LogLine {
+    "only its owner or root, on a local disk, can tell if it's being written"
+  }
+}
+
+pub fn describe(found: Found, now: Moment) -> choice.Episode {
+  file = found.metadata
+  choice.Episode {
+    path: found.path,
+    bytes: Size(file.size),
+    gain: file.blocks * 512 - placeholder.max_bytes,
+    links: file.links,
+    last_used: choice.last_used(
+      file.modified.moment(),
+      file.accessed.moment(),
+      file.changed.moment(),
+      now,
+    ),
+    history: none,
+  }
+}
+
+// Hours may have passed since the episode was chosen, so it's judged again.
+pub fn if_still_idle(archive: Archive, path: Str) -> Outcome {
+  _turn = archive.take_turn()
+  file = archive.fast.open(path) catch io.Error { reason: :missing, .. } { return :passed_over }
+  found = Found { path, metadata: file_details.metadata_of(file) }
+  now = Clock.now()
+  episode = describe(found, now)
+  if choice.reason_to_stay(episode, archive.policy, now) is not none { return :passed_over }
+  if archive.fast.is_open_for_writing(path) else fail WritersUnknown {} { return :passed_over }
+
+  replace_with_placeholder(archive, found, file) catch e {
+    _ = exchange.settle(archive.fast)
+    if exchange.is_unchanged(archive.fast, path, found.metadata) {
+      // Otherwise our own read would make it look busy, and the next sweep wouldn't try it again.
+      file_details.set_metadata(archive.fast, path, accessed: found.metadata.accessed)
+    } else if e is store.Refusal(:bad_copy) | io.Error { reason: :missing | :busy, .. } {
+      return :passed_over  // It was edited, cut short or moved during the copy.
+    }
+
+    if e is exchange.Refusal(:changed) { return :passed_over }
+    fail e
+  }
+
+  :stored(episode.gain)
+}
+
+fn replace_with_placeholder(archive: Archive, found: Found, file: io.File) {
+  // The swap that gives footage up is for the very footage that the store has verified.
+  claim before exchange.commit(_, swap, _) {
+    any store.keep(_, footage, _, _) returned _ { footage == swap.outgoing }
+  }
+
+  footage = store.keep(archive.slow, fingerprint.of_file(file), file, found.path).footage
+  modified = found.metadata.modified
+  contents = Placeholder { footage, episode: footage.sha256, modified }.contents()
+  exchange.stage(archive.fast, found.path, modified, add => add(contents))
+
+  swap = exchange.Swap {
+    path: found.path,
+    outgoing: footage,
+    incoming: fingerprint.of_bytes(contents),
+  }
+
+  exchange.commit(archive.fast, swap, found.metadata)
+}

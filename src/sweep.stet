@@ -1,0 +1,95 @@
+// Brings the fast disk down to its low mark, if it has passed the high one.
+import file_details
+import ./archive { Archive }
+import ./choice { Episode, Stay, Usage }
+import ./show
+import ./stow
+import ./survey { Found }
+
+pub type Outcome = done | had_problems | still_full
+
+pub fn run(archive: Archive, usage: Usage, is_dry_run: Bool) -> Outcome {
+  // A dry run moves nothing, and nor does a sweep of a disk that isn't over its high mark.
+  claim if is_dry_run or usage.used * 100 <= archive.policy.high * (usage.used + usage.available) {
+    stow.if_still_idle never called
+  }
+
+  found = look_over(archive)
+  for problem in found.problems { Log.line("shelve: {problem}") }
+  var had_problems = not found.problems.is_empty()
+
+  needed = choice.bytes_to_free(usage, archive.policy)
+  if needed == 0 {
+    Console.print("nothing to move: the fast disk isn't over {archive.policy.high}% full")
+    return if had_problems { :had_problems } else { :done }
+  }
+
+  now = Clock.now()
+  episodes = episodes_among(archive, found.files, now)
+
+  // This adds up the gains in place of measuring the disk again. Space that a reader or a snapshot
+  // still holds isn't freed at once, and the sweep would go on until it had moved everything.
+  var freed = 0
+  for episode in choice.ranked(episodes, archive.policy, now) {
+    if freed >= needed { break }
+    if is_dry_run {
+      freed += episode.gain
+      Console.print("would store {show.name(episode.path)} ({show.size(episode.bytes)})")
+      continue
+    }
+
+    outcome = stow.if_still_idle(archive, episode.path) catch e {
+      Log.line("shelve: can't store {episode.path}: {e}")
+      had_problems = true
+      continue
+    }
+
+    match outcome {
+      :stored(gain) => {
+        freed += gain
+        Console.print("stored {show.name(episode.path)} ({show.size(episode.bytes)})")
+      }
+      :passed_over => Console.print("left {show.name(episode.path)}: it's in use")
+    }
+  }
+
+  Console.print(
+    "{if is_dry_run { "would free" } else { "freed" }} {show.size(freed)}, with {show.size(needed)} needed"
+  )
+  if freed < needed { print_stays(archive, episodes, now) }
+  if had_problems {
+    :had_problems
+  } else if is_still_full(archive, usage, freed) {
+    :still_full
+  } else {
+    :done
+  }
+}
+
+fn look_over(archive: Archive) -> survey.Survey {
+  _turn = archive.take_turn()
+  survey.below(archive.fast)
+}
+
+// Hidden files belong to other programs, such as a transfer that's under way. A disk that's
+// mounted inside the fast folder has space of its own.
+fn episodes_among(archive: Archive, files: [Found], now: Moment) -> List<Episode> {
+  device = file_details.metadata_of(archive.fast).device
+  files
+    .filter(file => file.metadata.device == device and not "/{file.path}".contains("/."))
+    .map(file => stow.describe(file, now))
+}
+
+fn is_still_full(archive: Archive, before: Usage, freed: Int) -> Bool {
+  used = Size.of(before.used - freed) else return false
+  choice.bytes_to_free(Usage { used, available: before.available + freed }, archive.policy) > 0
+}
+
+fn print_stays(archive: Archive, episodes: [Episode], now: Moment) {
+  for reason in Stay.all {
+    count = episodes.count(episode => choice.reason_to_stay(episode, archive.policy, now) == reason)
+    if count > 0 {
+      Console.print("{reason.text}: {count.with_noun("file", "files")}")
+    }
+  }
+}

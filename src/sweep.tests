@@ -1,0 +1,129 @@
+import io
+import sim
+import tasks
+import server/scenarios { CommandResult, main_host, read_file, write_file }
+import ./scenes {
+  by_hand, contents_of, cut, footage_at, is_placeholder, overfill, pass_days, save, shelve,
+  stored_path, sweep_all, with_archive,
+}
+
+fn with_idle_episodes(story: fn()) {
+  with_archive(() => {
+    save("news/1", cut("a", 10))
+    save("news/2", cut("b", 30))
+    save("news/3", cut("c", 20))
+    pass_days(15)
+    story()
+  })
+}
+
+fn with_idle_episode(story: fn()) {
+  with_archive(() => {
+    save("news/1", cut("a"))
+    pass_days(15)
+    overfill(1000)
+    story()
+  })
+}
+
+test "nothing moves until the threshold is passed, and then only enough" with scenarios {
+  with_idle_episodes(() => {
+    overfill(0)
+    expect shelve("sweep")
+      == CommandResult { stdout: "nothing to move: the fast disk isn't over 80% full\n" }
+
+    overfill(30_000)
+    expect shelve("sweep --dry-run").stdout
+      == "would store news/2 (30.0 kB)\nwould store news/3 (20.0 kB)\nwould free 42.5 kB, with 30.0 kB needed\n"
+    expect not is_placeholder("news/2")
+
+    expect shelve("sweep") == CommandResult {
+      stdout: "stored news/2 (30.0 kB)\nstored news/3 (20.0 kB)\nfreed 42.5 kB, with 30.0 kB needed\n",
+    }
+
+    expect contents_of("news/1") == cut("a", 10)
+    expect is_placeholder("news/2") and footage_at("news/2") == cut("b", 30)
+  })
+}
+
+test "a sweep that can't free enough says what it had to leave" with scenarios {
+  with_idle_episodes(() => {
+    save("news/1", cut("d"))
+    save("subtitles", "a few words")
+    by_hand(() => {
+      file_details.make_hard_link("fast/news/2", "fast/second-name")
+      io.rename("fast/news/3", "fast/news/.3.partial")
+    })
+
+    expect sweep_all() == CommandResult {
+      exit_code: 3,
+      stdout: "freed 0 B, with 100.0 MB needed\ntoo small: 1 file\nhard-linked: 2 files\nused lately: 1 file\n",
+    }
+  })
+}
+
+test "an episode that's open for writing stays" with scenarios {
+  with_idle_episode(() => by_hand(() => {
+    _editor = io.open_to_write("fast/news/1")
+    expect shelve("sweep").stdout.starts_with("left news/1: it's in use\n")
+    expect contents_of("news/1") == cut("a")
+  }))
+}
+
+test "an episode stays if the slow disk is full, and the next sweep tries it again" with scenarios {
+  with_idle_episode(() => {
+    main_host().edit_disk(disk => { disk.free_bytes = 9000 })
+    result = shelve("sweep")
+    expect result.exit_code == 1
+    expect result.stderr == "shelve: can't store news/1: the slow disk has no room for it\n"
+    expect contents_of("news/1") == cut("a")
+    expect sweep_all().stdout.starts_with("stored news/1")
+  })
+}
+
+test "whatever fails during a sweep, the footage survives" with scenarios {
+  with_idle_episode(() => {
+    _ = simulate(() => shelve("sweep"))
+    expect footage_at("news/1") == cut("a")
+
+    pass_days(15)
+    expect sweep_all().stderr == ""
+    expect is_placeholder("news/1") and footage_at("news/1") == cut("a")
+    expect read_file("fast/.shelve/work/draft") is none
+  })
+}
+
+test "an edit at any moment of a sweep is kept" with scenarios {
+  with_idle_episode(() => {
+    last = 200
+    operation = each(1..=last)
+    replaces_file = each(false, true)
+    (result, edited) = sim.pause_at_file_operation(
+      operation,
+      1m,
+      () => shelve("sweep"),
+      _ => {
+        if replaces_file {
+          by_hand(() => io.save("fast/news/1", cut("e")))
+        } else {
+          write_file("fast/news/1", cut("e"))
+        }
+      },
+    )
+
+    if operation == last { expect edited is none }  // So no operation was left out.
+    expect result.stderr == ""
+    expect footage_at("news/1") == cut(if edited is none { "a" } else { "e" })
+    expect read_file(stored_path(cut("a"))) is none or read_file(stored_path(cut("a"))) == cut("a")
+  })
+}
+
+test "two sweeps at once lose nothing" with scenarios {
+  with_idle_episodes(() => {
+    overfill()
+    results = simulate(only: [], () => tasks.map_index(2, _ => shelve("sweep")))
+    expect results.all(result => result.stderr == "")
+    expect results.sum(result => result.stdout.count("stored ")) == 3
+    expect footage_at("news/1") == cut("a", 10) and footage_at("news/3") == cut("c", 20)
+  })
+}
