@@ -1,0 +1,53 @@
+import system { FileTime }
+import ./fingerprint
+
+const start = Moment.from_seconds(1_800_000_000)
+
+fn origin(contents: Str) -> Placeholder {
+  footage = fingerprint.of_bytes(contents)
+  Placeholder { footage, episode: footage.sha256, modified: FileTime.from_seconds(1) }
+}
+
+fn file(path: Str, inode: Int, born: Int = 1) -> Sighting { Sighting { path, inode, born } }
+
+// Episode a is the file "1" with inode 1, and episode b is "2" with inode 2.
+fn two_recalled() -> Ledger {
+  var ledger = Ledger.new()
+  _ = ledger.record_recall(origin("a"), file("1", 1), start, 30)
+  _ = ledger.record_recall(origin("b"), file("2", 2), start, 30)
+  ledger
+}
+
+test "a recalled file is known after a rename, or a save that replaces it" {
+  expect two_recalled().origin_of(file("renamed", 1)) == origin("a")
+  expect two_recalled().origin_of(file("1", 9)) == origin("a")
+}
+
+test "a new file doesn't inherit the history of one that had its inode" {
+  expect two_recalled().origin_of(file("new", 1, born: 2)) is none
+}
+
+test "a file that's followed can be renamed and replaced by turns" {
+  var ledger = two_recalled()
+  for seen in [file("x", 1), file("x", 8), file("y", 8), file("y", 9)] {
+    ledger = ledger.following([seen], true, start + history.day * 100)
+    expect ledger.origin_of(seen) == origin("a")
+  }
+}
+
+test "episodes that swap names keep their own histories" {
+  ledger = two_recalled().following([file("2", 1), file("1", 2)], true, start)
+  expect ledger.origin_of(file("2", 8)) == origin("a")
+  expect ledger.origin_of(file("1", 9)) == origin("b")
+}
+
+test "a missing file is forgotten only after its grace period, by a complete survey" {
+  (days, is_complete) = (each(29, 30), each(false, true))
+  ledger = two_recalled().following([], is_complete, start + history.day * days)
+  seen = each(file("renamed", 1), file("1", 9))
+  expect (ledger.origin_of(seen) is none) == (days == 30 and is_complete)
+}
+
+test "a ledger reads back" {
+  expect json.decode_saved<Ledger>(json.encode(two_recalled())) == two_recalled()
+}
