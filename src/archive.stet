@@ -6,6 +6,7 @@ import json
 import unix { Process }
 import uuid
 import ./exchange
+import ./ledger { Ledger }
 import ./policy { Policy }
 import ./saved
 import ./store
@@ -14,6 +15,7 @@ import ./store
 pub const state_folder = ".shelve"
 const fast_id_file = ".shelve/archive-id"
 const policy_file = ".shelve/policy.json"
+const ledger_file = ".shelve/recalls.json"
 
 const slow_id_file = "archive-id"
 
@@ -57,6 +59,7 @@ pub fn create(fast_path: Path, slow_path: Path, policy: Policy) {
   fast.make_folders(state_folder, mode: 0o700)
   fast.make_folders(exchange.folder)
   fast.save(policy_file, json.pretty(json.encode(policy)) + "\n")
+  if not fast.exists(ledger_file) { fast.save(ledger_file, json.encode(Ledger.new())) }
   fast.save(fast_id_file, id)
 }
 
@@ -85,6 +88,14 @@ pub fn Archive.take_turn(self) -> io.Lock {
   _ = exchange.settle(@fast)
   turn
 }
+
+// A missing ledger isn't an empty one, which would end every grace period.
+pub fn Archive.load_ledger(self) -> Ledger {
+  saved.load<Ledger>(@fast, ledger_file) else fail @fast.error(ledger_file, :missing)
+}
+
+// The caller has to have had the turn since it loaded the ledger.
+pub fn Archive.save_ledger(self, ledger: Ledger) { @fast.save(ledger_file, json.encode(ledger)) }
 
 // Two sweeps at once would each free all that's needed, so measure the disk only after this.
 pub fn Archive.wait_for_other_sweeps(self) -> io.Lock { @slow.lock() }

@@ -5,14 +5,18 @@ import unix { FileInfo }
 import ./archive
 import ./choice { Usage }
 import ./policy { Policy }
+import ./recall
 import ./sweep
 
 // Moves idle episodes from the folder FAST to the folder SLOW, and recalls them on request.
 data Options { fast: cli.File, slow: cli.File, command: Subcommand }
 
 type Subcommand =
-  | init(Policy)  // pair the two folders, and save the settings
-  | sweep(Sweep)  // if the fast disk is too full, move idle episodes to the slow one
+  | init(Policy)          // pair the two folders, and save the settings
+  | sweep(Sweep)          // if the fast disk is too full, move idle episodes to the slow one
+  | recall(paths: Paths)  // bring back these placeholders, or all those in these folders
+
+type Paths = List<cli.File> where it.size > 0
 
 data Sweep {
   dry_run: Bool,  // only say what would move
@@ -41,6 +45,36 @@ fn run_sweep(fast: Path, slow: Path, is_dry_run: Bool) -> u8 {
   }
 }
 
+data NotInArchive {}
+
+NotInArchive is Shown {
+  fn text(self) -> LogLine { "it isn't among the episodes in the fast folder" }
+}
+
+// Turns a path as an editor typed it into one that starts at the top of the fast folder.
+fn path_in_archive(fast: Path, typed: Path) -> Text {
+  top = io.real_path(fast).trim_suffix("/") + "/"
+  full = io.real_path(typed).trim_suffix("/") + "/"
+  below = full.strip_prefix(top) else fail NotInArchive {}
+  if below.starts_with("{archive.state_folder}/") { fail NotInArchive {} }
+  below.trim_suffix("/")
+}
+
+fn run_recall(fast: Path, slow: Path, paths: [cli.File]) -> u8 {
+  opened = archive.open(fast, slow)
+  var exit_code: u8 = 0
+  for typed in paths {
+    is_complete = recall.run(opened, path_in_archive(fast, typed.path())) catch e {
+      Log.line("shelve: can't recall {typed}: {e}")
+      false
+    }
+
+    if not is_complete { exit_code = exit_problems }
+  }
+
+  exit_code
+}
+
 fn run(fast: Path, slow: Path, command: Subcommand) -> u8 {
   match command {
     :init(policy) => {
@@ -49,6 +83,7 @@ fn run(fast: Path, slow: Path, command: Subcommand) -> u8 {
       0
     }
     :sweep(options) => run_sweep(fast, slow, options.dry_run)
+    :recall(paths) => run_recall(fast, slow, paths)
   }
 }
 

@@ -54,6 +54,16 @@ pub fn sweep_all() -> CommandResult {
   shelve("sweep")
 }
 
+// Starts with news/1, whose footage is `cut("a")`, in storage.
+pub fn with_stored_episode(story: fn()) {
+  with_archive(() => {
+    save("news/1", cut("a"))
+    pass_days(15)
+    expect sweep_all().stdout.starts_with("stored news/1")
+    story()
+  })
+}
+
 pub fn is_placeholder(path: Str) -> Bool {
   contents_of(path) is some(text) and text.starts_with("shelve placeholder") and text.size < 512
 }

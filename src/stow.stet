@@ -5,7 +5,9 @@ import ./archive { Archive }
 import ./choice
 import ./exchange
 import ./fingerprint
-import ./placeholder { Placeholder }
+import ./history { History }
+import ./ledger { Ledger }
+import ./placeholder { EpisodeId, Placeholder }
 import ./store
 import ./survey { Found }
 
@@ -20,7 +22,7 @@ pub WritersUnknown is Shown {
   }
 }
 
-pub fn describe(found: Found, now: Moment) -> choice.Episode {
+pub fn describe(found: Found, history: History?, now: Moment) -> choice.Episode {
   file = found.metadata
   choice.Episode {
     path: found.path,
@@ -33,21 +35,34 @@ pub fn describe(found: Found, now: Moment) -> choice.Episode {
       file.changed.moment(),
       now,
     ),
-    history: none,
+    history,
   }
 }
 
 // Hours may have passed since the episode was chosen, so it's judged again.
 pub fn if_still_idle(archive: Archive, path: Str) -> Outcome {
+  // Nothing is replaced unless the rules let it move, by the history that the ledger has for it.
+  claim before replace_with_placeholder(_, _, _, _) {
+    any choice.reason_to_stay(judged, _, _) returned reason {
+      reason is none
+        and judged.path == path
+        and any Ledger.history_of(_, seen) returned past {
+          seen.path == path and past == judged.history
+        }
+    }
+  }
+
   _turn = archive.take_turn()
   file = archive.fast.open(path) catch io.Error { reason: :missing, .. } { return :passed_over }
   found = Found { path, metadata: file_details.metadata_of(file) }
+  ledger = archive.load_ledger()
+  seen = survey.sighting(file, path)
   now = Clock.now()
-  episode = describe(found, now)
+  episode = describe(found, ledger.history_of(seen), now)
   if choice.reason_to_stay(episode, archive.policy, now) is not none { return :passed_over }
   if archive.fast.is_open_for_writing(path) else fail WritersUnknown {} { return :passed_over }
 
-  replace_with_placeholder(archive, found, file) catch e {
+  replace_with_placeholder(archive, found, file, ledger.origin_of(seen)?.episode) catch e {
     _ = exchange.settle(archive.fast)
     if exchange.is_unchanged(archive.fast, path, found.metadata) {
       // Otherwise our own read would make it look busy, and the next sweep wouldn't try it again.
@@ -63,7 +78,9 @@ pub fn if_still_idle(archive: Archive, path: Str) -> Outcome {
   :stored(episode.gain)
 }
 
-fn replace_with_placeholder(archive: Archive, found: Found, file: io.File) {
+// The file is always read in full, so an edit since its recall is stored as a new cut. Only the
+// episode's id carries over, if it has one.
+fn replace_with_placeholder(archive: Archive, found: Found, file: io.File, id: EpisodeId?) {
   // The swap that gives footage up is for the very footage that the store has verified.
   claim before exchange.commit(_, swap, _) {
     any store.keep(_, footage, _, _) returned _ { footage == swap.outgoing }
@@ -71,7 +88,7 @@ fn replace_with_placeholder(archive: Archive, found: Found, file: io.File) {
 
   footage = store.keep(archive.slow, fingerprint.of_file(file), file, found.path).footage
   modified = found.metadata.modified
-  contents = Placeholder { footage, episode: footage.sha256, modified }.contents()
+  contents = Placeholder { footage, episode: id else footage.sha256, modified }.contents()
   exchange.stage(archive.fast, found.path, modified, add => add(contents))
 
   swap = exchange.Swap {

@@ -1,11 +1,15 @@
 // Finds the editors' files on the fast disk. Symbolic links aren't followed.
 import file_details
 import io
-import unix { Metadata }
+import unix { FileInfo, Metadata }
 import ./archive
+import ./ledger { Ledger, Sighting }
+import ./placeholder
 
 // `path` starts at the top of the fast folder.
 pub data Found { path: Text, metadata: Metadata }
+
+pub fn Found.may_be_placeholder(self) -> Bool { @metadata.size <= placeholder.max_bytes }
 
 // A survey with problems may have missed some files.
 pub data Survey { files: List<Found> = [], problems: List<io.Error> = [] }
@@ -32,4 +36,29 @@ pub fn below(fast: io.Folder, folder: Str = "") -> Survey {
   }
 
   survey
+}
+
+pub fn sighting(file: io.File, path: Str) -> Sighting {
+  born = match FileInfo.id_of(file.handle) {
+    :ok(identity) => identity.created
+    :unsupported => none
+    :failed(reason) => fail file.error(reason)
+  }
+
+  Sighting { path, inode: file.stat().inode, born }
+}
+
+// The files that may have been recalled, by path. No others are opened, as that would interrupt a
+// file server's clients. One that can't be opened is added to the problems.
+pub fn Survey.sightings(edit self, fast: io.Folder, ledger: Ledger) -> Map<Text, Sighting> {
+  var seen = Map<Text, Sighting>()
+  for file in @files {
+    if file.may_be_placeholder() or not ledger.may_know(file.path, file.metadata.inode) { continue }
+    seen[file.path] = sighting(fast.open(file.path), file.path) catch problem {
+      if problem.reason is not :missing { @problems.push(problem) }
+      continue
+    }
+  }
+
+  seen
 }

@@ -1,10 +1,11 @@
 // Brings the fast disk down to its low mark, if it has passed the high one.
 import file_details
+import io
 import ./archive { Archive }
 import ./choice { Episode, Stay, Usage }
 import ./show
 import ./stow
-import ./survey { Found }
+import ./survey
 
 pub type Outcome = done | had_problems | still_full
 
@@ -14,9 +15,9 @@ pub fn run(archive: Archive, usage: Usage, is_dry_run: Bool) -> Outcome {
     stow.if_still_idle never called
   }
 
-  found = look_over(archive)
-  for problem in found.problems { Log.line("shelve: {problem}") }
-  var had_problems = not found.problems.is_empty()
+  Stock { episodes, problems } = take_stock(archive, is_dry_run)
+  for problem in problems { Log.line("shelve: {problem}") }
+  var had_problems = not problems.is_empty()
 
   needed = choice.bytes_to_free(usage, archive.policy)
   if needed == 0 {
@@ -25,7 +26,6 @@ pub fn run(archive: Archive, usage: Usage, is_dry_run: Bool) -> Outcome {
   }
 
   now = Clock.now()
-  episodes = episodes_among(archive, found.files, now)
 
   // This adds up the gains in place of measuring the disk again. Space that a reader or a snapshot
   // still holds isn't freed at once, and the sweep would go on until it had moved everything.
@@ -66,18 +66,32 @@ pub fn run(archive: Archive, usage: Usage, is_dry_run: Bool) -> Outcome {
   }
 }
 
-fn look_over(archive: Archive) -> survey.Survey {
-  _turn = archive.take_turn()
-  survey.below(archive.fast)
-}
+data Stock { episodes: List<Episode>, problems: List<io.Error> }
 
-// Hidden files belong to other programs, such as a transfer that's under way. A disk that's
-// mounted inside the fast folder has space of its own.
-fn episodes_among(archive: Archive, files: [Found], now: Moment) -> List<Episode> {
+// Surveys the fast disk, and brings the ledger up to date with what editors have done.
+fn take_stock(archive: Archive, is_dry_run: Bool) -> Stock {
+  _turn = archive.take_turn()
+  ledger = archive.load_ledger()
+  var found = survey.below(archive.fast)
+  sightings = found.sightings(archive.fast, ledger)
+  now = Clock.now()
+  followed = ledger.following(sightings.values(), found.problems.is_empty(), now)
+  if followed != ledger and not is_dry_run {
+    // A full disk mustn't stop the sweep that would make room. The next one saves this.
+    archive.save_ledger(followed) catch io.Error { reason: :full, .. } {}
+  }
+
+  // Hidden files belong to other programs, such as a transfer that's under way. A disk that's
+  // mounted inside the fast folder has space of its own.
   device = file_details.metadata_of(archive.fast).device
-  files
+  episodes = found.files
     .filter(file => file.metadata.device == device and not "/{file.path}".contains("/."))
-    .map(file => stow.describe(file, now))
+    .map(file => {
+      past = if sightings.get(file.path) is some(seen) { ledger.history_of(seen) } else { none }
+      stow.describe(file, past, now)
+    })
+
+  Stock { episodes, problems: found.problems }
 }
 
 fn is_still_full(archive: Archive, before: Usage, freed: Int) -> Bool {

@@ -40,3 +40,20 @@ cmp original fast/news/today.mxf
 digest=$(sha256sum < original | cut -c1-64)
 stored=slow/footage/$(echo "$digest" | cut -c1-2)/$digest
 cmp original "$stored"
+
+# A copy of the placeholder recalls the footage too, with its permissions and its date.
+cp -p fast/news/1.mxf 'fast/समाचार 1.mxf'
+shelve 0 recall 'fast/समाचार 1.mxf' fast/news
+cmp original 'fast/समाचार 1.mxf'
+cmp original fast/news/1.mxf
+stat -c '%a %y' fast/news/1.mxf > out
+expect_text out '640 2020-01-02 03:04:05.678'
+
+# Neither a rename nor a save that replaces the file ends its grace period.
+mv 'fast/समाचार 1.mxf' fast/renamed.mxf
+cp original edited
+echo 'new credits' >> edited
+mv edited fast/news/1.mxf
+touch -d 2020-01-01 fast/renamed.mxf fast/news/1.mxf
+shelve 3 sweep
+expect_text out 'in a grace period: 2 files'

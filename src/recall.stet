@@ -1,0 +1,134 @@
+// Brings footage back in place of its placeholder.
+import file_details
+import io
+import ./archive { Archive }
+import ./exchange
+import ./fingerprint { Fingerprint }
+import ./history { History }
+import ./placeholder { Placeholder }
+import ./show
+import ./store
+import ./survey
+
+pub table Refusal     | message: LogLine {
+  damaged_placeholder | "its placeholder is damaged"
+  missing_footage     | "its footage isn't on the slow disk"
+  damaged_footage     | "its footage on the slow disk is damaged"
+  no_room             | "the fast disk has no room for it"
+  other_disk          | "it's on another disk than the rest of the fast folder"
+}
+
+pub Refusal is Shown {
+  fn text(self) -> LogLine { @message }
+}
+
+// Recalls a placeholder, or all those below a folder. Returns false if any of them failed.
+pub fn run(archive: Archive, path: Str) -> Bool {
+  if archive.fast.stat(path)?.kind != :folder {
+    return recall_and_report(archive, path, is_named: true)
+  }
+
+  found = survey.below(archive.fast, path)
+  for problem in found.problems { Log.line("shelve: {problem}") }
+  var is_complete = found.problems.is_empty()
+  for file in found.files {
+    if file.may_be_placeholder() and not recall_and_report(archive, file.path, is_named: false) {
+      is_complete = false
+    }
+  }
+
+  is_complete
+}
+
+fn recall_and_report(archive: Archive, path: Str, is_named: Bool) -> Bool {
+  recalled = if_placeholder(archive, path) catch e {
+    Log.line("shelve: can't recall {path}: {e}")
+    return false
+  }
+
+  if recalled is some(past) {
+    Console.print(
+      "recalled {show.name(path)}: it stays for at least {past.grace_days.with_noun("day", "days")}"
+    )
+  } else if is_named {
+    Console.print("{show.name(path)} is already on the fast disk")
+  }
+
+  true
+}
+
+// Returns none if the file isn't a placeholder, as when another editor has just recalled it.
+fn if_placeholder(archive: Archive, path: Str) -> History? {
+  _turn = archive.take_turn()
+  file = archive.fast.open(path)
+  found = survey.Found { path, metadata: file_details.metadata_of(file) }
+  if not found.may_be_placeholder() { return none }
+
+  contents = file.read_all(placeholder.max_bytes)
+  origin = match placeholder.parse(contents) {
+    :intact(intact) => intact
+    :damaged => fail Refusal.damaged_placeholder
+    :other_file => return none
+  }
+
+  if found.metadata.device != file_details.metadata_of(archive.fast).device {
+    fail Refusal.other_disk
+  }
+
+  replace_with_footage(archive, found, fingerprint.of_bytes(contents), origin) catch e {
+    _ = exchange.settle(archive.fast)
+    fail e
+  }
+}
+
+fn replace_with_footage(
+  archive: Archive,
+  found: survey.Found,
+  outgoing: Fingerprint,
+  origin: Placeholder,
+) -> History {
+  // The placeholder gives way only to a copy with its fingerprint, whose grace period is saved.
+  claim before exchange.commit(_, swap, _) {
+    swap.incoming == origin.footage
+      and stage_footage(origin: origin) returned _
+      and Archive.save_ledger returned _
+  }
+
+  var ledger = archive.load_ledger()
+  stage_footage(archive, found.path, origin)
+
+  // The grace period begins once the copy is done, and is saved before any sweep can see the file.
+  draft = survey.sighting(archive.fast.open(exchange.draft), found.path)
+  past = ledger.record_recall(origin, draft, Clock.now(), archive.policy.grace_days)
+  archive.save_ledger(ledger)
+
+  swap = exchange.Swap { path: found.path, outgoing, incoming: origin.footage }
+  exchange.commit(archive.fast, swap, found.metadata)
+  past
+}
+
+fn stage_footage(archive: Archive, path: Str, origin: Placeholder) {
+  claim if succeeds {
+    last fingerprint.of_copy(_, _) returned copied and copied == origin.footage
+  }
+
+  stored = archive.slow.open(
+    store.path_of(origin.footage.sha256)
+  ) catch io.Error { reason: :missing, .. } {
+    fail Refusal.missing_footage
+  }
+
+  if stored.size() != origin.footage.bytes { fail Refusal.damaged_footage }
+
+  // Filling the disk to find this out would break everyone else's saves.
+  if Disk.free_space(archive.fast.handle) is :ok(free) and free < origin.footage.bytes {
+    fail Refusal.no_room
+  }
+
+  var copied: Fingerprint? = none
+  exchange.stage(archive.fast, path, origin.modified, add => {
+    copied = fingerprint.of_copy(stored, add)
+  })
+
+  if copied != origin.footage { fail Refusal.damaged_footage }
+}

@@ -1,0 +1,139 @@
+import sim
+import tasks
+import server/scenarios { CommandResult, main_host, read_file, remove_file, write_file }
+import ./scenes {
+  by_hand, contents_of, cut, footage_at, is_placeholder, pass_days, save, shelve, stored_path,
+  sweep_all, with_stored_episode,
+}
+
+fn recalled(path: Str, days: Int) -> CommandResult {
+  CommandResult { stdout: "recalled {path}: it stays for at least {days} days\n" }
+}
+
+fn refused(reason: Str) -> CommandResult {
+  CommandResult { exit_code: 1, stderr: "shelve: can't recall {reason}\n" }
+}
+
+fn expect_grace(path: Str, days: Int) {
+  pass_days(days - 1)
+  expect sweep_all().stdout.contains("in a grace period") and not is_placeholder(path)
+  pass_days(1)
+  expect sweep_all().stdout.contains("stored {path}") and is_placeholder(path)
+}
+
+test "renamed and copied placeholders all recall the footage" with scenarios {
+  with_stored_episode(() => {
+    by_hand(() => {
+      io.rename("fast/news", "fast/समाचार")
+      io.copy_file("fast/समाचार/1", "fast/copy")
+    })
+
+    expect shelve("recall fast/copy") == recalled("copy", 30)
+    expect shelve("recall fast/copy")
+      == CommandResult { stdout: "copy is already on the fast disk\n" }
+    expect shelve("recall fast") == recalled("समाचार/1", 60)
+    expect contents_of("copy") == cut("a") and contents_of("समाचार/1") == cut("a")
+  })
+}
+
+test "the grace period grows with each recall, through renames and edits" with scenarios {
+  with_stored_episode(() => {
+    expect shelve("recall fast/news/1") == recalled("news/1", 30)
+    by_hand(() => io.rename("fast/news/1", "fast/news/2"))
+    expect_grace("news/2", 30)
+
+    expect shelve("recall fast/news/2") == recalled("news/2", 60)
+    by_hand(() => io.save("fast/news/2", cut("b")))
+    expect_grace("news/2", 60)
+
+    expect shelve("recall fast/news/2") == recalled("news/2", 90)
+    expect_grace("news/2", 90)
+  })
+}
+
+test "an edit is stored afresh, even if it keeps the size and the time" with scenarios {
+  with_stored_episode(() => {
+    by_hand(() => io.copy_file("fast/news/1", "fast/older"))
+    expect shelve("recall fast/news/1").exit_code == 0
+    by_hand(() => {
+      was = file_details.metadata("fast/news/1", false) else panic("it was just recalled")
+      io.open_to_write("fast/news/1").write_at(0, cut("b"))
+      file_details.set_times("fast/news/1", was.modified, was.accessed)
+    })
+
+    expect_grace("news/1", 30)
+    expect shelve("recall fast").exit_code == 0
+    expect contents_of("news/1") == cut("b") and contents_of("older") == cut("a")
+  })
+}
+
+test "a recall that can't be exact leaves the placeholder" with scenarios {
+  with_stored_episode(() => {
+    save("broken", "shelve placeholder: this")
+    expect shelve("recall fast/broken") == refused("broken: its placeholder is damaged")
+    expect shelve("recall spare")
+      == refused("spare: it isn't among the episodes in the fast folder")
+
+    main_host().edit_disk(disk => { disk.free_bytes = 9000 })
+    expect shelve("recall fast/news/1") == refused("news/1: the fast disk has no room for it")
+    main_host().edit_disk(disk => { disk.free_bytes = 900_000 })
+
+    remove_file(stored_path(cut("a")))
+    expect shelve("recall fast/news/1") == refused("news/1: its footage isn't on the slow disk")
+    write_file(stored_path(cut("a")), cut("b", each(9, 10)))
+    expect shelve("recall fast/news/1")
+      == refused("news/1: its footage on the slow disk is damaged")
+    expect is_placeholder("news/1") and read_file("fast/.shelve/work/draft") is none
+  })
+}
+
+test "a lost or damaged ledger stops sweeps, and doesn't end grace periods" with scenarios {
+  with_stored_episode(() => {
+    expect shelve("recall fast/news/1").exit_code == 0
+    pass_days(20)
+    write_file("fast/.shelve/recalls.json", "")
+    expect sweep_all().exit_code == 2
+    remove_file("fast/.shelve/recalls.json")
+    expect sweep_all().exit_code == 2 and contents_of("news/1") == cut("a")
+  })
+}
+
+test "whatever fails during a recall, the footage comes back with its grace period" with scenarios {
+  with_stored_episode(() => {
+    result = simulate(() => shelve("recall fast/news/1"))
+    expect footage_at("news/1") == cut("a")
+    if result.exit_code != 0 { expect shelve("recall fast/news/1").exit_code == 0 }
+    expect contents_of("news/1") == cut("a")
+
+    pass_days(29)
+    expect sweep_all().stdout.contains("in a grace period: 1 file")
+  })
+}
+
+test "a file that's saved over a placeholder during its recall is kept" with scenarios {
+  with_stored_episode(() => {
+    last = 200
+    operation = each(1..=last)
+    (_, edited) = sim.pause_at_file_operation(
+      operation,
+      1m,
+      () => shelve("recall fast/news/1"),
+      _ => write_file("fast/news/1", cut("e")),
+    )
+
+    if operation == last { expect edited is none }  // So no operation was left out.
+    expect contents_of("news/1") == cut(if edited is none { "a" } else { "e" })
+  })
+}
+
+test "two editors and a sweep at once make one recall, which stays" with scenarios {
+  with_stored_episode(() => {
+    results = simulate(only: [], () => {
+      tasks.map_index(3, i => shelve(if i == 0 { "sweep" } else { "recall fast/news/1" }))
+    })
+
+    expect results.all(result => result.stderr == "")
+    expect results.count(result => result == recalled("news/1", 30)) == 1
+    expect_grace("news/1", 30)
+  })
+}
