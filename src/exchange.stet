@@ -15,7 +15,7 @@ import ./fingerprint { Fingerprint }
 import ./saved
 
 pub const folder = ".shelve/work"
-pub const rescued_folder = ".shelve/rescued"
+const rescued_folder = ".shelve/rescued"
 pub const draft = ".shelve/work/draft"
 const note_file = ".shelve/work/note.json"
 
@@ -129,6 +129,11 @@ fn rescue_draft(fast: io.Folder, path: Str) {
   fast.make_folders(rescued_folder)
   fast.rename_new(draft, "{rescued_folder}/{number}")
   Log.line("shelve: an edit of {path} was rescued as {fast.name_of("{rescued_folder}/{number}")}")
+}
+
+pub fn rescued_files(fast: io.Folder) -> List<Text> {
+  names = fast.list_names(rescued_folder) catch io.Error { reason: :missing, .. } { return [] }
+  names.map(name => "{rescued_folder}/{name}")
 }
 
 fn sync_folder_of(fast: io.Folder, path: Str) {

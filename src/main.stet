@@ -3,6 +3,7 @@ import cli
 import io
 import unix { FileInfo }
 import ./archive
+import ./audit
 import ./choice { Usage }
 import ./policy { Policy }
 import ./recall
@@ -15,11 +16,16 @@ type Subcommand =
   | init(Policy)          // pair the two folders, and save the settings
   | sweep(Sweep)          // if the fast disk is too full, move idle episodes to the slow one
   | recall(paths: Paths)  // bring back these placeholders, or all those in these folders
+  | audit(Audit)          // find unreferenced footage, and placeholders that lead nowhere
 
 type Paths = List<cli.File> where it.size > 0
 
 data Sweep {
   dry_run: Bool,  // only say what would move
+}
+
+data Audit {
+  deep: Bool,  // also read each placeholder's footage, and check its digest
 }
 
 Options is cli.Cli { fast as "FAST", slow as "SLOW", command as "COMMAND" }
@@ -84,6 +90,11 @@ fn run(fast: Path, slow: Path, command: Subcommand) -> u8 {
     }
     :sweep(options) => run_sweep(fast, slow, options.dry_run)
     :recall(paths) => run_recall(fast, slow, paths)
+    :audit(options) => if audit.run(archive.open(fast, slow), options.deep) {
+      0
+    } else {
+      exit_problems
+    }
   }
 }
 

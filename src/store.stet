@@ -1,9 +1,11 @@
 // The footage on the slow disk. Each cut is a plain file that's named by its digest, as in
 // footage/ab/abcd…, so an edit can never land on an older cut. Nothing here removes one.
+import file_trees
 import io
 import system
 import ./fingerprint { Digest, Fingerprint }
 import ./page_cache
+import ./saved
 
 pub const folder = "footage"
 const draft = "footage/incoming"
@@ -27,7 +29,7 @@ fn shelf_of(digest: Digest) -> Text { "{folder}/{digest.first_bytes(2)}" }
 pub fn path_of(digest: Digest) -> Text { "{shelf_of(digest)}/{digest}" }
 
 // Beside each cut is the path that it was stored from, for a person who has lost its placeholder.
-fn label_of(digest: Digest) -> Text { "{path_of(digest)}.name" }
+const label_ending = ".name"
 
 // Makes sure that the slow disk holds `footage`, and copies it from `episode` if it doesn't.
 // The caller has to have the archive's turn.
@@ -60,7 +62,7 @@ pub fn keep(slow: io.Folder, footage: Fingerprint, episode: io.File, name: Str) 
   }
 
   slow.make_folders(shelf_of(footage.sha256))
-  slow.save(label_of(footage.sha256), system.raw_name_bytes(name))
+  slow.save(path_of(footage.sha256) + label_ending, system.raw_name_bytes(name))
   slow.rename(draft, path_of(footage.sha256))
   Verified { footage }
 }
@@ -76,6 +78,24 @@ pub fn inspect(slow: io.Folder, footage: Fingerprint) -> Condition {
   }
 
   if found == footage { :sound } else { :damaged }
+}
+
+// The size of each file of footage, by its path.
+pub fn sizes(slow: io.Folder) -> Map<Text, Int> {
+  var found = Map<Text, Int>()
+  for entry in slow.walk(folder, enter: _ => true) {
+    path = "{folder}/{entry.name}"
+    is_our_own = path == draft
+      or path.ends_with(label_ending)
+      or file_trees.is_unfinished(path.cut_last('/').1 else path)
+    if entry.stat.kind is :file and not is_our_own { found[path] = entry.stat.size }
+  }
+
+  found
+}
+
+pub fn label(slow: io.Folder, path: Str) -> Text? {
+  system.decode_file_name(try saved.read_if_there(slow, path + label_ending))
 }
 
 fn write_draft(slow: io.Folder, episode: io.File, bytes: Size) {

@@ -48,6 +48,7 @@ cmp original 'fast/समाचार 1.mxf'
 cmp original fast/news/1.mxf
 stat -c '%a %y' fast/news/1.mxf > out
 expect_text out '640 2020-01-02 03:04:05.678'
+shelve 0 audit --deep
 
 # Neither a rename nor a save that replaces the file ends its grace period.
 mv 'fast/समाचार 1.mxf' fast/renamed.mxf
@@ -57,3 +58,7 @@ mv edited fast/news/1.mxf
 touch -d 2020-01-01 fast/renamed.mxf fast/news/1.mxf
 shelve 3 sweep
 expect_text out 'in a grace period: 2 files'
+
+rm fast/renamed.mxf
+shelve 1 audit
+expect_text out "unreferenced: ${stored#slow/} (3.0 MB), stored from news/1.mxf"

@@ -1,0 +1,125 @@
+// Finds stored footage that nothing refers to, and placeholders that lead nowhere.
+import io
+import ./archive { Archive }
+import ./exchange
+import ./fingerprint { Fingerprint }
+import ./mismatch { Reference }
+import ./placeholder
+import ./show
+import ./store
+import ./survey
+
+data FastSide {
+  placeholders: List<Reference> = [],
+  recalled: List<Reference> = [],
+  damaged: List<Text> = [],
+  problems: List<io.Error> = [],
+}
+
+// Returns true if all is well.
+pub fn run(archive: Archive, is_deep: Bool) -> Bool {
+  turn = archive.take_turn()
+  stored = store.sizes(archive.slow)
+  fast = read_fast_side(archive)
+  unreferenced = find_unreferenced(archive, fast, stored)
+  rescued = exchange.rescued_files(archive.fast)
+  _ = take turn  // Reading the footage can take hours, and needs no turn.
+
+  var findings = fast.damaged.map(path => "damaged placeholder: {path}")
+  for broken in mismatch.leading_nowhere(fast.placeholders, stored) {
+    findings.push(
+      describe(broken, if stored.has(broken.stored_at) { "damaged" } else { "missing" })
+    )
+  }
+
+  if is_deep {
+    for broken in with_wrong_contents(archive, fast.placeholders, stored) {
+      findings.push(describe(broken, "damaged"))
+    }
+  }
+
+  for path in unreferenced else [] {
+    label = store.label(archive.slow, path) else "an unknown path"
+    findings.push("unreferenced: {path} ({show.size(stored[path])}), stored from {label}")
+  }
+
+  for path in rescued { findings.push("rescued edit: {path}") }
+
+  for finding in findings { Console.print(show.name(finding)) }
+  for problem in fast.problems { Log.line("shelve: {problem}") }
+  if unreferenced is none {
+    Log.line("shelve: unreferenced footage isn't listed, as some of the fast folder can't be read")
+  }
+
+  placeholders =
+    (fast.placeholders.size + fast.damaged.size).with_noun("placeholder", "placeholders")
+  Console.print(
+    "checked {placeholders} and {stored.size.with_noun("stored cut", "stored cuts")}: {findings.size.with_noun("finding", "findings")}"
+  )
+  findings.is_empty() and unreferenced is not none
+}
+
+fn describe(broken: Reference, condition: Str) -> Text {
+  "leads nowhere: {broken.path}, as {broken.stored_at} is {condition}"
+}
+
+// Someone may delete what this lists, so it's none unless the whole fast folder could be read.
+// A survey can also miss a placeholder that's being moved, so a second one has to agree.
+fn find_unreferenced(archive: Archive, first: FastSide, stored: Map<Text, Int>) -> List<Text>? {
+  if not first.problems.is_empty() { return none }
+  references = first.placeholders + first.recalled
+  if mismatch.unreferenced(references, stored).is_empty() { return List<Text>() }
+
+  second = read_fast_side(archive)
+  if not second.problems.is_empty() { return none }
+  mismatch.unreferenced(references + second.placeholders + second.recalled, stored)
+}
+
+fn read_fast_side(archive: Archive) -> FastSide {
+  ledger = archive.load_ledger()
+  var found = survey.below(archive.fast)
+  sightings = found.sightings(archive.fast, ledger)
+  var side = FastSide { problems: found.problems }
+  for file in found.files {
+    if file.may_be_placeholder() {
+      contents = archive.fast.read(file.path, placeholder.max_bytes) catch problem {
+        if problem.reason is not :missing | :too_large { side.problems.push(problem) }
+        continue
+      }
+
+      match placeholder.parse(contents) {
+        :intact(intact) => side.placeholders.push(reference(file.path, intact.footage))
+        :damaged => side.damaged.push(file.path)
+        :other_file => {}
+      }
+    } else if sightings.get(file.path) is some(seen)
+        and ledger.origin_of(seen) is some(origin)
+        and file.metadata.size == origin.footage.bytes
+        and file.metadata.modified == origin.modified {
+      side.recalled.push(reference(file.path, origin.footage))
+    }
+  }
+
+  side
+}
+
+fn reference(path: Str, footage: Fingerprint) -> Reference {
+  Reference { path, footage, stored_at: store.path_of(footage.sha256) }
+}
+
+// Of the placeholders whose footage has the right size, those that a recall would refuse.
+fn with_wrong_contents(
+  archive: Archive,
+  placeholders: [Reference],
+  stored: Map<Text, Int>,
+) -> List<Reference> {
+  var conditions = Map<Text, store.Condition>(), broken = List<Reference>()
+  for link in placeholders {
+    if stored.get(link.stored_at) != link.footage.bytes { continue }
+    condition =
+      conditions.get_or_insert_by(link.stored_at, () => store.inspect(archive.slow, link.footage))
+    if condition is not :sound { broken.push(link) }
+  }
+
+  broken
+}
