@@ -8,6 +8,7 @@ import uuid
 import ./exchange
 import ./ledger { Ledger }
 import ./policy { Policy }
+import ./reserve
 import ./saved
 import ./store
 
@@ -58,6 +59,7 @@ pub fn create(fast_path: Path, slow_path: Path, policy: Policy) {
   slow.save(slow_id_file, id)
   fast.make_folders(state_folder, mode: 0o700)
   fast.make_folders(exchange.folder)
+  reserve.refill(fast)
   fast.save(policy_file, json.pretty(json.encode(policy)) + "\n")
   if not fast.exists(ledger_file) { fast.save(ledger_file, json.encode(Ledger.new())) }
   fast.save(fast_id_file, id)

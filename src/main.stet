@@ -7,6 +7,7 @@ import ./audit
 import ./choice { Usage }
 import ./policy { Policy }
 import ./recall
+import ./reserve
 import ./sweep
 
 // Moves idle episodes from the folder FAST to the folder SLOW, and recalls them on request.
@@ -44,7 +45,9 @@ fn measure(disk: Path) -> Usage {
 fn run_sweep(fast: Path, slow: Path, is_dry_run: Bool) -> u8 {
   opened = archive.open(fast, slow)
   _only_sweep = opened.wait_for_other_sweeps()
-  match sweep.run(opened, measure(fast), is_dry_run) {
+  outcome = sweep.run(opened, measure(fast), is_dry_run)
+  if not is_dry_run { reserve.refill(opened.fast) }
+  match outcome {
     :done => 0
     :had_problems => exit_problems
     :still_full => exit_still_full

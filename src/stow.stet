@@ -8,6 +8,7 @@ import ./fingerprint
 import ./history { History }
 import ./ledger { Ledger }
 import ./placeholder { EpisodeId, Placeholder }
+import ./reserve
 import ./store
 import ./survey { Found }
 
@@ -89,6 +90,7 @@ fn replace_with_placeholder(archive: Archive, found: Found, file: io.File, id: E
   footage = store.keep(archive.slow, fingerprint.of_file(file), file, found.path).footage
   modified = found.metadata.modified
   contents = Placeholder { footage, episode: id else footage.sha256, modified }.contents()
+  reserve.release_if_needed(archive.fast)
   exchange.stage(archive.fast, found.path, modified, add => add(contents))
 
   swap = exchange.Swap {

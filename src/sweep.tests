@@ -1,7 +1,7 @@
 import io
 import sim
 import tasks
-import server/scenarios { CommandResult, main_host, read_file, write_file }
+import server/scenarios { CommandResult, main_host, read_file, read_file_bytes, write_file }
 import ./scenes {
   by_hand, contents_of, cut, footage_at, is_placeholder, overfill, pass_days, save, shelve,
   stored_path, sweep_all, with_archive,
@@ -78,6 +78,21 @@ test "an episode stays if the slow disk is full, and the next sweep tries it aga
     expect result.stderr == "shelve: can't store news/1: the slow disk has no room for it\n"
     expect contents_of("news/1") == cut("a")
     expect sweep_all().stdout.starts_with("stored news/1")
+  })
+}
+
+test "a fast disk with no space at all can be swept" with scenarios {
+  with_idle_episode(() => {
+    // The simulated disks share their space, so this uses footage that's stored already.
+    expect sweep_all().stdout.starts_with("stored news/1")
+    save("repeat", cut("a"))
+    pass_days(15)
+    main_host().edit_disk(disk => { disk.free_bytes = 0 })
+    expect shelve("sweep").stdout.starts_with("stored repeat")
+    expect footage_at("repeat") == cut("a")
+
+    _ = sweep_all()
+    expect read_file_bytes("fast/.shelve/reserve") is not none
   })
 }
 
