@@ -1,6 +1,7 @@
 // shelve FAST SLOW COMMAND
 import cli
 import io
+import tasks
 import unix { FileInfo }
 import ./archive
 import ./audit
@@ -22,8 +23,13 @@ type Subcommand =
 type Paths = List<cli.File> where it.size > 0
 
 data Sweep {
-  dry_run: Bool,  // only say what would move
+  dry_run: Bool,        // only say what would move
+  interval: Interval?,  // keep running, and sweep again after this long
 }
+
+type Interval = Duration where it > 0s, "has to be more than 0s"
+
+Sweep is cli.Cli { interval as "--every TIME" }
 
 data Audit {
   deep: Bool,  // also read each placeholder's footage, and check its digest
@@ -51,6 +57,16 @@ fn run_sweep(fast: Path, slow: Path, is_dry_run: Bool) -> u8 {
     :done => 0
     :had_problems => exit_problems
     :still_full => exit_still_full
+  }
+}
+
+// A signal may end this at any moment, since the next run settles whatever it interrupted.
+fn keep_sweeping(fast: Path, slow: Path, is_dry_run: Bool, interval: Duration) -> u8 {
+  _ = archive.open(fast, slow)  // A mistake in the command line shouldn't be retried.
+  loop {
+    // Each round opens the archive again, to notice a new policy or a slow disk that's back.
+    _ = run_sweep(fast, slow, is_dry_run) catch e { Log.line("shelve: {e}") }
+    if tasks.sleep(interval) is not :woke { return 0 }
   }
 }
 
@@ -91,7 +107,9 @@ fn run(fast: Path, slow: Path, command: Subcommand) -> u8 {
       Console.print("ready: episodes will move when the fast disk is over {policy.high}% full")
       0
     }
-    :sweep(options) => run_sweep(fast, slow, options.dry_run)
+    :sweep(Sweep { dry_run, interval: none }) => run_sweep(fast, slow, dry_run)
+    :sweep(Sweep { dry_run, interval: some(interval) }) =>
+      keep_sweeping(fast, slow, dry_run, interval)
     :recall(paths) => run_recall(fast, slow, paths)
     :audit(options) => if audit.run(archive.open(fast, slow), options.deep) {
       0

@@ -1,7 +1,10 @@
 import io
 import sim
 import tasks
-import server/scenarios { CommandResult, main_host, read_file, read_file_bytes, write_file }
+import server/scenarios {
+  CommandResult, main_host, read_file, read_file_bytes, remove_file, start_command, wait,
+  write_file,
+}
 import ./scenes {
   by_hand, contents_of, cut, footage_at, is_placeholder, overfill, pass_days, save, shelve,
   stored_path, sweep_all, with_archive,
@@ -140,5 +143,23 @@ test "two sweeps at once lose nothing" with scenarios {
     expect results.all(result => result.stderr == "")
     expect results.sum(result => result.stdout.count("stored ")) == 3
     expect footage_at("news/1") == cut("a", 10) and footage_at("news/3") == cut("c", 20)
+  })
+}
+
+test "with --every, it waits for the threshold, and outlasts a missing slow disk" with scenarios {
+  with_idle_episode(() => {
+    overfill(0)
+    sweeper = start_command("fast slow sweep --every 10m")
+    wait(15m)
+    id = read_file("slow/archive-id") else panic("init wrote it")
+    remove_file("slow/archive-id")
+    overfill(1000)
+    wait(10m)
+    expect not is_placeholder("news/1") and sweeper.stderr().contains("is the slow disk mounted?")
+
+    write_file("slow/archive-id", id)
+    wait(10m)
+    expect is_placeholder("news/1") and sweeper.stdout().contains("stored news/1")
+    sweeper.signal(:term)
   })
 }
