@@ -24,7 +24,7 @@ pub fn bytes_to_free(usage: Usage, policy: Policy) -> Size {
 
 pub data Episode {
   path: Text,
-  bytes: Size,
+  bytes: Int,
   gain: Int,  // the space that a move would free, which is less for a sparse file
   links: Int,
   last_used: Moment,

@@ -43,7 +43,10 @@ const exit_still_full: u8 = 3
 
 fn measure(disk: Path) -> Usage {
   match FileInfo.disk_space(disk) {
-    :ok(space) => Usage { used: Size(space.total - space.free), available: Size(space.available) }
+    :ok(space) => Usage {
+      used: Size.of(space.total - space.free) else fail io.error(disk, :unsupported),
+      available: Size.of(space.available) else fail io.error(disk, :unsupported),
+    }
     :failed(reason) => fail io.error(disk, reason)
   }
 }

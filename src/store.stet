@@ -47,7 +47,6 @@ pub fn keep(slow: io.Folder, footage: Fingerprint, episode: io.File, name: Str) 
   // The only file that it removes is its own draft.
   claim before io.Folder.remove(_, path, _) { path == draft }
 
-  slow.remove(draft, durable: false)
   if inspect(slow, footage) is :sound {
     slow.sync(shelf_of(footage.sha256))  // Whoever named it may have been killed before this sync.
     return Verified { footage }
@@ -98,8 +97,14 @@ pub fn label(slow: io.Folder, path: Str) -> Text? {
   system.decode_file_name(try saved.read_if_there(slow, path + label_ending))
 }
 
-fn write_draft(slow: io.Folder, episode: io.File, bytes: Size) {
+// The caller has to have the archive's turn.
+pub fn require_room(slow: io.Folder, bytes: Int) {
+  slow.remove(draft, durable: false)  // A killed run may have left one.
   if Disk.free_space(slow.handle) is :ok(free) and free < bytes { fail Refusal.no_room }
+}
+
+fn write_draft(slow: io.Folder, episode: io.File, bytes: Size) {
+  require_room(slow, bytes)
   copied = slow.create_new(draft, replacing: none, mode: 0o400)
   episode.read_with(piece => copied.add(piece))
   copied.sync()

@@ -7,7 +7,7 @@ import ./exchange
 import ./fingerprint
 import ./history { History }
 import ./ledger { Ledger }
-import ./placeholder { EpisodeId, Placeholder }
+import ./placeholder { Placeholder }
 import ./reserve
 import ./store
 import ./survey { Found }
@@ -27,7 +27,7 @@ pub fn describe(found: Found, history: History?, now: Moment) -> choice.Episode 
   file = found.metadata
   choice.Episode {
     path: found.path,
-    bytes: Size(file.size),
+    bytes: file.size,
     gain: file.blocks * 512 - placeholder.max_bytes,
     links: file.links,
     last_used: choice.last_used(
@@ -63,7 +63,7 @@ pub fn if_still_idle(archive: Archive, path: Str) -> Outcome {
   if choice.reason_to_stay(episode, archive.policy, now) is not none { return :passed_over }
   if archive.fast.is_open_for_writing(path) else fail WritersUnknown {} { return :passed_over }
 
-  replace_with_placeholder(archive, found, file, ledger.origin_of(seen)?.episode) catch e {
+  replace_with_placeholder(archive, found, file, ledger.origin_of(seen)) catch e {
     _ = exchange.settle(archive.fast)
     if exchange.is_unchanged(archive.fast, path, found.metadata) {
       // Otherwise our own read would make it look busy, and the next sweep wouldn't try it again.
@@ -81,15 +81,22 @@ pub fn if_still_idle(archive: Archive, path: Str) -> Outcome {
 
 // The file is always read in full, so an edit since its recall is stored as a new cut. Only the
 // episode's id carries over, if it has one.
-fn replace_with_placeholder(archive: Archive, found: Found, file: io.File, id: EpisodeId?) {
+fn replace_with_placeholder(archive: Archive, found: Found, file: io.File, origin: Placeholder?) {
   // The swap that gives footage up is for the very footage that the store has verified.
   claim before exchange.commit(_, swap, _) {
     any store.keep(_, footage, _, _) returned _ { footage == swap.outgoing }
   }
 
+  // Without this, each sweep would read every idle episode for as long as the slow disk is full.
+  // A recalled one may be there already, and need no room.
+  if origin?.footage.bytes != found.metadata.size {
+    store.require_room(archive.slow, found.metadata.size)
+  }
+
   footage = store.keep(archive.slow, fingerprint.of_file(file), file, found.path).footage
   modified = found.metadata.modified
-  contents = Placeholder { footage, episode: id else footage.sha256, modified }.contents()
+  contents =
+    Placeholder { footage, episode: origin?.episode else footage.sha256, modified }.contents()
   reserve.release_if_needed(archive.fast)
   exchange.stage(archive.fast, found.path, modified, add => add(contents))
 

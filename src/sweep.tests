@@ -88,11 +88,12 @@ test "a fast disk with no space at all can be swept" with scenarios {
   with_idle_episode(() => {
     // The simulated disks share their space, so this uses footage that's stored already.
     expect sweep_all().stdout.starts_with("stored news/1")
-    save("repeat", cut("a"))
-    pass_days(15)
+    expect shelve("recall fast/news/1").exit_code == 0
+    pass_days(30)
+    expect shelve("audit").exit_code == 0
     main_host().edit_disk(disk => { disk.free_bytes = 0 })
-    expect shelve("sweep").stdout.starts_with("stored repeat")
-    expect footage_at("repeat") == cut("a")
+    expect shelve("sweep").stdout.starts_with("stored news/1")
+    expect footage_at("news/1") == cut("a")
 
     _ = sweep_all()
     expect read_file_bytes("fast/.shelve/reserve") is not none

@@ -33,6 +33,13 @@ shelve 3 sweep
 expect_text out "left news/1.mxf: it's in use"
 exec 7>&-
 
+# So does one whose copy can't be read back from the disk, and that failure doesn't count as a use.
+mkdir broken
+printf '#!/bin/sh\nexit 1\n' > broken/dd
+chmod +x broken/dd
+(PATH=$PWD/broken:$PATH; shelve 1 sweep)
+expect_text err "can't be verified"
+
 shelve 3 sweep
 expect_text out 'stored news/1.mxf (3.0 MB)'
 expect_text fast/news/1.mxf 'shelve placeholder'
