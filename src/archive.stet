@@ -54,6 +54,10 @@ pub fn create(fast_path: Path, slow_path: Path, policy: Policy) {
 
   if not is_unused(slow) { fail Unusable.slow_in_use }
 
+  if file_details.metadata_of(fast).device == file_details.metadata_of(slow).device {
+    Log.line("shelve: warning: both folders are on one disk, so moving episodes will free nothing")
+  }
+
   id = "{uuid.v4(Random.bytes(16))}\n"
   slow.make_folders(store.folder, mode: 0o700)
   slow.save(slow_id_file, id)

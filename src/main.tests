@@ -22,6 +22,13 @@ test "init refuses folders and settings that can't work" with scenarios {
   })
 }
 
+test "init warns if the slow folder is on the fast disk" with scenarios {
+  with_disks(() => {
+    result = run_command("fast spare init")
+    expect result.exit_code == 0 and result.stderr.contains("both folders are on one disk")
+  })
+}
+
 test "an interrupted init can be run again" with scenarios {
   with_disks(() => {
     _ = simulate(() => shelve("init"))

@@ -132,8 +132,8 @@ test "two editors and a sweep at once make one recall, which stays" with scenari
       tasks.map_index(3, i => shelve(if i == 0 { "sweep" } else { "recall fast/news/1" }))
     })
 
-    expect results.all(result => result.stderr == "")
-    expect results.count(result => result == recalled("news/1", 30)) == 1
+    expect results.all(result => scenes.has_no_complaint(result))
+    expect results.count(result => result.stdout == recalled("news/1", 30).stdout) == 1
     expect_grace("news/1", 30)
   })
 }

@@ -12,6 +12,7 @@ pub fn with_disks(story: fn()) {
   scenarios.run(main.main, autostart: false, other_programs: _ => 0, () => {
     main_host().edit_disk(disk => {
       for folder in ["fast", "slow", "spare"] { disk.folders[folder] = true }
+      disk.mount("slow")
     })
 
     story()
@@ -84,4 +85,9 @@ pub fn footage_at(path: Str) -> Text? {
 // Runs an editor's or an operator's file calls on the simulated machine.
 pub fn by_hand<E>(calls: fn() fails E) {
   main_host().run_function(() => calls() catch _ { expect false })
+}
+
+// A run that waits 10 s for another says so. Anything else on standard error is a complaint.
+pub fn has_no_complaint(result: CommandResult) -> Bool {
+  result.stderr.lines().all(line => line.starts_with("waiting for the lock on "))
 }

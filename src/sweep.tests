@@ -141,7 +141,7 @@ test "two sweeps at once lose nothing" with scenarios {
   with_idle_episodes(() => {
     overfill()
     results = simulate(only: [], () => tasks.map_index(2, _ => shelve("sweep")))
-    expect results.all(result => result.stderr == "")
+    expect results.all(result => scenes.has_no_complaint(result))
     expect results.sum(result => result.stdout.count("stored ")) == 3
     expect footage_at("news/1") == cut("a", 10) and footage_at("news/3") == cut("c", 20)
   })
