@@ -49,7 +49,13 @@ pub fn stage<E>(
 pub fn commit(fast: io.Folder, swap: Swap, was: Metadata) {
   fast.save(note_file, json.encode(swap))
   if not is_unchanged(fast, swap.path, was) { fail Refusal.changed }
-  if not fast.swap(draft, swap.path) { fail Refusal.cannot_swap }
+
+  // It's busy if someone has opened it for writing.
+  is_swapped = fast.swap(draft, swap.path) catch io.Error { reason: :busy, .. } {
+    fail Refusal.changed
+  }
+
+  if not is_swapped { fail Refusal.cannot_swap }
   if settle(fast) is :undone { fail Refusal.changed }
 }
 

@@ -43,6 +43,13 @@ test "a file that changed before the swap stays" {
   expect fast.read_text("show/1") == "cut" and fast.list_names(folder).is_empty()
 }
 
+test "a file that's open for writing stays" {
+  (fast, was) = staged()
+  _editor = fast.open_to_write("show/1")
+  expect commit(fast, expected_swap(), was) fails Refusal.changed
+  expect fast.read_text("show/1") == "old"
+}
+
 test "an edit that no timestamp shows is put back" {
   (fast, was) = staged()
   Fs.files["fast/show/1"] = copy "cut".bytes
