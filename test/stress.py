@@ -1,0 +1,95 @@
+#!/usr/bin/env python3
+"""Runs the built program on a large archive, and against kills and a busy editor."""
+import glob
+import hashlib
+import os
+import random
+import subprocess
+import time
+
+LONG_AGO = (1_500_000_000, 1_500_000_000)
+
+
+def start(archive, *words):
+    command = [os.environ["PROGRAM"], f"{archive}/fast", f"{archive}/slow", *words]
+    return subprocess.Popen(command, stdout=subprocess.PIPE, stderr=subprocess.PIPE, text=True)
+
+
+def finish(process, exit_code):
+    out, err = process.communicate()
+    assert process.returncode == exit_code, (process.args, process.returncode, out[-500:], err)
+    return out
+
+
+def digest(path):
+    with open(path, "rb") as file:
+        return hashlib.sha256(file.read()).hexdigest()
+
+
+def new_archive(archive, episodes, size):
+    """Returns each episode's digest, by its path. Every sweep moves all that it may."""
+    os.makedirs(f"{archive}/fast")
+    os.makedirs(f"{archive}/slow")
+    finish(start(archive, "init", "--high", "0", "--low", "0", "--min-bytes", "5000"), 0)
+    digests = {}
+    for number in range(episodes):
+        path = f"{archive}/fast/{number}.mxf"
+        with open(path, "wb") as file:
+            file.write(os.urandom(size))
+        digests[path] = digest(path)
+        os.utime(path, LONG_AGO)
+    return digests
+
+
+def expect_everything_back(archive, digests):
+    finish(start(archive, "recall", *digests), 0)
+    assert {path: digest(path) for path in digests} == digests
+
+
+def many_files():
+    digests = new_archive("many", 100, 20_000)
+    for show in range(100):
+        os.makedirs(f"many/fast/show {show}")
+        for number in range(200):
+            open(f"many/fast/show {show}/{number}.srt", "w").close()
+    assert finish(start("many", "sweep"), 3).count("stored ") == 100
+    finish(start("many", "audit", "--deep"), 0)
+    expect_everything_back("many", digests)
+
+
+def kills():
+    digests = new_archive("kills", 20, 5_000_000)
+    for words in [["sweep"], ["recall", "kills/fast"]]:
+        for _ in range(15):
+            process = start("kills", *words)
+            time.sleep(random.uniform(0, 0.06))
+            process.kill()
+            process.communicate()
+    expect_everything_back("kills", digests)
+    assert os.listdir("kills/fast/.shelve/work") == []
+
+
+def busy_editor():
+    """Edits episodes in place during a sweep, and puts their times back so that they look idle."""
+    digests = new_archive("edits", 20, 2_000_000)
+    last_edits = {}
+    sweep = start("edits", "sweep")
+    while sweep.poll() is None:
+        path = random.choice(list(digests))
+        with open(path, "r+b", buffering=0) as file:
+            if os.fstat(file.fileno()).st_size == 2_000_000:
+                last_edits[path] = os.urandom(16)
+                file.write(last_edits[path])
+                os.utime(file.fileno(), LONG_AGO)
+        time.sleep(0.001)
+    finish(sweep, 3)
+    finish(start("edits", "recall", *digests), 0)
+    for path, edit in last_edits.items():
+        # An edit is rescued if the editor also has the placeholder open as it's being put back.
+        places = [path] + glob.glob("edits/fast/.shelve/rescued/*")
+        assert any(open(place, "rb").read(16) == edit for place in places), path
+
+
+many_files()
+kills()
+busy_editor()
