@@ -4,7 +4,6 @@ import ./archive { Archive }
 import ./exchange
 import ./fingerprint { Fingerprint }
 import ./mismatch { Reference }
-import ./placeholder
 import ./show
 import ./store
 import ./survey
@@ -82,12 +81,12 @@ fn read_fast_side(archive: Archive) -> FastSide {
   var side = FastSide { problems: found.problems }
   for file in found.files {
     if file.may_be_placeholder() {
-      contents = archive.fast.read(file.path, placeholder.max_bytes) catch problem {
-        if problem.reason is not :missing | :too_large { side.problems.push(problem) }
+      reading = file.read_placeholder(archive.fast) catch problem {
+        side.problems.push(problem)
         continue
       }
 
-      match placeholder.parse(contents) {
+      match reading {
         :intact(intact) => side.placeholders.push(reference(file.path, intact.footage))
         :damaged => side.damaged.push(file.path)
         :other_file => {}

@@ -28,16 +28,32 @@ pub fn run(archive: Archive, path: Str) -> Bool {
     return recall_and_report(archive, path, is_named: true)
   }
 
-  found = survey.below(archive.fast, path)
-  for problem in found.problems { Log.line("shelve: {problem}") }
-  var is_complete = found.problems.is_empty()
-  for file in found.files {
-    if file.may_be_placeholder() and not recall_and_report(archive, file.path, is_named: false) {
-      is_complete = false
-    }
+  (placeholders, problems) = placeholders_below(archive, path)
+  for problem in problems { Log.line("shelve: {problem}") }
+  var is_complete = problems.is_empty()
+  for found in placeholders {
+    if not recall_and_report(archive, found, is_named: false) { is_complete = false }
   }
 
   is_complete
+}
+
+// Other files are left out here, in one turn, since during a sweep each turn waits for a whole
+// move.
+fn placeholders_below(archive: Archive, folder: Str) -> (List<Text>, List<io.Error>) {
+  _turn = archive.take_turn()
+  found = survey.below(archive.fast, folder)
+  var paths = List<Text>(), problems = copy found.problems
+  for file in found.files {
+    reading = file.read_placeholder(archive.fast) catch problem {
+      problems.push(problem)
+      continue
+    }
+
+    if reading is not :other_file { paths.push(file.path) }
+  }
+
+  (paths, problems)
 }
 
 fn recall_and_report(archive: Archive, path: Str, is_named: Bool) -> Bool {

@@ -36,6 +36,17 @@ test "renamed and copied placeholders all recall the footage" with scenarios {
   })
 }
 
+test "a folder's recall goes on past a bad placeholder, and ignores other files" with scenarios {
+  with_stored_episode(() => {
+    save("news/0", "shelve placeholder: this")
+    save("news/subtitles", "a few words")
+    expect shelve("recall fast/news") == CommandResult {
+      ..refused("news/0: its placeholder is damaged"),
+      stdout: recalled("news/1", 30).stdout,
+    }
+  })
+}
+
 test "the grace period grows with each recall, through renames and edits" with scenarios {
   with_stored_episode(() => {
     expect shelve("recall fast/news/1") == recalled("news/1", 30)

@@ -11,6 +11,19 @@ pub data Found { path: Text, metadata: Metadata }
 
 pub fn Found.may_be_placeholder(self) -> Bool { @metadata.size <= placeholder.max_bytes }
 
+// A file that has gone or grown since the survey is no placeholder.
+pub fn Found.read_placeholder(self, fast: io.Folder) -> placeholder.Reading {
+  if not @may_be_placeholder() { return :other_file }
+  contents = fast.read(@path, placeholder.max_bytes) catch io.Error {
+    reason: :missing | :too_large,
+    ..,
+  } {
+    return :other_file
+  }
+
+  placeholder.parse(contents)
+}
+
 // A survey with problems may have missed some files.
 pub data Survey { files: List<Found> = [], problems: List<io.Error> = [] }
 
