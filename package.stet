@@ -5,3 +5,8 @@ limits src/main.stet
   may read args
   may edit $1, $2
   may run dd iflag=nocache count=0 status=none *
+
+  // The claims about what's replaced are on these modules' calls.
+  only src/stow, src/recall may use src/exchange.commit
+  only src/exchange may use io.Folder.swap
+  only src/page_cache may use programs

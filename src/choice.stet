@@ -76,6 +76,9 @@ pub fn last_used(modified: Moment, accessed: Moment, changed: Moment, now: Momen
   claim if modified <= now { result >= modified }
   claim if accessed <= now { result >= accessed }
   claim if changed <= now { result <= now }
+  claim result == modified
+    or result == accessed
+    or (result == changed and (modified > now or accessed > now))
 
   written = if modified > now { changed } else { modified }
   seen = if accessed > now { changed } else { accessed }

@@ -38,8 +38,7 @@ pub fn run(archive: Archive, path: Str) -> Bool {
   is_complete
 }
 
-// Other files are left out here, in one turn, since during a sweep each turn waits for a whole
-// move.
+// This sorts the files in one turn, since during a sweep each turn waits for a whole move.
 fn placeholders_below(archive: Archive, folder: Str) -> (List<Text>, List<io.Error>) {
   _turn = archive.take_turn()
   found = survey.below(archive.fast, folder)
@@ -107,7 +106,11 @@ fn replace_with_footage(
   claim before exchange.commit(_, swap, _) {
     swap.incoming == origin.footage
       and stage_footage(origin: origin) returned _
-      and Archive.save_ledger returned _
+      and any Archive.save_ledger(_, saved) returned _ {
+        any survey.sighting(_, path) returned seen {
+          path == swap.path and saved.history_of(seen) is not none
+        }
+      }
   }
 
   var ledger = archive.load_ledger()
@@ -128,9 +131,8 @@ fn stage_footage(archive: Archive, path: Str, origin: Placeholder) {
     last fingerprint.of_copy(_, _) returned copied and copied == origin.footage
   }
 
-  stored = archive.slow.open(
-    store.path_of(origin.footage.sha256)
-  ) catch io.Error { reason: :missing, .. } {
+  source = store.path_of(origin.footage.sha256)
+  stored = archive.slow.open(source) catch io.Error { reason: :missing, .. } {
     fail Refusal.missing_footage
   }
 

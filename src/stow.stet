@@ -44,8 +44,10 @@ pub fn describe(found: Found, history: History?, now: Moment) -> choice.Episode 
 pub fn if_still_idle(archive: Archive, path: Str) -> Outcome {
   // Nothing is replaced unless the rules let it move, by the history that the ledger has for it.
   claim before replace_with_placeholder(_, _, _, _) {
-    any choice.reason_to_stay(judged, _, _) returned reason {
+    any choice.reason_to_stay(judged, policy, at) returned reason {
       reason is none
+        and policy == archive.policy
+        and Clock.now returned at
         and judged.path == path
         and any Ledger.history_of(_, seen) returned past {
           seen.path == path and past == judged.history
