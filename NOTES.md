@@ -13,3 +13,18 @@
 5. A recalled episode stays on the fast disk for its full grace period, which grows with each recall.
 6. Nothing moves until the fast disk passes its threshold. Then only idle episodes move, and no more of them than it takes.
 7. An audit reports all stored footage that nothing refers to, and every placeholder that leads nowhere.
+
+## Other rules
+- An episode is any regular file of at least `min_bytes`. A sweep leaves hidden files and folders, symbolic links, files with several hard links, files that are open for writing, and other disks that are mounted inside the fast folder.
+- Idle time counts from the later of a file's modification and access times. A date in the future gives way to the file's change time. On a disk that's mounted `noatime`, only edits count.
+- A sweep that's killed may leave the episode that it was reading looking used, so that it waits out its idle days again.
+- A placeholder takes its episode's owner, permissions, attributes and modification time. Recalled footage takes the first three from the placeholder, and gets its own modification time back.
+- A placeholder has to be inside the fast folder to be recalled. Asking for a file that's already there succeeds, and isn't a recall.
+- Copies of a placeholder, and all the cuts of an episode, share one history. So recalling one renews the grace period of the others that are on the fast disk.
+- A recall that's interrupted after its copy was made counts as a recall.
+- A recalled file keeps its history when it's renamed, edited in place or saved over, and a new file under its name is taken for its new cut. If it's both renamed and replaced with no sweep in between, it's taken for a new episode, and so is a copy of it.
+- A recalled file refers to its stored copy until its size or modification time changes. After that the audit lists the old cut, unless a placeholder leads to it.
+- If any of the fast folder can't be read, the audit says so, and lists no footage as unreferenced.
+- If an edit arrives during a swap and can't be put back under its name, it's kept in .shelve/rescued, and the audit lists it until someone moves it.
+- If the recall history is missing or damaged, no command but `init` runs, since guessing would end grace periods.
+- 256 KiB of the fast disk is held back, so that a sweep can begin on a disk that's completely full.
