@@ -7,8 +7,7 @@ import ./history { History }
 import ./placeholder { EpisodeId, Placeholder }
 import ./policy { GraceDays }
 
-// A deleted file's inode is soon reused, so `born`, its birth time, goes with it. Not every disk
-// keeps one.
+// A deleted file's inode is soon reused, so `born`, its birth time, goes with it.
 pub data Sighting { path: Text, inode: Int, born: Int? }
 
 data Link { origin: Placeholder, born: Int? }
@@ -35,7 +34,10 @@ pub fn Ledger.may_know(self, path: Str, inode: Int) -> Bool {
 
 // The placeholder that this file was recalled from, before any edits.
 pub fn Ledger.origin_of(self, file: Sighting) -> Placeholder? {
-  if @by_inode.get(file.inode) is some(link) and link.born == file.born { return link.origin }
+  if @by_inode.get(file.inode) is some(link) and (link.born is none or link.born == file.born) {
+    return link.origin
+  }
+
   @by_path.get(file.path)
 }
 

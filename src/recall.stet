@@ -2,6 +2,7 @@
 import file_details
 import io
 import ./archive { Archive }
+import ./birth
 import ./exchange
 import ./fingerprint { Fingerprint }
 import ./history { History }
@@ -117,8 +118,10 @@ fn replace_with_footage(
   stage_footage(archive, found.path, origin)
 
   // The grace period begins once the copy is done, and is saved before any sweep can see the file.
-  draft = survey.sighting(archive.fast.open(exchange.draft), found.path)
-  past = ledger.record_recall(origin, draft, Clock.now(), archive.policy.grace_days)
+  draft = archive.fast.open(exchange.draft)
+  birth.mark(draft)
+  seen = survey.sighting(draft, found.path)
+  past = ledger.record_recall(origin, seen, Clock.now(), archive.policy.grace_days)
   archive.save_ledger(ledger)
 
   swap = exchange.Swap { path: found.path, outgoing, incoming: origin.footage }

@@ -62,6 +62,20 @@ test "the grace period grows with each recall, through renames and edits" with s
   })
 }
 
+test "a new episode that gets a deleted one's inode doesn't get its grace period" with scenarios {
+  with_stored_episode(() => {
+    expect shelve("recall fast/news/1").exit_code == 0
+    inode = main_host().run_function(() => io.stat("fast/news/1")?.inode)
+    remove_file("fast/news/1")
+    expect sweep_all().stderr == ""
+    for number in 0..5 { save("new-{number}", cut("b")) }
+    expect main_host().run_function(() => io.list("fast").any(entry => entry.stat.inode == inode))
+
+    pass_days(14)
+    expect sweep_all().stdout.count("stored ") == 5
+  })
+}
+
 test "an edit is stored afresh, even if it keeps the size and the time" with scenarios {
   with_stored_episode(() => {
     by_hand(() => io.copy_file("fast/news/1", "fast/older"))

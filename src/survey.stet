@@ -1,8 +1,9 @@
 // Finds the editors' files on the fast disk. Symbolic links aren't followed.
 import file_details
 import io
-import unix { FileInfo, Metadata }
+import unix { Metadata }
 import ./archive
+import ./birth
 import ./ledger { Ledger, Sighting }
 import ./placeholder
 
@@ -52,24 +53,27 @@ pub fn below(fast: io.Folder, folder: Str = "") -> Survey {
 }
 
 pub fn sighting(file: io.File, path: Str) -> Sighting {
-  born = match FileInfo.id_of(file.handle) {
-    :ok(identity) => identity.created
-    :unsupported => none
-    :failed(reason) => fail file.error(reason)
-  }
-
-  Sighting { path, inode: file.stat().inode, born }
+  Sighting { path, inode: file.stat().inode, born: birth.of(file) }
 }
 
 // The files that may have been recalled, by path. No others are opened, as that would interrupt a
-// file server's clients. One that can't be opened is added to the problems.
-pub fn Survey.sightings(edit self, fast: io.Folder, ledger: Ledger) -> Map<Text, Sighting> {
+// file server's clients. One that can't be opened is added to the problems. Pass `marks` if the
+// ledger is to remember them.
+pub fn Survey.sightings(
+  edit self,
+  fast: io.Folder,
+  ledger: Ledger,
+  marks: Bool = false,
+) -> Map<Text, Sighting> {
   var seen = Map<Text, Sighting>()
   for file in @files {
     if file.may_be_placeholder() or not ledger.may_know(file.path, file.metadata.inode) { continue }
-    seen[file.path] = sighting(fast.open(file.path), file.path) catch problem {
+    {
+      opened = fast.open(file.path)
+      if marks and birth.of(opened) is none { birth.mark(opened) }
+      seen[file.path] = sighting(opened, file.path)
+    } catch problem {
       if problem.reason is not :missing { @problems.push(problem) }
-      continue
     }
   }
 

@@ -73,7 +73,7 @@ fn take_stock(archive: Archive, is_dry_run: Bool) -> Stock {
   _turn = archive.take_turn()
   ledger = archive.load_ledger()
   var found = survey.below(archive.fast)
-  sightings = found.sightings(archive.fast, ledger)
+  sightings = found.sightings(archive.fast, ledger, marks: not is_dry_run)
   now = Clock.now()
   followed = ledger.following(sightings.values(), found.problems.is_empty(), now)
   if followed != ledger and not is_dry_run {
