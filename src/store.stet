@@ -39,6 +39,17 @@ pub fn keep(slow: io.Folder, footage: Fingerprint, episode: io.File, name: Str) 
     result.footage == footage and last read_back(_, _) returned footage
   }
 
+  // That copy is under the name that a placeholder for this footage leads to.
+  claim if succeeds {
+    read_back(_, path_of(footage.sha256)) returned footage
+      or io.Folder.rename(_, draft, path_of(footage.sha256), true) returned _
+  }
+
+  // A copy is synced before it's read back, or the read would come from memory.
+  claim before read_back(_, path) {
+    if path == draft { write_draft returned _ } else { io.Folder.sync(_, path) returned _ }
+  }
+
   // No copy gets a name in the store, or replaces a damaged one, until it has been verified.
   claim before io.Folder.rename(_, from, to, _, _) {
     to == path_of(footage.sha256) and last read_back(_, from) returned footage
@@ -48,7 +59,8 @@ pub fn keep(slow: io.Folder, footage: Fingerprint, episode: io.File, name: Str) 
   claim before io.Folder.remove(_, path, _) { path == draft }
 
   if inspect(slow, footage) is :sound {
-    slow.sync(shelf_of(footage.sha256))  // Whoever named it may have been killed before this sync.
+    // Whoever named it, or its shelf, may not have synced that.
+    slow.sync_all([shelf_of(footage.sha256), folder])
     return Verified { footage }
   }
 
@@ -68,7 +80,11 @@ pub fn keep(slow: io.Folder, footage: Fingerprint, episode: io.File, name: Str) 
 
 // Reads a stored copy in full. One that the disk can't read is damaged.
 pub fn inspect(slow: io.Folder, footage: Fingerprint) -> Condition {
-  found = read_back(slow, path_of(footage.sha256)) catch io.Error(e) {
+  path = path_of(footage.sha256)
+  found = {
+    slow.sync(path)  // Someone may just have put it back from a backup.
+    read_back(slow, path)
+  } catch io.Error(e) {
     match e.reason {
       :missing => return :missing
       :other => return :damaged
@@ -104,6 +120,14 @@ pub fn require_room(slow: io.Folder, bytes: Int) {
 }
 
 fn write_draft(slow: io.Folder, episode: io.File, bytes: Size) {
+  // The draft is synced, with nothing added to it afterward.
+  claim before io.File.add(_, _) { io.File.sync never called }
+  claim if succeeds {
+    any io.Folder.create_new(_, path) returned created {
+      path == draft and any io.File.sync(synced) returned _ { synced.name == created.name }
+    }
+  }
+
   require_room(slow, bytes)
   copied = slow.create_new(draft, replacing: none, mode: 0o400)
   episode.read_with(piece => copied.add(piece))
@@ -111,6 +135,19 @@ fn write_draft(slow: io.Folder, episode: io.File, bytes: Size) {
 }
 
 fn read_back(slow: io.Folder, path: Str) -> Fingerprint {
+  // The answer comes from a read of that file, which begins once its cache has been dropped.
+  claim before fingerprint.of_file(file) {
+    any page_cache.drop_file(dropped) returned _ { dropped.name == file.name }
+  }
+
+  claim if succeeds {
+    any io.Folder.open(_, opened) returned file {
+      opened == path and any fingerprint.of_file(hashed) returned found {
+        hashed.name == file.name and found == result
+      }
+    }
+  }
+
   file = slow.open(path)
   page_cache.drop_file(file)
   fingerprint.of_file(file)

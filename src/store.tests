@@ -56,3 +56,23 @@ test "a copy that could only be read back from memory isn't kept" {
   expect keep_cut(slow) fails page_cache.NotDropped { .. }
   expect slow.list_names(folder).is_empty()
 }
+
+test "a new copy is on the disk by the time that it's read back" {
+  slow = slow_disk()
+  io.save("episode", cut)
+  write_draft(slow, io.open("episode"), cut.size)
+  slow.sync(folder)  // This keeps its name, and not its bytes.
+  Disk.restart(each(0..10))
+  expect Fs.files["slow/{draft}"] == cut.bytes
+}
+
+test "a copy that was just put back by hand outlasts a power cut once it's verified" {
+  slow = slow_disk()
+  digest = fingerprint.of_bytes(cut).sha256
+  slow.make_folders(shelf_of(digest), durable: false)
+  slow.create_new(path_of(digest), replacing: none).add(cut)  // Like cp, this syncs nothing.
+  io.save("episode", cut, durable: false)
+  _ = keep(slow, fingerprint.of_bytes(cut), io.open("episode"), "news/1.mxf")
+  Disk.restart(each(0..10))
+  expect Fs.files.get(stored_path()) == cut.bytes
+}

@@ -40,6 +40,11 @@ chmod +x broken/dd
 (PATH=$PWD/broken:$PATH; shelve 1 sweep)
 expect_text err "can't be verified"
 
+# This dd plays a disk that holds other bytes than the cache did, so the copy has to be read after it.
+printf '#!/bin/sh\nchmod u+w /dev/stdin\nprintf damage 1<> /dev/stdin\n' > broken/dd
+(PATH=$PWD/broken:$PATH; shelve 1 sweep)
+expect_text err "didn't read back the same"
+
 shelve 3 sweep
 expect_text out 'stored news/1.mxf (3.0 MB)'
 expect_text fast/news/1.mxf 'shelve placeholder'
