@@ -2,7 +2,7 @@
 import io
 import server/scenarios { remove_file }
 import ./scenes {
-  by_hand, cut, footage_at, is_placeholder, pass_days, save, shelve, sweep_all, with_archive,
+  by_hand, cut, footage_at, is_placeholder, pass_days, save, shelve, sweep_all, watch, with_archive,
 }
 
 table Slot {
@@ -21,6 +21,7 @@ table Wait     | days: Int {
 type Step =
   | ingest(Slot)
   | edit_file(Slot, in_place: Bool)
+  | watch(Slot)
   | rename(Slot)
   | copy_placeholder(Slot)
   | delete(Slot)
@@ -59,6 +60,7 @@ fn Model.take_step(edit self, step: Step) {
       @files[name] = File { episode: @serial, cut: @serial, used_on: @today }
     }
     :edit_file(slot, _)
+        | :watch(slot)
         | :rename(slot)
         | :copy_placeholder(slot)
         | :delete(slot)
@@ -81,6 +83,10 @@ fn Model.act_on(edit self, slot: Slot, name: Str, file: File, step: Step) {
       })
 
       @files[name] = File { ..file, cut: @serial, used_on: @today }
+    }
+    :watch(_) => {
+      watch(name)
+      @files[name] = File { ..file, used_on: @today }
     }
     :rename(_) => {
       new_name = @new_name(slot)

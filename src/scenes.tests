@@ -1,7 +1,9 @@
 // Helpers for the tests that run the real main on a simulated machine.
 import codec
+import file_details
 import io
 import sha256
+import system { FileTime }
 import server/scenarios {
   CommandResult, day, main_host, move_clock, read_file, run_command, write_file,
 }
@@ -41,6 +43,14 @@ pub fn save(path: Str, contents: Str) {
 }
 
 pub fn contents_of(path: Str) -> Text? { read_file("fast/{path}") }
+
+// Does what Linux does when a player reads the file, since the simulated disk doesn't note reads.
+pub fn watch(path: Str) {
+  by_hand(() => {
+    fast = io.Folder.open_to_edit("fast")
+    file_details.set_metadata(fast, path, accessed: FileTime.of(Clock.now()))
+  })
+}
 
 pub fn pass_days(days: Int) { move_clock(day * days) }
 

@@ -8,6 +8,7 @@ import ./fingerprint
 import ./history { History }
 import ./ledger { Ledger }
 import ./placeholder { Placeholder }
+import ./policy { IdleDays }
 import ./reserve
 import ./store
 import ./survey { Found }
@@ -24,6 +25,21 @@ pub WritersUnknown is Shown {
 }
 
 pub fn describe(found: Found, history: History?, now: Moment) -> choice.Episode {
+  // Watching an episode uses it, as editing it does.
+  claim if found.metadata.accessed.moment() <= now {
+    result.last_used >= found.metadata.accessed.moment()
+  }
+
+  claim if found.metadata.modified.moment() <= now {
+    result.last_used >= found.metadata.modified.moment()
+  }
+
+  // Nothing else does, such as a rename, unless one of those dates is in the future.
+  claim result.last_used == found.metadata.accessed.moment()
+    or result.last_used == found.metadata.modified.moment()
+    or found.metadata.accessed.moment() > now
+    or found.metadata.modified.moment() > now
+
   file = found.metadata
   choice.Episode {
     path: found.path,
@@ -40,6 +56,10 @@ pub fn describe(found: Found, history: History?, now: Moment) -> choice.Episode 
   }
 }
 
+spec fn is_recent(date: Moment, days: IdleDays, now: Moment) -> Bool {
+  date <= now and now - date < 24h * days
+}
+
 // Hours may have passed since the episode was chosen, so it's judged again.
 pub fn if_still_idle(archive: Archive, path: Str) -> Outcome {
   // Nothing is replaced unless the rules let it move, by the history that the ledger has for it.
@@ -53,6 +73,19 @@ pub fn if_still_idle(archive: Archive, path: Str) -> Outcome {
           seen.path == path and past == judged.history
         }
     }
+  }
+
+  // So by its own dates, nobody has watched or edited that file within the idle days.
+  claim before replace_with_placeholder(_, found, file, _) {
+    found.path == path
+      and any io.Folder.open(_, name) returned opened { name == path and opened.name == file.name }
+      and any file_details.metadata_of<io.File>(asked) returned metadata {
+        asked.name == file.name and metadata == found.metadata
+      }
+      and any Clock.now returned now {
+        not is_recent(found.metadata.accessed.moment(), archive.policy.idle_days, now)
+          and not is_recent(found.metadata.modified.moment(), archive.policy.idle_days, now)
+      }
   }
 
   _turn = archive.take_turn()

@@ -2,12 +2,12 @@ import io
 import sim
 import tasks
 import server/scenarios {
-  CommandResult, main_host, read_file, read_file_bytes, remove_file, start_command, wait,
-  write_file,
+  CommandResult, main_host, read_file, read_file_bytes, remove_file, set_disk_fault, start_command,
+  wait, wait_for, write_file,
 }
 import ./scenes {
   by_hand, contents_of, cut, footage_at, is_placeholder, overfill, pass_days, save, shelve,
-  stored_path, sweep_all, with_archive,
+  stored_path, sweep_all, watch, with_archive,
 }
 
 fn with_idle_episodes(story: fn()) {
@@ -62,6 +62,28 @@ test "a sweep that can't free enough says what it had to leave" with scenarios {
       exit_code: 3,
       stdout: "freed 0 B, with 100.0 MB needed\ntoo small: 1 file\nhard-linked: 2 files\nused lately: 1 file\n",
     }
+  })
+}
+
+test "an old episode that's watched stays for its idle days" with scenarios {
+  with_idle_episode(() => {
+    watch("news/1")
+    pass_days(13)
+    expect sweep_all().stdout.ends_with("used lately: 1 file\n") and not is_placeholder("news/1")
+    pass_days(1)
+    expect sweep_all().stdout.starts_with("stored news/1")
+  })
+}
+
+test "an episode that's watched after the sweep chose it stays" with scenarios {
+  with_idle_episodes(() => {
+    overfill()
+    set_disk_fault(:slow(1s))
+    sweeper = start_command("fast slow sweep")
+    wait_for(1m, () => is_placeholder("news/2"))
+    watch("news/1")
+    expect sweeper.wait_for_exit(5m) == 3
+    expect sweeper.stdout().contains("left news/1: it's in use\n") and not is_placeholder("news/1")
   })
 }
 

@@ -27,6 +27,12 @@ cp original fast/news/today.mxf
 chmod 640 fast/news/1.mxf
 touch -d '2020-01-02 03:04:05.678' fast/news/1.mxf
 
+# This one is as old, but an editor watches it. A disk that's mounted noatime has to be told so.
+cp original fast/news/watched.mxf
+touch -d 2020-01-01 fast/news/watched.mxf
+cmp original fast/news/watched.mxf
+stat -c %x fast/news/watched.mxf | grep -qv ^2020 || touch -a fast/news/watched.mxf
+
 # A file that's open for writing stays, however old it looks.
 exec 7>> fast/news/1.mxf
 shelve 3 sweep
@@ -49,6 +55,7 @@ shelve 3 sweep
 expect_text out 'stored news/1.mxf (3.0 MB)'
 expect_text fast/news/1.mxf 'shelve placeholder'
 cmp original fast/news/today.mxf
+cmp original fast/news/watched.mxf
 digest=$(sha256sum < original | cut -c1-64)
 stored=slow/footage/$(echo "$digest" | cut -c1-2)/$digest
 cmp original "$stored"
