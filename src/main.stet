@@ -42,6 +42,14 @@ const exit_cannot_run: u8 = 2
 const exit_still_full: u8 = 3
 
 fn measure(disk: Path) -> Usage {
+  // These are df's Used and Avail, so space that's reserved for root is neither.
+  claim if succeeds {
+    last FileInfo.disk_space(asked) returned :ok(space)
+      and identical(asked, disk)
+      and result.used + space.free == space.total
+      and result.available == space.available
+  }
+
   match FileInfo.disk_space(disk) {
     :ok(space) => Usage {
       used: Size.of(space.total - space.free) else fail io.error(disk, :unsupported),

@@ -1,3 +1,4 @@
+import unix { DiskSpace }
 import server/scenarios { CommandResult, read_file, remove_file, run_command, write_file }
 import ./scenes { refusal, shelve, with_archive, with_disks }
 
@@ -49,4 +50,12 @@ test "nothing runs on the wrong slow disk, or with a damaged policy" with scenar
     expect shelve("sweep")
       == refusal("the slow folder has no archive-id: is the slow disk mounted?")
   })
+}
+
+test "space that's reserved for root doesn't bring a disk to its threshold" {
+  space = DiskSpace { total: 1000, free: 300, available: 200, files: 0, files_free: 0 }
+  FileInfo.disk_space.answer_next(:ok(space))
+  usage = measure("fast")
+  expect usage == Usage { used: 700, available: 200 }
+  expect choice.bytes_to_free(usage, Policy { high: 78 }) == 0  // df would say 78%.
 }
