@@ -60,6 +60,12 @@ fn measure(disk: Path) -> Usage {
 }
 
 fn run_sweep(fast: Path, slow: Path, is_dry_run: Bool) -> u8 {
+  // A sweep goes by what the fast disk holds once any earlier sweep has ended.
+  claim before measure(_) { archive.Archive.wait_for_other_sweeps returned _ }
+  claim before sweep.run(_, usage, only_lists) {
+    only_lists == is_dry_run and last measure(disk) returned usage and identical(disk, fast)
+  }
+
   opened = archive.open(fast, slow)
   _only_sweep = opened.wait_for_other_sweeps()
   outcome = sweep.run(opened, measure(fast), is_dry_run)

@@ -169,6 +169,25 @@ test "two sweeps at once lose nothing" with scenarios {
   })
 }
 
+test "a sweep that starts at any moment of another doesn't free the same space again"
+    with scenarios {
+  with_idle_episodes(() => {
+    // The simulated disks share their space, so only footage that's stored already frees any.
+    expect sweep_all().stderr == "" and shelve("recall fast").exit_code == 0
+    pass_days(30)
+    overfill(1000)
+
+    last = 200
+    operation = each(1..=last)
+    (first, second) =
+      sim.pause_at_file_operation(operation, 5s, () => shelve("sweep"), _ => shelve("sweep"))
+
+    if operation == last { expect second is none }  // So no operation was left out.
+    expect first.exit_code == 0 and (second?.exit_code else 0) == 0
+    expect ["news/1", "news/2", "news/3"].filter(path => is_placeholder(path)) == ["news/2"]
+  })
+}
+
 test "with --every, it waits for the threshold, and outlasts a missing slow disk" with scenarios {
   with_idle_episode(() => {
     overfill(0)
