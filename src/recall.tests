@@ -62,6 +62,22 @@ test "the grace period grows with each recall, through renames and edits" with s
   })
 }
 
+test "a recalled episode keeps its history while it can't be read" with scenarios {
+  with_stored_episode(() => {
+    expect shelve("recall fast/news/1") == recalled("news/1", 30)
+    save("news/1", cut("b"))  // Now only the ledger says which episode it is.
+    pass_days(30)
+
+    locked: Path = if each(false, true) { "fast/news" } else { "fast/news/1" }
+    by_hand(() => file_details.chmod(locked, 0))
+    expect sweep_all().exit_code == 1
+    by_hand(() => file_details.chmod(locked, 0o755))
+
+    expect sweep_all().stdout.starts_with("stored news/1")
+    expect shelve("recall fast/news/1") == recalled("news/1", 60)
+  })
+}
+
 test "a new episode that gets a deleted one's inode doesn't get its grace period" with scenarios {
   with_stored_episode(() => {
     expect shelve("recall fast/news/1").exit_code == 0

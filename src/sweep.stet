@@ -3,9 +3,10 @@ import file_details
 import io
 import ./archive { Archive }
 import ./choice { Episode, Stay, Usage }
+import ./ledger { Ledger }
 import ./show
 import ./stow
-import ./survey
+import ./survey { Survey }
 
 pub type Outcome = done | had_problems | still_full
 
@@ -70,6 +71,14 @@ data Stock { episodes: List<Episode>, problems: List<io.Error> }
 
 // Surveys the fast disk, and brings the ledger up to date with what editors have done.
 fn take_stock(archive: Archive, is_dry_run: Bool) -> Stock {
+  // The ledger may only forget files if the survey, and the look at each file, met no problem.
+  claim before Ledger.following(_, _, is_complete, now) {
+    Clock.now returned now
+      and any Survey.sightings(found, _, _, _) returned _ {
+        is_complete == found.problems.is_empty()
+      }
+  }
+
   _turn = archive.take_turn()
   ledger = archive.load_ledger()
   var found = survey.below(archive.fast)
