@@ -23,6 +23,7 @@
 - Copies of a placeholder, and all the cuts of an episode, share one history. So recalling one renews the grace period of the others that are on the fast disk.
 - A recall that's interrupted after its copy was made counts as a recall.
 - A recalled file keeps its history when it's renamed, edited in place or saved over, and a new file under its name is taken for its new cut. If it's both renamed and replaced with no sweep in between, it's taken for a new episode, and so is a copy of it.
+- A recalled file that's moved or hard-linked over another keeps its own history, and doesn't get the other's.
 - On a disk that keeps no birth times, recalled files get the attribute user.shelve.born. Where that's not possible either, a new file that gets a deleted one's inode may get its history too.
 - A recalled file refers to its stored copy until its size or modification time changes. After that the audit lists the old cut, unless a placeholder leads to it.
 - If any of the fast folder can't be read, the audit says so, and lists no footage as unreferenced.

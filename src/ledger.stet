@@ -79,17 +79,83 @@ pub fn Ledger.record_recall(
 pub fn Ledger.following(self, files: [Sighting], is_complete: Bool, now: Moment) -> Ledger {
   claim identical(result.histories, @histories)
 
+  // A recalled file that was seen keeps its history, under this name or any other. Hard links are
+  // left out, since two episodes that are linked to one inode can only have one history.
+  claim every file in files {
+    if @origin_of(file) is not none and has_own_inode(file, files) {
+      every name: Text {
+        result.history_of(Sighting { ..file, path: name }) == @history_of(file)
+      }
+    }
+  }
+
+  // So does a new file that's then saved over it.
+  claim every file in files {
+    if @origin_of(file) is not none and has_own_path(file, files) {
+      every saved: Sighting {
+        if saved.path == file.path and not result.has_inode_of(saved) {
+          result.history_of(saved) == @history_of(file)
+        }
+      }
+    }
+  }
+
+  // A file that wasn't seen keeps it too, until a complete survey after its grace period.
+  claim every missed: Sighting {
+    if @history_of(missed) is some(past)
+        and (not is_complete or now < past.recalled_at + 24h * past.grace_days)
+        and files.all(file => file.inode != missed.inode and file.path != missed.path) {
+      result.history_of(missed) == past
+    }
+  }
+
   var next = copy self
   if is_complete {
     next.by_inode.retain((_, link) => @is_in_grace(link.origin.episode, now))
     next.by_path.retain((_, origin) => @is_in_grace(origin.episode, now))
   }
 
-  for file in files {
+  spec kept = next
+  for at, file in files {
+    invariant every done in files[..at] {
+      if @origin_of(done) is some(origin) and has_own_inode(done, files) {
+        next.by_inode.get(done.inode) == Link { origin, born: done.born }
+      }
+    }
+
+    invariant every done in files[..at] {
+      if @origin_of(done) is some(origin) and has_own_path(done, files) {
+        next.by_path.get(done.path) == origin
+      }
+    }
+
+    invariant every inode: Int {
+      if files.all(other => other.inode != inode) {
+        next.by_inode.get(inode) == kept.by_inode.get(inode)
+      }
+    }
+
+    invariant every path: Text {
+      if files.all(other => other.path != path) { next.by_path.get(path) == kept.by_path.get(path) }
+    }
+
     if @origin_of(file) is some(origin) { next.attach(file, origin) }
   }
 
   next
+}
+
+spec fn has_own_inode(file: Sighting, files: [Sighting]) -> Bool {
+  every other in files { other.inode != file.inode or other == file }
+}
+
+spec fn has_own_path(file: Sighting, files: [Sighting]) -> Bool {
+  every other in files { other.path != file.path or other == file }
+}
+
+// Whether another recalled file had this inode, and can't be told from this one.
+spec fn Ledger.has_inode_of(self, file: Sighting) -> Bool {
+  @by_inode.get(file.inode) is some(link) and (link.born is none or link.born == file.born)
 }
 
 fn Ledger.is_in_grace(self, episode: EpisodeId, now: Moment) -> Bool {

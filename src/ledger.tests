@@ -41,6 +41,11 @@ test "episodes that swap names keep their own histories" {
   expect ledger.origin_of(file("1", 9)) == origin("b")
 }
 
+test "a recalled file that's moved over another keeps its own history" {
+  ledger = two_recalled().following([file("1", 2)], true, start)
+  expect ledger.origin_of(file("1", each(2, 9))) == origin("b")
+}
+
 test "a missing file is forgotten only after its grace period, by a complete survey" {
   (days, is_complete) = (each(29, 30), each(false, true))
   ledger = two_recalled().following([], is_complete, start + history.day * days)

@@ -79,6 +79,15 @@ fn take_stock(archive: Archive, is_dry_run: Bool) -> Stock {
       }
   }
 
+  // What's saved is the ledger that was loaded, brought up to date.
+  claim before Archive.save_ledger(_, saved) {
+    any Archive.load_ledger(_) returned loaded {
+      any Ledger.following(earlier, _, _, _) returned later {
+        identical(earlier, loaded) and identical(later, saved)
+      }
+    }
+  }
+
   _turn = archive.take_turn()
   ledger = archive.load_ledger()
   var found = survey.below(archive.fast)
