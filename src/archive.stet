@@ -70,6 +70,26 @@ pub fn create(fast_path: Path, slow_path: Path, policy: Policy) {
 }
 
 pub fn open(fast_path: Path, slow_path: Path) -> Archive {
+  // Only the account that owns the program's files gets to use them.
+  claim if succeeds {
+    any file_details.metadata_in(_, path) returned some(state) {
+      path == state_folder and Process.user returned state.user
+    }
+  }
+
+  // The slow folder holds the fast one's id.
+  claim if succeeds {
+    any saved.read_if_there(fast, fast_file) returned some(id) {
+      any saved.read_if_there(slow, slow_file) returned some(other_id) {
+        fast.name == result.fast.name
+          and fast_file == fast_id_file
+          and slow.name == result.slow.name
+          and slow_file == slow_id_file
+          and id == other_id
+      }
+    }
+  }
+
   refuse_nesting(fast_path, slow_path)
   fast = io.Folder.open_to_edit(fast_path)
   state = file_details.metadata_in(fast, state_folder) else fail Unusable.not_set_up

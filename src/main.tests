@@ -1,6 +1,9 @@
+import file_details
 import unix { DiskSpace }
 import server/scenarios { CommandResult, read_file, remove_file, run_command, write_file }
-import ./scenes { refusal, shelve, with_archive, with_disks }
+import ./scenes {
+  by_hand, is_placeholder, refusal, shelve, with_archive, with_disks, with_stored_episode,
+}
 
 test "init saves the settings, once" with scenarios {
   with_disks(() => {
@@ -14,6 +17,8 @@ test "init saves the settings, once" with scenarios {
 test "init refuses folders and settings that can't work" with scenarios {
   with_disks(() => {
     write_file("spare/footage/ab/cd", "another archive's")
+    write_file("photos/1.jpg", "someone's")
+    expect run_command("fast photos init") == refusal("the slow folder already holds other files")
     expect run_command("fast spare init") == refusal("the slow folder already holds other files")
     expect run_command("spare spare/footage init")
       == refusal("the fast folder and the slow folder can't be inside each other")
@@ -49,6 +54,24 @@ test "nothing runs on the wrong slow disk, or with a damaged policy" with scenar
     remove_file("slow/archive-id")
     expect shelve("sweep")
       == refusal("the slow folder has no archive-id: is the slow disk mounted?")
+  })
+}
+
+test "nothing runs under another account than the archive's" with scenarios {
+  with_stored_episode(() => {
+    by_hand(() => file_details.chown("fast/.shelve", 1000, none))
+    expect shelve(each("sweep", "sweep --every 10m", "recall fast/news/1", "audit"))
+      == refusal("the archive belongs to another account")
+    expect is_placeholder("news/1")
+  })
+}
+
+test "nothing runs without the policy, or the fast folder's id" with scenarios {
+  with_archive(() => {
+    remove_file("fast/.shelve/policy.json")
+    expect shelve("sweep") == refusal(`"fast/.shelve/policy.json": no such file or folder`)
+    remove_file("fast/.shelve/archive-id")
+    expect shelve("sweep") == refusal("the fast folder isn't an archive: run init first")
   })
 }
 
