@@ -34,13 +34,23 @@ pub Refusal is Shown {
 }
 
 // Writes the draft, with the owner, permissions and attributes of the file at `path`.
-pub fn stage<E>(
+pub fn stage(fast: io.Folder, path: Str, modified: FileTime, contents: [u8]) {
+  fast.stage(path, contents, at: draft, durable: false)
+  finish_draft(fast, modified)
+}
+
+// Like `stage`, with the bytes that `fill` adds.
+pub fn stage_with<E>(
   fast: io.Folder,
   path: Str,
   modified: FileTime,
   fill: fn(fn([u8]) fails io.Error) fails E | io.Error,
 ) {
   fast.stage_with(path, at: draft, durable: false, fill)
+  finish_draft(fast, modified)
+}
+
+fn finish_draft(fast: io.Folder, modified: FileTime) {
   file_details.set_metadata(fast, draft, modified: modified)
   fast.sync_all([draft, folder])
 }

@@ -16,7 +16,7 @@ fn staged() -> (io.Folder, Metadata) {
   fast.make_folders(folder)
   file_details.chmod("fast/show/1", 0o640)
   was = file_details.metadata_in(fast, "show/1") else panic("it was just written")
-  stage(fast, "show/1", FileTime.from_seconds(5), add => add("new"))
+  stage(fast, "show/1", FileTime.from_seconds(5), "new")
   (fast, was)
 }
 

@@ -19,7 +19,18 @@ pub Placeholder is Json { is_saved = true }
 
 pub type Reading = intact(Placeholder) | damaged | other_file
 
-pub fn Placeholder.contents(self) -> Text { heading + json.encode(self) + "\n" }
+pub fn Placeholder.contents(self) -> Text {
+  // A recall takes it for a placeholder, and for this one.
+  claim result.size <= max_bytes and parse(result) == :intact(self)
+
+  // This is checked each time, as json's claims don't say that a FileTime reads back.
+  text = heading + json.encode(self) + "\n"
+  if text.size > max_bytes or parse(text) != :intact(self) {
+    panic("a placeholder has to read back")
+  }
+
+  text
+}
 
 pub fn parse(contents: [u8]) -> Reading {
   if not contents.starts_with(mark) { return :other_file }

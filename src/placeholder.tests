@@ -14,6 +14,27 @@ test "a placeholder is small, and reads back" (footage: List<u8>, bytes: Size, n
   expect parse(written.contents()) == :intact(written)
 }
 
+test "a placeholder holds any date that a disk can" {
+  seconds = each(Int.min_value(), -1, Int.max_value())
+  written = Placeholder {
+    ..sample(),
+    modified: FileTime.from_seconds(seconds, each(0, 999_999_999)),
+  }
+
+  expect parse(written.contents()) == :intact(written)
+}
+
+// Placeholders last for years, in backups too, so every later version has to read this.
+test "a placeholder from the first version still reads" {
+  digest = "ba7816bf8f01cfea414140de5dae2223b00361a396177a9cb410ff61f20015ad"
+  contents = """
+    shelve placeholder: this episode is in storage. Recall it, and don't edit this file.
+    \{"footage":\{"sha256":"{digest}","bytes":3},"episode":"{digest}","modified":"1000000002"}
+
+    """
+  expect parse(contents) == :intact(sample())
+}
+
 test "a placeholder survives a copy that changes its line endings" {
   expect parse(sample().contents().replace("\n", "\r\n")) == :intact(sample())
 }
@@ -28,5 +49,6 @@ test "a placeholder can't name a file outside the store" {
   expect parse(sample().contents().replace(sample().footage.sha256, path)) == :damaged
 }
 
+expect parse(concat([sample().contents(), [0xff]])) == :damaged
 expect parse("") == :other_file
 expect parse("notes on the shelve placeholder") == :other_file

@@ -147,7 +147,7 @@ fn stage_footage(archive: Archive, path: Str, origin: Placeholder) {
   }
 
   var copied: Fingerprint? = none
-  exchange.stage(archive.fast, path, origin.modified, add => {
+  exchange.stage_with(archive.fast, path, origin.modified, add => {
     copied = fingerprint.of_copy(stored, add)
   })
 

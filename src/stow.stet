@@ -119,7 +119,18 @@ pub fn if_still_idle(archive: Archive, path: Str) -> Outcome {
 fn replace_with_placeholder(archive: Archive, found: Found, file: io.File, origin: Placeholder?) {
   // The swap that gives footage up is for the very footage that the store has verified.
   claim before exchange.commit(_, swap, _) {
-    any store.keep(_, footage, _, _) returned _ { footage == swap.outgoing }
+    swap.path == found.path and any store.keep(disk, footage, _, _) returned _ {
+      disk.name == archive.slow.name and footage == swap.outgoing
+    }
+  }
+
+  // What's swapped in is a placeholder that names that footage, and the episode's date and id.
+  claim before exchange.commit(_, swap, _) {
+    last io.Folder.stage(_, _, contents, exchange.draft) returned _
+      and placeholder.parse(contents) is :intact(written)
+      and written.footage == swap.outgoing
+      and written.modified == found.metadata.modified
+      and written.episode == (origin?.episode else swap.outgoing.sha256)
   }
 
   // Without this, each sweep would read every idle episode for as long as the slow disk is full.
@@ -133,7 +144,7 @@ fn replace_with_placeholder(archive: Archive, found: Found, file: io.File, origi
   contents =
     Placeholder { footage, episode: origin?.episode else footage.sha256, modified }.contents()
   reserve.release_if_needed(archive.fast)
-  exchange.stage(archive.fast, found.path, modified, add => add(contents))
+  exchange.stage(archive.fast, found.path, modified, contents)
 
   swap = exchange.Swap {
     path: found.path,
