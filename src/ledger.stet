@@ -45,6 +45,10 @@ pub fn Ledger.history_of(self, file: Sighting) -> History? {
   @histories.get((try @origin_of(file)).episode)
 }
 
+pub spec fn Ledger.history_of_episode(self, episode: EpisodeId) -> History? {
+  @histories.get(episode)
+}
+
 pub fn Ledger.record_recall(
   edit self,
   origin: Placeholder,

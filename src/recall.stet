@@ -6,6 +6,7 @@ import ./birth
 import ./exchange
 import ./fingerprint { Fingerprint }
 import ./history { History }
+import ./ledger { Ledger }
 import ./placeholder { Placeholder }
 import ./show
 import ./store
@@ -75,6 +76,16 @@ fn recall_and_report(archive: Archive, path: Str, is_named: Bool) -> Bool {
 
 // Returns none if the file isn't a placeholder, as when another editor has just recalled it.
 fn if_placeholder(archive: Archive, path: Str) -> History? {
+  // The footage that comes back is what this file names, wherever the file came from.
+  claim before replace_with_footage(_, found, outgoing, origin) {
+    found.path == path
+      and io.Folder.open(_, path) returned _
+      and any io.File.read_all(_, _) returned contents {
+        placeholder.parse(contents) == :intact(origin)
+          and fingerprint.of_bytes(contents) returned outgoing
+      }
+  }
+
   _turn = archive.take_turn()
   file = archive.fast.open(path)
   found = survey.Found { path, metadata: file_details.metadata_of(file) }
@@ -112,6 +123,25 @@ fn replace_with_footage(
           path == swap.path and saved.history_of(seen) is not none
         }
       }
+  }
+
+  // That period is the episode's last one plus the policy's days, and begins after the copy.
+  claim before Archive.save_ledger(_, saved) {
+    any Archive.load_ledger(_) returned loaded {
+      any survey.sighting(_, _) returned seen {
+        any Clock.now returned now {
+          saved.history_of(seen) == history.after_recall(
+            loaded.history_of_episode(origin.episode),
+            now,
+            archive.policy.grace_days,
+          )
+        }
+      }
+    }
+  }
+
+  claim before Ledger.record_recall(_, _, _, now, _) {
+    stage_footage returned _ and after stage_footage returned _ { Clock.now returned now }
   }
 
   var ledger = archive.load_ledger()
