@@ -96,6 +96,9 @@ pub fn ranked(episodes: [Episode], policy: Policy, now: Moment) -> List<Episode>
   claim every episode in result { reason_to_stay(episode, policy, now) is none }
   claim result.size == episodes.count(episode => reason_to_stay(episode, policy, now) is none)
 
+  // None comes before one that has a higher priority.
+  claim every at in 1..result.size { priority(result[at - 1], now) >= priority(result[at], now) }
+
   var movable = episodes.filter(episode => reason_to_stay(episode, policy, now) is none)
   movable.sort_by(episode => (-priority(episode, now), episode.path[..]))
   movable

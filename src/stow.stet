@@ -40,6 +40,9 @@ pub fn describe(found: Found, history: History?, now: Moment) -> choice.Episode 
     or found.metadata.accessed.moment() > now
     or found.metadata.modified.moment() > now
 
+  // A move frees the blocks that the file takes up, less one for its placeholder.
+  claim result.gain == found.metadata.blocks * 512 - 4096
+
   file = found.metadata
   choice.Episode {
     path: found.path,
@@ -86,6 +89,13 @@ pub fn if_still_idle(archive: Archive, path: Str) -> Outcome {
         not is_recent(found.metadata.accessed.moment(), archive.policy.idle_days, now)
           and not is_recent(found.metadata.modified.moment(), archive.policy.idle_days, now)
       }
+  }
+
+  // What it says that it has freed is that file's gain.
+  claim if succeeds and result is :stored(gain) {
+    replace_with_placeholder returned _
+      and last describe(_, _, _) returned judged
+      and gain == judged.gain
   }
 
   _turn = archive.take_turn()

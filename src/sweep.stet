@@ -10,10 +10,24 @@ import ./survey { Survey }
 
 pub type Outcome = done | had_problems | still_full
 
+spec fn freed_so_far() -> Int {
+  stow.if_still_idle.calls.sum(call => if call.result is some(:stored(gain)) { gain } else { 0 })
+}
+
 pub fn run(archive: Archive, usage: Usage, is_dry_run: Bool) -> Outcome {
   // A dry run moves nothing, and nor does a sweep of a disk that isn't over its high mark.
   claim if is_dry_run or usage.used * 100 <= archive.policy.high * (usage.used + usage.available) {
     stow.if_still_idle never called
+  }
+
+  // It only moves another while the disk, less what has been freed, is above the low mark.
+  claim before stow.if_still_idle(_, _) {
+    (usage.used - freed_so_far()) * 100 > archive.policy.low * (usage.used + usage.available)
+  }
+
+  // It doesn't say that it's done while the disk is still over the high mark.
+  claim if succeeds and result is :done and not is_dry_run {
+    (usage.used - freed_so_far()) * 100 <= archive.policy.high * (usage.used + usage.available)
   }
 
   Stock { episodes, problems } = take_stock(archive, is_dry_run)
@@ -32,6 +46,8 @@ pub fn run(archive: Archive, usage: Usage, is_dry_run: Bool) -> Outcome {
   // still holds isn't freed at once, and the sweep would go on until it had moved everything.
   var freed = 0
   for episode in choice.ranked(episodes, archive.policy, now) {
+    invariant is_dry_run or freed == freed_so_far()
+
     if freed >= needed { break }
     if is_dry_run {
       freed += episode.gain
