@@ -1,0 +1,66 @@
+// Runs that overlap share one draft and one ledger, so they have to take turns.
+import sim
+import server/scenarios { CommandResult, read_file, set_disk_fault, start_command, wait_for }
+import ./scenes {
+  by_hand, contents_of, cut, footage_at, has_no_complaint, is_placeholder, overfill, pass_days,
+  save, shelve, sweep_all, with_stored_episode,
+}
+
+// Pauses `first` before each of its file operations in turn, and runs `second` meanwhile.
+fn overlap(first: Str, second: Str) -> List<CommandResult> {
+  last = 250
+  operation = each(1..=last)
+  (paused, other) =
+    sim.pause_at_file_operation(operation, 5s, () => shelve(first), _ => shelve(second))
+  if operation == last { expect other is none }  // So no operation was left out.
+  [paused, other else shelve(second)]
+}
+
+// news/1 is stored and news/2 is idle. news/3 was recalled and renamed, which a sweep has to note.
+fn with_work_for_everyone(story: fn()) {
+  with_stored_episode(() => {
+    save("old-name", cut("c"))
+    pass_days(15)
+    expect sweep_all().stdout.starts_with("stored old-name")
+    save("news/2", cut("b"))
+    pass_days(15)
+    expect shelve("recall fast/old-name").exit_code == 0
+    by_hand(() => io.rename("fast/old-name", "fast/news/3"))
+    overfill()
+    story()
+  })
+}
+
+test "a recall and a sweep of other episodes lose no footage and no grace period" with scenarios {
+  with_work_for_everyone(() => {
+    (first, second) = each(("sweep", "recall fast/news/1"), ("recall fast/news/1", "sweep"))
+    expect overlap(first, second).all(result => has_no_complaint(result))
+    expect contents_of("news/1") == cut("a") and contents_of("news/3") == cut("c")
+    expect is_placeholder("news/2") and footage_at("news/2") == cut("b")
+
+    pass_days(29)
+    expect sweep_all().stdout.contains("in a grace period: 2 files")
+  })
+}
+
+test "an audit that overlaps a move finds nothing wrong" with scenarios {
+  with_work_for_everyone(() => {
+    results = overlap("audit", each("sweep", "recall fast/news/1"))
+    expect results[0].exit_code == 0 and results.all(result => has_no_complaint(result))
+  })
+}
+
+test "a recall waits for one episode, and not for the whole sweep" with scenarios {
+  with_stored_episode(() => {
+    for letter in ["b", "c", "d", "e"] { save(letter, cut(letter)) }
+    pass_days(15)
+    overfill()
+    set_disk_fault(:slow(1s))
+    sweeper = start_command("fast slow sweep")
+    wait_for(1m, () => read_file(scenes.stored_path(cut("b"))) is not none)
+
+    expect shelve("recall fast/news/1").exit_code == 0
+    expect is_placeholder("b") and not is_placeholder("c")
+    expect sweeper.wait_for_exit(5m) == 3 and is_placeholder("e")
+  })
+}
