@@ -1,6 +1,8 @@
 // Runs that overlap share one draft and one ledger, so they have to take turns.
 import sim
-import server/scenarios { CommandResult, read_file, set_disk_fault, start_command, wait_for }
+import server/scenarios {
+  CommandResult, power_loss, read_file, set_disk_fault, start_command, wait_for,
+}
 import ./scenes {
   by_hand, contents_of, cut, footage_at, has_no_complaint, is_placeholder, overfill, pass_days,
   save, shelve, sweep_all, with_stored_episode,
@@ -62,5 +64,25 @@ test "a recall waits for one episode, and not for the whole sweep" with scenario
     expect shelve("recall fast/news/1").exit_code == 0
     expect is_placeholder("b") and not is_placeholder("c")
     expect sweeper.wait_for_exit(5m) == 3 and is_placeholder("e")
+  })
+}
+
+test "a kill, then another run, and then a power cut lose no footage" with scenarios {
+  with_stored_episode(() => {
+    save("news/2", cut("b"))
+    pass_days(15)
+    overfill()
+    command = each("sweep", "recall fast/news/1")
+    last = 200
+    operation = each(1..=last)
+    (_, killed) =
+      sim.pause_at_file_operation(operation, 5s, () => shelve(command), run => sim.kill(run))
+    if operation == last { expect killed is none }  // So no operation was left out.
+
+    // This run builds on whatever the first one didn't get to sync.
+    expect shelve(command).stderr == ""
+    power_loss()
+    expect footage_at("news/1") == cut("a") and footage_at("news/2") == cut("b")
+    expect shelve("audit --deep").exit_code == 0
   })
 }

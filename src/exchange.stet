@@ -57,6 +57,12 @@ fn finish_draft(fast: io.Folder, modified: FileTime) {
 
 // Puts the draft in place of the file that `was` describes. After a failure, call `settle`.
 pub fn commit(fast: io.Folder, swap: Swap, was: Metadata) {
+  // The note is durable before the swap, and the file was last seen as it was expected to be.
+  claim before io.Folder.swap(_, _, _, _) {
+    io.Folder.save(_, note_file, durable: true) returned _
+      and last is_unchanged(_, swap.path, was) returned true
+  }
+
   fast.save(note_file, json.encode(swap))
   if not is_unchanged(fast, swap.path, was) { fail Refusal.changed }
 
@@ -79,6 +85,17 @@ pub type Settled = done | undone
 
 // Finishes or undoes an exchange, wherever it stopped, and leaves no draft.
 pub fn settle(fast: io.Folder) -> Settled {
+  // Both names are durable before the file that was swapped out can be removed.
+  claim before discard_draft(_, swap) {
+    sync_folder_of(_, swap.path) returned _ and io.Folder.sync(_, folder) returned _
+  }
+
+  // If it succeeds, no power cut can bring the note back.
+  claim if succeeds {
+    io.Folder.remove(_, note_file, true) returned _
+      or (discard_draft never called and io.Folder.sync(_, folder) returned _)
+  }
+
   swap = saved.load<Swap>(fast, note_file) else {
     // With no note there was no swap. The sync keeps a power cut from bringing back an old note,
     // which would be taken to describe the next draft.
@@ -122,6 +139,19 @@ fn discard_draft(fast: io.Folder, swap: Swap) -> Bool {
 
 // Whether `path` is a file with these contents, which nobody is known to be writing.
 fn holds(fast: io.Folder, path: Str, contents: Fingerprint) -> Bool {
+  // It only says so if it read them, and then found no writer and no change since it began.
+  claim if succeeds and result {
+    fingerprint.of_file(_) returned contents
+      and after fingerprint.of_file(_) returned _ {
+        any io.Folder.is_open_for_writing(_, asked) returned is_open {
+          asked == path and is_open != true
+        } and io.Folder.stat(_, path) returned some(_)
+      }
+      and every io.Folder.stat(_, _) returned first {
+        every io.Folder.stat(_, _) returned second { first == second }
+      }
+  }
+
   before = fast.stat(path) else return false
   if before.kind is not :file or before.size != contents.bytes { return false }
   if fast.is_open_for_writing(path) == true { return false }

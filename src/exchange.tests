@@ -1,4 +1,5 @@
 import system { FakeDisk, FakeLog }
+import tasks
 
 with Fs, Disk, FileInfo, FileControl = FakeDisk.new(), Log = FakeLog.new()
 
@@ -43,6 +44,21 @@ test "a file that changed before the swap stays" {
   expect fast.read_text("show/1") == "cut" and fast.list_names(folder).is_empty()
 }
 
+test "a file whose permissions changed before the swap keeps them" {
+  (fast, was) = staged()
+  _ = tasks.sleep(1s)
+  file_details.chmod("fast/show/1", 0o600)
+  expect commit(fast, expected_swap(), was) fails Refusal.changed
+  expect fast.read_text("show/1") == "old"
+}
+
+test "a file that was deleted before the swap doesn't come back" {
+  (fast, was) = staged()
+  fast.remove("show/1")
+  expect commit(fast, expected_swap(), was) fails Refusal.changed
+  expect settle(fast) == :done and not fast.exists("show/1")
+}
+
 test "a file that's open for writing stays" {
   (fast, was) = staged()
   _editor = fast.open_to_write("show/1")
@@ -75,6 +91,16 @@ test "after a crash, an edit is rescued if its name has been taken" {
   expect settle(fast) == :undone
   expect fast.read_text("show/1") == "second edit"
   expect fast.read_text("{rescued_folder}/1") == "first edit"
+}
+
+test "an edit whose name is out of reach is rescued, beside an earlier one" {
+  (fast, _) = staged()
+  Fs.files["fast/{rescued_folder}/1"] = copy "earlier".bytes
+  fast.save("show/1", "an edit")
+  swap_and_crash(fast)
+  if each(false, true) { fast.rename("show", "renamed") } else { Fs.denied = ["fast/show/1"] }
+  expect settle(fast) == :undone
+  expect rescued_files(fast).map(path => fast.read_text(path)) == ["earlier", "an edit"]
 }
 
 test "after a crash, the exchange is finished even if its folder has moved" {

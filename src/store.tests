@@ -66,6 +66,12 @@ test "a new copy is on the disk by the time that it's read back" {
   expect Fs.files["slow/{draft}"] == cut.bytes
 }
 
+test "a verified copy outlasts a power cut" {
+  keep_cut(slow_disk())
+  Disk.restart(each(0..10))
+  expect Fs.files.get(stored_path()) == cut.bytes
+}
+
 test "a copy that was just put back by hand outlasts a power cut once it's verified" {
   slow = slow_disk()
   digest = fingerprint.of_bytes(cut).sha256
