@@ -1,6 +1,6 @@
 import file_details
 import sim
-import server/scenarios { CommandResult, remove_file, write_file }
+import server/scenarios { CommandResult, main_host, remove_file, write_file }
 import ./scenes { by_hand, cut, save, shelve, stored_path, with_stored_episode }
 
 fn stored_at() -> Text { stored_path(cut("a")).trim_prefix("slow/") }
@@ -54,6 +54,38 @@ test "footage of the wrong size is always found, and other damage by a deep audi
   })
 }
 
+test "a recalled file stops referring to its cut if only its size has changed" with scenarios {
+  with_stored_episode(() => {
+    expect shelve("recall fast/news/1").exit_code == 0
+    by_hand(() => {
+      was = file_details.metadata("fast/news/1", false) else panic("it was just recalled")
+      io.open_to_write("fast/news/1").resize(9000)
+      file_details.set_times("fast/news/1", was.modified, was.accessed)
+    })
+
+    expect shelve("audit").stdout.starts_with("unreferenced: {stored_at()}")
+  })
+}
+
+test "an unfinished copy isn't footage, but a stray file is" with scenarios {
+  with_stored_episode(() => {
+    write_file("slow/footage/incoming", cut("b", 3))
+    write_file("slow/footage/stray", cut("c"))
+    expect shelve("audit") == findings([
+      "unreferenced: footage/stray (10.0 kB), stored from an unknown path",
+      "checked 1 placeholder and 2 stored cuts: 1 finding",
+    ])
+  })
+}
+
+test "a placeholder among the program's own files doesn't hide unreferenced footage"
+    with scenarios {
+  with_stored_episode(() => {
+    by_hand(() => io.rename("fast/news/1", "fast/.shelve/1"))
+    expect shelve("audit").stdout.starts_with("unreferenced: {stored_at()}")
+  })
+}
+
 test "damaged placeholders and rescued edits are reported" with scenarios {
   with_stored_episode(() => {
     save("news/1", "shelve placeholder: this")
@@ -67,10 +99,10 @@ test "damaged placeholders and rescued edits are reported" with scenarios {
   })
 }
 
-test "footage isn't called unreferenced when its placeholder may be in an unreadable folder"
-    with scenarios {
+test "footage isn't called unreferenced when its placeholder can't be read" with scenarios {
   with_stored_episode(() => {
-    by_hand(() => file_details.chmod("fast/news", 0))
+    locked: Path = if each(false, true) { "fast/news" } else { "fast/news/1" }
+    by_hand(() => file_details.chmod(locked, 0))
     result = shelve("audit")
     expect result.exit_code == 1 and not result.stdout.contains("unreferenced")
     expect result.stderr.contains("unreferenced footage isn't listed")
@@ -90,5 +122,46 @@ test "nor when its placeholder is moved during the audit" with scenarios {
 
     if operation == last { expect moved is none }  // So no operation was left out.
     expect result.exit_code == 0
+  })
+}
+
+test "nor when it's moved to a folder that's locked between the two surveys" with scenarios {
+  with_stored_episode(() => {
+    last = 120
+    operation = each(1..=last)
+    (result, moved) = sim.pause_at_file_operation(
+      operation,
+      1m,
+      () => shelve("audit"),
+      _ => by_hand(() => {
+        io.make_folders("fast/locked")
+        io.rename("fast/news/1", "fast/locked/1")
+        file_details.chmod("fast/locked", 0)
+      }),
+    )
+
+    if operation == last { expect moved is none }  // So no operation was left out.
+    expect not result.stdout.contains("unreferenced")
+  })
+}
+
+test "whichever file call fails, an audit neither invents a finding nor passes over one"
+    with scenarios {
+  with_stored_episode(() => {
+    is_missing = each(false, true)
+    if is_missing { remove_file(stored_path(cut("a"))) }
+    last = 150
+    calls_before = each(0..=last)
+    main_host().edit_disk(disk => { disk.failing_calls = [calls_before] })
+    result = shelve("audit")
+    has_failed = main_host().edit_disk(disk => replace(edit disk.failing_calls, []).is_empty())
+
+    if calls_before == last { expect not has_failed }  // So no call was left out.
+    expect not result.stdout.contains("unreferenced")
+    if is_missing {
+      expect result.exit_code != 0
+    } else {
+      expect not result.stdout.contains("nowhere")
+    }
   })
 }
