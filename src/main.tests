@@ -14,6 +14,13 @@ test "init saves the settings, once" with scenarios {
   })
 }
 
+test "only the archive's account can reach its state and its footage" with scenarios {
+  with_archive(() => by_hand(() => {
+    expect file_details.metadata("fast/.shelve", false)?.mode == 0o700
+    expect file_details.metadata("slow/footage", false)?.mode == 0o700
+  }))
+}
+
 test "init refuses folders and settings that can't work" with scenarios {
   with_disks(() => {
     write_file("spare/footage/ab/cd", "another archive's")

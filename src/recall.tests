@@ -1,9 +1,11 @@
 import sim
+import system { FileTime }
 import tasks
+import unix { FileControl, FileInfo }
 import server/scenarios { CommandResult, main_host, read_file, remove_file, write_file }
 import ./scenes {
-  by_hand, contents_of, cut, footage_at, is_placeholder, pass_days, save, shelve, stored_path,
-  sweep_all, with_stored_episode,
+  by_hand, contents_of, cut, footage_at, is_placeholder, overfill, pass_days, save, shelve,
+  stored_path, sweep_all, with_archive, with_stored_episode,
 }
 
 fn recalled(path: Str, days: Int) -> CommandResult {
@@ -43,6 +45,62 @@ test "a folder's recall goes on past a bad placeholder, and ignores other files"
     expect shelve("recall fast/news") == CommandResult {
       ..refused("news/0: its placeholder is damaged"),
       stdout: recalled("news/1", 30).stdout,
+    }
+  })
+}
+
+test "a folder's recall fails if part of it can't be read" with scenarios {
+  with_stored_episode(() => {
+    save("news/locked/2", "may be a placeholder")
+    locked: Path = if each(false, true) { "fast/news/locked" } else { "fast/news/locked/2" }
+    by_hand(() => file_details.chmod(locked, 0))
+    result = shelve("recall fast/news")
+    expect result.exit_code == 1 and result.stderr.contains("news/locked")
+    expect contents_of("news/1") == cut("a")
+  })
+}
+
+test "a placeholder isn't recalled onto another disk, or among the program's own files"
+    with scenarios {
+  with_stored_episode(() => {
+    main_host().edit_disk(disk => {
+      disk.folders["fast/usb"] = true
+      disk.mount("fast/usb")
+    })
+
+    by_hand(() => {
+      io.copy_file("fast/news/1", "fast/usb/1")
+      io.copy_file("fast/news/1", "fast/.shelve/1")
+    })
+
+    expect shelve("recall fast/usb/1")
+      == refused("usb/1: it's on another disk than the rest of the fast folder")
+    expect shelve("recall fast/.shelve/1")
+      == refused("fast/.shelve/1: it isn't among the episodes in the fast folder")
+  })
+}
+
+test "an episode keeps its owner, permissions, attributes and date, there and back" with scenarios {
+  with_archive(() => {
+    save("news/1", cut("a"))
+    date = FileTime.from_seconds(1_500_000_000, 678)
+    by_hand(() => {
+      file = io.open_to_write("fast/news/1")
+      expect FileControl.set_attribute(file.handle, "user.show", "news") == :done
+      file_details.set_metadata(file, mode: 0o640, modified: date, user: 1000, group: 50)
+    })
+
+    pass_days(15)
+    overfill()
+    for command in ["sweep", "recall fast/news/1"] {
+      expect shelve(command).stderr == "" and is_placeholder("news/1") == (command == "sweep")
+      by_hand(() => {
+        file = io.open("fast/news/1")
+        now = file_details.metadata_of(file)
+        expect (now.user, now.group, now.mode, now.modified) == (1000, 50, 0o640, date)
+        expect FileInfo.get_attribute(file.handle, "user.show") is :ok(show)
+          and show == "news".bytes
+      })
     }
   })
 }

@@ -91,6 +91,11 @@ pub fn if_still_idle(archive: Archive, path: Str) -> Outcome {
       }
   }
 
+  // Nor is a file replaced if it may be open for writing.
+  claim before replace_with_placeholder(_, _, _, _) {
+    io.Folder.is_open_for_writing(_, path) returned some(false)
+  }
+
   // What it says that it has freed is that file's gain.
   claim if succeeds and result is :stored(gain) {
     replace_with_placeholder returned _

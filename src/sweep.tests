@@ -1,5 +1,7 @@
+import file_details
 import io
 import sim
+import system { FileTime }
 import tasks
 import server/scenarios {
   CommandResult, main_host, read_file, read_file_bytes, remove_file, set_disk_fault, start_command,
@@ -7,7 +9,7 @@ import server/scenarios {
 }
 import ./scenes {
   by_hand, contents_of, cut, footage_at, is_placeholder, overfill, pass_days, save, shelve,
-  stored_path, sweep_all, watch, with_archive,
+  stored_path, sweep_all, watch, with_archive, with_stored_episode,
 }
 
 fn with_idle_episodes(story: fn()) {
@@ -65,6 +67,55 @@ test "a sweep that can't free enough says what it had to leave" with scenarios {
   })
 }
 
+test "symbolic links, and disks that are mounted inside the fast folder, are left alone"
+    with scenarios {
+  with_archive(() => {
+    main_host().edit_disk(disk => {
+      disk.folders["fast/usb"] = true
+      disk.mount("fast/usb")
+    })
+
+    save("usb/1", cut("a"))
+    write_file("spare/2", cut("b"))
+    by_hand(() => {
+      file_details.make_symlink("../spare/2", "fast/link")
+      file_details.make_symlink("../spare", "fast/linked-folder")
+    })
+
+    pass_days(15)
+    expect sweep_all()
+      == CommandResult { exit_code: 3, stdout: "freed 0 B, with 100.0 MB needed\n" }
+  })
+}
+
+test "an episode that's dated in the future is idle from its arrival" with scenarios {
+  with_archive(() => {
+    save("news/1", cut("a"))
+    future = FileTime.from_seconds(4_000_000_000)
+    by_hand(() => file_details.set_times("fast/news/1", future, future))
+    pass_days(13)
+    expect sweep_all().stdout.ends_with("used lately: 1 file\n")
+    pass_days(1)
+    expect sweep_all().stdout.starts_with("stored news/1")
+  })
+}
+
+test "a dry run changes nothing, even with --every" with scenarios {
+  with_stored_episode(() => {
+    expect shelve("recall fast/news/1").exit_code == 0
+    by_hand(() => io.rename("fast/news/1", "fast/news/2"))  // A sweep would note this.
+    pass_days(30)
+    overfill()
+    before = main_host().edit_disk(disk => disk.files)
+
+    sweeper = start_command("fast slow sweep --dry-run --every 10m")
+    wait(15m)
+    sweeper.signal(:term)
+    expect sweeper.stdout().count("would store news/2") == 2
+    expect main_host().edit_disk(disk => disk.files) == before
+  })
+}
+
 test "an old episode that's watched stays for its idle days" with scenarios {
   with_idle_episode(() => {
     watch("news/1")
@@ -113,9 +164,13 @@ test "a fast disk with no space at all can be swept" with scenarios {
     expect shelve("recall fast/news/1").exit_code == 0
     pass_days(30)
     expect shelve("audit").exit_code == 0
+
+    // After a rename, the sweep also has a ledger to save, and no room for it.
+    name = each("news/1", "news/2")
+    if name != "news/1" { by_hand(() => io.rename("fast/news/1", "fast/news/2")) }
     main_host().edit_disk(disk => { disk.free_bytes = 0 })
-    expect shelve("sweep").stdout.starts_with("stored news/1")
-    expect footage_at("news/1") == cut("a")
+    expect shelve("sweep").stdout.starts_with("stored {name}")
+    expect footage_at(name) == cut("a")
 
     _ = sweep_all()
     expect read_file_bytes("fast/.shelve/reserve") is not none
