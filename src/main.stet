@@ -6,10 +6,20 @@ import unix { FileInfo }
 import ./archive
 import ./audit
 import ./choice { Usage }
+import ./exchange
 import ./policy { Policy }
 import ./recall
 import ./reserve
+import ./stow
 import ./sweep
+
+// The rules are claimed on the functions in these lists, so no other code may go around them.
+claim never uses exchange.commit except [stow.replace_with_placeholder, recall.replace_with_footage]
+claim never uses stow.replace_with_placeholder except [stow.if_still_idle]
+claim never uses stow.if_still_idle except [sweep.run]
+claim never uses sweep.run except [run_sweep]
+claim never uses recall.replace_with_footage except [recall.if_placeholder]
+claim never uses archive.Archive.save_ledger except [sweep.take_stock, recall.replace_with_footage]
 
 // Moves idle episodes from the folder FAST to the folder SLOW, and recalls them on request.
 data Options { fast: cli.File, slow: cli.File, command: Subcommand }

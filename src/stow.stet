@@ -72,8 +72,11 @@ pub fn if_still_idle(archive: Archive, path: Str) -> Outcome {
         and policy == archive.policy
         and Clock.now returned at
         and judged.path == path
-        and any Ledger.history_of(_, seen) returned past {
-          seen.path == path and past == judged.history
+        and any Ledger.history_of(asked, seen) returned past {
+          seen.path == path
+            and past == judged.history
+            and survey.sighting(_, path) returned seen
+            and any Archive.load_ledger(_) returned loaded { identical(loaded, asked) }
         }
     }
   }
