@@ -4,6 +4,7 @@ import glob
 import hashlib
 import os
 import random
+import resource
 import subprocess
 import time
 
@@ -57,6 +58,28 @@ def many_files():
     expect_everything_back("many", digests)
 
 
+def bytes_from_disk(who, work):
+    before = resource.getrusage(who).ru_inblock
+    work()
+    return (resource.getrusage(who).ru_inblock - before) * 512
+
+
+def read_back_from_disk():
+    """The episode was just written, so all that a sweep can fetch from the disk is its copy."""
+    size = 20_000_000
+    with open("probe", "wb") as probe:
+        probe.write(os.urandom(size))
+        probe.flush()
+        os.fsync(probe.fileno())
+        os.posix_fadvise(probe.fileno(), 0, 0, os.POSIX_FADV_DONTNEED)
+    if bytes_from_disk(resource.RUSAGE_SELF, lambda: digest("probe")) < size:
+        print("reads from the disk aren't counted here, as on tmpfs, so they weren't checked")
+        return
+    new_archive("cache", 1, size)
+    fetched = bytes_from_disk(resource.RUSAGE_CHILDREN, lambda: finish(start("cache", "sweep"), 3))
+    assert fetched >= size, fetched
+
+
 def kills():
     digests = new_archive("kills", 20, 5_000_000)
     for words in [["sweep"], ["recall", "kills/fast"]]:
@@ -91,5 +114,6 @@ def busy_editor():
 
 
 many_files()
+read_back_from_disk()
 kills()
 busy_editor()
