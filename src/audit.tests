@@ -70,6 +70,7 @@ test "a recalled file stops referring to its cut if only its size has changed" w
 test "an unfinished copy isn't footage, but a stray file is" with scenarios {
   with_stored_episode(() => {
     write_file("slow/footage/incoming", cut("b", 3))
+    write_file("slow/footage/ab/.partial-tree-of-label", "a save that was killed")
     write_file("slow/footage/stray", cut("c"))
     expect shelve("audit") == findings([
       "unreferenced: footage/stray (10.0 kB), stored from an unknown path",
