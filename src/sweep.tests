@@ -243,6 +243,16 @@ test "a sweep that starts at any moment of another doesn't free the same space a
   })
 }
 
+test "the draft that a killed recall leaves doesn't bring the disk over its threshold"
+    with scenarios {
+  with_idle_episode(() => {
+    overfill(0)
+    by_hand(() => io.save("fast/.shelve/work/draft", cut("b")))
+    expect shelve("sweep")
+      == CommandResult { stdout: "nothing to move: the fast disk isn't over 80% full\n" }
+  })
+}
+
 test "with --every, it waits for the threshold, and outlasts a missing slow disk" with scenarios {
   with_idle_episode(() => {
     overfill(0)
