@@ -70,8 +70,13 @@ fn measure(disk: Path) -> Usage {
 }
 
 fn run_sweep(fast: Path, slow: Path, is_dry_run: Bool) -> u8 {
-  // A sweep goes by what the fast disk holds once any earlier sweep has ended.
-  claim before measure(_) { archive.Archive.wait_for_other_sweeps returned _ }
+  // A sweep goes by what the fast disk holds once any earlier sweep has ended, and whatever a
+  // killed run left has been cleared away.
+  claim before measure(_) {
+    archive.Archive.wait_for_other_sweeps returned _
+      and after archive.Archive.wait_for_other_sweeps returned _ { exchange.settle returned _ }
+  }
+
   claim before sweep.run(_, usage, only_lists) {
     only_lists == is_dry_run and last measure(disk) returned usage and identical(disk, fast)
   }

@@ -253,6 +253,27 @@ test "the draft that a killed recall leaves doesn't bring the disk over its thre
   })
 }
 
+test "wherever a run is killed, the next sweep moves no more than it takes" with scenarios {
+  with_idle_episodes(() => {
+    // The simulated disks share their space, so only footage that's stored already frees any.
+    expect sweep_all().stderr == "" and shelve("recall fast/news/1 fast/news/3").exit_code == 0
+    pass_days(30)
+
+    // Moving news/3 is enough, after a recall of news/2 or without one.
+    (command, excess) = each(("sweep", 1000), ("recall fast/news/2", -20_000))
+    overfill(excess)
+    last = 200
+    operation = each(1..=last)
+    (_, killed) =
+      sim.pause_at_file_operation(operation, 5s, () => shelve(command), run => sim.kill(run))
+    if operation == last { expect killed is none }  // So no operation was left out.
+
+    is_over = command == "sweep" or not is_placeholder("news/2")
+    expect shelve("sweep").exit_code == 0
+    expect is_placeholder("news/3") == is_over and not is_placeholder("news/1")
+  })
+}
+
 test "with --every, it waits for the threshold, and outlasts a missing slow disk" with scenarios {
   with_idle_episode(() => {
     overfill(0)
