@@ -77,13 +77,17 @@ fn run_sweep(fast: Path, slow: Path, is_dry_run: Bool) -> u8 {
       and after archive.Archive.wait_for_other_sweeps returned _ { exchange.settle returned _ }
   }
 
-  claim before sweep.run(_, usage, only_lists) {
-    only_lists == is_dry_run and last measure(disk) returned usage and identical(disk, fast)
+  claim before sweep.run(_, measured, only_lists) {
+    only_lists == is_dry_run and last measure(disk) returned measured and identical(disk, fast)
   }
 
   opened = archive.open(fast, slow)
   _only_sweep = opened.wait_for_other_sweeps()
-  outcome = sweep.run(opened, measure(fast), is_dry_run)
+  turn = opened.take_turn()
+  usage = measure(fast)
+  _ = take turn
+
+  outcome = sweep.run(opened, usage, is_dry_run)
   if not is_dry_run { reserve.refill(opened.fast) }
   match outcome {
     :done => 0
