@@ -35,6 +35,14 @@ test "init refuses folders and settings that can't work" with scenarios {
   })
 }
 
+test "init refuses another archive's slow folder, even before anything is stored there"
+    with scenarios {
+  with_archive(() => {
+    expect run_command("spare slow init") == refusal("the slow folder belongs to another archive")
+    expect shelve("audit").exit_code == 0
+  })
+}
+
 test "init warns if the slow folder is on the fast disk" with scenarios {
   with_disks(() => {
     result = run_command("fast spare init")
