@@ -43,6 +43,9 @@ Unusable is Shown {
 // Pairs the two folders. The fast folder's id is written last, so an interrupted run can be
 // repeated.
 pub fn create(fast_path: Path, slow_path: Path, policy: Policy) {
+  // It never writes over a slow folder's id, which would cut off the archive that has it.
+  claim before io.Folder.save(_, path, _, _, _) { path != slow_id_file }
+
   refuse_nesting(fast_path, slow_path)
   fast = io.Folder.open_to_edit(fast_path)
   slow = io.Folder.open_to_edit(slow_path)

@@ -1,4 +1,5 @@
 import file_details
+import sim
 import unix { DiskSpace }
 import server/scenarios { CommandResult, read_file, remove_file, run_command, write_file }
 import ./scenes {
@@ -40,6 +41,26 @@ test "init refuses another archive's slow folder, even before anything is stored
   with_archive(() => {
     expect run_command("spare slow init") == refusal("the slow folder belongs to another archive")
     expect shelve("audit").exit_code == 0
+  })
+}
+
+test "of two inits that want one slow folder, at any moment, one gets it and keeps it"
+    with scenarios {
+  with_disks(() => {
+    last = 120
+    operation = each(1..=last)
+    (first, second) = sim.pause_at_file_operation(
+      operation,
+      5s,
+      () => shelve("init"),
+      _ => run_command("spare slow init"),
+    )
+
+    if operation == last { expect second is none }  // So no operation was left out.
+    is_paired = first.exit_code == 0
+    expect ((second else run_command("spare slow init")).exit_code == 0) != is_paired
+    expect (shelve("audit").exit_code == 0) == is_paired
+    expect (run_command("spare slow audit").exit_code == 0) != is_paired
   })
 }
 
