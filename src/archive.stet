@@ -15,6 +15,7 @@ import ./store
 // The program's own files on the fast disk. Only the account that runs it can reach them.
 pub const state_folder = ".shelve"
 const fast_id_file = ".shelve/archive-id"
+const new_id_file = ".shelve/new-id"  // the id, until the folders are paired
 const policy_file = ".shelve/policy.json"
 const ledger_file = ".shelve/recalls.json"
 
@@ -61,15 +62,27 @@ pub fn create(fast_path: Path, slow_path: Path, policy: Policy) {
     Log.line("shelve: warning: both folders are on one disk, so moving episodes will free nothing")
   }
 
-  id = "{uuid.v4(Random.bytes(16))}\n"
+  give_id(fast, slow)
   slow.make_folders(store.folder, mode: 0o700)
-  slow.save(slow_id_file, id)
-  fast.make_folders(state_folder, mode: 0o700)
   fast.make_folders(exchange.folder)
   reserve.refill(fast)
   fast.save(policy_file, json.pretty(json.encode(policy)) + "\n")
   if not fast.exists(ledger_file) { fast.save(ledger_file, json.encode(Ledger.new())) }
-  fast.save(fast_id_file, id)
+  fast.rename(new_id_file, fast_id_file)
+}
+
+// The fast folder notes the id first, so that it can tell its own from another archive's.
+fn give_id(fast: io.Folder, slow: io.Folder) {
+  if saved.read_if_there(slow, slow_id_file) is some(taken) {
+    if saved.read_if_there(fast, new_id_file) != taken { fail Unusable.other_archive }
+    slow.sync()  // The run that wrote it may have been killed before its own sync.
+    return
+  }
+
+  id = "{uuid.v4(Random.bytes(16))}\n"
+  fast.make_folders(state_folder, mode: 0o700)
+  fast.save(new_id_file, id)
+  slow.save_new(slow_id_file, id)
 }
 
 pub fn open(fast_path: Path, slow_path: Path) -> Archive {
@@ -133,7 +146,7 @@ fn refuse_nesting(fast: Path, slow: Path) {
   if io.is_within(fast, slow) or io.is_within(slow, fast) { fail Unusable.nested }
 }
 
-// True for a new disk, and for what an interrupted `create` leaves.
+// True if it holds nothing but what `create` puts there.
 fn is_unused(slow: io.Folder) -> Bool {
   for name in slow.list_names() {
     if name == store.folder {
