@@ -100,6 +100,18 @@ test "damaged placeholders and rescued edits are reported" with scenarios {
   })
 }
 
+test "a placeholder that a program has added to is damaged, and isn't taken for footage"
+    with scenarios {
+  with_stored_episode(() => {
+    by_hand(() => io.open_to_write("fast/news/1").write_at(4200, "a player's index"))
+    expect shelve("audit").stdout.starts_with("damaged placeholder: news/1\n")
+    expect shelve(each("recall fast/news/1", "recall fast/news")) == CommandResult {
+      exit_code: 1,
+      stderr: "shelve: can't recall news/1: its placeholder is damaged\n",
+    }
+  })
+}
+
 test "footage isn't called unreferenced when its placeholder can't be read" with scenarios {
   with_stored_episode(() => {
     locked: Path = if each(false, true) { "fast/news" } else { "fast/news/1" }
