@@ -1,7 +1,7 @@
 import file_details
 import sim
 import server/scenarios { CommandResult, main_host, remove_file, write_file }
-import ./scenes { by_hand, cut, save, shelve, stored_path, with_stored_episode }
+import ./scenes { by_hand, contents_of, cut, save, shelve, stored_path, with_stored_episode }
 
 fn stored_at() -> Text { stored_path(cut("a")).trim_prefix("slow/") }
 
@@ -109,6 +109,23 @@ test "a placeholder that a program has added to is damaged, and isn't taken for 
       exit_code: 1,
       stderr: "shelve: can't recall news/1: its placeholder is damaged\n",
     }
+  })
+}
+
+test "a placeholder that's cut short or padded gives its footage back, or else it's reported"
+    with scenarios {
+  with_stored_episode(() => {
+    size = each(18, 80, 250, 1000, 4096, 4097, 4999, 5000, 20_000)
+    padding = each(" ", "x").repeat(size)
+    intact = contents_of("news/1") else panic("it was just stored")
+    save("news/1", (intact + padding).first_bytes(size))
+
+    is_listed = shelve("audit").stdout.contains("damaged placeholder: news/1")
+    is_recalled = shelve("recall fast/news/1").exit_code == 0
+    expect is_recalled == (contents_of("news/1") == cut("a"))
+
+    // An audit reads no file that's large enough to move.
+    if size < 5000 { expect is_listed != is_recalled }
   })
 }
 

@@ -86,6 +86,11 @@ fn if_placeholder(archive: Archive, path: Str) -> History? {
       }
   }
 
+  // It only says that a file is no placeholder if it has read how the file begins.
+  claim if succeeds and result is none {
+    any placeholder.parse(_) returned reading { reading is :other_file }
+  }
+
   _turn = archive.take_turn()
   file = archive.fast.open(path)
   found = survey.Found { path, metadata: file_details.metadata_of(file) }
