@@ -19,7 +19,8 @@
 - Idle time counts from the later of a file's modification and access times. A date in the future gives way to the file's change time. On a disk that's mounted `noatime`, only edits count.
 - A sweep that's killed may leave the episode that it was reading looking used, so that it waits out its idle days again.
 - A placeholder takes its episode's owner, permissions, attributes and modification time. Recalled footage takes the first three from the placeholder, and gets its own modification time back.
-- A placeholder has to be inside the fast folder to be recalled. Asking for a file that's already there succeeds, and isn't a recall.
+- A placeholder has to be inside the fast folder to be recalled. Asking by name for a file that's already there succeeds, and counts as reading it, but not as a recall.
+- A placeholder is known by its first words. One that has been cut short or added to is damaged, and isn't recalled. If it has grown to `min_bytes`, only a recall by name says so, since an audit that read episodes would make them all look used.
 - Copies of a placeholder, and all the cuts of an episode, share one history. So recalling one renews the grace period of the others that are on the fast disk.
 - A recall that's interrupted after its copy was made counts as a recall.
 - A recalled file keeps its history when it's renamed, edited in place or saved over, and a new file under its name is taken for its new cut. If it's both renamed and replaced with no sweep in between, it's taken for a new episode, and so is a copy of it.

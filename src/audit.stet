@@ -80,22 +80,20 @@ fn read_fast_side(archive: Archive) -> FastSide {
   sightings = found.sightings(archive.fast, ledger)
   var side = FastSide { problems: found.problems }
   for file in found.files {
-    if file.may_be_placeholder() {
-      reading = file.read_placeholder(archive.fast) catch problem {
-        side.problems.push(problem)
-        continue
-      }
+    reading = file.read_placeholder(archive) catch problem {
+      side.problems.push(problem)
+      continue
+    }
 
-      match reading {
-        :intact(intact) => side.placeholders.push(reference(file.path, intact.footage))
-        :damaged => side.damaged.push(file.path)
-        :other_file => {}
+    match reading {
+      :intact(intact) => side.placeholders.push(reference(file.path, intact.footage))
+      :damaged => side.damaged.push(file.path)
+      :other_file => if sightings.get(file.path) is some(seen)
+          and ledger.origin_of(seen) is some(origin)
+          and file.metadata.size == origin.footage.bytes
+          and file.metadata.modified == origin.modified {
+        side.recalled.push(reference(file.path, origin.footage))
       }
-    } else if sightings.get(file.path) is some(seen)
-        and ledger.origin_of(seen) is some(origin)
-        and file.metadata.size == origin.footage.bytes
-        and file.metadata.modified == origin.modified {
-      side.recalled.push(reference(file.path, origin.footage))
     }
   }
 

@@ -129,6 +129,14 @@ test "a placeholder that's cut short or padded gives its footage back, or else i
   })
 }
 
+test "a private file that's too large to be a placeholder is no problem" with scenarios {
+  with_stored_episode(() => {
+    save("script", "x".repeat(4097))
+    by_hand(() => file_details.chmod("fast/script", 0))
+    expect shelve(each("audit", "recall fast")).exit_code == 0
+  })
+}
+
 test "footage isn't called unreferenced when its placeholder can't be read" with scenarios {
   with_stored_episode(() => {
     locked: Path = if each(false, true) { "fast/news" } else { "fast/news/1" }

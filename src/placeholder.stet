@@ -1,10 +1,11 @@
 // A placeholder is a small text file with the episode's name. It says everything that a recall
 // needs, and nothing about where it is, so it can be renamed or copied like any other file.
+import io
 import json { Json }
 import system { FileTime }
 import ./fingerprint { Digest, Fingerprint }
 
-// No larger file is taken for a placeholder, and no smaller one for an episode.
+// No larger file is an intact placeholder, and no smaller one is taken for an episode.
 pub const max_bytes = 4096
 
 const mark = "shelve placeholder"
@@ -32,8 +33,12 @@ pub fn Placeholder.contents(self) -> Text {
   text
 }
 
+// As much of a file as `parse` needs.
+pub fn head_of(file: io.File) -> List<u8> { file.reader(max_bytes: max_bytes + 1).read_all() }
+
 pub fn parse(contents: [u8]) -> Reading {
   if not contents.starts_with(mark) { return :other_file }
+  if contents.size > max_bytes { return :damaged }
   text = contents.utf8() else return :damaged
   (_, some(body)) = text.cut('\n') else return :damaged
   :intact(json.try_decode<Placeholder>(body) else return :damaged)

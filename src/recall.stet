@@ -46,7 +46,7 @@ fn placeholders_below(archive: Archive, folder: Str) -> (List<Text>, List<io.Err
   found = survey.below(archive.fast, folder)
   var paths = List<Text>(), problems = copy found.problems
   for file in found.files {
-    reading = file.read_placeholder(archive.fast) catch problem {
+    reading = file.read_placeholder(archive) catch problem {
       problems.push(problem)
       continue
     }
@@ -80,7 +80,7 @@ fn if_placeholder(archive: Archive, path: Str) -> History? {
   claim before replace_with_footage(_, found, outgoing, origin) {
     found.path == path
       and io.Folder.open(_, path) returned _
-      and any io.File.read_all(_, _) returned contents {
+      and any io.Reader.read_all(_, _) returned contents {
         placeholder.parse(contents) == :intact(origin)
           and fingerprint.of_bytes(contents) returned outgoing
       }
@@ -94,9 +94,7 @@ fn if_placeholder(archive: Archive, path: Str) -> History? {
   _turn = archive.take_turn()
   file = archive.fast.open(path)
   found = survey.Found { path, metadata: file_details.metadata_of(file) }
-  if not found.may_be_placeholder() { return none }
-
-  contents = file.read_all(placeholder.max_bytes)
+  contents = placeholder.head_of(file)
   origin = match placeholder.parse(contents) {
     :intact(intact) => intact
     :damaged => fail Refusal.damaged_placeholder

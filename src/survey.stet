@@ -2,7 +2,7 @@
 import file_details
 import io
 import unix { Metadata }
-import ./archive
+import ./archive { Archive }
 import ./birth
 import ./ledger { Ledger, Sighting }
 import ./placeholder
@@ -12,14 +12,14 @@ pub data Found { path: Text, metadata: Metadata }
 
 pub fn Found.may_be_placeholder(self) -> Bool { @metadata.size <= placeholder.max_bytes }
 
-// A file that has gone or grown since the survey is no placeholder.
-pub fn Found.read_placeholder(self, fast: io.Folder) -> placeholder.Reading {
-  if not @may_be_placeholder() { return :other_file }
-  contents = fast.read(@path, placeholder.max_bytes) catch io.Error {
-    reason: :missing | :too_large,
-    ..,
-  } {
-    return :other_file
+// A file that's large enough to move isn't read, since that would make it look used.
+pub fn Found.read_placeholder(self, archive: Archive) -> placeholder.Reading {
+  if @metadata.size >= archive.policy.min_bytes { return :other_file }
+  contents = placeholder.head_of(archive.fast.open(@path)) catch problem {
+    // A file that's too large to be an intact placeholder can't hide a reference.
+    is_harmless = not @may_be_placeholder() and problem.reason is :denied | :busy
+    if problem.reason is :missing or is_harmless { return :other_file }
+    fail problem
   }
 
   placeholder.parse(contents)

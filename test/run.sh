@@ -51,6 +51,10 @@ printf '#!/bin/sh\nchmod u+w /dev/stdin\nprintf damage 1<> /dev/stdin\n' > broke
 (PATH=$PWD/broken:$PATH; shelve 1 sweep)
 expect_text err "didn't read back the same"
 
+# Nor does an audit or a folder's recall count as one, though both look for placeholders.
+shelve 0 audit --deep
+shelve 0 recall fast
+
 shelve 3 sweep
 expect_text out 'stored news/1.mxf (3.0 MB)'
 expect_text fast/news/1.mxf 'shelve placeholder'
