@@ -102,6 +102,18 @@ test "nothing runs under another account than the archive's" with scenarios {
   })
 }
 
+test "a lost+found that only root can read is no problem" with scenarios {
+  with_stored_episode(() => {
+    by_hand(() => {
+      io.make_folders("fast/lost+found")
+      file_details.chmod("fast/lost+found", 0)
+    })
+
+    expect shelve("audit")
+      == CommandResult { stdout: "checked 1 placeholder and 1 stored cut: 0 findings\n" }
+  })
+}
+
 test "nothing runs without the policy, or the fast folder's id" with scenarios {
   with_archive(() => {
     remove_file("fast/.shelve/policy.json")
