@@ -3,7 +3,8 @@ import sim
 import unix { DiskSpace }
 import server/scenarios { CommandResult, read_file, remove_file, run_command, write_file }
 import ./scenes {
-  by_hand, is_placeholder, refusal, shelve, with_archive, with_disks, with_stored_episode,
+  by_hand, contents_of, cut, is_placeholder, overfill, pass_days, refusal, shelve, with_archive,
+  with_disks, with_stored_episode,
 }
 
 test "init saves the settings, once" with scenarios {
@@ -129,4 +130,33 @@ test "space that's reserved for root doesn't bring a disk to its threshold" {
   usage = measure("fast")
   expect usage == Usage { used: 700, available: 200 }
   expect choice.bytes_to_free(usage, Policy { high: 78 }) == 0  // df would say 78%.
+}
+
+// The simulated disk holds the program to each file's mode, as Linux does any account but root.
+test "an account that modes apply to can do everything on two new ext4 disks" with scenarios {
+  with_disks(() => {
+    by_hand(() => {
+      for disk in ["fast", "slow"] {
+        io.make_folders("./{disk}/lost+found")
+        file_details.chmod("./{disk}/lost+found", 0)
+      }
+    })
+
+    expect shelve("init --high 80 --low 80 --min-bytes 5000").exit_code == 0
+    by_hand(() => {
+      io.save("fast/1", cut("a"))
+      file_details.chmod("fast/1", each(0o644, 0o444))
+    })
+
+    pass_days(15)
+    overfill(1000)
+    for command in ["sweep", "audit --deep", "recall fast", "audit"] {
+      result = shelve(command)
+      expect result.exit_code == 0 and result.stderr == ""
+    }
+
+    expect contents_of("1") == cut("a")
+    remove_file("fast/1")
+    expect shelve("audit").stdout.starts_with("unreferenced: ")
+  })
 }
