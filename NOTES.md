@@ -27,7 +27,7 @@
 - A recalled file that's moved or hard-linked over another keeps its own history, and doesn't get the other's.
 - On a disk that keeps no birth times, recalled files get the attribute user.shelve.born. Where that's not possible either, a new file that gets a deleted one's inode may get its history too.
 - A recalled file refers to its stored copy until its size or modification time changes. After that the audit lists the old cut, unless a placeholder leads to it.
-- If any of the fast folder can't be read, the audit says so, and lists no footage as unreferenced.
+- If any of the fast folder can't be read, the audit says so, and lists no footage as unreferenced. The exception is a lost+found at its top that the account may not read.
 - If an edit arrives during a swap and can't be put back under its name, it's kept in .shelve/rescued, and the audit lists it until someone moves it.
 - If the recall history is missing or damaged, sweeps, recalls and audits fail, since guessing would end grace periods.
 - 256 KiB of the fast disk is held back, so that a sweep can begin on a disk that's completely full.

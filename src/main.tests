@@ -115,6 +115,21 @@ test "a lost+found that only root can read is no problem" with scenarios {
   })
 }
 
+test "any other lost+found is like any other folder" with scenarios {
+  with_stored_episode(() => {
+    by_hand(() => io.rename("fast/news", "fast/lost+found"))
+    expect shelve("audit").exit_code == 0
+
+    by_hand(() => {
+      io.make_folders("fast/show")
+      io.rename("fast/lost+found", "fast/show/lost+found")
+      file_details.chmod("fast/show/lost+found", 0)
+    })
+
+    expect shelve(each("audit", "recall fast/show")).stderr.contains("access is denied")
+  })
+}
+
 test "nothing runs without the policy, or the fast folder's id" with scenarios {
   with_archive(() => {
     remove_file("fast/.shelve/policy.json")

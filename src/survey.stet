@@ -35,7 +35,11 @@ pub fn below(fast: io.Folder, folder: Str = "") -> Survey {
   entries = fast.walk(
     folder,
     enter: name => prefix + name != archive.state_folder,
-    on_failure: (_, problem) => survey.problems.push(problem),
+    on_failure: (name, problem) => {
+      // ext4 has this at the top of each disk. Only root can read it, so no editor's file is there.
+      is_for_root = prefix + name == "lost+found" and problem.reason is :denied
+      if not is_for_root { survey.problems.push(problem) }
+    },
   )
 
   for entry in entries {
