@@ -203,3 +203,20 @@ test "whichever file call fails, an audit neither invents a finding nor passes o
     }
   })
 }
+
+test "stored footage that can't be read is reported, and a deep audit goes on" with scenarios {
+  with_stored_episode(() => {
+    by_hand(() => {
+      slow = io.Folder.open_to_edit("slow")
+      file_details.set_metadata(slow, stored_at(), mode: 0)
+    })
+
+    expect shelve("audit --deep") == CommandResult {
+      ..findings([
+        "leads nowhere: news/1, as {stored_at()} is unreadable",
+        "checked 1 placeholder and 1 stored cut: 1 finding",
+      ]),
+      stderr: "shelve: \"slow/{stored_at()}\": access is denied\n",
+    }
+  })
+}
