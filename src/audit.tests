@@ -1,7 +1,9 @@
 import file_details
 import sim
 import server/scenarios { CommandResult, main_host, remove_file, write_file }
-import ./scenes { by_hand, contents_of, cut, save, shelve, stored_path, with_stored_episode }
+import ./scenes {
+  by_hand, contents_of, cut, pass_days, save, shelve, stored_path, sweep_all, with_stored_episode,
+}
 
 fn stored_at() -> Text { stored_path(cut("a")).trim_prefix("slow/") }
 
@@ -218,5 +220,21 @@ test "stored footage that can't be read is reported, and a deep audit goes on" w
       ]),
       stderr: "shelve: \"slow/{stored_at()}\": access is denied\n",
     }
+  })
+}
+
+test "whichever stored file can't be read, an audit still lists all that's wrong" with scenarios {
+  with_stored_episode(() => {
+    for letter in ["b", "c"] { save(letter, cut(letter)) }
+    pass_days(15)
+    expect sweep_all().stderr == ""
+    remove_file(stored_path(cut("b")))
+    remove_file("fast/c")
+
+    locked = stored_path(cut(each("a", "c"))).trim_prefix("slow/") + each("", ".name")
+    by_hand(() => file_details.set_metadata(io.Folder.open_to_edit("slow"), locked, mode: 0))
+    result = shelve(each("audit", "audit --deep"))
+    expect result.exit_code == 1 and result.stdout.contains("leads nowhere: b,")
+    expect result.stdout.contains("unreferenced: {stored_path(cut("c")).trim_prefix("slow/")}")
   })
 }
