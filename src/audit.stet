@@ -31,15 +31,16 @@ pub fn run(archive: Archive, is_deep: Bool) -> Bool {
     )
   }
 
-  if is_deep {
-    for broken in with_wrong_contents(archive, fast.placeholders, stored) {
-      findings.push(describe(broken, "damaged"))
-    }
-  }
+  if is_deep { findings += read_footage(archive, fast.placeholders, stored) }
 
   for path in unreferenced else [] {
-    label = store.label(archive.slow, path) else "an unknown path"
-    findings.push("unreferenced: {path} ({show.size(stored[path])}), stored from {label}")
+    label = store.label(archive.slow, path) catch problem {
+      Log.line("shelve: {problem}")
+      none
+    }
+
+    source = label else "an unknown path"
+    findings.push("unreferenced: {path} ({show.size(stored[path])}), stored from {source}")
   }
 
   for path in rescued { findings.push("rescued edit: {path}") }
@@ -104,19 +105,24 @@ fn reference(path: Str, footage: Fingerprint) -> Reference {
   Reference { path, footage, stored_at: store.path_of(footage.sha256) }
 }
 
-// Of the placeholders whose footage has the right size, those that a recall would refuse.
-fn with_wrong_contents(
-  archive: Archive,
-  placeholders: [Reference],
-  stored: Map<Text, Int>,
-) -> List<Reference> {
-  var conditions = Map<Text, store.Condition>(), broken = List<Reference>()
+// Describes the placeholders whose footage has the right size, but that a recall would refuse.
+fn read_footage(archive: Archive, placeholders: [Reference], stored: Map<Text, Int>) -> List<Text> {
+  var faults = Map<Text, Text?>(), findings = List<Text>()
   for link in placeholders {
     if stored.get(link.stored_at) != link.footage.bytes { continue }
-    condition =
-      conditions.get_or_insert_by(link.stored_at, () => store.inspect(archive.slow, link.footage))
-    if condition is not :sound { broken.push(link) }
+    if faults.get_or_insert_by(link.stored_at, () => fault_in(archive, link)) is some(fault) {
+      findings.push(describe(link, fault))
+    }
   }
 
-  broken
+  findings
+}
+
+fn fault_in(archive: Archive, link: Reference) -> Text? {
+  condition = store.inspect(archive.slow, link.footage) catch io.Error(problem) {
+    Log.line("shelve: {problem}")
+    return "unreadable"
+  }
+
+  if condition is :sound { none } else { condition.name }
 }
