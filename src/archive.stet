@@ -133,11 +133,21 @@ pub fn Archive.take_turn(self) -> io.Lock {
 
 // A missing ledger isn't an empty one, which would end every grace period.
 pub fn Archive.load_ledger(self) -> Ledger {
+  claim if succeeds {
+    any saved.load<Ledger>(_, path) returned some(loaded) {
+      path == ledger_file and identical(loaded, result)
+    }
+  }
+
   saved.load<Ledger>(@fast, ledger_file) else fail @fast.error(ledger_file, :missing)
 }
 
 // The caller has to have had the turn since it loaded the ledger.
-pub fn Archive.save_ledger(self, ledger: Ledger) { @fast.save(ledger_file, json.encode(ledger)) }
+pub fn Archive.save_ledger(self, ledger: Ledger) {
+  claim if succeeds { io.Folder.save(_, ledger_file, durable: true) returned _ }
+
+  @fast.save(ledger_file, json.encode(ledger))
+}
 
 // Two sweeps at once would each free all that's needed, so measure the disk only after this.
 pub fn Archive.wait_for_other_sweeps(self) -> io.Lock { @slow.lock() }

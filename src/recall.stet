@@ -128,6 +128,13 @@ fn replace_with_footage(
       }
   }
 
+  // It's saved for the copy's inode, and not the placeholder's, so that it outlasts a rename.
+  claim before survey.sighting(file, _) {
+    any io.Folder.open(_, path) returned opened {
+      path == exchange.draft and opened.name == file.name
+    }
+  }
+
   // That period is the episode's last one plus the policy's days, and begins after the copy.
   claim before Archive.save_ledger(_, saved) {
     any Archive.load_ledger(_) returned loaded {
