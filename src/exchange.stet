@@ -76,6 +76,12 @@ pub fn commit(fast: io.Folder, swap: Swap, was: Metadata) {
 }
 
 pub fn is_unchanged(fast: io.Folder, path: Str, was: Metadata) -> Bool {
+  claim if succeeds and result {
+    last file_details.metadata_in(_, path) returned some(seen)
+      and (seen.device, seen.inode, seen.size) == (was.device, was.inode, was.size)
+      and (seen.modified, seen.changed) == (was.modified, was.changed)
+  }
+
   now = file_details.metadata_in(fast, path) else return false
   now.is_same_file(was)
     and (now.size, now.modified, now.changed) == (was.size, was.modified, was.changed)

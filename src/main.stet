@@ -81,6 +81,9 @@ fn run_sweep(fast: Path, slow: Path, is_dry_run: Bool) -> u8 {
     only_lists == is_dry_run and last measure(disk) returned measured and identical(disk, fast)
   }
 
+  // Whoever runs it is told of success only if the sweep was done.
+  claim if succeeds and result == 0 { last sweep.run returned :done }
+
   opened = archive.open(fast, slow)
   _only_sweep = opened.wait_for_other_sweeps()
   turn = opened.take_turn()
@@ -137,6 +140,11 @@ fn run_recall(fast: Path, slow: Path, paths: [cli.File]) -> u8 {
 }
 
 fn run(fast: Path, slow: Path, command: Subcommand) -> u8 {
+  // Only `sweep` sweeps, and with --dry-run, every round of it is a dry run.
+  claim before run_sweep(_, _, is_dry_run) {
+    command is :sweep(options) and is_dry_run == options.dry_run
+  }
+
   match command {
     :init(policy) => {
       archive.create(fast, slow, policy)
