@@ -1,6 +1,9 @@
 # Notes
 
 ## Open questions
+- **Should a grace period outlast a save and a rename between two sweeps?** Here it doesn't. If a recalled file is replaced by a save, and it or its folder is renamed before the next sweep, it's taken for a new episode, and can move after its idle days. That falls short of rule 5. By inode and path it looks just like a deletion and a new arrival. The alternative is to give the grace period to every file that arrived while the recalled one vanished, so deleting one episode would pin others on the small disk. Frequent sweeps narrow the gap.
+- **Whose grace period holds when one recalled file is moved over another?** Here the moved file keeps its own, even if that's over and the other's isn't. The alternative is the later of the two, which would also join two episodes that only swap names.
+- **Should watching an episode stop a move that has begun?** Here it doesn't, since the sweep's own read hides it. A player keeps the file that it has open, and the next to open it gets the placeholder. For the same reason, a sweep that's killed leaves the episode looking used, so that it waits out its idle days again. The alternative is to read episodes through `dd iflag=noatime`, as Stet can't open a file that way.
 - **Should unreferenced footage ever be deleted?** The spec only says that an audit finds it. A placeholder in a backup or on a laptop may still lead to it, so the program deletes nothing from the slow disk, and that disk only grows.
 - **How fast should the grace period grow?** Here each recall adds the same number of days, with no cap. Doubling would pin an episode for years after a few recalls.
 - **How do editors get the right to recall?** Here one account runs every command, and editors reach it through sudo. That account has to be root, or own the episodes, because Linux tells nobody else whether a file is being written.
@@ -10,24 +13,26 @@
 2. No footage and no edit is lost, even if the power fails, a disk fills up or an editor saves during a move.
 3. A recall gives back exactly the footage that the placeholder replaced, however the placeholder was renamed or copied. Otherwise it leaves the placeholder alone.
 4. An episode that was edited since its recall is stored afresh, and older placeholders still lead to the older cut.
-5. A recalled episode stays on the fast disk for its full grace period, which grows with each recall.
+5. A recalled episode stays on the fast disk for its full grace period, which grows with each recall. The first two questions above say where that falls short.
 6. Nothing moves until the fast disk passes its threshold. Then only idle episodes move, and no more of them than it takes.
 7. An audit reports all stored footage that nothing refers to, and every placeholder that leads nowhere.
 
 ## Other rules
 - An episode is any regular file of at least `min_bytes`. A sweep leaves hidden files and folders, symbolic links, files with several hard links, files that are open for writing, and other disks that are mounted inside the fast folder.
 - Idle time counts from the later of a file's modification and access times. A date in the future gives way to the file's change time. On a disk that's mounted `noatime`, only edits count.
-- A sweep that's killed may leave the episode that it was reading looking used, so that it waits out its idle days again.
+- A file that arrives with its old dates, as by `cp -p` or `mv`, can be idle at once.
+- A sweep measures the disk once, and then counts what it frees. If the fast disk fails just after a swap, the sweep reports that episode as failed and moves another, though the first may have become a placeholder.
+- A sparse file takes up its full size on the slow disk, and after its recall.
 - A placeholder takes its episode's owner, permissions, attributes and modification time. Recalled footage takes the first three from the placeholder, and gets its own modification time back.
 - A placeholder has to be inside the fast folder to be recalled. Asking by name for a file that's already there succeeds, and counts as reading it, but not as a recall.
 - A placeholder is known by its first words. One that has been cut short or added to is damaged, and isn't recalled. If it has grown to `min_bytes`, only a recall by name says so, since an audit that read episodes would make them all look used.
 - Copies of a placeholder, and all the cuts of an episode, share one history. So recalling one renews the grace period of the others that are on the fast disk.
 - A recall that's interrupted after its copy was made counts as a recall.
-- A recalled file keeps its history when it's renamed, edited in place or saved over, and a new file under its name is taken for its new cut. If it's both renamed and replaced with no sweep in between, it's taken for a new episode, and so is a copy of it.
-- A recalled file that's moved or hard-linked over another keeps its own history, and doesn't get the other's.
+- A recalled file keeps its history when it's renamed, edited in place or saved over, and a new file under its name is taken for its new cut. A copy of it is taken for a new episode.
 - On a disk that keeps no birth times, recalled files get the attribute user.shelve.born. Where that's not possible either, a new file that gets a deleted one's inode may get its history too.
 - A recalled file refers to its stored copy until its size or modification time changes. After that the audit lists the old cut, unless a placeholder leads to it.
 - If any of the fast folder can't be read, the audit says so, and lists no footage as unreferenced. The exception is a lost+found at its top that the account may not read.
+- A deep audit lists the placeholders whose footage it can't open. If it can't list the slow disk, any audit fails.
 - If an edit arrives during a swap and can't be put back under its name, it's kept in .shelve/rescued, and the audit lists it until someone moves it.
 - If the recall history is missing or damaged, sweeps, recalls and audits fail, since guessing would end grace periods.
 - 256 KiB of the fast disk is held back, so that a sweep can begin on a disk that's completely full.
