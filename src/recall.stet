@@ -88,7 +88,7 @@ fn if_placeholder(archive: Archive, path: Str) -> History? {
 
   // It only says that a file is no placeholder if it has read how the file begins.
   claim if succeeds and result is none {
-    any placeholder.parse(_) returned reading { reading is :other_file }
+    any io.Reader.read_all(_, _) returned contents { placeholder.parse(contents) is :other_file }
   }
 
   _turn = archive.take_turn()
