@@ -2,7 +2,8 @@
 import file_details
 import io
 import json
-import server/scenarios { CommandResult }
+import sim
+import server/scenarios { CommandResult, main_host }
 import ./exchange
 import ./fingerprint
 import ./scenes {
@@ -101,5 +102,91 @@ test "a draft that's known to be needless isn't rescued" with scenarios {
     expect shelve("audit")
       == CommandResult { stdout: "checked 2 placeholders and 2 stored cuts: 0 findings\n" }
     expect contents_of(draft) is none
+  })
+}
+
+type Harm = unreadable_draft | unreadable_note | cut_note | impossible_path
+
+fn do_harm(harm: Harm) {
+  text = contents_of(note) else panic("there's a note")
+  match harm {
+    :unreadable_draft => if contents_of(draft) is not none { spoil(draft) }
+    :unreadable_note => spoil(note)
+    :cut_note => save(note, text.first_bytes(text.size - 1))
+    :impossible_path => save(note, text.replace("a.mxf", "../a.mxf"))
+  }
+}
+
+test "wherever a move is killed, and whatever then goes bad, its draft is kept and blocks nothing"
+    with scenarios {
+  set_time_limit(120s)
+  with_two_stored(() => {
+    command = each("recall fast/a.mxf", "sweep")
+    if command == "sweep" {
+      expect shelve("recall fast/a.mxf").exit_code == 0
+      pass_days(30)
+      overfill()
+    }
+
+    last = 200
+    operation = each(1..=last)
+    (_, killed) =
+      sim.pause_at_file_operation(operation, 5s, () => shelve(command), run => sim.kill(run))
+    if operation == last { expect killed is none }  // So no operation was left out.
+    if contents_of(note) is none { return }         // No swap has begun, or it's over.
+
+    (left, named) = (contents_of(draft), contents_of("a.mxf"))
+    do_harm(each(Harm.all))
+    result = shelve("recall fast/b.mxf")
+    expect result.exit_code == 0 and says_rescued(result, 1) == (left is not none)
+    expect contents_of(".shelve/rescued/1") == left and contents_of("a.mxf") == named
+    expect shelve("audit").stdout.contains("rescued edit") == (left is not none)
+  })
+}
+
+test "an edit isn't put back if it, or the file that has its name, can't be read" with scenarios {
+  with_two_stored(() => {
+    (edited, named) = (cut("e", each(9, 10)), contents_of("a.mxf"))
+    save(note, note_for_a())
+    save(draft, edited)
+    spoil(each(draft, "a.mxf"))
+
+    result = shelve("recall fast/b.mxf")
+    expect result.exit_code == 0 and says_rescued(result, 1)
+    expect contents_of(".shelve/rescued/1") == edited and contents_of("a.mxf") == named
+  })
+}
+
+test "a draft is rescued on a disk with no space at all" with scenarios {
+  with_two_stored(() => {
+    save(note, "")
+    save(draft, cut("e"))
+    main_host().edit_disk(disk => { disk.free_bytes = 0 })
+    expect shelve("audit").stdout.starts_with("rescued edit: .shelve/rescued/1\n")
+  })
+}
+
+test "whatever fails during a rescue, the draft is kept" with scenarios {
+  with_two_stored(() => {
+    save(note, "")
+    save(draft, cut("e"))
+    _ = simulate(() => shelve("audit"))
+    expect shelve("recall fast/b.mxf").exit_code == 0
+    expect contents_of(".shelve/rescued/1") == cut("e")
+  })
+}
+
+test "one failed call isn't enough to have a draft rescued" with scenarios {
+  with_two_stored(() => {
+    save(note, note_for_a())
+    save(draft, cut("a"))
+    last = 200
+    calls_before = each(0..=last)
+    main_host().edit_disk(disk => { disk.failing_calls = [calls_before] })
+    _ = shelve("audit")
+    has_failed = main_host().edit_disk(disk => replace(edit disk.failing_calls, []).is_empty())
+
+    if calls_before == last { expect not has_failed }  // So no call was left out.
+    expect shelve("audit").exit_code == 0
   })
 }
