@@ -16,6 +16,7 @@
 5. A recalled episode stays on the fast disk for its full grace period, which grows with each recall. The first two questions above say where that falls short.
 6. Nothing moves until the fast disk passes its threshold. Then only idle episodes move, and no more of them than it takes.
 7. An audit reports all stored footage that nothing refers to, and every placeholder that leads nowhere.
+8. An unreadable draft of a swap is never thrown away, and never blocks later runs.
 
 ## Other rules
 - An episode is any regular file of at least `min_bytes`. A sweep leaves hidden files and folders, symbolic links, files with several hard links, files that are open for writing, and other disks that are mounted inside the fast folder.
@@ -34,5 +35,7 @@
 - If any of the fast folder can't be read, the audit says so, and lists no footage as unreferenced. The exception is a lost+found at its top that the account may not read.
 - A deep audit lists the placeholders whose footage it can't open. If it can't list the slow disk, any audit fails.
 - If an edit arrives during a swap and can't be put back under its name, it's kept in .shelve/rescued, and the audit lists it until someone moves it.
+- So is the draft, if its note is damaged, or if three tries fail to read it, its note, or the file that it would go back over. Standard error says where it went, and whatever has the episode's name stays there. A run that clears up after another then does its own job, with its usual exit code.
+- A draft with no note is the program's own copy, which was never swapped, and is removed unread.
 - If the recall history is missing or damaged, sweeps, recalls and audits fail, since guessing would end grace periods.
 - 256 KiB of the fast disk is held back, so that a sweep can begin on a disk that's completely full.

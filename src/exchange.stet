@@ -3,7 +3,8 @@
 // Linux can't rename over a file only if it's unchanged. So the new file is written as a draft in a
 // private folder and swapped with the old one, which can then be examined where nobody can open it.
 // It's removed only if it holds what was expected, and otherwise goes back. A note that's saved
-// before the swap lets the next run do the same after a crash.
+// before the swap lets the next run do the same after a crash. If the file or the note can't be
+// read, the file is kept for a person to look at.
 //
 // Callers have to have the archive's turn.
 import file_details
@@ -12,12 +13,16 @@ import json { Json }
 import system { FileTime }
 import unix { Metadata }
 import ./fingerprint { Fingerprint }
+import ./reserve
 import ./saved
 
 pub const folder = ".shelve/work"
 const rescued_folder = ".shelve/rescued"
 pub const draft = ".shelve/work/draft"
 const note_file = ".shelve/work/note.json"
+
+// A passing error shouldn't leave a file for someone to look through.
+const read_tries = 3
 
 // The slow disk has to hold whichever of the two is footage, since either may be removed.
 pub data Swap { path: Text, outgoing: Fingerprint, incoming: Fingerprint }
@@ -72,7 +77,7 @@ pub fn commit(fast: io.Folder, swap: Swap, was: Metadata) {
   }
 
   if not is_swapped { fail Refusal.cannot_swap }
-  if settle(fast) is :undone { fail Refusal.changed }
+  if settle_by_note(fast) is :undone { fail Refusal.changed }
 }
 
 pub fn is_unchanged(fast: io.Folder, path: Str, was: Metadata) -> Bool {
@@ -87,10 +92,44 @@ pub fn is_unchanged(fast: io.Folder, path: Str, was: Metadata) -> Bool {
     and (now.size, now.modified, now.changed) == (was.size, was.modified, was.changed)
 }
 
-pub type Settled = done | undone
+pub type Settled = done | undone | rescued
+
+// The note is damaged, or it or one of the files that it describes can't be read.
+pub data Unreadable { cause: LogLine }
+
+pub Unreadable is Shown {
+  fn text(self) -> LogLine { @cause }
+}
 
 // Finishes or undoes an exchange, wherever it stopped, and leaves no draft.
 pub fn settle(fast: io.Folder) -> Settled {
+  // A draft is only removed if it could be read, or if there's no note, and so was no swap.
+  claim before io.Folder.remove(_, path, _) {
+    path != draft or holds(_, draft, _) returned true or last read_note returned none
+  }
+
+  // If it succeeds, no power cut can bring the note back.
+  claim if succeeds {
+    settle_by_note returned _ or io.Folder.remove(_, note_file, true) returned _
+  }
+
+  for _ in 1..read_tries {
+    return settle_by_note(fast) catch Unreadable(_) { continue }
+  }
+
+  settle_by_note(fast) catch Unreadable(problem) {
+    if has_draft(fast) { rescue_draft(fast, "{problem}, so the draft") }
+    fast.remove(note_file)
+    :rescued
+  }
+}
+
+// This doesn't look at the draft itself, which may fail.
+fn has_draft(fast: io.Folder) -> Bool {
+  fast.list_names(folder).any(name => "{folder}/{name}" == draft)
+}
+
+fn settle_by_note(fast: io.Folder) -> Settled {
   // Both names are durable before the file that was swapped out can be removed.
   claim before discard_draft(_, swap) {
     sync_folder_of(_, swap.path) returned _ and io.Folder.sync(_, folder) returned _
@@ -102,7 +141,7 @@ pub fn settle(fast: io.Folder) -> Settled {
       or (discard_draft never called and io.Folder.sync(_, folder) returned _)
   }
 
-  swap = saved.load<Swap>(fast, note_file) else {
+  swap = read_note(fast) else {
     // With no note there was no swap. The sync keeps a power cut from bringing back an old note,
     // which would be taken to describe the next draft.
     fast.remove(draft, durable: false)
@@ -117,11 +156,28 @@ pub fn settle(fast: io.Folder) -> Settled {
   var settled = Settled.done
   if not discard_draft(fast, swap) {
     settled = :undone
-    if not (swap_back(fast, swap) and discard_draft(fast, swap)) { rescue_draft(fast, swap.path) }
+    if not (swap_back(fast, swap) and discard_draft(fast, swap)) {
+      rescue_draft(fast, "an edit of {swap.path}")
+    }
   }
 
   fast.remove(note_file)
   settled
+}
+
+fn read_note(fast: io.Folder) -> Swap? {
+  {
+    swap = try saved.load<Swap>(fast, note_file)
+
+    // The damage may be in its path, or in the folders that the path goes through.
+    _ = fast.stat(swap.path) catch e {
+      if not is_out_of_reach(e) { fail e }
+    }
+
+    swap
+  } catch e {
+    fail Unreadable { cause: "{e}" }
+  }
 }
 
 // Returns false, and leaves the draft, if it may hold an editor's work.
@@ -133,12 +189,16 @@ fn discard_draft(fast: io.Folder, swap: Swap) -> Bool {
     }
   }
 
-  if not fast.exists(draft) {
+  if not has_draft(fast) {
     fast.sync(folder)
     return true
   }
 
-  if not (holds(fast, draft, swap.outgoing) or holds(fast, draft, swap.incoming)) { return false }
+  is_expected = (holds(fast, draft, swap.outgoing) or holds(fast, draft, swap.incoming)) catch e {
+    fail Unreadable { cause: "{e}" }
+  }
+
+  if not is_expected { return false }
   fast.remove(draft)
   true
 }
@@ -168,19 +228,40 @@ fn holds(fast: io.Folder, path: Str, contents: Fingerprint) -> Bool {
 
 // Returns false if the file that was swapped in has been moved or changed too.
 fn swap_back(fast: io.Folder, swap: Swap) -> Bool {
-  (holds(fast, swap.path, swap.incoming) and fast.swap(draft, swap.path)) catch e {
+  may_go_back = can_swap_back(fast, swap) catch e { fail Unreadable { cause: "{e}" } }
+  (may_go_back and fast.swap(draft, swap.path)) catch e {
     if not is_out_of_reach(e) { fail e }
     false
   }
 }
 
-// Keeps an editor's file whose name now belongs to something else. The audit lists these.
-fn rescue_draft(fast: io.Folder, path: Str) {
+fn can_swap_back(fast: io.Folder, swap: Swap) -> Bool {
+  // No file gives way to one that can't be read. One that's being written can't wait for that.
+  if fast.stat(draft)?.kind == :file and fast.is_open_for_writing(draft) != true {
+    fast.open(draft).read_with(_ => {})
+  }
+
+  holds(fast, swap.path, swap.incoming) catch e {
+    if not is_out_of_reach(e) { fail e }
+    false
+  }
+}
+
+// Keeps a draft that may hold an editor's work, and can't go back. The audit lists these.
+fn rescue_draft(fast: io.Folder, description: LogLine) {
+  taken = Set.of(rescued_files(fast))
   var number = 1
-  while fast.exists("{rescued_folder}/{number}") { number += 1 }
+  while taken.has("{rescued_folder}/{number}") { number += 1 }
+  rescued = "{rescued_folder}/{number}"
+
+  reserve.release_if_needed(fast)
   fast.make_folders(rescued_folder)
-  fast.rename_new(draft, "{rescued_folder}/{number}")
-  Log.line("shelve: an edit of {path} was rescued as {fast.name_of("{rescued_folder}/{number}")}")
+
+  // A durable rename would fail for good on a file that can't be synced.
+  fast.sync(draft) catch _ {}
+  fast.rename_new(draft, rescued, durable: false)
+  Log.line("shelve: {description} was rescued as {fast.name_of(rescued)}")
+  fast.sync_all([rescued_folder, folder])
 }
 
 pub fn rescued_files(fast: io.Folder) -> List<Text> {
