@@ -7,7 +7,8 @@ import server/scenarios { CommandResult, main_host }
 import ./exchange
 import ./fingerprint
 import ./scenes {
-  by_hand, contents_of, cut, footage_at, overfill, pass_days, save, shelve, sweep_all, with_archive,
+  by_hand, contents_of, cut, footage_at, is_placeholder, overfill, pass_days, save, shelve,
+  sweep_all, with_archive,
 }
 
 const draft = ".shelve/work/draft"
@@ -188,5 +189,60 @@ test "one failed call isn't enough to have a draft rescued" with scenarios {
 
     if calls_before == last { expect not has_failed }  // So no call was left out.
     expect shelve("audit").exit_code == 0
+  })
+}
+
+// Storing a.mxf is enough for the sweep, and b.mxf is next. For the recall, a.mxf is stored.
+fn with_move_ahead(command: Str, story: fn()) {
+  with_archive(() => {
+    save("a.mxf", cut("a"))
+    save("b.mxf", cut("b"))
+    pass_days(15)
+    overfill(1000)
+    if command != "sweep" { expect shelve("sweep").stdout.starts_with("stored a.mxf") }
+    story()
+  })
+}
+
+// Runs the command with `upset` at each moment between its swap and its removing the old file.
+fn upset_after_swap(command: Str, upset: concurrent fn()) -> CommandResult? {
+  old_file = contents_of("a.mxf")
+  last = 200
+  operation = each(1..=last)
+  (result, was_upset) = sim.pause_at_file_operation(
+    operation,
+    5s,
+    () => shelve(command),
+    _ => {
+      if contents_of(draft) != old_file { return false }
+      upset()
+      true
+    },
+  )
+
+  if operation == last { expect was_upset is none }  // So no operation was left out.
+  if was_upset == true { result } else { none }
+}
+
+fn fail_next_sync() {
+  main_host().edit_disk(disk => { disk.failing_syncs = 1 })
+}
+
+test "a sweep whose sync fails after a swap reports the move and the failure, and stops"
+    with scenarios {
+  with_move_ahead("sweep", () => {
+    result = upset_after_swap("sweep", fail_next_sync) else return
+    expect result.stdout == "stored a.mxf (10.0 kB)\nfreed 6.1 kB, with 1.0 kB needed\n"
+    expect result.exit_code == 1 and result.stderr.starts_with("shelve: a.mxf was stored, but ")
+    expect is_placeholder("a.mxf") and not is_placeholder("b.mxf")
+  })
+}
+
+test "a recall whose sync fails after its swap reports the recall and the failure" with scenarios {
+  with_move_ahead("recall fast/a.mxf", () => {
+    result = upset_after_swap("recall fast/a.mxf", fail_next_sync) else return
+    expect result.stdout == "recalled a.mxf: it stays for at least 30 days\n"
+    expect result.exit_code == 1 and result.stderr.starts_with("shelve: a.mxf was recalled, but ")
+    expect contents_of("a.mxf") == cut("a")
   })
 }
