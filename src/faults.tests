@@ -3,7 +3,7 @@ import file_details
 import io
 import json
 import sim
-import server/scenarios { CommandResult, main_host }
+import server/scenarios { CommandResult, main_host, set_disk_fault }
 import ./exchange
 import ./fingerprint
 import ./scenes {
@@ -244,5 +244,114 @@ test "a recall whose sync fails after its swap reports the recall and the failur
     expect result.stdout == "recalled a.mxf: it stays for at least 30 days\n"
     expect result.exit_code == 1 and result.stderr.starts_with("shelve: a.mxf was recalled, but ")
     expect contents_of("a.mxf") == cut("a")
+  })
+}
+
+// Holds what a run says about a.mxf to what happened. Returns true if it says that it can't tell.
+fn expect_true_report(result: CommandResult, is_moved: Bool) -> Bool {
+  says_moved = result.stdout.starts_with("stored a.mxf") or result.stdout.starts_with("recalled a.")
+  says_not = ["can't store a.mxf", "can't recall", "left a.mxf"].any(
+    words => (result.stdout + result.stderr).contains(words)
+  )
+  cannot_tell = result.stderr.contains("can't tell whether a.mxf was")
+  if is_moved { expect says_moved != cannot_tell and not says_not } else { expect not says_moved }
+  if is_moved or cannot_tell {
+    expect not is_placeholder("b.mxf") and not result.stderr.contains("store b.mxf")
+    expect result.exit_code == if result.stderr == "" { 0 } else { 1 }
+  }
+
+  cannot_tell
+}
+
+test "whichever calls fail, a run says truly whether the episode moved" with scenarios {
+  set_time_limit(120s)
+  command = each("sweep", "recall fast/a.mxf")
+  with_move_ahead(command, () => {
+    before = contents_of("a.mxf")
+    last = 250
+    (calls_before, in_a_row) = (each(0..=last), each(1, 2, 1000))
+    main_host().edit_disk(disk => {
+      disk.failing_calls = [calls_before] + List.filled(in_a_row - 1, 0)
+    })
+
+    result = shelve(command)
+    unspent = main_host().edit_disk(disk => replace(edit disk.failing_calls, []).size)
+    if calls_before == last { expect unspent == in_a_row }  // So no call was left out.
+    cannot_tell = expect_true_report(result, is_moved: contents_of("a.mxf") != before)
+    if in_a_row < 1000 { expect not cannot_tell }
+    expect shelve("audit").stdout.count("rescued") == 0 and footage_at("a.mxf") == cut("a")
+  })
+}
+
+test "so it does if every sync fails from some point on" with scenarios {
+  command = each("sweep", "recall fast/a.mxf")
+  with_move_ahead(command, () => {
+    before = contents_of("a.mxf")
+    last = 40
+    syncs_before = each(0..=last)
+    set_disk_fault(:error_after(syncs_before), optional: true)
+    result = shelve(command)
+    set_disk_fault(:ok)
+
+    if syncs_before == last { expect result.exit_code == 0 }  // So no sync was left out.
+    expect not expect_true_report(result, is_moved: contents_of("a.mxf") != before)
+    if contents_of(draft) == cut("a") { expect not result.stdout.contains("freed 6.1 kB") }
+  })
+}
+
+test "so it does if an editor renames or replaces the file as the disk fails" with scenarios {
+  set_time_limit(120s)
+  command = each("sweep", "recall fast/a.mxf")
+  with_move_ahead(command, () => {
+    before = contents_of("a.mxf")
+    last = 200
+    operation = each(1..=last)
+    (result, was_swapped) = sim.pause_at_file_operation(
+      operation,
+      5s,
+      () => shelve(command),
+      _ => {
+        if contents_of(note) is none { return List<Bool>() }
+        is_swapped = contents_of("a.mxf") != before
+        renames = each(false, true)
+        by_hand(() => if renames {
+          io.rename("fast/a.mxf", "fast/c.mxf")
+        } else {
+          io.save("fast/a.mxf", cut("e"))
+        })
+
+        changes_before = each(0, 2, 4, 6, 8, 10)
+        main_host().edit_disk(disk => { disk.failing_changes = [changes_before] })
+        [is_swapped]
+      },
+    )
+
+    main_host().edit_disk(disk => { disk.failing_changes = [] })
+    if operation == last { expect was_swapped is none }  // So no operation was left out.
+    if was_swapped is some([is_moved]) { expect not expect_true_report(result, is_moved) }
+  })
+}
+
+test "a sweep that has to rescue its own draft reports the move, and frees nothing" with scenarios {
+  with_move_ahead("sweep", () => {
+    result = upset_after_swap("sweep", () => spoil(draft)) else return
+    expect not expect_true_report(result, is_moved: true)
+    if contents_of(".shelve/rescued/1") is none { return }  // It had been opened already.
+    expect result.exit_code == 1 and says_rescued(result, 1)
+    expect result.stdout.contains("freed 0 B")
+  })
+}
+
+test "a swap that can't be undone for an edit is reported as a move" with scenarios {
+  with_move_ahead("sweep", () => {
+    result = upset_after_swap("sweep", () => {
+      save(draft, cut("e"))
+      by_hand(() => io.rename("fast/a.mxf", "fast/c.mxf"))
+    }) else return
+
+    expect result.stdout.starts_with("stored a.mxf") and is_placeholder("c.mxf")
+
+    // If it's still on the fast disk, another episode has to make up for it.
+    expect is_placeholder("b.mxf") == says_rescued(result, 1) and result.exit_code == 0
   })
 }
