@@ -17,12 +17,15 @@
 6. Nothing moves until the fast disk passes its threshold. Then only idle episodes move, and no more of them than it takes.
 7. An audit reports all stored footage that nothing refers to, and every placeholder that leads nowhere.
 8. An unreadable draft of a swap is never thrown away, and never blocks later runs.
+9. An episode is reported as moved only if it was, and as not moved only if it wasn't.
 
 ## Other rules
 - An episode is any regular file of at least `min_bytes`. A sweep leaves hidden files and folders, symbolic links, files with several hard links, files that are open for writing, and other disks that are mounted inside the fast folder.
 - Idle time counts from the later of a file's modification and access times. A date in the future gives way to the file's change time. On a disk that's mounted `noatime`, only edits count.
 - A file that arrives with its old dates, as by `cp -p` or `mv`, can be idle at once.
-- A sweep measures the disk once, and then counts what it frees. If the fast disk fails just after a swap, the sweep reports that episode as failed and moves another, though the first may have become a placeholder.
+- A sweep measures the disk once, and then counts what it frees. A file that's rescued, or is still the draft, doesn't count as freed.
+- If the fast disk fails after a swap that stands, the run prints its usual `stored` or `recalled` line, reports the failure and exits with 1. It says "can't tell whether" if the disk won't show where the files are, or if the failure leaves an edit waiting to be put back. Either way that sweep starts no further move, and a recall goes on to its other files.
+- A swap also stands if an edit that raced it had to be rescued. The sweep then goes on, and a recall exits with 1.
 - A sparse file takes up its full size on the slow disk, and after its recall.
 - A placeholder takes its episode's owner, permissions, attributes and modification time. Recalled footage takes the first three from the placeholder, and gets its own modification time back.
 - A placeholder has to be inside the fast folder to be recalled. Asking by name for a file that's already there succeeds, and counts as reading it, but not as a recall.

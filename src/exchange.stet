@@ -21,8 +21,8 @@ const rescued_folder = ".shelve/rescued"
 pub const draft = ".shelve/work/draft"
 const note_file = ".shelve/work/note.json"
 
-// A passing error shouldn't leave a file for someone to look through.
-const read_tries = 3
+// How often a call has to fail before it's taken for more than a passing error.
+const tries = 3
 
 // The slow disk has to hold whichever of the two is footage, since either may be removed.
 pub data Swap { path: Text, outgoing: Fingerprint, incoming: Fingerprint }
@@ -60,24 +60,97 @@ fn finish_draft(fast: io.Folder, modified: FileTime) {
   fast.sync_all([draft, folder])
 }
 
-// Puts the draft in place of the file that `was` describes. After a failure, call `settle`.
-pub fn commit(fast: io.Folder, swap: Swap, was: Metadata) {
+// `is_freed` means that the file which was swapped out is gone, and `failure` came after the swap.
+pub type Outcome = stands(is_freed: Bool, failure: LogLine?) | unknown(failure: LogLine)
+
+// Puts the draft in place of the file that `was` describes. It only fails if the swap wasn't made,
+// or has been undone. After a failure, call `settle`.
+pub fn commit(fast: io.Folder, swap: Swap, was: Metadata) -> Outcome {
   // The note is durable before the swap, and the file was last seen as it was expected to be.
   claim before io.Folder.swap(_, _, _, _) {
     io.Folder.save(_, note_file, durable: true) returned _
       and last is_unchanged(_, swap.path, was) returned true
   }
 
+  // Once it has swapped, it only fails if it has swapped back, or the disk shows that it has.
+  claim succeeds
+    or io.Folder.swap never returned true
+    or swap_back returned true
+    or has_inode(_, swap.path, was.inode) returned some(true)
+    or any io.Folder.stat(_, path) returned some(new) {
+      path == draft and has_inode(_, draft, new.inode) returned some(true)
+    }
+
+  // It doesn't say that a swap stands if it has undone it.
+  claim if succeeds and result is :stands(_, _) { swap_back never returned true }
+
+  staged = fast.stat(draft) else fail fast.error(draft, :missing)
   fast.save(note_file, json.encode(swap))
   if not is_unchanged(fast, swap.path, was) { fail Refusal.changed }
 
-  // It's busy if someone has opened it for writing.
-  is_swapped = fast.swap(draft, swap.path) catch io.Error { reason: :busy, .. } {
-    fail Refusal.changed
+  var settled = Settled.done
+  {
+    if not fast.swap(draft, swap.path) { fail Refusal.cannot_swap }
+    settle_by_note(fast, edit settled)
+  } catch e {
+    if e is Refusal(_) { fail e }
+    if recover(fast, swap, was.inode, staged.inode, "{e}", edit settled) is some(outcome) {
+      return outcome
+    }
+
+    // It's busy if someone has opened it for writing.
+    if e is io.Error { reason: :busy, .. } { fail Refusal.changed }
+    fail e
   }
 
-  if not is_swapped { fail Refusal.cannot_swap }
-  if settle_by_note(fast) is :undone { fail Refusal.changed }
+  if settled is :undone { fail Refusal.changed }
+  :stands(settled is :done, none)
+}
+
+// Clears up after a failure in or after a swap. Returns none if the old file has its name.
+fn recover(
+  fast: io.Folder,
+  swap: Swap,
+  old_inode: Int,
+  new_inode: Int,
+  failure: LogLine,
+  edit settled: Settled,
+) -> Outcome? {
+  // Editors can move the other file at any time, so this goes by the draft if it can.
+  was_draft = has_inode(fast, draft, new_inode)
+  if was_draft == true { return none }
+
+  for _ in 0..tries {
+    invariant is_up_to_date(settled, old settled)
+
+    // What's left waits for the next run.
+    settle_or_rescue(fast, edit settled) catch _ { continue }
+    break
+  }
+
+  is_draft = has_inode(fast, draft, new_inode)
+  if is_draft == true or settled is :undone { return none }
+  if (was_draft is none or is_draft is none) and has_inode(fast, swap.path, new_inode) != true {
+    return if has_inode(fast, swap.path, old_inode) == true { none } else { :unknown(failure) }
+  }
+
+  // If an edit is still waiting as the draft, the next run may yet put it back.
+  is_waiting = has_draft(fast) catch _ { true }
+  if is_waiting and not (holds(fast, draft, swap.outgoing) catch _ { true }) {
+    return :unknown(failure)
+  }
+
+  :stands(not is_waiting and settled is :done, failure)
+}
+
+// Returns none if the disk won't tell.
+fn has_inode(fast: io.Folder, path: Str, inode: Int) -> Bool? {
+  for _ in 0..tries {
+    found = fast.stat(path) catch _ { continue }
+    return found?.inode == inode
+  }
+
+  none
 }
 
 pub fn is_unchanged(fast: io.Folder, path: Str, was: Metadata) -> Bool {
@@ -92,7 +165,12 @@ pub fn is_unchanged(fast: io.Folder, path: Str, was: Metadata) -> Bool {
     and (now.size, now.modified, now.changed) == (was.size, was.modified, was.changed)
 }
 
+// An exchange is only `undone` if its files have been swapped back, whatever becomes of the draft.
 pub type Settled = done | undone | rescued
+
+spec fn is_up_to_date(settled: Settled, before: Settled) -> Bool {
+  (settled is :undone) == (before is :undone or swap_back returned true)
+}
 
 // The note is damaged, or it or one of the files that it describes can't be read.
 pub data Unreadable { cause: LogLine }
@@ -103,6 +181,15 @@ pub Unreadable is Shown {
 
 // Finishes or undoes an exchange, wherever it stopped, and leaves no draft.
 pub fn settle(fast: io.Folder) -> Settled {
+  var settled = Settled.done
+  settle_or_rescue(fast, edit settled)
+  settled
+}
+
+// Each step is noted in `settled`, so that the caller knows of it even if a later one fails.
+fn settle_or_rescue(fast: io.Folder, edit settled: Settled) {
+  claim is_up_to_date(settled, old settled)
+
   // A draft is only removed if it could be read, or if there's no note, and so was no swap.
   claim before io.Folder.remove(_, path, _) {
     path != draft or holds(_, draft, _) returned true or last read_note returned none
@@ -113,14 +200,16 @@ pub fn settle(fast: io.Folder) -> Settled {
     settle_by_note returned _ or io.Folder.remove(_, note_file, true) returned _
   }
 
-  for _ in 1..read_tries {
-    return settle_by_note(fast) catch Unreadable(_) { continue }
+  for _ in 1..tries {
+    invariant is_up_to_date(settled, old settled)
+
+    settle_by_note(fast, edit settled) catch Unreadable(_) { continue }
+    return
   }
 
-  settle_by_note(fast) catch Unreadable(problem) {
-    if has_draft(fast) { rescue_draft(fast, "{problem}, so the draft") }
+  settle_by_note(fast, edit settled) catch Unreadable(problem) {
+    if has_draft(fast) { rescue_draft(fast, "{problem}, so the draft", edit settled) }
     fast.remove(note_file)
-    :rescued
   }
 }
 
@@ -129,7 +218,7 @@ fn has_draft(fast: io.Folder) -> Bool {
   fast.list_names(folder).any(name => "{folder}/{name}" == draft)
 }
 
-fn settle_by_note(fast: io.Folder) -> Settled {
+fn settle_by_note(fast: io.Folder, edit settled: Settled) {
   // Both names are durable before the file that was swapped out can be removed.
   claim before discard_draft(_, swap) {
     sync_folder_of(_, swap.path) returned _ and io.Folder.sync(_, folder) returned _
@@ -146,23 +235,22 @@ fn settle_by_note(fast: io.Folder) -> Settled {
     // which would be taken to describe the next draft.
     fast.remove(draft, durable: false)
     fast.sync(folder)
-    return :done
+    return
   }
 
   // A killed run may not have synced its swap.
   sync_folder_of(fast, swap.path)
   fast.sync(folder)
 
-  var settled = Settled.done
   if not discard_draft(fast, swap) {
-    settled = :undone
-    if not (swap_back(fast, swap) and discard_draft(fast, swap)) {
-      rescue_draft(fast, "an edit of {swap.path}")
+    is_back = swap_back(fast, swap)
+    if is_back { settled = :undone }
+    if not (is_back and discard_draft(fast, swap)) {
+      rescue_draft(fast, "an edit of {swap.path}", edit settled)
     }
   }
 
   fast.remove(note_file)
-  settled
 }
 
 fn read_note(fast: io.Folder) -> Swap? {
@@ -248,7 +336,8 @@ fn can_swap_back(fast: io.Folder, swap: Swap) -> Bool {
 }
 
 // Keeps a draft that may hold an editor's work, and can't go back. The audit lists these.
-fn rescue_draft(fast: io.Folder, description: LogLine) {
+fn rescue_draft(fast: io.Folder, description: LogLine, edit settled: Settled) {
+  if settled is :done { settled = :rescued }
   taken = Set.of(rescued_files(fast))
   var number = 1
   while taken.has("{rescued_folder}/{number}") { number += 1 }
@@ -271,8 +360,21 @@ pub fn rescued_files(fast: io.Folder) -> List<Text> {
 
 fn sync_folder_of(fast: io.Folder, path: Str) {
   (parent, name) = path.cut_last('/')
-  fast.sync(if name is none { "" } else { parent }) catch e {
+  (if name is none { sync_top(fast) } else { fast.sync(parent) }) catch e {
     if not is_out_of_reach(e) { fail e }
+  }
+}
+
+// `fast.sync()` would use the archive's own handle, which fails for good once a sync has failed.
+fn sync_top(fast: io.Folder) {
+  top = match Disk.open(:below(fast.handle.id(), []), :read, :default) {
+    :ok(opened) => opened
+    :failed(reason) => fail fast.error("", reason)
+  }
+
+  // It's invalid on a disk that never syncs folders.
+  if Disk.sync(top, true) is :failed(reason) and reason is not :invalid {
+    fail fast.error("", reason)
   }
 }
 

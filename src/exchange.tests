@@ -29,7 +29,7 @@ fn swap_and_crash(fast: io.Folder) {
 
 test "the new file takes the old one's name and permissions" {
   (fast, was) = staged()
-  commit(fast, expected_swap(), was)
+  expect commit(fast, expected_swap(), was) is :stands(true, none)
   expect fast.read_text("show/1") == "new" and fast.list_names(folder).is_empty()
   expect file_details.metadata_in(fast, "show/1") is some(now)
     and now.mode == 0o640
@@ -88,7 +88,7 @@ test "after a crash, an edit is rescued if its name has been taken" {
   fast.save("show/1", "first edit")
   swap_and_crash(fast)
   fast.save("show/1", "second edit")
-  expect settle(fast) == :undone
+  expect settle(fast) == :rescued
   expect fast.read_text("show/1") == "second edit"
   expect fast.read_text("{rescued_folder}/1") == "first edit"
 }
@@ -99,7 +99,7 @@ test "an edit whose name is out of reach is rescued, beside an earlier one" {
   fast.save("show/1", "an edit")
   swap_and_crash(fast)
   if each(false, true) { fast.rename("show", "renamed") } else { Fs.denied = ["fast/show/1"] }
-  expect settle(fast) == :undone
+  expect settle(fast) == :rescued
   expect rescued_files(fast).map(path => fast.read_text(path)) == ["earlier", "an edit"]
 }
 

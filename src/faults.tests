@@ -268,7 +268,7 @@ test "whichever calls fail, a run says truly whether the episode moved" with sce
   command = each("sweep", "recall fast/a.mxf")
   with_move_ahead(command, () => {
     before = contents_of("a.mxf")
-    last = 250
+    last = 300
     (calls_before, in_a_row) = (each(0..=last), each(1, 2, 1000))
     main_host().edit_disk(disk => {
       disk.failing_calls = [calls_before] + List.filled(in_a_row - 1, 0)
@@ -353,5 +353,21 @@ test "a swap that can't be undone for an edit is reported as a move" with scenar
 
     // If it's still on the fast disk, another episode has to make up for it.
     expect is_placeholder("b.mxf") == says_rescued(result, 1) and result.exit_code == 0
+  })
+}
+
+test "a run can't tell whether a swap stands while an edit is waiting to be put back"
+    with scenarios {
+  with_move_ahead("sweep", () => {
+    result = upset_after_swap("sweep", () => {
+      save(draft, cut("e"))
+      set_disk_fault(:error)
+    }) else return
+
+    set_disk_fault(:ok)
+    if contents_of(draft) is none or not is_placeholder("a.mxf") { return }  // No edit is waiting.
+    expect expect_true_report(result, is_moved: false)
+    _ = shelve("audit")
+    expect contents_of("a.mxf") == cut("e")
   })
 }

@@ -9,7 +9,6 @@ import ./choice { Usage }
 import ./exchange
 import ./policy { Policy }
 import ./recall
-import ./reserve
 import ./stow
 import ./sweep
 
@@ -90,9 +89,7 @@ fn run_sweep(fast: Path, slow: Path, is_dry_run: Bool) -> u8 {
   usage = measure(fast)
   _ = take turn
 
-  outcome = sweep.run(opened, usage, is_dry_run)
-  if not is_dry_run { reserve.refill(opened.fast) }
-  match outcome {
+  match sweep.run(opened, usage, is_dry_run) {
     :done => 0
     :had_problems => exit_problems
     :still_full => exit_still_full

@@ -57,25 +57,49 @@ fn placeholders_below(archive: Archive, folder: Str) -> (List<Text>, List<io.Err
   (paths, problems)
 }
 
+data Recalled { history: History, exchanged: exchange.Outcome }
+
 fn recall_and_report(archive: Archive, path: Str, is_named: Bool) -> Bool {
-  recalled = if_placeholder(archive, path) catch e {
+  // It doesn't report success if anything failed after the swap, or the disk won't tell.
+  claim every exchange.commit returned ended { result == (ended is :stands(true, none)) }
+
+  attempt = if_placeholder(archive, path) catch e {
     Log.line("shelve: can't recall {path}: {e}")
     return false
   }
 
-  if recalled is some(past) {
-    Console.print(
-      "recalled {show.name(path)}: it stays for at least {past.grace_days.with_noun("day", "days")}"
-    )
-  } else if is_named {
-    Console.print("{show.name(path)} is already on the fast disk")
+  recalled = attempt else {
+    if is_named {
+      Console.print("{show.name(path)} is already on the fast disk")
+    }
+
+    return true
   }
 
-  true
+  match recalled.exchanged {
+    :stands(is_freed, failure) => {
+      days = recalled.history.grace_days.with_noun("day", "days")
+      Console.print("recalled {show.name(path)}: it stays for at least {days}")
+      if failure is some(cause) {
+        Log.line("shelve: {path} was recalled, but then the fast disk failed: {cause}")
+      }
+
+      is_freed and failure is none
+    }
+    :unknown(cause) => {
+      Log.line("shelve: can't tell whether {path} was recalled: {cause}")
+      false
+    }
+  }
 }
 
 // Returns none if the file isn't a placeholder, as when another editor has just recalled it.
-fn if_placeholder(archive: Archive, path: Str) -> History? {
+fn if_placeholder(archive: Archive, path: Str) -> Recalled? {
+  // A swap that stands, or that may, is reported as such.
+  claim every exchange.commit returned ended {
+    succeeds and result is some(recalled) and identical(recalled.exchanged, ended)
+  }
+
   // The footage that comes back is what this file names, wherever the file came from.
   claim before replace_with_footage(_, found, outgoing, origin) {
     found.path == path
@@ -116,7 +140,7 @@ fn replace_with_footage(
   found: survey.Found,
   outgoing: Fingerprint,
   origin: Placeholder,
-) -> History {
+) -> Recalled {
   // The placeholder gives way only to a copy with its fingerprint, whose grace period is saved.
   claim before exchange.commit(_, swap, _) {
     swap.incoming == origin.footage
@@ -165,8 +189,7 @@ fn replace_with_footage(
   archive.save_ledger(ledger)
 
   swap = exchange.Swap { path: found.path, outgoing, incoming: origin.footage }
-  exchange.commit(archive.fast, swap, found.metadata)
-  past
+  Recalled { history: past, exchanged: exchange.commit(archive.fast, swap, found.metadata) }
 }
 
 fn stage_footage(archive: Archive, path: Str, origin: Placeholder) {

@@ -13,8 +13,10 @@ import ./reserve
 import ./store
 import ./survey { Found }
 
-// `passed_over` means that an editor has used the episode since it was chosen.
-pub type Outcome = stored(gain: Int) | passed_over
+pub type Outcome =
+  | stored(gain: Int, failure: LogLine?)  // The disk may have failed after the swap.
+  | unknown(failure: LogLine)             // The disk won't tell whether the swap stands.
+  | passed_over                           // An editor has used the episode since it was chosen.
 
 pub data WritersUnknown {}
 
@@ -99,11 +101,20 @@ pub fn if_still_idle(archive: Archive, path: Str) -> Outcome {
     io.Folder.is_open_for_writing(_, path) returned some(false)
   }
 
-  // What it says that it has freed is that file's gain.
-  claim if succeeds and result is :stored(gain) {
-    replace_with_placeholder returned _
+  // What it says that it has freed is that file's gain, and nothing if the file was kept.
+  claim if succeeds and result is :stored(gain, _) {
+    last exchange.commit returned :stands(is_freed, _)
       and last describe(_, _, _) returned judged
-      and gain == judged.gain
+      and gain == if is_freed { judged.gain } else { 0 }
+  }
+
+  // A swap that stands, or that may, is reported as such, with any failure that followed it.
+  claim every exchange.commit returned ended {
+    succeeds and match ended {
+      :stands(_, failure) =>
+        result is :stored(_, reported) and (reported is none) == (failure is none)
+      :unknown(_) => result is :unknown(_)
+    }
   }
 
   _turn = archive.take_turn()
@@ -116,7 +127,7 @@ pub fn if_still_idle(archive: Archive, path: Str) -> Outcome {
   if choice.reason_to_stay(episode, archive.policy, now) is not none { return :passed_over }
   if archive.fast.is_open_for_writing(path) else fail WritersUnknown {} { return :passed_over }
 
-  replace_with_placeholder(archive, found, file, ledger.origin_of(seen)) catch e {
+  exchanged = replace_with_placeholder(archive, found, file, ledger.origin_of(seen)) catch e {
     _ = exchange.settle(archive.fast)
     if exchange.is_unchanged(archive.fast, path, found.metadata) {
       // Otherwise our own read would make it look busy, and the next sweep wouldn't try it again.
@@ -129,12 +140,20 @@ pub fn if_still_idle(archive: Archive, path: Str) -> Outcome {
     fail e
   }
 
-  :stored(episode.gain)
+  match exchanged {
+    :stands(is_freed, failure) => :stored(if is_freed { episode.gain } else { 0 }, failure)
+    :unknown(failure) => :unknown(failure)
+  }
 }
 
 // The file is always read in full, so an edit since its recall is stored as a new cut. Only the
 // episode's id carries over, if it has one.
-fn replace_with_placeholder(archive: Archive, found: Found, file: io.File, origin: Placeholder?) {
+fn replace_with_placeholder(
+  archive: Archive,
+  found: Found,
+  file: io.File,
+  origin: Placeholder?,
+) -> exchange.Outcome {
   // The swap that gives footage up is for the very footage that the store has verified.
   claim before exchange.commit(_, swap, _) {
     swap.path == found.path and any store.keep(disk, footage, _, _) returned _ {

@@ -4,6 +4,7 @@ import io
 import ./archive { Archive }
 import ./choice { Episode, Stay, Usage }
 import ./ledger { Ledger }
+import ./reserve
 import ./show
 import ./stow
 import ./survey { Survey }
@@ -11,7 +12,11 @@ import ./survey { Survey }
 pub type Outcome = done | had_problems | still_full
 
 spec fn freed_so_far() -> Int {
-  stow.if_still_idle.calls.sum(call => if call.result is some(:stored(gain)) { gain } else { 0 })
+  stow.if_still_idle.calls.sum(call => if call.result is some(:stored(gain, _)) { gain } else { 0 })
+}
+
+spec fn has_met_no_failure() -> Bool {
+  every stow.if_still_idle returned outcome { outcome is :stored(_, none) | :passed_over }
 }
 
 pub fn run(archive: Archive, usage: Usage, is_dry_run: Bool) -> Outcome {
@@ -25,6 +30,10 @@ pub fn run(archive: Archive, usage: Usage, is_dry_run: Bool) -> Outcome {
     (usage.used - freed_so_far()) * 100 > archive.policy.low * (usage.used + usage.available)
   }
 
+  // Once the disk has failed after a swap, it starts no other move, and doesn't end well.
+  claim before stow.if_still_idle(_, _) { has_met_no_failure() }
+  claim if not has_met_no_failure() { succeeds and result is :had_problems }
+
   // It doesn't say that it's done while the disk is still over the high mark.
   claim if succeeds and result is :done and not is_dry_run {
     (usage.used - freed_so_far()) * 100 <= archive.policy.high * (usage.used + usage.available)
@@ -37,6 +46,7 @@ pub fn run(archive: Archive, usage: Usage, is_dry_run: Bool) -> Outcome {
   needed = choice.bytes_to_free(usage, archive.policy)
   if needed == 0 {
     Console.print("nothing to move: the fast disk isn't over {archive.policy.high}% full")
+    if not is_dry_run { reserve.refill(archive.fast) }
     return if had_problems { :had_problems } else { :done }
   }
 
@@ -44,9 +54,10 @@ pub fn run(archive: Archive, usage: Usage, is_dry_run: Bool) -> Outcome {
 
   // This adds up the gains in place of measuring the disk again. Space that a reader or a snapshot
   // still holds isn't freed at once, and the sweep would go on until it had moved everything.
-  var freed = 0
+  var freed = 0, has_swapped = false
   for episode in choice.ranked(episodes, archive.policy, now) {
     invariant is_dry_run or freed == freed_so_far()
+    invariant has_met_no_failure()
 
     if freed >= needed { break }
     if is_dry_run {
@@ -62,9 +73,21 @@ pub fn run(archive: Archive, usage: Usage, is_dry_run: Bool) -> Outcome {
     }
 
     match outcome {
-      :stored(gain) => {
+      :stored(gain, failure) => {
         freed += gain
+        has_swapped = true
         Console.print("stored {show.name(episode.path)} ({show.size(episode.bytes)})")
+        if failure is some(cause) {
+          Log.line("shelve: {episode.path} was stored, but then the fast disk failed: {cause}")
+          had_problems = true
+          break
+        }
+      }
+      :unknown(cause) => {
+        Log.line("shelve: can't tell whether {episode.path} was stored: {cause}")
+        has_swapped = true
+        had_problems = true
+        break
       }
       :passed_over => Console.print("left {show.name(episode.path)}: it's in use")
     }
@@ -74,6 +97,14 @@ pub fn run(archive: Archive, usage: Usage, is_dry_run: Bool) -> Outcome {
     "{if is_dry_run { "would free" } else { "freed" }} {show.size(freed)}, with {show.size(needed)} needed"
   )
   if freed < needed { print_stays(archive, episodes, now) }
+  if not is_dry_run {
+    reserve.refill(archive.fast) catch e {
+      if not has_swapped { fail e }  // To fail is to say that the sweep couldn't run.
+      Log.line("shelve: {e}")
+      had_problems = true
+    }
+  }
+
   if had_problems {
     :had_problems
   } else if is_still_full(archive, usage, freed) {
