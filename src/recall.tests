@@ -120,6 +120,21 @@ test "the grace period grows with each recall, through renames and edits" with s
   })
 }
 
+test "an episode that's saved over keeps its history when its folder is renamed" with scenarios {
+  with_stored_episode(() => {
+    expect shelve("recall fast/news/1") == recalled("news/1", 30)
+    saves_first = each(false, true)
+    by_hand(() => {
+      if saves_first { io.save("fast/news/1", cut("b")) }
+      io.rename("fast/news", "fast/season1")
+      if not saves_first { io.save("fast/season1/1", cut("b")) }
+    })
+
+    expect_grace("season1/1", 30)
+    expect shelve("recall fast/season1/1") == recalled("season1/1", 60)
+  })
+}
+
 test "a recalled episode keeps its history while it can't be read" with scenarios {
   with_stored_episode(() => {
     expect shelve("recall fast/news/1") == recalled("news/1", 30)
