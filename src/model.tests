@@ -28,11 +28,19 @@ type Step =
   | recall(Slot)
   | pass(Wait)
 
+// All the files are in one folder, which is inside another.
+type FolderMove = rename_inner | rename_outer | to_new_outer
+
+// What happens between two sweeps.
+data Round { before: FolderMove? = none, step: Step, after: FolderMove? = none }
+
 data File { episode: Int, cut: Int, used_on: Int, is_stored: Bool = false }
 
 data Model {
   today: Int = 0,
   serial: Int = 0,
+  outer: Text = "outer",
+  inner: Text = "inner",
   names: Map<Slot, Text> = Map(),
   files: Map<Text, File> = Map(),
   recalls: Map<Int, (Int, Int)> = Map(),  // each episode's count, and the day of its latest
@@ -40,6 +48,26 @@ data Model {
 }
 
 fn footage(number: Int) -> Text { cut("x", 5) + "{number}" }
+
+fn Model.path(self, name: Str) -> Text { "{@outer}/{@inner}/{name}" }
+
+fn Model.on_disk(self, name: Str) -> Path { "fast/{@outer}/{@inner}/{name}" }
+
+// This changes nothing about any episode.
+fn Model.move_folder(edit self, move: FolderMove) {
+  @serial += 1
+  (outer, inner, fresh) = (copy @outer, copy @inner, "folder-{@serial}")
+  by_hand(() => match move {
+    :rename_inner => io.rename("fast/{outer}/{inner}", "fast/{outer}/{fresh}")
+    :rename_outer => io.rename("fast/{outer}", "fast/{fresh}")
+    :to_new_outer => {
+      io.make_folders("fast/{fresh}")
+      io.rename("fast/{outer}/{inner}", "fast/{fresh}/{inner}")
+    }
+  })
+
+  if move is :rename_inner { @inner = fresh } else { @outer = fresh }
+}
 
 // Names are never reused, since a file that takes a recalled one's name is taken for its new cut.
 fn Model.new_name(edit self, slot: Slot) -> Text {
@@ -56,7 +84,7 @@ fn Model.take_step(edit self, step: Step) {
     }
     :ingest(slot) => {
       name = @new_name(slot)
-      save(name, footage(@serial))
+      save(@path(name), footage(@serial))
       @files[name] = File { episode: @serial, cut: @serial, used_on: @today }
     }
     :edit_file(slot, _)
@@ -77,34 +105,34 @@ fn Model.act_on(edit self, slot: Slot, name: Str, file: File, step: Step) {
       @serial += 1
       contents = footage(@serial)
       by_hand(() => if in_place {
-        io.open_to_write("fast/{name}").write_at(0, contents)
+        io.open_to_write(@on_disk(name)).write_at(0, contents)
       } else {
-        io.save("fast/{name}", contents)
+        io.save(@on_disk(name), contents)
       })
 
       @files[name] = File { ..file, cut: @serial, used_on: @today }
     }
     :watch(_) => {
-      watch(name)
+      watch(@path(name))
       @files[name] = File { ..file, used_on: @today }
     }
     :rename(_) => {
       new_name = @new_name(slot)
-      by_hand(() => io.rename("fast/{name}", "fast/{new_name}"))
+      by_hand(() => io.rename(@on_disk(name), @on_disk(new_name)))
       _ = @files.swap_remove(name)
       @files[new_name] = file
     }
     :copy_placeholder(_) if file.is_stored => {
       new_name = @new_name(Slot.all[(Int(slot) + 1) % 3])
-      by_hand(() => io.copy_file("fast/{name}", "fast/{new_name}"))
+      by_hand(() => io.copy_file(@on_disk(name), @on_disk(new_name)))
       @files[new_name] = file
     }
     :delete(_) => {
-      remove_file("fast/{name}")
+      remove_file("fast/{@path(name)}")
       _ = @files.swap_remove(name)
     }
     :recall(_) => {
-      expect shelve("recall fast/{name}").exit_code == 0
+      expect shelve("recall fast/{@path(name)}").exit_code == 0
       if not file.is_stored { return }
       @recalls[file.episode] = ((@recalls.get(file.episode)?.0 else 0) + 1, @today)
       @files[name] = File { ..file, is_stored: false, used_on: @today }
@@ -127,7 +155,8 @@ fn Model.sweep(edit self) {
 
 fn Model.compare(self) {
   for name, file in @files {
-    expect is_placeholder(name) == file.is_stored and footage_at(name) == footage(file.cut)
+    expect is_placeholder(@path(name)) == file.is_stored
+      and footage_at(@path(name)) == footage(file.cut)
   }
 
   unreferenced = @store.count(number => not @files.any((_, file) => file.cut == number))
@@ -136,16 +165,34 @@ fn Model.compare(self) {
   expect audit.stdout.lines().size == unreferenced + 1
 }
 
-test "the program agrees with the model, with a sweep after every step" (steps: List<Step>)
-    with scenarios {
-  set_time_limit(120s)
+fn play(rounds: [Round]) {
   with_archive(() => {
     var model = Model {}
     opening: List<Step> = [:ingest(:one), :ingest(:two), :pass(:idle), :recall(:one)]
-    for step in opening + steps {
-      model.take_step(step)
+    ending: List<Step> = [:pass(:idle), :pass(:idle)]  // This shows a grace period that was lost.
+    for round in plain(opening) + rounds + plain(ending) {
+      if round.before is some(move) { model.move_folder(move) }
+      model.take_step(round.step)
+      if round.after is some(move) { model.move_folder(move) }
       model.sweep()
       model.compare()
     }
   })
+}
+
+fn plain(steps: [Step]) -> List<Round> { steps.map(step => Round { step }) }
+
+test "the program agrees with the model, with a sweep after every round" (rounds: List<Round>)
+    with scenarios {
+  set_time_limit(120s)
+  play(rounds)
+}
+
+test "it agrees however a recalled file's folder is moved around any change to it" with scenarios {
+  moves: List<FolderMove?> = [none, :rename_inner, :rename_outer, :to_new_outer]
+  changes: List<Step> = [:edit_file(:one, false), :edit_file(:one, true), :rename(:one)]
+  round = Round { before: each(moves), step: each(changes), after: each(moves) }
+
+  // The second recall shows that the first was remembered.
+  play([round] + plain([:pass(:idle), :pass(:two_graces), :recall(:one), :pass(:almost_grace)]))
 }

@@ -135,6 +135,54 @@ test "an episode that's saved over keeps its history when its folder is renamed"
   })
 }
 
+test "a renamed folder gives no other file a grace period" with scenarios {
+  with_stored_episode(() => {
+    expect shelve("recall fast/news/1") == recalled("news/1", 30)
+    by_hand(() => io.rename("fast/news", "fast/season1"))
+
+    // This is also what a save and a rename of the file itself look like.
+    for arrival in ["season1/2", "season1/extras/1", "season2/1", "1"] { save(arrival, cut("b")) }
+    if each(false, true) { remove_file("fast/season1/1") }
+
+    pass_days(14)
+    expect sweep_all().stdout.count("stored ") == 4 and not is_placeholder("season1/1")
+  })
+}
+
+test "nor does a new folder that gets a deleted one's inode" with scenarios {
+  with_stored_episode(() => {
+    expect shelve("recall fast/news/1").exit_code == 0
+    inode = main_host().run_function(() => io.stat("fast/news")?.inode)
+    by_hand(() => io.remove_tree("fast/news"))
+    for number in 0..5 { by_hand(() => io.make_folders("fast/new-{number}")) }
+    expect main_host().run_function(() => io.list("fast").any(entry => entry.stat.inode == inode))
+    for number in 0..5 { save("new-{number}/1", cut("b")) }
+
+    pass_days(14)
+    expect sweep_all().stdout.count("stored ") == 5
+  })
+}
+
+test "an episode keeps its history when its folder is replaced by a copy" with scenarios {
+  with_stored_episode(() => {
+    expect shelve("recall fast/news/1") == recalled("news/1", 30)
+    save("restored/1", cut("a"))
+    by_hand(() => {
+      io.remove_tree("fast/news")
+      io.rename("fast/restored", "fast/news")
+    })
+
+    expect_grace("news/1", 30)
+  })
+}
+
+test "an episode is recalled in a folder that can't be listed" with scenarios {
+  with_stored_episode(() => {
+    by_hand(() => file_details.chmod("fast/news", 0o300))
+    expect shelve("recall fast/news/1") == recalled("news/1", 30)
+  })
+}
+
 test "a recalled episode keeps its history while it can't be read" with scenarios {
   with_stored_episode(() => {
     expect shelve("recall fast/news/1") == recalled("news/1", 30)
