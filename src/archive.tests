@@ -73,7 +73,7 @@ test "a kill, then another run, and then a power cut lose no footage" with scena
     pass_days(15)
     overfill()
     command = each("sweep", "recall fast/news/1")
-    last = 200
+    last = 230
     operation = each(1..=last)
     (_, killed) =
       sim.pause_at_file_operation(operation, 5s, () => shelve(command), run => sim.kill(run))

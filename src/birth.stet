@@ -1,33 +1,40 @@
-// A file's birth time, which tells it from a deleted file that had its inode. On a disk that keeps
-// none, an extended attribute stands in for it.
+// The birth time of a file or a folder, which tells it from a deleted one that had its inode. On a
+// disk that keeps none, an extended attribute stands in for it. Each `name` is only for errors.
 import io
+import system { OpenFile }
 import unix { FileControl, FileInfo }
 
 const attribute = "user.shelve.born"
 
-pub fn of(file: io.File) -> Int? {
-  if kept_by_disk(file) is some(born) { return born }
-  match FileInfo.get_attribute(file.handle, attribute) {
+// With `marks`, one that has no birth time is first given a stand-in.
+pub fn of(handle: OpenFile, name: Str, marks: Bool) -> Int? {
+  if marks and known(handle, name) is none { mark(handle, name) }
+  known(handle, name)
+}
+
+fn known(handle: OpenFile, name: Str) -> Int? {
+  if kept_by_disk(handle, name) is some(born) { return born }
+  match FileInfo.get_attribute(handle, attribute) {
     :ok(digits) => digits.to_int()
     :failed(:missing | :unsupported) => none
-    :failed(reason) => fail file.error(reason)
+    :failed(reason) => fail io.Error { path: name, reason }
   }
 }
 
-// Gives the file a new stand-in, if it needs one. A file that can't have one is known by its inode
-// alone, which errs toward keeping a stranger on the fast disk.
-pub fn mark(file: io.File) {
-  if kept_by_disk(file) is not none { return }
-  match FileControl.set_attribute(file.handle, attribute, "{Clock.now().micros()}") {
+// Gives it a new stand-in, if it needs one. One that can't have any is known by its inode alone,
+// which errs toward keeping a stranger on the fast disk.
+pub fn mark(handle: OpenFile, name: Str) {
+  if kept_by_disk(handle, name) is not none { return }
+  match FileControl.set_attribute(handle, attribute, "{Clock.now().micros()}") {
     :done | :failed(:unsupported | :denied | :full) => {}
-    :failed(reason) => fail file.error(reason)
+    :failed(reason) => fail io.Error { path: name, reason }
   }
 }
 
-fn kept_by_disk(file: io.File) -> Int? {
-  match FileInfo.id_of(file.handle) {
+fn kept_by_disk(handle: OpenFile, name: Str) -> Int? {
+  match FileInfo.id_of(handle) {
     :ok(identity) => identity.created
     :unsupported => none
-    :failed(reason) => fail file.error(reason)
+    :failed(reason) => fail io.Error { path: name, reason }
   }
 }

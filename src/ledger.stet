@@ -1,20 +1,36 @@
 // Remembers each episode's recalls, and which files on the fast disk came from them.
 //
-// A recalled file is known by its inode, which survives a rename and an edit in place, and by its
-// path, which survives a save that replaces the file.
+// A recalled file is known in three ways, and the first that matches says which episode it is:
+// - by its inode, which survives a rename and an edit in place
+// - by its place, which survives a save that replaces the file, and any move of its folder
+// - by its path, which survives the replacing of its folder
 import json { Json }
 import ./history { History }
 import ./placeholder { EpisodeId, Placeholder }
 import ./policy { GraceDays }
 
 // A deleted file's inode is soon reused, so `born`, its birth time, goes with it.
-pub data Sighting { path: Text, inode: Int, born: Int? }
+pub data Sighting { path: Text, inode: Int, born: Int?, folder: FolderId }
+pub data FolderId { inode: Int, born: Int? }
 
+// A name in the folder that has this inode.
+data Place { folder: Int, name: Text }
+
+fn place_of(path: Str, folder_inode: Int) -> Place {
+  Place { folder: folder_inode, name: path.cut_last('/').1 else path }
+}
+
+fn Sighting.place(self) -> Place { place_of(@path, @folder.inode) }
+
+// `born` goes with the inode in the link's key, which is the file's or its folder's.
 data Link { origin: Placeholder, born: Int? }
+
+fn Link.fits(self, born: Int?) -> Bool { @born is none or @born == born }
 
 pub type Ledger {
   histories: Map<EpisodeId, History> = Map(),
   by_inode: Map<Int, Link> = Map(),
+  by_place: Map<Place, Link> = Map(),
   by_path: Map<Text, Placeholder> = Map(),
 }
 
@@ -24,21 +40,32 @@ pub Ledger is Equal
 pub fn Ledger.new() -> Ledger { Ledger {} }
 
 // Finding a birth time means opening the file, so ask this first.
-pub fn Ledger.may_know(self, path: Str, inode: Int) -> Bool {
+pub fn Ledger.may_know(self, path: Str, inode: Int, folder_inode: Int) -> Bool {
   claim every file: Sighting {
-    if file.path == path and file.inode == inode and @origin_of(file) is not none { result }
+    if (file.path, file.inode, file.folder.inode) == (path, inode, folder_inode)
+        and @origin_of(file) is not none {
+      result
+    }
   }
 
-  @by_inode.has(inode) or @by_path.has(path)
+  @by_inode.has(inode) or @by_place.has(place_of(path, folder_inode)) or @by_path.has(path)
 }
 
 // The placeholder that this file was recalled from, before any edits.
 pub fn Ledger.origin_of(self, file: Sighting) -> Placeholder? {
-  if @by_inode.get(file.inode) is some(link) and (link.born is none or link.born == file.born) {
-    return link.origin
-  }
-
+  if @link_by_inode(file) is some(link) { return link.origin }
+  if @link_by_place(file) is some(link) { return link.origin }
   @by_path.get(file.path)
+}
+
+fn Ledger.link_by_inode(self, file: Sighting) -> Link? {
+  link = try @by_inode.get(file.inode)
+  if link.fits(file.born) { link } else { none }
+}
+
+fn Ledger.link_by_place(self, file: Sighting) -> Link? {
+  link = try @by_place.get(file.place())
+  if link.fits(file.folder.born) { link } else { none }
 }
 
 pub fn Ledger.history_of(self, file: Sighting) -> History? {
@@ -60,8 +87,7 @@ pub fn Ledger.record_recall(
 
   // The new grace period covers the file under any name, and any new file that's saved over it.
   claim every other: Sighting {
-    if (other.inode == file.inode and other.born == file.born)
-        or (other.path == file.path and not @by_inode.has(other.inode)) {
+    if (other.inode == file.inode and other.born == file.born) or @is_saved_over(other, file) {
       @history_of(other) == result
     }
   }
@@ -77,7 +103,7 @@ pub fn Ledger.record_recall(
   updated
 }
 
-// Notes the paths and inodes that recalled files have now, so that each can change the other next.
+// Notes the names and inodes that recalled files have now, so that each can change the other next.
 // If `files` is complete, it forgets the ones that are gone, but never during a grace period, since
 // a survey can miss a file that's being renamed.
 pub fn Ledger.following(self, files: [Sighting], is_complete: Bool, now: Moment) -> Ledger {
@@ -87,19 +113,19 @@ pub fn Ledger.following(self, files: [Sighting], is_complete: Bool, now: Moment)
   // left out, since two episodes that are linked to one inode can only have one history.
   claim every file in files {
     if @origin_of(file) is not none and has_own_inode(file, files) {
-      every name: Text {
-        result.history_of(Sighting { ..file, path: name }) == @history_of(file)
+      every renamed: Sighting {
+        if renamed.inode == file.inode and renamed.born == file.born {
+          result.history_of(renamed) == @history_of(file)
+        }
       }
     }
   }
 
   // So does a new file that's then saved over it.
   claim every file in files {
-    if @origin_of(file) is not none and has_own_path(file, files) {
+    if @origin_of(file) is not none and has_own_name(file, files) {
       every saved: Sighting {
-        if saved.path == file.path and not result.has_inode_of(saved) {
-          result.history_of(saved) == @history_of(file)
-        }
+        if result.is_saved_over(saved, file) { result.history_of(saved) == @history_of(file) }
       }
     }
   }
@@ -108,7 +134,7 @@ pub fn Ledger.following(self, files: [Sighting], is_complete: Bool, now: Moment)
   claim every missed: Sighting {
     if @history_of(missed) is some(past)
         and (not is_complete or now < past.recalled_at + 24h * past.grace_days)
-        and files.all(file => file.inode != missed.inode and file.path != missed.path) {
+        and files.all(file => file.inode != missed.inode and not shares_name(file, missed)) {
       result.history_of(missed) == past
     }
   }
@@ -116,6 +142,7 @@ pub fn Ledger.following(self, files: [Sighting], is_complete: Bool, now: Moment)
   var next = copy self
   if is_complete {
     next.by_inode.retain((_, link) => @is_in_grace(link.origin.episode, now))
+    next.by_place.retain((_, link) => @is_in_grace(link.origin.episode, now))
     next.by_path.retain((_, origin) => @is_in_grace(origin.episode, now))
   }
 
@@ -128,14 +155,21 @@ pub fn Ledger.following(self, files: [Sighting], is_complete: Bool, now: Moment)
     }
 
     invariant every done in files[..at] {
-      if @origin_of(done) is some(origin) and has_own_path(done, files) {
+      if @origin_of(done) is some(origin) and has_own_name(done, files) {
         next.by_path.get(done.path) == origin
+          and next.by_place.get(done.place()) == Link { origin, born: done.folder.born }
       }
     }
 
     invariant every inode: Int {
       if files.all(other => other.inode != inode) {
         next.by_inode.get(inode) == kept.by_inode.get(inode)
+      }
+    }
+
+    invariant every place: Place {
+      if files.all(other => other.place() != place) {
+        next.by_place.get(place) == kept.by_place.get(place)
       }
     }
 
@@ -153,13 +187,18 @@ spec fn has_own_inode(file: Sighting, files: [Sighting]) -> Bool {
   every other in files { other.inode != file.inode or other == file }
 }
 
-spec fn has_own_path(file: Sighting, files: [Sighting]) -> Bool {
-  every other in files { other.path != file.path or other == file }
+spec fn has_own_name(file: Sighting, files: [Sighting]) -> Bool {
+  every other in files { not shares_name(other, file) or other == file }
 }
 
-// Whether another recalled file had this inode, and can't be told from this one.
-spec fn Ledger.has_inode_of(self, file: Sighting) -> Bool {
-  @by_inode.get(file.inode) is some(link) and (link.born is none or link.born == file.born)
+spec fn shares_name(a: Sighting, b: Sighting) -> Bool { a.path == b.path or a.place() == b.place() }
+
+// Whether `saved` is no recalled file itself, and has the name that `file` had: in the same folder,
+// wherever that is now, or else at the same path, in a folder that never had it.
+spec fn Ledger.is_saved_over(self, saved: Sighting, file: Sighting) -> Bool {
+  @link_by_inode(saved) is none
+    and ((saved.folder == file.folder and saved.place().name == file.place().name)
+      or (saved.path == file.path and @link_by_place(saved) is none))
 }
 
 fn Ledger.is_in_grace(self, episode: EpisodeId, now: Moment) -> Bool {
@@ -168,5 +207,6 @@ fn Ledger.is_in_grace(self, episode: EpisodeId, now: Moment) -> Bool {
 
 fn Ledger.attach(edit self, file: Sighting, origin: Placeholder) {
   @by_inode[file.inode] = Link { origin, born: file.born }
+  @by_place[file.place()] = Link { origin, born: file.folder.born }
   @by_path[file.path] = origin
 }

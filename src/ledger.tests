@@ -8,7 +8,9 @@ fn origin(contents: Str) -> Placeholder {
   Placeholder { footage, episode: footage.sha256, modified: FileTime.from_seconds(1) }
 }
 
-fn file(path: Str, inode: Int, born: Int = 1) -> Sighting { Sighting { path, inode, born } }
+fn file(path: Str, inode: Int, born: Int = 1, folder: Int = 100) -> Sighting {
+  Sighting { path, inode, born, folder: FolderId { inode: folder, born: 1 } }
+}
 
 // Episode a is the file "1" with inode 1, and episode b is "2" with inode 2.
 fn two_recalled() -> Ledger {
@@ -21,6 +23,12 @@ fn two_recalled() -> Ledger {
 test "a recalled file is known after a rename, or a save that replaces it" {
   expect two_recalled().origin_of(file("renamed", 1)) == origin("a")
   expect two_recalled().origin_of(file("1", 9)) == origin("a")
+}
+
+test "a file that's saved over is known by its own name in its own folder, wherever that is" {
+  expect two_recalled().origin_of(file("moved/1", 9)) == origin("a")
+  expect two_recalled().origin_of(file("moved/3", 9)) is none
+  expect two_recalled().origin_of(file("other/1", 9, folder: 101)) is none
 }
 
 test "a new file doesn't inherit the history of one that had its inode" {

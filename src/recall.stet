@@ -153,7 +153,7 @@ fn replace_with_footage(
   }
 
   // It's saved for the copy's inode, and not the placeholder's, so that it outlasts a rename.
-  claim before survey.sighting(file, _) {
+  claim before survey.sighting(file, _, _, _) {
     any io.Folder.open(_, path) returned opened {
       path == exchange.draft and opened.name == file.name
     }
@@ -183,8 +183,8 @@ fn replace_with_footage(
 
   // The grace period begins once the copy is done, and is saved before any sweep can see the file.
   draft = archive.fast.open(exchange.draft)
-  birth.mark(draft)
-  seen = survey.sighting(draft, found.path)
+  birth.mark(draft.handle, draft.name)
+  seen = survey.sighting(draft, found.path, archive.fast, marks: true)
   past = ledger.record_recall(origin, seen, Clock.now(), archive.policy.grace_days)
   archive.save_ledger(ledger)
 

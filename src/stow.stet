@@ -121,7 +121,10 @@ pub fn if_still_idle(archive: Archive, path: Str) -> Outcome {
   file = archive.fast.open(path) catch io.Error { reason: :missing, .. } { return :passed_over }
   found = Found { path, metadata: file_details.metadata_of(file) }
   ledger = archive.load_ledger()
-  seen = survey.sighting(file, path)
+  seen = survey.sighting(file, path, archive.fast) catch io.Error { reason: :missing, .. } {
+    return :passed_over
+  }
+
   now = Clock.now()
   episode = describe(found, ledger.history_of(seen), now)
   if choice.reason_to_stay(episode, archive.policy, now) is not none { return :passed_over }

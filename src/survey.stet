@@ -4,7 +4,7 @@ import io
 import unix { Metadata }
 import ./archive { Archive }
 import ./birth
-import ./ledger { Ledger, Sighting }
+import ./ledger { FolderId, Ledger, Sighting }
 import ./placeholder
 
 // `path` starts at the top of the fast folder.
@@ -26,7 +26,11 @@ pub fn Found.read_placeholder(self, archive: Archive) -> placeholder.Reading {
 }
 
 // A survey with problems may have missed some files.
-pub data Survey { files: List<Found> = [], problems: List<io.Error> = [] }
+pub data Survey {
+  files: List<Found> = [],
+  folder_inodes: Map<Text, Int> = Map(),  // by path
+  problems: List<io.Error> = [],
+}
 
 // Lists the regular files below `folder`, by name. "" is the top.
 pub fn below(fast: io.Folder, folder: Str = "") -> Survey {
@@ -42,9 +46,11 @@ pub fn below(fast: io.Folder, folder: Str = "") -> Survey {
     },
   )
 
+  survey.folder_inodes[folder] = fast.stat(folder)?.inode else fail fast.error(folder, :missing)
   for entry in entries {
-    if entry.stat.kind is not :file { continue }
     path = prefix + entry.name
+    if entry.stat.kind is :folder { survey.folder_inodes[path] = entry.stat.inode }
+    if entry.stat.kind is not :file { continue }
     metadata = file_details.metadata_in(fast, path) catch problem {
       survey.problems.push(problem)
       continue
@@ -56,8 +62,33 @@ pub fn below(fast: io.Folder, folder: Str = "") -> Survey {
   survey
 }
 
-pub fn sighting(file: io.File, path: Str) -> Sighting {
-  Sighting { path, inode: file.stat().inode, born: birth.of(file) }
+// `file` is at `path`, or soon will be. Pass `marks` if the ledger is to remember it.
+pub fn sighting(file: io.File, path: Str, fast: io.Folder, marks: Bool = false) -> Sighting {
+  Sighting {
+    path,
+    inode: file.stat().inode,
+    born: birth.of(file.handle, file.name, marks),
+    folder: folder_id(fast, folder_of(path), marks),
+  }
+}
+
+fn folder_of(path: Str) -> Str {
+  (parent, name) = path.cut_last('/')
+  if name is none { "" } else { parent }
+}
+
+fn folder_id(fast: io.Folder, path: Str, marks: Bool) -> FolderId {
+  inode = fast.stat(path)?.inode else fail fast.error(path, :missing)
+  if path == "" {
+    return FolderId { inode, born: birth.of(fast.handle, fast.name, marks) }
+  }
+
+  // A recall by name works in a folder that can't be opened.
+  folder = fast.subfolder(path) catch io.Error { reason: :denied, .. } {
+    return FolderId { inode, born: none }
+  }
+
+  FolderId { inode, born: birth.of(folder.handle, folder.name, marks) }
 }
 
 // The files that may have been recalled, by path. No others are opened, as that would interrupt a
@@ -71,11 +102,11 @@ pub fn Survey.sightings(
 ) -> Map<Text, Sighting> {
   var seen = Map<Text, Sighting>()
   for file in @files {
-    if file.may_be_placeholder() or not ledger.may_know(file.path, file.metadata.inode) { continue }
+    if file.may_be_placeholder() { continue }
+    folder_inode = @folder_inodes.get(folder_of(file.path)) else panic("a walk lists each folder")
+    if not ledger.may_know(file.path, file.metadata.inode, folder_inode) { continue }
     {
-      opened = fast.open(file.path)
-      if marks and birth.of(opened) is none { birth.mark(opened) }
-      seen[file.path] = sighting(opened, file.path)
+      seen[file.path] = sighting(fast.open(file.path), file.path, fast, marks)
     } catch problem {
       if problem.reason is not :missing { @problems.push(problem) }
     }

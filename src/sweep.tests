@@ -232,7 +232,7 @@ test "a sweep that starts at any moment of another doesn't free the same space a
     pass_days(30)
     overfill(1000)
 
-    last = 200
+    last = 230
     operation = each(1..=last)
     (first, second) =
       sim.pause_at_file_operation(operation, 5s, () => shelve("sweep"), _ => shelve("sweep"))
@@ -262,7 +262,7 @@ test "wherever a run is killed, the next sweep moves no more than it takes" with
     // Moving news/3 is enough, after a recall of news/2 or without one.
     (command, excess) = each(("sweep", 1000), ("recall fast/news/2", -20_000))
     overfill(excess)
-    last = 200
+    last = 230
     operation = each(1..=last)
     (_, killed) =
       sim.pause_at_file_operation(operation, 5s, () => shelve(command), run => sim.kill(run))
