@@ -183,6 +183,36 @@ test "an episode is recalled in a folder that can't be listed" with scenarios {
   })
 }
 
+// It's day 29. s1/old was recalled on day 0, and s1/ep today, each for 30 days.
+fn with_two_recalled(story: fn()) {
+  with_archive(() => {
+    save("s1/old", cut("a"))
+    save("s1/ep", cut("b"))
+    pass_days(15)
+    expect sweep_all().stdout.count("stored ") == 2
+    expect shelve("recall fast/s1/old") == recalled("s1/old", 30)
+    pass_days(29)
+    expect shelve("recall fast/s1/ep") == recalled("s1/ep", 30)
+    story()
+  })
+}
+
+fn move(from: Str, to: Str) {
+  by_hand(() => io.Folder.open_to_edit("fast").rename(from, to))
+}
+
+test "a recalled file that's moved over another stays until the later grace period ends"
+    with scenarios {
+  with_two_recalled(() => {
+    move("s1/old", "s1/ep")
+    pass_days(2)
+    expect sweep_all().stdout.contains("in a grace period: 1 file")
+    move("s1/ep", "final")
+    expect_grace("final", 28)
+    expect shelve("recall fast/final") == recalled("final", 60)
+  })
+}
+
 test "a recalled episode keeps its history while it can't be read" with scenarios {
   with_stored_episode(() => {
     expect shelve("recall fast/news/1") == recalled("news/1", 30)
