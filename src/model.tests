@@ -23,6 +23,8 @@ type Step =
   | edit_file(Slot, in_place: Bool)
   | watch(Slot)
   | rename(Slot)
+  | move_over_next(Slot)
+  | swap_with_next(Slot)
   | copy_placeholder(Slot)
   | delete(Slot)
   | recall(Slot)
@@ -34,7 +36,7 @@ type FolderMove = rename_inner | rename_outer | to_new_outer
 // What happens between two sweeps.
 data Round { before: FolderMove? = none, step: Step, after: FolderMove? = none }
 
-data File { episode: Int, cut: Int, used_on: Int, is_stored: Bool = false }
+data File { episode: Int, cut: Int, used_on: Int, is_stored: Bool = false, held_until: Int = 0 }
 
 data Model {
   today: Int = 0,
@@ -69,7 +71,10 @@ fn Model.move_folder(edit self, move: FolderMove) {
   if move is :rename_inner { @inner = fresh } else { @outer = fresh }
 }
 
-// Names are never reused, since a file that takes a recalled one's name is taken for its new cut.
+fn Slot.next(self) -> Slot { Slot.all[(Int(self) + 1) % 3] }
+
+// Names are only reused on purpose, since a file that takes a recalled one's name is taken for its
+// new cut.
 fn Model.new_name(edit self, slot: Slot) -> Text {
   @serial += 1
   @names[slot] = "{slot.name}-{@serial}"
@@ -90,6 +95,8 @@ fn Model.take_step(edit self, step: Step) {
     :edit_file(slot, _)
         | :watch(slot)
         | :rename(slot)
+        | :move_over_next(slot)
+        | :swap_with_next(slot)
         | :copy_placeholder(slot)
         | :delete(slot)
         | :recall(slot) => {
@@ -122,8 +129,23 @@ fn Model.act_on(edit self, slot: Slot, name: Str, file: File, step: Step) {
       _ = @files.swap_remove(name)
       @files[new_name] = file
     }
+    :move_over_next(_) | :swap_with_next(_) if @is_recalled(file) => {
+      other_name = copy @names.get(slot.next()) else return
+      other = copy @files.get(other_name) else return
+      if not @is_recalled(other) { return }
+
+      held_until = max(@stays_until(file), @stays_until(other))
+      @files[other_name] = File { ..file, held_until }
+      if step is :swap_with_next(_) {
+        by_hand(() => { expect io.swap(@on_disk(name), @on_disk(other_name)) })
+        @files[name] = File { ..other, held_until }
+      } else {
+        by_hand(() => io.rename(@on_disk(name), @on_disk(other_name)))
+        _ = @files.swap_remove(name)
+      }
+    }
     :copy_placeholder(_) if file.is_stored => {
-      new_name = @new_name(Slot.all[(Int(slot) + 1) % 3])
+      new_name = @new_name(slot.next())
       by_hand(() => io.copy_file(@on_disk(name), @on_disk(new_name)))
       @files[new_name] = file
     }
@@ -141,11 +163,18 @@ fn Model.act_on(edit self, slot: Slot, name: Str, file: File, step: Step) {
   }
 }
 
+fn Model.is_recalled(self, file: File) -> Bool { not file.is_stored and @recalls.has(file.episode) }
+
+fn Model.stays_until(self, file: File) -> Int {
+  (count, day) = @recalls.get(file.episode) else return 0
+  max(day + 30 * count, file.held_until)
+}
+
 fn Model.sweep(edit self) {
   expect sweep_all().stderr == ""
   for name in @files.keys() {
     file = @files[name]
-    is_in_grace = @recalls.get(file.episode) is some((count, day)) and @today < day + 30 * count
+    is_in_grace = @today < @stays_until(file)
     if not file.is_stored and not is_in_grace and @today - file.used_on >= 14 {
       @files[name] = File { ..file, is_stored: true }
       @store.add(file.cut)
@@ -195,4 +224,27 @@ test "it agrees however a recalled file's folder is moved around any change to i
 
   // The second recall shows that the first was remembered.
   play([round] + plain([:pass(:idle), :pass(:two_graces), :recall(:one), :pass(:almost_grace)]))
+}
+
+test "it agrees however one recalled file takes another's name, and whatever comes next"
+    with scenarios {
+  takings: List<Step> = [:move_over_next(:one), :swap_with_next(:one)]
+  changes: List<Step> = [:watch(:one), :rename(:two), :edit_file(:two, false), :delete(:one)]
+  moves: List<FolderMove?> = [none, :rename_inner]
+
+  // The one that moves has the earlier grace period, or else the later.
+  recalls: List<Step> = if each(false, true) {
+    [:pass(:almost_grace), :recall(:two)]
+  } else {
+    [:recall(:two), :pass(:two_graces), :recall(:one)]
+  }
+
+  play(
+    plain(recalls)
+      + [
+        Round { before: each(moves), step: each(takings) },
+        Round { step: each(changes), after: each(moves) },
+      ]
+      + plain([:pass(:idle), :pass(:idle), :pass(:idle), :recall(:two), :pass(:almost_grace)])
+  )
 }

@@ -213,6 +213,83 @@ test "a recalled file that's moved over another stays until the later grace peri
   })
 }
 
+test "so does one that's recalled under another's name" with scenarios {
+  with_stored_episode(() => {
+    save("2", cut("b"))
+    by_hand(() => io.copy_file("fast/news/1", "fast/copy"))
+    pass_days(15)
+    expect sweep_all().stdout.starts_with("stored 2")
+    expect shelve("recall fast/news/1 fast/copy").stdout.contains("60 days")
+    remove_file("fast/copy")
+
+    move("2", "news/1")
+    expect shelve("recall fast/news/1") == recalled("news/1", 30)
+    expect_grace("news/1", 60)
+  })
+}
+
+test "so does one whose folder takes the place of the other's" with scenarios {
+  with_two_recalled(() => {
+    by_hand(() => io.make_folders("fast/s2"))
+    move("s1/old", "s2/ep")
+    expect sweep_all().stderr == ""
+    by_hand(() => io.remove_tree("fast/s1"))
+    move("s2", "s1")
+    expect_grace("s1/ep", 30)
+  })
+}
+
+test "folders that only swap names keep their own episodes' grace periods" with scenarios {
+  with_two_recalled(() => {
+    by_hand(() => io.make_folders("fast/s2"))
+    move("s1/old", "s2/ep")
+    expect sweep_all().stderr == ""
+    by_hand(() => { expect io.swap("fast/s1", "fast/s2") })
+    if each(false, true) { by_hand(() => io.save("fast/s1/ep", cut("c"))) }
+
+    pass_days(14)
+    expect sweep_all().stdout.starts_with("stored s1/ep")
+    expect_grace("s2/ep", 16)
+  })
+}
+
+test "a ledger from before places and holds keeps its histories and grace periods" with scenarios {
+  with_two_recalled(() => {
+    save(".shelve/recalls.json", first_ledger([("s1/old", "a", 29), ("s1/ep", "b", 0)]))
+    match each(0..3) {
+      0 => remove_file("fast/s1/old")
+      1 => move("s1/old", "s1/ep")
+      else => by_hand(() => io.save("fast/s1/ep", cut("c")))
+    }
+
+    expect_grace("s1/ep", 30)
+    expect shelve("recall fast/s1/ep") == recalled("s1/ep", 60)
+  })
+}
+
+// What the first version saved for files that were recalled once: path, letter and days since.
+fn first_ledger(files: [(Text, Text, Int)]) -> Text {
+  var histories = List<Text>(), by_inode = List<Text>(), by_path = List<Text>()
+  for (path, letter, days) in files {
+    id = fingerprint.of_bytes(cut(letter)).sha256
+    (inode, now) = main_host().run_function(() => {
+      (io.Folder.open_to_read("fast").stat(path)?.inode else panic("it was recalled"), Clock.now())
+    })
+
+    origin =
+      `{"footage":{"sha256":"$","bytes":10000},"episode":"$","modified":"1"}`.replace("$", id)
+    past = `{"recalls":1,"grace_days":30,"recalled_at":"$"}`.replace("$", "{now - 24h * days}")
+    histories.push("\"{id}\":{past}")
+    by_inode.push("[{inode},{`{"origin":$}`.replace("$", origin)}]")
+    by_path.push("\"{path}\":{origin}")
+  }
+
+  `{"histories":{$1},"by_inode":[$2],"by_path":{$3}}`
+    .replace("$1", histories.join(","))
+    .replace("$2", by_inode.join(","))
+    .replace("$3", by_path.join(","))
+}
+
 test "a recalled episode keeps its history while it can't be read" with scenarios {
   with_stored_episode(() => {
     expect shelve("recall fast/news/1") == recalled("news/1", 30)
