@@ -1,7 +1,6 @@
 # Notes
 
 ## Open questions
-- **Whose grace period holds when one recalled file is moved over another?** Here the moved file keeps its own, even if that's over and the other's isn't. The alternative is the later of the two, which would also join two episodes that only swap names.
 - **Should watching an episode stop a move that has begun?** Here it doesn't, since the sweep's own read hides it. A player keeps the file that it has open, and the next to open it gets the placeholder. For the same reason, a sweep that's killed leaves the episode looking used, so that it waits out its idle days again. The alternative is to read episodes through `dd iflag=noatime`, as Stet can't open a file that way.
 - **Should unreferenced footage ever be deleted?** The spec only says that an audit finds it. A placeholder in a backup or on a laptop may still lead to it, so the program deletes nothing from the slow disk, and that disk only grows.
 - **How fast should the grace period grow?** Here each recall adds the same number of days, with no cap. Doubling would pin an episode for years after a few recalls.
@@ -12,7 +11,7 @@
 2. No footage and no edit is lost, even if the power fails, a disk fills up or an editor saves during a move.
 3. A recall gives back exactly the footage that the placeholder replaced, however the placeholder was renamed or copied. Otherwise it leaves the placeholder alone.
 4. An episode that was edited since its recall is stored afresh, and older placeholders still lead to the older cut.
-5. A recalled episode stays on the fast disk for its full grace period, which grows with each recall. Renaming its folder never shortens it. README.md gives the limit, for a file that's both saved over and renamed between two sweeps.
+5. A recalled episode stays on the fast disk for its full grace period, which grows with each recall. Renaming its folder, or replacing it under its name, never shortens it. README.md gives the limit, for a file that's both saved over and renamed between two sweeps.
 6. Nothing moves until the fast disk passes its threshold. Then only idle episodes move, and no more of them than it takes.
 7. An audit reports all stored footage that nothing refers to, and every placeholder that leads nowhere.
 8. An unreadable draft of a swap is never thrown away, and never blocks later runs.
@@ -33,6 +32,8 @@
 - A recall that's interrupted after its copy was made counts as a recall.
 - A recalled file keeps its history when it's renamed, edited in place or saved over, and a new file under its name is taken for its new cut. A copy of it is taken for a new episode.
 - "Under its name" means the same name in the same folder, however that folder or those above it were renamed or moved within the fast folder, or else at the same path, as when the folder was replaced. The folder's other files gain nothing.
+- A recalled file that takes another's name, by a move or by its recall, stays until the later of their two grace periods ends, and keeps its own count of recalls. Once a sweep has seen it there, that holds under any name. Two that swap names both stay until the later end, but two whose folders only swap names keep their own.
+- A recalled file's names are those that its recall or a sweep saw, and each counts until its grace period is over, even after a rename.
 - On a disk that keeps no birth times, recalled files and their folders get the attribute user.shelve.born. Where that's not possible either, a new file may get a history because it or its folder has a deleted one's inode.
 - A recalled file refers to its stored copy until its size or modification time changes. After that the audit lists the old cut, unless a placeholder leads to it.
 - If any of the fast folder can't be read, the audit says so, and lists no footage as unreferenced. The exception is a lost+found at its top that the account may not read.

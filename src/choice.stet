@@ -29,6 +29,7 @@ pub data Episode {
   links: Int,
   last_used: Moment,
   history: History?,
+  stays_until: Moment? = none,  // may be after its own grace period, if it took another's name
 }
 
 pub table Stay | text: Str {
@@ -43,6 +44,7 @@ pub fn reason_to_stay(episode: Episode, policy: Policy, now: Moment) -> Stay? {
   claim (result is none)
     == (now - episode.last_used >= 24h * policy.idle_days
       and (if episode.history is some(past) { now >= past.recalled_at + 24h * past.grace_days })
+      and (if episode.stays_until is some(end) { now >= end })
       and episode.bytes >= policy.min_bytes
       and episode.gain > 0
       and episode.links <= 1)
@@ -50,6 +52,7 @@ pub fn reason_to_stay(episode: Episode, policy: Policy, now: Moment) -> Stay? {
   if episode.bytes < policy.min_bytes or episode.gain <= 0 { return :small }
   if episode.links > 1 { return :linked }  // Its other names would keep its space.
   if episode.history is some(past) and now < past.grace_ends() { return :in_grace }
+  if episode.stays_until is some(end) and now < end { return :in_grace }
   if now - episode.last_used < day * policy.idle_days { return :in_use }
   none
 }

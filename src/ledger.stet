@@ -4,6 +4,9 @@
 // - by its inode, which survives a rename and an edit in place
 // - by its place, which survives a save that replaces the file, and any move of its folder
 // - by its path, which survives the replacing of its folder
+//
+// They match different episodes if one recalled file has taken another's name. It's then held until
+// the last of their grace periods ends.
 import json { Json }
 import ./history { History }
 import ./placeholder { EpisodeId, Placeholder }
@@ -23,15 +26,25 @@ fn place_of(path: Str, folder_inode: Int) -> Place {
 fn Sighting.place(self) -> Place { place_of(@path, @folder.inode) }
 
 // `born` goes with the inode in the link's key, which is the file's or its folder's.
-data Link { origin: Placeholder, born: Int? }
+// `held_until` is the end of a grace period that the file took over with another's name.
+data Link { origin: Placeholder, born: Int?, held_until: Moment? = none }
 
 fn Link.fits(self, born: Int?) -> Bool { @born is none or @born == born }
+
+data PathLink { origin: Placeholder, place: Place?, held_until: Moment? }
+
+pub PathLink is Json {
+  version = 2
+  fn upgrade(take old: Placeholder) -> PathLink {
+    PathLink { origin: old, place: none, held_until: none }
+  }
+}
 
 pub type Ledger {
   histories: Map<EpisodeId, History> = Map(),
   by_inode: Map<Int, Link> = Map(),
   by_place: Map<Place, Link> = Map(),
-  by_path: Map<Text, Placeholder> = Map(),
+  by_path: Map<Text, PathLink> = Map(),
 }
 
 pub Ledger is Json { is_saved = true }
@@ -55,7 +68,7 @@ pub fn Ledger.may_know(self, path: Str, inode: Int, folder_inode: Int) -> Bool {
 pub fn Ledger.origin_of(self, file: Sighting) -> Placeholder? {
   if @link_by_inode(file) is some(link) { return link.origin }
   if @link_by_place(file) is some(link) { return link.origin }
-  @by_path.get(file.path)
+  @by_path.get(file.path)?.origin
 }
 
 fn Ledger.link_by_inode(self, file: Sighting) -> Link? {
@@ -70,6 +83,58 @@ fn Ledger.link_by_place(self, file: Sighting) -> Link? {
 
 pub fn Ledger.history_of(self, file: Sighting) -> History? {
   @histories.get((try @origin_of(file)).episode)
+}
+
+// The end of the last grace period that covers this file: its own, or one that came with a name.
+pub fn Ledger.stays_until(self, file: Sighting) -> Moment? {
+  claim if @origin_of(file) is none { result is none }
+  claim if @history_of(file) is some(past) {
+    is_no_sooner(result, past.recalled_at + 24h * past.grace_days)
+  }
+
+  claim is_no_sooner(result, @end_by_inode_or_place(file))
+  claim if @by_path.get(file.path) is some(link) { @covers(result, link.origin, link.held_until) }
+
+  later(@end_by_inode_or_place(file), @end_by_path(file))
+}
+
+fn Ledger.end_by_inode_or_place(self, file: Sighting) -> Moment? {
+  claim if @link_by_inode(file) is some(link) { @covers(result, link.origin, link.held_until) }
+  claim if @link_by_place(file) is some(link) { @covers(result, link.origin, link.held_until) }
+
+  later(@end_of_link(@link_by_inode(file)), @end_of_link(@link_by_place(file)))
+}
+
+fn Ledger.end_of_link(self, link: Link?) -> Moment? {
+  found = try link
+  @end_of(found.origin, found.held_until)
+}
+
+fn Ledger.end_by_path(self, file: Sighting) -> Moment? {
+  link = try @by_path.get(file.path)
+  @end_of(link.origin, link.held_until)
+}
+
+fn Ledger.end_of(self, origin: Placeholder, held_until: Moment?) -> Moment? {
+  past = @histories.get(origin.episode) else return held_until
+  later(past.grace_ends(), held_until)
+}
+
+fn later(a: Moment?, b: Moment?) -> Moment? {
+  first = a else return b
+  second = b else return a
+  if first > second { first } else { second }
+}
+
+spec fn Ledger.covers(self, end: Moment?, origin: Placeholder, held_until: Moment?) -> Bool {
+  is_no_sooner(end, held_until)
+    and if @histories.get(origin.episode) is some(past) {
+      is_no_sooner(end, past.recalled_at + 24h * past.grace_days)
+    }
+}
+
+spec fn is_no_sooner(end: Moment?, than: Moment?) -> Bool {
+  if than is some(promised) { end is some(kept) and kept >= promised }
 }
 
 pub spec fn Ledger.history_of_episode(self, episode: EpisodeId) -> History? {
@@ -92,6 +157,13 @@ pub fn Ledger.record_recall(
     }
   }
 
+  // Any grace period that came with its name covers it too.
+  claim every other: Sighting {
+    if (other.inode == file.inode and other.born == file.born) or @is_saved_over(other, file) {
+      is_no_sooner(@stays_until(other), (old self).stays_until(file))
+    }
+  }
+
   // No other episode's history changes.
   claim every other: EpisodeId {
     other == origin.episode or @histories.get(other) == (old @histories).get(other)
@@ -99,7 +171,7 @@ pub fn Ledger.record_recall(
 
   updated = history.after_recall(@histories.get(origin.episode), now, added_days)
   @histories[origin.episode] = updated
-  @attach(file, origin)
+  @attach(file, origin, @stays_until(file))
   updated
 }
 
@@ -130,6 +202,21 @@ pub fn Ledger.following(self, files: [Sighting], is_complete: Bool, now: Moment)
     }
   }
 
+  // Either stays as long as it would have, so also for any episode whose name it has taken. A path
+  // only doesn't count if the episode that had it is still in its own folder, which has moved.
+  claim every file in files {
+    if @origin_of(file) is not none and has_own_inode(file, files) and has_own_name(file, files) {
+      every same: Sighting {
+        if (same.inode == file.inode and same.born == file.born)
+            or result.is_saved_over(same, file) {
+          is_no_sooner(result.stays_until(same), @end_by_inode_or_place(file))
+            and (is_no_sooner(result.stays_until(same), @stays_until(file))
+              or files.any(other => other.place() == @by_path.get(file.path)?.place))
+        }
+      }
+    }
+  }
+
   // A file that wasn't seen keeps it too, until a complete survey after its grace period.
   claim every missed: Sighting {
     if @history_of(missed) is some(past)
@@ -139,25 +226,40 @@ pub fn Ledger.following(self, files: [Sighting], is_complete: Bool, now: Moment)
     }
   }
 
-  var next = copy self
-  if is_complete {
-    next.by_inode.retain((_, link) => @is_in_grace(link.origin.episode, now))
-    next.by_place.retain((_, link) => @is_in_grace(link.origin.episode, now))
-    next.by_path.retain((_, origin) => @is_in_grace(origin.episode, now))
+  // Nor does it lose one that came with a name.
+  claim every missed: Sighting {
+    if @stays_until(missed) is some(end)
+        and (not is_complete or now < end)
+        and files.all(file => file.inode != missed.inode and not shares_name(file, missed)) {
+      is_no_sooner(result.stays_until(missed), end)
+    }
+  }
+
+  var next = if is_complete { @without_expired(now) } else { copy self }
+  occupied =
+    Set.of(files.filter(file => @link_by_place(file) is not none).map(file => file.place()))
+  prove every place: Place {
+    if occupied.has(place) { files.any(other => other.place() == place) }
   }
 
   spec kept = next
   for at, file in files {
+    invariant identical(next.histories, @histories)
     invariant every done in files[..at] {
       if @origin_of(done) is some(origin) and has_own_inode(done, files) {
-        next.by_inode.get(done.inode) == Link { origin, born: done.born }
+        next.by_inode.get(done.inode) == Link {
+          origin,
+          born: done.born,
+          held_until: @beyond_own(origin, @owed_to(done, occupied)),
+        }
       }
     }
 
     invariant every done in files[..at] {
       if @origin_of(done) is some(origin) and has_own_name(done, files) {
-        next.by_path.get(done.path) == origin
-          and next.by_place.get(done.place()) == Link { origin, born: done.folder.born }
+        held_until = @beyond_own(origin, @owed_to(done, occupied))
+        next.by_path.get(done.path) == PathLink { origin, place: done.place(), held_until }
+          and next.by_place.get(done.place()) == Link { origin, born: done.folder.born, held_until }
       }
     }
 
@@ -177,10 +279,41 @@ pub fn Ledger.following(self, files: [Sighting], is_complete: Bool, now: Moment)
       if files.all(other => other.path != path) { next.by_path.get(path) == kept.by_path.get(path) }
     }
 
-    if @origin_of(file) is some(origin) { next.attach(file, origin) }
+    if @origin_of(file) is some(origin) { next.attach(file, origin, @owed_to(file, occupied)) }
   }
 
   next
+}
+
+fn Ledger.without_expired(self, now: Moment) -> Ledger {
+  claim identical(result.histories, @histories)
+  claim every file: Sighting {
+    if @history_of(file) is some(past) and now < past.grace_ends() {
+      result.history_of(file) == past
+    }
+  }
+
+  claim every file: Sighting {
+    if @stays_until(file) is some(end) and now < end { result.stays_until(file) == end }
+  }
+
+  var kept = copy self
+  kept.by_inode.retain((_, link) => @is_in_grace(link.origin, link.held_until, now))
+  kept.by_place.retain((_, link) => @is_in_grace(link.origin, link.held_until, now))
+  kept.by_path.retain((_, link) => @is_in_grace(link.origin, link.held_until, now))
+  kept
+}
+
+// A file hasn't taken another's name if both are in their own places, and only their folders moved.
+fn Ledger.owed_to(self, file: Sighting, occupied: Set<Place>) -> Moment? {
+  claim is_no_sooner(result, @end_by_inode_or_place(file))
+  claim result == @stays_until(file)
+    or (@by_path.get(file.path)?.place is some(place) and occupied.has(place))
+
+  are_both_in_place = @link_by_place(file) is not none
+    and @by_path.get(file.path)?.place is some(place)
+    and occupied.has(place)
+  if are_both_in_place { @end_by_inode_or_place(file) } else { @stays_until(file) }
 }
 
 spec fn has_own_inode(file: Sighting, files: [Sighting]) -> Bool {
@@ -201,12 +334,18 @@ spec fn Ledger.is_saved_over(self, saved: Sighting, file: Sighting) -> Bool {
       or (saved.path == file.path and @link_by_place(saved) is none))
 }
 
-fn Ledger.is_in_grace(self, episode: EpisodeId, now: Moment) -> Bool {
-  @histories.get(episode) is some(past) and now < past.grace_ends()
+fn Ledger.is_in_grace(self, origin: Placeholder, held_until: Moment?, now: Moment) -> Bool {
+  @end_of(origin, held_until) is some(end) and now < end
 }
 
-fn Ledger.attach(edit self, file: Sighting, origin: Placeholder) {
-  @by_inode[file.inode] = Link { origin, born: file.born }
-  @by_place[file.place()] = Link { origin, born: file.folder.born }
-  @by_path[file.path] = origin
+fn Ledger.attach(edit self, file: Sighting, origin: Placeholder, stays_until: Moment?) {
+  held_until = @beyond_own(origin, stays_until)
+  @by_inode[file.inode] = Link { origin, born: file.born, held_until }
+  @by_place[file.place()] = Link { origin, born: file.folder.born, held_until }
+  @by_path[file.path] = PathLink { origin, place: file.place(), held_until }
+}
+
+// Returns none if the episode's own grace period lasts until `end`.
+fn Ledger.beyond_own(self, origin: Placeholder, end: Moment?) -> Moment? {
+  if @end_of(origin, end) == @end_of(origin, none) { none } else { end }
 }

@@ -54,6 +54,20 @@ test "a recalled file that's moved over another keeps its own history" {
   expect ledger.origin_of(file("1", each(2, 9))) == origin("b")
 }
 
+test "a grace period that came with a name is passed on, but not to other copies" {
+  var ledger = two_recalled()
+  _ = ledger.record_recall(origin("a"), file("copy", 3), start, 1)
+  _ = ledger.record_recall(origin("c"), file("4", 4), start + history.day * 29, 30)
+  now = start + history.day * 30
+  for seen in [file("4", 2), file("x", 2), file("x", 1), file("y", 1)] {
+    ledger = ledger.following([seen, file("copy", 3)], true, now)
+    expect ledger.stays_until(seen) == start + history.day * 59
+    expect ledger.stays_until(file("copy", 3)) == start + history.day * 31
+  }
+
+  expect json.decode_saved<Ledger>(json.encode(ledger)) == ledger
+}
+
 test "a missing file is forgotten only after its grace period, by a complete survey" {
   (days, is_complete) = (each(29, 30), each(false, true))
   ledger = two_recalled().following([], is_complete, start + history.day * days)

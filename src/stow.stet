@@ -26,7 +26,12 @@ pub WritersUnknown is Shown {
   }
 }
 
-pub fn describe(found: Found, history: History?, now: Moment) -> choice.Episode {
+pub fn describe(
+  found: Found,
+  history: History?,
+  stays_until: Moment?,
+  now: Moment,
+) -> choice.Episode {
   // Watching an episode uses it, as editing it does.
   claim if found.metadata.accessed.moment() <= now {
     result.last_used >= found.metadata.accessed.moment()
@@ -58,6 +63,7 @@ pub fn describe(found: Found, history: History?, now: Moment) -> choice.Episode 
       now,
     ),
     history,
+    stays_until,
   }
 }
 
@@ -77,6 +83,7 @@ pub fn if_still_idle(archive: Archive, path: Str) -> Outcome {
         and any Ledger.history_of(asked, seen) returned past {
           seen.path == path
             and past == judged.history
+            and asked.stays_until(seen) == judged.stays_until
             and survey.sighting(_, path) returned seen
             and any Archive.load_ledger(_) returned loaded { identical(loaded, asked) }
         }
@@ -104,7 +111,7 @@ pub fn if_still_idle(archive: Archive, path: Str) -> Outcome {
   // What it says that it has freed is that file's gain, and nothing if the file was kept.
   claim if succeeds and result is :stored(gain, _) {
     last exchange.commit returned :stands(is_freed, _)
-      and last describe(_, _, _) returned judged
+      and last describe(_, _, _, _) returned judged
       and gain == if is_freed { judged.gain } else { 0 }
   }
 
@@ -126,7 +133,7 @@ pub fn if_still_idle(archive: Archive, path: Str) -> Outcome {
   }
 
   now = Clock.now()
-  episode = describe(found, ledger.history_of(seen), now)
+  episode = describe(found, ledger.history_of(seen), ledger.stays_until(seen), now)
   if choice.reason_to_stay(episode, archive.policy, now) is not none { return :passed_over }
   if archive.fast.is_open_for_writing(path) else fail WritersUnknown {} { return :passed_over }
 

@@ -152,8 +152,8 @@ fn take_stock(archive: Archive, is_dry_run: Bool) -> Stock {
   episodes = found.files
     .filter(file => file.metadata.device == device and not "/{file.path}".contains("/."))
     .map(file => {
-      past = if sightings.get(file.path) is some(seen) { ledger.history_of(seen) } else { none }
-      stow.describe(file, past, now)
+      seen = sightings.get(file.path) else return stow.describe(file, none, none, now)
+      stow.describe(file, ledger.history_of(seen), followed.stays_until(seen), now)
     })
 
   Stock { episodes, problems: found.problems }
