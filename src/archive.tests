@@ -1,11 +1,11 @@
 // Runs that overlap share one draft and one ledger, so they have to take turns.
 import sim
 import server/scenarios {
-  CommandResult, power_loss, read_file, set_disk_fault, start_command, wait_for,
+  CommandResult, power_loss, read_file, set_disk_fault, start_command, wait, wait_for,
 }
 import ./scenes {
   by_hand, contents_of, cut, footage_at, has_no_complaint, is_placeholder, overfill, pass_days,
-  save, shelve, sweep_all, with_stored_episode,
+  save, shelve, sweep_all, with_archive, with_stored_episode,
 }
 
 // Pauses `first` before each of its file operations in turn, and runs `second` meanwhile.
@@ -64,6 +64,29 @@ test "a recall waits for one episode, and not for the whole sweep" with scenario
     expect shelve("recall fast/news/1").exit_code == 0
     expect is_placeholder("b") and not is_placeholder("c")
     expect sweeper.wait_for_exit(5m) == 3 and is_placeholder("e")
+  })
+}
+
+test "a recall doesn't wait while a deep audit reads footage" with scenarios {
+  with_archive(dd_takes: 500ms, story: () => {
+    save("a.mxf", cut("a"))
+    save("b.mxf", cut("b"))
+    pass_days(15)
+    expect sweep_all().stdout.count("stored ") == 2
+
+    // The footage of a.mxf takes 6 s to read. A stall would also stop the audit from listing it, so
+    // that begins during dd, which comes just before the read.
+    auditor = start_command("fast slow audit --deep")
+    wait(250ms)
+    set_disk_fault(:stalled(scenes.stored_path(cut("a"))))
+    wait(750ms)
+    editor = start_command("fast slow recall fast/b.mxf")
+    expect editor.wait_for_exit(500ms) == 0 and contents_of("b.mxf") == cut("b")
+
+    wait(5s)
+    expect auditor.exit_code() is none
+    set_disk_fault(:ok)
+    expect auditor.wait_for_exit(2s) == 0
   })
 }
 

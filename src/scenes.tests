@@ -4,14 +4,14 @@ import file_details
 import io
 import sha256
 import system { FileTime }
+import tasks
 import server/scenarios {
   CommandResult, day, main_host, move_clock, read_file, run_command, write_file,
 }
 import ./main
 
-pub fn with_disks(story: fn()) {
-  // The only other program is dd, and the simulated disk has no cache for it to drop.
-  scenarios.run(main.main, autostart: false, other_programs: _ => 0, () => {
+pub fn with_disks(story: fn(), dd_takes: Duration = 0s) {
+  scenarios.run(main.main, autostart: false, other_programs: _ => run_dd(dd_takes), () => {
     main_host().edit_disk(disk => {
       for folder in ["fast", "slow", "spare"] { disk.folders[folder] = true }
       disk.mount("slow")
@@ -21,9 +21,15 @@ pub fn with_disks(story: fn()) {
   })
 }
 
+// The only other program is dd, and the simulated disk has no cache for it to drop.
+fn run_dd(time: Duration) -> u8 {
+  if time > 0s { _ = tasks.sleep(time) }
+  0
+}
+
 // Episodes are idle after 14 days, and each recall adds 30 days of grace.
-pub fn with_archive(story: fn()) {
-  with_disks(() => {
+pub fn with_archive(story: fn(), dd_takes: Duration = 0s) {
+  with_disks(dd_takes: dd_takes, story: () => {
     expect shelve("init --high 80 --low 80 --min-bytes 5000").exit_code == 0
     story()
   })
