@@ -82,6 +82,24 @@ touch -d 2020-01-01 fast/renamed.mxf fast/news/1.mxf
 shelve 3 sweep
 expect_text out 'in a grace period: 2 files'
 
-rm fast/renamed.mxf
+# Nor does a save in a folder that has just been moved, and the folder's other files gain nothing.
+mkdir fast/2020
+mv fast/news fast/2020/bulletins
+cp fast/2020/bulletins/1.mxf edited
+mv edited fast/2020/bulletins/1.mxf
+cp original fast/2020/bulletins/2.mxf
+touch -d 2020-01-01 fast/2020/bulletins/[12].mxf
+shelve 3 sweep
+expect_text out 'stored 2020/bulletins/2.mxf'
+expect_text out 'in a grace period: 2 files'
+
+rm fast/renamed.mxf fast/2020/bulletins/2.mxf
 shelve 1 audit
 expect_text out "unreferenced: ${stored#slow/} (3.0 MB), stored from news/1.mxf"
+
+# A draft whose note is damaged is kept, and blocks nothing.
+printf '{"path":"a.m' > fast/.shelve/work/note.json
+echo 'an edit' > fast/.shelve/work/draft
+shelve 3 sweep
+expect_text err 'was rescued as fast/.shelve/rescued/1'
+expect_text fast/.shelve/rescued/1 'an edit'
