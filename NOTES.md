@@ -1,10 +1,7 @@
 # Notes
 
 ## Open questions
-- **Should watching an episode stop a move that has begun?** Here it doesn't, since the sweep's own read hides it. A player keeps the file that it has open, and the next to open it gets the placeholder. For the same reason, a sweep that's killed leaves the episode looking used, so that it waits out its idle days again. The alternative is to read episodes through `dd iflag=noatime`, as Stet can't open a file that way.
-- **Should unreferenced footage ever be deleted?** The spec only says that an audit finds it. A placeholder in a backup or on a laptop may still lead to it, so the program deletes nothing from the slow disk, and that disk only grows.
-- **How fast should the grace period grow?** Here each recall adds the same number of days, with no cap. Doubling would pin an episode for years after a few recalls.
-- **How do editors get the right to recall?** Here one account runs every command, and editors reach it through sudo. That account has to be root, or own the episodes, because Linux tells nobody else whether a file is being written.
+- **Should a name count after its episode has left it?** Here it does, until the grace period ends. So if s1 is renamed season1, and a new s1 gets an a.mxf of its own, both files have the episode's history. That's what keeps the grace period when a folder is put aside and replaced by a copy. The alternative pins fewer files, but would end that grace period.
 
 ## Rules that must always hold
 1. Footage is replaced by a placeholder only after its stored copy is verified.
@@ -16,10 +13,12 @@
 7. An audit reports all stored footage that nothing refers to, and every placeholder that leads nowhere.
 8. An unreadable draft of a swap is never thrown away, and never blocks later runs.
 9. An episode is reported as moved only if it was, and as not moved only if it wasn't.
+10. A recall doesn't wait while a deep audit reads footage.
 
 ## Other rules
 - An episode is any regular file of at least `min_bytes`. A sweep leaves hidden files and folders, symbolic links, files with several hard links, files that are open for writing, and other disks that are mounted inside the fast folder.
 - Idle time counts from the later of a file's modification and access times. A date in the future gives way to the file's change time. On a disk that's mounted `noatime`, only edits count.
+- Watching an episode doesn't stop a move that has begun. A player keeps the file that it has open, and the next to open it gets the placeholder. A sweep that's killed leaves the episode looking used, so that it waits out its idle days again.
 - A file that arrives with its old dates, as by `cp -p` or `mv`, can be idle at once.
 - A sweep measures the disk once, and then counts what it frees. A file that's rescued, or is still the draft, doesn't count as freed.
 - If the fast disk fails after a swap that stands, the run prints its usual `stored` or `recalled` line, reports the failure and exits with 1. It says "can't tell whether" if the disk won't show where the files are, or if the failure leaves an edit waiting to be put back. Either way that sweep starts no further move, and a recall goes on to its other files.
@@ -29,6 +28,7 @@
 - A placeholder has to be inside the fast folder to be recalled. Asking by name for a file that's already there succeeds, and counts as reading it, but not as a recall.
 - A placeholder is known by its first words. One that has been cut short or added to is damaged, and isn't recalled. If it has grown to `min_bytes`, only a recall by name says so, since an audit that read episodes would make them all look used.
 - Copies of a placeholder, and all the cuts of an episode, share one history. So recalling one renews the grace period of the others that are on the fast disk.
+- Each recall adds the same number of days, with no cap.
 - A recall that's interrupted after its copy was made counts as a recall.
 - A recalled file keeps its history when it's renamed, edited in place or saved over, and a new file under its name is taken for its new cut. A copy of it is taken for a new episode.
 - "Under its name" means the same name in the same folder, however that folder or those above it were renamed or moved within the fast folder, or else at the same path, as when the folder was replaced. The folder's other files gain nothing.
@@ -39,7 +39,7 @@
 - If any of the fast folder can't be read, the audit says so, and lists no footage as unreferenced. The exception is a lost+found at its top that the account may not read.
 - A deep audit lists the placeholders whose footage it can't open. If it can't list the slow disk, any audit fails.
 - If an edit arrives during a swap and can't be put back under its name, it's kept in .shelve/rescued, and the audit lists it until someone moves it.
-- So is the draft, if its note is damaged, or if three tries fail to read it, its note, or the file that it would go back over. Standard error says where it went, and whatever has the episode's name stays there. A run that clears up after another then does its own job, with its usual exit code.
+- A swap's draft is rescued too if its note is damaged, or if three tries fail to read it, its note, or the file that it would go back over. Standard error says where it went, and whatever has the episode's name stays there. A run that clears up after another then does its own job, with its usual exit code.
 - A draft with no note is the program's own copy, which was never swapped, and is removed unread.
 - If the recall history is missing or damaged, sweeps, recalls and audits fail, since guessing would end grace periods.
 - 256 KiB of the fast disk is held back, so that a sweep can begin on a disk that's completely full.
