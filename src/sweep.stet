@@ -57,7 +57,7 @@ pub fn run(archive: Archive, usage: Usage, is_dry_run: Bool) -> Outcome {
   var freed = 0, has_swapped = false
   for episode in choice.ranked(episodes, archive.policy, now) {
     invariant is_dry_run or freed == freed_so_far()
-    invariant has_met_no_failure()
+    invariant freed >= 0 and has_met_no_failure()
 
     if freed >= needed { break }
     if is_dry_run {
@@ -160,6 +160,10 @@ fn take_stock(archive: Archive, is_dry_run: Bool) -> Stock {
 }
 
 fn is_still_full(archive: Archive, before: Usage, freed: Int) -> Bool {
+  claim if freed >= 0 and not result {
+    (before.used - freed) * 100 <= archive.policy.high * (before.used + before.available)
+  }
+
   used = Size.of(before.used - freed) else return false
   choice.bytes_to_free(Usage { used, available: before.available + freed }, archive.policy) > 0
 }
