@@ -57,6 +57,8 @@ pub fn run(archive: Archive, usage: Usage, is_dry_run: Bool) -> Outcome {
   var freed = 0, has_swapped = false
   for episode in choice.ranked(episodes, archive.policy, now) {
     invariant is_dry_run or freed == freed_so_far()
+
+    // A failure after a swap leaves the loop.
     invariant freed >= 0 and has_met_no_failure()
 
     if freed >= needed { break }
