@@ -208,7 +208,12 @@ fn settle_or_rescue(fast: io.Folder, edit settled: Settled) {
   }
 
   settle_by_note(fast, edit settled) catch Unreadable(problem) {
-    if has_draft(fast) { rescue_draft(fast, "{problem}, so the draft", edit settled) }
+    if has_draft(fast) {
+      rescue_draft(fast, "{problem}, so the draft", edit settled)
+    } else {
+      sync_rescue(fast)  // A killed run may not have synced its own.
+    }
+
     fast.remove(note_file)
   }
 }
@@ -238,7 +243,8 @@ fn settle_by_note(fast: io.Folder, edit settled: Settled) {
     return
   }
 
-  // A killed run may not have synced its swap.
+  // A killed run may not have synced its rescue, or its swap.
+  if not has_draft(fast) { sync_rescue(fast) }
   sync_folder_of(fast, swap.path)
   fast.sync(folder)
 
@@ -350,7 +356,14 @@ fn rescue_draft(fast: io.Folder, description: LogLine, edit settled: Settled) {
   fast.sync(draft) catch _ {}
   fast.rename_new(draft, rescued, durable: false)
   Log.line("shelve: {description} was rescued as {fast.name_of(rescued)}")
-  fast.sync_all([rescued_folder, folder])
+  sync_rescue(fast)
+}
+
+// The note has to stay until this is done. A power cut could bring the draft back without it, and
+// the next run would remove that.
+fn sync_rescue(fast: io.Folder) {
+  fast.sync(rescued_folder)
+  fast.sync(folder)
 }
 
 pub fn rescued_files(fast: io.Folder) -> List<Text> {

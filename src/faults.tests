@@ -3,7 +3,7 @@ import file_details
 import io
 import json
 import sim
-import server/scenarios { CommandResult, main_host, set_disk_fault }
+import server/scenarios { CommandResult, main_host, power_loss, set_disk_fault }
 import ./exchange
 import ./fingerprint
 import ./scenes {
@@ -173,6 +173,26 @@ test "whatever fails during a rescue, the draft is kept" with scenarios {
     save(draft, cut("e"))
     _ = simulate(() => shelve("audit"))
     expect shelve("recall fast/b.mxf").exit_code == 0
+    expect contents_of(".shelve/rescued/1") == cut("e")
+  })
+}
+
+test "a kill during a rescue, then another run, and then a power cut don't lose the draft"
+    with scenarios {
+  with_two_stored(() => {
+    // The note is damaged, or else the draft is an edit whose name has been taken.
+    save(note, each("", note_for_a()))
+    save(draft, cut("e"))
+    save("a.mxf", cut("f"))
+    last = 150
+    operation = each(1..=last)
+    (_, killed) =
+      sim.pause_at_file_operation(operation, 5s, () => shelve("audit"), run => sim.kill(run))
+    if operation == last { expect killed is none }  // So no operation was left out.
+
+    _ = shelve("audit")
+    power_loss()
+    expect shelve("audit").stdout.contains("rescued edit: .shelve/rescued/1")
     expect contents_of(".shelve/rescued/1") == cut("e")
   })
 }

@@ -191,7 +191,7 @@ test "whatever fails during a sweep, the footage survives" with scenarios {
 
 test "an edit at any moment of a sweep is kept" with scenarios {
   with_idle_episode(() => {
-    last = 200
+    last = 230
     operation = each(1..=last)
     replaces_file = each(false, true)
     (result, edited) = sim.pause_at_file_operation(
