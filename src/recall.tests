@@ -267,6 +267,17 @@ test "a ledger from before places and holds keeps its histories and grace period
   })
 }
 
+test "a long history in such a ledger goes on growing, with no cap" with scenarios {
+  with_stored_episode(() => {
+    ledger = first_ledger([("news/1", "a", 2000)])
+      .replace(`"recalls":1,"grace_days":30`, `"recalls":40,"grace_days":1200`)
+    save(".shelve/recalls.json", ledger)
+    save(".shelve/work/draft", "left by a killed run\n")
+    expect shelve("recall fast/news/1")
+      == CommandResult { stdout: "recalled news/1: it stays for at least 1,230 days\n" }
+  })
+}
+
 // What the first version saved for files that were recalled once: path, letter and days since.
 fn first_ledger(files: [(Text, Text, Int)]) -> Text {
   var histories = List<Text>(), by_inode = List<Text>(), by_path = List<Text>()
