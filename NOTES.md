@@ -1,7 +1,8 @@
 # Notes
 
 ## Open questions
-- **Should a name count after its episode has left it?** Here it does, until the grace period ends. So if s1 is renamed season1, and a new s1 gets an a.mxf of its own, both files have the episode's history. That's what keeps the grace period when a folder is put aside and replaced by a copy. The alternative pins fewer files, but would end that grace period.
+- **Which file is a hold's own, once two have it?** If a held a.mxf is renamed b.mxf and a new a.mxf arrives, both are held, as a name still counts. Here `holds` has one line, for b.mxf, and releasing b.mxf frees both. Releasing a.mxf frees only that file. The alternative is to split the hold in two, and list both.
+- **Should a sweep make room for held footage that the slow disk has lost?** Here it doesn't, since the room could never be used. It still reports the placeholder.
 
 ## Rules that must always hold
 1. Footage is replaced by a placeholder only after its stored copy is verified.
@@ -9,18 +10,22 @@
 3. A recall gives back exactly the footage that the placeholder replaced, however the placeholder was renamed or copied. Otherwise it leaves the placeholder alone.
 4. An episode that was edited since its recall is stored afresh, and older placeholders still lead to the older cut.
 5. A recalled episode stays on the fast disk for its full grace period, which grows with each recall. Renaming its folder, or replacing it under its name, never shortens it. README.md gives the limit, for a file that's both saved over and renamed between two sweeps.
-6. Nothing moves until the fast disk passes its threshold. Then only idle episodes move, and no more of them than it takes.
+6. Nothing is stored until the fast disk passes its threshold, counting the footage that's held today as being on it. Then only idle episodes are, and no more of them than it takes.
 7. An audit reports all stored footage that nothing refers to, and every placeholder that leads nowhere.
 8. An unreadable draft of a swap is never thrown away, and never blocks later runs.
 9. An episode is reported as moved only if it was, and as not moved only if it wasn't.
 10. A recall doesn't wait while a deep audit reads footage.
+11. No episode is replaced by a placeholder while it's held, even by a sweep that was already running.
+12. A sweep that finds held footage in storage, and leaves it there, never reports success, unless it's a dry run.
+13. Making room for held footage never cuts short a grace period or another hold.
+14. Once its line is printed, a hold survives a kill or a power cut. If the holds can't be read, nothing is stored.
 
 ## Other rules
 - An episode is any regular file of at least `min_bytes`. A sweep leaves hidden files and folders, symbolic links, files with several hard links, files that are open for writing, and other disks that are mounted inside the fast folder.
 - Idle time counts from the later of a file's modification and access times. A date in the future gives way to the file's change time. On a disk that's mounted `noatime`, only edits count.
 - Watching an episode doesn't stop a move that has begun. A player keeps the file that it has open, and the next to open it gets the placeholder. A sweep that's killed leaves the episode looking used, so that it waits out its idle days again.
 - A file that arrives with its old dates, as by `cp -p` or `mv`, can be idle at once.
-- A sweep measures the disk once, and then counts what it frees. A file that's rescued, or is still the draft, doesn't count as freed.
+- A sweep measures the disk once, and then counts what it recalls and what it frees. A file that's rescued, or is still the draft, doesn't count as freed.
 - If the fast disk fails after a swap that stands, the run prints its usual `stored` or `recalled` line, reports the failure and exits with 1. It says "can't tell whether" if the disk won't show where the files are, or if the failure leaves an edit waiting to be put back. Either way that sweep starts no further move, and a recall goes on to its other files.
 - A swap also stands if an edit that raced it had to be rescued. The sweep then goes on, and a recall exits with 1.
 - A sparse file takes up its full size on the slow disk, and after its recall.
@@ -33,8 +38,8 @@
 - A recalled file keeps its history when it's renamed, edited in place or saved over, and a new file under its name is taken for its new cut. A copy of it is taken for a new episode.
 - "Under its name" means the same name in the same folder, however that folder or those above it were renamed or moved within the fast folder, or else at the same path, as when the folder was replaced. The folder's other files gain nothing.
 - A recalled file that takes another's name, by a move or by its recall, stays until the later of their two grace periods ends, and keeps its own count of recalls. Once a sweep has seen it there, that holds under any name. Two that swap names both stay until the later end, but two whose folders only swap names keep their own.
-- A recalled file's names are those that its recall or a sweep saw, and each counts until its grace period is over, even after a rename.
-- On a disk that keeps no birth times, recalled files and their folders get the attribute user.shelve.born. Where that's not possible either, a new file may get a history because it or its folder has a deleted one's inode.
+- A recalled file's names are those that its recall or a sweep saw, and each counts until its grace period is over, even after a rename. So if s1 is renamed season1, and a new s1 gets an a.mxf of its own, both files have the episode's history.
+- On a disk that keeps no birth times, recalled or held files and their folders get the attribute user.shelve.born. Where that's not possible either, a new file may get a history because it or its folder has a deleted one's inode.
 - A recalled file refers to its stored copy until its size or modification time changes. After that the audit lists the old cut, unless a placeholder leads to it.
 - If any of the fast folder can't be read, the audit says so, and lists no footage as unreferenced. The exception is a lost+found at its top that the account may not read.
 - A deep audit lists the placeholders whose footage it can't open. If it can't list the slow disk, any audit fails.
@@ -42,4 +47,14 @@
 - A swap's draft is rescued too if its note is damaged, or if three tries fail to read it, its note, or the file that it would go back over. Standard error says where it went, and whatever has the episode's name stays there. A run that clears up after another then does its own job, with its usual exit code.
 - A draft with no note is the program's own copy, which was never swapped, and is removed unread.
 - If the recall history is missing or damaged, sweeps, recalls and audits fail, since guessing would end grace periods.
-- 256 KiB of the fast disk is held back, so that a sweep can begin on a disk that's completely full.
+- 256 KiB of the fast disk is held back, so that a sweep can begin, and holds can be saved, on a disk that's completely full.
+- A hold knows its file or folder as a recall history does. Its names are those that `hold`, `release`, a move or a sweep saw, and each counts until the hold ends.
+- A file that's moved out of a held folder is no longer held. Hidden placeholders in one are recalled too.
+- A hold's days are saved as dates, and each run reads them in its own time zone. `--from` may be past, and is printed whenever it was given. The top of the fast folder is printed as `./`.
+- A hold that has ended is forgotten, so `release` finds "no hold". One that's gone is kept, and covers whatever next takes its name.
+- A placeholder with several holds today is recalled by the soonest of their last days. Ties go by path.
+- A sweep only tries a held placeholder again if there was no room for it. Its recalls come before and after all its other lines.
+- A sweep counts all the files under a hold as `held`, even small ones and placeholders, and those whose hold begins within the idle days.
+- A damaged placeholder counts as being in storage.
+- If some of the fast folder can't be read, `holds` says so and exits with 1. It then lists a hold as `unknown` if it might wrongly be called gone or ready.
+- Once there has been a hold, a missing holds.json counts as unreadable. Sweeps and the three hold commands then fail. A recall goes on, with a warning, and the hold may lose track of that file.
