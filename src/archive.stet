@@ -6,6 +6,7 @@ import json
 import unix { Process }
 import uuid
 import ./exchange
+import ./holds { Holds }
 import ./ledger { Ledger }
 import ./policy { Policy }
 import ./reserve
@@ -18,6 +19,8 @@ const fast_id_file = ".shelve/archive-id"
 const new_id_file = ".shelve/new-id"  // the id, until the folders are paired
 const policy_file = ".shelve/policy.json"
 const ledger_file = ".shelve/recalls.json"
+const holds_file = ".shelve/holds.json"
+const has_holds_file = ".shelve/has-holds"  // empty, and made after the first hold
 
 const slow_id_file = "archive-id"
 
@@ -147,6 +150,28 @@ pub fn Archive.save_ledger(self, ledger: Ledger) {
   claim if succeeds { io.Folder.save(_, ledger_file, durable: true) returned _ }
 
   @fast.save(ledger_file, json.encode(ledger))
+}
+
+// An archive that has never had a hold has no file of them. In any other, it has been lost.
+pub fn Archive.load_holds(self) -> Holds {
+  if saved.load<Holds>(@fast, holds_file) is some(loaded) { return loaded }
+  if @fast.exists(has_holds_file) { fail @fast.error(holds_file, :missing) }
+  Holds.new()
+}
+
+// The caller has to have had the turn since it loaded the holds.
+pub fn Archive.save_holds(self, holds: Holds) {
+  @write_holds(holds) catch io.Error { reason: :full, .. } {
+    // It may be a hold that has filled the disk, so it has to be possible to release one.
+    reserve.release_if_needed(@fast)
+    @write_holds(holds)
+    reserve.refill(@fast)
+  }
+}
+
+fn Archive.write_holds(self, holds: Holds) {
+  @fast.save(holds_file, json.encode(holds))
+  if not @fast.exists(has_holds_file) { @fast.save(has_holds_file, "") }
 }
 
 // Two sweeps at once would each free all that's needed, so measure the disk only after this.

@@ -2,11 +2,14 @@
 import cli
 import io
 import tasks
+import time { Date }
 import unix { FileInfo }
 import ./archive
 import ./audit
+import ./booking
 import ./choice { Usage }
 import ./exchange
+import ./period { Period }
 import ./policy { Policy }
 import ./recall
 import ./stow
@@ -24,10 +27,11 @@ claim never uses archive.Archive.save_ledger except [sweep.take_stock, recall.re
 data Options { fast: cli.File, slow: cli.File, command: Subcommand }
 
 type Subcommand =
-  | init(Policy)          // pair the two folders, and save the settings
-  | sweep(Sweep)          // if the fast disk is too full, move idle episodes to the slow one
-  | recall(paths: Paths)  // bring back these placeholders, or all those in these folders
-  | audit(Audit)          // find unreferenced footage, and placeholders that lead nowhere
+  | init(Policy)              // pair the two folders, and save the settings
+  | sweep(Sweep)              // if the fast disk is too full, move idle episodes to the slow one
+  | recall(paths: Paths)      // bring back these placeholders, or all those in these folders
+  | audit(Audit)              // find unreferenced footage, and placeholders that lead nowhere
+  | hold(paths: Paths, Days)  // keep these files or folders on the fast disk
 
 type Paths = List<cli.File> where it.size > 0
 
@@ -42,6 +46,16 @@ Sweep is cli.Cli { interval as "--every TIME" }
 
 data Audit {
   deep: Bool,  // also read each placeholder's footage, and check its digest
+}
+
+data Days {
+  from: Date?,     // the first day, as in 2027-03-01, if it isn't to begin now
+  until: Date?,    // the last day
+  for_good: Bool,  // have no last day
+} where for_good == (until is none), "give either --until or --forever"
+
+Days is cli.Cli {
+  from as "--from DAY", until as "--until DAY", for_good as "--forever"
 }
 
 Options is cli.Cli { fast as "FAST", slow as "SLOW", command as "COMMAND" }
@@ -136,6 +150,20 @@ fn run_recall(fast: Path, slow: Path, paths: [cli.File]) -> u8 {
   exit_code
 }
 
+fn run_hold(fast: Path, slow: Path, paths: [cli.File], days: Period) -> u8 {
+  booking.refuse_impossible(days)
+  opened = archive.open(fast, slow)
+  var exit_code: u8 = 0
+  for typed in paths {
+    booking.hold(opened, path_in_archive(fast, typed.path()), days) catch e {
+      Log.line("shelve: can't hold {typed}: {e}")
+      exit_code = exit_problems
+    }
+  }
+
+  exit_code
+}
+
 fn run(fast: Path, slow: Path, command: Subcommand) -> u8 {
   // Only `sweep` sweeps, and with --dry-run, every round of it is a dry run.
   claim before run_sweep(_, _, is_dry_run) {
@@ -157,6 +185,7 @@ fn run(fast: Path, slow: Path, command: Subcommand) -> u8 {
     } else {
       exit_problems
     }
+    :hold(paths, Days { from, until, .. }) => run_hold(fast, slow, paths, Period { from, until })
   }
 }
 

@@ -4,7 +4,7 @@ import tasks
 import unix { FileControl, FileInfo }
 import server/scenarios { CommandResult, main_host, read_file, remove_file, write_file }
 import ./scenes {
-  by_hand, contents_of, cut, footage_at, is_placeholder, overfill, pass_days, save, shelve,
+  by_hand, contents_of, cut, footage_at, is_placeholder, move, overfill, pass_days, save, shelve,
   stored_path, sweep_all, with_archive, with_stored_episode,
 }
 
@@ -195,10 +195,6 @@ fn with_two_recalled(story: fn()) {
     expect shelve("recall fast/s1/ep") == recalled("s1/ep", 30)
     story()
   })
-}
-
-fn move(from: Str, to: Str) {
-  by_hand(() => io.Folder.open_to_edit("fast").rename(from, to))
 }
 
 test "a recalled file that's moved over another stays until the later grace period ends"

@@ -5,20 +5,28 @@ import io
 import sha256
 import system { FileTime }
 import tasks
+import time
 import server/scenarios {
   CommandResult, day, main_host, move_clock, read_file, run_command, write_file,
 }
 import ./main
 
+// The machine is in Mumbai, where a day begins at 18:30 UTC.
 pub fn with_disks(story: fn(), dd_takes: Duration = 0s) {
-  scenarios.run(main.main, autostart: false, other_programs: _ => run_dd(dd_takes), () => {
-    main_host().edit_disk(disk => {
-      for folder in ["fast", "slow", "spare"] { disk.folders[folder] = true }
-      disk.mount("slow")
-    })
+  scenarios.run(
+    main.main,
+    autostart: false,
+    settings: ["TZ=IST-5:30"],
+    other_programs: _ => run_dd(dd_takes),
+    () => {
+      main_host().edit_disk(disk => {
+        for folder in ["fast", "slow", "spare"] { disk.folders[folder] = true }
+        disk.mount("slow")
+      })
 
-    story()
-  })
+      story()
+    },
+  )
 }
 
 // The only other program is dd, and the simulated disk has no cache for it to drop.
@@ -59,6 +67,19 @@ pub fn watch(path: Str) {
 }
 
 pub fn pass_days(days: Int) { move_clock(day * days) }
+
+fn time_in_mumbai() -> Moment { main_host().run_function(() => Clock.now()) + 330m }
+
+pub fn in_days(days: Int) -> time.Date { time.date(time_in_mumbai() + day * days) }
+
+// Moves the clock on, until there's only this much left of today.
+pub fn pass_until_midnight(less: Duration) {
+  move_clock(in_days(1).start_of_day() - time_in_mumbai() - less)
+}
+
+pub fn move(from: Str, to: Str) {
+  by_hand(() => io.Folder.open_to_edit("fast").rename(from, to))
+}
 
 // The simulated disk holds 1 GB, so the threshold is at 200 MB free.
 pub fn overfill(bytes: Int = 100_000_000) {

@@ -5,8 +5,10 @@ import ./archive { Archive }
 import ./choice
 import ./exchange
 import ./fingerprint
+import ./held
 import ./history { History }
-import ./ledger { Ledger }
+import ./holds { Holds }
+import ./ledger { Ledger, Sighting }
 import ./placeholder { Placeholder }
 import ./policy { IdleDays }
 import ./reserve
@@ -17,6 +19,9 @@ pub type Outcome =
   | stored(gain: Int, failure: LogLine?)  // The disk may have failed after the swap.
   | unknown(failure: LogLine)             // The disk won't tell whether the swap stands.
   | passed_over                           // An editor has used the episode since it was chosen.
+  | held                                  // A hold has come to cover it since then.
+
+data HeldMeanwhile {}
 
 pub data WritersUnknown {}
 
@@ -74,7 +79,7 @@ spec fn is_recent(date: Moment, days: IdleDays, now: Moment) -> Bool {
 // Hours may have passed since the episode was chosen, so it's judged again.
 pub fn if_still_idle(archive: Archive, path: Str) -> Outcome {
   // Nothing is replaced unless the rules let it move, by the history that the ledger has for it.
-  claim before replace_with_placeholder(_, _, _, _) {
+  claim before replace_with_placeholder(_, _, _, _, _, _) {
     any choice.reason_to_stay(judged, policy, at) returned reason {
       reason is none
         and policy == archive.policy
@@ -91,7 +96,7 @@ pub fn if_still_idle(archive: Archive, path: Str) -> Outcome {
   }
 
   // So by its own dates, nobody has watched or edited that file within the idle days.
-  claim before replace_with_placeholder(_, found, file, _) {
+  claim before replace_with_placeholder(_, found, file, _, _, _) {
     found.path == path
       and any io.Folder.open(_, name) returned opened { name == path and opened.name == file.name }
       and any file_details.metadata_of<io.File>(asked) returned metadata {
@@ -104,7 +109,7 @@ pub fn if_still_idle(archive: Archive, path: Str) -> Outcome {
   }
 
   // Nor is a file replaced if it may be open for writing.
-  claim before replace_with_placeholder(_, _, _, _) {
+  claim before replace_with_placeholder(_, _, _, _, _, _) {
     io.Folder.is_open_for_writing(_, path) returned some(false)
   }
 
@@ -128,16 +133,24 @@ pub fn if_still_idle(archive: Archive, path: Str) -> Outcome {
   file = archive.fast.open(path) catch io.Error { reason: :missing, .. } { return :passed_over }
   found = Found { path, metadata: file_details.metadata_of(file) }
   ledger = archive.load_ledger()
+  holds = archive.load_holds()
   seen = survey.sighting(file, path, archive.fast) catch io.Error { reason: :missing, .. } {
     return :passed_over
   }
+
+  is_held = held.must_stay(archive, holds, seen) catch io.Error { reason: :missing, .. } {
+    return :passed_over
+  }
+
+  if is_held { return :held }
 
   now = Clock.now()
   episode = describe(found, ledger.history_of(seen), ledger.stays_until(seen), now)
   if choice.reason_to_stay(episode, archive.policy, now) is not none { return :passed_over }
   if archive.fast.is_open_for_writing(path) else fail WritersUnknown {} { return :passed_over }
 
-  exchanged = replace_with_placeholder(archive, found, file, ledger.origin_of(seen)) catch e {
+  origin = ledger.origin_of(seen)
+  exchanged = replace_with_placeholder(archive, found, file, origin, holds, seen) catch e {
     _ = exchange.settle(archive.fast)
     if exchange.is_unchanged(archive.fast, path, found.metadata) {
       // Otherwise our own read would make it look busy, and the next sweep wouldn't try it again.
@@ -147,6 +160,7 @@ pub fn if_still_idle(archive: Archive, path: Str) -> Outcome {
     }
 
     if e is exchange.Refusal(:changed) { return :passed_over }
+    if e is HeldMeanwhile(_) { return :held }
     fail e
   }
 
@@ -163,6 +177,8 @@ fn replace_with_placeholder(
   found: Found,
   file: io.File,
   origin: Placeholder?,
+  holds: Holds,
+  seen: Sighting,
 ) -> exchange.Outcome {
   // The swap that gives footage up is for the very footage that the store has verified.
   claim before exchange.commit(_, swap, _) {
@@ -199,5 +215,7 @@ fn replace_with_placeholder(
     incoming: fingerprint.of_bytes(contents),
   }
 
+  // No hold can be added during our turn, but a long copy can run into the day that one begins.
+  if held.must_stay(archive, holds, seen) { fail HeldMeanwhile {} }
   exchange.commit(archive.fast, swap, found.metadata)
 }

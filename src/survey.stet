@@ -72,7 +72,17 @@ pub fn sighting(file: io.File, path: Str, fast: io.Folder, marks: Bool = false) 
   }
 }
 
-fn folder_of(path: Str) -> Str {
+// A folder's path is given a slash at its end, and the top is "./".
+pub fn folder_sighting(fast: io.Folder, path: Str, marks: Bool = false) -> Sighting {
+  FolderId { inode, born } = folder_id(fast, path, marks)
+  Sighting { path: with_slash(path), inode, born, folder: folder_id(fast, folder_of(path), marks) }
+}
+
+pub fn with_slash(folder: Str) -> Text {
+  if folder == "" { "./" } else { "{folder}/" }
+}
+
+pub fn folder_of(path: Str) -> Str {
   (parent, name) = path.cut_last('/')
   if name is none { "" } else { parent }
 }

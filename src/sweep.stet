@@ -16,7 +16,7 @@ spec fn freed_so_far() -> Int {
 }
 
 spec fn has_met_no_failure() -> Bool {
-  every stow.if_still_idle returned outcome { outcome is :stored(_, none) | :passed_over }
+  every stow.if_still_idle returned outcome { outcome is :stored(_, none) | :passed_over | :held }
 }
 
 pub fn run(archive: Archive, usage: Usage, is_dry_run: Bool) -> Outcome {
@@ -92,6 +92,7 @@ pub fn run(archive: Archive, usage: Usage, is_dry_run: Bool) -> Outcome {
         break
       }
       :passed_over => Console.print("left {show.name(episode.path)}: it's in use")
+      :held => Console.print("left {show.name(episode.path)}: it's held")
     }
   }
 

@@ -1,0 +1,189 @@
+import file_details
+import sim
+import server/scenarios {
+  CommandResult, main_host, move_clock, power_loss, read_file, read_file_bytes, remove_file,
+  start_command, wait_for,
+}
+import ./scenes {
+  by_hand, contents_of, cut, in_days, is_placeholder, overfill, pass_days, pass_until_midnight,
+  refusal, save, shelve, stored_path, sweep_all, with_archive,
+}
+
+const holds_file = ".shelve/holds.json"
+
+fn with_idle_episodes(story: fn(), dd_takes: Duration = 0s) {
+  with_archive(dd_takes: dd_takes, story: () => {
+    save("s1/a", cut("a", 20))
+    save("s1/b", cut("b"))
+    pass_days(15)
+    story()
+  })
+}
+
+fn book(arguments: Str) { expect shelve("hold {arguments}").exit_code == 0 }
+
+// Sweeps all that may move, and says whether that left this footage on the fast disk.
+fn stays(path: Str) -> Bool {
+  expect sweep_all().stderr == "" and contents_of(path) is not none
+  not is_placeholder(path)
+}
+
+test "hold prints a line for each path, and goes on past one that fails" with scenarios {
+  with_idle_episodes(() => {
+    result =
+      shelve("hold fast/s1/a fast/missing spare fast/.shelve fast/s1/ fast --until 2099-01-20")
+    expect result.stdout.lines()
+      == ["held s1/a until 2099-01-20", "held s1/ until 2099-01-20", "held ./ until 2099-01-20"]
+    expect result.exit_code == 1 and result.stderr.count("shelve: can't hold ") == 3
+    expect shelve("hold fast/s1/b --from 2099-03-01 --forever")
+      == CommandResult { stdout: "held s1/b from 2099-03-01 for good\n" }
+  })
+}
+
+test "with wrong options or days, it holds nothing" with scenarios {
+  with_idle_episodes(() => {
+    options = each(
+      "",
+      "--from 2099-03-01",
+      "--forever --until 2099-03-01",
+      "--until 2099-02-29",
+      "--until tomorrow",
+      "--from 2099-13-01 --forever",
+      "--from 2099-03-02 --until 2099-03-01",
+      "--until {in_days(-1)}",
+    )
+
+    result = shelve("hold fast/s1/a {options}")
+    expect result.exit_code == 2 and result.stdout == "" and not stays("s1/a")
+  })
+}
+
+test "a hold lasts to the end of its last day, in the machine's time zone" with scenarios {
+  with_idle_episodes(() => {
+    today = in_days(0)
+    pass_until_midnight(less: 1m)
+    book("{each("fast/s1/a", "fast/s1", "fast")} --until {today}")
+    expect stays("s1/a")
+
+    move_clock(1m)
+    expect shelve("hold fast/s1/a --until {today}") == refusal("the last day is past")
+    expect not stays("s1/a")
+  })
+}
+
+test "a hold that hasn't begun keeps only what will be held within the idle days" with scenarios {
+  with_idle_episodes(() => {
+    book("fast/s1/a --from {in_days(14)} --forever")
+    book("fast/s1/b --from {in_days(15)} --forever")
+    expect stays("s1/a") and not stays("s1/b")
+  })
+}
+
+test "no hold shortens another, and repeating one adds nothing" with scenarios {
+  with_idle_episodes(() => {
+    for days in [5, 9, 1] { book("fast/s1/a --until {in_days(days)}") }
+    before = contents_of(holds_file)
+    book("fast/s1/a --until {in_days(9)}")
+    expect contents_of(holds_file) == before
+
+    pass_days(9)
+    expect stays("s1/a")
+    pass_days(1)
+    expect not stays("s1/a")
+  })
+}
+
+test "a folder's hold covers later arrivals at any depth, and nothing beside it" with scenarios {
+  with_idle_episodes(() => {
+    book("fast/s1 --forever")
+    for path in ["s1/new/c", "s10/c", "other/s1/c"] { save(path, cut("c")) }
+    pass_days(5000)
+    expect stays("s1/new/c") and not stays("s10/c") and not stays("other/s1/c")
+  })
+}
+
+test "a sweep that's running leaves an episode that's held after it was chosen" with scenarios {
+  with_idle_episodes(dd_takes: 2s, story: () => {
+    overfill()
+    sweeper = start_command("fast slow sweep")
+    wait_for(1m, () => read_file("slow/footage/incoming") is not none)
+    book("{each("fast/s1/b", "fast/s1")} --from {in_days(1)} --forever")
+    expect sweeper.wait_for_exit(1m) == 3
+    expect sweeper.stdout().contains("left s1/b: it's held\n") and not is_placeholder("s1/b")
+  })
+}
+
+test "so it does if the hold begins while the episode is being copied" with scenarios {
+  with_idle_episodes(dd_takes: 2s, story: () => {
+    save(".shelve/policy.json", `{"high":80,"low":80,"idle_days":0,"min_bytes":5000}`)
+    book("fast/s1/a --from {in_days(1)} --forever")
+    pass_until_midnight(less: 1s)
+    expect sweep_all().stdout.starts_with("left s1/a: it's held\n")
+    expect read_file(stored_path(cut("a", 20))) is not none and not is_placeholder("s1/a")
+    expect contents_of(".shelve/work/draft") is none
+  })
+}
+
+test "once its line is printed, a hold survives whatever fails" with scenarios {
+  with_idle_episodes(() => {
+    book("fast/s1/b --forever")
+    result = simulate(() => shelve("hold fast/s1/a --forever"))
+    power_loss()
+    expect stays("s1/b") and (stays("s1/a") or result.stdout == "")
+  })
+}
+
+test "so it does if it repeats one that was killed" with scenarios {
+  with_idle_episodes(() => {
+    command = "hold fast/s1/a --forever"
+    last = 120
+    operation = each(1..=last)
+    (_, killed) =
+      sim.pause_at_file_operation(operation, 5s, () => shelve(command), run => sim.kill(run))
+    if operation == last { expect killed is none }  // So no operation was left out.
+
+    expect shelve(command).exit_code == 0
+    power_loss()
+    expect stays("s1/a")
+  })
+}
+
+test "of two holds that are made at once, neither is lost" with scenarios {
+  with_idle_episodes(() => {
+    last = 120
+    operation = each(1..=last)
+    (_, second) = sim.pause_at_file_operation(
+      operation,
+      5s,
+      () => book("fast/s1/a --forever"),
+      _ => book("fast/s1/b --forever"),
+    )
+
+    if operation == last { expect second is none }  // So no operation was left out.
+    expect stays("s1/a") and stays("s1/b") == (second is not none)
+  })
+}
+
+test "if the holds can't be read, nothing is stored, and they aren't written over" with scenarios {
+  with_idle_episodes(() => {
+    book("fast/s1/a --forever")
+    match each(0..4) {
+      0 => save(holds_file, "")
+      1 => save(holds_file, "\{}")
+      2 => remove_file("fast/{holds_file}")
+      else => by_hand(() => file_details.chmod("fast/.shelve/holds.json", 0))
+    }
+
+    before = contents_of(holds_file)
+    expect shelve("hold fast/s1/b --forever").exit_code == 1 and contents_of(holds_file) == before
+    expect sweep_all().exit_code == 1 and not is_placeholder("s1/a") and not is_placeholder("s1/b")
+  })
+}
+
+test "a hold can be saved on a disk with no space at all" with scenarios {
+  with_idle_episodes(() => {
+    main_host().edit_disk(disk => { disk.free_bytes = 0 })
+    book("fast/s1/a --forever")
+    expect stays("s1/a") and read_file_bytes("fast/.shelve/reserve") is not none
+  })
+}
