@@ -5,8 +5,8 @@ import server/scenarios {
   start_command, wait_for,
 }
 import ./scenes {
-  by_hand, contents_of, cut, in_days, is_placeholder, overfill, pass_days, pass_until_midnight,
-  refusal, save, shelve, stored_path, sweep_all, with_archive,
+  book, by_hand, contents_of, cut, in_days, is_placeholder, overfill, pass_days,
+  pass_until_midnight, refusal, save, shelve, stays, stored_path, sweep_all, with_archive,
 }
 
 const holds_file = ".shelve/holds.json"
@@ -18,14 +18,6 @@ fn with_idle_episodes(story: fn(), dd_takes: Duration = 0s) {
     pass_days(15)
     story()
   })
-}
-
-fn book(arguments: Str) { expect shelve("hold {arguments}").exit_code == 0 }
-
-// Sweeps all that may move, and says whether that left this footage on the fast disk.
-fn stays(path: Str) -> Bool {
-  expect sweep_all().stderr == "" and contents_of(path) is not none
-  not is_placeholder(path)
 }
 
 test "hold prints a line for each path, and goes on past one that fails" with scenarios {
@@ -176,7 +168,7 @@ test "if the holds can't be read, nothing is stored, and they aren't written ove
 
     before = contents_of(holds_file)
     expect shelve("hold fast/s1/b --forever").exit_code == 1 and contents_of(holds_file) == before
-    expect sweep_all().exit_code == 1 and not is_placeholder("s1/a") and not is_placeholder("s1/b")
+    expect sweep_all().exit_code == 2 and not is_placeholder("s1/a") and not is_placeholder("s1/b")
   })
 }
 

@@ -30,9 +30,11 @@ pub data Episode {
   last_used: Moment,
   history: History?,
   stays_until: Moment? = none,  // may be after its own grace period, if it took another's name
+  is_held: Bool = false,        // today, or within the idle days
 }
 
 pub table Stay | text: Str {
+  held         | "held"
   small        | "too small"
   linked       | "hard-linked"
   in_grace     | "in a grace period"
@@ -40,15 +42,21 @@ pub table Stay | text: Str {
 }
 
 pub fn reason_to_stay(episode: Episode, policy: Policy, now: Moment) -> Stay? {
-  // An episode may move exactly when it's idle, is past any grace period, and would free space.
+  // An episode may move exactly when it's idle, is past any grace period, isn't held, and would
+  // free space.
   claim (result is none)
     == (now - episode.last_used >= 24h * policy.idle_days
       and (if episode.history is some(past) { now >= past.recalled_at + 24h * past.grace_days })
       and (if episode.stays_until is some(end) { now >= end })
       and episode.bytes >= policy.min_bytes
       and episode.gain > 0
-      and episode.links <= 1)
+      and episode.links <= 1
+      and not episode.is_held)
 
+  // One that's held is counted under no other reason.
+  claim (result == :held) == episode.is_held
+
+  if episode.is_held { return :held }
   if episode.bytes < policy.min_bytes or episode.gain <= 0 { return :small }
   if episode.links > 1 { return :linked }  // Its other names would keep its space.
   if episode.history is some(past) and now < past.grace_ends() { return :in_grace }

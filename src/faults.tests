@@ -129,7 +129,7 @@ test "wherever a move is killed, and whatever then goes bad, its draft is kept a
       overfill()
     }
 
-    last = 200
+    last = 220
     operation = each(1..=last)
     (_, killed) =
       sim.pause_at_file_operation(operation, 5s, () => shelve(command), run => sim.kill(run))
@@ -201,7 +201,7 @@ test "one failed call isn't enough to have a draft rescued" with scenarios {
   with_two_stored(() => {
     save(note, note_for_a())
     save(draft, cut("a"))
-    last = 200
+    last = 220
     calls_before = each(0..=last)
     main_host().edit_disk(disk => { disk.failing_calls = [calls_before] })
     _ = shelve("audit")
@@ -227,7 +227,7 @@ fn with_move_ahead(command: Str, story: fn()) {
 // Runs the command with `upset` at each moment between its swap and its removing the old file.
 fn upset_after_swap(command: Str, upset: concurrent fn()) -> CommandResult? {
   old_file = contents_of("a.mxf")
-  last = 200
+  last = 220
   operation = each(1..=last)
   (result, was_upset) = sim.pause_at_file_operation(
     operation,
@@ -324,7 +324,7 @@ test "so it does if an editor renames or replaces the file as the disk fails" wi
   command = each("sweep", "recall fast/a.mxf")
   with_move_ahead(command, () => {
     before = contents_of("a.mxf")
-    last = 200
+    last = 220
     operation = each(1..=last)
     (result, was_swapped) = sim.pause_at_file_operation(
       operation,

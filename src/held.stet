@@ -1,9 +1,10 @@
 // Finds what the holds cover on the fast disk.
+import time { Date }
 import ./archive { Archive }
 import ./holds { Holds }
 import ./ledger { Sighting }
-import ./period
-import ./survey
+import ./period { Period }
+import ./survey { Survey }
 
 // Whether a hold on this file, or on a folder above it, forbids storing it at this moment.
 pub fn must_stay(archive: Archive, holds: Holds, file: Sighting) -> Bool {
@@ -23,3 +24,41 @@ fn folders_above(path: Str) -> List<Text> {
 }
 
 expect folders_above("a/b/c") == ["", "a", "a/b"]
+
+// The holds, brought up to date with a survey. Each then has the path of all that it's on.
+pub type Census {
+  pub readonly holds: Holds,
+  pub readonly today: Date,
+  by_path: Map<Text, List<Size>>,  // positions among the holds
+}
+
+// Returns none if there are no holds. What can't be opened is added to the survey's problems. Pass
+// `marks` if the holds are to be saved.
+pub fn take_census(archive: Archive, holds: Holds, edit found: Survey, marks: Bool) -> Census? {
+  if holds.all.is_empty() { return none }
+  var present = List<Sighting>()
+  for glimpse in holds.may_be_on(found.glimpses()) {
+    present.push(survey.look_at(archive.fast, glimpse.path, marks)) catch problem {
+      if problem.reason is not :missing { found.problems.push(problem) }
+    }
+  }
+
+  today = period.today()
+  followed = holds.following(present, today)
+  var by_path = Map<Text, List<Size>>()
+  for at, hold in followed.all {
+    for path in hold.paths() { by_path.get_or_insert(path, []).push(at) }
+  }
+
+  Census { holds: followed, today, by_path }
+}
+
+// The positions of the holds on a file of the survey, and on the folders above it.
+pub fn Census.holds_over(self, path: Str) -> Set<Size> {
+  paths = folders_above(path).map(folder => survey.with_slash(folder)) + [Text(path)]
+  Set.of(paths.flat_map(held => @by_path.get(held) else []))
+}
+
+pub fn Census.periods_of(self, path: Str) -> List<Period> {
+  @holds_over(path).map(at => @holds.all[at].period)
+}

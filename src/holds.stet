@@ -21,9 +21,12 @@ fn marks_of(seen: Sighting) -> List<Mark> {
 }
 
 // A mark that was made without a birth time fits any.
-fn marks_that_fit(seen: Sighting) -> List<Mark> {
-  folder = FolderId { ..seen.folder, born: none }
-  marks_of(seen) + [Mark.inode(seen.inode, none), Mark.place(folder, name_of(seen))]
+fn without_birth(mark: Mark) -> Mark {
+  match mark {
+    :inode(inode, _) => :inode(inode, none)
+    :place(folder, name) => :place(FolderId { ..folder, born: none }, name)
+    :path(_) => mark
+  }
 }
 
 // `own` is the file or folder that it was put on, as that was last seen.
@@ -32,15 +35,51 @@ pub type Hold { pub readonly period: Period, pub readonly own: Sighting, marks: 
 pub Hold is Json
 pub Hold is Equal
 
+fn Hold.has(self, mark: Mark) -> Bool { @marks.has(mark) or @marks.has(without_birth(mark)) }
+
+fn Hold.has_inode(self, seen: Sighting) -> Bool { @has(:inode(seen.inode, seen.born)) }
+
+fn Hold.has_place(self, seen: Sighting) -> Bool { @has(:place(seen.folder, name_of(seen))) }
+
 pub fn Hold.is_on(self, seen: Sighting) -> Bool {
-  marks_that_fit(seen).any(mark => @marks.has(mark))
+  @has_inode(seen) or @has_place(seen) or @marks.has(:path(seen.path))
+}
+
+pub fn Hold.paths(self) -> List<Text> {
+  @marks.filter_map(mark => if mark is :path(path) { path } else { none })
 }
 
 fn Hold.is_own(self, seen: Sighting) -> Bool {
   @own.inode == seen.inode and (@own.born is none or @own.born == seen.born)
 }
 
+fn Hold.is_own_place(self, seen: Sighting) -> Bool {
+  @has_place(seen) and seen.folder.inode == @own.folder.inode and name_of(seen) == name_of(@own)
+}
+
 fn Hold.note(edit self, seen: Sighting) { @marks.extend(marks_of(seen)) }
+
+// `matches` are what it's on now, and `placed` has the paths of all that any hold knows by place.
+fn Hold.following(self, matches: [Sighting], placed: Set<Text>) -> Hold {
+  // A held file hasn't taken this one's name if both are in their own places, and only their
+  // folders moved.
+  is_in_place = matches.any(seen => @is_own_place(seen))
+  var next = copy self
+  for seen in matches {
+    if is_in_place and placed.has(seen.path) and not (@has_inode(seen) or @has_place(seen)) {
+      _ = next.marks.swap_remove(:path(seen.path))
+    } else {
+      next.note(seen)
+    }
+  }
+
+  // Its own is the one with the inode that was last seen, or else the place, or else the path.
+  closest = matches.min_by(
+    seen => (not @is_own(seen), not @is_own_place(seen), seen.path != @own.path, seen.path[..])
+  )
+  if closest is some(own) { next.own = own }
+  next
+}
 
 pub type Holds { pub readonly all: List<Hold> }
 
@@ -62,4 +101,31 @@ pub fn Holds.add(edit self, seen: Sighting, period: Period) {
 
 pub fn Holds.stop_storing(self, seen: Sighting, today: Date, idle_days: IdleDays) -> Bool {
   @all.any(hold => hold.is_on(seen) and hold.period.stops_storing(today, idle_days))
+}
+
+// Finding a birth time means opening the file, so ask this first, of sightings that have none.
+pub fn Holds.may_be_on(self, glimpses: [Sighting]) -> List<Sighting> {
+  known = Set.of(@all.flat_map(hold => hold.marks.map(mark => without_birth(mark))))
+  glimpses.filter(seen => marks_of(seen).any(mark => known.has(mark)))
+}
+
+// Notes the names and inodes that what's held has now, so that each can change the other next.
+// It forgets the holds that have ended.
+pub fn Holds.following(self, present: [Sighting], today: Date) -> Holds {
+  var by_mark = Map<Mark, List<Sighting>>()
+  for seen in present {
+    for mark in marks_of(seen) { by_mark.get_or_insert(without_birth(mark), []).push(seen) }
+  }
+
+  current = @all.filter(hold => not hold.period.has_ended(today))
+  placed = Set.of(current.flat_map(hold => {
+    hold.matches(by_mark).filter(seen => hold.has_place(seen)).map(seen => seen.path)
+  }))
+
+  Holds { all: current.map(hold => hold.following(hold.matches(by_mark), placed)) }
+}
+
+fn Hold.matches(self, by_mark: Map<Mark, List<Sighting>>) -> List<Sighting> {
+  near = @marks.keys().flat_map(mark => by_mark.get(without_birth(mark)) else [])
+  Set.of(near).keys().filter(seen => @is_on(seen))
 }

@@ -128,3 +128,11 @@ pub fn by_hand<E>(calls: fn() fails E) {
 pub fn has_no_complaint(result: CommandResult) -> Bool {
   result.stderr.lines().all(line => line.starts_with("waiting for the lock on "))
 }
+
+pub fn book(arguments: Str) { expect shelve("hold {arguments}").exit_code == 0 }
+
+// Sweeps all that may move, and says whether that left this footage on the fast disk.
+pub fn stays(path: Str) -> Bool {
+  expect sweep_all().stderr == "" and contents_of(path) is not none
+  not is_placeholder(path)
+}

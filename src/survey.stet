@@ -82,7 +82,13 @@ pub fn with_slash(folder: Str) -> Text {
   if folder == "" { "./" } else { "{folder}/" }
 }
 
-pub fn folder_of(path: Str) -> Str {
+// `path` is as a sighting of a file or a folder has it.
+pub fn look_at(fast: io.Folder, path: Str, marks: Bool) -> Sighting {
+  folder = path.strip_suffix("/") else return sighting(fast.open(path), path, fast, marks)
+  folder_sighting(fast, if folder == "." { "" } else { folder }, marks)
+}
+
+fn folder_of(path: Str) -> Str {
   (parent, name) = path.cut_last('/')
   if name is none { "" } else { parent }
 }
@@ -113,7 +119,7 @@ pub fn Survey.sightings(
   var seen = Map<Text, Sighting>()
   for file in @files {
     if file.may_be_placeholder() { continue }
-    folder_inode = @folder_inodes.get(folder_of(file.path)) else panic("a walk lists each folder")
+    folder_inode = @inode_above(file.path)
     if not ledger.may_know(file.path, file.metadata.inode, folder_inode) { continue }
     {
       seen[file.path] = sighting(fast.open(file.path), file.path, fast, marks)
@@ -123,4 +129,18 @@ pub fn Survey.sightings(
   }
 
   seen
+}
+
+fn Survey.inode_above(self, path: Str) -> Int {
+  @folder_inodes.get(folder_of(path)) else panic("a walk lists each folder")
+}
+
+// Each file and folder in a survey of the whole fast folder, without its birth time.
+pub fn Survey.glimpses(self) -> List<Sighting> {
+  @folder_inodes.map((path, inode) => glimpse(with_slash(path), inode, @inode_above(path)))
+    + @files.map(file => glimpse(file.path, file.metadata.inode, @inode_above(file.path)))
+}
+
+fn glimpse(path: Str, inode: Int, folder_inode: Int) -> Sighting {
+  Sighting { path, inode, born: none, folder: FolderId { inode: folder_inode, born: none } }
 }

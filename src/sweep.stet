@@ -3,6 +3,7 @@ import file_details
 import io
 import ./archive { Archive }
 import ./choice { Episode, Stay, Usage }
+import ./held
 import ./ledger { Ledger }
 import ./reserve
 import ./show
@@ -119,7 +120,8 @@ pub fn run(archive: Archive, usage: Usage, is_dry_run: Bool) -> Outcome {
 
 data Stock { episodes: List<Episode>, problems: List<io.Error> }
 
-// Surveys the fast disk, and brings the ledger up to date with what editors have done.
+// Surveys the fast disk, and brings the ledger and the holds up to date with what editors have
+// done.
 fn take_stock(archive: Archive, is_dry_run: Bool) -> Stock {
   // The ledger may only forget files if the survey, and the look at each file, met no problem.
   claim before Ledger.following(_, _, is_complete, now) {
@@ -140,6 +142,7 @@ fn take_stock(archive: Archive, is_dry_run: Bool) -> Stock {
 
   _turn = archive.take_turn()
   ledger = archive.load_ledger()
+  holds = archive.load_holds()
   var found = survey.below(archive.fast)
   sightings = found.sightings(archive.fast, ledger, marks: not is_dry_run)
   now = Clock.now()
@@ -149,15 +152,27 @@ fn take_stock(archive: Archive, is_dry_run: Bool) -> Stock {
     archive.save_ledger(followed) catch io.Error { reason: :full, .. } {}
   }
 
+  census = held.take_census(archive, holds, edit found, marks: not is_dry_run)
+  if census is some(taken) and taken.holds != holds and not is_dry_run {
+    archive.save_holds(taken.holds) catch io.Error { reason: :full, .. } {}
+  }
+
   // Hidden files belong to other programs, such as a transfer that's under way. A disk that's
   // mounted inside the fast folder has space of its own.
   device = file_details.metadata_of(archive.fast).device
-  episodes = found.files
+  var episodes = found.files
     .filter(file => file.metadata.device == device and not "/{file.path}".contains("/."))
     .map(file => {
       seen = sightings.get(file.path) else return stow.describe(file, none, none, now)
       stow.describe(file, ledger.history_of(seen), followed.stays_until(seen), now)
     })
+
+  if census is some(taken) {
+    for edit episode in episodes {
+      episode.is_held = taken.periods_of(episode.path)
+        .any(days => days.stops_storing(taken.today, archive.policy.idle_days))
+    }
+  }
 
   Stock { episodes, problems: found.problems }
 }

@@ -1,0 +1,141 @@
+import file_details
+import io
+import server/scenarios { CommandResult, main_host, remove_file }
+import ./scenes {
+  book, by_hand, cut, in_days, move, pass_days, save, shelve, stays, sweep_all, with_archive,
+}
+
+// s1/a is held for good, and is idle.
+fn with_held_episode(story: fn()) {
+  with_archive(() => {
+    save("s1/a", cut("a"))
+    book("fast/s1/a --forever")
+    pass_days(15)
+    story()
+  })
+}
+
+fn save_over(path: Str) {
+  by_hand(() => io.Folder.open_to_edit("fast").save(path, cut("e")))
+}
+
+fn stays_when_idle(path: Str) -> Bool {
+  pass_days(15)
+  stays(path)
+}
+
+test "a sweep that can't free enough counts what's held under no other reason" with scenarios {
+  with_held_episode(() => {
+    for path in ["s2/new", "s3/new", "soon"] { save(path, cut("b")) }
+    for path in ["s2/subtitles", "s3/subtitles"] { save(path, "a few words") }
+    book("fast/s2 --forever")
+    book("fast/soon --from {in_days(14)} --forever")
+    book("fast/s3 --from {in_days(15)} --forever")
+    expect sweep_all() == CommandResult {
+      exit_code: 3,
+      stdout: "freed 0 B, with 100.0 MB needed\nheld: 4 files\ntoo small: 1 file\nused lately: 1 file\n",
+    }
+
+    expect shelve("sweep --dry-run").stdout.starts_with("would free 0 B")
+  })
+}
+
+test "a hold follows its file as it's renamed and saved over by turns" with scenarios {
+  with_held_episode(() => {
+    for (from, to) in [("s1/a", "s1/b"), ("s1/b", "c"), ("c", "s1/d")] {
+      move(from, to)
+      expect stays_when_idle(to)
+      save_over(to)
+      expect stays_when_idle(to)
+    }
+  })
+}
+
+test "it follows one that's saved over in a folder that has moved" with scenarios {
+  with_held_episode(() => {
+    move("s1", "season1")
+    save_over("season1/a")
+    save("season1/b", cut("b"))
+    expect stays_when_idle("season1/a") and not stays("season1/b")
+  })
+}
+
+test "a name still counts after its file has left it, but a copy isn't held" with scenarios {
+  with_held_episode(() => {
+    move("s1", "season1")
+    if each(false, true) { expect stays("season1/a") }
+    save("s1/a", cut("b"))
+    by_hand(() => io.copy_file("fast/season1/a", "fast/season1/copy"))
+    expect stays_when_idle("season1/a") and stays("s1/a") and not stays("season1/copy")
+  })
+}
+
+test "a folder's hold follows it as it's moved and replaced by turns" with scenarios {
+  with_archive(() => {
+    save("all/idents/a", cut("a"))
+    save("all/idents/leaves", cut("b"))
+    book("fast/all/idents --forever")
+    move("all/idents/leaves", "left")
+    move("all/idents", "all/logos")
+    expect stays_when_idle("all/logos/a") and not stays("left")
+
+    move("all", "everything")
+    save("restored/a", cut("a"))
+    by_hand(() => io.remove_tree("fast/everything/logos"))
+    move("restored", "everything/logos")
+    expect stays_when_idle("everything/logos/a")
+
+    move("everything/logos", "logos")
+    expect stays_when_idle("logos/a")
+  })
+}
+
+test "a new file that gets a held one's inode isn't held" with scenarios {
+  with_held_episode(() => {
+    inode = main_host().run_function(() => io.stat("fast/s1/a")?.inode)
+    remove_file("fast/s1/a")
+    for number in 0..5 { save("new-{number}", cut("b")) }
+    expect main_host().run_function(() => io.list("fast").any(entry => entry.stat.inode == inode))
+    pass_days(14)
+    expect sweep_all().stdout.count("stored ") == 5
+  })
+}
+
+test "files that swap names both stay, but if only their folders do, each keeps its own hold"
+    with scenarios {
+  with_held_episode(() => {
+    save("s2/a", cut("b"))
+    book("fast/s2/a --until {in_days(1)}")
+    swaps_folders = each(false, true)
+    by_hand(() => {
+      expect if swaps_folders {
+        io.swap("fast/s1", "fast/s2")
+      } else {
+        io.swap("fast/s1/a", "fast/s2/a")
+      }
+    })
+
+    expect stays("s1/a")
+    expect stays_when_idle("s2/a") and stays("s1/a") != swaps_folders
+  })
+}
+
+test "a new hold doesn't take the place of one that came with a path" with scenarios {
+  with_held_episode(() => {
+    move("s1", "aside")
+    save("s1/a", cut("a"))
+    book("fast/s1/a --until {in_days(1)}")
+    expect stays("s1/a") and stays_when_idle("s1/a")
+  })
+}
+
+test "a hold outlasts a time when its file can't be read" with scenarios {
+  with_held_episode(() => {
+    move("s1/a", "s1/b")
+    locked: Path = if each(false, true) { "fast/s1" } else { "fast/s1/b" }
+    by_hand(() => file_details.chmod(locked, 0))
+    expect sweep_all().exit_code == 1
+    by_hand(() => file_details.chmod(locked, 0o755))
+    expect stays_when_idle("s1/b")
+  })
+}
