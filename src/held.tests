@@ -2,7 +2,8 @@ import file_details
 import io
 import server/scenarios { CommandResult, main_host, remove_file }
 import ./scenes {
-  book, by_hand, cut, in_days, move, pass_days, save, shelve, stays, sweep_all, with_archive,
+  book, by_hand, contents_of, cut, in_days, move, overfill, pass_days, save, shelve, stays,
+  sweep_all, with_archive,
 }
 
 // s1/a is held for good, and is idle.
@@ -137,5 +138,54 @@ test "a hold outlasts a time when its file can't be read" with scenarios {
     expect sweep_all().exit_code == 1
     by_hand(() => file_details.chmod(locked, 0o755))
     expect stays_when_idle("s1/b")
+  })
+}
+
+// s1/a is in storage, and is held from 100 days ahead.
+fn with_booked_placeholder(story: fn(), is_held_first: Bool = true) {
+  with_archive(() => {
+    save("s1/a", cut("a"))
+    pass_days(15)
+    if not is_held_first { expect not stays("s1/a") }
+    book("fast/s1/a --from {in_days(100)} --forever")
+    if is_held_first { expect not stays("s1/a") }
+    story()
+  })
+}
+
+test "a hold lasts through storing and recall, with a rename after each, and no copy gets it"
+    with scenarios {
+  with_booked_placeholder(is_held_first: each(false, true), story: () => {
+    move("s1/a", "s1/b")
+    by_hand(() => io.copy_file("fast/s1/b", "fast/copy"))
+    expect shelve("recall fast").exit_code == 0
+    move("s1/b", "c")
+    pass_days(100)
+    expect stays("c") and not stays("copy")
+  })
+}
+
+test "it stays with its episode whatever fails during either move" with scenarios {
+  with_booked_placeholder(() => {
+    command = each("recall fast/s1/b", "sweep")
+    if command == "sweep" { expect shelve("recall fast").exit_code == 0 }
+    pass_days(30)
+    move("s1/a", "s1/b")
+    overfill()
+    _ = simulate(() => shelve(command))
+
+    move("s1/b", "c")
+    expect shelve("recall fast/c").exit_code == 0
+    pass_days(100)
+    expect stays("c")
+  })
+}
+
+test "a recall goes on if the holds can't be read" with scenarios {
+  with_booked_placeholder(() => {
+    save(".shelve/holds.json", "")
+    result = shelve("recall fast/s1/a")
+    expect result.exit_code == 0 and result.stderr.starts_with("shelve: warning: a hold may lose")
+    expect contents_of("s1/a") == cut("a") and contents_of(".shelve/holds.json") == ""
   })
 }

@@ -99,6 +99,22 @@ pub fn Holds.add(edit self, seen: Sighting, period: Period) {
   }
 }
 
+pub fn Holds.are_on(self, seen: Sighting) -> Bool { @all.any(hold => hold.is_on(seen)) }
+
+// Gives the holds on an episode to its placeholder, or the reverse. They stay on the outgoing file
+// too, since the swap may fail.
+pub fn Holds.passed_on(self, outgoing: Sighting, incoming: Sighting) -> Holds {
+  var next = copy self
+  for edit hold in next.all {
+    if not hold.is_on(outgoing) { continue }
+    hold.note(outgoing)
+    hold.note(incoming)
+    if hold.is_own(outgoing) { hold.own = incoming }
+  }
+
+  next
+}
+
 pub fn Holds.stop_storing(self, seen: Sighting, today: Date, idle_days: IdleDays) -> Bool {
   @all.any(hold => hold.is_on(seen) and hold.period.stops_storing(today, idle_days))
 }

@@ -6,7 +6,8 @@ import ./birth
 import ./exchange
 import ./fingerprint { Fingerprint }
 import ./history { History }
-import ./ledger { Ledger }
+import ./holds { Holds }
+import ./ledger { Ledger, Sighting }
 import ./placeholder { Placeholder }
 import ./show
 import ./store
@@ -101,7 +102,7 @@ fn if_placeholder(archive: Archive, path: Str) -> Recalled? {
   }
 
   // The footage that comes back is what this file names, wherever the file came from.
-  claim before replace_with_footage(_, found, outgoing, origin) {
+  claim before replace_with_footage(_, found, outgoing, origin, _) {
     found.path == path
       and io.Folder.open(_, path) returned _
       and any io.Reader.read_all(_, _) returned contents {
@@ -129,7 +130,8 @@ fn if_placeholder(archive: Archive, path: Str) -> Recalled? {
     fail Refusal.other_disk
   }
 
-  replace_with_footage(archive, found, fingerprint.of_bytes(contents), origin) catch e {
+  seen = survey.sighting(file, path, archive.fast)
+  replace_with_footage(archive, found, fingerprint.of_bytes(contents), origin, seen) catch e {
     _ = exchange.settle(archive.fast)
     fail e
   }
@@ -140,6 +142,7 @@ fn replace_with_footage(
   found: survey.Found,
   outgoing: Fingerprint,
   origin: Placeholder,
+  placeholder_seen: Sighting,
 ) -> Recalled {
   // The placeholder gives way only to a copy with its fingerprint, whose grace period is saved.
   claim before exchange.commit(_, swap, _) {
@@ -187,9 +190,24 @@ fn replace_with_footage(
   seen = survey.sighting(draft, found.path, archive.fast, marks: true)
   past = ledger.record_recall(origin, seen, Clock.now(), archive.policy.grace_days)
   archive.save_ledger(ledger)
+  if holds_if_readable(archive) is some(holds) and holds.are_on(placeholder_seen) {
+    archive.save_holds(holds.passed_on(placeholder_seen, seen))
+  }
 
   swap = exchange.Swap { path: found.path, outgoing, incoming: origin.footage }
   Recalled { history: past, exchanged: exchange.commit(archive.fast, swap, found.metadata) }
+}
+
+// Footage that's due on air mustn't be stuck in storage because the holds can't be read.
+fn holds_if_readable(archive: Archive) -> Holds? {
+  for _ in 1..exchange.tries {
+    return archive.load_holds() catch _ { continue }
+  }
+
+  archive.load_holds() catch e {
+    Log.line("shelve: warning: a hold may lose track of this recall: {e}")
+    return none
+  }
 }
 
 fn stage_footage(archive: Archive, path: Str, origin: Placeholder) {

@@ -2,6 +2,7 @@
 import file_details
 import io
 import ./archive { Archive }
+import ./birth
 import ./choice
 import ./exchange
 import ./fingerprint
@@ -208,6 +209,15 @@ fn replace_with_placeholder(
     Placeholder { footage, episode: origin?.episode else footage.sha256, modified }.contents()
   reserve.release_if_needed(archive.fast)
   exchange.stage(archive.fast, found.path, modified, contents)
+
+  // A hold that's still far off has to know the placeholder before anyone can rename it.
+  if holds.are_on(seen) {
+    draft = archive.fast.open(exchange.draft)
+    birth.mark(draft.handle, draft.name)
+    archive.save_holds(
+      holds.passed_on(seen, survey.sighting(draft, found.path, archive.fast, marks: true))
+    )
+  }
 
   swap = exchange.Swap {
     path: found.path,
