@@ -1,5 +1,7 @@
-// The commands that put holds on files and folders.
+// The commands that put holds on files and folders, and list them.
+import io
 import ./archive { Archive }
+import ./held
 import ./period { Period }
 import ./show
 import ./survey
@@ -28,8 +30,69 @@ pub fn hold(archive: Archive, path: Str, days: Period) {
     else => fail Refusal.special_file
   }
 
+  // Only a survey can tell a repeat on a file that was saved over from a hold on its name's heir.
+  if holds.all.any(other => other.period == days and other.is_on(seen) and not other.is_own(seen)) {
+    var found = survey.below(archive.fast)
+    if held.take_census(archive, holds, edit found, marks: true) is some(census) {
+      holds = census.holds
+    }
+  }
+
   // A repeat is saved too, since a killed run may not have synced the first.
   holds.add(seen, days)
   archive.save_holds(holds)
   Console.print("held {show.name(seen.path)} {days}")
+}
+
+// Returns false if a hold is gone, or has begun and isn't ready, or if it can't tell.
+pub fn list(archive: Archive) -> Bool {
+  turn = archive.take_turn()
+  holds = archive.load_holds()
+  if holds.all.is_empty() { return true }
+  var found = survey.below(archive.fast)
+  census = held.take_census(archive, holds, edit found, marks: false) else return true
+  var in_storage = List.filled(census.holds.all.size, 0), problems = copy found.problems
+  for file in found.files {
+    over = census.holds_over(file.path)
+    if over.is_empty() { continue }
+    reading = file.read_placeholder(archive) catch problem {
+      problems.push(problem)
+      continue
+    }
+
+    if reading is :other_file { continue }
+    for at in over { in_storage[at] += 1 }
+  }
+
+  _ = take turn  // Whoever reads the list may be slow.
+
+  var lines = List<(Text, Int, Int, Text)>(), is_well = problems.is_empty()
+  for at, listed in census.holds.all {
+    (name, days) = (listed.own.path, listed.period)
+    is_there = census.present.has(name)
+    if not is_there or (in_storage[at] > 0 and days.includes(census.today)) { is_well = false }
+    state = if not is_there {
+      if problems.is_empty() { "gone" } else { "unknown" }
+    } else if in_storage[at] > 0 {
+      "{in_storage[at]} in storage"
+    } else if problems.any(problem => is_within(archive, problem, name)) {
+      "unknown"
+    } else {
+      "ready"
+    }
+
+    lines.push((name, days.first_day(), days.last_day(), "{show.name(name)} {days}: {state}"))
+  }
+
+  // Two holds are alike if they have the same days, and one's file was moved over the other's.
+  lines.sort()
+  lines.dedup()
+  for (_, _, _, line) in lines { Console.print(line) }
+  for problem in problems { Log.line("shelve: {problem}") }
+  is_well
+}
+
+fn is_within(archive: Archive, problem: io.Error, name: Str) -> Bool {
+  name == survey.with_slash("")
+    or "{problem.path}/".starts_with("{archive.fast.name_of(name.trim_suffix("/"))}/")
 }

@@ -1,11 +1,12 @@
 import file_details
+import io
 import sim
 import server/scenarios {
   CommandResult, main_host, move_clock, power_loss, read_file, read_file_bytes, remove_file,
   start_command, wait_for,
 }
 import ./scenes {
-  book, by_hand, contents_of, cut, in_days, is_placeholder, overfill, pass_days,
+  book, by_hand, contents_of, cut, in_days, is_placeholder, move, overfill, pass_days,
   pass_until_midnight, refusal, save, shelve, stays, stored_path, sweep_all, with_archive,
 }
 
@@ -167,6 +168,7 @@ test "if the holds can't be read, nothing is stored, and they aren't written ove
     }
 
     before = contents_of(holds_file)
+    expect shelve("holds").exit_code == 2
     expect shelve("hold fast/s1/b --forever").exit_code == 1 and contents_of(holds_file) == before
     expect sweep_all().exit_code == 2 and not is_placeholder("s1/a") and not is_placeholder("s1/b")
   })
@@ -177,5 +179,99 @@ test "a hold can be saved on a disk with no space at all" with scenarios {
     main_host().edit_disk(disk => { disk.free_bytes = 0 })
     book("fast/s1/a --forever")
     expect stays("s1/a") and read_file_bytes("fast/.shelve/reserve") is not none
+  })
+}
+
+fn listing(exit_code: Int, lines: [Text]) -> CommandResult {
+  CommandResult { exit_code, stdout: lines.map(line => "{line}\n").join("") }
+}
+
+test "holds lists those that haven't ended, by present name and then by dates" with scenarios {
+  with_idle_episodes(() => {
+    expect shelve("holds") == listing(0, [])
+    book("fast/s1/a fast/s1 --forever")
+    book("fast/s1/a --from 2099-03-01 --until 2099-03-03")
+    book("fast/s1/a fast/s1/b --until 2099-01-20")
+    book("fast/s1/b --until {in_days(0)}")
+    pass_days(1)
+    move("s1/a", "s1/z")
+    move("s1", "season1")
+    expect shelve("holds") == listing(0, [
+      "season1/ for good: ready",
+      "season1/b until 2099-01-20: ready",
+      "season1/z until 2099-01-20: ready",
+      "season1/z for good: ready",
+      "season1/z from 2099-03-01 until 2099-03-03: ready",
+    ])
+  })
+}
+
+test "it counts placeholders, which only matter once the hold has begun" with scenarios {
+  with_idle_episodes(() => {
+    first = in_days(20)
+    book("fast/s1 fast/s1/a --from {first} --forever")
+    expect not stays("s1/a")
+    move("s1/a", "s1/z")
+    save("s1/extras/.damaged", "shelve placeholder: this")
+    save("s1/subtitles", "a few words")
+    lines = ["s1/ from {first} for good: 3 in storage", "s1/z from {first} for good: 1 in storage"]
+    pass_days(19)
+    expect shelve("holds") == listing(0, lines)
+    pass_days(1)
+    expect shelve("holds") == listing(1, lines)
+  })
+}
+
+test "a hold is gone until something takes its name" with scenarios {
+  with_idle_episodes(() => {
+    book("fast/s1 fast/s1/a --from 2099-03-01 --forever")
+    by_hand(() => io.remove_tree("fast/s1"))
+    save("s1", "a file isn't the folder")
+    expect sweep_all().stderr == ""
+    expect shelve("holds")
+      == listing(1, ["s1/ from 2099-03-01 for good: gone", "s1/a from 2099-03-01 for good: gone"])
+
+    remove_file("fast/s1")
+    save("s1/a", cut("c"))
+    expect shelve("holds").exit_code == 0
+  })
+}
+
+test "a hold has one line, after a save and a repeat, or once its old name is reused"
+    with scenarios {
+  with_idle_episodes(() => {
+    book("fast/s1/b --forever")
+    by_hand(() => io.save("fast/s1/b", cut("e")))
+    book("fast/s1/b --forever")
+    expect shelve("holds") == listing(0, ["s1/b for good: ready"])
+
+    move("s1/b", "s1/z")
+    save("s1/b", cut("c"))
+    expect shelve("holds") == listing(0, ["s1/z for good: ready"])
+    book("fast/s1/b --forever")
+    expect shelve("holds") == listing(0, ["s1/b for good: ready", "s1/z for good: ready"])
+    move("s1/b", "s1/z")
+    expect shelve("holds") == listing(0, ["s1/z for good: ready"])
+  })
+}
+
+test "a hold isn't called gone or ready if its folder can't be read" with scenarios {
+  with_idle_episodes(() => {
+    save("s1/locked/c", cut("c"))
+    book("fast/s1 fast/s1/a fast/s1/locked/c --forever")
+    by_hand(() => file_details.chmod("fast/s1/locked", 0))
+    result = shelve("holds")
+    expect result.exit_code == 1 and result.stderr.contains("s1/locked")
+    expect result.stdout.lines()
+      == ["s1/ for good: unknown", "s1/a for good: ready", "s1/locked/c for good: unknown"]
+  })
+}
+
+test "listing changes nothing" with scenarios {
+  with_idle_episodes(() => {
+    book("fast/s1/a --forever")
+    move("s1/a", "s1/z")
+    before = main_host().edit_disk(disk => disk.files)
+    expect shelve("holds").exit_code == 0 and main_host().edit_disk(disk => disk.files) == before
   })
 }

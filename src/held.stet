@@ -29,7 +29,8 @@ expect folders_above("a/b/c") == ["", "a", "a/b"]
 pub type Census {
   pub readonly holds: Holds,
   pub readonly today: Date,
-  by_path: Map<Text, List<Size>>,  // positions among the holds
+  pub readonly present: Map<Text, Sighting>,  // all that they may be on, by path
+  by_path: Map<Text, List<Size>>,             // positions among the holds
 }
 
 // Returns none if there are no holds. What can't be opened is added to the survey's problems. Pass
@@ -50,7 +51,7 @@ pub fn take_census(archive: Archive, holds: Holds, edit found: Survey, marks: Bo
     for path in hold.paths() { by_path.get_or_insert(path, []).push(at) }
   }
 
-  Census { holds: followed, today, by_path }
+  Census { holds: followed, today, present: Map.of(present, seen => (seen.path, seen)), by_path }
 }
 
 // The positions of the holds on a file of the survey, and on the folders above it.

@@ -49,7 +49,7 @@ pub fn Hold.paths(self) -> List<Text> {
   @marks.filter_map(mark => if mark is :path(path) { path } else { none })
 }
 
-fn Hold.is_own(self, seen: Sighting) -> Bool {
+pub fn Hold.is_own(self, seen: Sighting) -> Bool {
   @own.inode == seen.inode and (@own.born is none or @own.born == seen.born)
 }
 

@@ -32,6 +32,7 @@ type Subcommand =
   | recall(paths: Paths)      // bring back these placeholders, or all those in these folders
   | audit(Audit)              // find unreferenced footage, and placeholders that lead nowhere
   | hold(paths: Paths, Days)  // keep these files or folders on the fast disk
+  | holds                     // list the holds, and whether each is ready
 
 type Paths = List<cli.File> where it.size > 0
 
@@ -186,6 +187,7 @@ fn run(fast: Path, slow: Path, command: Subcommand) -> u8 {
       exit_problems
     }
     :hold(paths, Days { from, until, .. }) => run_hold(fast, slow, paths, Period { from, until })
+    :holds => if booking.list(archive.open(fast, slow)) { 0 } else { exit_problems }
   }
 }
 
