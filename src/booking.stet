@@ -1,7 +1,9 @@
-// The commands that put holds on files and folders, and list them.
+// The commands that put holds on files and folders, release them and list them.
 import io
 import ./archive { Archive }
 import ./held
+import ./holds { Holds }
+import ./ledger { Sighting }
 import ./period { Period }
 import ./show
 import ./survey
@@ -10,6 +12,7 @@ pub table Refusal | message: LogLine {
   past            | "the last day is past"
   backwards       | "the last day is before the first"
   special_file    | "it's neither a file nor a folder"
+  no_hold         | "no hold was put on it"
 }
 
 pub Refusal is Shown {
@@ -24,24 +27,59 @@ pub fn refuse_impossible(days: Period) {
 pub fn hold(archive: Archive, path: Str, days: Period) {
   _turn = archive.take_turn()
   var holds = archive.load_holds()
-  seen = match archive.fast.stat(path)?.kind {
-    some(:folder) => survey.folder_sighting(archive.fast, path, marks: true)
-    some(:file) | none => survey.sighting(archive.fast.open(path), path, archive.fast, marks: true)
-    else => fail Refusal.special_file
-  }
+  seen = look_at(archive, path) else fail Refusal.special_file
 
   // Only a survey can tell a repeat on a file that was saved over from a hold on its name's heir.
   if holds.all.any(other => other.period == days and other.is_on(seen) and not other.is_own(seen)) {
-    var found = survey.below(archive.fast)
-    if held.take_census(archive, holds, edit found, marks: true) is some(census) {
-      holds = census.holds
-    }
+    if take_census(archive, holds) is some(census) { holds = census.holds }
   }
 
   // A repeat is saved too, since a killed run may not have synced the first.
   holds.add(seen, days)
   archive.save_holds(holds)
   Console.print("held {show.name(seen.path)} {days}")
+}
+
+// Returns none if there's no file or folder at `path`.
+fn look_at(archive: Archive, path: Str) -> Sighting? {
+  stat = archive.fast.stat(path) catch io.Error { reason: :not_folder | :link, .. } { return none }
+  match stat?.kind {
+    some(:folder) => survey.folder_sighting(archive.fast, path, marks: true)
+    some(:file) => survey.sighting(archive.fast.open(path), path, archive.fast, marks: true)
+    else => none
+  }
+}
+
+fn take_census(archive: Archive, holds: Holds) -> held.Census? {
+  var found = survey.below(archive.fast)
+  held.take_census(archive, holds, edit found, marks: true)
+}
+
+// Gives each hold the name that it would be listed by, which `release` goes by. Returns the paths
+// of those that are gone.
+pub fn update_names(archive: Archive) -> List<Text> {
+  _turn = archive.take_turn()
+  holds = archive.load_holds()
+  census = take_census(archive, holds) else return []
+  if census.holds != holds { archive.save_holds(census.holds) }
+  census.holds.all
+    .filter(listed => not census.present.has(listed.own.path))
+    .map(gone => Text(gone.own.path.trim_suffix("/")))
+}
+
+pub fn release(archive: Archive, path: Str) {
+  _turn = archive.take_turn()
+  var holds = archive.load_holds()
+  seen = look_at(archive, path)
+  name = if seen is some(there) and holds.are_on(there) {
+    copy there.path
+  } else {
+    copy holds.all.first_where(gone => gone.is_listed_at(path))?.own.path else fail Refusal.no_hold
+  }
+
+  holds.release(path, seen)
+  archive.save_holds(holds)
+  Console.print("released {show.name(name)}")
 }
 
 // Returns false if a hold is gone, or has begun and isn't ready, or if it can't tell.

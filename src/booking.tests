@@ -2,8 +2,8 @@ import file_details
 import io
 import sim
 import server/scenarios {
-  CommandResult, main_host, move_clock, power_loss, read_file, read_file_bytes, remove_file,
-  start_command, wait_for,
+  CommandResult, check_concurrent, main_host, move_clock, power_loss, read_file, read_file_bytes,
+  remove_file, start_command, wait_for,
 }
 import ./scenes {
   book, by_hand, contents_of, cut, in_days, is_placeholder, move, overfill, pass_days,
@@ -168,7 +168,7 @@ test "if the holds can't be read, nothing is stored, and they aren't written ove
     }
 
     before = contents_of(holds_file)
-    expect shelve("holds").exit_code == 2
+    expect shelve("holds").exit_code == 2 and shelve("release fast/s1/a").exit_code == 2
     expect shelve("hold fast/s1/b --forever").exit_code == 1 and contents_of(holds_file) == before
     expect sweep_all().exit_code == 2 and not is_placeholder("s1/a") and not is_placeholder("s1/b")
   })
@@ -273,5 +273,82 @@ test "listing changes nothing" with scenarios {
     move("s1/a", "s1/z")
     before = main_host().edit_disk(disk => disk.files)
     expect shelve("holds").exit_code == 0 and main_host().edit_disk(disk => disk.files) == before
+  })
+}
+
+fn no_hold(path: Str) -> CommandResult {
+  CommandResult { exit_code: 1, stderr: "shelve: can't release {path}: no hold was put on it\n" }
+}
+
+test "release removes all the holds on that very file or folder, and no others" with scenarios {
+  with_idle_episodes(() => {
+    book("fast fast/s1 fast/s1/a --forever")
+    book("fast/s1/a --until 2099-01-20")
+    move("s1/a", "s1/z")
+    expect shelve("release fast/s1/a") == no_hold("fast/s1/a")
+    expect shelve("release fast/s1/b fast/s1/z fast")
+      == CommandResult { ..no_hold("fast/s1/b"), stdout: "released s1/z\nreleased ./\n" }
+    expect shelve("holds") == listing(0, ["s1/ for good: ready"]) and stays("s1/z")
+
+    expect shelve("release fast/s1") == listing(0, ["released s1/"])
+    power_loss()
+    expect shelve("holds") == listing(0, []) and not stays("s1/z")
+  })
+}
+
+test "a hold that has ended can't be released, and a release ends no grace period" with scenarios {
+  with_idle_episodes(() => {
+    expect not stays("s1/a") and shelve("recall fast/s1/a").exit_code == 0
+    book("fast/s1 --until {in_days(1)}")
+    book("fast/s1/a --forever")
+    pass_days(29)
+    expect shelve("release fast/s1") == no_hold("fast/s1")
+    expect shelve("release fast/s1/a").exit_code == 0 and stays("s1/a")
+  })
+}
+
+test "a gone hold is released by its path, or by its listed name" with scenarios {
+  with_idle_episodes(() => {
+    book("fast/s1 fast/s1/a --forever")
+    top = each("fast/", "")
+    if top == "" { expect shelve("release s1/a").exit_code == 1 }  // It isn't gone yet.
+    by_hand(() => io.remove_tree("fast/s1"))
+    if each(false, true) { save("s1", "a file isn't the folder") }
+    expect shelve("release fast/s2/a") == no_hold("fast/s2/a")
+
+    expect shelve("release {top}s1/a") == listing(0, ["released s1/a"])
+    expect shelve("release ./fast/s1/") == listing(0, ["released s1/"])
+    expect shelve("holds") == listing(0, [])
+  })
+}
+
+test "releasing a file that took a held one's name doesn't release that one" with scenarios {
+  with_idle_episodes(() => {
+    book("fast/s1/a --forever")
+    move("s1/a", "s1/z")
+    move("s1/b", "s1/a")
+    if each(false, true) { expect stays("s1/a") }
+    name = each("s1/a", "s1/z")
+    expect shelve("release fast/{name}") == listing(0, ["released {name}"])
+    expect not stays("s1/a") and stays("s1/z") == (name == "s1/a")
+  })
+}
+
+test "a hold can be released on a disk with no space at all" with scenarios {
+  with_idle_episodes(() => {
+    book("fast/s1/a fast/s1/b --forever")
+    move("s1", "s2")
+    main_host().edit_disk(disk => { disk.free_bytes = 0 })
+    expect shelve("release fast/s2/a") == listing(0, ["released s2/a"])
+  })
+}
+
+test "a release and a hold at once both take effect" with scenarios {
+  with_idle_episodes(() => {
+    book("fast/s1/a --forever")
+    move("s1/a", "s1/z")
+    check_concurrent("fast slow release fast/s1/z", "fast slow hold fast/s1/b --forever", reads: [
+      "fast slow holds",
+    ])
   })
 }

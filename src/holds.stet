@@ -59,6 +59,13 @@ fn Hold.is_own_place(self, seen: Sighting) -> Bool {
 
 fn Hold.note(edit self, seen: Sighting) { @marks.extend(marks_of(seen)) }
 
+fn Hold.forget(edit self, seen: Sighting) {
+  marks = marks_of(seen)
+  @marks.retain(mark => not marks.any(its => mark == its or mark == without_birth(its)))
+}
+
+pub fn Hold.is_listed_at(self, path: Str) -> Bool { @own.path == path or @own.path == "{path}/" }
+
 // `matches` are what it's on now, and `placed` has the paths of all that any hold knows by place.
 fn Hold.following(self, matches: [Sighting], placed: Set<Text>) -> Hold {
   // A held file hasn't taken this one's name if both are in their own places, and only their
@@ -97,6 +104,16 @@ pub fn Holds.add(edit self, seen: Sighting, period: Period) {
   for edit hold in @all {
     if hold.is_on(seen) { hold.note(seen) }
   }
+}
+
+// Removes the holds whose own file or folder this is. One that came with its name stays with its
+// own. `seen` is none if nothing is at `path`.
+pub fn Holds.release(edit self, path: Str, seen: Sighting?) {
+  @all.retain(
+    hold => not hold.is_listed_at(path) and not (seen is some(there) and hold.is_own(there))
+  )
+  there = seen else return
+  for edit hold in @all { hold.forget(there) }
 }
 
 pub fn Holds.are_on(self, seen: Sighting) -> Bool { @all.any(hold => hold.is_on(seen)) }

@@ -32,6 +32,7 @@ type Subcommand =
   | recall(paths: Paths)      // bring back these placeholders, or all those in these folders
   | audit(Audit)              // find unreferenced footage, and placeholders that lead nowhere
   | hold(paths: Paths, Days)  // keep these files or folders on the fast disk
+  | release(paths: Paths)     // remove the holds that were put on these files or folders
   | holds                     // list the holds, and whether each is ready
 
 type Paths = List<cli.File> where it.size > 0
@@ -165,6 +166,42 @@ fn run_hold(fast: Path, slow: Path, paths: [cli.File], days: Period) -> u8 {
   exit_code
 }
 
+// A hold that's gone can be named by the path that it had, or just as it's listed.
+fn path_to_release(fast: Path, typed: cli.File, gone: [Text]) -> Text {
+  path_in_archive(fast, typed.path()) catch io.Error { reason: :missing | :not_folder, .. } {
+    text = trim_path("{typed}")
+    for path in gone {
+      if not path.ends_with(text.cut_last('/').1 else text) { continue }
+      had = fast.inside(path) else continue
+      is_spelled_out = text == path or text == "{trim_path(fast.display())}/{path}"
+      if is_spelled_out or is_same_place(typed.path(), had) { return path }
+    }
+
+    fail booking.Refusal.no_hold
+  }
+}
+
+fn trim_path(path: Str) -> Text { path.trim_prefix("./").trim_suffix("/") }
+
+// Neither has to exist. It can't tell if a file has taken the name of one of their folders.
+fn is_same_place(a: Path, b: Path) -> Bool {
+  (io.is_within(a, b) and io.is_within(b, a)) catch io.Error { reason: :not_folder, .. } { false }
+}
+
+fn run_release(fast: Path, slow: Path, paths: [cli.File]) -> u8 {
+  opened = archive.open(fast, slow)
+  gone = booking.update_names(opened)
+  var exit_code: u8 = 0
+  for typed in paths {
+    booking.release(opened, path_to_release(fast, typed, gone)) catch e {
+      Log.line("shelve: can't release {typed}: {e}")
+      exit_code = exit_problems
+    }
+  }
+
+  exit_code
+}
+
 fn run(fast: Path, slow: Path, command: Subcommand) -> u8 {
   // Only `sweep` sweeps, and with --dry-run, every round of it is a dry run.
   claim before run_sweep(_, _, is_dry_run) {
@@ -187,6 +224,7 @@ fn run(fast: Path, slow: Path, command: Subcommand) -> u8 {
       exit_problems
     }
     :hold(paths, Days { from, until, .. }) => run_hold(fast, slow, paths, Period { from, until })
+    :release(paths) => run_release(fast, slow, paths)
     :holds => if booking.list(archive.open(fast, slow)) { 0 } else { exit_problems }
   }
 }
