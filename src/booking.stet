@@ -5,6 +5,7 @@ import ./held
 import ./holds { Holds }
 import ./ledger { Sighting }
 import ./period { Period }
+import ./recall
 import ./show
 import ./survey
 
@@ -24,7 +25,16 @@ pub fn refuse_impossible(days: Period) {
   if days.last_day() < days.first_day() { fail Refusal.backwards }
 }
 
-pub fn hold(archive: Archive, path: Str, days: Period) {
+// Returns false if the hold stands, but a placeholder that it covers today couldn't be recalled.
+pub fn hold(archive: Archive, path: Str, days: Period) -> Bool {
+  put_on(archive, path, days)
+  (not days.includes(period.today()) or recall.all_at(archive, path)) catch e {
+    Log.line("shelve: can't recall {path}: {e}")
+    false
+  }
+}
+
+fn put_on(archive: Archive, path: Str, days: Period) {
   _turn = archive.take_turn()
   var holds = archive.load_holds()
   seen = look_at(archive, path) else fail Refusal.special_file

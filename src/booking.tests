@@ -3,7 +3,7 @@ import io
 import sim
 import server/scenarios {
   CommandResult, check_concurrent, main_host, move_clock, power_loss, read_file, read_file_bytes,
-  remove_file, start_command, wait_for,
+  remove_file, start_command, wait_for, write_file,
 }
 import ./scenes {
   book, by_hand, contents_of, cut, in_days, is_placeholder, move, overfill, pass_days,
@@ -350,5 +350,45 @@ test "a release and a hold at once both take effect" with scenarios {
     check_concurrent("fast slow release fast/s1/z", "fast slow hold fast/s1/b --forever", reads: [
       "fast slow holds",
     ])
+  })
+}
+
+test "a hold that has begun recalls its placeholders, and stands if that fails" with scenarios {
+  with_idle_episodes(() => {
+    expect not stays("s1/a")
+    expect shelve("hold fast/s1 --from {in_days(1)} --forever").stdout.lines().size == 1
+    remove_file(stored_path(cut("a", 20)))
+    expect shelve("hold fast/s1/a fast/s1/b --until 2099-01-20") == CommandResult {
+      exit_code: 1,
+      stdout: "held s1/a until 2099-01-20\nheld s1/b until 2099-01-20\nrecalled s1/b: it stays for at least 30 days\n",
+      stderr: "shelve: can't recall s1/a: its footage isn't on the slow disk\n",
+    }
+
+    expect shelve("holds").stdout.contains("s1/a until 2099-01-20: 1 in storage\n")
+    write_file(stored_path(cut("a", 20)), cut("a", 20))
+    today = in_days(0)
+    expect shelve("hold fast/s1 --from {today} --until {today}") == listing(0, [
+      "held s1/ from {today} until {today}",
+      "recalled s1/a: it stays for at least 30 days",
+    ])
+  })
+}
+
+test "an episode that's held at any moment of a sweep ends up on the fast disk" with scenarios {
+  with_archive(() => {
+    save("s1/a", cut("a"))
+    pass_days(15)
+    overfill()
+    last = 250
+    operation = each(1..=last)
+    (_, held) = sim.pause_at_file_operation(
+      operation,
+      5s,
+      () => shelve("sweep"),
+      _ => book("{each("fast/s1/a", "fast/s1")} --forever"),
+    )
+
+    if operation == last { expect held is none }  // So no operation was left out.
+    expect is_placeholder("s1/a") == (held is none)
   })
 }

@@ -157,10 +157,12 @@ fn run_hold(fast: Path, slow: Path, paths: [cli.File], days: Period) -> u8 {
   opened = archive.open(fast, slow)
   var exit_code: u8 = 0
   for typed in paths {
-    booking.hold(opened, path_in_archive(fast, typed.path()), days) catch e {
+    is_ready = booking.hold(opened, path_in_archive(fast, typed.path()), days) catch e {
       Log.line("shelve: can't hold {typed}: {e}")
-      exit_code = exit_problems
+      false
     }
+
+    if not is_ready { exit_code = exit_problems }
   }
 
   exit_code

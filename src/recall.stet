@@ -31,7 +31,12 @@ pub fn run(archive: Archive, path: Str) -> Bool {
     return recall_and_report(archive, path, is_named: true)
   }
 
-  (placeholders, problems) = placeholders_below(archive, path)
+  all_at(archive, path)
+}
+
+// Like `run`, but it doesn't read or mention an episode that's already there.
+pub fn all_at(archive: Archive, path: Str) -> Bool {
+  (placeholders, problems) = placeholders_at(archive, path)
   for problem in problems { Log.line("shelve: {problem}") }
   var is_complete = problems.is_empty()
   for found in placeholders {
@@ -42,9 +47,9 @@ pub fn run(archive: Archive, path: Str) -> Bool {
 }
 
 // This sorts the files in one turn, since during a sweep each turn waits for a whole move.
-fn placeholders_below(archive: Archive, folder: Str) -> (List<Text>, List<io.Error>) {
+fn placeholders_at(archive: Archive, path: Str) -> (List<Text>, List<io.Error>) {
   _turn = archive.take_turn()
-  found = survey.below(archive.fast, folder)
+  found = survey.at(archive.fast, path)
   var paths = List<Text>(), problems = copy found.problems
   for file in found.files {
     reading = file.read_placeholder(archive) catch problem {

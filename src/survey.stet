@@ -62,6 +62,13 @@ pub fn below(fast: io.Folder, folder: Str = "") -> Survey {
   survey
 }
 
+// Lists a file by itself, or those below a folder.
+pub fn at(fast: io.Folder, path: Str) -> Survey {
+  if fast.stat(path)?.kind == :folder { return below(fast, path) }
+  metadata = file_details.metadata_in(fast, path) else fail fast.error(path, :missing)
+  Survey { files: [Found { path, metadata }] }
+}
+
 // `file` is at `path`, or soon will be. Pass `marks` if the ledger is to remember it.
 pub fn sighting(file: io.File, path: Str, fast: io.Folder, marks: Bool = false) -> Sighting {
   Sighting {
