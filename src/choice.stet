@@ -2,8 +2,13 @@
 import ./history { History, day }
 import ./policy { Policy }
 
-// As in df, space that's reserved for root counts as neither.
-pub data Usage { used: Size, available: Size }
+// As in df, space that's reserved for root counts as neither. Less than nothing is available if
+// footage is counted that has no room yet.
+pub data Usage { used: Size, available: Int } where available >= -used
+
+pub fn Usage.plus(self, bytes: Size) -> Usage {
+  Usage { used: @used + bytes, available: @available - bytes }
+}
 
 pub fn Usage.capacity(self) -> Int { @used + @available }
 

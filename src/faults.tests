@@ -7,8 +7,8 @@ import server/scenarios { CommandResult, main_host, power_loss, set_disk_fault }
 import ./exchange
 import ./fingerprint
 import ./scenes {
-  by_hand, contents_of, cut, footage_at, is_placeholder, overfill, pass_days, save, shelve,
-  sweep_all, with_archive,
+  book, by_hand, contents_of, cut, footage_at, in_days, is_placeholder, overfill, pass_days, save,
+  shelve, sweep_all, with_archive,
 }
 
 const draft = ".shelve/work/draft"
@@ -225,9 +225,8 @@ fn with_move_ahead(command: Str, story: fn()) {
 }
 
 // Runs the command with `upset` at each moment between its swap and its removing the old file.
-fn upset_after_swap(command: Str, upset: concurrent fn()) -> CommandResult? {
+fn upset_after_swap(command: Str, upset: concurrent fn(), last: Int = 220) -> CommandResult? {
   old_file = contents_of("a.mxf")
-  last = 220
   operation = each(1..=last)
   (result, was_upset) = sim.pause_at_file_operation(
     operation,
@@ -389,5 +388,33 @@ test "a run can't tell whether a swap stands while an edit is waiting to be put 
     expect expect_true_report(result, is_moved: false)
     _ = shelve("audit")
     expect contents_of("a.mxf") == cut("e")
+  })
+}
+
+test "a disk failure after a sweep's recall ends its moves, and what's still held is reported"
+    with scenarios {
+  with_two_stored(() => {
+    save("idle", cut("i"))
+    book("fast/a.mxf fast/b.mxf --from {in_days(15)} --forever")
+    pass_days(15)
+    overfill()
+    result = upset_after_swap("sweep", fail_next_sync, last: 600) else return
+    expect result.stdout == "recalled a.mxf: it stays for at least 30 days\n"
+    expect result.exit_code == 1 and result.stderr.starts_with("shelve: a.mxf was recalled, but ")
+    expect result.stderr.ends_with("can't recall b.mxf: the fast disk has failed\n")
+    expect is_placeholder("b.mxf") and not is_placeholder("idle")
+  })
+}
+
+test "after one in storing, it doesn't try again what had no room" with scenarios {
+  with_two_stored(() => {
+    expect shelve("recall fast/a.mxf").exit_code == 0
+    book("fast/b.mxf --from {in_days(30)} --forever")
+    pass_days(30)
+    main_host().edit_disk(disk => { disk.free_bytes = 9000 })
+    result = upset_after_swap("sweep", fail_next_sync, last: 450) else return
+    expect result.stdout.starts_with("stored a.mxf") and result.exit_code == 1
+    expect result.stderr.ends_with("can't recall b.mxf: the fast disk has failed\n")
+    expect is_placeholder("b.mxf")
   })
 }

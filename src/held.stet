@@ -1,9 +1,12 @@
 // Finds what the holds cover on the fast disk.
+import file_details
 import time { Date }
 import ./archive { Archive }
 import ./holds { Holds }
 import ./ledger { Sighting }
 import ./period { Period }
+import ./placeholder { Placeholder }
+import ./store
 import ./survey { Survey }
 
 // Whether a hold on this file, or on a folder above it, forbids storing it at this moment.
@@ -62,4 +65,34 @@ pub fn Census.holds_over(self, path: Str) -> Set<Size> {
 
 pub fn Census.periods_of(self, path: Str) -> List<Period> {
   @holds_over(path).map(at => @holds.all[at].period)
+}
+
+// The placeholders that are held today, soonest last day first, and the size of their footage.
+pub data Due { paths: List<Text> = [], bytes: Size = 0 }
+
+// What can't be read is added to the survey's problems.
+pub fn Census.due(self, archive: Archive, edit found: Survey) -> Due {
+  var waiting = List<(Int, Text)>(), bytes: Size = 0
+  for file in found.files {
+    begun = @periods_of(file.path).filter(days => days.includes(@today))
+    last_day = begun.map(days => days.last_day()).min() else continue
+    {
+      reading = file.read_placeholder(archive)
+      if reading is :other_file { continue }
+      waiting.push((last_day, file.path))
+      bytes += room_for(archive, file, reading)
+    } catch problem {
+      found.problems.push(problem)
+    }
+  }
+
+  Due { paths: waiting.sorted().map(((_, path)) => path), bytes }
+}
+
+// No episode is stored to make room for footage that can't come back.
+fn room_for(archive: Archive, file: survey.Found, reading: placeholder.Reading) -> Size {
+  :intact(Placeholder { footage, .. }) = reading else return 0
+  if file.metadata.device != file_details.metadata_of(archive.fast).device { return 0 }
+  stored = archive.slow.stat(store.path_of(footage.sha256))
+  if stored?.size == footage.bytes { footage.bytes } else { 0 }
 }

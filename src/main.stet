@@ -28,7 +28,7 @@ data Options { fast: cli.File, slow: cli.File, command: Subcommand }
 
 type Subcommand =
   | init(Policy)              // pair the two folders, and save the settings
-  | sweep(Sweep)              // if the fast disk is too full, move idle episodes to the slow one
+  | sweep(Sweep)              // recall what's held, and store idle episodes if the disk is too full
   | recall(paths: Paths)      // bring back these placeholders, or all those in these folders
   | audit(Audit)              // find unreferenced footage, and placeholders that lead nowhere
   | hold(paths: Paths, Days)  // keep these files or folders on the fast disk

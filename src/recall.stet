@@ -69,32 +69,53 @@ fn recall_and_report(archive: Archive, path: Str, is_named: Bool) -> Bool {
   // It doesn't report success if anything failed after the swap, or the disk won't tell.
   claim every exchange.commit returned ended { result == (ended is :stands(true, none)) }
 
-  attempt = if_placeholder(archive, path) catch e {
-    Log.line("shelve: can't recall {path}: {e}")
-    return false
-  }
+  match attempt(archive, path) {
+    :already_there => {
+      if is_named {
+        Console.print("{show.name(path)} is already on the fast disk")
+      }
 
-  recalled = attempt else {
-    if is_named {
-      Console.print("{show.name(path)} is already on the fast disk")
+      true
     }
+    :recalled => true
+    :no_room(cause) => {
+      Log.line("shelve: can't recall {path}: {cause}")
+      false
+    }
+    :left | :rescued_edit | :disk_failed => false
+  }
+}
 
-    return true
+pub type Outcome =
+  | already_there
+  | recalled
+  | no_room(cause: LogLine)  // This alone of the failures is left for the caller to report.
+  | left                     // It failed for another reason, and is still in storage.
+  | rescued_edit             // The swap stands, but an edit that raced it had to be rescued.
+  | disk_failed              // It failed after the swap, or won't tell whether the swap stands.
+
+pub fn attempt(archive: Archive, path: Str) -> Outcome {
+  tried = if_placeholder(archive, path) catch e {
+    if e is Refusal(:no_room) | io.Error { reason: :full, .. } { return :no_room("{e}") }
+    Log.line("shelve: can't recall {path}: {e}")
+    return :left
   }
 
+  recalled = tried else return :already_there
   match recalled.exchanged {
     :stands(is_freed, failure) => {
       days = recalled.history.grace_days.with_noun("day", "days")
       Console.print("recalled {show.name(path)}: it stays for at least {days}")
       if failure is some(cause) {
         Log.line("shelve: {path} was recalled, but then the fast disk failed: {cause}")
+        return :disk_failed
       }
 
-      is_freed and failure is none
+      if is_freed { :recalled } else { :rescued_edit }
     }
     :unknown(cause) => {
       Log.line("shelve: can't tell whether {path} was recalled: {cause}")
-      false
+      :disk_failed
     }
   }
 }

@@ -1,10 +1,12 @@
-// Brings the fast disk down to its low mark, if it has passed the high one.
+// Recalls what's held today, and brings the fast disk down to its low mark if it's then past the
+// high one.
 import file_details
 import io
 import ./archive { Archive }
 import ./choice { Episode, Stay, Usage }
 import ./held
 import ./ledger { Ledger }
+import ./recall
 import ./reserve
 import ./show
 import ./stow
@@ -40,22 +42,105 @@ pub fn run(archive: Archive, usage: Usage, is_dry_run: Bool) -> Outcome {
     (usage.used - freed_so_far()) * 100 <= archive.policy.high * (usage.used + usage.available)
   }
 
-  Stock { episodes, problems } = take_stock(archive, is_dry_run)
+  Stock { episodes, due, problems } = take_stock(archive, is_dry_run)
   for problem in problems { Log.line("shelve: {problem}") }
-  var had_problems = not problems.is_empty()
+  var progress = Progress { had_problems: not problems.is_empty() }
 
+  var waiting = List<Text>()
+  if is_dry_run {
+    for path in due.paths { Console.print("would recall {show.name(path)}") }
+  } else {
+    waiting = recall_each(archive, due.paths, edit progress)
+  }
+
+  counted = usage.plus(due.bytes)
+  freed = if progress.has_disk_failed {
+    0
+  } else {
+    make_room(archive, counted, episodes, is_dry_run, edit progress)
+  }
+
+  for path in recall_each(archive, waiting, edit progress) {
+    cause: LogLine = if progress.has_disk_failed {
+      "the fast disk has failed"
+    } else {
+      recall.Refusal.no_room.message
+    }
+
+    Log.line("shelve: can't recall {path}: {cause}")
+    progress.had_problems = true
+  }
+
+  if not is_dry_run {
+    reserve.refill(archive.fast) catch e {
+      if not progress.has_swapped { fail e }  // To fail is to say that the sweep couldn't run.
+      Log.line("shelve: {e}")
+      progress.had_problems = true
+    }
+  }
+
+  if progress.had_problems or progress.has_disk_failed {
+    :had_problems
+  } else if is_still_full(archive, counted, freed) {
+    :still_full
+  } else {
+    :done
+  }
+}
+
+data Progress {
+  had_problems: Bool,
+  has_swapped: Bool = false,
+  has_disk_failed: Bool = false,  // after a swap, which ends the moves
+}
+
+// Returns those that had no room, or that the disk failed before.
+fn recall_each(archive: Archive, paths: [Text], edit progress: Progress) -> List<Text> {
+  var waiting = List<Text>()
+  for path in paths {
+    if progress.has_disk_failed {
+      waiting.push(path)
+      continue
+    }
+
+    match recall.attempt(archive, path) {
+      :already_there => {}
+      :recalled => progress.has_swapped = true
+      :no_room(_) => waiting.push(path)
+      :left => progress.had_problems = true
+      :rescued_edit => {
+        progress.has_swapped = true
+        progress.had_problems = true
+      }
+      :disk_failed => {
+        progress.has_swapped = true
+        progress.has_disk_failed = true
+      }
+    }
+  }
+
+  waiting
+}
+
+// Stores what the two marks call for, and returns how much that has freed.
+fn make_room(
+  archive: Archive,
+  usage: Usage,
+  episodes: [Episode],
+  is_dry_run: Bool,
+  edit progress: Progress,
+) -> Int {
   needed = choice.bytes_to_free(usage, archive.policy)
   if needed == 0 {
     Console.print("nothing to move: the fast disk isn't over {archive.policy.high}% full")
-    if not is_dry_run { reserve.refill(archive.fast) }
-    return if had_problems { :had_problems } else { :done }
+    return 0
   }
 
   now = Clock.now()
 
   // This adds up the gains in place of measuring the disk again. Space that a reader or a snapshot
   // still holds isn't freed at once, and the sweep would go on until it had moved everything.
-  var freed = 0, has_swapped = false
+  var freed = 0
   for episode in choice.ranked(episodes, archive.policy, now) {
     invariant is_dry_run or freed == freed_so_far()
 
@@ -71,25 +156,25 @@ pub fn run(archive: Archive, usage: Usage, is_dry_run: Bool) -> Outcome {
 
     outcome = stow.if_still_idle(archive, episode.path) catch e {
       Log.line("shelve: can't store {episode.path}: {e}")
-      had_problems = true
+      progress.had_problems = true
       continue
     }
 
     match outcome {
       :stored(gain, failure) => {
         freed += gain
-        has_swapped = true
+        progress.has_swapped = true
         Console.print("stored {show.name(episode.path)} ({show.size(episode.bytes)})")
         if failure is some(cause) {
           Log.line("shelve: {episode.path} was stored, but then the fast disk failed: {cause}")
-          had_problems = true
+          progress.has_disk_failed = true
           break
         }
       }
       :unknown(cause) => {
         Log.line("shelve: can't tell whether {episode.path} was stored: {cause}")
-        has_swapped = true
-        had_problems = true
+        progress.has_swapped = true
+        progress.has_disk_failed = true
         break
       }
       :passed_over => Console.print("left {show.name(episode.path)}: it's in use")
@@ -101,24 +186,10 @@ pub fn run(archive: Archive, usage: Usage, is_dry_run: Bool) -> Outcome {
     "{if is_dry_run { "would free" } else { "freed" }} {show.size(freed)}, with {show.size(needed)} needed"
   )
   if freed < needed { print_stays(archive, episodes, now) }
-  if not is_dry_run {
-    reserve.refill(archive.fast) catch e {
-      if not has_swapped { fail e }  // To fail is to say that the sweep couldn't run.
-      Log.line("shelve: {e}")
-      had_problems = true
-    }
-  }
-
-  if had_problems {
-    :had_problems
-  } else if is_still_full(archive, usage, freed) {
-    :still_full
-  } else {
-    :done
-  }
+  freed
 }
 
-data Stock { episodes: List<Episode>, problems: List<io.Error> }
+data Stock { episodes: List<Episode>, due: held.Due, problems: List<io.Error> }
 
 // Surveys the fast disk, and brings the ledger and the holds up to date with what editors have
 // done.
@@ -174,7 +245,8 @@ fn take_stock(archive: Archive, is_dry_run: Bool) -> Stock {
     }
   }
 
-  Stock { episodes, problems: found.problems }
+  due = if census is some(taken) { taken.due(archive, edit found) } else { held.Due {} }
+  Stock { episodes, due, problems: found.problems }
 }
 
 fn is_still_full(archive: Archive, before: Usage, freed: Int) -> Bool {

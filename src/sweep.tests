@@ -8,8 +8,8 @@ import server/scenarios {
   wait, wait_for, write_file,
 }
 import ./scenes {
-  by_hand, contents_of, cut, footage_at, is_placeholder, overfill, pass_days, save, shelve,
-  stored_path, sweep_all, watch, with_archive, with_stored_episode,
+  book, by_hand, contents_of, cut, footage_at, in_days, is_placeholder, move, overfill, pass_days,
+  save, shelve, stored_path, sweep_all, watch, with_archive, with_stored_episode,
 }
 
 fn with_idle_episodes(story: fn()) {
@@ -289,5 +289,155 @@ test "with --every, it waits for the threshold, and outlasts a missing slow disk
     wait(10m)
     expect is_placeholder("news/1") and sweeper.stdout().contains("stored news/1")
     sweeper.signal(:term)
+  })
+}
+
+// news/1, news/2 and news/3 are in storage, and their holds begin today. That of news/3 ends first.
+// The footage of `idle` is on both disks, as the simulated disks share their space, so storing it
+// frees 36 kB.
+fn with_holds_begun(story: fn()) {
+  with_idle_episodes(() => {
+    save("idle", cut("i", 40))
+    pass_days(15)
+    expect sweep_all().stdout.count("stored ") == 4 and shelve("recall fast/idle").exit_code == 0
+    first = in_days(30)
+    book("fast/news --from {first} --forever")
+    book("fast/news/3 --from {first} --until {first}")
+    book("fast/news/2 --from {first} --until {in_days(31)}")
+    book("fast/news/1 --from {in_days(31)} --until {in_days(31)}")
+    pass_days(29)
+    overfill(-100_000)
+    expect shelve("sweep").stdout.starts_with("nothing to move")
+    pass_days(1)
+    story()
+  })
+}
+
+fn recalled_lines(paths: [Text]) -> Text {
+  paths.map(path => "recalled {path}: it stays for at least 30 days\n").join("")
+}
+
+fn set_free(bytes: Int) {
+  main_host().edit_disk(disk => { disk.free_bytes = bytes })
+}
+
+test "a sweep recalls what's held today, soonest last day first, however empty the disk is"
+    with scenarios {
+  with_holds_begun(() => {
+    overfill(-60_000)
+    nothing = "nothing to move: the fast disk isn't over 80% full\n"
+    expect shelve("sweep --dry-run") == CommandResult {
+      stdout: "would recall news/3\nwould recall news/2\nwould recall news/1\n{nothing}",
+    }
+
+    expect shelve("sweep")
+      == CommandResult { stdout: recalled_lines(["news/3", "news/2", "news/1"]) + nothing }
+    expect contents_of("news/2") == cut("b", 30) and shelve("holds").exit_code == 0
+  })
+}
+
+test "it counts that footage, and so does a dry run" with scenarios {
+  with_holds_begun(() => {
+    overfill(-59_000)
+    expect shelve("sweep --dry-run").stdout.ends_with(
+      "would recall news/1\nwould store idle (40.0 kB)\nwould free 36.4 kB, with 1.0 kB needed\n"
+    )
+    expect shelve("sweep") == CommandResult {
+      stdout: recalled_lines(["news/3", "news/2", "news/1"])
+        + "stored idle (40.0 kB)\nfreed 36.4 kB, with 1.0 kB needed\n",
+    }
+  })
+}
+
+test "it makes room for footage that has none, and tries that again" with scenarios {
+  with_holds_begun(() => {
+    save(".shelve/policy.json", `{"high":100,"low":100,"min_bytes":5000}`)
+    set_free(45_000)
+    expect shelve("sweep") == CommandResult {
+      stdout: recalled_lines(["news/3", "news/1"])
+        + "stored idle (40.0 kB)\nfreed 36.4 kB, with 15.0 kB needed\n"
+        + recalled_lines(["news/2"]),
+    }
+  })
+}
+
+test "it cuts short no grace period or hold for that, and reports what stays in storage"
+    with scenarios {
+  with_holds_begun(() => {
+    is_held = each(false, true)
+    if is_held {
+      book("fast/idle --from {in_days(14)} --forever")
+    } else {
+      expect shelve("release fast/news fast/news/1 fast/news/2 fast/news/3").exit_code == 0
+      expect sweep_all().stdout.starts_with("stored idle")
+        and shelve("recall fast/idle").exit_code == 0
+      book("fast/news --from {in_days(20)} --forever")
+      pass_days(20)
+    }
+
+    remove_file("fast/.shelve/reserve")
+    set_free(9000)
+    expect shelve("sweep --dry-run").exit_code == 3
+    result = shelve("sweep")
+    expect result.exit_code == 1 and not is_placeholder("idle")
+    expect result.stdout.ends_with(
+      if is_held { "held: 4 files\n" } else { "held: 3 files\nin a grace period: 1 file\n" }
+    )
+    expect result.stderr.lines().sorted().join("\n")
+      == [1, 2, 3]
+        .map(n => "shelve: can't recall news/{n}: the fast disk has no room for it")
+        .join("\n")
+  })
+}
+
+test "it reports held footage that can't come back, once, and makes no room for it" with scenarios {
+  with_holds_begun(() => {
+    match each(0..3) {
+      0 => remove_file(stored_path(cut("b", 30)))
+      1 => save("news/2", "shelve placeholder: this")
+      else => by_hand(() => file_details.chmod("fast/news/2", 0))
+    }
+
+    overfill(-30_000)
+    result = shelve("sweep")
+    expect result.exit_code == 1 and result.stderr.contains("news/2")
+    expect result.stdout.starts_with(recalled_lines(["news/3", "news/1"]) + "nothing to move")
+    expect result.stderr.count("can't recall") <= 1
+  })
+}
+
+test "whichever call fails, a sweep that leaves held footage in storage doesn't report success"
+    with scenarios {
+  set_time_limit(120s)
+  with_stored_episode(() => {
+    book("fast/news/1 --from {in_days(1)} --forever")
+    move("news/1", "news/2")
+    pass_days(1)
+    overfill(-100_000)
+    last = 400
+    (calls_before, in_a_row) = (each(0..=last), each(1, 3))
+    main_host().edit_disk(disk => {
+      disk.failing_calls = [calls_before] + List.filled(in_a_row - 1, 0)
+    })
+
+    result = shelve("sweep")
+    unspent = main_host().edit_disk(disk => replace(edit disk.failing_calls, []).size)
+    if calls_before == last { expect unspent == in_a_row }  // So no call was left out.
+    if is_placeholder("news/2") {
+      expect result.exit_code is 1 | 2
+    } else {
+      expect result.exit_code is 0 | 1
+    }
+  })
+}
+
+test "two sweeps and an editor at once recall each held episode once" with scenarios {
+  with_holds_begun(() => {
+    results = simulate(only: [], () => {
+      tasks.map_index(3, i => shelve(if i == 0 { "recall fast/news" } else { "sweep" }))
+    })
+
+    expect results.all(result => result.exit_code == 0 and scenes.has_no_complaint(result))
+    expect results.sum(result => result.stdout.count("recalled ")) == 3
   })
 }
