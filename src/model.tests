@@ -2,7 +2,8 @@
 import io
 import server/scenarios { remove_file }
 import ./scenes {
-  by_hand, cut, footage_at, is_placeholder, pass_days, save, shelve, sweep_all, watch, with_archive,
+  by_hand, cut, footage_at, in_days, is_placeholder, pass_days, save, shelve, sweep_all, watch,
+  with_archive,
 }
 
 table Slot {
@@ -18,6 +19,14 @@ table Wait     | days: Int {
   two_graces   | 60
 }
 
+// A hold's first and last days, counted from the day that it's made.
+table Term | first: Int | last: Int {
+  today    | 0          | 0
+  month    | 0          | 29
+  soon     | 14         | 27
+  later    | 28         | 88
+}
+
 type Step =
   | ingest(Slot)
   | edit_file(Slot, in_place: Bool)
@@ -28,6 +37,9 @@ type Step =
   | copy_placeholder(Slot)
   | delete(Slot)
   | recall(Slot)
+  | hold(Slot, Term)
+  | hold_folder(Term)
+  | release(Slot)
   | pass(Wait)
 
 // All the files are in one folder, which is inside another.
@@ -38,6 +50,11 @@ data Round { before: FolderMove? = none, step: Step, after: FolderMove? = none }
 
 data File { episode: Int, cut: Int, used_on: Int, is_stored: Bool = false, held_until: Int = 0 }
 
+// It's listed by `name`, and covers each of `names`. With no name, it's on the inner folder.
+data Hold { first: Int, last: Int, name: Text?, names: Set<Text> }
+
+fn Hold.covers(self, name: Str) -> Bool { @name is none or @names.has(name) }
+
 data Model {
   today: Int = 0,
   serial: Int = 0,
@@ -47,6 +64,7 @@ data Model {
   files: Map<Text, File> = Map(),
   recalls: Map<Int, (Int, Int)> = Map(),  // each episode's count, and the day of its latest
   store: Set<Int> = Set(),
+  holds: List<Hold> = [],
 }
 
 fn footage(number: Int) -> Text { cut("x", 5) + "{number}" }
@@ -86,7 +104,10 @@ fn Model.take_step(edit self, step: Step) {
     :pass(wait) => {
       pass_days(wait.days)
       @today += wait.days
+      today = @today
+      @holds.retain(hold => hold.last >= today)
     }
+    :hold_folder(term) => @hold(none, term)
     :ingest(slot) => {
       name = @new_name(slot)
       save(@path(name), footage(@serial))
@@ -99,6 +120,8 @@ fn Model.take_step(edit self, step: Step) {
         | :swap_with_next(slot)
         | :copy_placeholder(slot)
         | :delete(slot)
+        | :hold(slot, _)
+        | :release(slot)
         | :recall(slot) => {
       name = copy @names.get(slot) else return
       if @files.get(name) is some(file) { @act_on(slot, name, file, step) }
@@ -128,6 +151,7 @@ fn Model.act_on(edit self, slot: Slot, name: Str, file: File, step: Step) {
       by_hand(() => io.rename(@on_disk(name), @on_disk(new_name)))
       _ = @files.swap_remove(name)
       @files[new_name] = file
+      @move_holds([(name, new_name)])
     }
     :move_over_next(_) | :swap_with_next(_) if @is_recalled(file) => {
       other_name = copy @names.get(slot.next()) else return
@@ -139,9 +163,11 @@ fn Model.act_on(edit self, slot: Slot, name: Str, file: File, step: Step) {
       if step is :swap_with_next(_) {
         by_hand(() => { expect io.swap(@on_disk(name), @on_disk(other_name)) })
         @files[name] = File { ..other, held_until }
+        @move_holds([(name, other_name), (other_name, name)])
       } else {
         by_hand(() => io.rename(@on_disk(name), @on_disk(other_name)))
         _ = @files.swap_remove(name)
+        @move_holds([(name, other_name)])
       }
     }
     :copy_placeholder(_) if file.is_stored => {
@@ -152,15 +178,63 @@ fn Model.act_on(edit self, slot: Slot, name: Str, file: File, step: Step) {
     :delete(_) => {
       remove_file("fast/{@path(name)}")
       _ = @files.swap_remove(name)
+      for edit hold in @holds {
+        heir = hold.names.keys().filter(other => @files.has(other)).min()
+        if hold.name == name and heir is not none { hold.name = heir }
+      }
     }
     :recall(_) => {
       expect shelve("recall fast/{@path(name)}").exit_code == 0
-      if not file.is_stored { return }
-      @recalls[file.episode] = ((@recalls.get(file.episode)?.0 else 0) + 1, @today)
-      @files[name] = File { ..file, is_stored: false, used_on: @today }
+      @recall(name)
+    }
+    :hold(_, term) => @hold(name, term)
+    :release(_) => {
+      is_held = @holds.any(hold => hold.names.has(name))
+      expect shelve("release fast/{@path(name)}").exit_code == if is_held { 0 } else { 1 }
+      @holds.retain(hold => hold.name != name)
+      for edit hold in @holds { _ = hold.names.swap_remove(name) }
     }
     else => {}
   }
+}
+
+fn Model.recall(edit self, name: Str) {
+  file = @files[name]
+  if not file.is_stored { return }
+  @recalls[file.episode] = ((@recalls.get(file.episode)?.0 else 0) + 1, @today)
+  @files[name] = File { ..file, is_stored: false, used_on: @today }
+}
+
+fn Model.hold(edit self, name: Text?, term: Term) {
+  days = "--from {in_days(term.first)} --until {in_days(term.last)}"
+  expect shelve("hold fast/{@path(name else "")} {days}").exit_code == 0
+  names: Set<Text> = if name is some(file) { Set.of([file]) } else { Set() }
+  hold = Hold { first: @today + term.first, last: @today + term.last, name, names }
+  for covered in @files.keys() {
+    if term.first == 0 and hold.covers(covered) { @recall(covered) }
+    expect is_placeholder(@path(covered)) == @files[covered].is_stored
+  }
+
+  if not @holds.any(
+    other => (other.first, other.last, other.name) == (hold.first, hold.last, name)
+  ) {
+    @holds.push(hold)
+  }
+}
+
+// A hold goes with its file, and the name that the file has left still counts.
+fn Model.move_holds(edit self, moves: [(Text, Text)]) {
+  for edit hold in @holds {
+    before = copy hold
+    for (from, to) in moves {
+      if before.names.has(from) { hold.names.add(to) }
+      if before.name == from { hold.name = to }
+    }
+  }
+}
+
+fn Model.is_held(self, name: Str, within_days: Int) -> Bool {
+  @holds.any(hold => hold.covers(name) and hold.first <= @today + within_days)
 }
 
 fn Model.is_recalled(self, file: File) -> Bool { not file.is_stored and @recalls.has(file.episode) }
@@ -173,6 +247,11 @@ fn Model.stays_until(self, file: File) -> Int {
 fn Model.sweep(edit self) {
   expect sweep_all().stderr == ""
   for name in @files.keys() {
+    if @is_held(name, within_days: 0) { @recall(name) }
+  }
+
+  for name in @files.keys() {
+    if @is_held(name, within_days: 14) { continue }
     file = @files[name]
     is_in_grace = @today < @stays_until(file)
     if not file.is_stored and not is_in_grace and @today - file.used_on >= 14 {
@@ -192,6 +271,23 @@ fn Model.compare(self) {
   audit = shelve("audit")
   expect audit.stdout.count("unreferenced:") == unreferenced
   expect audit.stdout.lines().size == unreferenced + 1
+
+  // A gone hold is listed in the folder where it was last seen, so this leaves the folders out.
+  listed = shelve("holds").stdout.lines().map(line => Text(line.cut_last('/').1 else line))
+  expect Set.of(listed) == Set.of(@holds.map(hold => @line_for(hold)))
+}
+
+fn Model.line_for(self, hold: Hold) -> Text {
+  stored = @files.count((name, file) => hold.covers(name) and file.is_stored)
+  state = if hold.name is some(name) and not @files.has(name) {
+    "gone"
+  } else if stored > 0 {
+    "{stored} in storage"
+  } else {
+    "ready"
+  }
+
+  "{hold.name else ""} from {in_days(hold.first - @today)} until {in_days(hold.last - @today)}: {state}"
 }
 
 fn play(rounds: [Round]) {
@@ -247,4 +343,37 @@ test "it agrees however one recalled file takes another's name, and whatever com
       ]
       + plain([:pass(:idle), :pass(:idle), :pass(:idle), :recall(:two), :pass(:almost_grace)])
   )
+}
+
+test "it agrees whatever happens to a held episode or placeholder, and to its folder"
+    with scenarios {
+  set_time_limit(120s)
+  slot = each(Slot.one, Slot.two)  // The first has been recalled, and the second is in storage.
+  changes: List<Step> = [
+    :rename(slot),
+    :edit_file(slot, false),
+    :copy_placeholder(slot),
+    :delete(slot),
+    :release(slot),
+    :hold_folder(:soon),
+  ]
+
+  moves: List<FolderMove?> = [none, :to_new_outer]
+  play(
+    plain([:hold(slot, each(Term.month, Term.later))])
+      + [Round { before: each(moves), step: each(changes) }]
+      + plain([:pass(:not_idle), :rename(slot), :pass(:idle), :pass(:idle), :pass(:two_graces)])
+  )
+}
+
+test "it agrees when one held file takes another's name, and whatever comes next" with scenarios {
+  takings: List<Step> = [:move_over_next(:one), :swap_with_next(:one)]
+  changes: List<Step> = [:watch(:one), :release(:one), :release(:two), :delete(:two), :rename(:two)]
+  play(plain([
+    :hold(:two, :month),
+    :hold(:one, :later),
+    each(takings),
+    each(changes),
+    :pass(:two_graces),
+  ]))
 }
