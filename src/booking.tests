@@ -1,10 +1,13 @@
 import file_details
 import io
 import sim
+import system { FileTime }
 import server/scenarios {
   CommandResult, check_concurrent, main_host, move_clock, power_loss, read_file, read_file_bytes,
   remove_file, start_command, wait_for, write_file,
 }
+import ./fingerprint
+import ./placeholder { Placeholder }
 import ./scenes {
   book, by_hand, contents_of, cut, in_days, is_placeholder, move, overfill, pass_days,
   pass_until_midnight, refusal, save, shelve, stays, stored_path, sweep_all, with_archive,
@@ -390,5 +393,58 @@ test "an episode that's held at any moment of a sweep ends up on the fast disk" 
 
     if operation == last { expect held is none }  // So no operation was left out.
     expect is_placeholder("s1/a") == (held is none)
+  })
+}
+
+fn placeholder_for(letter: Str) -> Text {
+  footage = fingerprint.of_bytes(cut(letter, 5))
+  modified = FileTime.from_seconds(1_500_000_000)
+  Placeholder { footage, episode: footage.sha256, modified }.contents()
+}
+
+test "an archive from before holds goes through the ticket's cases" with scenarios {
+  with_archive(() => {
+    save(
+      ".shelve/policy.json",
+      `{"high":100,"low":100,"idle_days":14,"grace_days":30,"min_bytes":5000}`,
+    )
+    save(".shelve/recalls.json", `{"histories":{},"by_inode":[],"by_path":{}}`)
+    save(".shelve/work/draft", "left by a killed run\n")
+    for letter in ["b", "c", "d"] { write_file(stored_path(cut(letter, 5)), cut(letter, 5)) }
+    for (name, letter) in [("b", "b"), ("c", "c"), ("lost", "l")] {
+      save("s1/{name}.mxf", placeholder_for(letter))
+    }
+
+    save("idents/i.mxf", cut("i", 5))
+    expect shelve("hold fast/s1/b.mxf fast/s1/lost.mxf --until 2099-01-20") == CommandResult {
+      ..listing(1, [
+        "held s1/b.mxf until 2099-01-20",
+        "recalled s1/b.mxf: it stays for at least 30 days",
+        "held s1/lost.mxf until 2099-01-20",
+      ]),
+      stderr: "shelve: can't recall s1/lost.mxf: its footage isn't on the slow disk\n",
+    }
+
+    expect shelve("hold fast/s1/c.mxf --from 2099-03-01 --until 2099-03-03")
+      == listing(0, ["held s1/c.mxf from 2099-03-01 until 2099-03-03"])
+    expect shelve("hold fast/idents --forever") == listing(0, ["held idents/ for good"])
+    expect shelve("hold fast/s1/c.mxf --until 2020-01-01") == refusal("the last day is past")
+
+    save("idents/new/d.mxf", placeholder_for("d"))
+    b = "s1/b.mxf until 2099-01-20: ready"
+    c = "s1/c.mxf from 2099-03-01 until 2099-03-03: 1 in storage"
+    expect shelve("holds") == listing(1, [
+      "idents/ for good: 1 in storage",
+      b,
+      c,
+      "s1/lost.mxf until 2099-01-20: 1 in storage",
+    ])
+    expect shelve("release fast/idents/new/d.mxf fast/s1/lost.mxf")
+      == CommandResult { ..no_hold("fast/idents/new/d.mxf"), stdout: "released s1/lost.mxf\n" }
+    expect shelve("sweep") == listing(0, [
+      "recalled idents/new/d.mxf: it stays for at least 30 days",
+      "nothing to move: the fast disk isn't over 100% full",
+    ])
+    expect shelve("holds") == listing(0, ["idents/ for good: ready", b, c])
   })
 }

@@ -103,3 +103,43 @@ echo 'an edit' > fast/.shelve/work/draft
 shelve 3 sweep
 expect_text err 'was rescued as fast/.shelve/rescued/1'
 expect_text fast/.shelve/rescued/1 'an edit'
+
+# Neither a hold nor a listing makes an episode look used, so a hold that's far off lets it go.
+mkdir -p fast/reruns/old
+head -c 2000000 /dev/urandom > rerun
+cp rerun fast/reruns/old/1.mxf
+touch -d 2020-01-01 fast/reruns/old/1.mxf
+shelve 0 hold fast/reruns fast/reruns/old/1.mxf --forever
+shelve 0 holds
+shelve 3 sweep
+expect_text out 'held: 1 file'
+shelve 0 release fast/reruns fast/reruns/old/1.mxf
+shelve 0 hold fast/reruns/old/1.mxf --from 2099-03-01 --forever
+shelve 3 sweep
+expect_text out 'stored reruns/old/1.mxf'
+
+# The hold follows its placeholder, and a sweep recalls the copy that arrives in a held folder.
+mkdir fast/idents
+shelve 0 hold fast/idents --forever
+mv fast/reruns/old/1.mxf fast/reruns/old/2.mxf
+mv fast/idents fast/logos
+cp fast/reruns/old/2.mxf fast/logos/copy.mxf
+shelve 3 sweep
+cmp rerun fast/logos/copy.mxf
+shelve 0 holds
+expect_text out 'logos/ for good: ready'
+expect_text out 'reruns/old/2.mxf from 2099-03-01 for good: 1 in storage'
+
+# A gone hold is released by its listed name, or by a path from any folder.
+rm -r fast/logos fast/reruns/old
+shelve 1 holds
+shelve 0 release logos/
+(cd fast/reruns; "$PROGRAM" .. ../../slow release old/2.mxf) > out
+expect_text out 'released reruns/old/2.mxf'
+
+# It's always a later day in the first of these zones than in the second.
+day=$(TZ=WEST+12 date +%F)
+(export TZ=EAST-14; shelve 2 hold fast/reruns --until "$day")
+
+mkfifo fast/pipe
+shelve 1 hold fast/pipe --forever

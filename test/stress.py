@@ -58,6 +58,22 @@ def many_files():
     expect_everything_back("many", digests)
 
 
+def many_holds():
+    """Books 300 episodes one by one, far ahead, and then holds them all from today."""
+    digests = new_archive("holds", 300, 20_000)
+    finish(start("holds", "hold", *digests, "--from", "2099-01-01", "--forever"), 0)
+    assert finish(start("holds", "sweep"), 3).count("stored ") == 300
+    os.mkdir("holds/fast/today")
+    finish(start("holds", "hold", "holds/fast/today", "--forever"), 0)
+    moved = {path: path.replace("fast/", "fast/today/") for path in digests}
+    for path in digests:
+        os.rename(path, moved[path])
+    assert finish(start("holds", "sweep"), 3).count("recalled ") == 300
+    assert {path: digest(moved[path]) for path in digests} == digests
+    assert finish(start("holds", "holds"), 0).count(": ready") == 301
+    assert finish(start("holds", "release", *moved.values()), 0).count("released ") == 300
+
+
 def bytes_from_disk(who, work):
     before = resource.getrusage(who).ru_inblock
     work()
@@ -114,6 +130,7 @@ def busy_editor():
 
 
 many_files()
+many_holds()
 read_back_from_disk()
 kills()
 busy_editor()
