@@ -106,6 +106,7 @@ test "a sweep that's running leaves an episode that's held after it was chosen" 
     book("{each("fast/s1/b", "fast/s1")} --from {in_days(1)} --forever")
     expect sweeper.wait_for_exit(1m) == 3
     expect sweeper.stdout().contains("left s1/b: it's held\n") and not is_placeholder("s1/b")
+    expect sweeper.stdout().ends_with("needed\nheld: 1 file\n")
   })
 }
 

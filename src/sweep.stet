@@ -140,7 +140,7 @@ fn make_room(
 
   // This adds up the gains in place of measuring the disk again. Space that a reader or a snapshot
   // still holds isn't freed at once, and the sweep would go on until it had moved everything.
-  var freed = 0
+  var freed = 0, newly_held = 0
   for episode in choice.ranked(episodes, archive.policy, now) {
     invariant is_dry_run or freed == freed_so_far()
 
@@ -178,14 +178,17 @@ fn make_room(
         break
       }
       :passed_over => Console.print("left {show.name(episode.path)}: it's in use")
-      :held => Console.print("left {show.name(episode.path)}: it's held")
+      :held => {
+        newly_held += 1
+        Console.print("left {show.name(episode.path)}: it's held")
+      }
     }
   }
 
   Console.print(
     "{if is_dry_run { "would free" } else { "freed" }} {show.size(freed)}, with {show.size(needed)} needed"
   )
-  if freed < needed { print_stays(archive, episodes, now) }
+  if freed < needed { print_stays(archive, episodes, newly_held, now) }
   freed
 }
 
@@ -258,9 +261,10 @@ fn is_still_full(archive: Archive, before: Usage, freed: Int) -> Bool {
   choice.bytes_to_free(Usage { used, available: before.available + freed }, archive.policy) > 0
 }
 
-fn print_stays(archive: Archive, episodes: [Episode], now: Moment) {
+fn print_stays(archive: Archive, episodes: [Episode], newly_held: Int, now: Moment) {
   for reason in Stay.all {
     count = episodes.count(episode => choice.reason_to_stay(episode, archive.policy, now) == reason)
+      + if reason is :held { newly_held } else { 0 }
     if count > 0 {
       Console.print("{reason.text}: {count.with_noun("file", "files")}")
     }
