@@ -154,6 +154,15 @@ pub fn Archive.save_ledger(self, ledger: Ledger) {
 
 // An archive that has never had a hold has no file of them. In any other, it has been lost.
 pub fn Archive.load_holds(self) -> Holds {
+  claim if succeeds {
+    any saved.load<Holds>(_, path) returned found {
+      path == holds_file and match found {
+        some(loaded) => identical(loaded, result)
+        none => io.Folder.exists(_, has_holds_file) returned false
+      }
+    }
+  }
+
   if saved.load<Holds>(@fast, holds_file) is some(loaded) { return loaded }
   if @fast.exists(has_holds_file) { fail @fast.error(holds_file, :missing) }
   Holds.new()
@@ -161,6 +170,8 @@ pub fn Archive.load_holds(self) -> Holds {
 
 // The caller has to have had the turn since it loaded the holds.
 pub fn Archive.save_holds(self, holds: Holds) {
+  claim if succeeds { io.Folder.save(_, holds_file, durable: true) returned _ }
+
   @write_holds(holds) catch io.Error { reason: :full, .. } {
     // It may be a hold that has filled the disk, so it has to be possible to release one.
     reserve.release_if_needed(@fast)

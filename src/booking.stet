@@ -35,6 +35,16 @@ pub fn hold(archive: Archive, path: Str, days: Period) -> Bool {
 }
 
 fn put_on(archive: Archive, path: Str, days: Period) {
+  // Its line is only printed once a hold for those days has been saved, on what's at that path.
+  claim before Console.print(_) {
+    any look_at(_, asked) returned some(seen) {
+      asked == path
+        and any Archive.save_holds(_, saved) returned _ {
+          saved.all.any(made => made.period == days and made.is_on(seen))
+        }
+    }
+  }
+
   _turn = archive.take_turn()
   var holds = archive.load_holds()
   seen = look_at(archive, path) else fail Refusal.special_file

@@ -11,10 +11,37 @@ import ./survey { Survey }
 
 // Whether a hold on this file, or on a folder above it, forbids storing it at this moment.
 pub fn must_stay(archive: Archive, holds: Holds, file: Sighting) -> Bool {
+  claim if succeeds and not result and not holds.all.is_empty() {
+    any period.today returned today {
+      lets_go(holds, file, today, archive) and every above in folders_above(file.path) {
+        any survey.folder_sighting(_, path, _) returned folder {
+          path == above and lets_go(holds, folder, today, archive)
+        }
+      }
+    }
+  }
+
   if holds.all.is_empty() { return false }
-  folders = folders_above(file.path).map(path => survey.folder_sighting(archive.fast, path))
   today = period.today()
-  (folders + [file]).any(seen => holds.stop_storing(seen, today, archive.policy.idle_days))
+  folders = folders_above(file.path)
+  for at, above in folders {
+    invariant every done in folders[..at] {
+      any survey.folder_sighting(_, path, _) returned folder {
+        path == done and lets_go(holds, folder, today, archive)
+      }
+    }
+
+    folder = survey.folder_sighting(archive.fast, above)
+    if holds.stop_storing(folder, today, archive.policy.idle_days) { return true }
+  }
+
+  holds.stop_storing(file, today, archive.policy.idle_days)
+}
+
+spec fn lets_go(holds: Holds, seen: Sighting, today: Date, archive: Archive) -> Bool {
+  every hold in holds.all {
+    not (hold.is_on(seen) and hold.period.stops_storing(today, archive.policy.idle_days))
+  }
 }
 
 fn folders_above(path: Str) -> List<Text> {

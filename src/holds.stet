@@ -66,13 +66,26 @@ fn Hold.forget(edit self, seen: Sighting) {
 
 pub fn Hold.is_listed_at(self, path: Str) -> Bool { @own.path == path or @own.path == "{path}/" }
 
+spec fn Hold.lasts_by_inode_and_place_in(self, later: Hold) -> Bool {
+  later.period == @period and every seen: Sighting {
+    if @has_inode(seen) or @has_place(seen) { later.is_on(seen) }
+  }
+}
+
 // `matches` are what it's on now, and `placed` has the paths of all that any hold knows by place.
 fn Hold.following(self, matches: [Sighting], placed: Set<Text>) -> Hold {
+  claim @lasts_by_inode_and_place_in(result)
+
   // A held file hasn't taken this one's name if both are in their own places, and only their
   // folders moved.
   is_in_place = matches.any(seen => @is_own_place(seen))
   var next = copy self
   for seen in matches {
+    invariant next.period == @period
+    invariant every mark: Mark {
+      if @marks.has(mark) and mark is not :path(_) { next.marks.has(mark) }
+    }
+
     if is_in_place and placed.has(seen.path) and not (@has_inode(seen) or @has_place(seen)) {
       _ = next.marks.swap_remove(:path(seen.path))
     } else {
@@ -95,8 +108,21 @@ pub Holds is Equal
 
 pub fn Holds.new() -> Holds { Holds { all: [] } }
 
+// Whether `later` is the same hold, and is still on all that this one is on.
+spec fn Hold.lasts_in(self, later: Hold) -> Bool {
+  later.period == @period and every seen: Sighting {
+    if @is_on(seen) { later.is_on(seen) }
+  }
+}
+
 pub fn Holds.add(edit self, seen: Sighting, period: Period) {
-  is_repeat = @all.any(hold => hold.period == period and hold.is_own(seen))
+  claim @all.any(hold => hold.period == period and hold.is_on(seen))
+
+  // It shortens no other hold, and takes none away.
+  claim @all.size >= (old @all).size
+  claim every at, before in old @all { before.lasts_in(@all[at]) }
+
+  is_repeat = @all.any(hold => hold.period == period and hold.is_own(seen) and hold.is_on(seen))
   if not is_repeat {
     @all.push(Hold { period, own: seen, marks: Set.of(marks_of(seen)) })
   }
@@ -121,6 +147,11 @@ pub fn Holds.are_on(self, seen: Sighting) -> Bool { @all.any(hold => hold.is_on(
 // Gives the holds on an episode to its placeholder, or the reverse. They stay on the outgoing file
 // too, since the swap may fail.
 pub fn Holds.passed_on(self, outgoing: Sighting, incoming: Sighting) -> Holds {
+  claim result.all.size == @all.size
+  claim every at, before in @all {
+    before.lasts_in(result.all[at]) and if before.is_on(outgoing) { result.all[at].is_on(incoming) }
+  }
+
   var next = copy self
   for edit hold in next.all {
     if not hold.is_on(outgoing) { continue }
@@ -145,6 +176,11 @@ pub fn Holds.may_be_on(self, glimpses: [Sighting]) -> List<Sighting> {
 // Notes the names and inodes that what's held has now, so that each can change the other next.
 // It forgets the holds that have ended.
 pub fn Holds.following(self, present: [Sighting], today: Date) -> Holds {
+  // No hold is lost before its last day is over, whatever the survey has missed.
+  claim every hold in @all {
+    hold.period.has_ended(today) or result.all.any(later => hold.lasts_by_inode_and_place_in(later))
+  }
+
   var by_mark = Map<Mark, List<Sighting>>()
   for seen in present {
     for mark in marks_of(seen) { by_mark.get_or_insert(without_birth(mark), []).push(seen) }

@@ -109,6 +109,12 @@ pub fn if_still_idle(archive: Archive, path: Str) -> Outcome {
       }
   }
 
+  // It's judged by the holds that are saved, so nothing is replaced if they can't be read.
+  claim before replace_with_placeholder(_, _, _, _, holds, seen) {
+    survey.sighting(_, path) returned seen
+      and any Archive.load_holds(_) returned loaded { identical(loaded, holds) }
+  }
+
   // Nor is a file replaced if it may be open for writing.
   claim before replace_with_placeholder(_, _, _, _, _, _) {
     io.Folder.is_open_for_writing(_, path) returned some(false)
@@ -195,6 +201,14 @@ fn replace_with_placeholder(
       and written.footage == swap.outgoing
       and written.modified == found.metadata.modified
       and written.episode == (origin?.episode else swap.outgoing.sha256)
+  }
+
+  // After the copy, those holds still let it go.
+  claim before exchange.commit(_, _, _) {
+    last held.must_stay(_, asked, judged) returned false
+      and identical(asked, holds)
+      and judged == seen
+      and after store.keep returned _ { held.must_stay returned false }
   }
 
   // Without this, each sweep would read every idle episode for as long as the slow disk is full.

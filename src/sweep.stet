@@ -19,27 +19,53 @@ spec fn freed_so_far() -> Int {
 }
 
 spec fn has_met_no_failure() -> Bool {
-  every stow.if_still_idle returned outcome { outcome is :stored(_, none) | :passed_over | :held }
+  (every stow.if_still_idle returned outcome { outcome is :stored(_, none) | :passed_over | :held })
+    and every recall.attempt returned outcome { outcome is not :disk_failed }
+}
+
+// What the disk holds, with all the footage that's held today.
+spec fn used_with_held(usage: Usage) -> Int {
+  usage.used + take_stock.calls.sum(call => call.result?.due.bytes else 0)
+}
+
+spec fn is_back(path: Str) -> Bool {
+  any recall.attempt(_, tried) returned outcome {
+    tried == path and outcome is :recalled | :already_there
+  }
 }
 
 pub fn run(archive: Archive, usage: Usage, is_dry_run: Bool) -> Outcome {
-  // A dry run moves nothing, and nor does a sweep of a disk that isn't over its high mark.
-  claim if is_dry_run or usage.used * 100 <= archive.policy.high * (usage.used + usage.available) {
-    stow.if_still_idle never called
+  // A dry run moves nothing, and nothing is stored from a disk that isn't over its high mark.
+  claim if is_dry_run {
+    stow.if_still_idle never called and recall.attempt never called
   }
 
-  // It only moves another while the disk, less what has been freed, is above the low mark.
   claim before stow.if_still_idle(_, _) {
-    (usage.used - freed_so_far()) * 100 > archive.policy.low * (usage.used + usage.available)
+    used_with_held(usage) * 100 > archive.policy.high * (usage.used + usage.available)
+  }
+
+  // It only stores another while the disk, less what has been freed, is above the low mark.
+  claim before stow.if_still_idle(_, _) {
+    (used_with_held(usage) - freed_so_far()) * 100
+      > archive.policy.low * (usage.used + usage.available)
   }
 
   // Once the disk has failed after a swap, it starts no other move, and doesn't end well.
   claim before stow.if_still_idle(_, _) { has_met_no_failure() }
+  claim before recall.attempt(_, _) { has_met_no_failure() }
   claim if not has_met_no_failure() { succeeds and result is :had_problems }
 
   // It doesn't say that it's done while the disk is still over the high mark.
   claim if succeeds and result is :done and not is_dry_run {
-    (usage.used - freed_so_far()) * 100 <= archive.policy.high * (usage.used + usage.available)
+    (used_with_held(usage) - freed_so_far()) * 100
+      <= archive.policy.high * (usage.used + usage.available)
+  }
+
+  // If it leaves in storage any of the held footage that it found, it says that it had problems.
+  claim if succeeds and result is not :had_problems and not is_dry_run {
+    any take_stock(_, _) returned stock {
+      every path in stock.due.paths { is_back(path) }
+    }
   }
 
   Stock { episodes, due, problems } = take_stock(archive, is_dry_run)
@@ -60,7 +86,9 @@ pub fn run(archive: Archive, usage: Usage, is_dry_run: Bool) -> Outcome {
     make_room(archive, counted, episodes, is_dry_run, edit progress)
   }
 
-  for path in recall_each(archive, waiting, edit progress) {
+  left = recall_each(archive, waiting, edit progress)
+  if not left.is_empty() { progress.had_problems = true }
+  for path in left {
     cause: LogLine = if progress.has_disk_failed {
       "the fast disk has failed"
     } else {
@@ -68,12 +96,12 @@ pub fn run(archive: Archive, usage: Usage, is_dry_run: Bool) -> Outcome {
     }
 
     Log.line("shelve: can't recall {path}: {cause}")
-    progress.had_problems = true
   }
 
   if not is_dry_run {
     reserve.refill(archive.fast) catch e {
-      if not progress.has_swapped { fail e }  // To fail is to say that the sweep couldn't run.
+      // To fail is to say that the sweep couldn't run.
+      if not (progress.has_swapped or progress.has_disk_failed) { fail e }
       Log.line("shelve: {e}")
       progress.had_problems = true
     }
@@ -96,8 +124,22 @@ data Progress {
 
 // Returns those that had no room, or that the disk failed before.
 fn recall_each(archive: Archive, paths: [Text], edit progress: Progress) -> List<Text> {
+  claim before recall.attempt(_, _) { not (old progress).has_disk_failed and has_met_no_failure() }
+  claim progress.has_disk_failed == ((old progress).has_disk_failed or not has_met_no_failure())
+  claim if (old progress).had_problems { progress.had_problems }
+  claim if paths.is_empty() { recall.attempt never called }
+  claim progress.had_problems
+    or progress.has_disk_failed
+    or every path in paths { is_back(path) or result.has(path) }
+
   var waiting = List<Text>()
-  for path in paths {
+  for at, path in paths {
+    invariant progress.has_disk_failed
+      == ((old progress).has_disk_failed or not has_met_no_failure())
+    invariant progress.had_problems
+      or progress.has_disk_failed
+      or every done in paths[..at] { is_back(done) or waiting.has(done) }
+
     if progress.has_disk_failed {
       waiting.push(path)
       continue
@@ -112,10 +154,7 @@ fn recall_each(archive: Archive, paths: [Text], edit progress: Progress) -> List
         progress.has_swapped = true
         progress.had_problems = true
       }
-      :disk_failed => {
-        progress.has_swapped = true
-        progress.has_disk_failed = true
-      }
+      :disk_failed => progress.has_disk_failed = true
     }
   }
 
@@ -130,6 +169,17 @@ fn make_room(
   is_dry_run: Bool,
   edit progress: Progress,
 ) -> Int {
+  claim if is_dry_run { stow.if_still_idle never called } else { result == freed_so_far() }
+  claim result >= 0
+  claim before stow.if_still_idle(_, _) {
+    usage.used * 100 > archive.policy.high * (usage.used + usage.available)
+      and (usage.used - freed_so_far()) * 100 > archive.policy.low * (usage.used + usage.available)
+      and has_met_no_failure()
+  }
+
+  claim progress.has_disk_failed == ((old progress).has_disk_failed or not has_met_no_failure())
+  claim if (old progress).had_problems { progress.had_problems }
+
   needed = choice.bytes_to_free(usage, archive.policy)
   if needed == 0 {
     Console.print("nothing to move: the fast disk isn't over {archive.policy.high}% full")
@@ -173,7 +223,6 @@ fn make_room(
       }
       :unknown(cause) => {
         Log.line("shelve: can't tell whether {episode.path} was stored: {cause}")
-        progress.has_swapped = true
         progress.has_disk_failed = true
         break
       }
