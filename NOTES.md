@@ -2,7 +2,7 @@
 
 ## Open questions
 - **Which file is a hold's own, once two have it?** If a held a.mxf is renamed b.mxf and a new a.mxf arrives, both are held, as a name still counts. Here `holds` has one line, for b.mxf, and releasing b.mxf frees both. Releasing a.mxf frees only that file. The alternative is to split the hold in two, and list both.
-- **Should a sweep make room for held footage that the slow disk has lost?** Here it doesn't, since the room could never be used. It still reports the placeholder.
+- **Should a sweep make room for held footage that the slow disk has lost?** Here it doesn't, since the room could never be used. It still reports the placeholder, and a dry run still prints `would recall`.
 
 ## Rules that must always hold
 1. Footage is replaced by a placeholder only after its stored copy is verified.

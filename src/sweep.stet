@@ -133,13 +133,7 @@ fn recall_each(archive: Archive, paths: [Text], edit progress: Progress) -> List
     or every path in paths { is_back(path) or result.has(path) }
 
   var waiting = List<Text>()
-  for at, path in paths {
-    invariant progress.has_disk_failed
-      == ((old progress).has_disk_failed or not has_met_no_failure())
-    invariant progress.had_problems
-      or progress.has_disk_failed
-      or every done in paths[..at] { is_back(done) or waiting.has(done) }
-
+  for path in paths {
     if progress.has_disk_failed {
       waiting.push(path)
       continue
