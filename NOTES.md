@@ -57,4 +57,4 @@
 - A sweep counts all the files under a hold as `held`, even small ones and placeholders, and those whose hold begins within the idle days.
 - A damaged placeholder counts as being in storage.
 - If some of the fast folder can't be read, `holds` says so and exits with 1. It then lists a hold as `unknown` if it might wrongly be called gone or ready.
-- Once there has been a hold, a missing holds.json counts as unreadable. Sweeps and the three hold commands then fail. A recall goes on, with a warning, and the hold may lose track of that file.
+- Once there has been a hold, a missing holds.json counts as unreadable. Sweeps and the three hold commands then fail. If it's missing or damaged, a recall goes on, with a warning, and a hold may lose track of that file. If the disk just won't read it, a recall fails too.

@@ -22,7 +22,7 @@ pub const draft = ".shelve/work/draft"
 const note_file = ".shelve/work/note.json"
 
 // How often a call has to fail before it's taken for more than a passing error.
-pub const tries = 3
+const tries = 3
 
 // The slow disk has to hold whichever of the two is footage, since either may be removed.
 pub data Swap { path: Text, outgoing: Fingerprint, incoming: Fingerprint }

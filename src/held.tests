@@ -181,11 +181,30 @@ test "it stays with its episode whatever fails during either move" with scenario
   })
 }
 
-test "a recall goes on if the holds can't be read" with scenarios {
+test "a recall goes on if the holds are damaged or lost" with scenarios {
   with_booked_placeholder(() => {
-    save(".shelve/holds.json", "")
+    if each(false, true) {
+      save(".shelve/holds.json", "")
+    } else {
+      remove_file("fast/.shelve/holds.json")
+    }
+
+    before = contents_of(".shelve/holds.json")
     result = shelve("recall fast/s1/a")
     expect result.exit_code == 0 and result.stderr.starts_with("shelve: warning: a hold may lose")
-    expect contents_of("s1/a") == cut("a") and contents_of(".shelve/holds.json") == ""
+    expect contents_of("s1/a") == cut("a") and contents_of(".shelve/holds.json") == before
+  })
+}
+
+test "it doesn't while they may be sound, since one could lose its file" with scenarios {
+  with_booked_placeholder(() => {
+    move("s1/a", "s1/b")
+    by_hand(() => file_details.chmod("fast/.shelve/holds.json", 0))
+    expect shelve("recall fast/s1/b").exit_code == 1
+    by_hand(() => file_details.chmod("fast/.shelve/holds.json", 0o644))
+
+    expect shelve("recall fast/s1/b").stdout.ends_with("30 days\n")
+    pass_days(100)
+    expect stays("s1/b")
   })
 }

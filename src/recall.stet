@@ -9,6 +9,7 @@ import ./history { History }
 import ./holds { Holds }
 import ./ledger { Ledger, Sighting }
 import ./placeholder { Placeholder }
+import ./saved as saved_files
 import ./show
 import ./store
 import ./survey
@@ -208,6 +209,7 @@ fn replace_with_footage(
   }
 
   var ledger = archive.load_ledger()
+  loaded_holds = holds_unless_lost(archive)
   stage_footage(archive, found.path, origin)
 
   // The grace period begins once the copy is done, and is saved before any sweep can see the file.
@@ -216,7 +218,7 @@ fn replace_with_footage(
   seen = survey.sighting(draft, found.path, archive.fast, marks: true)
   past = ledger.record_recall(origin, seen, Clock.now(), archive.policy.grace_days)
   archive.save_ledger(ledger)
-  if holds_if_readable(archive) is some(holds) and holds.are_on(placeholder_seen) {
+  if loaded_holds is some(holds) and holds.are_on(placeholder_seen) {
     archive.save_holds(holds.passed_on(placeholder_seen, seen))
   }
 
@@ -224,13 +226,11 @@ fn replace_with_footage(
   Recalled { history: past, exchanged: exchange.commit(archive.fast, swap, found.metadata) }
 }
 
-// Footage that's due on air mustn't be stuck in storage because the holds can't be read.
-fn holds_if_readable(archive: Archive) -> Holds? {
-  for _ in 1..exchange.tries {
-    return archive.load_holds() catch _ { continue }
-  }
-
+// Footage that's due on air mustn't be stuck in storage because the holds are damaged or lost.
+// After any other failure they may be sound, and one of them could lose its file.
+fn holds_unless_lost(archive: Archive) -> Holds? {
   archive.load_holds() catch e {
+    if e is not saved_files.Unreadable(_) | io.Error { reason: :missing, .. } { fail e }
     Log.line("shelve: warning: a hold may lose track of this recall: {e}")
     return none
   }
