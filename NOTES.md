@@ -1,24 +1,26 @@
 # Notes
 
 ## Open questions
-- **Which file is a hold's own, once two have it?** If a held a.mxf is renamed b.mxf and a new a.mxf arrives, both are held, as a name still counts. Here `holds` has one line, for b.mxf, and releasing b.mxf frees both. Releasing a.mxf frees only that file. The alternative is to split the hold in two, and list both.
-- **Should a sweep make room for held footage that the slow disk has lost?** Here it doesn't, since the room could never be used. It still reports the placeholder, and a dry run still prints `would recall`.
+- **Should `store` be able to cut short a grace period?** The ticket has it store an episode however lately it was watched or edited, but only lifts the threshold and the idle days. So rules 5 and 11 stand: `store` reports an episode that's in a grace period or held today, leaves it, and exits with 1. A hold can be released, but nothing ends a grace period early.
+- **Should `store` leave an episode whose hold is about to begin?** Here it stores it, even the day before, since looking ahead is done by the idle days. The hold passes to the placeholder, and the first sweep of its first day recalls it.
 
 ## Rules that must always hold
-1. Footage is replaced by a placeholder only after its stored copy is verified.
+1. Footage is replaced by a placeholder only after its stored copy is verified, whichever command stores it.
 2. No footage and no edit is lost, even if the power fails, a disk fills up or an editor saves during a move.
 3. A recall gives back exactly the footage that the placeholder replaced, however the placeholder was renamed or copied. Otherwise it leaves the placeholder alone.
 4. An episode that was edited since its recall is stored afresh, and older placeholders still lead to the older cut.
 5. A recalled episode stays on the fast disk for its full grace period, which grows with each recall. Renaming its folder, or replacing it under its name, never shortens it. README.md gives the limit, for a file that's both saved over and renamed between two sweeps.
-6. Nothing is stored until the fast disk passes its threshold, counting the footage that's held today as being on it. Then only idle episodes are, and no more of them than it takes.
+6. A sweep stores nothing until the fast disk passes its threshold, counting the footage that's held today as being on it. Then it stores only idle episodes, and no more of them than it takes.
 7. An audit reports all stored footage that nothing refers to, and every placeholder that leads nowhere.
 8. An unreadable draft of a swap is never thrown away, and never blocks later runs.
 9. An episode is reported as moved only if it was, and as not moved only if it wasn't.
 10. A recall doesn't wait while a deep audit reads footage.
-11. No episode is replaced by a placeholder while it's held, even by a sweep that was already running.
+11. No episode is replaced by a placeholder while it's held, even by a sweep or a `store` that was already running.
 12. A sweep that finds held footage in storage, and leaves it there, never reports success, unless it's a dry run.
 13. Making room for held footage never cuts short a grace period or another hold.
 14. Once its line is printed, a hold survives a kill or a power cut. If the holds can't be read, nothing is stored.
+15. `store` moves nothing outside the paths that it was given.
+16. Unless it's a dry run, `store` never reports success after leaving on the fast disk an episode that it was asked to store.
 
 ## Other rules
 - An episode is any regular file of at least `min_bytes`. A sweep leaves hidden files and folders, symbolic links, files with several hard links, files that are open for writing, and other disks that are mounted inside the fast folder.
@@ -26,8 +28,8 @@
 - Watching an episode doesn't stop a move that has begun. A player keeps the file that it has open, and the next to open it gets the placeholder. A sweep that's killed leaves the episode looking used, so that it waits out its idle days again.
 - A file that arrives with its old dates, as by `cp -p` or `mv`, can be idle at once.
 - A sweep measures the disk once, and then counts what it recalls and what it frees. A file that's rescued, or is still the draft, doesn't count as freed.
-- If the fast disk fails after a swap that stands, the run prints its usual `stored` or `recalled` line, reports the failure and exits with 1. It says "can't tell whether" if the disk won't show where the files are, or if the failure leaves an edit waiting to be put back. Either way that sweep starts no further move, and a recall goes on to its other files.
-- A swap also stands if an edit that raced it had to be rescued. The sweep then goes on, and a recall exits with 1.
+- If the fast disk fails after a swap that stands, the run prints its usual `stored` or `recalled` line, reports the failure and exits with 1. It says "can't tell whether" if the disk won't show where the files are, or if the failure leaves an edit waiting to be put back. Either way a sweep or a `store` starts no further move, and doesn't list what it didn't get to. A recall goes on to its other files.
+- A swap also stands if an edit that raced it had to be rescued. The run then goes on, but a recall or a `store` exits with 1.
 - A sparse file takes up its full size on the slow disk, and after its recall.
 - A placeholder takes its episode's owner, permissions, attributes and modification time. Recalled footage takes the first three from the placeholder, and gets its own modification time back.
 - A placeholder has to be inside the fast folder to be recalled. Asking by name for a file that's already there succeeds, and counts as reading it, but not as a recall.
@@ -46,8 +48,8 @@
 - If an edit arrives during a swap and can't be put back under its name, it's kept in .shelve/rescued, and the audit lists it until someone moves it.
 - A swap's draft is rescued too if its note is damaged, or if three tries fail to read it, its note, or the file that it would go back over. Standard error says where it went, and whatever has the episode's name stays there. A run that clears up after another then does its own job, with its usual exit code.
 - A draft with no note is the program's own copy, which was never swapped, and is removed unread.
-- If the recall history is missing or damaged, sweeps, recalls and audits fail, since guessing would end grace periods.
-- 256 KiB of the fast disk is held back, so that a sweep can begin, and holds can be saved, on a disk that's completely full.
+- If the recall history is missing or damaged, sweeps, recalls, audits and `store` fail, since guessing would end grace periods.
+- 256 KiB of the fast disk is held back, so that a sweep or a `store` can begin, and holds can be saved, on a disk that's completely full.
 - A hold knows its file or folder as a recall history does. Its names are those that `hold`, `release`, a move or a sweep saw, and each counts until the hold ends.
 - A file that's moved out of a held folder is no longer held. Hidden placeholders in one are recalled too.
 - A hold's days are saved as dates, and each run reads them in its own time zone. `--from` may be past, and is printed whenever it was given. The top of the fast folder is printed as `./`.
@@ -57,4 +59,10 @@
 - A sweep counts all the files under a hold as `held`, even small ones and placeholders, and those whose hold begins within the idle days.
 - A damaged placeholder counts as being in storage.
 - If some of the fast folder can't be read, `holds` says so and exits with 1. It then lists a hold as `unknown` if it might wrongly be called gone or ready.
-- Once there has been a hold, a missing holds.json counts as unreadable. Sweeps and the three hold commands then fail. If it's missing or damaged, a recall goes on, with a warning, and a hold may lose track of that file. If the disk just won't read it, a recall fails too.
+- Once there has been a hold, a missing holds.json counts as unreadable. Sweeps, `store` and the three hold commands then fail. If it's missing or damaged, a recall goes on, with a warning, and a hold may lose track of that file. If the disk just won't read it, a recall fails too.
+- `store` follows a symbolic link that it's given by name, as `recall` does, if it leads to somewhere in the fast folder.
+- A file in a hidden folder is hidden too. Naming a hidden folder, one on another disk, or something that's neither a file nor a folder also fails with "not an episode". A placeholder is "already in storage" wherever it is.
+- `store` takes a sparse episode even if that frees nothing. A sweep counts one as too small.
+- `store` reports an episode that's renamed or removed before its turn, and one that arrives in a folder after it was listed. It doesn't store them, and exits with 1.
+- Before each move, `store` waits for any sweep to end, since the sweep wouldn't count the space. A sweep only waits for the one episode that's being moved.
+- A dry run of `store` foresees a full slow disk, counting the episodes that it has listed so far. It takes those to be in storage if they're named again.
