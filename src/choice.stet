@@ -38,7 +38,7 @@ pub data Episode {
   is_held: Bool = false,        // today, or within the idle days
 }
 
-pub table Stay | text: Str {
+pub table Stay | text: LogLine {
   held         | "held"
   small        | "too small"
   linked       | "hard-linked"

@@ -3,7 +3,7 @@ import file_details
 import io
 import ./archive { Archive }
 import ./birth
-import ./choice
+import ./choice { Stay }
 import ./exchange
 import ./fingerprint
 import ./held
@@ -13,16 +13,29 @@ import ./ledger { Ledger, Sighting }
 import ./placeholder { Placeholder }
 import ./policy { IdleDays }
 import ./reserve
+import ./show
 import ./store
 import ./survey { Found }
 
+// There's no gain if the file that was swapped out is still on the fast disk.
 pub type Outcome =
-  | stored(gain: Int, failure: LogLine?)  // The disk may have failed after the swap.
-  | unknown(failure: LogLine)             // The disk won't tell whether the swap stands.
-  | passed_over                           // An editor has used the episode since it was chosen.
-  | held                                  // A hold has come to cover it since then.
+  | stored(bytes: Int, gain: Int?, failure: LogLine?)  // The disk may have failed after the swap.
+  | unknown(failure: LogLine)                          // It won't tell whether the swap stands.
+  | left(Obstacle)
 
-data HeldMeanwhile {}
+// Why an episode has to stay, when nothing is wrong with the disks.
+pub type Obstacle = rule(Stay) | being_written | changed | gone
+
+pub Obstacle is Shown {
+  fn text(self) -> LogLine {
+    match self {
+      :rule(reason) => "it's {reason.text}"
+      :being_written => "it's open for writing"
+      :changed => exchange.Refusal.changed.message
+      :gone => "someone moved or removed it meanwhile"
+    }
+  }
+}
 
 pub data WritersUnknown {}
 
@@ -121,60 +134,84 @@ pub fn if_still_idle(archive: Archive, path: Str) -> Outcome {
   }
 
   // What it says that it has freed is that file's gain, and nothing if the file was kept.
-  claim if succeeds and result is :stored(gain, _) {
+  claim if succeeds and result is :stored(_, gain, _) {
     last exchange.commit returned :stands(is_freed, _)
       and last describe(_, _, _, _) returned judged
-      and gain == if is_freed { judged.gain } else { 0 }
+      and gain == if is_freed { some(judged.gain) } else { none }
   }
 
   // A swap that stands, or that may, is reported as such, with any failure that followed it.
   claim every exchange.commit returned ended {
     succeeds and match ended {
       :stands(_, failure) =>
-        result is :stored(_, reported) and (reported is none) == (failure is none)
+        result is :stored(_, _, reported) and (reported is none) == (failure is none)
       :unknown(_) => result is :unknown(_)
     }
   }
 
   _turn = archive.take_turn()
-  file = archive.fast.open(path) catch io.Error { reason: :missing, .. } { return :passed_over }
-  found = Found { path, metadata: file_details.metadata_of(file) }
-  ledger = archive.load_ledger()
-  holds = archive.load_holds()
-  seen = survey.sighting(file, path, archive.fast) catch io.Error { reason: :missing, .. } {
-    return :passed_over
+  Cleared { file, found, episode, origin, holds, seen } = judge(archive, path) catch Obstacle(why) {
+    return :left(why)
   }
 
-  is_held = held.must_stay(archive, holds, seen) catch io.Error { reason: :missing, .. } {
-    return :passed_over
-  }
-
-  if is_held { return :held }
-
-  now = Clock.now()
-  episode = describe(found, ledger.history_of(seen), ledger.stays_until(seen), now)
-  if choice.reason_to_stay(episode, archive.policy, now) is not none { return :passed_over }
-  if archive.fast.is_open_for_writing(path) else fail WritersUnknown {} { return :passed_over }
-
-  origin = ledger.origin_of(seen)
   exchanged = replace_with_placeholder(archive, found, file, origin, holds, seen) catch e {
     _ = exchange.settle(archive.fast)
     if exchange.is_unchanged(archive.fast, path, found.metadata) {
       // Otherwise our own read would make it look busy, and the next sweep wouldn't try it again.
       file_details.set_metadata(archive.fast, path, accessed: found.metadata.accessed)
     } else if e is store.Refusal(:bad_copy) | io.Error { reason: :missing | :busy, .. } {
-      return :passed_over  // It was edited, cut short or moved during the copy.
+      return :left(:changed)  // It was edited, cut short or moved during the copy.
     }
 
-    if e is exchange.Refusal(:changed) { return :passed_over }
-    if e is HeldMeanwhile(_) { return :held }
+    if e is exchange.Refusal(:changed) { return :left(:changed) }
+    if e is Obstacle(why) { return :left(why) }
     fail e
   }
 
   match exchanged {
-    :stands(is_freed, failure) => :stored(if is_freed { episode.gain } else { 0 }, failure)
+    :stands(is_freed, failure) =>
+      :stored(episode.bytes, if is_freed { episode.gain } else { none }, failure)
     :unknown(failure) => :unknown(failure)
   }
+}
+
+// An episode that may be stored, and what it was judged by.
+data Cleared {
+  file: io.File,
+  found: Found,
+  episode: choice.Episode,
+  origin: Placeholder?,
+  holds: Holds,
+  seen: Sighting,
+}
+
+// Fails with an Obstacle if the episode has to stay. The caller has to have the archive's turn.
+fn judge(archive: Archive, path: Str) -> Cleared {
+  file = archive.fast.open(path) catch io.Error { reason: :missing, .. } { fail Obstacle.gone }
+  found = Found { path, metadata: file_details.metadata_of(file) }
+  ledger = archive.load_ledger()
+  holds = archive.load_holds()
+  seen = survey.sighting(file, path, archive.fast) catch io.Error { reason: :missing, .. } {
+    fail Obstacle.gone
+  }
+
+  is_held = held.must_stay(archive, holds, seen) catch io.Error { reason: :missing, .. } {
+    fail Obstacle.gone
+  }
+
+  if is_held { fail Obstacle.rule(:held) }
+
+  now = Clock.now()
+  episode = describe(found, ledger.history_of(seen), ledger.stays_until(seen), now)
+  if choice.reason_to_stay(episode, archive.policy, now) is some(reason) {
+    fail Obstacle.rule(reason)
+  }
+
+  if archive.fast.is_open_for_writing(path) else fail WritersUnknown {} {
+    fail Obstacle.being_written
+  }
+
+  Cleared { file, found, episode, origin: ledger.origin_of(seen), holds, seen }
 }
 
 // The file is always read in full, so an edit since its recall is stored as a new cut. Only the
@@ -240,6 +277,20 @@ fn replace_with_placeholder(
   }
 
   // No hold can be added during our turn, but a long copy can run into the day that one begins.
-  if held.must_stay(archive, holds, seen) { fail HeldMeanwhile {} }
+  if held.must_stay(archive, holds, seen) { fail Obstacle.rule(:held) }
   exchange.commit(archive.fast, swap, found.metadata)
+}
+
+// Says what came of a swap. Each command has its own words for an episode that's left.
+pub fn report_swap(path: Str, outcome: Outcome) {
+  match outcome {
+    :stored(bytes, _, failure) => {
+      Console.print("stored {show.name(path)} ({show.size(bytes)})")
+      if failure is some(cause) {
+        Log.line("shelve: {path} was stored, but then the fast disk failed: {cause}")
+      }
+    }
+    :unknown(cause) => Log.line("shelve: can't tell whether {path} was stored: {cause}")
+    :left(_) => {}
+  }
 }

@@ -15,11 +15,15 @@ import ./survey { Survey }
 pub type Outcome = done | had_problems | still_full
 
 spec fn freed_so_far() -> Int {
-  stow.if_still_idle.calls.sum(call => if call.result is some(:stored(gain, _)) { gain } else { 0 })
+  stow.if_still_idle.calls.sum(call => if call.result is some(:stored(_, some(gain), _)) {
+    gain
+  } else {
+    0
+  })
 }
 
 spec fn has_met_no_failure() -> Bool {
-  (every stow.if_still_idle returned outcome { outcome is :stored(_, none) | :passed_over | :held })
+  (every stow.if_still_idle returned outcome { outcome is :stored(_, _, none) | :left(_) })
     and every recall.attempt returned outcome { outcome is not :disk_failed }
 }
 
@@ -204,27 +208,25 @@ fn make_room(
       continue
     }
 
+    stow.report_swap(episode.path, outcome)
     match outcome {
-      :stored(gain, failure) => {
-        freed += gain
+      :stored(_, gain, failure) => {
+        freed += gain else 0
         progress.has_swapped = true
-        Console.print("stored {show.name(episode.path)} ({show.size(episode.bytes)})")
-        if failure is some(cause) {
-          Log.line("shelve: {episode.path} was stored, but then the fast disk failed: {cause}")
+        if failure is not none {
           progress.has_disk_failed = true
           break
         }
       }
-      :unknown(cause) => {
-        Log.line("shelve: can't tell whether {episode.path} was stored: {cause}")
+      :unknown(_) => {
         progress.has_disk_failed = true
         break
       }
-      :passed_over => Console.print("left {show.name(episode.path)}: it's in use")
-      :held => {
+      :left(:rule(:held)) => {
         newly_held += 1
         Console.print("left {show.name(episode.path)}: it's held")
       }
+      :left(_) => Console.print("left {show.name(episode.path)}: it's in use")
     }
   }
 
