@@ -1,6 +1,6 @@
 // Decides how much to move, and which episodes.
 import ./history { History, day }
-import ./policy { Policy }
+import ./policy { IdleDays, Policy }
 
 // As in df, space that's reserved for root counts as neither. Less than nothing is available if
 // footage is counted that has no room yet.
@@ -46,15 +46,28 @@ pub table Stay | text: LogLine {
   in_use       | "used lately"
 }
 
-pub fn reason_to_stay(episode: Episode, policy: Policy, now: Moment) -> Stay? {
-  // An episode may move exactly when it's idle, is past any grace period, isn't held, and would
-  // free space.
+// A sweep chooses its own episodes, and `store` takes those that it's asked to.
+pub type Mover = sweep | request
+
+// How many days before it begins a hold stops this mover.
+pub fn Mover.hold_notice(self, policy: Policy) -> IdleDays {
+  if self is :sweep { policy.idle_days } else { 0 }
+}
+
+pub fn reason_to_stay(
+  episode: Episode,
+  policy: Policy,
+  now: Moment,
+  mover: Mover = :sweep,
+) -> Stay? {
+  // An episode may move exactly when it's past any grace period, isn't held and has no other name.
+  // For a sweep, it also has to be idle, and to free space.
   claim (result is none)
-    == (now - episode.last_used >= 24h * policy.idle_days
+    == ((mover is :request
+        or (now - episode.last_used >= 24h * policy.idle_days and episode.gain > 0))
       and (if episode.history is some(past) { now >= past.recalled_at + 24h * past.grace_days })
       and (if episode.stays_until is some(end) { now >= end })
       and episode.bytes >= policy.min_bytes
-      and episode.gain > 0
       and episode.links <= 1
       and not episode.is_held)
 
@@ -62,16 +75,16 @@ pub fn reason_to_stay(episode: Episode, policy: Policy, now: Moment) -> Stay? {
   claim (result == :held) == episode.is_held
 
   if episode.is_held { return :held }
-  if episode.bytes < policy.min_bytes or episode.gain <= 0 { return :small }
+  if episode.bytes < policy.min_bytes or (mover is :sweep and episode.gain <= 0) { return :small }
   if episode.links > 1 { return :linked }  // Its other names would keep its space.
   if episode.history is some(past) and now < past.grace_ends() { return :in_grace }
   if episode.stays_until is some(end) and now < end { return :in_grace }
-  if now - episode.last_used < day * policy.idle_days { return :in_use }
+  if mover is :sweep and now - episode.last_used < day * policy.idle_days { return :in_use }
   none
 }
 
-// Whatever the clock said at its recalls, and whatever the policy is now, an episode can't move
-// until the whole of its new grace period has passed.
+// Whatever the clock said at its recalls, and whatever the policy is now, no command can move an
+// episode until the whole of its new grace period has passed.
 pub proof fn a_recalled_episode_stays(
   episode: Episode,
   before: History?,
@@ -79,11 +92,12 @@ pub proof fn a_recalled_episode_stays(
   policy_then: Policy,
   policy_now: Policy,
   now: Moment,
+  mover: Mover,
 ) {
   require episode.history == history.after_recall(before, recalled_at, policy_then.grace_days)
   require now < recalled_at + 24h * ((before?.grace_days else 0) + policy_then.grace_days)
 
-  claim reason_to_stay(episode, policy_now, now) is not none
+  claim reason_to_stay(episode, policy_now, now, mover) is not none
 }
 
 // When a file was last read or written. A camera with a wrong clock can date a file in the future,

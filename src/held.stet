@@ -6,16 +6,18 @@ import ./holds { Holds }
 import ./ledger { Sighting }
 import ./period { Period }
 import ./placeholder { Placeholder }
+import ./policy { IdleDays }
 import ./store
 import ./survey { Survey }
 
-// Whether a hold on this file, or on a folder above it, forbids storing it at this moment.
-pub fn must_stay(archive: Archive, holds: Holds, file: Sighting) -> Bool {
+// Whether a hold on this file, or on a folder above it, includes today or begins within
+// `notice` days.
+pub fn must_stay(archive: Archive, holds: Holds, file: Sighting, notice: IdleDays) -> Bool {
   claim if succeeds and not result and not holds.all.is_empty() {
     any period.today returned today {
-      lets_go(holds, file, today, archive) and every above in folders_above(file.path) {
+      lets_go(holds, file, today, notice) and every above in folders_above(file.path) {
         any survey.folder_sighting(_, path, _) returned folder {
-          path == above and lets_go(holds, folder, today, archive)
+          path == above and lets_go(holds, folder, today, notice)
         }
       }
     }
@@ -27,20 +29,20 @@ pub fn must_stay(archive: Archive, holds: Holds, file: Sighting) -> Bool {
   for at, above in folders {
     invariant every done in folders[..at] {
       any survey.folder_sighting(_, path, _) returned folder {
-        path == done and lets_go(holds, folder, today, archive)
+        path == done and lets_go(holds, folder, today, notice)
       }
     }
 
     folder = survey.folder_sighting(archive.fast, above)
-    if holds.stop_storing(folder, today, archive.policy.idle_days) { return true }
+    if holds.stop_storing(folder, today, notice) { return true }
   }
 
-  holds.stop_storing(file, today, archive.policy.idle_days)
+  holds.stop_storing(file, today, notice)
 }
 
-spec fn lets_go(holds: Holds, seen: Sighting, today: Date, archive: Archive) -> Bool {
+spec fn lets_go(holds: Holds, seen: Sighting, today: Date, notice: IdleDays) -> Bool {
   every hold in holds.all {
-    not (hold.is_on(seen) and hold.period.stops_storing(today, archive.policy.idle_days))
+    not (hold.is_on(seen) and hold.period.stops_storing(today, notice))
   }
 }
 

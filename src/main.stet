@@ -12,14 +12,17 @@ import ./exchange
 import ./period { Period }
 import ./policy { Policy }
 import ./recall
+import ./request
+import ./reserve
 import ./stow
 import ./sweep
 
 // The rules are claimed on the functions in these lists, so no other code may go around them.
 claim never uses exchange.commit except [stow.replace_with_placeholder, recall.replace_with_footage]
-claim never uses stow.replace_with_placeholder except [stow.if_still_idle]
-claim never uses stow.if_still_idle except [sweep.run]
+claim never uses stow.replace_with_placeholder except [stow.attempt]
+claim never uses stow.attempt except [sweep.run, request.run]
 claim never uses sweep.run except [run_sweep]
+claim never uses request.run except [run_store]
 claim never uses recall.replace_with_footage except [recall.if_placeholder]
 claim never uses archive.Archive.save_ledger except [sweep.take_stock, recall.replace_with_footage]
 
@@ -29,6 +32,7 @@ data Options { fast: cli.File, slow: cli.File, command: Subcommand }
 type Subcommand =
   | init(Policy)              // pair the two folders, and save the settings
   | sweep(Sweep)              // recall what's held, and store idle episodes if the disk is too full
+  | store(paths: Paths)       // store these episodes now, or all those in these folders
   | recall(paths: Paths)      // bring back these placeholders, or all those in these folders
   | audit(Audit)              // find unreferenced footage, and placeholders that lead nowhere
   | hold(paths: Paths, Days)  // keep these files or folders on the fast disk
@@ -137,6 +141,25 @@ fn path_in_archive(fast: Path, typed: Path) -> Text {
   below.trim_suffix("/")
 }
 
+fn run_store(fast: Path, slow: Path, paths: [cli.File]) -> u8 {
+  opened = archive.open(fast, slow)
+  var progress = request.Progress {}
+  for typed in paths {
+    if progress.has_disk_failed { break }
+    request.run(opened, path_in_archive(fast, typed.path()), edit progress) catch e {
+      Log.line("shelve: can't store {typed}: {e}")
+      progress.had_problems = true
+    }
+  }
+
+  reserve.refill(opened.fast) catch e {
+    Log.line("shelve: {e}")
+    progress.had_problems = true
+  }
+
+  if progress.had_problems or progress.has_disk_failed { exit_problems } else { 0 }
+}
+
 fn run_recall(fast: Path, slow: Path, paths: [cli.File]) -> u8 {
   opened = archive.open(fast, slow)
   var exit_code: u8 = 0
@@ -219,6 +242,7 @@ fn run(fast: Path, slow: Path, command: Subcommand) -> u8 {
     :sweep(Sweep { dry_run, interval: none }) => run_sweep(fast, slow, dry_run)
     :sweep(Sweep { dry_run, interval: some(interval) }) =>
       keep_sweeping(fast, slow, dry_run, interval)
+    :store(paths) => run_store(fast, slow, paths)
     :recall(paths) => run_recall(fast, slow, paths)
     :audit(options) => if audit.run(archive.open(fast, slow), options.deep) {
       0

@@ -38,7 +38,7 @@ pub fn Period.includes(self, day: Date) -> Bool {
   @first_day() <= day.day_number() <= @last_day()
 }
 
-// Whether it stops a sweep on this day from storing what it covers.
+// Whether it stops what it covers from being stored on this day. `store` has no idle days.
 pub fn Period.stops_storing(self, day: Date, idle_days: IdleDays) -> Bool {
   // Nothing is stored that's held today, or will be within the idle days.
   claim every later: Date {

@@ -3,7 +3,7 @@ import file_details
 import io
 import ./archive { Archive }
 import ./birth
-import ./choice { Stay }
+import ./choice { Mover, Stay }
 import ./exchange
 import ./fingerprint
 import ./held
@@ -91,11 +91,12 @@ spec fn is_recent(date: Moment, days: IdleDays, now: Moment) -> Bool {
 }
 
 // Hours may have passed since the episode was chosen, so it's judged again.
-pub fn if_still_idle(archive: Archive, path: Str) -> Outcome {
+pub fn attempt(archive: Archive, path: Str, mover: Mover) -> Outcome {
   // Nothing is replaced unless the rules let it move, by the history that the ledger has for it.
-  claim before replace_with_placeholder(_, _, _, _, _, _) {
-    any choice.reason_to_stay(judged, policy, at) returned reason {
+  claim before replace_with_placeholder(_, _, _, _, _, _, _) {
+    any choice.reason_to_stay(judged, policy, at, by) returned reason {
       reason is none
+        and by == mover
         and policy == archive.policy
         and Clock.now returned at
         and judged.path == path
@@ -109,27 +110,29 @@ pub fn if_still_idle(archive: Archive, path: Str) -> Outcome {
     }
   }
 
-  // So by its own dates, nobody has watched or edited that file within the idle days.
-  claim before replace_with_placeholder(_, found, file, _, _, _) {
+  // So in a sweep, by that file's own dates, nobody has watched or edited it within the idle days.
+  claim before replace_with_placeholder(_, found, file, _, _, _, _) {
     found.path == path
       and any io.Folder.open(_, name) returned opened { name == path and opened.name == file.name }
       and any file_details.metadata_of<io.File>(asked) returned metadata {
         asked.name == file.name and metadata == found.metadata
       }
-      and any Clock.now returned now {
-        not is_recent(found.metadata.accessed.moment(), archive.policy.idle_days, now)
-          and not is_recent(found.metadata.modified.moment(), archive.policy.idle_days, now)
-      }
+      and (mover is :request
+        or any Clock.now returned now {
+          not is_recent(found.metadata.accessed.moment(), archive.policy.idle_days, now)
+            and not is_recent(found.metadata.modified.moment(), archive.policy.idle_days, now)
+        })
   }
 
   // It's judged by the holds that are saved, so nothing is replaced if they can't be read.
-  claim before replace_with_placeholder(_, _, _, _, holds, seen) {
-    survey.sighting(_, path) returned seen
+  claim before replace_with_placeholder(_, _, _, _, holds, seen, by) {
+    by == mover
+      and survey.sighting(_, path) returned seen
       and any Archive.load_holds(_) returned loaded { identical(loaded, holds) }
   }
 
   // Nor is a file replaced if it may be open for writing.
-  claim before replace_with_placeholder(_, _, _, _, _, _) {
+  claim before replace_with_placeholder(_, _, _, _, _, _, _) {
     io.Folder.is_open_for_writing(_, path) returned some(false)
   }
 
@@ -150,11 +153,13 @@ pub fn if_still_idle(archive: Archive, path: Str) -> Outcome {
   }
 
   _turn = archive.take_turn()
-  Cleared { file, found, episode, origin, holds, seen } = judge(archive, path) catch Obstacle(why) {
+  Cleared { file, found, episode, origin, holds, seen } = judge(
+    archive, path, mover,
+  ) catch Obstacle(why) {
     return :left(why)
   }
 
-  exchanged = replace_with_placeholder(archive, found, file, origin, holds, seen) catch e {
+  exchanged = replace_with_placeholder(archive, found, file, origin, holds, seen, mover) catch e {
     _ = exchange.settle(archive.fast)
     if exchange.is_unchanged(archive.fast, path, found.metadata) {
       // Otherwise our own read would make it look busy, and the next sweep wouldn't try it again.
@@ -186,7 +191,7 @@ data Cleared {
 }
 
 // Fails with an Obstacle if the episode has to stay. The caller has to have the archive's turn.
-fn judge(archive: Archive, path: Str) -> Cleared {
+fn judge(archive: Archive, path: Str, mover: Mover) -> Cleared {
   file = archive.fast.open(path) catch io.Error { reason: :missing, .. } { fail Obstacle.gone }
   found = Found { path, metadata: file_details.metadata_of(file) }
   ledger = archive.load_ledger()
@@ -195,7 +200,8 @@ fn judge(archive: Archive, path: Str) -> Cleared {
     fail Obstacle.gone
   }
 
-  is_held = held.must_stay(archive, holds, seen) catch io.Error { reason: :missing, .. } {
+  notice = mover.hold_notice(archive.policy)
+  is_held = held.must_stay(archive, holds, seen, notice) catch io.Error { reason: :missing, .. } {
     fail Obstacle.gone
   }
 
@@ -203,7 +209,7 @@ fn judge(archive: Archive, path: Str) -> Cleared {
 
   now = Clock.now()
   episode = describe(found, ledger.history_of(seen), ledger.stays_until(seen), now)
-  if choice.reason_to_stay(episode, archive.policy, now) is some(reason) {
+  if choice.reason_to_stay(episode, archive.policy, now, mover) is some(reason) {
     fail Obstacle.rule(reason)
   }
 
@@ -223,6 +229,7 @@ fn replace_with_placeholder(
   origin: Placeholder?,
   holds: Holds,
   seen: Sighting,
+  mover: Mover,
 ) -> exchange.Outcome {
   // The swap that gives footage up is for the very footage that the store has verified.
   claim before exchange.commit(_, swap, _) {
@@ -242,7 +249,8 @@ fn replace_with_placeholder(
 
   // After the copy, those holds still let it go.
   claim before exchange.commit(_, _, _) {
-    last held.must_stay(_, asked, judged) returned false
+    last held.must_stay(_, asked, judged, notice) returned false
+      and (mover is :request or notice == archive.policy.idle_days)
       and identical(asked, holds)
       and judged == seen
       and after store.keep returned _ { held.must_stay returned false }
@@ -277,7 +285,10 @@ fn replace_with_placeholder(
   }
 
   // No hold can be added during our turn, but a long copy can run into the day that one begins.
-  if held.must_stay(archive, holds, seen) { fail Obstacle.rule(:held) }
+  if held.must_stay(archive, holds, seen, mover.hold_notice(archive.policy)) {
+    fail Obstacle.rule(:held)
+  }
+
   exchange.commit(archive.fast, swap, found.metadata)
 }
 

@@ -12,6 +12,9 @@ pub data Found { path: Text, metadata: Metadata }
 
 pub fn Found.may_be_placeholder(self) -> Bool { @metadata.size <= placeholder.max_bytes }
 
+// Hidden files belong to other programs, such as a transfer that's under way.
+pub fn is_hidden(path: Str) -> Bool { "/{path}".contains("/.") }
+
 // A file that's large enough to move isn't read, since that would make it look used.
 pub fn Found.read_placeholder(self, archive: Archive) -> placeholder.Reading {
   if @metadata.size >= archive.policy.min_bytes { return :other_file }

@@ -15,7 +15,7 @@ import ./survey { Survey }
 pub type Outcome = done | had_problems | still_full
 
 spec fn freed_so_far() -> Int {
-  stow.if_still_idle.calls.sum(call => if call.result is some(:stored(_, some(gain), _)) {
+  stow.attempt.calls.sum(call => if call.result is some(:stored(_, some(gain), _)) {
     gain
   } else {
     0
@@ -23,7 +23,7 @@ spec fn freed_so_far() -> Int {
 }
 
 spec fn has_met_no_failure() -> Bool {
-  (every stow.if_still_idle returned outcome { outcome is :stored(_, _, none) | :left(_) })
+  (every stow.attempt returned outcome { outcome is :stored(_, _, none) | :left(_) })
     and every recall.attempt returned outcome { outcome is not :disk_failed }
 }
 
@@ -40,22 +40,23 @@ spec fn is_back(path: Str) -> Bool {
 
 pub fn run(archive: Archive, usage: Usage, is_dry_run: Bool) -> Outcome {
   // A dry run moves nothing, and nothing is stored from a disk that isn't over its high mark.
-  claim if is_dry_run {
-    stow.if_still_idle never called and recall.attempt never called
-  }
+  claim if is_dry_run { stow.attempt never called and recall.attempt never called }
 
-  claim before stow.if_still_idle(_, _) {
+  claim before stow.attempt(_, _, _) {
     used_with_held(usage) * 100 > archive.policy.high * (usage.used + usage.available)
   }
 
+  // It only stores what's idle.
+  claim before stow.attempt(_, _, mover) { mover is :sweep }
+
   // It only stores another while the disk, less what has been freed, is above the low mark.
-  claim before stow.if_still_idle(_, _) {
+  claim before stow.attempt(_, _, _) {
     (used_with_held(usage) - freed_so_far()) * 100
       > archive.policy.low * (usage.used + usage.available)
   }
 
   // Once the disk has failed after a swap, it starts no other move, and doesn't end well.
-  claim before stow.if_still_idle(_, _) { has_met_no_failure() }
+  claim before stow.attempt(_, _, _) { has_met_no_failure() }
   claim before recall.attempt(_, _) { has_met_no_failure() }
   claim if not has_met_no_failure() { succeeds and result is :had_problems }
 
@@ -167,10 +168,11 @@ fn make_room(
   is_dry_run: Bool,
   edit progress: Progress,
 ) -> Int {
-  claim if is_dry_run { stow.if_still_idle never called } else { result == freed_so_far() }
+  claim if is_dry_run { stow.attempt never called } else { result == freed_so_far() }
   claim result >= 0
-  claim before stow.if_still_idle(_, _) {
-    usage.used * 100 > archive.policy.high * (usage.used + usage.available)
+  claim before stow.attempt(_, _, mover) {
+    mover is :sweep
+      and usage.used * 100 > archive.policy.high * (usage.used + usage.available)
       and (usage.used - freed_so_far()) * 100 > archive.policy.low * (usage.used + usage.available)
       and has_met_no_failure()
   }
@@ -202,7 +204,7 @@ fn make_room(
       continue
     }
 
-    outcome = stow.if_still_idle(archive, episode.path) catch e {
+    outcome = stow.attempt(archive, episode.path, :sweep) catch e {
       Log.line("shelve: can't store {episode.path}: {e}")
       progress.had_problems = true
       continue
@@ -276,11 +278,10 @@ fn take_stock(archive: Archive, is_dry_run: Bool) -> Stock {
     archive.save_holds(taken.holds) catch io.Error { reason: :full, .. } {}
   }
 
-  // Hidden files belong to other programs, such as a transfer that's under way. A disk that's
-  // mounted inside the fast folder has space of its own.
+  // A disk that's mounted inside the fast folder has space of its own.
   device = file_details.metadata_of(archive.fast).device
   var episodes = found.files
-    .filter(file => file.metadata.device == device and not "/{file.path}".contains("/."))
+    .filter(file => file.metadata.device == device and not survey.is_hidden(file.path))
     .map(file => {
       seen = sightings.get(file.path) else return stow.describe(file, none, none, now)
       stow.describe(file, ledger.history_of(seen), followed.stays_until(seen), now)

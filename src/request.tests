@@ -1,0 +1,182 @@
+import file_details
+import io
+import system { FileTime }
+import server/scenarios {
+  CommandResult, main_host, read_file, read_file_bytes, remove_file, write_file,
+}
+import ./scenes {
+  book, by_hand, contents_of, cut, footage_at, in_days, is_placeholder, move, overfill, pass_days,
+  pass_until_midnight, save, shelve, stored_path, sweep_all, watch, with_archive,
+}
+
+// Both have just arrived, and the disk is nearly empty.
+fn with_series(story: fn(), dd_takes: Duration = 0s) {
+  with_archive(dd_takes: dd_takes, story: () => {
+    save("s1/a", cut("a"))
+    save("s1/b", cut("b", 20))
+    story()
+  })
+}
+
+const stored_a = "stored s1/a (10.0 kB)\n"
+const stored_b = "stored s1/b (20.0 kB)\n"
+
+// Storing s1/a fails for this reason, and s1/b goes ahead.
+fn expect_refused(reason: Str) {
+  before = contents_of("s1/a")
+  result = shelve("store fast/s1/a fast/s1/b")
+  expect result.exit_code == 1 and result.stdout == stored_b and contents_of("s1/a") == before
+  expect result.stderr.lines().size == 1 and result.stderr.ends_with("s1/a: {reason}\n")
+}
+
+fn mount(folder: Str) {
+  main_host().edit_disk(disk => {
+    disk.folders["fast/{folder}"] = true
+    disk.mount("fast/{folder}")
+  })
+}
+
+test "named episodes are stored in the order given, however full the disk is and whatever their dates"
+    with scenarios {
+  with_series(() => {
+    if each(false, true) { overfill() }
+    watch("s1/a")
+    future = FileTime.from_seconds(4_000_000_000)
+    by_hand(() => file_details.set_times("fast/s1/b", future, future))
+    expect shelve("store fast/s1/b fast/s1/a fast/s1/b")
+      == CommandResult { stdout: stored_b + stored_a + "s1/b is already in storage\n" }
+
+    expect is_placeholder("s1/a") and is_placeholder("s1/b")
+    expect shelve("recall fast/s1").exit_code == 0 and contents_of("s1/b") == cut("b", 20)
+  })
+}
+
+test "its placeholder is the same as a sweep's" with scenarios {
+  with_series(() => {
+    expect shelve("store fast/s1/a").exit_code == 0
+    first = contents_of("s1/a")
+    expect shelve("recall fast/s1/a").exit_code == 0
+    pass_days(30)
+    expect sweep_all().stdout.contains(stored_a) and contents_of("s1/a") == first
+  })
+}
+
+test "any placeholder is already in storage" with scenarios {
+  with_series(() => {
+    expect shelve("store fast/s1/a").exit_code == 0
+    move("s1/a", "s1/.hidden")
+    save("damaged", "shelve placeholder: this")
+    expect shelve("store fast/s1/.hidden fast/damaged") == CommandResult {
+      stdout: "s1/.hidden is already in storage\ndamaged is already in storage\n",
+    }
+  })
+}
+
+test "a file that's too small, hidden or on another disk is not an episode" with scenarios {
+  with_series(() => {
+    mount("usb")
+    (path, bytes, reason) = each(
+      ("s1/promo", 4999, "too small"),
+      ("s1/empty", 0, "too small"),
+      (".c", 5000, "hidden"),
+      ("s1/.incoming/c", 5000, "hidden"),
+      ("usb/c", 5000, "on another disk"),
+    )
+
+    save(path, "c".repeat(bytes))
+    expect shelve("store fast/{path} fast/s1/a") == CommandResult {
+      exit_code: 1,
+      stdout: stored_a,
+      stderr: "shelve: can't store fast/{path}: not an episode: it's {reason}\n",
+    }
+
+    expect not is_placeholder(path)
+  })
+}
+
+test "a path that's missing, or not among the episodes, doesn't stop the others" with scenarios {
+  with_series(() => {
+    write_file("spare/c", cut("c"))
+    by_hand(() => file_details.make_symlink("../spare/c", "fast/link"))
+    path = each("fast/s9", "spare/c", "fast/link", "fast/../spare/c", "fast/.shelve/reserve")
+    result = shelve("store {path} fast/s1/a")
+    expect result.exit_code == 1 and result.stdout == stored_a
+    expect result.stderr.starts_with("shelve: can't store {path}: ")
+    expect read_file("spare/c") == cut("c")
+  })
+}
+
+test "an episode that's open for writing or hard-linked is reported" with scenarios {
+  with_series(() => by_hand(() => if each(false, true) {
+    _editor = io.open_to_write("fast/s1/a")
+    expect_refused("it's open for writing")
+  } else {
+    file_details.make_hard_link("fast/s1/a", "fast/second-name")
+    expect_refused("it's hard-linked")
+  }))
+}
+
+test "so is one in its grace period, and after that its new cut is stored" with scenarios {
+  with_series(() => {
+    expect shelve("store fast/s1/a").exit_code == 0 and shelve("recall fast/s1/a").exit_code == 0
+    pass_days(29)
+    by_hand(() => io.save("fast/s1/a", cut("e")))
+    expect_refused("it's in a grace period")
+
+    pass_days(1)
+    expect shelve("store fast/s1/a") == CommandResult { stdout: stored_a }
+    expect footage_at("s1/a") == cut("e") and read_file(stored_path(cut("a"))) == cut("a")
+    expect shelve("recall fast/s1/a").stdout.ends_with("60 days\n")
+  })
+}
+
+test "so is one that's held today" with scenarios {
+  with_series(() => {
+    book("fast/s1/a --until {in_days(0)}")
+    expect_refused("it's held")
+    pass_days(1)
+    expect shelve("store fast/s1/a") == CommandResult { stdout: stored_a }
+  })
+}
+
+test "or whose hold begins during the copy" with scenarios {
+  with_series(dd_takes: 2s, story: () => {
+    book("fast/s1/a --from {in_days(1)} --forever")
+    pass_until_midnight(less: 1s)
+    expect_refused("it's held")
+    expect read_file(stored_path(cut("a"))) is not none
+  })
+}
+
+test "a hold that begins tomorrow goes with the placeholder, and a sweep then recalls it"
+    with scenarios {
+  with_series(() => {
+    book("fast/s1/a --from {in_days(1)} --forever")
+    expect shelve("store fast/s1/a") == CommandResult { stdout: stored_a }
+    move("s1/a", "z")
+    pass_days(1)
+    expect shelve("sweep").exit_code == 0 and contents_of("z") == cut("a")
+  })
+}
+
+test "nothing is stored without the recall history or the holds" with scenarios {
+  with_series(() => {
+    book("fast/s1/b --forever")
+    state = each(".shelve/recalls.json", ".shelve/holds.json")
+    if each(false, true) { save(state, "") } else { remove_file("fast/{state}") }
+    result = shelve("store fast/s1/a")
+    expect result.exit_code == 1 and result.stderr.contains(state) and not is_placeholder("s1/a")
+  })
+}
+
+test "it works on a fast disk with no space at all, and holds some back again" with scenarios {
+  with_archive(() => {
+    // The simulated disks share their space, so this uses footage that's stored already.
+    save("large", cut("a", 300))
+    expect shelve("store fast/large").exit_code == 0 and shelve("recall fast").exit_code == 0
+    pass_days(30)
+    main_host().edit_disk(disk => { disk.free_bytes = 0 })
+    expect shelve("store fast/large") == CommandResult { stdout: "stored large (300.0 kB)\n" }
+    expect read_file_bytes("fast/.shelve/reserve") is not none
+  })
+}
