@@ -2,6 +2,7 @@
 // however empty the fast disk is.
 import file_details
 import ./archive { Archive }
+import ./policy { Policy }
 import ./show
 import ./stow
 import ./survey { Found }
@@ -22,38 +23,70 @@ pub data Progress {
   has_disk_failed: Bool = false,  // after a swap, which ends the moves
 }
 
-// Stores the episode at `path`.
+// Stores the episode at `path`, or all those below it.
 pub fn run(archive: Archive, path: Str, edit progress: Progress) {
-  if is_in_storage(archive, path) {
-    Console.print("{show.name(path)} is already in storage")
-    return
+  match examine(archive, path) {
+    :in_storage => Console.print("{show.name(path)} is already in storage")
+    :episode => store_one(archive, path, edit progress)
+    :folder => store_folder(archive, path, edit progress)
+  }
+}
+
+fn store_folder(archive: Archive, folder: Str, edit progress: Progress) {
+  for path in episodes_below(archive, folder, edit progress) {
+    store_one(archive, path, edit progress) catch e {
+      Log.line("shelve: can't store {path}: {e}")
+      progress.had_problems = true
+    }
+
+    if progress.has_disk_failed { return }
+  }
+}
+
+type Named = in_storage | episode | folder
+
+// This takes the turn, since a placeholder may yet be swapped back until its move is settled.
+fn examine(archive: Archive, path: Str) -> Named {
+  _turn = archive.take_turn()
+  metadata =
+    file_details.metadata_in(archive.fast, path) else fail archive.fast.error(path, :missing)
+  found = Found { path, metadata }
+  if metadata.kind is :file and found.read_placeholder(archive) is not :other_file {
+    return :in_storage
   }
 
   device = file_details.metadata_of(archive.fast).device
-  if why_not_stored(archive, look_at(archive, path), device) is some(reason) { fail reason }
-  store_one(archive, path, edit progress)
+  if reason_to_pass_over(found, device, archive.policy) is some(reason) { fail reason }
+  if metadata.kind is :folder { :folder } else { :episode }
 }
 
-fn look_at(archive: Archive, path: Str) -> Found {
-  metadata =
-    file_details.metadata_in(archive.fast, path) else fail archive.fast.error(path, :missing)
-
-  Found { path, metadata }
-}
-
-// This takes the turn, since a placeholder may yet be swapped back until its move is settled.
-fn is_in_storage(archive: Archive, path: Str) -> Bool {
+// Lists them by path, and reports what can't be read.
+fn episodes_below(archive: Archive, folder: Str, edit progress: Progress) -> List<Text> {
   _turn = archive.take_turn()
-  found = look_at(archive, path)
-  found.metadata.kind is :file and found.read_placeholder(archive) is not :other_file
+  device = file_details.metadata_of(archive.fast).device
+  found = survey.below_where(archive.fast, folder, path => {
+    if survey.is_hidden(path) { return false }
+
+    // If the folder can't be looked at, the survey will say so.
+    metadata = file_details.metadata_in(archive.fast, path) catch _ { none }
+    metadata is none or metadata?.device == device
+  })
+
+  for problem in found.problems { Log.line("shelve: {problem}") }
+  if not found.problems.is_empty() { progress.had_problems = true }
+  found.files
+    .filter(file => reason_to_pass_over(file, device, archive.policy) is none)
+    .map(file => file.path)
+    .sorted()
 }
 
 // `device` is the fast disk's.
-fn why_not_stored(archive: Archive, found: Found, device: Int) -> NotAnEpisode? {
+fn reason_to_pass_over(found: Found, device: Int, policy: Policy) -> NotAnEpisode? {
   if survey.is_hidden(found.path) { return :hidden }
   if found.metadata.device != device { return :other_disk }
+  if found.metadata.kind is :folder { return none }
   if found.metadata.kind is not :file { return :special_file }
-  if found.metadata.size < archive.policy.min_bytes { :small } else { none }
+  if found.metadata.size < policy.min_bytes { :small } else { none }
 }
 
 fn store_one(archive: Archive, path: Str, edit progress: Progress) {

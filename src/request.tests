@@ -180,3 +180,72 @@ test "it works on a fast disk with no space at all, and holds some back again" w
     expect read_file_bytes("fast/.shelve/reserve") is not none
   })
 }
+
+test "a folder's episodes go by path, at any depth, and nothing beside it moves" with scenarios {
+  with_archive(() => {
+    inside = ["s1/a-b", "s1/a.mxf", "s1/a/z", "s1/b"]
+    beside = ["s1.mxf", "s10/a", "other/s1/a"]
+    for path in inside.reversed() + beside { save(path, cut("a", 5)) }
+    expect shelve("store {each("fast/s1", "fast/s1/", "fast/s10/../s1")}")
+      == CommandResult { stdout: inside.map(path => "stored {path} (5.0 kB)\n").join("") }
+    expect inside.all(path => is_placeholder(path)) and not beside.any(path => is_placeholder(path))
+
+    expect shelve("store fast").stdout.count("stored ") == 3
+    expect shelve("store fast") == CommandResult {}
+  })
+}
+
+test "below a folder, it silently passes over whatever isn't an episode" with scenarios {
+  with_series(() => {
+    expect shelve("store fast/s1/a").exit_code == 0
+    mount("s1/usb")
+    others = ["s1/.c", "s1/.incoming/c", "s1/usb/c", "s2/c"]
+    for path in others { save(path, cut("c")) }
+    save("s1/promo", cut("p", 4))
+    by_hand(() => {
+      file_details.make_symlink("../s2/c", "fast/s1/link")
+      file_details.make_symlink("../s2", "fast/s1/linked-folder")
+      if each(false, true) {
+        for folder in [".incoming", "usb"] { file_details.chmod("fast/s1/{folder}", 0) }
+      }
+    })
+
+    expect shelve("store fast/s1") == CommandResult { stdout: stored_b }
+    expect others.all(path => contents_of(path) == cut("c")) and not is_placeholder("s1/promo")
+  })
+}
+
+test "a folder that's named is refused if it's hidden or on another disk" with scenarios {
+  with_archive(() => {
+    mount("usb")
+    folder = each("usb", ".incoming")
+    save("{folder}/c", cut("c"))
+    result = shelve("store fast/{folder}")
+    expect result.exit_code == 1 and result.stderr.contains("not an episode")
+    expect not is_placeholder("{folder}/c")
+  })
+}
+
+test "a link that's named is followed, as it is by recall" with scenarios {
+  with_series(() => {
+    by_hand(() => file_details.make_symlink("s1", "fast/latest"))
+    expect shelve("store fast/latest") == CommandResult { stdout: stored_a + stored_b }
+  })
+}
+
+test "what has to stay in a folder is reported, and the rest go ahead" with scenarios {
+  with_series(() => {
+    save("s1/0/c", cut("c"))
+    match each(0..4) {
+      0 => book("fast/s1/0 --forever")
+      1 => expect shelve("store fast/s1/0").exit_code == 0 and shelve("recall fast").exit_code == 0
+      2 => by_hand(() => file_details.chmod("fast/s1/0/c", 0))
+      else => by_hand(() => file_details.chmod("fast/s1/0", 0))
+    }
+
+    result = shelve("store fast/s1")
+    expect result.exit_code == 1 and result.stdout == stored_a + stored_b
+    expect result.stderr.lines().size == 1 and result.stderr.contains("s1/0")
+    expect contents_of("s1/0/c") == cut("c")
+  })
+}

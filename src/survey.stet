@@ -37,17 +37,18 @@ pub data Survey {
 
 // Lists the regular files below `folder`, by name. "" is the top.
 pub fn below(fast: io.Folder, folder: Str = "") -> Survey {
+  below_where(fast, folder, path => path != archive.state_folder)
+}
+
+// Like `below`, but it only enters the folders whose paths `enter` accepts.
+pub fn below_where(fast: io.Folder, folder: Str, enter: fn(Str) -> Bool) -> Survey {
   prefix = if folder == "" { "" } else { "{folder}/" }
   var survey = Survey {}
-  entries = fast.walk(
-    folder,
-    enter: name => prefix + name != archive.state_folder,
-    on_failure: (name, problem) => {
-      // ext4 has this at the top of each disk. Only root can read it, so no editor's file is there.
-      is_for_root = prefix + name == "lost+found" and problem.reason is :denied
-      if not is_for_root { survey.problems.push(problem) }
-    },
-  )
+  entries = fast.walk(folder, enter: name => enter(prefix + name), on_failure: (name, problem) => {
+    // ext4 has this at the top of each disk. Only root can read it, so no editor's file is there.
+    is_for_root = prefix + name == "lost+found" and problem.reason is :denied
+    if not is_for_root { survey.problems.push(problem) }
+  })
 
   survey.folder_inodes[folder] = fast.stat(folder)?.inode else fail fast.error(folder, :missing)
   for entry in entries {
