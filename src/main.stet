@@ -30,14 +30,14 @@ claim never uses archive.Archive.save_ledger except [sweep.take_stock, recall.re
 data Options { fast: cli.File, slow: cli.File, command: Subcommand }
 
 type Subcommand =
-  | init(Policy)              // pair the two folders, and save the settings
-  | sweep(Sweep)              // recall what's held, and store idle episodes if the disk is too full
-  | store(paths: Paths)       // store these episodes now, or all those in these folders
-  | recall(paths: Paths)      // bring back these placeholders, or all those in these folders
-  | audit(Audit)              // find unreferenced footage, and placeholders that lead nowhere
+  | init(Policy)  // pair the two folders, and save the settings
+  | sweep(Sweep)  // recall what's held, and store idle episodes if the disk is too full
+  | store(paths: Paths, Store)  // store these episodes now, or all those in these folders
+  | recall(paths: Paths)  // bring back these placeholders, or all those in these folders
+  | audit(Audit)  // find unreferenced footage, and placeholders that lead nowhere
   | hold(paths: Paths, Days)  // keep these files or folders on the fast disk
-  | release(paths: Paths)     // remove the holds that were put on these files or folders
-  | holds                     // list the holds, and whether each is ready
+  | release(paths: Paths)  // remove the holds that were put on these files or folders
+  | holds  // list the holds, and whether each is ready
 
 type Paths = List<cli.File> where it.size > 0
 
@@ -49,6 +49,10 @@ data Sweep {
 type Interval = Duration where it > 0s, "has to be more than 0s"
 
 Sweep is cli.Cli { interval as "--every TIME" }
+
+data Store {
+  dry_run: Bool,  // only say what would move
+}
 
 data Audit {
   deep: Bool,  // also read each placeholder's footage, and check its digest
@@ -141,9 +145,9 @@ fn path_in_archive(fast: Path, typed: Path) -> Text {
   below.trim_suffix("/")
 }
 
-fn run_store(fast: Path, slow: Path, paths: [cli.File]) -> u8 {
+fn run_store(fast: Path, slow: Path, paths: [cli.File], is_dry_run: Bool) -> u8 {
   opened = archive.open(fast, slow)
-  var progress = request.Progress {}
+  var progress = request.Progress { is_dry_run }
   for typed in paths {
     if progress.has_disk_failed { break }
     request.run(opened, path_in_archive(fast, typed.path()), edit progress) catch e {
@@ -152,9 +156,11 @@ fn run_store(fast: Path, slow: Path, paths: [cli.File]) -> u8 {
     }
   }
 
-  reserve.refill(opened.fast) catch e {
-    Log.line("shelve: {e}")
-    progress.had_problems = true
+  if not is_dry_run {
+    reserve.refill(opened.fast) catch e {
+      Log.line("shelve: {e}")
+      progress.had_problems = true
+    }
   }
 
   if progress.had_problems or progress.has_disk_failed { exit_problems } else { 0 }
@@ -242,7 +248,7 @@ fn run(fast: Path, slow: Path, command: Subcommand) -> u8 {
     :sweep(Sweep { dry_run, interval: none }) => run_sweep(fast, slow, dry_run)
     :sweep(Sweep { dry_run, interval: some(interval) }) =>
       keep_sweeping(fast, slow, dry_run, interval)
-    :store(paths) => run_store(fast, slow, paths)
+    :store(paths, options) => run_store(fast, slow, paths, options.dry_run)
     :recall(paths) => run_recall(fast, slow, paths)
     :audit(options) => if audit.run(archive.open(fast, slow), options.deep) {
       0

@@ -19,13 +19,17 @@ pub NotAnEpisode is Shown {
 }
 
 pub data Progress {
+  is_dry_run: Bool,
   had_problems: Bool = false,
   has_disk_failed: Bool = false,  // after a swap, which ends the moves
+  listed: Set<Text> = Set(),      // what a dry run would have stored by now
+  promised: Int = 0,              // the room that those would take on the slow disk
 }
 
 // Stores the episode at `path`, or all those below it.
 pub fn run(archive: Archive, path: Str, edit progress: Progress) {
-  match examine(archive, path) {
+  named = if progress.listed.has(path) { Named.in_storage } else { examine(archive, path) }
+  match named {
     :in_storage => Console.print("{show.name(path)} is already in storage")
     :episode => store_one(archive, path, edit progress)
     :folder => store_folder(archive, path, edit progress)
@@ -90,6 +94,14 @@ fn reason_to_pass_over(found: Found, device: Int, policy: Policy) -> NotAnEpisod
 }
 
 fn store_one(archive: Archive, path: Str, edit progress: Progress) {
+  if progress.is_dry_run {
+    if progress.listed.has(path) { return }
+    bytes = stow.foresee(archive, path, edit progress.promised)
+    progress.listed.add(path)
+    Console.print("would store {show.name(path)} ({show.size(bytes)})")
+    return
+  }
+
   outcome = stow.attempt(archive, path, :request)
   stow.report_swap(path, outcome)
   match outcome {

@@ -6,7 +6,7 @@ import server/scenarios {
 }
 import ./scenes {
   book, by_hand, contents_of, cut, footage_at, in_days, is_placeholder, move, overfill, pass_days,
-  pass_until_midnight, save, shelve, stored_path, sweep_all, watch, with_archive,
+  pass_until_midnight, save, shelve, stored_path, sweep_all, watch, with_archive, with_disks,
 }
 
 // Both have just arrived, and the disk is nearly empty.
@@ -21,10 +21,30 @@ fn with_series(story: fn(), dd_takes: Duration = 0s) {
 const stored_a = "stored s1/a (10.0 kB)\n"
 const stored_b = "stored s1/b (20.0 kB)\n"
 
+// The simulated disk keeps a removed file for a while, under a name that no real file can have.
+fn all_files() -> Map<Text, List<u8>> {
+  var files = main_host().edit_disk(disk => disk.files)
+  files.retain((path, _) => not path.has(0))
+  files
+}
+
+// Runs `store` after a dry run, which has to foresee all that it prints, and change nothing.
+fn store_as_foreseen(paths: Str) -> CommandResult {
+  before = all_files()
+  foreseen = shelve("store {paths} --dry-run")
+  expect all_files() == before
+
+  result = shelve("store {paths}")
+  expect foreseen
+    == CommandResult { ..result, stdout: result.stdout.replace("stored ", "would store ") }
+  result
+}
+
 // Storing s1/a fails for this reason, and s1/b goes ahead.
-fn expect_refused(reason: Str) {
+fn expect_refused(reason: Str, is_foreseen: Bool = true) {
   before = contents_of("s1/a")
-  result = shelve("store fast/s1/a fast/s1/b")
+  paths = each("fast/s1/a fast/s1/b", "fast/s1")
+  result = if is_foreseen { store_as_foreseen(paths) } else { shelve("store {paths}") }
   expect result.exit_code == 1 and result.stdout == stored_b and contents_of("s1/a") == before
   expect result.stderr.lines().size == 1 and result.stderr.ends_with("s1/a: {reason}\n")
 }
@@ -43,7 +63,7 @@ test "named episodes are stored in the order given, however full the disk is and
     watch("s1/a")
     future = FileTime.from_seconds(4_000_000_000)
     by_hand(() => file_details.set_times("fast/s1/b", future, future))
-    expect shelve("store fast/s1/b fast/s1/a fast/s1/b")
+    expect store_as_foreseen("fast/s1/b fast/s1/a fast/s1/b")
       == CommandResult { stdout: stored_b + stored_a + "s1/b is already in storage\n" }
 
     expect is_placeholder("s1/a") and is_placeholder("s1/b")
@@ -84,7 +104,7 @@ test "a file that's too small, hidden or on another disk is not an episode" with
     )
 
     save(path, "c".repeat(bytes))
-    expect shelve("store fast/{path} fast/s1/a") == CommandResult {
+    expect store_as_foreseen("fast/{path} fast/s1/a") == CommandResult {
       exit_code: 1,
       stdout: stored_a,
       stderr: "shelve: can't store fast/{path}: not an episode: it's {reason}\n",
@@ -143,7 +163,7 @@ test "or whose hold begins during the copy" with scenarios {
   with_series(dd_takes: 2s, story: () => {
     book("fast/s1/a --from {in_days(1)} --forever")
     pass_until_midnight(less: 1s)
-    expect_refused("it's held")
+    expect_refused("it's held", is_foreseen: false)
     expect read_file(stored_path(cut("a"))) is not none
   })
 }
@@ -243,9 +263,66 @@ test "what has to stay in a folder is reported, and the rest go ahead" with scen
       else => by_hand(() => file_details.chmod("fast/s1/0", 0))
     }
 
-    result = shelve("store fast/s1")
+    result = store_as_foreseen("fast/s1")
     expect result.exit_code == 1 and result.stdout == stored_a + stored_b
     expect result.stderr.lines().size == 1 and result.stderr.contains("s1/0")
     expect contents_of("s1/0/c") == cut("c")
+  })
+}
+
+test "a dry run lists an episode once, however the paths overlap" with scenarios {
+  with_series(() => {
+    remove_file("fast/.shelve/reserve")  // Only a real run holds it back again.
+    expect store_as_foreseen("fast/s1/b fast/s1 fast fast/s1/a")
+      == CommandResult { stdout: stored_b + stored_a + "s1/a is already in storage\n" }
+  })
+}
+
+test "it foresees when the slow disk will fill, and what needs no room there" with scenarios {
+  with_series(() => {
+    save("s1/c", cut("c", 30))
+    expect shelve("store fast/s1/c").exit_code == 0 and shelve("recall fast").exit_code == 0
+    pass_days(30)
+    main_host().edit_disk(disk => { disk.free_bytes = 25_000 })
+    expect shelve("store fast/s1 --dry-run") == CommandResult {
+      exit_code: 1,
+      stdout: "would store s1/a (10.0 kB)\nwould store s1/c (30.0 kB)\n",
+      stderr: "shelve: can't store s1/b: the slow disk has no room for it\n",
+    }
+  })
+}
+
+test "the ticket's cases" with scenarios {
+  with_disks(() => {
+    expect shelve("init --high 100 --low 100 --min-bytes 9000").exit_code == 0
+    names = ["s1/a", "s1/b", "s1/extras/c", "s10/d", "s10/e", "s10/f"]
+    for at, name in names {
+      save("{name}.mxf", name.last_bytes(1).repeat(9000 + 100 * at))
+    }
+
+    save("s1/promo.mxf", "p".repeat(8999))
+    save("s1/.incoming/g.mxf", cut("g", 9))
+
+    expect shelve("store fast/s1 --dry-run") == CommandResult {
+      stdout: "would store s1/a.mxf (9.0 kB)\nwould store s1/b.mxf (9.1 kB)\nwould store s1/extras/c.mxf (9.2 kB)\n",
+    }
+
+    expect shelve("store fast/s1/b.mxf") == CommandResult { stdout: "stored s1/b.mxf (9.1 kB)\n" }
+    expect shelve("store fast/s1 fast/s1/b.mxf") == CommandResult {
+      stdout: "stored s1/a.mxf (9.0 kB)\nstored s1/extras/c.mxf (9.2 kB)\ns1/b.mxf is already in storage\n",
+    }
+
+    small = shelve("store fast/s1/promo.mxf fast/s10/d.mxf")
+    expect small.exit_code == 1 and small.stdout == "stored s10/d.mxf (9.3 kB)\n"
+    expect small.stderr.contains("not an episode")
+
+    missing = shelve("store fast/s10/f.mxf fast/s9 fast/s10/e.mxf")
+    expect missing.exit_code == 1 and missing.stderr.contains("s9")
+    expect missing.stdout == "stored s10/f.mxf (9.5 kB)\nstored s10/e.mxf (9.4 kB)\n"
+
+    expect shelve("audit --deep")
+      == CommandResult { stdout: "checked 6 placeholders and 6 stored cuts: 0 findings\n" }
+    expect shelve("recall fast/s1/a.mxf")
+      == CommandResult { stdout: "recalled s1/a.mxf: it stays for at least 30 days\n" }
   })
 }

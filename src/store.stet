@@ -119,6 +119,12 @@ pub fn require_room(slow: io.Folder, bytes: Int) {
   if Disk.free_space(slow.handle) is :ok(free) and free < bytes { fail Refusal.no_room }
 }
 
+// Like `require_room`, but it changes nothing.
+pub fn foresee_room(slow: io.Folder, bytes: Int) {
+  left_over = slow.stat(draft)?.size else 0
+  if Disk.free_space(slow.handle) is :ok(free) and free + left_over < bytes { fail Refusal.no_room }
+}
+
 fn write_draft(slow: io.Folder, episode: io.File, bytes: Size) {
   // The draft is synced, with nothing added to it afterward.
   claim before io.File.add(_, _) { io.File.sync never called }

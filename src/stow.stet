@@ -180,6 +180,23 @@ pub fn attempt(archive: Archive, path: Str, mover: Mover) -> Outcome {
   }
 }
 
+// Returns the episode's size, or fails as `attempt` would, as far as it can tell without reading
+// the file. `promised` is the room on the slow disk that a dry run has counted on so far.
+pub fn foresee(archive: Archive, path: Str, edit promised: Int) -> Int {
+  _turn = archive.take_turn()
+  Cleared { found, origin, .. } = judge(archive, path, :request)
+  bytes = found.metadata.size
+  is_there_already = origin is some(recalled)
+    and (recalled.footage.bytes, recalled.modified) == (bytes, found.metadata.modified)
+    and archive.slow.stat(store.path_of(recalled.footage.sha256))?.size == bytes
+  if not is_there_already {
+    store.foresee_room(archive.slow, promised + bytes)
+    promised += bytes
+  }
+
+  bytes
+}
+
 // An episode that may be stored, and what it was judged by.
 data Cleared {
   file: io.File,
