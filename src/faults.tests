@@ -219,7 +219,7 @@ fn with_move_ahead(command: Str, story: fn()) {
     save("b.mxf", cut("b"))
     pass_days(15)
     overfill(1000)
-    if command != "sweep" { expect shelve("sweep").stdout.starts_with("stored a.mxf") }
+    if command.starts_with("recall") { expect shelve("sweep").stdout.starts_with("stored a.mxf") }
     story()
   })
 }
@@ -416,5 +416,49 @@ test "after one in storing, it doesn't try again what had no room" with scenario
     expect result.stdout.starts_with("stored a.mxf") and result.exit_code == 1
     expect result.stderr.ends_with("can't recall b.mxf: the fast disk has failed\n")
     expect is_placeholder("b.mxf")
+  })
+}
+
+test "a store whose sync fails after a swap reports the move and the failure, and stops"
+    with scenarios {
+  command = each("store fast", "store fast/a.mxf fast/b.mxf")
+  with_move_ahead(command, () => {
+    result = upset_after_swap(command, fail_next_sync, last: 400) else return
+    expect result.stdout == "stored a.mxf (10.0 kB)\n"
+    expect result.exit_code == 1 and result.stderr.starts_with("shelve: a.mxf was stored, but ")
+    expect is_placeholder("a.mxf") and not is_placeholder("b.mxf")
+  })
+}
+
+test "a store that has to rescue an edit goes on, but doesn't report success" with scenarios {
+  with_move_ahead("store fast", () => {
+    result = upset_after_swap("store fast", last: 400, upset: () => {
+      save(draft, cut("e"))
+      by_hand(() => io.rename("fast/a.mxf", "fast/c.mxf"))
+    }) else return
+
+    expect result.stdout == "stored a.mxf (10.0 kB)\nstored b.mxf (10.0 kB)\n"
+    expect result.exit_code == if says_rescued(result, 1) { 1 } else { 0 }
+  })
+}
+
+test "whichever calls fail, store says truly whether the episode moved, and only then succeeds"
+    with scenarios {
+  set_time_limit(120s)
+  with_archive(() => {
+    save("a.mxf", cut("a"))
+    last = 300
+    (calls_before, in_a_row) = (each(0..=last), each(1, 2, 1000))
+    main_host().edit_disk(disk => {
+      disk.failing_calls = [calls_before] + List.filled(in_a_row - 1, 0)
+    })
+
+    result = shelve(each("store fast", "store fast/a.mxf"))
+    unspent = main_host().edit_disk(disk => replace(edit disk.failing_calls, []).size)
+    if calls_before == last { expect unspent == in_a_row }  // So no call was left out.
+    cannot_tell = expect_true_report(result, is_moved: is_placeholder("a.mxf"))
+    if in_a_row < 1000 { expect not cannot_tell }
+    if not is_placeholder("a.mxf") { expect result.exit_code is 1 | 2 }
+    expect shelve("audit").stdout.count("rescued") == 0 and footage_at("a.mxf") == cut("a")
   })
 }

@@ -1,8 +1,9 @@
 import file_details
 import io
+import sim
 import system { FileTime }
 import server/scenarios {
-  CommandResult, main_host, read_file, read_file_bytes, remove_file, write_file,
+  CommandResult, main_host, power_loss, read_file, read_file_bytes, remove_file, write_file,
 }
 import ./scenes {
   book, by_hand, contents_of, cut, footage_at, in_days, is_placeholder, move, overfill, pass_days,
@@ -324,5 +325,77 @@ test "the ticket's cases" with scenarios {
       == CommandResult { stdout: "checked 6 placeholders and 6 stored cuts: 0 findings\n" }
     expect shelve("recall fast/s1/a.mxf")
       == CommandResult { stdout: "recalled s1/a.mxf: it stays for at least 30 days\n" }
+  })
+}
+
+test "whatever fails, the footage survives, and success means that it's all in storage"
+    with scenarios {
+  with_series(() => {
+    result = simulate(() => shelve("store fast/s1"))
+    if result.exit_code == 0 { expect is_placeholder("s1/a") and is_placeholder("s1/b") }
+    expect footage_at("s1/a") == cut("a") and footage_at("s1/b") == cut("b", 20)
+
+    expect shelve("store fast/s1").exit_code == 0
+    expect is_placeholder("s1/a") and footage_at("s1/a") == cut("a")
+  })
+}
+
+test "once an edit that was only in memory has been swapped out, no power cut loses it"
+    with scenarios {
+  with_series(() => {
+    by_hand(() => io.open_to_write("fast/s1/a").write_at(0, cut("e")))
+    last = 250
+    operation = each(1..=last)
+    (_, was_swapped) = sim.pause_at_file_operation(
+      operation,
+      5s,
+      () => shelve("store fast/s1/a"),
+      run => {
+        sim.kill(run)
+        is_placeholder("s1/a")
+      },
+    )
+
+    if operation == last { expect was_swapped is none }  // So no operation was left out.
+    if was_swapped != true { return }
+    power_loss()
+    _ = shelve("audit")
+    expect footage_at("s1/a") == cut("e")
+  })
+}
+
+test "an edit at any moment is kept, and store only succeeds if it has made its swap"
+    with scenarios {
+  with_series(() => {
+    last = 250
+    operation = each(1..=last)
+    replaces_file = each(false, true)
+    (result, was_swapped) = sim.pause_at_file_operation(
+      operation,
+      1m,
+      () => shelve("store fast/s1/a"),
+      _ => {
+        is_swapped = is_placeholder("s1/a")
+        if replaces_file {
+          by_hand(() => io.save("fast/s1/a", cut("e")))
+        } else {
+          write_file("fast/s1/a", cut("e"))
+        }
+
+        is_swapped
+      },
+    )
+
+    if operation == last { expect was_swapped is none }  // So no operation was left out.
+    expect footage_at("s1/a") == cut(if was_swapped is none { "a" } else { "e" })
+    expect result
+      == if is_placeholder("s1/a") or was_swapped == true {
+        CommandResult { stdout: stored_a }
+      } else {
+        CommandResult {
+          exit_code: 1,
+          stderr: "shelve: can't store fast/s1/a: someone changed it meanwhile\n",
+        }
+      }
   })
 }
