@@ -186,7 +186,11 @@ fn Archive.write_holds(self, holds: Holds) {
 }
 
 // Two sweeps at once would each free all that's needed, so measure the disk only after this.
-pub fn Archive.wait_for_other_sweeps(self) -> io.Lock { @slow.lock() }
+// `store` holds it for each move, since a sweep that's running wouldn't count what that frees.
+pub fn Archive.wait_for_other_sweeps(self) -> io.Lock {
+  _queue = @slow.subfolder(store.folder).lock()  // as in `take_turn`
+  @slow.lock()
+}
 
 fn refuse_nesting(fast: Path, slow: Path) {
   if io.is_within(fast, slow) or io.is_within(slow, fast) { fail Unusable.nested }

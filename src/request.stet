@@ -28,17 +28,18 @@ pub data Progress {
 
 // Stores the episode at `path`, or all those below it.
 pub fn run(archive: Archive, path: Str, edit progress: Progress) {
-  named = if progress.listed.has(path) { Named.in_storage } else { examine(archive, path) }
-  match named {
-    :in_storage => Console.print("{show.name(path)} is already in storage")
+  was_in_storage = match examine(archive, path) {
+    :in_storage => true
     :episode => store_one(archive, path, edit progress)
-    :folder => store_folder(archive, path, edit progress)
+    :folder => return store_folder(archive, path, edit progress)
   }
+
+  if was_in_storage { Console.print("{show.name(path)} is already in storage") }
 }
 
 fn store_folder(archive: Archive, folder: Str, edit progress: Progress) {
   for path in episodes_below(archive, folder, edit progress) {
-    store_one(archive, path, edit progress) catch e {
+    _ = store_one(archive, path, edit progress) catch e {
       Log.line("shelve: can't store {path}: {e}")
       progress.had_problems = true
     }
@@ -93,21 +94,30 @@ fn reason_to_pass_over(found: Found, device: Int, policy: Policy) -> NotAnEpisod
   if found.metadata.size < policy.min_bytes { :small } else { none }
 }
 
-fn store_one(archive: Archive, path: Str, edit progress: Progress) {
+// Returns true if it turns out to be in storage already, as when a sweep has got there first.
+fn store_one(archive: Archive, path: Str, edit progress: Progress) -> Bool {
   if progress.is_dry_run {
-    if progress.listed.has(path) { return }
+    if progress.listed.has(path) { return true }
     bytes = stow.foresee(archive, path, edit progress.promised)
     progress.listed.add(path)
     Console.print("would store {show.name(path)} ({show.size(bytes)})")
-    return
+    return false
   }
 
+  no_sweep = archive.wait_for_other_sweeps()
   outcome = stow.attempt(archive, path, :request)
+  _ = take no_sweep
+
   stow.report_swap(path, outcome)
   match outcome {
     // With no gain, an edit that raced the swap is still on the fast disk, among the rescued.
     :stored(_, gain, none) => if gain is none { progress.had_problems = true }
     :stored(_, _, some(_)) | :unknown(_) => progress.has_disk_failed = true
-    :left(obstacle) => fail obstacle
+    :left(obstacle) => {
+      if obstacle is :rule(:small) and examine(archive, path) is :in_storage { return true }
+      fail obstacle
+    }
   }
+
+  false
 }

@@ -2,12 +2,15 @@ import file_details
 import io
 import sim
 import system { FileTime }
+import tasks
 import server/scenarios {
-  CommandResult, main_host, power_loss, read_file, read_file_bytes, remove_file, write_file,
+  CommandResult, main_host, power_loss, read_file, read_file_bytes, remove_file, start_command,
+  wait_for, write_file,
 }
 import ./scenes {
   book, by_hand, contents_of, cut, footage_at, in_days, is_placeholder, move, overfill, pass_days,
-  pass_until_midnight, save, shelve, stored_path, sweep_all, watch, with_archive, with_disks,
+  pass_until_midnight, has_no_complaint, save, shelve, stored_path, sweep_all, watch, with_archive,
+  with_disks,
 }
 
 // Both have just arrived, and the disk is nearly empty.
@@ -397,5 +400,58 @@ test "an edit at any moment is kept, and store only succeeds if it has made its 
           stderr: "shelve: can't store fast/s1/a: someone changed it meanwhile\n",
         }
       }
+  })
+}
+
+test "two stores and a sweep at once store each episode once" with scenarios {
+  with_series(() => {
+    pass_days(15)
+    overfill()
+    commands = ["store fast/s1", "store fast/s1/b fast/s1/a", "sweep"]
+    results = simulate(only: [], () => tasks.map_index(3, i => shelve(commands[i])))
+    expect results.all(result => has_no_complaint(result))
+    expect results[0].exit_code == 0 and results[1].exit_code == 0
+    expect results[1].stdout.lines().size == 2
+    expect results.sum(result => result.stdout.count("stored ")) == 2
+    expect footage_at("s1/a") == cut("a") and footage_at("s1/b") == cut("b", 20)
+  })
+}
+
+test "a store at any moment of a sweep doesn't make that store more than it takes" with scenarios {
+  with_series(() => {
+    // The simulated disks share their space, so only footage that's stored already frees any.
+    expect shelve("store fast").exit_code == 0 and shelve("recall fast").exit_code == 0
+    pass_days(30)
+    overfill(1000)
+
+    last = 250
+    operation = each(1..=last)
+    (swept, stored) = sim.pause_at_file_operation(
+      operation,
+      5s,
+      () => shelve("sweep"),
+      _ => shelve("store fast/s1/b"),
+    )
+
+    if operation == last { expect stored is none }  // So no operation was left out.
+    expect swept.exit_code == 0 and (stored?.exit_code else 0) == 0
+    expect is_placeholder("s1/b") and not is_placeholder("s1/a")
+  })
+}
+
+test "a sweep, a recall or a hold waits for one episode at a time, and not for the whole store"
+    with scenarios {
+  with_series(dd_takes: 4s, story: () => {
+    for name in ["c", "d", "e"] { save("s1/{name}", cut(name)) }
+    storer = start_command("fast slow store fast/s1")
+    wait_for(1m, () => is_placeholder("s1/a"))
+    command = each("sweep", "recall fast/s1/a", "hold fast/s1/e --forever")
+    is_held = command.starts_with("hold")
+
+    // A hold takes a second turn, to look for placeholders.
+    next = if is_held { "s1/d" } else { "s1/c" }
+    expect shelve(command).exit_code == 0 and not is_placeholder(next)
+    expect storer.wait_for_exit(1m) == if is_held { 1 } else { 0 }
+    expect is_placeholder("s1/d") and is_placeholder("s1/e") != is_held
   })
 }
