@@ -1,6 +1,7 @@
 // The command `store`, which stores the episodes that it's asked to, however idle they are and
 // however empty the fast disk is.
 import file_details
+import io
 import ./archive { Archive }
 import ./policy { Policy }
 import ./show
@@ -38,14 +39,45 @@ pub fn run(archive: Archive, path: Str, edit progress: Progress) {
 }
 
 fn store_folder(archive: Archive, folder: Str, edit progress: Progress) {
-  for path in episodes_below(archive, folder, edit progress) {
-    _ = store_one(archive, path, edit progress) catch e {
-      Log.line("shelve: can't store {path}: {e}")
+  first = list_folder(archive, folder)
+  report(first.problems, edit progress)
+  for episode in first.episodes {
+    _ = store_one(archive, episode.path, edit progress) catch e {
+      Log.line("shelve: can't store {episode.path}: {e}")
       progress.had_problems = true
     }
 
     if progress.has_disk_failed { return }
   }
+
+  // An episode that's renamed meanwhile can be missed, so it looks again before it reports success.
+  if progress.is_dry_run or progress.had_problems { return }
+  second = list_folder(archive, folder)
+  report(second.problems, edit progress)
+  for path in overlooked(first, second) {
+    Log.line("shelve: can't store {path}: it was put there after its folder was listed")
+    progress.had_problems = true
+  }
+}
+
+// The episodes that have a new name, or have moved to another file's. Any others have been recalled
+// or saved since they were in storage.
+fn overlooked(first: Listing, second: Listing) -> List<Text> {
+  was_at = Map.of(first.episodes, file => (identity(file), file.path))
+  second.episodes
+    .filter(file => {
+      not first.paths.has(file.path)
+        or (was_at.get(identity(file)) is some(path) and path != file.path)
+    })
+    .map(file => file.path)
+}
+
+// A stored episode's inode is soon reused.
+fn identity(file: Found) -> (Int, Moment) { (file.metadata.inode, file.metadata.modified.moment()) }
+
+fn report(problems: [io.Error], edit progress: Progress) {
+  for problem in problems { Log.line("shelve: {problem}") }
+  if not problems.is_empty() { progress.had_problems = true }
 }
 
 type Named = in_storage | episode | folder
@@ -65,8 +97,13 @@ fn examine(archive: Archive, path: Str) -> Named {
   if metadata.kind is :folder { :folder } else { :episode }
 }
 
-// Lists them by path, and reports what can't be read.
-fn episodes_below(archive: Archive, folder: Str, edit progress: Progress) -> List<Text> {
+data Listing {
+  episodes: List<Found>,  // by path
+  paths: Set<Text>,       // of all the files, including placeholders
+  problems: List<io.Error>,
+}
+
+fn list_folder(archive: Archive, folder: Str) -> Listing {
   _turn = archive.take_turn()
   device = file_details.metadata_of(archive.fast).device
   found = survey.below_where(archive.fast, folder, path => {
@@ -77,12 +114,12 @@ fn episodes_below(archive: Archive, folder: Str, edit progress: Progress) -> Lis
     metadata is none or metadata?.device == device
   })
 
-  for problem in found.problems { Log.line("shelve: {problem}") }
-  if not found.problems.is_empty() { progress.had_problems = true }
-  found.files
-    .filter(file => reason_to_pass_over(file, device, archive.policy) is none)
-    .map(file => file.path)
-    .sorted()
+  episodes = found.files.filter(file => reason_to_pass_over(file, device, archive.policy) is none)
+  Listing {
+    episodes: episodes.sorted_by(file => file.path[..]),
+    paths: Set.of(found.files.map(file => file.path)),
+    problems: found.problems,
+  }
 }
 
 // `device` is the fast disk's.

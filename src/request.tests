@@ -455,3 +455,72 @@ test "a sweep, a recall or a hold waits for one episode at a time, and not for t
     expect is_placeholder("s1/d") and is_placeholder("s1/e") != is_held
   })
 }
+
+test "whenever an episode is renamed within the folder, success means that it's in storage"
+    with scenarios {
+  with_archive(() => {
+    save("s1/old/a", cut("a"))
+    (from, to, path) = each(("s1/old/a", "s1/z", "s1/z"), ("s1/old", "s1/new", "s1/new/a"))
+    last = 300
+    operation = each(1..=last)
+    (result, moved) =
+      sim.pause_at_file_operation(operation, 5s, () => shelve("store fast/s1"), _ => move(from, to))
+
+    if operation == last { expect moved is none }  // So no operation was left out.
+    if moved is none { return }
+    expect footage_at(path) == cut("a")
+    if not is_placeholder(path) { expect result.exit_code == 1 and result.stderr != "" }
+  })
+}
+
+test "an episode that arrives in the folder meanwhile is reported, and left" with scenarios {
+  with_series(dd_takes: 2s, story: () => {
+    storer = start_command("fast slow store fast/s1")
+    wait_for(1m, () => is_placeholder("s1/a"))
+    save("s1/c", cut("c"))
+    expect storer.wait_for_exit(1m) == 1 and storer.stdout() == stored_a + stored_b
+    expect storer.stderr()
+      == "shelve: can't store s1/c: it was put there after its folder was listed\n"
+    expect not is_placeholder("s1/c")
+  })
+}
+
+test "so is one that swaps names with a placeholder, but not one that's recalled" with scenarios {
+  with_series(dd_takes: 2s, story: () => {
+    expect shelve("store fast/s1/a").exit_code == 0
+    save("s1/c", cut("c"))
+    storer = start_command("fast slow store fast/s1")
+    wait_for(1m, () => read_file("slow/footage/incoming") is not none)
+    is_swapped = each(false, true)
+    if is_swapped {
+      by_hand(() => { expect io.swap("fast/s1/a", "fast/s1/c") })
+    } else {
+      expect shelve("recall fast/s1/a").exit_code == 0
+    }
+
+    expect storer.wait_for_exit(1m) == if is_swapped { 1 } else { 0 }
+    expect not is_placeholder("s1/a") and storer.stderr().contains("s1/a") == is_swapped
+  })
+}
+
+test "a link that takes a folder's place at any moment leads it to nothing outside" with scenarios {
+  with_archive(() => {
+    save("s1/extras/a", cut("a"))
+    save("rushes/a", cut("b"))
+    last = 300
+    operation = each(1..=last)
+    (_, swapped) = sim.pause_at_file_operation(
+      operation,
+      5s,
+      () => shelve("store fast/s1"),
+      _ => {
+        move("s1/extras", "aside")
+        by_hand(() => file_details.make_symlink("../rushes", "fast/s1/extras"))
+      },
+    )
+
+    if operation == last { expect swapped is none }  // So no operation was left out.
+    expect contents_of("rushes/a") == cut("b")
+    expect footage_at(if swapped is none { "s1/extras/a" } else { "aside/a" }) == cut("a")
+  })
+}
