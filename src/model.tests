@@ -37,6 +37,8 @@ type Step =
   | copy_placeholder(Slot)
   | delete(Slot)
   | recall(Slot)
+  | store(Slot)
+  | store_folder
   | hold(Slot, Term)
   | hold_folder(Term)
   | release(Slot)
@@ -108,6 +110,7 @@ fn Model.take_step(edit self, step: Step) {
       @holds.retain(hold => hold.last >= today)
     }
     :hold_folder(term) => @hold(none, term)
+    :store_folder => @store_now("", @files.keys().sorted())
     :ingest(slot) => {
       name = @new_name(slot)
       save(@path(name), footage(@serial))
@@ -122,6 +125,7 @@ fn Model.take_step(edit self, step: Step) {
         | :delete(slot)
         | :hold(slot, _)
         | :release(slot)
+        | :store(slot)
         | :recall(slot) => {
       name = copy @names.get(slot) else return
       if @files.get(name) is some(file) { @act_on(slot, name, file, step) }
@@ -187,6 +191,7 @@ fn Model.act_on(edit self, slot: Slot, name: Str, file: File, step: Step) {
       expect shelve("recall fast/{@path(name)}").exit_code == 0
       @recall(name)
     }
+    :store(_) => @store_now(name, [name])
     :hold(_, term) => @hold(name, term)
     :release(_) => {
       is_held = @holds.any(hold => hold.names.has(name))
@@ -203,6 +208,27 @@ fn Model.recall(edit self, name: Str) {
   if not file.is_stored { return }
   @recalls[file.episode] = ((@recalls.get(file.episode)?.0 else 0) + 1, @today)
   @files[name] = File { ..file, is_stored: false, used_on: @today }
+}
+
+// `asked` is a file's name, or "" for the folder, and stands for `names`.
+fn Model.store_now(edit self, asked: Str, names: [Text]) {
+  var lines = "", refused = 0
+  for name in names {
+    file = @files[name]
+    if file.is_stored {
+      if name == asked { lines.add("{@path(name)} is already in storage\n") }
+    } else if @is_held(name, within_days: 0) or @today < @stays_until(file) {
+      refused += 1
+    } else {
+      lines.add("stored {@path(name)} (5.0 kB)\n")
+      @files[name] = File { ..file, is_stored: true }
+      @store.add(file.cut)
+    }
+  }
+
+  result = shelve("store fast/{@path(asked)}")
+  expect result.stdout == lines and result.stderr.lines().size == refused
+  expect result.exit_code == min(refused, 1)
 }
 
 fn Model.hold(edit self, name: Text?, term: Term) {
@@ -376,4 +402,17 @@ test "it agrees when one held file takes another's name, and whatever comes next
     each(changes),
     :pass(:two_graces),
   ]))
+}
+
+test "it agrees when a recalled or held episode is to be stored, after any wait" with scenarios {
+  set_time_limit(120s)
+  holds: List<Step> = [:hold(:one, :soon), :hold(:one, :later), :hold_folder(:month), :rename(:one)]
+  stores: List<Step> = [:store(:one), :store_folder]
+  moves: List<FolderMove?> = [none, :to_new_outer]
+  play(
+    plain([:pass(each(Wait.idle, Wait.almost_grace)), each(holds), :pass(:not_idle)])
+      + plain([:ingest(:three), :edit_file(:one, false)])
+      + [Round { before: each(moves), step: each(stores) }]
+      + plain([:rename(:one), :pass(:idle), :recall(:one)])
+  )
 }

@@ -143,3 +143,35 @@ day=$(TZ=WEST+12 date +%F)
 
 mkfifo fast/pipe
 shelve 1 hold fast/pipe --forever
+
+shelve 1 store fast/pipe
+expect_text err 'not an episode'
+
+# A dry run of store doesn't make an episode look used.
+mkdir fast/series
+for name in 1 2 3; do cp original fast/series/$name.mxf; done
+touch -a -d 2020-01-01 fast/series/1.mxf
+shelve 0 store fast/series --dry-run
+stat -c %x fast/series/1.mxf > out
+expect_text out 2020-01-01
+
+# Store takes episodes that have just arrived, but not one that's being written or has another name.
+mkfifo fast/series/pipe
+ln fast/series/2.mxf fast/second-name.mxf
+exec 7>> fast/series/3.mxf
+shelve 1 store fast/series
+expect_text out 'stored series/1.mxf (3.0 MB)'
+expect_text err "series/2.mxf: it's hard-linked"
+expect_text err "series/3.mxf: it's open for writing"
+exec 7>&-
+rm fast/second-name.mxf
+
+# It verifies each copy, as a sweep does.
+echo 'new credits' >> fast/series/3.mxf
+(PATH=$PWD/broken:$PATH; shelve 1 store fast/series/3.mxf)
+expect_text err "didn't read back the same"
+cp fast/series/3.mxf edited
+(cd fast/series; "$PROGRAM" .. ../../slow store .) > out
+expect_text out 'stored series/3.mxf'
+shelve 0 recall fast/series
+cmp edited fast/series/3.mxf

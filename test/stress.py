@@ -58,6 +58,14 @@ def many_files():
     expect_everything_back("many", digests)
 
 
+def long_series():
+    digests = new_archive("series", 300, 20_000)
+    assert finish(start("series", "store", "series/fast", "--dry-run"), 0).count("would ") == 300
+    both = [start("series", "store", "series/fast"), start("series", "store", *digests)]
+    assert sum(finish(process, 0).count("stored ") for process in both) == 300
+    expect_everything_back("series", digests)
+
+
 def many_holds():
     """Books 300 episodes one by one, far ahead, and then holds them all from today."""
     digests = new_archive("holds", 300, 20_000)
@@ -96,24 +104,24 @@ def read_back_from_disk():
     assert fetched >= size, fetched
 
 
-def kills():
-    digests = new_archive("kills", 20, 5_000_000)
-    for words in [["sweep"], ["recall", "kills/fast"]]:
+def kills(archive, *command):
+    digests = new_archive(archive, 20, 5_000_000)
+    for words in [command, ["recall", f"{archive}/fast"]]:
         for _ in range(15):
-            process = start("kills", *words)
+            process = start(archive, *words)
             time.sleep(random.uniform(0, 0.06))
             process.kill()
             process.communicate()
-    expect_everything_back("kills", digests)
-    assert os.listdir("kills/fast/.shelve/work") == []
+    expect_everything_back(archive, digests)
+    assert os.listdir(f"{archive}/fast/.shelve/work") == []
 
 
-def busy_editor():
-    """Edits episodes in place during a sweep, and puts their times back so that they look idle."""
-    digests = new_archive("edits", 20, 2_000_000)
+def busy_editor(archive, *command):
+    """Edits episodes in place during a run, and puts their times back so that they look idle."""
+    digests = new_archive(archive, 20, 2_000_000)
     last_edits = {}
-    sweep = start("edits", "sweep")
-    while sweep.poll() is None:
+    run = start(archive, *command)
+    while run.poll() is None:
         path = random.choice(list(digests))
         with open(path, "r+b", buffering=0) as file:
             if os.fstat(file.fileno()).st_size == 2_000_000:
@@ -121,16 +129,21 @@ def busy_editor():
                 file.write(last_edits[path])
                 os.utime(file.fileno(), LONG_AGO)
         time.sleep(0.001)
-    finish(sweep, 3)
-    finish(start("edits", "recall", *digests), 0)
+    is_any_left = any(os.stat(path).st_size == 2_000_000 for path in digests)
+    is_any_rescued = bool(glob.glob(f"{archive}/fast/.shelve/rescued/*"))
+    finish(run, 3 if command == ("sweep",) else int(is_any_left or is_any_rescued))
+    finish(start(archive, "recall", *digests), 0)
     for path, edit in last_edits.items():
         # An edit is rescued if the editor also has the placeholder open as it's being put back.
-        places = [path] + glob.glob("edits/fast/.shelve/rescued/*")
+        places = [path] + glob.glob(f"{archive}/fast/.shelve/rescued/*")
         assert any(open(place, "rb").read(16) == edit for place in places), path
 
 
 many_files()
+long_series()
 many_holds()
 read_back_from_disk()
-kills()
-busy_editor()
+kills("kills", "sweep")
+kills("store-kills", "store", "store-kills/fast")
+busy_editor("edits", "sweep")
+busy_editor("store-edits", "store", "store-edits/fast")
