@@ -146,6 +146,23 @@ fn path_in_archive(fast: Path, typed: Path) -> Text {
 }
 
 fn run_store(fast: Path, slow: Path, paths: [cli.File], is_dry_run: Bool) -> u8 {
+  // It only works on the paths that it was given, and a dry run moves nothing.
+  claim before request.run(_, path, _) {
+    any path_in_archive(_, asked) returned found {
+      found == path and any typed in paths { identical(asked, typed.path()) }
+    }
+  }
+
+  claim if is_dry_run { stow.attempt never called }
+  claim before stow.attempt(_, _, _) { request.has_met_no_failure() }
+
+  // It only reports success if it went through them all, and all was well after each.
+  claim if succeeds and result == 0 {
+    request.run.calls.size == paths.size
+      and request.run never failed
+      and every request.run(_, _, progress) returned _ { progress.is_well() }
+  }
+
   opened = archive.open(fast, slow)
   var progress = request.Progress { is_dry_run }
   for typed in paths {
@@ -237,6 +254,13 @@ fn run(fast: Path, slow: Path, command: Subcommand) -> u8 {
   // Only `sweep` sweeps, and with --dry-run, every round of it is a dry run.
   claim before run_sweep(_, _, is_dry_run) {
     command is :sweep(options) and is_dry_run == options.dry_run
+  }
+
+  // The same goes for `store`.
+  claim before run_store(_, _, paths, is_dry_run) {
+    command is :store(given, options)
+      and identical(paths, given[..])
+      and is_dry_run == options.dry_run
   }
 
   match command {

@@ -27,8 +27,44 @@ pub data Progress {
   promised: Int = 0,              // the room that those would take on the slow disk
 }
 
+pub spec fn Progress.is_well(self) -> Bool { not @had_problems and not @has_disk_failed }
+
+pub spec fn has_met_no_failure() -> Bool {
+  every stow.attempt returned outcome { outcome is :stored(_, _, none) | :left(_) }
+}
+
+// It was swapped for its placeholder and removed, or a placeholder was found under its name.
+spec fn is_stored(path: Str) -> Bool {
+  (any stow.attempt(_, tried, _) returned outcome {
+    tried == path and outcome is :stored(_, some(_), none)
+  }) or examine(_, path) returned :in_storage
+}
+
+spec fn is_folder_stored(folder: Str) -> Bool {
+  any list_folder(_, listed) returned listing {
+    listed == folder
+      and listing.problems.is_empty()
+      and every episode in listing.episodes { is_stored(episode.path) }
+  }
+}
+
 // Stores the episode at `path`, or all those below it.
 pub fn run(archive: Archive, path: Str, edit progress: Progress) {
+  // It moves nothing outside that path, and nothing at all in a dry run.
+  claim before stow.attempt(_, tried, _) { tried == path or survey.is_below(tried, path) }
+  claim if (old progress).is_dry_run { stow.attempt never called }
+  claim progress.is_dry_run == (old progress).is_dry_run
+
+  // Once the disk has failed after a swap, it starts no other move.
+  claim before stow.attempt(_, _, _) { has_met_no_failure() }
+  claim progress.has_disk_failed == ((old progress).has_disk_failed or not has_met_no_failure())
+
+  // All is only well if that episode, or each that was found in that folder, is in storage.
+  claim if progress.is_well() { (old progress).is_well() }
+  claim if succeeds and progress.is_well() and not progress.is_dry_run {
+    is_stored(path) or is_folder_stored(path)
+  }
+
   was_in_storage = match examine(archive, path) {
     :in_storage => true
     :episode => store_one(archive, path, edit progress)
@@ -39,9 +75,16 @@ pub fn run(archive: Archive, path: Str, edit progress: Progress) {
 }
 
 fn store_folder(archive: Archive, folder: Str, edit progress: Progress) {
+  claim if succeeds and progress.is_well() and not progress.is_dry_run { is_folder_stored(folder) }
+
   first = list_folder(archive, folder)
   report(first.problems, edit progress)
-  for episode in first.episodes {
+  for at, episode in first.episodes {
+    invariant progress.is_dry_run == (old progress).is_dry_run
+    invariant if progress.is_well() and not progress.is_dry_run {
+      first.problems.is_empty() and every done in first.episodes[..at] { is_stored(done.path) }
+    }
+
     _ = store_one(archive, episode.path, edit progress) catch e {
       Log.line("shelve: can't store {episode.path}: {e}")
       progress.had_problems = true
@@ -104,6 +147,25 @@ data Listing {
 }
 
 fn list_folder(archive: Archive, folder: Str) -> Listing {
+  claim if succeeds {
+    every file in result.episodes { survey.is_below(file.path, folder) }
+  }
+
+  // Of the files that the survey found, it leaves out only the hidden, the small and other disks'.
+  claim if succeeds {
+    any file_details.metadata_of<io.Folder>(_) returned top {
+      any survey.below_where(_, _, _) returned found {
+        result.problems.size == found.problems.size and every file in found.files {
+          survey.is_hidden(file.path)
+            or file.metadata.size < archive.policy.min_bytes
+            or file.metadata.device != top.device
+            or file.metadata.kind is not :file
+            or result.episodes.has(file)
+        }
+      }
+    }
+  }
+
   _turn = archive.take_turn()
   device = file_details.metadata_of(archive.fast).device
   found = survey.below_where(archive.fast, folder, path => {
@@ -133,6 +195,8 @@ fn reason_to_pass_over(found: Found, device: Int, policy: Policy) -> NotAnEpisod
 
 // Returns true if it turns out to be in storage already, as when a sweep has got there first.
 fn store_one(archive: Archive, path: Str, edit progress: Progress) -> Bool {
+  claim if succeeds and progress.is_well() and not progress.is_dry_run { is_stored(path) }
+
   if progress.is_dry_run {
     if progress.listed.has(path) { return true }
     bytes = stow.foresee(archive, path, edit progress.promised)

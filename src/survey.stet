@@ -40,8 +40,16 @@ pub fn below(fast: io.Folder, folder: Str = "") -> Survey {
   below_where(fast, folder, path => path != archive.state_folder)
 }
 
+pub spec fn is_below(path: Str, folder: Str) -> Bool {
+  folder == "" or path.starts_with(folder + "/")
+}
+
 // Like `below`, but it only enters the folders whose paths `enter` accepts.
 pub fn below_where(fast: io.Folder, folder: Str, enter: fn(Str) -> Bool) -> Survey {
+  claim if succeeds {
+    every file in result.files { is_below(file.path, folder) }
+  }
+
   prefix = if folder == "" { "" } else { "{folder}/" }
   var survey = Survey {}
   entries = fast.walk(folder, enter: name => enter(prefix + name), on_failure: (name, problem) => {
