@@ -80,7 +80,6 @@ fn store_folder(archive: Archive, folder: Str, edit progress: Progress) {
   first = list_folder(archive, folder)
   report(first.problems, edit progress)
   for at, episode in first.episodes {
-    invariant progress.is_dry_run == (old progress).is_dry_run
     invariant if progress.is_well() and not progress.is_dry_run {
       first.problems.is_empty() and every done in first.episodes[..at] { is_stored(done.path) }
     }
