@@ -1,8 +1,7 @@
 # Notes
 
 ## Open questions
-- **Should `store` be able to cut short a grace period?** The ticket has it store an episode however lately it was watched or edited, but only lifts the threshold and the idle days. So rules 5 and 11 stand: `store` reports an episode that's in a grace period or held today, leaves it, and exits with 1. A hold can be released, but nothing ends a grace period early.
-- **Should `store` leave an episode whose hold is about to begin?** Here it stores it, even the day before, since looking ahead is done by the idle days. The hold passes to the placeholder, and the first sweep of its first day recalls it.
+None.
 
 ## Rules that must always hold
 1. Footage is replaced by a placeholder only after its stored copy is verified, whichever command stores it.
