@@ -1,9 +1,12 @@
 #!/usr/bin/env python3
 """Leaves the built program's output unread, as a pager does, and checks that other runs go on."""
+import fcntl
 import json
 import os
 import select
 import subprocess
+import time
+from concurrent.futures import ThreadPoolExecutor
 
 LONG_AGO = (1_500_000_000, 1_500_000_000)
 PATIENCE = 30  # seconds
@@ -67,5 +70,102 @@ def unread_holds():
             assert len(paused.stdout.readlines()) == len(names)
 
 
+def lock(path):
+    """Returns a descriptor that has the lock, or None if a run keeps it."""
+    descriptor = os.open(path, os.O_RDONLY)
+    deadline = time.monotonic() + PATIENCE
+    while time.monotonic() < deadline:
+        try:
+            fcntl.flock(descriptor, fcntl.LOCK_EX | fcntl.LOCK_NB)
+            return descriptor
+        except BlockingIOError:
+            time.sleep(0.01)
+    return None
+
+
+def pause_at_each_write(archive, words, busy=None):
+    """Whenever the run waits to print, every lock has to be free. It finds `busy` locked at first."""
+    # This pipe holds one write at a time, and begins full.
+    reader, writer = os.pipe2(os.O_DIRECT)
+    fcntl.fcntl(writer, fcntl.F_SETPIPE_SZ, 4096)
+    os.write(writer, b"\n")
+    other_run = busy and lock(f"{archive}/{busy}")
+    process = subprocess.Popen(command(archive, *words), stdout=writer, stderr=writer)
+    os.close(writer)
+    if busy:
+        time.sleep(12)  # After 10 s, it says that it's waiting.
+        os.close(other_run)
+
+    folders = ["fast", "fast/.shelve", "fast/.shelve/work", "slow/footage"]
+    if words != ["sweep"]:  # README.md lets other sweeps and `store` wait for a real sweep.
+        folders.append("slow")
+    printed = b""
+    try:
+        while True:
+            time.sleep(0.2)
+            for folder in folders:
+                if os.path.exists(f"{archive}/{folder}"):
+                    free = lock(f"{archive}/{folder}")
+                    assert free, f"{words} has the lock on {folder}, after printing {printed}"
+                    if folder.endswith("work") and words[0] != "init":
+                        leave_draft_to_rescue(archive)
+                    os.close(free)
+            piece = os.read(reader, 4096)
+            if not piece:
+                return printed.decode()
+            printed += piece
+    finally:
+        os.close(reader)
+        process.wait()
+
+
+def leave_draft_to_rescue(archive):
+    """The next turn, whatever it's for, then has something to say."""
+    for name in ["note.json", "draft"]:
+        with open(f"{archive}/fast/.shelve/work/{name}", "w") as file:
+            file.write("damaged")
+
+
+def paused_command(archive, line, expected, busy):
+    new_archive(archive, ["news/1.mxf", "news/2.mxf", "held.mxf"])
+    run(archive, "hold", f"{archive}/fast/held.mxf", "--forever")
+    if "warning" in expected:
+        os.remove(f"{archive}/fast/.shelve/holds.json")
+    leave_draft_to_rescue(archive)
+    printed = pause_at_each_write(archive, line.replace("@", f"{archive}/fast").split(), busy)
+    assert expected in printed and "was rescued" in printed, printed
+    if busy:
+        assert "waiting for the lock on " in printed, printed
+
+
+def paused_init():
+    for folder in ["fast", "slow"]:
+        os.makedirs(f"init/{folder}")
+    assert "both folders are on one disk" in pause_at_each_write("init", ["init"])
+
+
+def every_command():
+    commands = [
+        ("sweep", "stored news/2.mxf"),
+        ("sweep --dry-run", "would store news/2.mxf"),
+        ("store @/news @/held.mxf @/stored.mxf", "stored news/2.mxf"),
+        ("store @ --dry-run", "would store news/2.mxf"),
+        ("recall @/held.mxf @/missing @", "recalled stored.mxf"),
+        ("recall @/stored.mxf", "warning: a hold may lose track"),
+        ("hold @/news @/stored.mxf --forever", "recalled stored.mxf"),
+        ("release @/news @/held.mxf", "released held.mxf"),
+        ("holds", "held.mxf for good"),
+        ("audit --deep", "checked 1 placeholder"),
+    ]
+    cases = [(*case, busy) for case in commands for busy in [None, "fast/.shelve/work"]]
+    cases += [(*case, "slow") for case in commands[:3]]
+    with ThreadPoolExecutor(len(cases) + 1) as pool:
+        jobs = [pool.submit(paused_command, f"case-{at}", *case) for at, case in enumerate(cases)]
+        jobs.append(pool.submit(paused_init))
+    failures = [repr(job.exception()) for job in jobs if job.exception()]
+    assert not failures, "\n".join(failures)
+
+
+every_command()
 unread_listing()
 unread_holds()
