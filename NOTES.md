@@ -20,6 +20,7 @@ None.
 14. Once its line is printed, a hold survives a kill or a power cut. If the holds can't be read, nothing is stored.
 15. `store` moves nothing outside the paths that it was given.
 16. Unless it's a dry run, `store` never reports success after leaving on the fast disk an episode that it was asked to store.
+17. A run whose output or errors aren't being read holds up no other run, except that other sweeps and `store` wait for a real sweep. So a recall never waits for someone to read another run's output.
 
 ## Other rules
 - An episode is any regular file of at least `min_bytes`. A sweep leaves hidden files and folders, symbolic links, files with several hard links, files that are open for writing, and other disks that are mounted inside the fast folder.
@@ -65,3 +66,4 @@ None.
 - `store` reports an episode that's renamed or removed before its turn. If nothing has failed, it then lists the folder again, and reports any that has arrived or been renamed since. It doesn't store these, and exits with 1. A placeholder that's recalled or saved over meanwhile is no failure.
 - Before each move, `store` waits for any sweep to end, since the sweep wouldn't count the space. A sweep only waits for the one episode that's being moved.
 - A dry run of `store` foresees a full slow disk, counting the episodes that it has listed so far. It takes those to be in storage if they're named again.
+- A run that has waited 10 s for another says so. If it has a lock of its own by then, that line is kept back with the rest until it has none.

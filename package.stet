@@ -10,3 +10,6 @@ limits src/main.stet
   only src/stow, src/recall may use src/exchange.commit
   only src/exchange may use io.Folder.swap
   only src/page_cache may use programs
+
+  // Its locks keep a run's output back.
+  only src/locks may use io.Folder.lock, io.File.lock, io.lock

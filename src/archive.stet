@@ -8,6 +8,7 @@ import uuid
 import ./exchange
 import ./holds { Holds }
 import ./ledger { Ledger }
+import ./locks { Lock }
 import ./policy { Policy }
 import ./reserve
 import ./saved
@@ -53,7 +54,7 @@ pub fn create(fast_path: Path, slow_path: Path, policy: Policy) {
   refuse_nesting(fast_path, slow_path)
   fast = io.Folder.open_to_edit(fast_path)
   slow = io.Folder.open_to_edit(slow_path)
-  _fast_lock = fast.lock()
+  _fast_lock = locks.acquire(fast)
   if fast.exists(fast_id_file) {
     fast.sync(state_folder)  // The run that wrote it may have been killed before its own sync.
     fail Unusable.already_set_up
@@ -125,11 +126,8 @@ pub fn open(fast_path: Path, slow_path: Path) -> Archive {
 
 // Keeps other runs from changing the archive until the result is dropped, and settles any exchange
 // that was interrupted. A turn is for one episode, so a recall needn't wait for a whole sweep.
-pub fn Archive.take_turn(self) -> io.Lock {
-  // Waiters for a lock aren't served in order, so a sweep could take the turn back at once. Having
-  // to pass through a second lock, which the waiter holds, puts the sweep behind it.
-  _queue = @fast.subfolder(state_folder).lock()
-  turn = @fast.subfolder(exchange.folder).lock()
+pub fn Archive.take_turn(self) -> Lock {
+  turn = locks.acquire(@fast.subfolder(exchange.folder), queue: @fast.subfolder(state_folder))
   _ = exchange.settle(@fast)
   turn
 }
@@ -187,9 +185,8 @@ fn Archive.write_holds(self, holds: Holds) {
 
 // Two sweeps at once would each free all that's needed, so measure the disk only after this.
 // `store` holds it for each move, since a sweep that's running wouldn't count what that frees.
-pub fn Archive.wait_for_other_sweeps(self) -> io.Lock {
-  _queue = @slow.subfolder(store.folder).lock()  // as in `take_turn`
-  @slow.lock()
+pub fn Archive.wait_for_other_sweeps(self, may_print: Bool = false) -> Lock {
+  locks.acquire(@slow, queue: @slow.subfolder(store.folder), may_print)
 }
 
 fn refuse_nesting(fast: Path, slow: Path) {

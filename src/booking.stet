@@ -4,6 +4,7 @@ import ./archive { Archive }
 import ./held
 import ./holds { Holds }
 import ./ledger { Sighting }
+import ./output { Output }
 import ./period { Period }
 import ./recall
 import ./show
@@ -43,7 +44,7 @@ fn put_on(archive: Archive, path: Str, days: Period) {
           saved.all.any(made => made.period == days and made.is_on(seen))
         }
     }
-  }
+  } except [Output]  // It only passes on the lines that it was given.
 
   _turn = archive.take_turn()
   var holds = archive.load_holds()

@@ -9,6 +9,7 @@ import ./audit
 import ./booking
 import ./choice { Usage }
 import ./exchange
+import ./output { Logger, Outbox, Output, Printer }
 import ./period { Period }
 import ./policy { Policy }
 import ./recall
@@ -108,7 +109,9 @@ fn run_sweep(fast: Path, slow: Path, is_dry_run: Bool) -> u8 {
   claim if succeeds and result == 0 { last sweep.run returned :done }
 
   opened = archive.open(fast, slow)
-  _only_sweep = opened.wait_for_other_sweeps()
+
+  // A real sweep can take hours, so it reports each move as it's made.
+  _only_sweep = opened.wait_for_other_sweeps(may_print: not is_dry_run)
   turn = opened.take_turn()
   usage = measure(fast)
   _ = take turn
@@ -251,6 +254,10 @@ fn run_release(fast: Path, slow: Path, paths: [cli.File]) -> u8 {
 }
 
 fn run(fast: Path, slow: Path, command: Subcommand) -> u8 {
+  // All that it prints goes through the outbox, which keeps it back under a lock.
+  claim never uses Stdout except [Console, Log, Output]
+  claim never uses Stderr except [Console, Log, Output]
+
   // Only `sweep` sweeps, and with --dry-run, every round of it is a dry run.
   claim before run_sweep(_, _, is_dry_run) {
     command is :sweep(options) and is_dry_run == options.dry_run
@@ -285,9 +292,15 @@ fn run(fast: Path, slow: Path, command: Subcommand) -> u8 {
   }
 }
 
+fn run_through_outbox(options: Options) -> u8 {
+  with Console = Printer {}, Log = Logger {} {
+    run(options.fast.path(), options.slow.path(), options.command)
+  }
+}
+
 pub fn main() -> u8 {
   options = cli.read<Options>("shelve") catch e { return cli.report(e) }
-  run(options.fast.path(), options.slow.path(), options.command) catch e {
-    io.report(exit_cannot_run, "shelve: {e}")
+  with Output = Outbox.new() {
+    run_through_outbox(options) catch e { io.report(exit_cannot_run, "shelve: {e}") }
   }
 }

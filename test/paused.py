@@ -131,7 +131,8 @@ def paused_command(archive, line, expected, busy):
     run(archive, "hold", f"{archive}/fast/held.mxf", "--forever")
     if "warning" in expected:
         os.remove(f"{archive}/fast/.shelve/holds.json")
-    leave_draft_to_rescue(archive)
+    if busy != "slow":  # `store` would pause on that, and never come to wait for the sweep.
+        leave_draft_to_rescue(archive)
     printed = pause_at_each_write(archive, line.replace("@", f"{archive}/fast").split(), busy)
     assert expected in printed and "was rescued" in printed, printed
     if busy:
