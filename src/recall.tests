@@ -413,3 +413,30 @@ test "two editors and a sweep at once make one recall, which stays" with scenari
     expect_grace("news/1", 30)
   })
 }
+
+test "identical files in a series each get 30 days, and 60 the next time" with scenarios {
+  with_archive(() => {
+    paths = List.filled_by(26, number => "s1/e{(number + 1).zero_pad(2)}/titles.mov")
+    for path in paths { save(path, cut("t", 5)) }
+    for days in [30, 60] {
+      expect shelve("store fast/s1").exit_code == 0
+      expect shelve("recall fast/s1").stdout
+        == paths.map(path => recalled(path, days).stdout).join("")
+      pass_days(31)
+    }
+
+    expect shelve("audit").stdout == "checked 0 placeholders and 1 stored cut: 0 findings\n"
+  })
+}
+
+test "so does a copy of a recalled file, but copies of an old placeholder share" with scenarios {
+  with_stored_episode(() => {
+    expect shelve("recall fast/news/1") == recalled("news/1", 30)
+    by_hand(() => io.copy_file("fast/news/1", "fast/promo"))
+    expect shelve("store fast/promo").exit_code == 0
+    for path in ["old", "copy-of-old"] { save(path, scenes.first_placeholder(cut("a"))) }
+    for (path, days) in [("promo", 30), ("old", 30), ("copy-of-old", 60)] {
+      expect shelve("recall fast/{path}") == recalled(path, days)
+    }
+  })
+}

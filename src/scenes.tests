@@ -136,3 +136,13 @@ pub fn stays(path: Str) -> Bool {
   expect sweep_all().stderr == "" and contents_of(path) is not none
   not is_placeholder(path)
 }
+
+// The placeholder that the first version wrote for this footage.
+pub fn first_placeholder(footage: Str) -> Text {
+  digest = codec.hex(sha256.sha256(footage))
+  """
+    shelve placeholder: this episode is in storage. Recall it, and don't edit this file.
+    \{"footage":\{"sha256":"{digest}","bytes":{footage.size}},"episode":"{digest}","modified":"1500000000000000000"}
+
+    """
+}
