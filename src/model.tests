@@ -35,6 +35,7 @@ type Step =
   | move_over_next(Slot)
   | swap_with_next(Slot)
   | copy_placeholder(Slot)
+  | ingest_same_footage(Slot)
   | delete(Slot)
   | recall(Slot)
   | store(Slot)
@@ -122,6 +123,7 @@ fn Model.take_step(edit self, step: Step) {
         | :move_over_next(slot)
         | :swap_with_next(slot)
         | :copy_placeholder(slot)
+        | :ingest_same_footage(slot)
         | :delete(slot)
         | :hold(slot, _)
         | :release(slot)
@@ -179,6 +181,11 @@ fn Model.act_on(edit self, slot: Slot, name: Str, file: File, step: Step) {
       by_hand(() => io.copy_file(@on_disk(name), @on_disk(new_name)))
       @files[new_name] = file
     }
+    :ingest_same_footage(_) => {
+      new_name = @new_name(slot.next())
+      save(@path(new_name), footage(file.cut))
+      @files[new_name] = File { episode: @serial, cut: file.cut, used_on: @today }
+    }
     :delete(_) => {
       remove_file("fast/{@path(name)}")
       _ = @files.swap_remove(name)
@@ -188,8 +195,12 @@ fn Model.act_on(edit self, slot: Slot, name: Str, file: File, step: Step) {
       }
     }
     :recall(_) => {
-      expect shelve("recall fast/{@path(name)}").exit_code == 0
+      result = shelve("recall fast/{@path(name)}")
       @recall(name)
+      expect result.exit_code == 0
+      if file.is_stored {
+        expect result.stdout.ends_with(" {30 * @recalls[file.episode].0} days\n")
+      }
     }
     :store(_) => @store_now(name, [name])
     :hold(_, term) => @hold(name, term)
@@ -293,7 +304,8 @@ fn Model.compare(self) {
       and footage_at(@path(name)) == footage(file.cut)
   }
 
-  unreferenced = @store.count(number => not @files.any((_, file) => file.cut == number))
+  referring = @files.values().filter(file => file.is_stored or @is_recalled(file))
+  unreferenced = @store.count(number => not referring.any(file => file.cut == number))
   audit = shelve("audit")
   expect audit.stdout.count("unreferenced:") == unreferenced
   expect audit.stdout.lines().size == unreferenced + 1
@@ -415,4 +427,13 @@ test "it agrees when a recalled or held episode is to be stored, after any wait"
       + [Round { before: each(moves), step: each(stores) }]
       + plain([:rename(:one), :pass(:idle), :recall(:one)])
   )
+}
+
+test "it agrees on which files with the same bytes share a history, whichever command stores them"
+    with scenarios {
+  slot = each(Slot.one, Slot.two)  // The first has been recalled, and the second is in storage.
+  copies: List<Step> = [:ingest_same_footage(slot), :copy_placeholder(slot)]
+  stores: List<Step> = [:store(slot.next()), :pass(:idle)]
+  recalls: List<Step> = [:recall(slot.next()), :recall(slot)]
+  play(plain([each(copies), each(stores)] + recalls + [:pass(:two_graces)] + recalls))
 }
