@@ -35,6 +35,7 @@ None.
 - A placeholder has to be inside the fast folder to be recalled. Asking by name for a file that's already there succeeds, and counts as reading it, but not as a recall.
 - A placeholder is known by its first words. One that has been cut short or added to is damaged, and isn't recalled. If it has grown to `min_bytes`, only a recall by name says so, since an audit that read episodes would make them all look used.
 - Copies of a placeholder, and all the cuts of an episode, share one history. So recalling one renews the grace period of the others that are on the fast disk.
+- Separate files count their own recalls even if they have the same bytes, which are stored once. Those that an older version first stored go on sharing.
 - Each recall adds the same number of days, with no cap.
 - A recall that's interrupted after its copy was made counts as a recall.
 - A recalled file keeps its history when it's renamed, edited in place or saved over, and a new file under its name is taken for its new cut. A copy of it is taken for a new episode.

@@ -1,5 +1,6 @@
 // A placeholder is a small text file with the episode's name. It says everything that a recall
 // needs, and nothing about where it is, so it can be renamed or copied like any other file.
+import codec
 import io
 import json { Json }
 import system { FileTime }
@@ -11,8 +12,11 @@ pub const max_bytes = 4096
 const mark = "shelve placeholder"
 const heading = "{mark}: this episode is in storage. Recall it, and don't edit this file.\n"
 
-// The digest of an episode's first stored cut. It stays the same when the episode is edited.
+// An episode gets this when it's first stored, and keeps it when it's edited. It's random, since
+// separate files can have the same bytes. In older placeholders it's the first cut's digest.
 pub type EpisodeId = Digest
+
+pub fn new_episode_id() -> EpisodeId { codec.hex(Random.bytes(32)) }
 
 pub data Placeholder { footage: Fingerprint, episode: EpisodeId, modified: FileTime }
 

@@ -265,6 +265,7 @@ test "a ledger from before places and holds keeps its histories and grace period
 
 test "a long history in such a ledger goes on growing, with no cap" with scenarios {
   with_stored_episode(() => {
+    save("news/1", scenes.first_placeholder(cut("a")))
     ledger = first_ledger([("news/1", "a", 2000)])
       .replace(`"recalls":1,"grace_days":30`, `"recalls":40,"grace_days":1200`)
     save(".shelve/recalls.json", ledger)

@@ -261,7 +261,10 @@ fn replace_with_placeholder(
       and placeholder.parse(contents) is :intact(written)
       and written.footage == swap.outgoing
       and written.modified == found.metadata.modified
-      and written.episode == (origin?.episode else swap.outgoing.sha256)
+      and match origin {
+        some(recalled) => written.episode == recalled.episode
+        none => placeholder.new_episode_id returned written.episode
+      }
   }
 
   // After the copy, those holds still let it go.
@@ -281,8 +284,8 @@ fn replace_with_placeholder(
 
   footage = store.keep(archive.slow, fingerprint.of_file(file), file, found.path).footage
   modified = found.metadata.modified
-  contents =
-    Placeholder { footage, episode: origin?.episode else footage.sha256, modified }.contents()
+  episode = origin?.episode else placeholder.new_episode_id()
+  contents = Placeholder { footage, episode, modified }.contents()
   reserve.release_if_needed(archive.fast)
   exchange.stage(archive.fast, found.path, modified, contents)
 
