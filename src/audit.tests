@@ -238,3 +238,25 @@ test "whichever stored file can't be read, an audit still lists all that's wrong
     expect result.stdout.contains("unreferenced: {stored_path(cut("c")).trim_prefix("slow/")}")
   })
 }
+
+test "a placeholder that was saved with a byte-order mark isn't taken for footage" with scenarios {
+  with_stored_episode(() => {
+    intact = contents_of("news/1") else panic("it was just stored")
+    save("news/1", "\u{feff}" + intact.replace("\n", each("\n", "\r\n")))
+    save("cut-short", "\u{feff}" + intact.first_bytes(110))
+    scenes.book("fast/news/1 --from 2099-01-01 --forever")
+    expect shelve("holds").stdout.ends_with(": 1 in storage\n")
+    expect shelve("audit --deep") == findings([
+      "damaged placeholder: cut-short",
+      "checked 2 placeholders and 1 stored cut: 1 finding",
+    ])
+
+    expect shelve("recall fast/cut-short fast/news/1") == CommandResult {
+      exit_code: 1,
+      stdout: "recalled news/1: it stays for at least 30 days\n",
+      stderr: "shelve: can't recall cut-short: its placeholder is damaged\n",
+    }
+
+    expect contents_of("news/1") == cut("a")
+  })
+}
