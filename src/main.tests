@@ -175,3 +175,32 @@ test "an account that modes apply to can do everything on two new ext4 disks" wi
     expect shelve("audit").stdout.starts_with("unreferenced: ")
   })
 }
+
+test "every command treats a placeholder with a byte-order mark as it does one without"
+    with scenarios {
+  command = each(
+    "sweep",
+    "sweep --dry-run",
+    "store fast/news/1 fast/news",
+    "recall fast/news/1",
+    "recall fast",
+    "audit --deep",
+    "hold fast/news/1 --forever",
+    "holds",
+  )
+
+  // It's cut short, or padded with blanks up to and past the largest size that's intact.
+  (size, ending) = (each(17, 18, 200, 400, 4093, 4096, 4097, 4200), each("\n", "\r\n"))
+  var outcomes = List<(CommandResult, Bool)>()
+  for mark in ["", "\u{feff}"] {
+    with_stored_episode(() => {
+      scenes.book("fast/news --from {scenes.in_days(1)} --forever")
+      pass_days(1)
+      intact = contents_of("news/1") else panic("it was just stored")
+      scenes.save("news/1", mark + intact.replace("\n", ending).pad_end(size).first_bytes(size))
+      outcomes.push((shelve(command), contents_of("news/1") == cut("a")))
+    })
+  }
+
+  expect outcomes[0] == outcomes[1]
+}

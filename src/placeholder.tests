@@ -52,3 +52,32 @@ test "a placeholder can't name a file outside the store" {
 expect parse(concat([sample().contents(), [0xff]])) == :damaged
 expect parse("") == :other_file
 expect parse("notes on the shelve placeholder") == :other_file
+
+// How a text editor may save a file. The second mark is from one that didn't notice the first.
+table Encoding {
+  utf8
+  utf8_twice
+  utf16_little
+  utf16_big
+}
+
+fn with_mark(text: Str, encoding: Encoding) -> List<u8> {
+  marked = "\u{feff}{text}"
+  match encoding {
+    :utf8 => copy marked.bytes
+    :utf8_twice => concat(["\u{feff}", marked])
+    :utf16_little => marked.to_utf16().flat_map(unit => copy unit.le_bytes()[..])
+    :utf16_big => marked.to_utf16().flat_map(unit => copy unit.be_bytes()[..])
+  }
+}
+
+test "a byte-order mark makes no difference, whatever else was done to a placeholder" (
+  encoding: Encoding,
+  has_windows_ends: Bool,
+  keeps: u8?,
+  added: Text,
+) {
+  whole = sample().contents().replace("\n", if has_windows_ends { "\r\n" } else { "\n" })
+  text = whole.first_bytes(keeps else whole.size) + added
+  expect parse(with_mark(text, encoding)) == parse(text)
+}
