@@ -33,7 +33,7 @@ None.
 - A sparse file takes up its full size on the slow disk, and after its recall.
 - A placeholder takes its episode's owner, permissions, attributes and modification time. Recalled footage takes the first three from the placeholder, and gets its own modification time back.
 - A placeholder has to be inside the fast folder to be recalled. Asking by name for a file that's already there succeeds, and counts as reading it, but not as a recall.
-- A placeholder is known by its first words. One that has been cut short or added to is damaged, and isn't recalled. If it has grown to `min_bytes`, only a recall by name says so, since an audit that read episodes would make them all look used.
+- A placeholder is known by its first words, after any byte-order mark. One that has been cut short or added to is damaged, and isn't recalled. If it has grown to `min_bytes`, only a recall by name says so, since an audit that read episodes would make them all look used.
 - Copies of a placeholder, and all the cuts of an episode, share one history. So recalling one renews the grace period of the others that are on the fast disk.
 - Separate files count their own recalls even if they have the same bytes, which are stored once. Those that an older version first stored go on sharing.
 - Each recall adds the same number of days, with no cap.

@@ -9,6 +9,9 @@ import ./fingerprint { Digest, Fingerprint }
 // No larger file is an intact placeholder, and no smaller one is taken for an episode.
 pub const max_bytes = 4096
 
+// A text editor may put this first. It doesn't count toward `max_bytes`.
+const byte_order_mark = "\u{feff}"
+
 const mark = "shelve placeholder"
 const heading = "{mark}: this episode is in storage. Recall it, and don't edit this file.\n"
 
@@ -38,12 +41,31 @@ pub fn Placeholder.contents(self) -> Text {
 }
 
 // As much of a file as `parse` needs.
-pub fn head_of(file: io.File) -> List<u8> { file.reader(max_bytes: max_bytes + 1).read_all() }
+pub fn head_of(file: io.File) -> List<u8> {
+  file.reader(max_bytes: byte_order_mark.size + max_bytes + 1).read_all()
+}
 
 pub fn parse(contents: [u8]) -> Reading {
-  if not contents.starts_with(mark) { return :other_file }
-  if contents.size > max_bytes { return :damaged }
-  text = contents.utf8() else return :damaged
+  plain = as_plain_utf8(contents)
+  if not plain.starts_with(mark) { return :other_file }
+  if (contents.strip_prefix(byte_order_mark) else contents).size > max_bytes { return :damaged }
+  text = plain.utf8() else return :damaged
   (_, some(body)) = text.cut('\n') else return :damaged
   :intact(json.try_decode<Placeholder>(body) else return :damaged)
+}
+
+// Goes by a file's byte-order mark, and leaves that out.
+fn as_plain_utf8(contents: [u8]) -> List<u8> {
+  half_a_unit: u16 = 0xfffd
+  utf8 = match contents {
+    [0xff, 0xfe, ..] =>
+      Text.from_utf16(contents.chunks(2).map(unit => unit.le16(0) else half_a_unit)).into_bytes()
+    [0xfe, 0xff, ..] =>
+      Text.from_utf16(contents.chunks(2).map(unit => unit.be16(0) else half_a_unit)).into_bytes()
+    else => copy contents
+  }
+
+  var rest = utf8[..]
+  while rest.strip_prefix(byte_order_mark) is some(after) { rest = after }
+  copy rest
 }
