@@ -441,3 +441,32 @@ test "so does a copy of a recalled file, but copies of an old placeholder share"
     }
   })
 }
+
+test "a held placeholder that's open for writing through a day's sweeps then gets 30 days"
+    with scenarios {
+  with_stored_episode(() => {
+    overfill(-100_000)
+    by_hand(() => {
+      _editor = io.open_to_write("fast/news/1")
+      expect shelve("hold fast/news/1 --forever").exit_code == 1
+      for _ in 0..144 {
+        expect shelve("sweep").stderr == refused("news/1: it's open for writing").stderr
+      }
+    })
+
+    expect shelve("sweep").stdout.starts_with(recalled("news/1", 30).stdout)
+  })
+}
+
+// The simulated disk has no immutable files, but a read-only folder also refuses only the swap.
+test "so does one that twice couldn't be replaced" with scenarios {
+  with_stored_episode(() => {
+    by_hand(() => file_details.chmod("fast/news", 0o555))
+    for _ in 0..2 {
+      expect shelve("recall fast/news/1").stderr.ends_with("access is denied\n")
+    }
+
+    by_hand(() => file_details.chmod("fast/news", 0o755))
+    expect shelve("recall fast/news/1") == recalled("news/1", 30)
+  })
+}
