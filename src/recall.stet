@@ -143,6 +143,15 @@ fn if_placeholder(archive: Archive, path: Str) -> Recalled? {
     any io.Reader.read_all(_, _) returned contents { placeholder.parse(contents) is :other_file }
   }
 
+  // If it's refused, it leaves the ledger as it found it, unless the disk won't let it.
+  claim if fails {
+    Archive.save_ledger never called
+      or Archive.save_ledger failed _
+      or exchange.settle failed _
+      or (last Archive.save_ledger(_, saved) returned _
+        and every Archive.load_ledger(_) returned loaded { identical(loaded, saved) })
+  }
+
   _turn = archive.take_turn()
   file = archive.fast.open(path)
   found = survey.Found { path, metadata: file_details.metadata_of(file) }

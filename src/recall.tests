@@ -470,3 +470,52 @@ test "so does one that twice couldn't be replaced" with scenarios {
     expect shelve("recall fast/news/1") == recalled("news/1", 30)
   })
 }
+
+table Hindrance {
+  open_for_writing
+  read_only_folder
+  changed_mode
+  full_disk
+}
+
+// Returns the placeholder, if that has to be kept open.
+fn hinder(hindrance: Hindrance) -> io.File? {
+  match hindrance {
+    :open_for_writing => return main_host().run_function(() => io.open_to_write("fast/news/1"))
+    :read_only_folder => by_hand(() => file_details.chmod("fast/news", 0o555))
+    :changed_mode => by_hand(() => file_details.chmod("fast/news/1", 0o600))
+    :full_disk => main_host().edit_disk(disk => { disk.free_bytes = 0 })
+  }
+
+  none
+}
+
+test "whenever a recall is refused, and whatever for, every history stays as it was"
+    with scenarios {
+  set_time_limit(120s)
+  with_stored_episode(() => {
+    by_hand(() => io.copy_file("fast/news/1", "fast/copy"))
+    expect shelve("recall fast/copy") == recalled("copy", 30)
+    scenes.book("fast/news/1 --from 2099-01-01 --forever")
+    pass_days(10)
+    before = contents_of(".shelve/recalls.json")
+
+    last = 220
+    (operation, hindrance) = (each(1..=last), each(Hindrance.all))
+    (result, hindered) = sim.pause_at_file_operation(
+      operation,
+      5s,
+      () => shelve("recall fast/news/1"),
+      _ => [hinder(hindrance)],
+    )
+
+    if operation == last { expect hindered is none }  // So no operation was left out.
+    if not is_placeholder("news/1") {
+      expect result.stdout == recalled("news/1", 60).stdout
+      return
+    }
+
+    expect result.exit_code == 1 and contents_of(".shelve/recalls.json") == before
+    if hindrance is :open_for_writing { expect result == refused("news/1: it's open for writing") }
+  })
+}
