@@ -21,6 +21,7 @@ None.
 15. `store` moves nothing outside the paths that it was given.
 16. Unless it's a dry run, `store` never reports success after leaving on the fast disk an episode that it was asked to store.
 17. A run whose output or errors aren't being read holds up no other run, except that other sweeps and `store` wait for a real sweep. So a recall never waits for someone to read another run's output.
+18. A recall that's refused lengthens no grace period, and none that was given is ever shortened.
 
 ## Other rules
 - An episode is any regular file of at least `min_bytes`. A sweep leaves hidden files and folders, symbolic links, files with several hard links, files that are open for writing, and other disks that are mounted inside the fast folder.
@@ -37,7 +38,8 @@ None.
 - Copies of a placeholder, and all the cuts of an episode, share one history. So recalling one renews the grace period of the others that are on the fast disk.
 - Separate files count their own recalls even if they have the same bytes, which are stored once. Those that an older version first stored go on sharing.
 - Each recall adds the same number of days, with no cap.
-- A recall that's interrupted after its copy was made counts as a recall.
+- A recall that's refused doesn't count. One that's cut off after its copy was made, by a kill, a power cut or a failing disk, may still count.
+- A placeholder that's open for writing isn't recalled, and the refusal says so.
 - A recalled file keeps its history when it's renamed, edited in place or saved over, and a new file under its name is taken for its new cut. A copy of it is taken for a new episode.
 - "Under its name" means the same name in the same folder, however that folder or those above it were renamed or moved within the fast folder, or else at the same path, as when the folder was replaced. The folder's other files gain nothing.
 - A recalled file that takes another's name, by a move or by its recall, stays until the later of their two grace periods ends, and keeps its own count of recalls. Once a sweep has seen it there, that holds under any name. Two that swap names both stay until the later end, but two whose folders only swap names keep their own.

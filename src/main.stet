@@ -25,7 +25,12 @@ claim never uses stow.attempt except [sweep.run, request.run]
 claim never uses sweep.run except [run_sweep]
 claim never uses request.run except [run_store]
 claim never uses recall.replace_with_footage except [recall.if_placeholder]
-claim never uses archive.Archive.save_ledger except [sweep.take_stock, recall.replace_with_footage]
+
+claim never uses archive.Archive.save_ledger except [
+  sweep.take_stock,
+  recall.replace_with_footage,
+  recall.take_back_recall,
+]
 
 // Moves idle episodes from the folder FAST to the folder SLOW, and recalls them on request.
 data Options { fast: cli.File, slow: cli.File, command: Subcommand }

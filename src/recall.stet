@@ -9,6 +9,7 @@ import ./history { History }
 import ./holds { Holds }
 import ./ledger { Ledger, Sighting }
 import ./placeholder { Placeholder }
+import ./reserve
 import ./saved as saved_files
 import ./show
 import ./store
@@ -20,6 +21,7 @@ pub table Refusal     | message: LogLine {
   damaged_footage     | "its footage on the slow disk is damaged"
   no_room             | "the fast disk has no room for it"
   other_disk          | "it's on another disk than the rest of the fast folder"
+  being_written       | "it's open for writing"
 }
 
 pub Refusal is Shown {
@@ -166,11 +168,19 @@ fn if_placeholder(archive: Archive, path: Str) -> Recalled? {
     fail Refusal.other_disk
   }
 
+  refuse_if_being_written(archive, path)
   seen = survey.sighting(file, path, archive.fast)
   replace_with_footage(archive, found, fingerprint.of_bytes(contents), origin, seen) catch e {
     _ = exchange.settle(archive.fast)
+    if e is exchange.Refusal(:changed) { refuse_if_being_written(archive, path) }
     fail e
   }
+}
+
+// The swap would be undone, after a whole copy. If the disk can't tell, the swap is left to try.
+fn refuse_if_being_written(archive: Archive, path: Str) {
+  is_open = archive.fast.is_open_for_writing(path) catch _ { none }
+  if is_open == true { fail Refusal.being_written }
 }
 
 fn replace_with_footage(
@@ -199,17 +209,19 @@ fn replace_with_footage(
   }
 
   // That period is the episode's last one plus the policy's days, and begins after the copy.
+  // Nothing else is saved, except to put the ledger back after a swap that failed.
   claim before Archive.save_ledger(_, saved) {
     any Archive.load_ledger(_) returned loaded {
-      any survey.sighting(_, _) returned seen {
-        any Clock.now returned now {
-          saved.history_of(seen) == history.after_recall(
-            loaded.history_of_episode(origin.episode),
-            now,
-            archive.policy.grace_days,
-          )
+      (exchange.commit failed _ and identical(loaded, saved))
+        or any survey.sighting(_, _) returned seen {
+          any Clock.now returned now {
+            saved.history_of(seen) == history.after_recall(
+              loaded.history_of_episode(origin.episode),
+              now,
+              archive.policy.grace_days,
+            )
+          }
         }
-      }
     }
   }
 
@@ -217,7 +229,7 @@ fn replace_with_footage(
     stage_footage returned _ and after stage_footage returned _ { Clock.now returned now }
   }
 
-  var ledger = archive.load_ledger()
+  earlier = archive.load_ledger()
   loaded_holds = holds_unless_lost(archive)
   stage_footage(archive, found.path, origin)
 
@@ -225,14 +237,32 @@ fn replace_with_footage(
   draft = archive.fast.open(exchange.draft)
   birth.mark(draft.handle, draft.name)
   seen = survey.sighting(draft, found.path, archive.fast, marks: true)
-  past = ledger.record_recall(origin, seen, Clock.now(), archive.policy.grace_days)
-  archive.save_ledger(ledger)
   if loaded_holds is some(holds) and holds.are_on(placeholder_seen) {
     archive.save_holds(holds.passed_on(placeholder_seen, seen))
   }
 
+  var ledger = copy earlier
+  past = ledger.record_recall(origin, seen, Clock.now(), archive.policy.grace_days)
+  archive.save_ledger(ledger)
+
   swap = exchange.Swap { path: found.path, outgoing, incoming: origin.footage }
-  Recalled { history: past, exchanged: exchange.commit(archive.fast, swap, found.metadata) }
+  exchanged = exchange.commit(archive.fast, swap, found.metadata) catch e {
+    take_back_recall(archive, earlier)
+    fail e
+  }
+
+  Recalled { history: past, exchanged }
+}
+
+// No other run has seen the longer grace period, since this one has had the turn all along.
+fn take_back_recall(archive: Archive, earlier: Ledger) {
+  // The copy goes first, so that no power cut can leave it in place with no grace period.
+  _ = exchange.settle(archive.fast)
+  archive.save_ledger(earlier) catch io.Error { reason: :full, .. } {
+    reserve.release_if_needed(archive.fast)
+    archive.save_ledger(earlier)
+    reserve.refill(archive.fast)
+  }
 }
 
 // Footage that's due on air mustn't be stuck in storage because the holds are damaged or lost.
