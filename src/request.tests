@@ -524,3 +524,38 @@ test "a link that takes a folder's place at any moment leads it to nothing outsi
     expect footage_at(if swapped is none { "s1/extras/a" } else { "aside/a" }) == cut("a")
   })
 }
+
+fn left_behind(path: Str) -> Text {
+  "shelve: can't store {path}: it was put there after its folder was listed\n"
+}
+
+// Runs `store s1 s2 s3`, and calls `meanwhile` during the copy of s2/big.
+fn store_three_series(meanwhile: fn()) -> CommandResult {
+  save("s2/big", cut("d", 30))
+  save("s3/c", cut("c"))
+  storer = start_command("fast slow store fast/s1 fast/s2 fast/s3")
+  wait_for(1m, () => is_placeholder("s1/b"))
+  wait_for(1m, () => read_file("slow/footage/incoming") is not none)
+  meanwhile()
+  exit_code = storer.wait_for_exit(1m) else panic("store is stuck")
+  CommandResult { exit_code, stdout: storer.stdout(), stderr: storer.stderr() }
+}
+
+test "an episode that's moved into a folder that's done is reported" with scenarios {
+  with_series(dd_takes: 2s, story: () => {
+    expect store_three_series(() => move("s3/c", "s1/c")) == CommandResult {
+      exit_code: 1,
+      stdout: stored_a + stored_b + "stored s2/big (30.0 kB)\n",
+      stderr: left_behind("s1/c"),
+    }
+  })
+}
+
+test "so is an export that was empty when its folder was listed" with scenarios {
+  with_series(dd_takes: 2s, story: () => {
+    export = each("s1/export", "s2/export")
+    save(export, "")
+    result = store_three_series(() => write_file("fast/{export}", cut("e")))
+    expect result.exit_code == 1 and result.stderr == left_behind(export)
+  })
+}
