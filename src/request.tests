@@ -559,3 +559,85 @@ test "so is an export that was empty when its folder was listed" with scenarios 
     expect result.exit_code == 1 and result.stderr == left_behind(export)
   })
 }
+
+// What an editor does during `store s1 s2`. It leaves footage at `path`.
+table Upset             | path: Str     | is_failure: Bool {
+  move_back             | "s1/c"        | true
+  move_folder_back      | "s1/extras/c" | true
+  move_over_placeholder | "s1/p"        | true
+  move_in               | "s1/new/x"    | true
+  finish_export         | "s1/export"   | true
+  recall                | "s1/p"        | false
+  save_over             | "s1/p"        | false
+}
+
+fn save_over(path: Str) {
+  by_hand(() => io.Folder.open_to_edit("fast").save(path, cut("e")))
+}
+
+fn cause(upset: Upset) {
+  match upset {
+    :move_back | :move_over_placeholder => move("s2/extras/c", upset.path)
+    :move_folder_back => move("s2/extras", "s1/extras")
+    :move_in => move("rushes", "s1/new")
+    :finish_export => write_file("fast/{upset.path}", cut("e"))
+    :recall => expect shelve("recall fast/{upset.path}").exit_code == 0
+    :save_over => save_over(upset.path)
+  }
+}
+
+test "whatever is done before the last move ends, each episode that's left is reported"
+    with scenarios {
+  set_time_limit(300s)
+  with_archive(() => {
+    save("s1/p", scenes.first_placeholder(cut("p")))
+    write_file(stored_path(cut("p")), cut("p"))
+    save("s1/export", "")
+    save("s2/extras/c", cut("c"))
+    save("rushes/x", cut("x"))
+
+    last = 400
+    (operation, upset) = (each(1..=last), each(Upset.all))
+    (result, stage) = sim.pause_at_file_operation(
+      operation,
+      5s,
+      () => shelve("store fast/s1 fast/s2"),
+      _ => {
+        has_begun = read_file("slow/footage/incoming") is not none
+          or read_file(stored_path(cut("c"))) is not none
+        has_ended = is_placeholder("s2/extras/c")
+        cause(upset)
+        (has_begun, has_ended)
+      },
+    )
+
+    if operation == last { expect stage is none }  // So no operation was left out.
+    (has_begun, has_ended) = stage else return
+    if not upset.is_failure {
+      // Early on, the file may have been an episode by the time that store first saw it.
+      if not has_begun and result.stderr == "shelve: can't store s1/p: it's in a grace period\n" {
+        return
+      }
+
+      expect result.exit_code == 0 and result.stderr == ""
+    } else if not has_ended and not is_placeholder(upset.path) {
+      expect result.exit_code == 1 and result.stderr.contains("can't store {upset.path}: ")
+    }
+  })
+}
+
+test "a placeholder that's recalled or saved over meanwhile is no failure, in any of the folders"
+    with scenarios {
+  with_series(dd_takes: 2s, story: () => {
+    path = each("s1/p", "s2/p", "s3/p")
+    save(path, cut("p"))
+    expect shelve("store fast/{path}").exit_code == 0
+    result = store_three_series(() => if each(false, true) {
+      expect shelve("recall fast/{path}").exit_code == 0
+    } else {
+      save_over(path)
+    })
+
+    expect result.exit_code == 0 and result.stderr == ""
+  })
+}
