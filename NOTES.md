@@ -66,7 +66,8 @@ None.
 - `store` follows a symbolic link that it's given by name, as `recall` does, if it leads to somewhere in the fast folder.
 - A file in a hidden folder is hidden too. Naming a hidden folder, one on another disk, or something that's neither a file nor a folder also fails with "not an episode". A placeholder is "already in storage" wherever it is.
 - `store` takes a sparse episode even if that frees nothing. A sweep counts one as too small.
-- `store` reports an episode that's renamed or removed before its turn. If nothing has failed, it then lists the folder again, and reports any that has arrived or been renamed since. It doesn't store these, and exits with 1. A placeholder that's recalled or saved over meanwhile is no failure.
+- `store` reports an episode that's renamed or removed after its folder was listed, and before its turn. One that left all the paths before that listing isn't reported.
+- To `store`, "a placeholder that's recalled or saved over meanwhile" is any episode under a name where this run has seen or left a placeholder, unless the run saw that episode under another name. So one that's renamed and then recalled is reported. If it's saved over before its folder's turn, it's stored if it can be.
 - Before each move, `store` waits for any sweep to end, since the sweep wouldn't count the space. A sweep only waits for the one episode that's being moved.
 - A dry run of `store` foresees a full slow disk, counting the episodes that it has listed so far. It takes those to be in storage if they're named again.
 - A run that has waited 10 s for another says so. If it has a lock of its own by then, that line is kept back with the rest until it has none.

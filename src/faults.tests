@@ -423,7 +423,7 @@ test "a store whose sync fails after a swap reports the move and the failure, an
     with scenarios {
   command = each("store fast", "store fast/a.mxf fast/b.mxf")
   with_move_ahead(command, () => {
-    result = upset_after_swap(command, fail_next_sync, last: 400) else return
+    result = upset_after_swap(command, fail_next_sync, last: 450) else return
     expect result.stdout == "stored a.mxf (10.0 kB)\n"
     expect result.exit_code == 1 and result.stderr.starts_with("shelve: a.mxf was stored, but ")
     expect is_placeholder("a.mxf") and not is_placeholder("b.mxf")
@@ -432,7 +432,7 @@ test "a store whose sync fails after a swap reports the move and the failure, an
 
 test "a store that has to rescue an edit goes on, but doesn't report success" with scenarios {
   with_move_ahead("store fast", () => {
-    result = upset_after_swap("store fast", last: 400, upset: () => {
+    result = upset_after_swap("store fast", last: 450, upset: () => {
       save(draft, cut("e"))
       by_hand(() => io.rename("fast/a.mxf", "fast/c.mxf"))
     }) else return
@@ -447,7 +447,7 @@ test "whichever calls fail, store says truly whether the episode moved, and only
   set_time_limit(120s)
   with_archive(() => {
     save("a.mxf", cut("a"))
-    last = 300
+    last = 360
     (calls_before, in_a_row) = (each(0..=last), each(1, 2, 1000))
     main_host().edit_disk(disk => {
       disk.failing_calls = [calls_before] + List.filled(in_a_row - 1, 0)

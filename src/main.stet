@@ -153,6 +153,11 @@ fn path_in_archive(fast: Path, typed: Path) -> Text {
   below.trim_suffix("/")
 }
 
+// Leaves out those that lead nowhere in the fast folder.
+fn paths_in_archive(fast: Path, paths: [cli.File]) -> List<Text> {
+  paths.filter_map(typed => path_in_archive(fast, typed.path()) catch _ { none })
+}
+
 fn run_store(fast: Path, slow: Path, paths: [cli.File], is_dry_run: Bool) -> u8 {
   // It only works on the paths that it was given, and a dry run moves nothing.
   claim before request.run(_, path, _) {
@@ -171,12 +176,40 @@ fn run_store(fast: Path, slow: Path, paths: [cli.File], is_dry_run: Bool) -> u8 
       and every request.run(_, _, progress) returned _ { progress.is_well() }
   }
 
+  // Unless it's a dry run, it then looked at them all once more, and made no move after that.
+  claim before stow.attempt(_, _, _) { request.report_leftovers never called }
+  claim if succeeds and result == 0 and not is_dry_run {
+    any request.report_leftovers(_, looked_at, progress) returned _ {
+      progress.is_well() and every request.run(_, path, _) returned _ { looked_at.has(path) }
+    }
+  }
+
   opened = archive.open(fast, slow)
   var progress = request.Progress { is_dry_run }
+  if not is_dry_run {
+    request.look_ahead(opened, paths_in_archive(fast, paths), edit progress.seen)
+  }
+
+  var reached = Set<Text>()
   for typed in paths {
+    invariant every request.run(_, path, _) returned _ { reached.has(path) }
+
     if progress.has_disk_failed { break }
-    request.run(opened, path_in_archive(fast, typed.path()), edit progress) catch e {
+    {
+      path = path_in_archive(fast, typed.path())
+      reached.add(path)
+      request.run(opened, path, edit progress)
+    } catch e {
       Log.line("shelve: can't store {typed}: {e}")
+      progress.had_problems = true
+    }
+  }
+
+  if not is_dry_run and not progress.has_disk_failed {
+    // A link that was given may lead somewhere else by now.
+    reached.extend(paths_in_archive(fast, paths))
+    request.report_leftovers(opened, reached, edit progress) catch e {
+      Log.line("shelve: {e}")
       progress.had_problems = true
     }
   }

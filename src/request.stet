@@ -4,6 +4,7 @@ import file_details
 import io
 import ./archive { Archive }
 import ./policy { Policy }
+import ./seen { Seen }
 import ./show
 import ./stow
 import ./survey { Found }
@@ -25,6 +26,8 @@ pub data Progress {
   has_disk_failed: Bool = false,  // after a swap, which ends the moves
   listed: Set<Text> = Set(),      // what a dry run would have stored by now
   promised: Int = 0,              // the room that those would take on the slow disk
+  reported: Set<Text> = Set(),    // the episodes that it has said it can't store
+  seen: Seen = Seen(),
 }
 
 pub spec fn Progress.is_well(self) -> Bool { not @had_problems and not @has_disk_failed }
@@ -33,11 +36,13 @@ pub spec fn has_met_no_failure() -> Bool {
   every stow.attempt returned outcome { outcome is :stored(_, _, none) | :left(_) }
 }
 
-// It was swapped for its placeholder and removed, or a placeholder was found under its name.
+// It was swapped for its placeholder and removed, or a placeholder was seen under its name.
 spec fn is_stored(path: Str) -> Bool {
   (any stow.attempt(_, tried, _) returned outcome {
     tried == path and outcome is :stored(_, some(_), none)
-  }) or examine(_, path) returned :in_storage
+  })
+    or examine(_, path) returned :in_storage
+    or any Seen.was_placeholder(_, episode) returned was { was and episode.path == path }
 }
 
 spec fn is_folder_stored(folder: Str) -> Bool {
@@ -45,6 +50,14 @@ spec fn is_folder_stored(folder: Str) -> Bool {
     listed == folder
       and listing.problems.is_empty()
       and every episode in listing.episodes { is_stored(episode.path) }
+  }
+}
+
+spec fn is_clear(path: Str, seen: Seen) -> Bool {
+  any list_whatever_is_at(_, listed) returned listing {
+    listed == path
+      and listing.problems.is_empty()
+      and every episode in listing.episodes { seen.was_placeholder(episode) }
   }
 }
 
@@ -65,9 +78,22 @@ pub fn run(archive: Archive, path: Str, edit progress: Progress) {
     is_stored(path) or is_folder_stored(path)
   }
 
+  store_path(archive, path, edit progress) catch e {
+    progress.reported.add(path)  // The caller reports it.
+    fail e
+  }
+}
+
+fn store_path(archive: Archive, path: Str, edit progress: Progress) {
   was_in_storage = match examine(archive, path) {
-    :in_storage => true
-    :episode => store_one(archive, path, edit progress)
+    :in_storage => {
+      progress.seen.note_placeholder(path)
+      true
+    }
+    :episode(found) => {
+      progress.seen.note_episode(found)
+      store_one(archive, found, edit progress)
+    }
     :folder => return store_folder(archive, path, edit progress)
   }
 
@@ -77,52 +103,101 @@ pub fn run(archive: Archive, path: Str, edit progress: Progress) {
 fn store_folder(archive: Archive, folder: Str, edit progress: Progress) {
   claim if succeeds and progress.is_well() and not progress.is_dry_run { is_folder_stored(folder) }
 
-  first = list_folder(archive, folder)
-  report(first.problems, edit progress)
-  for at, episode in first.episodes {
+  turn = archive.take_turn()
+  listing = list_folder(archive, folder)
+  if not progress.is_dry_run { remember(archive, listing, edit progress.seen) }
+
+  // If it was renamed during the listing, its files were taken to be gone.
+  if not archive.fast.exists(folder) { fail archive.fast.error(folder, :missing) }
+  _ = take turn
+
+  report(listing.problems, edit progress)
+  for at, episode in listing.episodes {
     invariant if progress.is_well() and not progress.is_dry_run {
-      first.problems.is_empty() and every done in first.episodes[..at] { is_stored(done.path) }
+      listing.problems.is_empty() and every done in listing.episodes[..at] { is_stored(done.path) }
     }
 
-    _ = store_one(archive, episode.path, edit progress) catch e {
+    _ = store_one(archive, episode, edit progress) catch e {
       Log.line("shelve: can't store {episode.path}: {e}")
+      progress.reported.add(episode.path)
       progress.had_problems = true
     }
 
     if progress.has_disk_failed { return }
   }
+}
 
-  // An episode that's renamed meanwhile can be missed, so it looks again before it reports success.
-  if progress.is_dry_run or progress.had_problems { return }
-  second = list_folder(archive, folder)
-  report(second.problems, edit progress)
-  for path in overlooked(first, second) {
-    Log.line("shelve: can't store {path}: it was put there after its folder was listed")
-    progress.had_problems = true
+// Notes what's at these paths before any move. Trouble is reported when each one's time comes.
+pub fn look_ahead(archive: Archive, paths: [Text], edit seen: Seen) {
+  _turn = archive.take_turn() catch _ { return }
+  for path in paths {
+    remember(archive, list_whatever_is_at(archive, path), edit seen)
   }
 }
 
-// The episodes that have a new name, or have moved to another file's. Any others have been recalled
-// or saved since they were in storage.
-fn overlooked(first: Listing, second: Listing) -> List<Text> {
-  was_at = Map.of(first.episodes, file => (identity(file), file.path))
-  second.episodes
-    .filter(file => {
-      not first.paths.has(file.path)
-        or (was_at.get(identity(file)) is some(path) and path != file.path)
-    })
-    .map(file => file.path)
+fn remember(archive: Archive, listing: Listing, edit seen: Seen) {
+  for episode in listing.episodes { seen.note_episode(episode) }
+  for file in listing.tiny_files {
+    if seen.had_placeholder_at(file.path) { continue }
+    reading = file.read_placeholder(archive) catch _ { continue }
+    if reading is not :other_file { seen.note_placeholder(file.path) }
+  }
 }
 
-// A stored episode's inode is soon reused.
-fn identity(file: Found) -> (Int, Moment) { (file.metadata.inode, file.metadata.modified.moment()) }
+// Editors go on working, so after the last move this reports what has come to be at these paths.
+pub fn report_leftovers(archive: Archive, paths: Set<Text>, edit progress: Progress) {
+  claim if progress.is_well() { (old progress).is_well() }
+
+  // All is only well if it could list each path, and each episode there had been a placeholder.
+  claim if succeeds and progress.is_well() {
+    every path in paths { is_clear(path, (old progress).seen) }
+  }
+
+  had_problems = progress.had_problems
+  _turn = archive.take_turn()
+  all = paths.keys()
+  for at, path in all {
+    invariant identical(progress.seen, (old progress).seen)
+    invariant if progress.is_well() {
+      (old progress).is_well() and every done in all[..at] { is_clear(done, progress.seen) }
+    }
+
+    listing = list_whatever_is_at(archive, path)
+
+    // After a failure, this would only say again what couldn't be read.
+    if not had_problems { report(listing.problems, edit progress) }
+    report_left(listing.episodes, edit progress)
+  }
+}
+
+fn report_left(episodes: [Found], edit progress: Progress) {
+  claim identical(progress.seen, (old progress).seen)
+  claim if progress.is_well() {
+    (old progress).is_well()
+      and every episode in episodes { progress.seen.was_placeholder(episode) }
+  }
+
+  for at, episode in episodes {
+    invariant identical(progress.seen, (old progress).seen)
+    invariant if progress.is_well() {
+      (old progress).is_well()
+        and every done in episodes[..at] { progress.seen.was_placeholder(done) }
+    }
+
+    if progress.seen.was_placeholder(episode) { continue }
+    progress.had_problems = true
+    if progress.reported.has(episode.path) { continue }
+    Log.line("shelve: can't store {episode.path}: it was put there after its folder was listed")
+    progress.reported.add(episode.path)
+  }
+}
 
 fn report(problems: [io.Error], edit progress: Progress) {
   for problem in problems { Log.line("shelve: {problem}") }
   if not problems.is_empty() { progress.had_problems = true }
 }
 
-type Named = in_storage | episode | folder
+type Named = in_storage | episode(Found) | folder
 
 // This takes the turn, since a placeholder may yet be swapped back until its move is settled.
 fn examine(archive: Archive, path: Str) -> Named {
@@ -136,15 +211,37 @@ fn examine(archive: Archive, path: Str) -> Named {
 
   device = file_details.metadata_of(archive.fast).device
   if reason_to_pass_over(found, device, archive.policy) is some(reason) { fail reason }
-  if metadata.kind is :folder { :folder } else { :episode }
+  if metadata.kind is :folder { :folder } else { :episode(found) }
 }
 
 data Listing {
-  episodes: List<Found>,  // by path
-  paths: Set<Text>,       // of all the files, including placeholders
-  problems: List<io.Error>,
+  episodes: List<Found> = [],    // by path
+  tiny_files: List<Found> = [],  // those that may be placeholders
+  problems: List<io.Error> = [],
 }
 
+// Lists a file by itself, a folder, or nothing. The caller has to have the archive's turn.
+fn list_whatever_is_at(archive: Archive, path: Str) -> Listing {
+  {
+    metadata = file_details.metadata_in(archive.fast, path) else return Listing {}
+    found = Found { path, metadata }
+    device = file_details.metadata_of(archive.fast).device
+    match reason_to_pass_over(found, device, archive.policy) {
+      none if metadata.kind is :folder => list_folder(archive, path)
+      none => Listing { episodes: [found] }
+      some(:small) if found.may_be_placeholder() => Listing { tiny_files: [found] }
+      some(_) => Listing {}
+    }
+  } catch problem {
+    if problem.reason is :missing | :not_folder | :link {
+      Listing {}
+    } else {
+      Listing { problems: [problem] }
+    }
+  }
+}
+
+// The caller has to have the archive's turn.
 fn list_folder(archive: Archive, folder: Str) -> Listing {
   claim if succeeds {
     every file in result.episodes { survey.is_below(file.path, folder) }
@@ -165,7 +262,6 @@ fn list_folder(archive: Archive, folder: Str) -> Listing {
     }
   }
 
-  _turn = archive.take_turn()
   device = file_details.metadata_of(archive.fast).device
   found = survey.below_where(archive.fast, folder, path => {
     if survey.is_hidden(path) { return false }
@@ -178,7 +274,7 @@ fn list_folder(archive: Archive, folder: Str) -> Listing {
   episodes = found.files.filter(file => reason_to_pass_over(file, device, archive.policy) is none)
   Listing {
     episodes: episodes.sorted_by(file => file.path[..]),
-    paths: Set.of(found.files.map(file => file.path)),
+    tiny_files: found.files.filter(file => file.may_be_placeholder()),
     problems: found.problems,
   }
 }
@@ -193,9 +289,10 @@ fn reason_to_pass_over(found: Found, device: Int, policy: Policy) -> NotAnEpisod
 }
 
 // Returns true if it turns out to be in storage already, as when a sweep has got there first.
-fn store_one(archive: Archive, path: Str, edit progress: Progress) -> Bool {
-  claim if succeeds and progress.is_well() and not progress.is_dry_run { is_stored(path) }
+fn store_one(archive: Archive, episode: Found, edit progress: Progress) -> Bool {
+  claim if succeeds and progress.is_well() and not progress.is_dry_run { is_stored(episode.path) }
 
+  path = episode.path
   if progress.is_dry_run {
     if progress.listed.has(path) { return true }
     bytes = stow.foresee(archive, path, edit progress.promised)
@@ -210,12 +307,20 @@ fn store_one(archive: Archive, path: Str, edit progress: Progress) -> Bool {
 
   stow.report_swap(path, outcome)
   match outcome {
-    // With no gain, an edit that raced the swap is still on the fast disk, among the rescued.
-    :stored(_, gain, none) => if gain is none { progress.had_problems = true }
+    :stored(_, gain, none) => {
+      progress.seen.note_stored(episode)
+
+      // With no gain, an edit that raced the swap is still on the fast disk, among the rescued.
+      if gain is none { progress.had_problems = true }
+    }
     :stored(_, _, some(_)) | :unknown(_) => progress.has_disk_failed = true
     :left(obstacle) => {
-      if obstacle is :rule(:small) and examine(archive, path) is :in_storage { return true }
-      fail obstacle
+      if obstacle is :rule(:small) and examine(archive, path) is :in_storage {
+        progress.seen.note_placeholder(path)
+        return true
+      }
+
+      if not progress.seen.was_placeholder(episode) { fail obstacle }
     }
   }
 

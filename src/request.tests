@@ -641,3 +641,34 @@ test "a placeholder that's recalled or saved over meanwhile is no failure, in an
     expect result.exit_code == 0 and result.stderr == ""
   })
 }
+
+test "nor is a folder that's moved away once it's done" with scenarios {
+  with_series(dd_takes: 2s, story: () => {
+    result = store_three_series(() => {
+      move("s1", "done")
+      if each(false, true) { save("s1", "notes") }
+    })
+
+    expect result.exit_code == 0 and result.stderr == ""
+  })
+}
+
+test "what's left is reported even after another failure, and each episode once" with scenarios {
+  with_series(dd_takes: 2s, story: () => {
+    book("fast/s1/a --forever")
+    expect store_three_series(() => move("s3/c", "s1/c")).stderr
+      == "shelve: can't store s1/a: it's held\n" + left_behind("s1/c")
+  })
+}
+
+test "a link that takes a given folder's place is followed for the last look" with scenarios {
+  with_series(dd_takes: 2s, story: () => {
+    result = store_three_series(() => {
+      move("s1", "done")
+      by_hand(() => file_details.make_symlink("done", "fast/s1"))
+      move("s3/c", "done/c")
+    })
+
+    expect result.exit_code == 1 and result.stderr == left_behind("done/c")
+  })
+}
