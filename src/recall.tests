@@ -519,3 +519,45 @@ test "whenever a recall is refused, and whatever for, every history stays as it 
     if hindrance is :open_for_writing { expect result == refused("news/1: it's open for writing") }
   })
 }
+
+test "identical files, old placeholders and byte-order marks, in one archive" with scenarios {
+  scenes.with_disks(() => {
+    expect shelve("init --high 100 --low 100 --min-bytes 5000").exit_code == 0
+    titles = ["s1/e1/titles.mov", "s1/e2/titles.mov", "s1/e3/titles.mov"]
+    for path in titles { save(path, cut("t", 5)) }
+    expect shelve("store fast/s1")
+      == CommandResult { stdout: titles.map(path => "stored {path} (5.0 kB)\n").join("") }
+    expect shelve("recall fast/s1")
+      == CommandResult { stdout: titles.map(path => recalled(path, 30).stdout).join("") }
+
+    save("promo/titles.mov", cut("t", 5))
+    expect shelve("store fast/promo/titles.mov")
+      == CommandResult { stdout: "stored promo/titles.mov (5.0 kB)\n" }
+
+    write_file(stored_path(cut("o", 5)), cut("o", 5))
+    for name in ["a", "copy-of-a"] {
+      save("old/{name}.mxf", scenes.first_placeholder(cut("o", 5)))
+    }
+
+    expect shelve("recall fast/promo/titles.mov fast/old/a.mxf fast/old/copy-of-a.mxf")
+      == CommandResult {
+        stdout: recalled("promo/titles.mov", 30).stdout
+          + recalled("old/a.mxf", 30).stdout
+          + recalled("old/copy-of-a.mxf", 60).stdout,
+      }
+
+    for letter in ["b", "w"] { write_file(stored_path(cut(letter, 5)), cut(letter, 5)) }
+    save("air/b.mxf", "\u{feff}" + scenes.first_placeholder(cut("b", 5)))
+    save("air/w.mxf", "\u{feff}" + scenes.first_placeholder(cut("w", 5)).replace("\n", "\r\n"))
+    expect shelve("audit --deep")
+      == CommandResult { stdout: "checked 2 placeholders and 4 stored cuts: 0 findings\n" }
+    expect shelve("hold fast/air/b.mxf --forever")
+      == CommandResult { stdout: "held air/b.mxf for good\n" + recalled("air/b.mxf", 30).stdout }
+
+    save("air/d.mxf", "\u{feff}" + scenes.first_placeholder(cut("d", 5)).first_bytes(119))
+    expect shelve("recall fast/air/d.mxf fast/air/w.mxf") == CommandResult {
+      ..refused("air/d.mxf: its placeholder is damaged"),
+      stdout: recalled("air/w.mxf", 30).stdout,
+    }
+  })
+}
