@@ -157,7 +157,6 @@ pub fn report_leftovers(archive: Archive, paths: Set<Text>, edit progress: Progr
   _turn = archive.take_turn()
   all = paths.keys()
   for at, path in all {
-    invariant identical(progress.seen, (old progress).seen)
     invariant if progress.is_well() {
       (old progress).is_well() and every done in all[..at] { is_clear(done, progress.seen) }
     }
@@ -177,13 +176,7 @@ fn report_left(episodes: [Found], edit progress: Progress) {
       and every episode in episodes { progress.seen.was_placeholder(episode) }
   }
 
-  for at, episode in episodes {
-    invariant identical(progress.seen, (old progress).seen)
-    invariant if progress.is_well() {
-      (old progress).is_well()
-        and every done in episodes[..at] { progress.seen.was_placeholder(done) }
-    }
-
+  for episode in episodes {
     if progress.seen.was_placeholder(episode) { continue }
     progress.had_problems = true
     if progress.reported.has(episode.path) { continue }
