@@ -1,8 +1,8 @@
 // Runs that overlap share one draft and one ledger, so they have to take turns.
-import sim
 import server/scenarios {
   CommandResult, power_loss, read_file, set_disk_fault, start_command, wait, wait_for,
 }
+import ./moments { at_each_operation, kill_at_each_operation }
 import ./scenes {
   by_hand, contents_of, cut, footage_at, has_no_complaint, is_placeholder, overfill, pass_days,
   save, shelve, sweep_all, with_archive, with_stored_episode,
@@ -10,11 +10,7 @@ import ./scenes {
 
 // Pauses `first` before each of its file operations in turn, and runs `second` meanwhile.
 fn overlap(first: Str, second: Str) -> List<CommandResult> {
-  last = 250
-  operation = each(1..=last)
-  (paused, other) =
-    sim.pause_at_file_operation(operation, 5s, () => shelve(first), _ => shelve(second))
-  if operation == last { expect other is none }  // So no operation was left out.
+  (paused, other) = at_each_operation(first, _ => shelve(second))
   [paused, other else shelve(second)]
 }
 
@@ -96,11 +92,7 @@ test "a kill, then another run, and then a power cut lose no footage" with scena
     pass_days(15)
     overfill()
     command = each("sweep", "recall fast/news/1")
-    last = 230
-    operation = each(1..=last)
-    (_, killed) =
-      sim.pause_at_file_operation(operation, 5s, () => shelve(command), run => sim.kill(run))
-    if operation == last { expect killed is none }  // So no operation was left out.
+    kill_at_each_operation(command)
 
     // This run builds on whatever the first one didn't get to sync.
     expect shelve(command).stderr == ""

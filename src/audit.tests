@@ -1,6 +1,6 @@
 import file_details
-import sim
 import server/scenarios { CommandResult, main_host, remove_file, write_file }
+import ./moments { at_each_operation, fail_each_call }
 import ./scenes {
   by_hand, contents_of, cut, pass_days, save, shelve, stored_path, sweep_all, with_stored_episode,
 }
@@ -151,36 +151,23 @@ test "footage isn't called unreferenced when its placeholder can't be read" with
 
 test "nor when its placeholder is moved during the audit" with scenarios {
   with_stored_episode(() => {
-    last = 120
-    operation = each(1..=last)
-    (result, moved) = sim.pause_at_file_operation(
-      operation,
-      1m,
-      () => shelve("audit"),
-      _ => by_hand(() => io.rename("fast/news/1", "fast/1")),
+    (result, _) = at_each_operation(
+      "audit",
+      pause: 1m,
+      meanwhile: _ => by_hand(() => io.rename("fast/news/1", "fast/1")),
     )
-
-    if operation == last { expect moved is none }  // So no operation was left out.
     expect result.exit_code == 0
   })
 }
 
 test "nor when it's moved to a folder that's locked between the two surveys" with scenarios {
   with_stored_episode(() => {
-    last = 120
-    operation = each(1..=last)
-    (result, moved) = sim.pause_at_file_operation(
-      operation,
-      1m,
-      () => shelve("audit"),
-      _ => by_hand(() => {
-        io.make_folders("fast/locked")
-        io.rename("fast/news/1", "fast/locked/1")
-        file_details.chmod("fast/locked", 0)
-      }),
-    )
+    (result, _) = at_each_operation("audit", pause: 1m, meanwhile: _ => by_hand(() => {
+      io.make_folders("fast/locked")
+      io.rename("fast/news/1", "fast/locked/1")
+      file_details.chmod("fast/locked", 0)
+    }))
 
-    if operation == last { expect moved is none }  // So no operation was left out.
     expect not result.stdout.contains("unreferenced")
   })
 }
@@ -190,13 +177,7 @@ test "whichever file call fails, an audit neither invents a finding nor passes o
   with_stored_episode(() => {
     is_missing = each(false, true)
     if is_missing { remove_file(stored_path(cut("a"))) }
-    last = 150
-    calls_before = each(0..=last)
-    main_host().edit_disk(disk => { disk.failing_calls = [calls_before] })
-    result = shelve("audit")
-    has_failed = main_host().edit_disk(disk => replace(edit disk.failing_calls, []).is_empty())
-
-    if calls_before == last { expect not has_failed }  // So no call was left out.
+    result = fail_each_call("audit")
     expect not result.stdout.contains("unreferenced")
     if is_missing {
       expect result.exit_code != 0

@@ -1,12 +1,12 @@
 import file_details
 import io
-import sim
 import system { FileTime }
 import server/scenarios {
   CommandResult, check_concurrent, main_host, move_clock, power_loss, read_file, read_file_bytes,
   remove_file, start_command, wait_for, write_file,
 }
 import ./fingerprint
+import ./moments { at_each_operation, kill_at_each_operation }
 import ./placeholder { Placeholder }
 import ./scenes {
   book, by_hand, contents_of, cut, in_days, is_placeholder, move, overfill, pass_days,
@@ -133,11 +133,7 @@ test "once its line is printed, a hold survives whatever fails" with scenarios {
 test "so it does if it repeats one that was killed" with scenarios {
   with_idle_episodes(() => {
     command = "hold fast/s1/a --forever"
-    last = 120
-    operation = each(1..=last)
-    (_, killed) =
-      sim.pause_at_file_operation(operation, 5s, () => shelve(command), run => sim.kill(run))
-    if operation == last { expect killed is none }  // So no operation was left out.
+    kill_at_each_operation(command)
 
     expect shelve(command).exit_code == 0
     power_loss()
@@ -147,16 +143,9 @@ test "so it does if it repeats one that was killed" with scenarios {
 
 test "of two holds that are made at once, neither is lost" with scenarios {
   with_idle_episodes(() => {
-    last = 120
-    operation = each(1..=last)
-    (_, second) = sim.pause_at_file_operation(
-      operation,
-      5s,
-      () => book("fast/s1/a --forever"),
-      _ => book("fast/s1/b --forever"),
-    )
-
-    if operation == last { expect second is none }  // So no operation was left out.
+    (first, second) =
+      at_each_operation("hold fast/s1/a --forever", _ => book("fast/s1/b --forever"))
+    expect first.exit_code == 0
     expect stays("s1/a") and stays("s1/b") == (second is not none)
   })
 }
@@ -383,16 +372,7 @@ test "an episode that's held at any moment of a sweep ends up on the fast disk" 
     save("s1/a", cut("a"))
     pass_days(15)
     overfill()
-    last = 250
-    operation = each(1..=last)
-    (_, held) = sim.pause_at_file_operation(
-      operation,
-      5s,
-      () => shelve("sweep"),
-      _ => book("{each("fast/s1/a", "fast/s1")} --forever"),
-    )
-
-    if operation == last { expect held is none }  // So no operation was left out.
+    (_, held) = at_each_operation("sweep", _ => book("{each("fast/s1/a", "fast/s1")} --forever"))
     expect is_placeholder("s1/a") == (held is none)
   })
 }

@@ -2,10 +2,10 @@
 import file_details
 import io
 import json
-import sim
 import server/scenarios { CommandResult, main_host, power_loss, set_disk_fault }
 import ./exchange
 import ./fingerprint
+import ./moments { at_each_operation, fail_each_call, kill_at_each_operation }
 import ./scenes {
   book, by_hand, contents_of, cut, footage_at, in_days, is_placeholder, overfill, pass_days, save,
   shelve, sweep_all, with_archive,
@@ -129,12 +129,8 @@ test "wherever a move is killed, and whatever then goes bad, its draft is kept a
       overfill()
     }
 
-    last = 220
-    operation = each(1..=last)
-    (_, killed) =
-      sim.pause_at_file_operation(operation, 5s, () => shelve(command), run => sim.kill(run))
-    if operation == last { expect killed is none }  // So no operation was left out.
-    if contents_of(note) is none { return }         // No swap has begun, or it's over.
+    kill_at_each_operation(command)
+    if contents_of(note) is none { return }  // No swap has begun, or it's over.
 
     (left, named) = (contents_of(draft), contents_of("a.mxf"))
     do_harm(each(Harm.all))
@@ -184,11 +180,7 @@ test "a kill during a rescue, then another run, and then a power cut don't lose 
     save(note, each("", note_for_a()))
     save(draft, cut("e"))
     save("a.mxf", cut("f"))
-    last = 150
-    operation = each(1..=last)
-    (_, killed) =
-      sim.pause_at_file_operation(operation, 5s, () => shelve("audit"), run => sim.kill(run))
-    if operation == last { expect killed is none }  // So no operation was left out.
+    kill_at_each_operation("audit")
 
     _ = shelve("audit")
     power_loss()
@@ -201,13 +193,7 @@ test "one failed call isn't enough to have a draft rescued" with scenarios {
   with_two_stored(() => {
     save(note, note_for_a())
     save(draft, cut("a"))
-    last = 220
-    calls_before = each(0..=last)
-    main_host().edit_disk(disk => { disk.failing_calls = [calls_before] })
-    _ = shelve("audit")
-    has_failed = main_host().edit_disk(disk => replace(edit disk.failing_calls, []).is_empty())
-
-    if calls_before == last { expect not has_failed }  // So no call was left out.
+    _ = fail_each_call("audit")
     expect shelve("audit").exit_code == 0
   })
 }
@@ -225,21 +211,15 @@ fn with_move_ahead(command: Str, story: fn()) {
 }
 
 // Runs the command with `upset` at each moment between its swap and its removing the old file.
-fn upset_after_swap(command: Str, upset: concurrent fn(), last: Int = 220) -> CommandResult? {
+// It may move up to three episodes, so it needs more repeats than most.
+fn upset_after_swap(command: Str, upset: concurrent fn()) -> CommandResult? {
   old_file = contents_of("a.mxf")
-  operation = each(1..=last)
-  (result, was_upset) = sim.pause_at_file_operation(
-    operation,
-    5s,
-    () => shelve(command),
-    _ => {
-      if contents_of(draft) != old_file { return false }
-      upset()
-      true
-    },
-  )
+  (result, was_upset) = at_each_operation(command, repeats: 600, meanwhile: _ => {
+    if contents_of(draft) != old_file { return false }
+    upset()
+    true
+  })
 
-  if operation == last { expect was_upset is none }  // So no operation was left out.
   if was_upset == true { result } else { none }
 }
 
@@ -287,15 +267,8 @@ test "whichever calls fail, a run says truly whether the episode moved" with sce
   command = each("sweep", "recall fast/a.mxf")
   with_move_ahead(command, () => {
     before = contents_of("a.mxf")
-    last = 300
-    (calls_before, in_a_row) = (each(0..=last), each(1, 2, 1000))
-    main_host().edit_disk(disk => {
-      disk.failing_calls = [calls_before] + List.filled(in_a_row - 1, 0)
-    })
-
-    result = shelve(command)
-    unspent = main_host().edit_disk(disk => replace(edit disk.failing_calls, []).size)
-    if calls_before == last { expect unspent == in_a_row }  // So no call was left out.
+    in_a_row = each(1, 2, 1000)
+    result = fail_each_call(command, in_a_row)
     cannot_tell = expect_true_report(result, is_moved: contents_of("a.mxf") != before)
     if in_a_row < 1000 { expect not cannot_tell }
     expect shelve("audit").stdout.count("rescued") == 0 and footage_at("a.mxf") == cut("a")
@@ -323,30 +296,22 @@ test "so it does if an editor renames or replaces the file as the disk fails" wi
   command = each("sweep", "recall fast/a.mxf")
   with_move_ahead(command, () => {
     before = contents_of("a.mxf")
-    last = 220
-    operation = each(1..=last)
-    (result, was_swapped) = sim.pause_at_file_operation(
-      operation,
-      5s,
-      () => shelve(command),
-      _ => {
-        if contents_of(note) is none { return List<Bool>() }
-        is_swapped = contents_of("a.mxf") != before
-        renames = each(false, true)
-        by_hand(() => if renames {
-          io.rename("fast/a.mxf", "fast/c.mxf")
-        } else {
-          io.save("fast/a.mxf", cut("e"))
-        })
+    (result, was_swapped) = at_each_operation(command, _ => {
+      if contents_of(note) is none { return List<Bool>() }
+      is_swapped = contents_of("a.mxf") != before
+      renames = each(false, true)
+      by_hand(() => if renames {
+        io.rename("fast/a.mxf", "fast/c.mxf")
+      } else {
+        io.save("fast/a.mxf", cut("e"))
+      })
 
-        changes_before = each(0, 2, 4, 6, 8, 10)
-        main_host().edit_disk(disk => { disk.failing_changes = [changes_before] })
-        [is_swapped]
-      },
-    )
+      changes_before = each(0, 2, 4, 6, 8, 10)
+      main_host().edit_disk(disk => { disk.failing_changes = [changes_before] })
+      [is_swapped]
+    })
 
     main_host().edit_disk(disk => { disk.failing_changes = [] })
-    if operation == last { expect was_swapped is none }  // So no operation was left out.
     if was_swapped is some([is_moved]) { expect not expect_true_report(result, is_moved) }
   })
 }
@@ -398,7 +363,7 @@ test "a disk failure after a sweep's recall ends its moves, and what's still hel
     book("fast/a.mxf fast/b.mxf --from {in_days(15)} --forever")
     pass_days(15)
     overfill()
-    result = upset_after_swap("sweep", fail_next_sync, last: 600) else return
+    result = upset_after_swap("sweep", fail_next_sync) else return
     expect result.stdout == "recalled a.mxf: it stays for at least 30 days\n"
     expect result.exit_code == 1 and result.stderr.starts_with("shelve: a.mxf was recalled, but ")
     expect result.stderr.ends_with("can't recall b.mxf: the fast disk has failed\n")
@@ -412,7 +377,7 @@ test "after one in storing, it doesn't try again what had no room" with scenario
     book("fast/b.mxf --from {in_days(30)} --forever")
     pass_days(30)
     main_host().edit_disk(disk => { disk.free_bytes = 9000 })
-    result = upset_after_swap("sweep", fail_next_sync, last: 450) else return
+    result = upset_after_swap("sweep", fail_next_sync) else return
     expect result.stdout.starts_with("stored a.mxf") and result.exit_code == 1
     expect result.stderr.ends_with("can't recall b.mxf: the fast disk has failed\n")
     expect is_placeholder("b.mxf")
@@ -423,7 +388,7 @@ test "a store whose sync fails after a swap reports the move and the failure, an
     with scenarios {
   command = each("store fast", "store fast/a.mxf fast/b.mxf")
   with_move_ahead(command, () => {
-    result = upset_after_swap(command, fail_next_sync, last: 450) else return
+    result = upset_after_swap(command, fail_next_sync) else return
     expect result.stdout == "stored a.mxf (10.0 kB)\n"
     expect result.exit_code == 1 and result.stderr.starts_with("shelve: a.mxf was stored, but ")
     expect is_placeholder("a.mxf") and not is_placeholder("b.mxf")
@@ -432,7 +397,7 @@ test "a store whose sync fails after a swap reports the move and the failure, an
 
 test "a store that has to rescue an edit goes on, but doesn't report success" with scenarios {
   with_move_ahead("store fast", () => {
-    result = upset_after_swap("store fast", last: 450, upset: () => {
+    result = upset_after_swap("store fast", () => {
       save(draft, cut("e"))
       by_hand(() => io.rename("fast/a.mxf", "fast/c.mxf"))
     }) else return
@@ -447,15 +412,8 @@ test "whichever calls fail, store says truly whether the episode moved, and only
   set_time_limit(120s)
   with_archive(() => {
     save("a.mxf", cut("a"))
-    last = 360
-    (calls_before, in_a_row) = (each(0..=last), each(1, 2, 1000))
-    main_host().edit_disk(disk => {
-      disk.failing_calls = [calls_before] + List.filled(in_a_row - 1, 0)
-    })
-
-    result = shelve(each("store fast", "store fast/a.mxf"))
-    unspent = main_host().edit_disk(disk => replace(edit disk.failing_calls, []).size)
-    if calls_before == last { expect unspent == in_a_row }  // So no call was left out.
+    in_a_row = each(1, 2, 1000)
+    result = fail_each_call(each("store fast", "store fast/a.mxf"), in_a_row)
     cannot_tell = expect_true_report(result, is_moved: is_placeholder("a.mxf"))
     if in_a_row < 1000 { expect not cannot_tell }
     if not is_placeholder("a.mxf") { expect result.exit_code is 1 | 2 }

@@ -1,7 +1,7 @@
 import file_details
-import sim
 import unix { DiskSpace }
 import server/scenarios { CommandResult, read_file, remove_file, run_command, write_file }
+import ./moments { at_each_operation }
 import ./scenes {
   by_hand, contents_of, cut, is_placeholder, overfill, pass_days, refusal, shelve, with_archive,
   with_disks, with_stored_episode,
@@ -48,16 +48,7 @@ test "init refuses another archive's slow folder, even before anything is stored
 test "of two inits that want one slow folder, at any moment, one gets it and keeps it"
     with scenarios {
   with_disks(() => {
-    last = 120
-    operation = each(1..=last)
-    (first, second) = sim.pause_at_file_operation(
-      operation,
-      5s,
-      () => shelve("init"),
-      _ => run_command("spare slow init"),
-    )
-
-    if operation == last { expect second is none }  // So no operation was left out.
+    (first, second) = at_each_operation("init", _ => run_command("spare slow init"))
     is_paired = first.exit_code == 0
     expect ((second else run_command("spare slow init")).exit_code == 0) != is_paired
     expect (shelve("audit").exit_code == 0) == is_paired

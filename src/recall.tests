@@ -1,8 +1,8 @@
-import sim
 import system { FileTime }
 import tasks
 import unix { FileControl, FileInfo }
 import server/scenarios { CommandResult, main_host, read_file, remove_file, write_file }
+import ./moments { at_each_operation }
 import ./scenes {
   by_hand, contents_of, cut, footage_at, is_placeholder, move, overfill, pass_days, save, shelve,
   stored_path, sweep_all, with_archive, with_stored_episode,
@@ -389,16 +389,11 @@ test "whatever fails during a recall, the footage comes back with its grace peri
 
 test "a file that's saved over a placeholder during its recall is kept" with scenarios {
   with_stored_episode(() => {
-    last = 200
-    operation = each(1..=last)
-    (_, edited) = sim.pause_at_file_operation(
-      operation,
-      1m,
-      () => shelve("recall fast/news/1"),
-      _ => write_file("fast/news/1", cut("e")),
+    (_, edited) = at_each_operation(
+      "recall fast/news/1",
+      pause: 1m,
+      meanwhile: _ => write_file("fast/news/1", cut("e")),
     )
-
-    if operation == last { expect edited is none }  // So no operation was left out.
     expect contents_of("news/1") == cut(if edited is none { "a" } else { "e" })
   })
 }
@@ -500,16 +495,8 @@ test "whenever a recall is refused, and whatever for, every history stays as it 
     pass_days(10)
     before = contents_of(".shelve/recalls.json")
 
-    last = 220
-    (operation, hindrance) = (each(1..=last), each(Hindrance.all))
-    (result, hindered) = sim.pause_at_file_operation(
-      operation,
-      5s,
-      () => shelve("recall fast/news/1"),
-      _ => [hinder(hindrance)],
-    )
-
-    if operation == last { expect hindered is none }  // So no operation was left out.
+    hindrance = each(Hindrance.all)
+    (result, hindered) = at_each_operation("recall fast/news/1", _ => [hinder(hindrance)])
     if not is_placeholder("news/1") {
       expect result.stdout == recalled("news/1", 60).stdout
       return

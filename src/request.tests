@@ -7,6 +7,7 @@ import server/scenarios {
   CommandResult, main_host, power_loss, read_file, read_file_bytes, remove_file, start_command,
   wait_for, write_file,
 }
+import ./moments { at_each_operation }
 import ./scenes {
   book, by_hand, contents_of, cut, footage_at, in_days, is_placeholder, move, overfill, pass_days,
   pass_until_midnight, has_no_complaint, save, shelve, stored_path, sweep_all, watch, with_archive,
@@ -347,19 +348,11 @@ test "once an edit that was only in memory has been swapped out, no power cut lo
     with scenarios {
   with_series(() => {
     by_hand(() => io.open_to_write("fast/s1/a").write_at(0, cut("e")))
-    last = 250
-    operation = each(1..=last)
-    (_, was_swapped) = sim.pause_at_file_operation(
-      operation,
-      5s,
-      () => shelve("store fast/s1/a"),
-      run => {
-        sim.kill(run)
-        is_placeholder("s1/a")
-      },
-    )
+    (_, was_swapped) = at_each_operation("store fast/s1/a", run => {
+      sim.kill(run)
+      is_placeholder("s1/a")
+    })
 
-    if operation == last { expect was_swapped is none }  // So no operation was left out.
     if was_swapped != true { return }
     power_loss()
     _ = shelve("audit")
@@ -370,26 +363,18 @@ test "once an edit that was only in memory has been swapped out, no power cut lo
 test "an edit at any moment is kept, and store only succeeds if it has made its swap"
     with scenarios {
   with_series(() => {
-    last = 250
-    operation = each(1..=last)
     replaces_file = each(false, true)
-    (result, was_swapped) = sim.pause_at_file_operation(
-      operation,
-      1m,
-      () => shelve("store fast/s1/a"),
-      _ => {
-        is_swapped = is_placeholder("s1/a")
-        if replaces_file {
-          by_hand(() => io.save("fast/s1/a", cut("e")))
-        } else {
-          write_file("fast/s1/a", cut("e"))
-        }
+    (result, was_swapped) = at_each_operation("store fast/s1/a", pause: 1m, meanwhile: _ => {
+      is_swapped = is_placeholder("s1/a")
+      if replaces_file {
+        by_hand(() => io.save("fast/s1/a", cut("e")))
+      } else {
+        write_file("fast/s1/a", cut("e"))
+      }
 
-        is_swapped
-      },
-    )
+      is_swapped
+    })
 
-    if operation == last { expect was_swapped is none }  // So no operation was left out.
     expect footage_at("s1/a") == cut(if was_swapped is none { "a" } else { "e" })
     expect result
       == if is_placeholder("s1/a") or was_swapped == true {
@@ -424,16 +409,7 @@ test "a store at any moment of a sweep doesn't make that store more than it take
     pass_days(30)
     overfill(1000)
 
-    last = 250
-    operation = each(1..=last)
-    (swept, stored) = sim.pause_at_file_operation(
-      operation,
-      5s,
-      () => shelve("sweep"),
-      _ => shelve("store fast/s1/b"),
-    )
-
-    if operation == last { expect stored is none }  // So no operation was left out.
+    (swept, stored) = at_each_operation("sweep", _ => shelve("store fast/s1/b"))
     expect swept.exit_code == 0 and (stored?.exit_code else 0) == 0
     expect is_placeholder("s1/b") and not is_placeholder("s1/a")
   })
@@ -461,12 +437,7 @@ test "whenever an episode is renamed within the folder, success means that it's 
   with_archive(() => {
     save("s1/old/a", cut("a"))
     (from, to, path) = each(("s1/old/a", "s1/z", "s1/z"), ("s1/old", "s1/new", "s1/new/a"))
-    last = 300
-    operation = each(1..=last)
-    (result, moved) =
-      sim.pause_at_file_operation(operation, 5s, () => shelve("store fast/s1"), _ => move(from, to))
-
-    if operation == last { expect moved is none }  // So no operation was left out.
+    (result, moved) = at_each_operation("store fast/s1", _ => move(from, to))
     if moved is none { return }
     expect footage_at(path) == cut("a")
     if not is_placeholder(path) { expect result.exit_code == 1 and result.stderr != "" }
@@ -507,19 +478,11 @@ test "a link that takes a folder's place at any moment leads it to nothing outsi
   with_archive(() => {
     save("s1/extras/a", cut("a"))
     save("rushes/a", cut("b"))
-    last = 300
-    operation = each(1..=last)
-    (_, swapped) = sim.pause_at_file_operation(
-      operation,
-      5s,
-      () => shelve("store fast/s1"),
-      _ => {
-        move("s1/extras", "aside")
-        by_hand(() => file_details.make_symlink("../rushes", "fast/s1/extras"))
-      },
-    )
+    (_, swapped) = at_each_operation("store fast/s1", _ => {
+      move("s1/extras", "aside")
+      by_hand(() => file_details.make_symlink("../rushes", "fast/s1/extras"))
+    })
 
-    if operation == last { expect swapped is none }  // So no operation was left out.
     expect contents_of("rushes/a") == cut("b")
     expect footage_at(if swapped is none { "s1/extras/a" } else { "aside/a" }) == cut("a")
   })
@@ -596,22 +559,15 @@ test "whatever is done before the last move ends, each episode that's left is re
     save("s2/extras/c", cut("c"))
     save("rushes/x", cut("x"))
 
-    last = 400
-    (operation, upset) = (each(1..=last), each(Upset.all))
-    (result, stage) = sim.pause_at_file_operation(
-      operation,
-      5s,
-      () => shelve("store fast/s1 fast/s2"),
-      _ => {
-        has_begun = read_file("slow/footage/incoming") is not none
-          or read_file(stored_path(cut("c"))) is not none
-        has_ended = is_placeholder("s2/extras/c")
-        cause(upset)
-        (has_begun, has_ended)
-      },
-    )
+    upset = each(Upset.all)
+    (result, stage) = at_each_operation("store fast/s1 fast/s2", _ => {
+      has_begun = read_file("slow/footage/incoming") is not none
+        or read_file(stored_path(cut("c"))) is not none
+      has_ended = is_placeholder("s2/extras/c")
+      cause(upset)
+      (has_begun, has_ended)
+    })
 
-    if operation == last { expect stage is none }  // So no operation was left out.
     (has_begun, has_ended) = stage else return
     if not upset.is_failure {
       // Early on, the file may have been an episode by the time that store first saw it.

@@ -1,12 +1,12 @@
 import file_details
 import io
-import sim
 import system { FileTime }
 import tasks
 import server/scenarios {
   CommandResult, main_host, read_file, read_file_bytes, remove_file, set_disk_fault, start_command,
   wait, wait_for, write_file,
 }
+import ./moments { at_each_operation, fail_each_call, kill_at_each_operation }
 import ./scenes {
   book, by_hand, contents_of, cut, footage_at, in_days, is_placeholder, move, overfill, pass_days,
   save, shelve, stored_path, sweep_all, watch, with_archive, with_stored_episode,
@@ -191,23 +191,15 @@ test "whatever fails during a sweep, the footage survives" with scenarios {
 
 test "an edit at any moment of a sweep is kept" with scenarios {
   with_idle_episode(() => {
-    last = 230
-    operation = each(1..=last)
     replaces_file = each(false, true)
-    (result, edited) = sim.pause_at_file_operation(
-      operation,
-      1m,
-      () => shelve("sweep"),
-      _ => {
-        if replaces_file {
-          by_hand(() => io.save("fast/news/1", cut("e")))
-        } else {
-          write_file("fast/news/1", cut("e"))
-        }
-      },
-    )
+    (result, edited) = at_each_operation("sweep", pause: 1m, meanwhile: _ => {
+      if replaces_file {
+        by_hand(() => io.save("fast/news/1", cut("e")))
+      } else {
+        write_file("fast/news/1", cut("e"))
+      }
+    })
 
-    if operation == last { expect edited is none }  // So no operation was left out.
     expect result.stderr == ""
     expect footage_at("news/1") == cut(if edited is none { "a" } else { "e" })
     expect read_file(stored_path(cut("a"))) is none or read_file(stored_path(cut("a"))) == cut("a")
@@ -232,12 +224,7 @@ test "a sweep that starts at any moment of another doesn't free the same space a
     pass_days(30)
     overfill(1000)
 
-    last = 230
-    operation = each(1..=last)
-    (first, second) =
-      sim.pause_at_file_operation(operation, 5s, () => shelve("sweep"), _ => shelve("sweep"))
-
-    if operation == last { expect second is none }  // So no operation was left out.
+    (first, second) = at_each_operation("sweep", _ => shelve("sweep"))
     expect first.exit_code == 0 and (second?.exit_code else 0) == 0
     expect ["news/1", "news/2", "news/3"].filter(path => is_placeholder(path)) == ["news/2"]
   })
@@ -262,11 +249,7 @@ test "wherever a run is killed, the next sweep moves no more than it takes" with
     // Moving news/3 is enough, after a recall of news/2 or without one.
     (command, excess) = each(("sweep", 1000), ("recall fast/news/2", -20_000))
     overfill(excess)
-    last = 230
-    operation = each(1..=last)
-    (_, killed) =
-      sim.pause_at_file_operation(operation, 5s, () => shelve(command), run => sim.kill(run))
-    if operation == last { expect killed is none }  // So no operation was left out.
+    kill_at_each_operation(command)
 
     is_over = command == "sweep" or not is_placeholder("news/2")
     expect shelve("sweep").exit_code == 0
@@ -414,15 +397,7 @@ test "whichever call fails, a sweep that leaves held footage in storage doesn't 
     move("news/1", "news/2")
     pass_days(1)
     overfill(-100_000)
-    last = 400
-    (calls_before, in_a_row) = (each(0..=last), each(1, 3))
-    main_host().edit_disk(disk => {
-      disk.failing_calls = [calls_before] + List.filled(in_a_row - 1, 0)
-    })
-
-    result = shelve("sweep")
-    unspent = main_host().edit_disk(disk => replace(edit disk.failing_calls, []).size)
-    if calls_before == last { expect unspent == in_a_row }  // So no call was left out.
+    result = fail_each_call("sweep", in_a_row: each(1, 3))
     if is_placeholder("news/2") {
       expect result.exit_code is 1 | 2
     } else {
