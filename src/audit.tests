@@ -1,15 +1,12 @@
 import file_details
-import server/scenarios { CommandResult, main_host, remove_file, write_file }
+import server/scenarios { CommandResult, remove_file, write_file }
 import ./moments { at_each_operation, fail_each_call }
 import ./scenes {
-  by_hand, contents_of, cut, pass_days, save, shelve, stored_path, sweep_all, with_stored_episode,
+  by_hand, contents_of, cut, pass_days, printed, save, shelve, stored_path, sweep_all,
+  with_stored_episode,
 }
 
 fn stored_at() -> Text { stored_path(cut("a")).trim_prefix("slow/") }
-
-fn findings(lines: [Text]) -> CommandResult {
-  CommandResult { exit_code: 1, stdout: lines.join("\n") + "\n" }
-}
 
 test "a placeholder counts wherever it's moved, and so does a recalled file until it's edited"
     with scenarios {
@@ -23,7 +20,7 @@ test "a placeholder counts wherever it's moved, and so does a recalled file unti
     expect shelve("audit").exit_code == 0
 
     save("2", cut("b"))
-    expect shelve("audit") == findings([
+    expect shelve("audit") == printed(1, [
       "unreferenced: {stored_at()} (10.0 kB), stored from news/1",
       "checked 0 placeholders and 1 stored cut: 1 finding",
     ])
@@ -34,7 +31,7 @@ test "every placeholder for missing footage is reported, whatever its name" with
   with_stored_episode(() => {
     by_hand(() => io.copy_file("fast/news/1", "fast/a\nb"))
     remove_file(stored_path(cut("a")))
-    expect shelve("audit") == findings([
+    expect shelve("audit") == printed(1, [
       "leads nowhere: a\u{fffd}b, as {stored_at()} is missing",
       "leads nowhere: news/1, as {stored_at()} is missing",
       "checked 2 placeholders and 0 stored cuts: 2 findings",
@@ -44,7 +41,7 @@ test "every placeholder for missing footage is reported, whatever its name" with
 
 test "footage of the wrong size is always found, and other damage by a deep audit" with scenarios {
   with_stored_episode(() => {
-    damaged = findings([
+    damaged = printed(1, [
       "leads nowhere: news/1, as {stored_at()} is damaged",
       "checked 1 placeholder and 1 stored cut: 1 finding",
     ])
@@ -74,7 +71,7 @@ test "an unfinished copy isn't footage, but a stray file is" with scenarios {
     write_file("slow/footage/incoming", cut("b", 3))
     write_file("slow/footage/ab/.partial-tree-of-label", "a save that was killed")
     write_file("slow/footage/stray", cut("c"))
-    expect shelve("audit") == findings([
+    expect shelve("audit") == printed(1, [
       "unreferenced: footage/stray (10.0 kB), stored from an unknown path",
       "checked 1 placeholder and 2 stored cuts: 1 finding",
     ])
@@ -93,7 +90,7 @@ test "damaged placeholders and rescued edits are reported" with scenarios {
   with_stored_episode(() => {
     save("news/1", "shelve placeholder: this")
     save(".shelve/rescued/1", cut("e"))
-    expect shelve("audit") == findings([
+    expect shelve("audit") == printed(1, [
       "damaged placeholder: news/1",
       "unreferenced: {stored_at()} (10.0 kB), stored from news/1",
       "rescued edit: .shelve/rescued/1",
@@ -195,7 +192,7 @@ test "stored footage that can't be read is reported, and a deep audit goes on" w
     })
 
     expect shelve("audit --deep") == CommandResult {
-      ..findings([
+      ..printed(1, [
         "leads nowhere: news/1, as {stored_at()} is unreadable",
         "checked 1 placeholder and 1 stored cut: 1 finding",
       ]),
@@ -227,7 +224,7 @@ test "a placeholder that was saved with a byte-order mark isn't taken for footag
     save("cut-short", "\u{feff}" + intact.first_bytes(110))
     scenes.book("fast/news/1 --from 2099-01-01 --forever")
     expect shelve("holds").stdout.ends_with(": 1 in storage\n")
-    expect shelve("audit --deep") == findings([
+    expect shelve("audit --deep") == printed(1, [
       "damaged placeholder: cut-short",
       "checked 2 placeholders and 1 stored cut: 1 finding",
     ])

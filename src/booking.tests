@@ -1,21 +1,19 @@
 import file_details
 import io
-import system { FileTime }
 import server/scenarios {
   CommandResult, check_concurrent, main_host, move_clock, power_loss, read_file, read_file_bytes,
   remove_file, start_command, wait_for, write_file,
 }
-import ./fingerprint
 import ./moments { at_each_operation, kill_at_each_operation }
-import ./placeholder { Placeholder }
 import ./scenes {
-  book, by_hand, contents_of, cut, in_days, is_placeholder, move, overfill, pass_days,
-  pass_until_midnight, refusal, save, shelve, stays, stored_path, sweep_all, with_archive,
+  book, by_hand, contents_of, cut, first_placeholder, in_days, is_placeholder, move, overfill,
+  pass_days, pass_until_midnight, printed, refusal, save, save_over, set_free, shelve, stays,
+  stored_path, sweep_all, with_archive,
 }
 
 const holds_file = ".shelve/holds.json"
 
-fn with_idle_episodes(story: fn(), dd_takes: Duration = 0s) {
+fn with_idle_series(story: fn(), dd_takes: Duration = 0s) {
   with_archive(dd_takes: dd_takes, story: () => {
     save("s1/a", cut("a", 20))
     save("s1/b", cut("b"))
@@ -25,7 +23,7 @@ fn with_idle_episodes(story: fn(), dd_takes: Duration = 0s) {
 }
 
 test "hold prints a line for each path, and goes on past one that fails" with scenarios {
-  with_idle_episodes(() => {
+  with_idle_series(() => {
     result =
       shelve("hold fast/s1/a fast/missing spare fast/.shelve fast/s1/ fast --until 2099-01-20")
     expect result.stdout.lines()
@@ -37,7 +35,7 @@ test "hold prints a line for each path, and goes on past one that fails" with sc
 }
 
 test "with wrong options or days, it holds nothing" with scenarios {
-  with_idle_episodes(() => {
+  with_idle_series(() => {
     options = each(
       "",
       "--from 2099-03-01",
@@ -55,7 +53,7 @@ test "with wrong options or days, it holds nothing" with scenarios {
 }
 
 test "a hold lasts to the end of its last day, in the machine's time zone" with scenarios {
-  with_idle_episodes(() => {
+  with_idle_series(() => {
     today = in_days(0)
     pass_until_midnight(less: 1m)
     book("{each("fast/s1/a", "fast/s1", "fast")} --until {today}")
@@ -68,7 +66,7 @@ test "a hold lasts to the end of its last day, in the machine's time zone" with 
 }
 
 test "a hold that hasn't begun keeps only what will be held within the idle days" with scenarios {
-  with_idle_episodes(() => {
+  with_idle_series(() => {
     book("fast/s1/a --from {in_days(14)} --forever")
     book("fast/s1/b --from {in_days(15)} --forever")
     expect stays("s1/a") and not stays("s1/b")
@@ -76,7 +74,7 @@ test "a hold that hasn't begun keeps only what will be held within the idle days
 }
 
 test "no hold shortens another, and repeating one adds nothing" with scenarios {
-  with_idle_episodes(() => {
+  with_idle_series(() => {
     for days in [5, 9, 1] { book("fast/s1/a --until {in_days(days)}") }
     before = contents_of(holds_file)
     book("fast/s1/a --until {in_days(9)}")
@@ -90,7 +88,7 @@ test "no hold shortens another, and repeating one adds nothing" with scenarios {
 }
 
 test "a folder's hold covers later arrivals at any depth, and nothing beside it" with scenarios {
-  with_idle_episodes(() => {
+  with_idle_series(() => {
     book("fast/s1 --forever")
     for path in ["s1/new/c", "s10/c", "other/s1/c"] { save(path, cut("c")) }
     pass_days(5000)
@@ -99,7 +97,7 @@ test "a folder's hold covers later arrivals at any depth, and nothing beside it"
 }
 
 test "a sweep that's running leaves an episode that's held after it was chosen" with scenarios {
-  with_idle_episodes(dd_takes: 2s, story: () => {
+  with_idle_series(dd_takes: 2s, story: () => {
     overfill()
     sweeper = start_command("fast slow sweep")
     wait_for(1m, () => read_file("slow/footage/incoming") is not none)
@@ -111,7 +109,7 @@ test "a sweep that's running leaves an episode that's held after it was chosen" 
 }
 
 test "so it does if the hold begins while the episode is being copied" with scenarios {
-  with_idle_episodes(dd_takes: 2s, story: () => {
+  with_idle_series(dd_takes: 2s, story: () => {
     save(".shelve/policy.json", `{"high":80,"low":80,"idle_days":0,"min_bytes":5000}`)
     book("fast/s1/a --from {in_days(1)} --forever")
     pass_until_midnight(less: 1s)
@@ -122,7 +120,7 @@ test "so it does if the hold begins while the episode is being copied" with scen
 }
 
 test "once its line is printed, a hold survives whatever fails" with scenarios {
-  with_idle_episodes(() => {
+  with_idle_series(() => {
     book("fast/s1/b --forever")
     result = simulate(() => shelve("hold fast/s1/a --forever"))
     power_loss()
@@ -131,7 +129,7 @@ test "once its line is printed, a hold survives whatever fails" with scenarios {
 }
 
 test "so it does if it repeats one that was killed" with scenarios {
-  with_idle_episodes(() => {
+  with_idle_series(() => {
     command = "hold fast/s1/a --forever"
     kill_at_each_operation(command)
 
@@ -142,7 +140,7 @@ test "so it does if it repeats one that was killed" with scenarios {
 }
 
 test "of two holds that are made at once, neither is lost" with scenarios {
-  with_idle_episodes(() => {
+  with_idle_series(() => {
     (first, second) =
       at_each_operation("hold fast/s1/a --forever", _ => book("fast/s1/b --forever"))
     expect first.exit_code == 0
@@ -151,7 +149,7 @@ test "of two holds that are made at once, neither is lost" with scenarios {
 }
 
 test "if the holds can't be read, nothing is stored, and they aren't written over" with scenarios {
-  with_idle_episodes(() => {
+  with_idle_series(() => {
     book("fast/s1/a --forever")
     match each(0..4) {
       0 => save(holds_file, "")
@@ -168,20 +166,16 @@ test "if the holds can't be read, nothing is stored, and they aren't written ove
 }
 
 test "a hold can be saved on a disk with no space at all" with scenarios {
-  with_idle_episodes(() => {
-    main_host().edit_disk(disk => { disk.free_bytes = 0 })
+  with_idle_series(() => {
+    set_free(0)
     book("fast/s1/a --forever")
     expect stays("s1/a") and read_file_bytes("fast/.shelve/reserve") is not none
   })
 }
 
-fn listing(exit_code: Int, lines: [Text]) -> CommandResult {
-  CommandResult { exit_code, stdout: lines.map(line => "{line}\n").join("") }
-}
-
 test "holds lists those that haven't ended, by present name and then by dates" with scenarios {
-  with_idle_episodes(() => {
-    expect shelve("holds") == listing(0, [])
+  with_idle_series(() => {
+    expect shelve("holds") == printed(0, [])
     book("fast/s1/a fast/s1 --forever")
     book("fast/s1/a --from 2099-03-01 --until 2099-03-03")
     book("fast/s1/a fast/s1/b --until 2099-01-20")
@@ -189,7 +183,7 @@ test "holds lists those that haven't ended, by present name and then by dates" w
     pass_days(1)
     move("s1/a", "s1/z")
     move("s1", "season1")
-    expect shelve("holds") == listing(0, [
+    expect shelve("holds") == printed(0, [
       "season1/ for good: ready",
       "season1/b until 2099-01-20: ready",
       "season1/z until 2099-01-20: ready",
@@ -200,7 +194,7 @@ test "holds lists those that haven't ended, by present name and then by dates" w
 }
 
 test "it counts placeholders, which only matter once the hold has begun" with scenarios {
-  with_idle_episodes(() => {
+  with_idle_series(() => {
     first = in_days(20)
     book("fast/s1 fast/s1/a --from {first} --forever")
     expect not stays("s1/a")
@@ -209,20 +203,20 @@ test "it counts placeholders, which only matter once the hold has begun" with sc
     save("s1/subtitles", "a few words")
     lines = ["s1/ from {first} for good: 3 in storage", "s1/z from {first} for good: 1 in storage"]
     pass_days(19)
-    expect shelve("holds") == listing(0, lines)
+    expect shelve("holds") == printed(0, lines)
     pass_days(1)
-    expect shelve("holds") == listing(1, lines)
+    expect shelve("holds") == printed(1, lines)
   })
 }
 
 test "a hold is gone until something takes its name" with scenarios {
-  with_idle_episodes(() => {
+  with_idle_series(() => {
     book("fast/s1 fast/s1/a --from 2099-03-01 --forever")
     by_hand(() => io.remove_tree("fast/s1"))
     save("s1", "a file isn't the folder")
     expect sweep_all().stderr == ""
     expect shelve("holds")
-      == listing(1, ["s1/ from 2099-03-01 for good: gone", "s1/a from 2099-03-01 for good: gone"])
+      == printed(1, ["s1/ from 2099-03-01 for good: gone", "s1/a from 2099-03-01 for good: gone"])
 
     remove_file("fast/s1")
     save("s1/a", cut("c"))
@@ -232,24 +226,24 @@ test "a hold is gone until something takes its name" with scenarios {
 
 test "a hold has one line, after a save and a repeat, or once its old name is reused"
     with scenarios {
-  with_idle_episodes(() => {
+  with_idle_series(() => {
     book("fast/s1/b --forever")
-    by_hand(() => io.save("fast/s1/b", cut("e")))
+    save_over("s1/b")
     book("fast/s1/b --forever")
-    expect shelve("holds") == listing(0, ["s1/b for good: ready"])
+    expect shelve("holds") == printed(0, ["s1/b for good: ready"])
 
     move("s1/b", "s1/z")
     save("s1/b", cut("c"))
-    expect shelve("holds") == listing(0, ["s1/z for good: ready"])
+    expect shelve("holds") == printed(0, ["s1/z for good: ready"])
     book("fast/s1/b --forever")
-    expect shelve("holds") == listing(0, ["s1/b for good: ready", "s1/z for good: ready"])
+    expect shelve("holds") == printed(0, ["s1/b for good: ready", "s1/z for good: ready"])
     move("s1/b", "s1/z")
-    expect shelve("holds") == listing(0, ["s1/z for good: ready"])
+    expect shelve("holds") == printed(0, ["s1/z for good: ready"])
   })
 }
 
 test "a hold isn't called gone or ready if its folder can't be read" with scenarios {
-  with_idle_episodes(() => {
+  with_idle_series(() => {
     save("s1/locked/c", cut("c"))
     book("fast/s1 fast/s1/a fast/s1/locked/c --forever")
     by_hand(() => file_details.chmod("fast/s1/locked", 0))
@@ -261,7 +255,7 @@ test "a hold isn't called gone or ready if its folder can't be read" with scenar
 }
 
 test "listing changes nothing" with scenarios {
-  with_idle_episodes(() => {
+  with_idle_series(() => {
     book("fast/s1/a --forever")
     move("s1/a", "s1/z")
     before = main_host().edit_disk(disk => disk.files)
@@ -274,23 +268,23 @@ fn no_hold(path: Str) -> CommandResult {
 }
 
 test "release removes all the holds on that very file or folder, and no others" with scenarios {
-  with_idle_episodes(() => {
+  with_idle_series(() => {
     book("fast fast/s1 fast/s1/a --forever")
     book("fast/s1/a --until 2099-01-20")
     move("s1/a", "s1/z")
     expect shelve("release fast/s1/a") == no_hold("fast/s1/a")
     expect shelve("release fast/s1/b fast/s1/z fast")
       == CommandResult { ..no_hold("fast/s1/b"), stdout: "released s1/z\nreleased ./\n" }
-    expect shelve("holds") == listing(0, ["s1/ for good: ready"]) and stays("s1/z")
+    expect shelve("holds") == printed(0, ["s1/ for good: ready"]) and stays("s1/z")
 
-    expect shelve("release fast/s1") == listing(0, ["released s1/"])
+    expect shelve("release fast/s1") == printed(0, ["released s1/"])
     power_loss()
-    expect shelve("holds") == listing(0, []) and not stays("s1/z")
+    expect shelve("holds") == printed(0, []) and not stays("s1/z")
   })
 }
 
 test "a hold that has ended can't be released, and a release ends no grace period" with scenarios {
-  with_idle_episodes(() => {
+  with_idle_series(() => {
     expect not stays("s1/a") and shelve("recall fast/s1/a").exit_code == 0
     book("fast/s1 --until {in_days(1)}")
     book("fast/s1/a --forever")
@@ -301,7 +295,7 @@ test "a hold that has ended can't be released, and a release ends no grace perio
 }
 
 test "a gone hold is released by its path, or by its listed name" with scenarios {
-  with_idle_episodes(() => {
+  with_idle_series(() => {
     book("fast/s1 fast/s1/a --forever")
     top = each("fast/", "")
     if top == "" { expect shelve("release s1/a").exit_code == 1 }  // It isn't gone yet.
@@ -309,35 +303,35 @@ test "a gone hold is released by its path, or by its listed name" with scenarios
     if each(false, true) { save("s1", "a file isn't the folder") }
     expect shelve("release fast/s2/a") == no_hold("fast/s2/a")
 
-    expect shelve("release {top}s1/a") == listing(0, ["released s1/a"])
-    expect shelve("release ./fast/s1/") == listing(0, ["released s1/"])
-    expect shelve("holds") == listing(0, [])
+    expect shelve("release {top}s1/a") == printed(0, ["released s1/a"])
+    expect shelve("release ./fast/s1/") == printed(0, ["released s1/"])
+    expect shelve("holds") == printed(0, [])
   })
 }
 
 test "releasing a file that took a held one's name doesn't release that one" with scenarios {
-  with_idle_episodes(() => {
+  with_idle_series(() => {
     book("fast/s1/a --forever")
     move("s1/a", "s1/z")
     move("s1/b", "s1/a")
     if each(false, true) { expect stays("s1/a") }
     name = each("s1/a", "s1/z")
-    expect shelve("release fast/{name}") == listing(0, ["released {name}"])
+    expect shelve("release fast/{name}") == printed(0, ["released {name}"])
     expect not stays("s1/a") and stays("s1/z") == (name == "s1/a")
   })
 }
 
 test "a hold can be released on a disk with no space at all" with scenarios {
-  with_idle_episodes(() => {
+  with_idle_series(() => {
     book("fast/s1/a fast/s1/b --forever")
     move("s1", "s2")
-    main_host().edit_disk(disk => { disk.free_bytes = 0 })
-    expect shelve("release fast/s2/a") == listing(0, ["released s2/a"])
+    set_free(0)
+    expect shelve("release fast/s2/a") == printed(0, ["released s2/a"])
   })
 }
 
 test "a release and a hold at once both take effect" with scenarios {
-  with_idle_episodes(() => {
+  with_idle_series(() => {
     book("fast/s1/a --forever")
     move("s1/a", "s1/z")
     check_concurrent("fast slow release fast/s1/z", "fast slow hold fast/s1/b --forever", reads: [
@@ -347,7 +341,7 @@ test "a release and a hold at once both take effect" with scenarios {
 }
 
 test "a hold that has begun recalls its placeholders, and stands if that fails" with scenarios {
-  with_idle_episodes(() => {
+  with_idle_series(() => {
     expect not stays("s1/a")
     expect shelve("hold fast/s1 --from {in_days(1)} --forever").stdout.lines().size == 1
     remove_file(stored_path(cut("a", 20)))
@@ -360,7 +354,7 @@ test "a hold that has begun recalls its placeholders, and stands if that fails" 
     expect shelve("holds").stdout.contains("s1/a until 2099-01-20: 1 in storage\n")
     write_file(stored_path(cut("a", 20)), cut("a", 20))
     today = in_days(0)
-    expect shelve("hold fast/s1 --from {today} --until {today}") == listing(0, [
+    expect shelve("hold fast/s1 --from {today} --until {today}") == printed(0, [
       "held s1/ from {today} until {today}",
       "recalled s1/a: it stays for at least 30 days",
     ])
@@ -377,12 +371,6 @@ test "an episode that's held at any moment of a sweep ends up on the fast disk" 
   })
 }
 
-fn placeholder_for(letter: Str) -> Text {
-  footage = fingerprint.of_bytes(cut(letter, 5))
-  modified = FileTime.from_seconds(1_500_000_000)
-  Placeholder { footage, episode: footage.sha256, modified }.contents()
-}
-
 test "an archive from before holds goes through the ticket's cases" with scenarios {
   with_archive(() => {
     save(
@@ -393,12 +381,12 @@ test "an archive from before holds goes through the ticket's cases" with scenari
     save(".shelve/work/draft", "left by a killed run\n")
     for letter in ["b", "c", "d"] { write_file(stored_path(cut(letter, 5)), cut(letter, 5)) }
     for (name, letter) in [("b", "b"), ("c", "c"), ("lost", "l")] {
-      save("s1/{name}.mxf", placeholder_for(letter))
+      save("s1/{name}.mxf", first_placeholder(cut(letter, 5)))
     }
 
     save("idents/i.mxf", cut("i", 5))
     expect shelve("hold fast/s1/b.mxf fast/s1/lost.mxf --until 2099-01-20") == CommandResult {
-      ..listing(1, [
+      ..printed(1, [
         "held s1/b.mxf until 2099-01-20",
         "recalled s1/b.mxf: it stays for at least 30 days",
         "held s1/lost.mxf until 2099-01-20",
@@ -407,14 +395,14 @@ test "an archive from before holds goes through the ticket's cases" with scenari
     }
 
     expect shelve("hold fast/s1/c.mxf --from 2099-03-01 --until 2099-03-03")
-      == listing(0, ["held s1/c.mxf from 2099-03-01 until 2099-03-03"])
-    expect shelve("hold fast/idents --forever") == listing(0, ["held idents/ for good"])
+      == printed(0, ["held s1/c.mxf from 2099-03-01 until 2099-03-03"])
+    expect shelve("hold fast/idents --forever") == printed(0, ["held idents/ for good"])
     expect shelve("hold fast/s1/c.mxf --until 2020-01-01") == refusal("the last day is past")
 
-    save("idents/new/d.mxf", placeholder_for("d"))
+    save("idents/new/d.mxf", first_placeholder(cut("d", 5)))
     b = "s1/b.mxf until 2099-01-20: ready"
     c = "s1/c.mxf from 2099-03-01 until 2099-03-03: 1 in storage"
-    expect shelve("holds") == listing(1, [
+    expect shelve("holds") == printed(1, [
       "idents/ for good: 1 in storage",
       b,
       c,
@@ -422,10 +410,10 @@ test "an archive from before holds goes through the ticket's cases" with scenari
     ])
     expect shelve("release fast/idents/new/d.mxf fast/s1/lost.mxf")
       == CommandResult { ..no_hold("fast/idents/new/d.mxf"), stdout: "released s1/lost.mxf\n" }
-    expect shelve("sweep") == listing(0, [
+    expect shelve("sweep") == printed(0, [
       "recalled idents/new/d.mxf: it stays for at least 30 days",
       "nothing to move: the fast disk isn't over 100% full",
     ])
-    expect shelve("holds") == listing(0, ["idents/ for good: ready", b, c])
+    expect shelve("holds") == printed(0, ["idents/ for good: ready", b, c])
   })
 }

@@ -8,7 +8,7 @@ import ./fingerprint
 import ./moments { at_each_operation, fail_each_call, kill_at_each_operation }
 import ./scenes {
   book, by_hand, contents_of, cut, footage_at, in_days, is_placeholder, overfill, pass_days, save,
-  shelve, sweep_all, with_archive,
+  set_free, shelve, sweep_all, with_archive,
 }
 
 const draft = ".shelve/work/draft"
@@ -158,7 +158,7 @@ test "a draft is rescued on a disk with no space at all" with scenarios {
   with_two_stored(() => {
     save(note, "")
     save(draft, cut("e"))
-    main_host().edit_disk(disk => { disk.free_bytes = 0 })
+    set_free(0)
     expect shelve("audit").stdout.starts_with("rescued edit: .shelve/rescued/1\n")
   })
 }
@@ -376,7 +376,7 @@ test "after one in storing, it doesn't try again what had no room" with scenario
     expect shelve("recall fast/a.mxf").exit_code == 0
     book("fast/b.mxf --from {in_days(30)} --forever")
     pass_days(30)
-    main_host().edit_disk(disk => { disk.free_bytes = 9000 })
+    set_free(9000)
     result = upset_after_swap("sweep", fail_next_sync) else return
     expect result.stdout.starts_with("stored a.mxf") and result.exit_code == 1
     expect result.stderr.ends_with("can't recall b.mxf: the fast disk has failed\n")

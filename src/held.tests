@@ -2,8 +2,8 @@ import file_details
 import io
 import server/scenarios { CommandResult, main_host, remove_file }
 import ./scenes {
-  book, by_hand, contents_of, cut, in_days, move, overfill, pass_days, save, shelve, stays,
-  sweep_all, with_archive,
+  book, by_hand, contents_of, cut, in_days, move, overfill, pass_days, save, save_over, shelve,
+  stays, sweep_all, with_archive,
 }
 
 // s1/a is held for good, and is idle.
@@ -14,10 +14,6 @@ fn with_held_episode(story: fn()) {
     pass_days(15)
     story()
   })
-}
-
-fn save_over(path: Str) {
-  by_hand(() => io.Folder.open_to_edit("fast").save(path, cut("e")))
 }
 
 fn stays_when_idle(path: Str) -> Bool {

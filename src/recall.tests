@@ -4,8 +4,8 @@ import unix { FileControl, FileInfo }
 import server/scenarios { CommandResult, main_host, read_file, remove_file, write_file }
 import ./moments { at_each_operation }
 import ./scenes {
-  by_hand, contents_of, cut, footage_at, is_placeholder, move, overfill, pass_days, save, shelve,
-  stored_path, sweep_all, with_archive, with_stored_episode,
+  by_hand, contents_of, cut, first_placeholder, footage_at, is_placeholder, mount, move, overfill,
+  pass_days, save, set_free, shelve, stored_path, sweep_all, with_archive, with_stored_episode,
 }
 
 fn recalled(path: Str, days: Int) -> CommandResult {
@@ -63,11 +63,7 @@ test "a folder's recall fails if part of it can't be read" with scenarios {
 test "a placeholder isn't recalled onto another disk, or among the program's own files"
     with scenarios {
   with_stored_episode(() => {
-    main_host().edit_disk(disk => {
-      disk.folders["fast/usb"] = true
-      disk.mount("fast/usb")
-    })
-
+    mount("usb")
     by_hand(() => {
       io.copy_file("fast/news/1", "fast/usb/1")
       io.copy_file("fast/news/1", "fast/.shelve/1")
@@ -265,7 +261,7 @@ test "a ledger from before places and holds keeps its histories and grace period
 
 test "a long history in such a ledger goes on growing, with no cap" with scenarios {
   with_stored_episode(() => {
-    save("news/1", scenes.first_placeholder(cut("a")))
+    save("news/1", first_placeholder(cut("a")))
     ledger = first_ledger([("news/1", "a", 2000)])
       .replace(`"recalls":1,"grace_days":30`, `"recalls":40,"grace_days":1200`)
     save(".shelve/recalls.json", ledger)
@@ -351,9 +347,9 @@ test "a recall that can't be exact leaves the placeholder" with scenarios {
     expect shelve("recall spare")
       == refused("spare: it isn't among the episodes in the fast folder")
 
-    main_host().edit_disk(disk => { disk.free_bytes = 9000 })
+    set_free(9000)
     expect shelve("recall fast/news/1") == refused("news/1: the fast disk has no room for it")
-    main_host().edit_disk(disk => { disk.free_bytes = 900_000 })
+    set_free(900_000)
 
     remove_file(stored_path(cut("a")))
     expect shelve("recall fast/news/1") == refused("news/1: its footage isn't on the slow disk")
@@ -430,7 +426,7 @@ test "so does a copy of a recalled file, but copies of an old placeholder share"
     expect shelve("recall fast/news/1") == recalled("news/1", 30)
     by_hand(() => io.copy_file("fast/news/1", "fast/promo"))
     expect shelve("store fast/promo").exit_code == 0
-    for path in ["old", "copy-of-old"] { save(path, scenes.first_placeholder(cut("a"))) }
+    for path in ["old", "copy-of-old"] { save(path, first_placeholder(cut("a"))) }
     for (path, days) in [("promo", 30), ("old", 30), ("copy-of-old", 60)] {
       expect shelve("recall fast/{path}") == recalled(path, days)
     }
@@ -479,7 +475,7 @@ fn hinder(hindrance: Hindrance) -> io.File? {
     :open_for_writing => return main_host().run_function(() => io.open_to_write("fast/news/1"))
     :read_only_folder => by_hand(() => file_details.chmod("fast/news", 0o555))
     :changed_mode => by_hand(() => file_details.chmod("fast/news/1", 0o600))
-    :full_disk => main_host().edit_disk(disk => { disk.free_bytes = 0 })
+    :full_disk => set_free(0)
   }
 
   none
@@ -522,9 +518,7 @@ test "identical files, old placeholders and byte-order marks, in one archive" wi
       == CommandResult { stdout: "stored promo/titles.mov (5.0 kB)\n" }
 
     write_file(stored_path(cut("o", 5)), cut("o", 5))
-    for name in ["a", "copy-of-a"] {
-      save("old/{name}.mxf", scenes.first_placeholder(cut("o", 5)))
-    }
+    for name in ["a", "copy-of-a"] { save("old/{name}.mxf", first_placeholder(cut("o", 5))) }
 
     expect shelve("recall fast/promo/titles.mov fast/old/a.mxf fast/old/copy-of-a.mxf")
       == CommandResult {
@@ -534,14 +528,14 @@ test "identical files, old placeholders and byte-order marks, in one archive" wi
       }
 
     for letter in ["b", "w"] { write_file(stored_path(cut(letter, 5)), cut(letter, 5)) }
-    save("air/b.mxf", "\u{feff}" + scenes.first_placeholder(cut("b", 5)))
-    save("air/w.mxf", "\u{feff}" + scenes.first_placeholder(cut("w", 5)).replace("\n", "\r\n"))
+    save("air/b.mxf", "\u{feff}" + first_placeholder(cut("b", 5)))
+    save("air/w.mxf", "\u{feff}" + first_placeholder(cut("w", 5)).replace("\n", "\r\n"))
     expect shelve("audit --deep")
       == CommandResult { stdout: "checked 2 placeholders and 4 stored cuts: 0 findings\n" }
     expect shelve("hold fast/air/b.mxf --forever")
       == CommandResult { stdout: "held air/b.mxf for good\n" + recalled("air/b.mxf", 30).stdout }
 
-    save("air/d.mxf", "\u{feff}" + scenes.first_placeholder(cut("d", 5)).first_bytes(119))
+    save("air/d.mxf", "\u{feff}" + first_placeholder(cut("d", 5)).first_bytes(119))
     expect shelve("recall fast/air/d.mxf fast/air/w.mxf") == CommandResult {
       ..refused("air/d.mxf: its placeholder is damaged"),
       stdout: recalled("air/w.mxf", 30).stdout,

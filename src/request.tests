@@ -9,9 +9,9 @@ import server/scenarios {
 }
 import ./moments { at_each_operation }
 import ./scenes {
-  book, by_hand, contents_of, cut, footage_at, in_days, is_placeholder, move, overfill, pass_days,
-  pass_until_midnight, has_no_complaint, save, shelve, stored_path, sweep_all, watch, with_archive,
-  with_disks,
+  book, by_hand, contents_of, cut, first_placeholder, footage_at, has_no_complaint, in_days,
+  is_placeholder, mount, move, overfill, pass_days, pass_until_midnight, save, save_over, set_free,
+  shelve, stored_path, sweep_all, watch, with_archive, with_disks,
 }
 
 // Both have just arrived, and the disk is nearly empty.
@@ -52,13 +52,6 @@ fn expect_refused(reason: Str, is_foreseen: Bool = true) {
   result = if is_foreseen { store_as_foreseen(paths) } else { shelve("store {paths}") }
   expect result.exit_code == 1 and result.stdout == stored_b and contents_of("s1/a") == before
   expect result.stderr.lines().size == 1 and result.stderr.ends_with("s1/a: {reason}\n")
-}
-
-fn mount(folder: Str) {
-  main_host().edit_disk(disk => {
-    disk.folders["fast/{folder}"] = true
-    disk.mount("fast/{folder}")
-  })
 }
 
 test "named episodes are stored in the order given, however full the disk is and whatever their dates"
@@ -145,7 +138,7 @@ test "so is one in its grace period, and after that its new cut is stored" with 
   with_series(() => {
     expect shelve("store fast/s1/a").exit_code == 0 and shelve("recall fast/s1/a").exit_code == 0
     pass_days(29)
-    by_hand(() => io.save("fast/s1/a", cut("e")))
+    save_over("s1/a")
     expect_refused("it's in a grace period")
 
     pass_days(1)
@@ -200,7 +193,7 @@ test "it works on a fast disk with no space at all, and holds some back again" w
     save("large", cut("a", 300))
     expect shelve("store fast/large").exit_code == 0 and shelve("recall fast").exit_code == 0
     pass_days(30)
-    main_host().edit_disk(disk => { disk.free_bytes = 0 })
+    set_free(0)
     expect shelve("store fast/large") == CommandResult { stdout: "stored large (300.0 kB)\n" }
     expect read_file_bytes("fast/.shelve/reserve") is not none
   })
@@ -288,7 +281,7 @@ test "it foresees when the slow disk will fill, and what needs no room there" wi
     save("s1/c", cut("c", 30))
     expect shelve("store fast/s1/c").exit_code == 0 and shelve("recall fast").exit_code == 0
     pass_days(30)
-    main_host().edit_disk(disk => { disk.free_bytes = 25_000 })
+    set_free(25_000)
     expect shelve("store fast/s1 --dry-run") == CommandResult {
       exit_code: 1,
       stdout: "would store s1/a (10.0 kB)\nwould store s1/c (30.0 kB)\n",
@@ -366,11 +359,7 @@ test "an edit at any moment is kept, and store only succeeds if it has made its 
     replaces_file = each(false, true)
     (result, was_swapped) = at_each_operation("store fast/s1/a", pause: 1m, meanwhile: _ => {
       is_swapped = is_placeholder("s1/a")
-      if replaces_file {
-        by_hand(() => io.save("fast/s1/a", cut("e")))
-      } else {
-        write_file("fast/s1/a", cut("e"))
-      }
+      if replaces_file { save_over("s1/a") } else { write_file("fast/s1/a", cut("e")) }
 
       is_swapped
     })
@@ -534,10 +523,6 @@ table Upset             | path: Str     | is_failure: Bool {
   save_over             | "s1/p"        | false
 }
 
-fn save_over(path: Str) {
-  by_hand(() => io.Folder.open_to_edit("fast").save(path, cut("e")))
-}
-
 fn cause(upset: Upset) {
   match upset {
     :move_back | :move_over_placeholder => move("s2/extras/c", upset.path)
@@ -553,7 +538,7 @@ test "whatever is done before the last move ends, each episode that's left is re
     with scenarios {
   set_time_limit(300s)
   with_archive(() => {
-    save("s1/p", scenes.first_placeholder(cut("p")))
+    save("s1/p", first_placeholder(cut("p")))
     write_file(stored_path(cut("p")), cut("p"))
     save("s1/export", "")
     save("s2/extras/c", cut("c"))

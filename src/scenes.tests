@@ -49,11 +49,20 @@ pub fn refusal(message: Str) -> CommandResult {
   CommandResult { exit_code: 2, stderr: "shelve: {message}\n" }
 }
 
+pub fn printed(exit_code: Int, lines: [Text]) -> CommandResult {
+  CommandResult { exit_code, stdout: lines.map(line => "{line}\n").join("") }
+}
+
 pub fn cut(letter: Str, kilobytes: Size = 10) -> Text { letter.repeat(kilobytes * 1000) }
 
 pub fn save(path: Str, contents: Str) {
   write_file("fast/{path}", contents)
   main_host().run_function(() => io.sync_tree("fast"))
+}
+
+// Replaces the file with a new one, whose footage is `cut("e")`, as many editing programs do.
+pub fn save_over(path: Str) {
+  by_hand(() => io.Folder.open_to_edit("fast").save(path, cut("e")))
 }
 
 pub fn contents_of(path: Str) -> Text? { read_file("fast/{path}") }
@@ -81,10 +90,20 @@ pub fn move(from: Str, to: Str) {
   by_hand(() => io.Folder.open_to_edit("fast").rename(from, to))
 }
 
-// The simulated disk holds 1 GB, so the threshold is at 200 MB free.
-pub fn overfill(bytes: Int = 100_000_000) {
-  main_host().edit_disk(disk => { disk.free_bytes = 200_000_000 - bytes })
+// Mounts another disk inside the fast folder.
+pub fn mount(folder: Str) {
+  main_host().edit_disk(disk => {
+    disk.folders["fast/{folder}"] = true
+    disk.mount("fast/{folder}")
+  })
 }
+
+pub fn set_free(bytes: Int) {
+  main_host().edit_disk(disk => { disk.free_bytes = bytes })
+}
+
+// The simulated disk holds 1 GB, so the threshold is at 200 MB free.
+pub fn overfill(bytes: Int = 100_000_000) { set_free(200_000_000 - bytes) }
 
 // Sweeps a disk that's so full that everything which may move does.
 pub fn sweep_all() -> CommandResult {

@@ -8,11 +8,12 @@ import server/scenarios {
 }
 import ./moments { at_each_operation, fail_each_call, kill_at_each_operation }
 import ./scenes {
-  book, by_hand, contents_of, cut, footage_at, in_days, is_placeholder, move, overfill, pass_days,
-  save, shelve, stored_path, sweep_all, watch, with_archive, with_stored_episode,
+  book, by_hand, contents_of, cut, footage_at, in_days, is_placeholder, mount, move, overfill,
+  pass_days, save, save_over, set_free, shelve, stored_path, sweep_all, watch, with_archive,
+  with_stored_episode,
 }
 
-fn with_idle_episodes(story: fn()) {
+fn with_idle_news(story: fn()) {
   with_archive(() => {
     save("news/1", cut("a", 10))
     save("news/2", cut("b", 30))
@@ -32,7 +33,7 @@ fn with_idle_episode(story: fn()) {
 }
 
 test "nothing moves until the threshold is passed, and then only enough" with scenarios {
-  with_idle_episodes(() => {
+  with_idle_news(() => {
     overfill(0)
     expect shelve("sweep")
       == CommandResult { stdout: "nothing to move: the fast disk isn't over 80% full\n" }
@@ -52,7 +53,7 @@ test "nothing moves until the threshold is passed, and then only enough" with sc
 }
 
 test "a sweep that can't free enough says what it had to leave" with scenarios {
-  with_idle_episodes(() => {
+  with_idle_news(() => {
     save("news/1", cut("d"))
     save("subtitles", "a few words")
     by_hand(() => {
@@ -70,11 +71,7 @@ test "a sweep that can't free enough says what it had to leave" with scenarios {
 test "symbolic links, and disks that are mounted inside the fast folder, are left alone"
     with scenarios {
   with_archive(() => {
-    main_host().edit_disk(disk => {
-      disk.folders["fast/usb"] = true
-      disk.mount("fast/usb")
-    })
-
+    mount("usb")
     save("usb/1", cut("a"))
     write_file("spare/2", cut("b"))
     by_hand(() => {
@@ -127,7 +124,7 @@ test "an old episode that's watched stays for its idle days" with scenarios {
 }
 
 test "an episode that's watched after the sweep chose it stays" with scenarios {
-  with_idle_episodes(() => {
+  with_idle_news(() => {
     overfill()
     set_disk_fault(:slow(1s))
     sweeper = start_command("fast slow sweep")
@@ -148,7 +145,7 @@ test "an episode that's open for writing stays" with scenarios {
 
 test "an episode stays if the slow disk is full, and the next sweep tries it again" with scenarios {
   with_idle_episode(() => {
-    main_host().edit_disk(disk => { disk.free_bytes = 9000 })
+    set_free(9000)
     result = shelve("sweep")
     expect result.exit_code == 1
     expect result.stderr == "shelve: can't store news/1: the slow disk has no room for it\n"
@@ -168,7 +165,7 @@ test "a fast disk with no space at all can be swept" with scenarios {
     // After a rename, the sweep also has a ledger to save, and no room for it.
     name = each("news/1", "news/2")
     if name != "news/1" { by_hand(() => io.rename("fast/news/1", "fast/news/2")) }
-    main_host().edit_disk(disk => { disk.free_bytes = 0 })
+    set_free(0)
     expect shelve("sweep").stdout.starts_with("stored {name}")
     expect footage_at(name) == cut("a")
 
@@ -193,11 +190,7 @@ test "an edit at any moment of a sweep is kept" with scenarios {
   with_idle_episode(() => {
     replaces_file = each(false, true)
     (result, edited) = at_each_operation("sweep", pause: 1m, meanwhile: _ => {
-      if replaces_file {
-        by_hand(() => io.save("fast/news/1", cut("e")))
-      } else {
-        write_file("fast/news/1", cut("e"))
-      }
+      if replaces_file { save_over("news/1") } else { write_file("fast/news/1", cut("e")) }
     })
 
     expect result.stderr == ""
@@ -207,7 +200,7 @@ test "an edit at any moment of a sweep is kept" with scenarios {
 }
 
 test "two sweeps at once lose nothing" with scenarios {
-  with_idle_episodes(() => {
+  with_idle_news(() => {
     overfill()
     results = simulate(only: [], () => tasks.map_index(2, _ => shelve("sweep")))
     expect results.all(result => scenes.has_no_complaint(result))
@@ -218,7 +211,7 @@ test "two sweeps at once lose nothing" with scenarios {
 
 test "a sweep that starts at any moment of another doesn't free the same space again"
     with scenarios {
-  with_idle_episodes(() => {
+  with_idle_news(() => {
     // The simulated disks share their space, so only footage that's stored already frees any.
     expect sweep_all().stderr == "" and shelve("recall fast").exit_code == 0
     pass_days(30)
@@ -241,7 +234,7 @@ test "the draft that a killed recall leaves doesn't bring the disk over its thre
 }
 
 test "wherever a run is killed, the next sweep moves no more than it takes" with scenarios {
-  with_idle_episodes(() => {
+  with_idle_news(() => {
     // The simulated disks share their space, so only footage that's stored already frees any.
     expect sweep_all().stderr == "" and shelve("recall fast/news/1 fast/news/3").exit_code == 0
     pass_days(30)
@@ -279,7 +272,7 @@ test "with --every, it waits for the threshold, and outlasts a missing slow disk
 // The footage of `idle` is on both disks, as the simulated disks share their space, so storing it
 // frees 36 kB.
 fn with_holds_begun(story: fn()) {
-  with_idle_episodes(() => {
+  with_idle_news(() => {
     save("idle", cut("i", 40))
     pass_days(15)
     expect sweep_all().stdout.count("stored ") == 4 and shelve("recall fast/idle").exit_code == 0
@@ -298,10 +291,6 @@ fn with_holds_begun(story: fn()) {
 
 fn recalled_lines(paths: [Text]) -> Text {
   paths.map(path => "recalled {path}: it stays for at least 30 days\n").join("")
-}
-
-fn set_free(bytes: Int) {
-  main_host().edit_disk(disk => { disk.free_bytes = bytes })
 }
 
 test "a sweep recalls what's held today, soonest last day first, however empty the disk is"
