@@ -146,7 +146,8 @@ test "footage isn't called unreferenced when its placeholder can't be read" with
   })
 }
 
-test "nor when its placeholder is moved during the audit" with scenarios {
+test "footage isn't called unreferenced when its placeholder is moved during the audit"
+    with scenarios {
   with_stored_episode(() => {
     (result, _) = at_each_operation(
       "audit",
@@ -157,7 +158,8 @@ test "nor when its placeholder is moved during the audit" with scenarios {
   })
 }
 
-test "nor when it's moved to a folder that's locked between the two surveys" with scenarios {
+test "footage isn't called unreferenced when its placeholder is locked away during the audit"
+    with scenarios {
   with_stored_episode(() => {
     (result, _) = at_each_operation("audit", pause: 1m, meanwhile: _ => by_hand(() => {
       io.make_folders("fast/locked")

@@ -34,7 +34,7 @@ test "hold prints a line for each path, and goes on past one that fails" with sc
   })
 }
 
-test "with wrong options or days, it holds nothing" with scenarios {
+test "hold with wrong options or days holds nothing" with scenarios {
   with_idle_series(() => {
     options = each(
       "",
@@ -108,7 +108,7 @@ test "a sweep that's running leaves an episode that's held after it was chosen" 
   })
 }
 
-test "so it does if the hold begins while the episode is being copied" with scenarios {
+test "a sweep leaves an episode whose hold begins while it's being copied" with scenarios {
   with_idle_series(dd_takes: 2s, story: () => {
     save(".shelve/policy.json", `{"high":80,"low":80,"idle_days":0,"min_bytes":5000}`)
     book("fast/s1/a --from {in_days(1)} --forever")
@@ -128,7 +128,7 @@ test "once its line is printed, a hold survives whatever fails" with scenarios {
   })
 }
 
-test "so it does if it repeats one that was killed" with scenarios {
+test "a hold that repeats one that was killed survives a power cut" with scenarios {
   with_idle_series(() => {
     command = "hold fast/s1/a --forever"
     kill_at_each_operation(command)
@@ -193,7 +193,7 @@ test "holds lists those that haven't ended, by present name and then by dates" w
   })
 }
 
-test "it counts placeholders, which only matter once the hold has begun" with scenarios {
+test "holds counts placeholders, which only matter once the hold has begun" with scenarios {
   with_idle_series(() => {
     first = in_days(20)
     book("fast/s1 fast/s1/a --from {first} --forever")
@@ -254,7 +254,7 @@ test "a hold isn't called gone or ready if its folder can't be read" with scenar
   })
 }
 
-test "listing changes nothing" with scenarios {
+test "listing the holds changes nothing" with scenarios {
   with_idle_series(() => {
     book("fast/s1/a --forever")
     move("s1/a", "s1/z")
@@ -371,7 +371,7 @@ test "an episode that's held at any moment of a sweep ends up on the fast disk" 
   })
 }
 
-test "an archive from before holds goes through the ticket's cases" with scenarios {
+test "an archive from before holds can take, list, release and sweep them" with scenarios {
   with_archive(() => {
     save(
       ".shelve/policy.json",

@@ -275,7 +275,8 @@ test "whichever calls fail, a run says truly whether the episode moved" with sce
   })
 }
 
-test "so it does if every sync fails from some point on" with scenarios {
+test "if every sync fails from some point on, a run says truly whether the episode moved"
+    with scenarios {
   command = each("sweep", "recall fast/a.mxf")
   with_move_ahead(command, () => {
     before = contents_of("a.mxf")
@@ -291,7 +292,8 @@ test "so it does if every sync fails from some point on" with scenarios {
   })
 }
 
-test "so it does if an editor renames or replaces the file as the disk fails" with scenarios {
+test "a run says truly whether an episode moved if it's renamed or replaced as the disk fails"
+    with scenarios {
   set_time_limit(120s)
   command = each("sweep", "recall fast/a.mxf")
   with_move_ahead(command, () => {
@@ -371,7 +373,8 @@ test "a disk failure after a sweep's recall ends its moves, and what's still hel
   })
 }
 
-test "after one in storing, it doesn't try again what had no room" with scenarios {
+test "after a disk failure in storing, a sweep doesn't retry the recalls that had no room"
+    with scenarios {
   with_two_stored(() => {
     expect shelve("recall fast/a.mxf").exit_code == 0
     book("fast/b.mxf --from {in_days(30)} --forever")

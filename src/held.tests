@@ -48,7 +48,7 @@ test "a hold follows its file as it's renamed and saved over by turns" with scen
   })
 }
 
-test "it follows one that's saved over in a folder that has moved" with scenarios {
+test "a hold follows a file that's saved over in a folder that has moved" with scenarios {
   with_held_episode(() => {
     move("s1", "season1")
     save_over("season1/a")
@@ -57,7 +57,7 @@ test "it follows one that's saved over in a folder that has moved" with scenario
   })
 }
 
-test "a name still counts after its file has left it, but a copy isn't held" with scenarios {
+test "a held name still counts after its file has left it, but a copy isn't held" with scenarios {
   with_held_episode(() => {
     move("s1", "season1")
     if each(false, true) { expect stays("season1/a") }
@@ -161,7 +161,7 @@ test "a hold lasts through storing and recall, with a rename after each, and no 
   })
 }
 
-test "it stays with its episode whatever fails during either move" with scenarios {
+test "a hold stays with its episode whatever fails during a sweep or a recall" with scenarios {
   with_booked_placeholder(() => {
     command = each("recall fast/s1/b", "sweep")
     if command == "sweep" { expect shelve("recall fast").exit_code == 0 }
@@ -192,7 +192,8 @@ test "a recall goes on if the holds are damaged or lost" with scenarios {
   })
 }
 
-test "it doesn't while they may be sound, since one could lose its file" with scenarios {
+test "a recall fails if holds that may be sound can't be read, since one could lose its file"
+    with scenarios {
   with_booked_placeholder(() => {
     move("s1/a", "s1/b")
     by_hand(() => file_details.chmod("fast/.shelve/holds.json", 0))

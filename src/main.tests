@@ -106,7 +106,7 @@ test "a lost+found that only root can read is no problem" with scenarios {
   })
 }
 
-test "any other lost+found is like any other folder" with scenarios {
+test "a lost+found that's readable, or isn't at the top, is like any other folder" with scenarios {
   with_stored_episode(() => {
     by_hand(() => io.rename("fast/news", "fast/lost+found"))
     expect shelve("audit").exit_code == 0

@@ -351,7 +351,8 @@ test "the program agrees with the model, with a sweep after every round" (rounds
   play(rounds)
 }
 
-test "it agrees however a recalled file's folder is moved around any change to it" with scenarios {
+test "the model agrees however a recalled file's folder is moved around any change to it"
+    with scenarios {
   moves: List<FolderMove?> = [none, :rename_inner, :rename_outer, :to_new_outer]
   changes: List<Step> = [:edit_file(:one, false), :edit_file(:one, true), :rename(:one)]
   round = Round { before: each(moves), step: each(changes), after: each(moves) }
@@ -360,7 +361,7 @@ test "it agrees however a recalled file's folder is moved around any change to i
   play([round] + plain([:pass(:idle), :pass(:two_graces), :recall(:one), :pass(:almost_grace)]))
 }
 
-test "it agrees however one recalled file takes another's name, and whatever comes next"
+test "the model agrees however one recalled file takes another's name, and whatever comes next"
     with scenarios {
   takings: List<Step> = [:move_over_next(:one), :swap_with_next(:one)]
   changes: List<Step> = [:watch(:one), :rename(:two), :edit_file(:two, false), :delete(:one)]
@@ -383,7 +384,7 @@ test "it agrees however one recalled file takes another's name, and whatever com
   )
 }
 
-test "it agrees whatever happens to a held episode or placeholder, and to its folder"
+test "the model agrees whatever happens to a held episode or placeholder, and to its folder"
     with scenarios {
   set_time_limit(120s)
   slot = each(Slot.one, Slot.two)  // The first has been recalled, and the second is in storage.
@@ -404,7 +405,8 @@ test "it agrees whatever happens to a held episode or placeholder, and to its fo
   )
 }
 
-test "it agrees when one held file takes another's name, and whatever comes next" with scenarios {
+test "the model agrees when one held file takes another's name, and whatever comes next"
+    with scenarios {
   takings: List<Step> = [:move_over_next(:one), :swap_with_next(:one)]
   changes: List<Step> = [:watch(:one), :release(:one), :release(:two), :delete(:two), :rename(:two)]
   play(plain([
@@ -416,7 +418,8 @@ test "it agrees when one held file takes another's name, and whatever comes next
   ]))
 }
 
-test "it agrees when a recalled or held episode is to be stored, after any wait" with scenarios {
+test "the model agrees when a recalled or held episode is to be stored, after any wait"
+    with scenarios {
   set_time_limit(120s)
   holds: List<Step> = [:hold(:one, :soon), :hold(:one, :later), :hold_folder(:month), :rename(:one)]
   stores: List<Step> = [:store(:one), :store_folder]
@@ -429,7 +432,7 @@ test "it agrees when a recalled or held episode is to be stored, after any wait"
   )
 }
 
-test "it agrees on which files with the same bytes share a history, whichever command stores them"
+test "the model agrees on which identical files share a history, whichever command stores them"
     with scenarios {
   slot = each(Slot.one, Slot.two)  // The first has been recalled, and the second is in storage.
   copies: List<Step> = [:ingest_same_footage(slot), :copy_placeholder(slot)]

@@ -145,7 +145,7 @@ test "a renamed folder gives no other file a grace period" with scenarios {
   })
 }
 
-test "nor does a new folder that gets a deleted one's inode" with scenarios {
+test "a new folder that gets a deleted one's inode gives its files no grace period" with scenarios {
   with_stored_episode(() => {
     expect shelve("recall fast/news/1").exit_code == 0
     inode = main_host().run_function(() => io.stat("fast/news")?.inode)
@@ -205,7 +205,8 @@ test "a recalled file that's moved over another stays until the later grace peri
   })
 }
 
-test "so does one that's recalled under another's name" with scenarios {
+test "a file that's recalled under another's name stays until the later grace period ends"
+    with scenarios {
   with_stored_episode(() => {
     save("2", cut("b"))
     by_hand(() => io.copy_file("fast/news/1", "fast/copy"))
@@ -220,7 +221,8 @@ test "so does one that's recalled under another's name" with scenarios {
   })
 }
 
-test "so does one whose folder takes the place of the other's" with scenarios {
+test "a recalled file whose folder replaces another's stays until the later grace period ends"
+    with scenarios {
   with_two_recalled(() => {
     by_hand(() => io.make_folders("fast/s2"))
     move("s1/old", "s2/ep")
@@ -259,7 +261,7 @@ test "a ledger from before places and holds keeps its histories and grace period
   })
 }
 
-test "a long history in such a ledger goes on growing, with no cap" with scenarios {
+test "a long history in the first version's ledger goes on growing, with no cap" with scenarios {
   with_stored_episode(() => {
     save("news/1", first_placeholder(cut("a")))
     ledger = first_ledger([("news/1", "a", 2000)])
@@ -421,7 +423,8 @@ test "identical files in a series each get 30 days, and 60 the next time" with s
   })
 }
 
-test "so does a copy of a recalled file, but copies of an old placeholder share" with scenarios {
+test "a copy of a recalled file counts its own recalls, but copies of an old placeholder share"
+    with scenarios {
   with_stored_episode(() => {
     expect shelve("recall fast/news/1") == recalled("news/1", 30)
     by_hand(() => io.copy_file("fast/news/1", "fast/promo"))
@@ -450,7 +453,7 @@ test "a held placeholder that's open for writing through a day's sweeps then get
 }
 
 // The simulated disk has no immutable files, but a read-only folder also refuses only the swap.
-test "so does one that twice couldn't be replaced" with scenarios {
+test "a placeholder that twice couldn't be replaced then gets 30 days" with scenarios {
   with_stored_episode(() => {
     by_hand(() => file_details.chmod("fast/news", 0o555))
     for _ in 0..2 {

@@ -69,7 +69,7 @@ test "named episodes are stored in the order given, however full the disk is and
   })
 }
 
-test "its placeholder is the same as a sweep's" with scenarios {
+test "store leaves the same placeholder as a sweep does" with scenarios {
   with_series(() => {
     expect shelve("store fast/s1/a").exit_code == 0
     first = contents_of("s1/a")
@@ -79,7 +79,7 @@ test "its placeholder is the same as a sweep's" with scenarios {
   })
 }
 
-test "any placeholder is already in storage" with scenarios {
+test "store says that a hidden or damaged placeholder is already in storage" with scenarios {
   with_series(() => {
     expect shelve("store fast/s1/a").exit_code == 0
     move("s1/a", "s1/.hidden")
@@ -112,7 +112,7 @@ test "a file that's too small, hidden or on another disk is not an episode" with
   })
 }
 
-test "a path that's missing, or not among the episodes, doesn't stop the others" with scenarios {
+test "store goes on past a path that's missing, or not among the episodes" with scenarios {
   with_series(() => {
     write_file("spare/c", cut("c"))
     by_hand(() => file_details.make_symlink("../spare/c", "fast/link"))
@@ -124,7 +124,7 @@ test "a path that's missing, or not among the episodes, doesn't stop the others"
   })
 }
 
-test "an episode that's open for writing or hard-linked is reported" with scenarios {
+test "store reports an episode that's open for writing or hard-linked" with scenarios {
   with_series(() => by_hand(() => if each(false, true) {
     _editor = io.open_to_write("fast/s1/a")
     expect_refused("it's open for writing")
@@ -134,7 +134,8 @@ test "an episode that's open for writing or hard-linked is reported" with scenar
   }))
 }
 
-test "so is one in its grace period, and after that its new cut is stored" with scenarios {
+test "store reports an episode in its grace period, and after that stores its new cut"
+    with scenarios {
   with_series(() => {
     expect shelve("store fast/s1/a").exit_code == 0 and shelve("recall fast/s1/a").exit_code == 0
     pass_days(29)
@@ -148,7 +149,7 @@ test "so is one in its grace period, and after that its new cut is stored" with 
   })
 }
 
-test "so is one that's held today" with scenarios {
+test "store reports an episode that's held today" with scenarios {
   with_series(() => {
     book("fast/s1/a --until {in_days(0)}")
     expect_refused("it's held")
@@ -157,7 +158,7 @@ test "so is one that's held today" with scenarios {
   })
 }
 
-test "or whose hold begins during the copy" with scenarios {
+test "store reports an episode whose hold begins during the copy" with scenarios {
   with_series(dd_takes: 2s, story: () => {
     book("fast/s1/a --from {in_days(1)} --forever")
     pass_until_midnight(less: 1s)
@@ -187,7 +188,7 @@ test "nothing is stored without the recall history or the holds" with scenarios 
   })
 }
 
-test "it works on a fast disk with no space at all, and holds some back again" with scenarios {
+test "store works on a fast disk with no space at all, and refills the reserve" with scenarios {
   with_archive(() => {
     // The simulated disks share their space, so this uses footage that's stored already.
     save("large", cut("a", 300))
@@ -213,7 +214,7 @@ test "a folder's episodes go by path, at any depth, and nothing beside it moves"
   })
 }
 
-test "below a folder, it silently passes over whatever isn't an episode" with scenarios {
+test "below a folder, store silently passes over whatever isn't an episode" with scenarios {
   with_series(() => {
     expect shelve("store fast/s1/a").exit_code == 0
     mount("s1/usb")
@@ -233,7 +234,7 @@ test "below a folder, it silently passes over whatever isn't an episode" with sc
   })
 }
 
-test "a folder that's named is refused if it's hidden or on another disk" with scenarios {
+test "store refuses a named folder that's hidden or on another disk" with scenarios {
   with_archive(() => {
     mount("usb")
     folder = each("usb", ".incoming")
@@ -244,14 +245,14 @@ test "a folder that's named is refused if it's hidden or on another disk" with s
   })
 }
 
-test "a link that's named is followed, as it is by recall" with scenarios {
+test "store follows a link that's named, as recall does" with scenarios {
   with_series(() => {
     by_hand(() => file_details.make_symlink("s1", "fast/latest"))
     expect shelve("store fast/latest") == CommandResult { stdout: stored_a + stored_b }
   })
 }
 
-test "what has to stay in a folder is reported, and the rest go ahead" with scenarios {
+test "store reports what has to stay in a folder, and stores the rest" with scenarios {
   with_series(() => {
     save("s1/0/c", cut("c"))
     match each(0..4) {
@@ -268,7 +269,7 @@ test "what has to stay in a folder is reported, and the rest go ahead" with scen
   })
 }
 
-test "a dry run lists an episode once, however the paths overlap" with scenarios {
+test "a dry run of store lists an episode once, however the paths overlap" with scenarios {
   with_series(() => {
     remove_file("fast/.shelve/reserve")  // Only a real run holds it back again.
     expect store_as_foreseen("fast/s1/b fast/s1 fast fast/s1/a")
@@ -276,7 +277,8 @@ test "a dry run lists an episode once, however the paths overlap" with scenarios
   })
 }
 
-test "it foresees when the slow disk will fill, and what needs no room there" with scenarios {
+test "a dry run of store foresees when the slow disk will fill, and what needs no room there"
+    with scenarios {
   with_series(() => {
     save("s1/c", cut("c", 30))
     expect shelve("store fast/s1/c").exit_code == 0 and shelve("recall fast").exit_code == 0
@@ -290,7 +292,8 @@ test "it foresees when the slow disk will fill, and what needs no room there" wi
   })
 }
 
-test "the ticket's cases" with scenarios {
+test "a series is stored by file and by folder, past bad paths, and then audits and recalls"
+    with scenarios {
   with_disks(() => {
     expect shelve("init --high 100 --low 100 --min-bytes 9000").exit_code == 0
     names = ["s1/a", "s1/b", "s1/extras/c", "s10/d", "s10/e", "s10/f"]
@@ -325,7 +328,7 @@ test "the ticket's cases" with scenarios {
   })
 }
 
-test "whatever fails, the footage survives, and success means that it's all in storage"
+test "whatever fails during store, the footage survives, and success means that it's stored"
     with scenarios {
   with_series(() => {
     result = simulate(() => shelve("store fast/s1"))
@@ -445,7 +448,8 @@ test "an episode that arrives in the folder meanwhile is reported, and left" wit
   })
 }
 
-test "so is one that swaps names with a placeholder, but not one that's recalled" with scenarios {
+test "store reports an episode that swaps names with a placeholder, but not one that's recalled"
+    with scenarios {
   with_series(dd_takes: 2s, story: () => {
     expect shelve("store fast/s1/a").exit_code == 0
     save("s1/c", cut("c"))
@@ -463,7 +467,8 @@ test "so is one that swaps names with a placeholder, but not one that's recalled
   })
 }
 
-test "a link that takes a folder's place at any moment leads it to nothing outside" with scenarios {
+test "a link that takes a folder's place at any moment leads store to nothing outside"
+    with scenarios {
   with_archive(() => {
     save("s1/extras/a", cut("a"))
     save("rushes/a", cut("b"))
@@ -503,7 +508,7 @@ test "an episode that's moved into a folder that's done is reported" with scenar
   })
 }
 
-test "so is an export that was empty when its folder was listed" with scenarios {
+test "store reports an export that was empty when its folder was listed" with scenarios {
   with_series(dd_takes: 2s, story: () => {
     export = each("s1/export", "s2/export")
     save(export, "")
@@ -583,7 +588,7 @@ test "a placeholder that's recalled or saved over meanwhile is no failure, in an
   })
 }
 
-test "nor is a folder that's moved away once it's done" with scenarios {
+test "a folder that's moved away once store is done with it is no failure" with scenarios {
   with_series(dd_takes: 2s, story: () => {
     result = store_three_series(() => {
       move("s1", "done")

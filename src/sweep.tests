@@ -250,7 +250,7 @@ test "wherever a run is killed, the next sweep moves no more than it takes" with
   })
 }
 
-test "with --every, it waits for the threshold, and outlasts a missing slow disk" with scenarios {
+test "sweep --every waits for the threshold, and outlasts a missing slow disk" with scenarios {
   with_idle_episode(() => {
     overfill(0)
     sweeper = start_command("fast slow sweep --every 10m")
@@ -308,7 +308,7 @@ test "a sweep recalls what's held today, soonest last day first, however empty t
   })
 }
 
-test "it counts that footage, and so does a dry run" with scenarios {
+test "a sweep counts held footage that's in storage, and so does a dry run" with scenarios {
   with_holds_begun(() => {
     overfill(-59_000)
     expect shelve("sweep --dry-run").stdout.ends_with(
@@ -321,7 +321,7 @@ test "it counts that footage, and so does a dry run" with scenarios {
   })
 }
 
-test "it makes room for footage that has none, and tries that again" with scenarios {
+test "a sweep makes room for held footage that has none, and tries that again" with scenarios {
   with_holds_begun(() => {
     save(".shelve/policy.json", `{"high":100,"low":100,"min_bytes":5000}`)
     set_free(45_000)
@@ -333,7 +333,7 @@ test "it makes room for footage that has none, and tries that again" with scenar
   })
 }
 
-test "it cuts short no grace period or hold for that, and reports what stays in storage"
+test "a sweep cuts short no grace period or hold to make room, and reports what stays in storage"
     with scenarios {
   with_holds_begun(() => {
     is_held = each(false, true)
@@ -362,7 +362,8 @@ test "it cuts short no grace period or hold for that, and reports what stays in 
   })
 }
 
-test "it reports held footage that can't come back, once, and makes no room for it" with scenarios {
+test "a sweep reports held footage that can't come back, once, and makes no room for it"
+    with scenarios {
   with_holds_begun(() => {
     match each(0..3) {
       0 => remove_file(stored_path(cut("b", 30)))
