@@ -3,8 +3,8 @@ import unix { DiskSpace }
 import server/scenarios { CommandResult, read_file, remove_file, run_command, write_file }
 import ./moments { at_each_operation }
 import ./scenes {
-  by_hand, contents_of, cut, is_placeholder, overfill, pass_days, refusal, shelve, with_archive,
-  with_disks, with_stored_episode,
+  by_hand, contents_of, cut, first_placeholder, is_placeholder, overfill, pass_days, printed,
+  refusal, save, shelve, stored_path, with_archive, with_disks, with_stored_episode,
 }
 
 test "init saves the settings, once" with scenarios {
@@ -78,7 +78,10 @@ test "nothing runs on the wrong slow disk, or with a damaged policy" with scenar
     write_file("fast/.shelve/policy.json", `{"hihg": 90}`)
     expect shelve("sweep").stderr.contains(`policy.json" can't be read`)
     write_file("slow/archive-id", "another\n")
-    expect shelve("sweep") == refusal("the slow folder belongs to another archive")
+    for command in ["sweep", "store fast"] {
+      expect shelve(command) == refusal("the slow folder belongs to another archive")
+    }
+
     remove_file("slow/archive-id")
     expect shelve("sweep")
       == refusal("the slow folder has no archive-id: is the slow disk mounted?")
@@ -188,10 +191,70 @@ test "every command treats a placeholder with a byte-order mark as it does one w
       scenes.book("fast/news --from {scenes.in_days(1)} --forever")
       pass_days(1)
       intact = contents_of("news/1") else panic("it was just stored")
-      scenes.save("news/1", mark + intact.replace("\n", ending).pad_end(size).first_bytes(size))
+      save("news/1", mark + intact.replace("\n", ending).pad_end(size).first_bytes(size))
       outcomes.push((shelve(command), contents_of("news/1") == cut("a")))
     })
   }
 
   expect outcomes[0] == outcomes[1]
+}
+
+// Only s1/a.mxf can be recalled, and nothing refers to the pilot's footage.
+fn with_damaged_old_archive(story: fn()) {
+  with_disks(() => {
+    expect shelve("init --high 100 --low 100 --min-bytes 5000").exit_code == 0
+    save(".shelve/recalls.json", `{"histories":{},"by_inode":[],"by_path":{}}`)
+    save(".shelve/work/draft", "left by a killed run\n")
+    for name in ["a", "flipped", "lost", "short"] {
+      save("s1/{name}.mxf", first_placeholder(cut(name.first_bytes(1), 5)))
+    }
+
+    save("s1/broken.mxf", first_placeholder(cut("b", 5)).first_bytes(100))
+    for letter in ["a", "u"] { write_file(stored_path(cut(letter, 5)), cut(letter, 5)) }
+    write_file(stored_path(cut("u", 5)) + ".name", "s0/pilot.mxf")
+    write_file(stored_path(cut("f", 5)), "f".repeat(4999) + "g")
+    write_file(stored_path(cut("s", 5)), "s".repeat(4999))
+    story()
+  })
+}
+
+fn stored_at(letter: Str) -> Text { stored_path(cut(letter, 5)).trim_prefix("slow/") }
+
+test "an old archive with damaged footage is audited, recalled, held, stored and swept"
+    with scenarios {
+  with_damaged_old_archive(() => {
+    plain: List<Text> = [
+      "damaged placeholder: s1/broken.mxf",
+      "leads nowhere: s1/lost.mxf, as {stored_at("l")} is missing",
+      "leads nowhere: s1/short.mxf, as {stored_at("s")} is damaged",
+    ]
+
+    deep: Text = "leads nowhere: s1/flipped.mxf, as {stored_at("f")} is damaged"
+    pilot: Text = "unreferenced: {stored_at("u")} (5.0 kB), stored from s0/pilot.mxf"
+    checked = "checked 5 placeholders and 4 stored cuts"
+    expect shelve("audit") == printed(1, plain + [pilot, "{checked}: 4 findings"])
+    expect shelve("audit --deep") == printed(1, plain + [deep, pilot, "{checked}: 5 findings"])
+    expect shelve("recall fast/s1/a.mxf fast/s1/flipped.mxf fast/s1/a.mxf") == CommandResult {
+      exit_code: 1,
+      stdout: "recalled s1/a.mxf: it stays for at least 30 days\ns1/a.mxf is already on the fast disk\n",
+      stderr: "shelve: can't recall s1/flipped.mxf: its footage on the slow disk is damaged\n",
+    }
+
+    save("air/h.mxf", cut("h", 5))
+    expect shelve("hold fast/air --from 2020-01-01 --forever")
+      == printed(0, ["held air/ from 2020-01-01 for good"])
+
+    save("s2/n.mxf", cut("n", 5))
+    expect shelve("store fast/s1/a.mxf fast/air fast/s2") == CommandResult {
+      exit_code: 1,
+      stdout: "stored s2/n.mxf (5.0 kB)\n",
+      stderr: "shelve: can't store fast/s1/a.mxf: it's in a grace period\nshelve: can't store air/h.mxf: it's held\n",
+    }
+
+    save("air/rerun.mxf", first_placeholder(cut("a", 5)))
+    expect shelve("sweep --dry-run") == printed(0, [
+      "would recall air/rerun.mxf",
+      "nothing to move: the fast disk isn't over 100% full",
+    ])
+  })
 }
