@@ -12,7 +12,7 @@ import ./locks { Lock }
 import ./policy { Policy }
 import ./reserve
 import ./saved
-import ./store
+import ./slow_disk
 
 // The program's own files on the fast disk. Only the account that runs it can reach them.
 pub const state_folder = ".shelve"
@@ -67,7 +67,7 @@ pub fn create(fast_path: Path, slow_path: Path, policy: Policy) {
   }
 
   give_id(fast, slow)
-  slow.make_folders(store.folder, mode: 0o700)
+  slow.make_folders(slow_disk.folder, mode: 0o700)
   fast.make_folders(exchange.folder)
   reserve.refill(fast)
   fast.save(policy_file, json.pretty(json.encode(policy)) + "\n")
@@ -186,7 +186,7 @@ fn Archive.write_holds(self, holds: Holds) {
 // Two sweeps at once would each free all that's needed, so measure the disk only after this.
 // `store` holds it for each move, since a sweep that's running wouldn't count what that frees.
 pub fn Archive.wait_for_other_sweeps(self, may_print: Bool = false) -> Lock {
-  locks.acquire(@slow, queue: @slow.subfolder(store.folder), may_print)
+  locks.acquire(@slow, queue: @slow.subfolder(slow_disk.folder), may_print)
 }
 
 fn refuse_nesting(fast: Path, slow: Path) {
@@ -196,7 +196,7 @@ fn refuse_nesting(fast: Path, slow: Path) {
 // True if it holds nothing but what `create` puts there.
 fn is_unused(slow: io.Folder) -> Bool {
   for name in slow.list_names() {
-    if name == store.folder {
+    if name == slow_disk.folder {
       if not slow.list_names(name).is_empty() { return false }
     } else if name != slow_id_file and name != "lost+found" and not name.starts_with(".") {
       return false

@@ -5,7 +5,7 @@ import ./exchange
 import ./fingerprint { Fingerprint }
 import ./mismatch { Reference }
 import ./show
-import ./store
+import ./slow_disk
 import ./survey
 
 data FastSide {
@@ -18,7 +18,7 @@ data FastSide {
 // Returns true if all is well.
 pub fn run(archive: Archive, is_deep: Bool) -> Bool {
   turn = archive.take_turn()
-  stored = store.sizes(archive.slow)
+  stored = slow_disk.sizes(archive.slow)
   fast = read_fast_side(archive)
   unreferenced = find_unreferenced(archive, fast, stored)
   rescued = exchange.rescued_files(archive.fast)
@@ -34,7 +34,7 @@ pub fn run(archive: Archive, is_deep: Bool) -> Bool {
   if is_deep { findings += read_footage(archive, fast.placeholders, stored) }
 
   for path in unreferenced else [] {
-    label = store.label(archive.slow, path) catch problem {
+    label = slow_disk.label(archive.slow, path) catch problem {
       Log.line("shelve: {problem}")
       none
     }
@@ -102,7 +102,7 @@ fn read_fast_side(archive: Archive) -> FastSide {
 }
 
 fn reference(path: Str, footage: Fingerprint) -> Reference {
-  Reference { path, footage, stored_at: store.path_of(footage.sha256) }
+  Reference { path, footage, stored_at: slow_disk.path_of(footage.sha256) }
 }
 
 // Describes the placeholders whose footage has the right size, but that a recall would refuse.
@@ -119,7 +119,7 @@ fn read_footage(archive: Archive, placeholders: [Reference], stored: Map<Text, I
 }
 
 fn fault_in(archive: Archive, link: Reference) -> Text? {
-  condition = store.inspect(archive.slow, link.footage) catch io.Error(problem) {
+  condition = slow_disk.inspect(archive.slow, link.footage) catch io.Error(problem) {
     Log.line("shelve: {problem}")
     return "unreadable"
   }

@@ -7,7 +7,7 @@ import ./ledger { Sighting }
 import ./period { Period }
 import ./placeholder { Placeholder }
 import ./policy { IdleDays }
-import ./store
+import ./slow_disk
 import ./survey { Survey }
 
 // Whether a hold on this file, or on a folder above it, includes today or begins within
@@ -122,6 +122,6 @@ pub fn Census.due(self, archive: Archive, edit found: Survey) -> Due {
 fn room_for(archive: Archive, file: survey.Found, reading: placeholder.Reading) -> Size {
   :intact(Placeholder { footage, .. }) = reading else return 0
   if file.metadata.device != file_details.metadata_of(archive.fast).device { return 0 }
-  stored = archive.slow.stat(store.path_of(footage.sha256))
+  stored = archive.slow.stat(slow_disk.path_of(footage.sha256))
   if stored?.size == footage.bytes { footage.bytes } else { 0 }
 }

@@ -66,7 +66,7 @@ data Model {
   names: Map<Slot, Text> = Map(),
   files: Map<Text, File> = Map(),
   recalls: Map<Int, (Int, Int)> = Map(),  // each episode's count, and the day of its latest
-  store: Set<Int> = Set(),
+  stored_cuts: Set<Int> = Set(),
   holds: List<Hold> = [],
 }
 
@@ -233,7 +233,7 @@ fn Model.store_now(edit self, asked: Str, names: [Text]) {
     } else {
       lines.add("stored {@path(name)} (5.0 kB)\n")
       @files[name] = File { ..file, is_stored: true }
-      @store.add(file.cut)
+      @stored_cuts.add(file.cut)
     }
   }
 
@@ -293,7 +293,7 @@ fn Model.sweep(edit self) {
     is_in_grace = @today < @stays_until(file)
     if not file.is_stored and not is_in_grace and @today - file.used_on >= 14 {
       @files[name] = File { ..file, is_stored: true }
-      @store.add(file.cut)
+      @stored_cuts.add(file.cut)
     }
   }
 }
@@ -305,7 +305,7 @@ fn Model.compare(self) {
   }
 
   referring = @files.values().filter(file => file.is_stored or @is_recalled(file))
-  unreferenced = @store.count(number => not referring.any(file => file.cut == number))
+  unreferenced = @stored_cuts.count(number => not referring.any(file => file.cut == number))
   audit = shelve("audit")
   expect audit.stdout.count("unreferenced:") == unreferenced
   expect audit.stdout.lines().size == unreferenced + 1

@@ -44,7 +44,7 @@ test "a placeholder that was cut short is damaged" {
   expect parse(contents.bytes[..each(mark.size..contents.size - 1)]) == :damaged
 }
 
-test "a placeholder can't name a file outside the store" {
+test "a placeholder can't name a file outside the stored footage" {
   path = "../".repeat(18) + "etc/passwd"
   expect parse(sample().contents().replace(sample().footage.sha256, path)) == :damaged
 }

@@ -12,7 +12,7 @@ import ./placeholder { Placeholder }
 import ./reserve
 import ./saved as saved_files
 import ./show
-import ./store
+import ./slow_disk
 import ./survey
 
 pub table Refusal     | message: LogLine {
@@ -280,7 +280,7 @@ fn stage_footage(archive: Archive, path: Str, origin: Placeholder) {
     last fingerprint.of_copy(_, _) returned copied and copied == origin.footage
   }
 
-  source = store.path_of(origin.footage.sha256)
+  source = slow_disk.path_of(origin.footage.sha256)
   stored = archive.slow.open(source) catch io.Error { reason: :missing, .. } {
     fail Refusal.missing_footage
   }

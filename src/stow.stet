@@ -14,7 +14,7 @@ import ./placeholder { Placeholder }
 import ./policy { IdleDays }
 import ./reserve
 import ./show
-import ./store
+import ./slow_disk
 import ./survey { Found }
 
 // There's no gain if the file that was swapped out is still on the fast disk.
@@ -164,7 +164,7 @@ pub fn attempt(archive: Archive, path: Str, mover: Mover) -> Outcome {
     if exchange.is_unchanged(archive.fast, path, found.metadata) {
       // Otherwise our own read would make it look busy, and the next sweep wouldn't try it again.
       file_details.set_metadata(archive.fast, path, accessed: found.metadata.accessed)
-    } else if e is store.Refusal(:bad_copy) | io.Error { reason: :missing | :busy, .. } {
+    } else if e is slow_disk.Refusal(:bad_copy) | io.Error { reason: :missing | :busy, .. } {
       return :left(:changed)  // It was edited, cut short or moved during the copy.
     }
 
@@ -188,9 +188,9 @@ pub fn foresee(archive: Archive, path: Str, edit promised: Int) -> Int {
   bytes = found.metadata.size
   is_there_already = origin is some(recalled)
     and (recalled.footage.bytes, recalled.modified) == (bytes, found.metadata.modified)
-    and archive.slow.stat(store.path_of(recalled.footage.sha256))?.size == bytes
+    and archive.slow.stat(slow_disk.path_of(recalled.footage.sha256))?.size == bytes
   if not is_there_already {
-    store.foresee_room(archive.slow, promised + bytes)
+    slow_disk.foresee_room(archive.slow, promised + bytes)
     promised += bytes
   }
 
@@ -248,9 +248,9 @@ fn replace_with_placeholder(
   seen: Sighting,
   mover: Mover,
 ) -> exchange.Outcome {
-  // The swap that gives footage up is for the very footage that the store has verified.
+  // The swap that gives footage up is for the very footage that was verified on the slow disk.
   claim before exchange.commit(_, swap, _) {
-    swap.path == found.path and any store.keep(disk, footage, _, _) returned _ {
+    swap.path == found.path and any slow_disk.keep(disk, footage, _, _) returned _ {
       disk.name == archive.slow.name and footage == swap.outgoing
     }
   }
@@ -273,16 +273,16 @@ fn replace_with_placeholder(
       and (mover is :request or notice == archive.policy.idle_days)
       and identical(asked, holds)
       and judged == seen
-      and after store.keep returned _ { held.must_stay returned false }
+      and after slow_disk.keep returned _ { held.must_stay returned false }
   }
 
   // Without this, each sweep would read every idle episode for as long as the slow disk is full.
   // A recalled one may be there already, and need no room.
   if origin?.footage.bytes != found.metadata.size {
-    store.require_room(archive.slow, found.metadata.size)
+    slow_disk.require_room(archive.slow, found.metadata.size)
   }
 
-  footage = store.keep(archive.slow, fingerprint.of_file(file), file, found.path).footage
+  footage = slow_disk.keep(archive.slow, fingerprint.of_file(file), file, found.path).footage
   modified = found.metadata.modified
   episode = origin?.episode else placeholder.new_episode_id()
   contents = Placeholder { footage, episode, modified }.contents()

@@ -50,7 +50,7 @@ pub fn keep(slow: io.Folder, footage: Fingerprint, episode: io.File, name: Str) 
     if path == draft { write_draft returned _ } else { io.Folder.sync(_, path) returned _ }
   }
 
-  // No copy gets a name in the store, or replaces a damaged one, until it has been verified.
+  // No copy gets its name, or replaces a damaged one, until it has been verified.
   claim before io.Folder.rename(_, from, to, _, _) {
     to == path_of(footage.sha256) and last read_back(_, from) returned footage
   }
