@@ -47,7 +47,7 @@ pub table Stay | text: LogLine {
 }
 
 // A sweep chooses its own episodes, and `store` takes those that it's asked to.
-pub type Mover = sweep | request
+pub type Mover = sweep | store
 
 // How many days before it begins a hold stops this mover.
 pub fn Mover.hold_notice(self, policy: Policy) -> IdleDays {
@@ -63,7 +63,7 @@ pub fn reason_to_stay(
   // An episode may move exactly when it's past any grace period, isn't held and has no other name.
   // For a sweep, it also has to be idle, and to free space.
   claim (result is none)
-    == ((mover is :request
+    == ((mover is :store
         or (now - episode.last_used >= 24h * policy.idle_days and episode.gain > 0))
       and (if episode.history is some(past) { now >= past.recalled_at + 24h * past.grace_days })
       and (if episode.stays_until is some(end) { now >= end })

@@ -41,8 +41,8 @@ test "a date far in the future doesn't keep a file for good" {
   expect last_used(future, now - day, arrived, now) == now - day
 }
 
-test "on request, an episode may move even if that frees nothing" {
+test "store may move an episode even if that frees nothing" {
   sparse = Episode { ..idle("a", 1, 100), gain: -4096 }
   expect reason_to_stay(sparse, Policy {}, now) == :small
-  expect reason_to_stay(sparse, Policy {}, now, :request) is none
+  expect reason_to_stay(sparse, Policy {}, now, :store) is none
 }

@@ -13,7 +13,7 @@ import ./output { Logger, Outbox, Output, Printer }
 import ./period { Period }
 import ./policy { Policy }
 import ./recall
-import ./request
+import ./store
 import ./reserve
 import ./stow
 import ./sweep
@@ -21,9 +21,9 @@ import ./sweep
 // The rules are claimed on the functions in these lists, so no other code may go around them.
 claim never uses exchange.commit except [stow.replace_with_placeholder, recall.replace_with_footage]
 claim never uses stow.replace_with_placeholder except [stow.attempt]
-claim never uses stow.attempt except [sweep.run, request.run]
+claim never uses stow.attempt except [sweep.run, store.run]
 claim never uses sweep.run except [run_sweep]
-claim never uses request.run except [run_store]
+claim never uses store.run except [run_store]
 claim never uses recall.replace_with_footage except [recall.if_placeholder]
 
 claim never uses archive.Archive.save_ledger except [
@@ -160,45 +160,45 @@ fn paths_in_archive(fast: Path, paths: [cli.File]) -> List<Text> {
 
 fn run_store(fast: Path, slow: Path, paths: [cli.File], is_dry_run: Bool) -> u8 {
   // It only works on the paths that it was given, and a dry run moves nothing.
-  claim before request.run(_, path, _) {
+  claim before store.run(_, path, _) {
     any path_in_archive(_, asked) returned found {
       found == path and any typed in paths { identical(asked, typed.path()) }
     }
   }
 
   claim if is_dry_run { stow.attempt never called }
-  claim before stow.attempt(_, _, _) { request.has_met_no_failure() }
+  claim before stow.attempt(_, _, _) { store.has_met_no_failure() }
 
   // It only reports success if it went through them all, and all was well after each.
   claim if succeeds and result == 0 {
-    request.run.calls.size == paths.size
-      and request.run never failed
-      and every request.run(_, _, progress) returned _ { progress.is_well() }
+    store.run.calls.size == paths.size
+      and store.run never failed
+      and every store.run(_, _, progress) returned _ { progress.is_well() }
   }
 
   // Unless it's a dry run, it then looked at them all once more, and made no move after that.
-  claim before stow.attempt(_, _, _) { request.report_leftovers never called }
+  claim before stow.attempt(_, _, _) { store.report_leftovers never called }
   claim if succeeds and result == 0 and not is_dry_run {
-    any request.report_leftovers(_, looked_at, progress) returned _ {
-      progress.is_well() and every request.run(_, path, _) returned _ { looked_at.has(path) }
+    any store.report_leftovers(_, looked_at, progress) returned _ {
+      progress.is_well() and every store.run(_, path, _) returned _ { looked_at.has(path) }
     }
   }
 
   opened = archive.open(fast, slow)
-  var progress = request.Progress { is_dry_run }
+  var progress = store.Progress { is_dry_run }
   if not is_dry_run {
-    request.look_ahead(opened, paths_in_archive(fast, paths), edit progress.seen)
+    store.look_ahead(opened, paths_in_archive(fast, paths), edit progress.seen)
   }
 
   var reached = Set<Text>()
   for typed in paths {
-    invariant every request.run(_, path, _) returned _ { reached.has(path) }
+    invariant every store.run(_, path, _) returned _ { reached.has(path) }
 
     if progress.has_disk_failed { break }
     {
       path = path_in_archive(fast, typed.path())
       reached.add(path)
-      request.run(opened, path, edit progress)
+      store.run(opened, path, edit progress)
     } catch e {
       Log.line("shelve: can't store {typed}: {e}")
       progress.had_problems = true
@@ -208,7 +208,7 @@ fn run_store(fast: Path, slow: Path, paths: [cli.File], is_dry_run: Bool) -> u8 
   if not is_dry_run and not progress.has_disk_failed {
     // A link that was given may lead somewhere else by now.
     reached.extend(paths_in_archive(fast, paths))
-    request.report_leftovers(opened, reached, edit progress) catch e {
+    store.report_leftovers(opened, reached, edit progress) catch e {
       Log.line("shelve: {e}")
       progress.had_problems = true
     }

@@ -117,7 +117,7 @@ pub fn attempt(archive: Archive, path: Str, mover: Mover) -> Outcome {
       and any file_details.metadata_of<io.File>(asked) returned metadata {
         asked.name == file.name and metadata == found.metadata
       }
-      and (mover is :request
+      and (mover is :store
         or any Clock.now returned now {
           not is_recent(found.metadata.accessed.moment(), archive.policy.idle_days, now)
             and not is_recent(found.metadata.modified.moment(), archive.policy.idle_days, now)
@@ -184,7 +184,7 @@ pub fn attempt(archive: Archive, path: Str, mover: Mover) -> Outcome {
 // the file. `promised` is the room on the slow disk that a dry run has counted on so far.
 pub fn foresee(archive: Archive, path: Str, edit promised: Int) -> Int {
   _turn = archive.take_turn()
-  Cleared { found, origin, .. } = judge(archive, path, :request)
+  Cleared { found, origin, .. } = judge(archive, path, :store)
   bytes = found.metadata.size
   is_there_already = origin is some(recalled)
     and (recalled.footage.bytes, recalled.modified) == (bytes, found.metadata.modified)
@@ -270,7 +270,7 @@ fn replace_with_placeholder(
   // After the copy, those holds still let it go.
   claim before exchange.commit(_, _, _) {
     last held.must_stay(_, asked, judged, notice) returned false
-      and (mover is :request or notice == archive.policy.idle_days)
+      and (mover is :store or notice == archive.policy.idle_days)
       and identical(asked, holds)
       and judged == seen
       and after slow_disk.keep returned _ { held.must_stay returned false }

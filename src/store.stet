@@ -295,7 +295,7 @@ fn store_one(archive: Archive, episode: Found, edit progress: Progress) -> Bool 
   }
 
   no_sweep = archive.wait_for_other_sweeps()
-  outcome = stow.attempt(archive, path, :request)
+  outcome = stow.attempt(archive, path, :store)
   _ = take no_sweep
 
   stow.report_swap(path, outcome)
