@@ -6,7 +6,7 @@ import json
 import unix { Process }
 import uuid
 import ./exchange
-import ./holds { Holds }
+import ./hold_records { Holds }
 import ./ledger { Ledger }
 import ./locks { Lock }
 import ./policy { Policy }

@@ -6,7 +6,7 @@ import time { Date }
 import unix { FileInfo }
 import ./archive
 import ./audit
-import ./booking
+import ./hold_commands
 import ./choice { Usage }
 import ./exchange
 import ./output { Logger, Outbox, Output, Printer }
@@ -240,11 +240,11 @@ fn run_recall(fast: Path, slow: Path, paths: [cli.File]) -> u8 {
 }
 
 fn run_hold(fast: Path, slow: Path, paths: [cli.File], days: Period) -> u8 {
-  booking.refuse_impossible(days)
+  hold_commands.refuse_impossible(days)
   opened = archive.open(fast, slow)
   var exit_code: u8 = 0
   for typed in paths {
-    is_ready = booking.hold(opened, path_in_archive(fast, typed.path()), days) catch e {
+    is_ready = hold_commands.hold(opened, path_in_archive(fast, typed.path()), days) catch e {
       Log.line("shelve: can't hold {typed}: {e}")
       false
     }
@@ -266,7 +266,7 @@ fn path_to_release(fast: Path, typed: cli.File, gone: [Text]) -> Text {
       if is_spelled_out or is_same_place(typed.path(), had) { return path }
     }
 
-    fail booking.Refusal.no_hold
+    fail hold_commands.Refusal.no_hold
   }
 }
 
@@ -279,10 +279,10 @@ fn is_same_place(a: Path, b: Path) -> Bool {
 
 fn run_release(fast: Path, slow: Path, paths: [cli.File]) -> u8 {
   opened = archive.open(fast, slow)
-  gone = booking.update_names(opened)
+  gone = hold_commands.update_names(opened)
   var exit_code: u8 = 0
   for typed in paths {
-    booking.release(opened, path_to_release(fast, typed, gone)) catch e {
+    hold_commands.release(opened, path_to_release(fast, typed, gone)) catch e {
       Log.line("shelve: can't release {typed}: {e}")
       exit_code = exit_problems
     }
@@ -326,7 +326,7 @@ fn run(fast: Path, slow: Path, command: Subcommand) -> u8 {
     }
     :hold(paths, Days { from, until, .. }) => run_hold(fast, slow, paths, Period { from, until })
     :release(paths) => run_release(fast, slow, paths)
-    :holds => if booking.list(archive.open(fast, slow)) { 0 } else { exit_problems }
+    :holds => if hold_commands.list(archive.open(fast, slow)) { 0 } else { exit_problems }
   }
 }
 

@@ -6,7 +6,7 @@ import ./birth
 import ./exchange
 import ./fingerprint { Fingerprint }
 import ./history { History }
-import ./holds { Holds }
+import ./hold_records { Holds }
 import ./ledger { Ledger, Sighting }
 import ./placeholder { Placeholder }
 import ./reserve

@@ -6,9 +6,9 @@ import ./birth
 import ./choice { Mover, Stay }
 import ./exchange
 import ./fingerprint
-import ./held
+import ./hold_coverage
 import ./history { History }
-import ./holds { Holds }
+import ./hold_records { Holds }
 import ./ledger { Ledger, Sighting }
 import ./placeholder { Placeholder }
 import ./policy { IdleDays }
@@ -218,7 +218,9 @@ fn judge(archive: Archive, path: Str, mover: Mover) -> Cleared {
   }
 
   notice = mover.hold_notice(archive.policy)
-  is_held = held.must_stay(archive, holds, seen, notice) catch io.Error { reason: :missing, .. } {
+  is_held = hold_coverage.must_stay(
+    archive, holds, seen, notice,
+  ) catch io.Error { reason: :missing, .. } {
     fail Obstacle.gone
   }
 
@@ -269,11 +271,11 @@ fn replace_with_placeholder(
 
   // After the copy, those holds still let it go.
   claim before exchange.commit(_, _, _) {
-    last held.must_stay(_, asked, judged, notice) returned false
+    last hold_coverage.must_stay(_, asked, judged, notice) returned false
       and (mover is :store or notice == archive.policy.idle_days)
       and identical(asked, holds)
       and judged == seen
-      and after slow_disk.keep returned _ { held.must_stay returned false }
+      and after slow_disk.keep returned _ { hold_coverage.must_stay returned false }
   }
 
   // Without this, each sweep would read every idle episode for as long as the slow disk is full.
@@ -305,7 +307,7 @@ fn replace_with_placeholder(
   }
 
   // No hold can be added during our turn, but a long copy can run into the day that one begins.
-  if held.must_stay(archive, holds, seen, mover.hold_notice(archive.policy)) {
+  if hold_coverage.must_stay(archive, holds, seen, mover.hold_notice(archive.policy)) {
     fail Obstacle.rule(:held)
   }
 

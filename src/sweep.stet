@@ -4,7 +4,7 @@ import file_details
 import io
 import ./archive { Archive }
 import ./choice { Episode, Stay, Usage }
-import ./held
+import ./hold_coverage
 import ./ledger { Ledger }
 import ./recall
 import ./reserve
@@ -239,7 +239,7 @@ fn make_room(
   freed
 }
 
-data Stock { episodes: List<Episode>, due: held.Due, problems: List<io.Error> }
+data Stock { episodes: List<Episode>, due: hold_coverage.Due, problems: List<io.Error> }
 
 // Surveys the fast disk, and brings the ledger and the holds up to date with what editors have
 // done.
@@ -273,7 +273,7 @@ fn take_stock(archive: Archive, is_dry_run: Bool) -> Stock {
     archive.save_ledger(followed) catch io.Error { reason: :full, .. } {}
   }
 
-  census = held.take_census(archive, holds, edit found, marks: not is_dry_run)
+  census = hold_coverage.take_census(archive, holds, edit found, marks: not is_dry_run)
   if census is some(taken) and taken.holds != holds and not is_dry_run {
     archive.save_holds(taken.holds) catch io.Error { reason: :full, .. } {}
   }
@@ -294,7 +294,7 @@ fn take_stock(archive: Archive, is_dry_run: Bool) -> Stock {
     }
   }
 
-  due = if census is some(taken) { taken.due(archive, edit found) } else { held.Due {} }
+  due = if census is some(taken) { taken.due(archive, edit found) } else { hold_coverage.Due {} }
   Stock { episodes, due, problems: found.problems }
 }
 

@@ -1,8 +1,8 @@
 // The commands that put holds on files and folders, release them and list them.
 import io
 import ./archive { Archive }
-import ./held
-import ./holds { Holds }
+import ./hold_coverage
+import ./hold_records { Holds }
 import ./ledger { Sighting }
 import ./output { Output }
 import ./period { Period }
@@ -71,9 +71,9 @@ fn look_at(archive: Archive, path: Str) -> Sighting? {
   }
 }
 
-fn take_census(archive: Archive, holds: Holds) -> held.Census? {
+fn take_census(archive: Archive, holds: Holds) -> hold_coverage.Census? {
   var found = survey.below(archive.fast)
-  held.take_census(archive, holds, edit found, marks: true)
+  hold_coverage.take_census(archive, holds, edit found, marks: true)
 }
 
 // Gives each hold the name that it would be listed by, which `release` goes by. Returns the paths
@@ -109,7 +109,7 @@ pub fn list(archive: Archive) -> Bool {
   holds = archive.load_holds()
   if holds.all.is_empty() { return true }
   var found = survey.below(archive.fast)
-  census = held.take_census(archive, holds, edit found, marks: false) else return true
+  census = hold_coverage.take_census(archive, holds, edit found, marks: false) else return true
   var in_storage = List.filled(census.holds.all.size, 0), problems = copy found.problems
   for file in found.files {
     over = census.holds_over(file.path)

@@ -1,4 +1,4 @@
-// The holds, and the files and folders that they're on.
+// The holds as they're saved: their days, and the files and folders that they're on.
 //
 // A hold knows its file or folder in the ledger's three ways: by its inode, by its place and by its
 // path. It's on whatever has one of the marks that it has collected.

@@ -2,7 +2,7 @@
 import file_details
 import time { Date }
 import ./archive { Archive }
-import ./holds { Holds }
+import ./hold_records { Holds }
 import ./ledger { Sighting }
 import ./period { Period }
 import ./placeholder { Placeholder }
