@@ -184,7 +184,7 @@ fn Archive.write_holds(self, holds: Holds) {
 }
 
 // Two sweeps at once would each free all that's needed, so measure the disk only after this.
-// `store` holds it for each move, since a sweep that's running wouldn't count what that frees.
+// `store` takes it for each move, since a sweep that's running wouldn't count what that frees.
 pub fn Archive.wait_for_other_sweeps(self, may_print: Bool = false) -> Lock {
   locks.acquire(@slow, queue: @slow.subfolder(slow_disk.folder), may_print)
 }

@@ -1,14 +1,14 @@
 // The birth time of a file or a folder, which tells it from a deleted one that had its inode. On a
-// disk that keeps none, an extended attribute stands in for it. Each `name` is only for errors.
+// disk that keeps none, a stamp in an extended attribute stands in. Each `name` is only for errors.
 import io
 import system { OpenFile }
 import unix { FileControl, FileInfo }
 
 const attribute = "user.shelve.born"
 
-// With `marks`, one that has no birth time is first given a stand-in.
-pub fn of(handle: OpenFile, name: Str, marks: Bool) -> Int? {
-  if marks and known(handle, name) is none { mark(handle, name) }
+// With `stamps`, one that has no birth time is first given a stamp.
+pub fn of(handle: OpenFile, name: Str, stamps: Bool) -> Int? {
+  if stamps and known(handle, name) is none { stamp(handle, name) }
   known(handle, name)
 }
 
@@ -21,9 +21,9 @@ fn known(handle: OpenFile, name: Str) -> Int? {
   }
 }
 
-// Gives it a new stand-in, if it needs one. One that can't have any is known by its inode alone,
+// Gives it a new stamp, if it needs one. One that can't have any is known by its inode alone,
 // which errs toward keeping a stranger on the fast disk.
-pub fn mark(handle: OpenFile, name: Str) {
+pub fn stamp(handle: OpenFile, name: Str) {
   if kept_by_disk(handle, name) is not none { return }
   match FileControl.set_attribute(handle, attribute, "{Clock.now().micros()}") {
     :done | :failed(:unsupported | :denied | :full) => {}

@@ -111,8 +111,8 @@ pub fn last_used(modified: Moment, accessed: Moment, changed: Moment, now: Momen
     or (result == changed and (modified > now or accessed > now))
 
   written = if modified > now { changed } else { modified }
-  seen = if accessed > now { changed } else { accessed }
-  if written > seen { written } else { seen }
+  watched = if accessed > now { changed } else { accessed }
+  if written > watched { written } else { watched }
 }
 
 // Size times idle time, divided by the number of times that it would then have been moved.

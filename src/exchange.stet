@@ -136,7 +136,7 @@ fn recover(
 
   // If an edit is still waiting as the draft, the next run may yet put it back.
   is_waiting = has_draft(fast) catch _ { true }
-  if is_waiting and not (holds(fast, draft, swap.outgoing) catch _ { true }) {
+  if is_waiting and not (has_contents(fast, draft, swap.outgoing) catch _ { true }) {
     return :unknown(failure)
   }
 
@@ -192,7 +192,7 @@ fn settle_or_rescue(fast: io.Folder, edit settled: Settled) {
 
   // A draft is only removed if it could be read, or if there's no note, and so was no swap.
   claim before io.Folder.remove(_, path, _) {
-    path != draft or holds(_, draft, _) returned true or last read_note returned none
+    path != draft or has_contents(_, draft, _) returned true or last read_note returned none
   }
 
   // If it succeeds, no power cut can bring the note back.
@@ -278,8 +278,8 @@ fn read_note(fast: io.Folder) -> Swap? {
 fn discard_draft(fast: io.Folder, swap: Swap) -> Bool {
   // After a swap, a file is removed only if it was just read, and was one of the two expected.
   claim before io.Folder.remove(_, path, _) {
-    path == draft and any holds(_, checked, contents) returned is_held {
-      is_held and checked == draft and (contents == swap.outgoing or contents == swap.incoming)
+    path == draft and any has_contents(_, checked, contents) returned is_match {
+      is_match and checked == draft and (contents == swap.outgoing or contents == swap.incoming)
     }
   }
 
@@ -288,7 +288,8 @@ fn discard_draft(fast: io.Folder, swap: Swap) -> Bool {
     return true
   }
 
-  is_expected = (holds(fast, draft, swap.outgoing) or holds(fast, draft, swap.incoming)) catch e {
+  is_expected = (has_contents(fast, draft, swap.outgoing)
+      or has_contents(fast, draft, swap.incoming)) catch e {
     fail Unreadable { cause: "{e}" }
   }
 
@@ -298,7 +299,7 @@ fn discard_draft(fast: io.Folder, swap: Swap) -> Bool {
 }
 
 // Whether `path` is a file with these contents, which nobody is known to be writing.
-fn holds(fast: io.Folder, path: Str, contents: Fingerprint) -> Bool {
+fn has_contents(fast: io.Folder, path: Str, contents: Fingerprint) -> Bool {
   // It only says so if it read them, and then found no writer and no change since it began.
   claim if succeeds and result {
     fingerprint.of_file(_) returned contents
@@ -335,7 +336,7 @@ fn can_swap_back(fast: io.Folder, swap: Swap) -> Bool {
     fast.open(draft).read_with(_ => {})
   }
 
-  holds(fast, swap.path, swap.incoming) catch e {
+  has_contents(fast, swap.path, swap.incoming) catch e {
     if not is_out_of_reach(e) { fail e }
     false
   }

@@ -38,7 +38,7 @@ pub fn hold(archive: Archive, path: Str, days: Period) -> Bool {
 fn put_on(archive: Archive, path: Str, days: Period) {
   // Its line is only printed once a hold for those days has been saved, on what's at that path.
   claim before Console.print(_) {
-    any look_at(_, asked) returned some(seen) {
+    any sighting_if_there(_, asked) returned some(seen) {
       asked == path
         and any Archive.save_holds(_, saved) returned _ {
           saved.all.any(made => made.period == days and made.is_on(seen))
@@ -48,11 +48,11 @@ fn put_on(archive: Archive, path: Str, days: Period) {
 
   _turn = archive.take_turn()
   var holds = archive.load_holds()
-  seen = look_at(archive, path) else fail Refusal.special_file
+  seen = sighting_if_there(archive, path) else fail Refusal.special_file
 
   // Only a survey can tell a repeat on a file that was saved over from a hold on its name's heir.
   if holds.all.any(other => other.period == days and other.is_on(seen) and not other.is_own(seen)) {
-    if take_census(archive, holds) is some(census) { holds = census.holds }
+    if survey_holds(archive, holds) is some(census) { holds = census.holds }
   }
 
   // A repeat is saved too, since a killed run may not have synced the first.
@@ -62,18 +62,18 @@ fn put_on(archive: Archive, path: Str, days: Period) {
 }
 
 // Returns none if there's no file or folder at `path`.
-fn look_at(archive: Archive, path: Str) -> Sighting? {
+fn sighting_if_there(archive: Archive, path: Str) -> Sighting? {
   stat = archive.fast.stat(path) catch io.Error { reason: :not_folder | :link, .. } { return none }
   match stat?.kind {
-    some(:folder) => survey.folder_sighting(archive.fast, path, marks: true)
-    some(:file) => survey.sighting(archive.fast.open(path), path, archive.fast, marks: true)
+    some(:folder) => survey.folder_sighting(archive.fast, path, stamps: true)
+    some(:file) => survey.sighting(archive.fast.open(path), path, archive.fast, stamps: true)
     else => none
   }
 }
 
-fn take_census(archive: Archive, holds: Holds) -> hold_coverage.Census? {
+fn survey_holds(archive: Archive, holds: Holds) -> hold_coverage.Census? {
   var found = survey.below(archive.fast)
-  hold_coverage.take_census(archive, holds, edit found, marks: true)
+  hold_coverage.take_census(archive, holds, edit found, stamps: true)
 }
 
 // Gives each hold the name that it would be listed by, which `release` goes by. Returns the paths
@@ -81,7 +81,7 @@ fn take_census(archive: Archive, holds: Holds) -> hold_coverage.Census? {
 pub fn update_names(archive: Archive) -> List<Text> {
   _turn = archive.take_turn()
   holds = archive.load_holds()
-  census = take_census(archive, holds) else return []
+  census = survey_holds(archive, holds) else return []
   if census.holds != holds { archive.save_holds(census.holds) }
   census.holds.all
     .filter(listed => not census.present.has(listed.own.path))
@@ -91,7 +91,7 @@ pub fn update_names(archive: Archive) -> List<Text> {
 pub fn release(archive: Archive, path: Str) {
   _turn = archive.take_turn()
   var holds = archive.load_holds()
-  seen = look_at(archive, path)
+  seen = sighting_if_there(archive, path)
   name = if seen is some(there) and holds.are_on(there) {
     copy there.path
   } else {
@@ -109,7 +109,7 @@ pub fn list(archive: Archive) -> Bool {
   holds = archive.load_holds()
   if holds.all.is_empty() { return true }
   var found = survey.below(archive.fast)
-  census = hold_coverage.take_census(archive, holds, edit found, marks: false) else return true
+  census = hold_coverage.take_census(archive, holds, edit found, stamps: false) else return true
   var in_storage = List.filled(census.holds.all.size, 0), problems = copy found.problems
   for file in found.files {
     over = census.holds_over(file.path)

@@ -66,12 +66,12 @@ pub type Census {
 }
 
 // Returns none if there are no holds. What can't be opened is added to the survey's problems. Pass
-// `marks` if the holds are to be saved.
-pub fn take_census(archive: Archive, holds: Holds, edit found: Survey, marks: Bool) -> Census? {
+// `stamps` if the holds are to be saved.
+pub fn take_census(archive: Archive, holds: Holds, edit found: Survey, stamps: Bool) -> Census? {
   if holds.all.is_empty() { return none }
   var present = List<Sighting>()
   for glimpse in holds.may_be_on(found.glimpses()) {
-    present.push(survey.look_at(archive.fast, glimpse.path, marks)) catch problem {
+    present.push(survey.full_sighting(archive.fast, glimpse, stamps)) catch problem {
       if problem.reason is not :missing { found.problems.push(problem) }
     }
   }

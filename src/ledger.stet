@@ -5,7 +5,7 @@
 // - by its place, which survives a save that replaces the file, and any move of its folder
 // - by its path, which survives the replacing of its folder
 //
-// They match different episodes if one recalled file has taken another's name. It's then held until
+// They match different episodes if one recalled file has taken another's name. It then stays until
 // the last of their grace periods ends.
 import json { Json }
 import ./history { History }
@@ -26,17 +26,21 @@ fn place_of(path: Str, folder_inode: Int) -> Place {
 fn Sighting.place(self) -> Place { place_of(@path, @folder.inode) }
 
 // `born` goes with the inode in the link's key, which is the file's or its folder's.
-// `held_until` is the end of a grace period that the file took over with another's name.
-data Link { origin: Placeholder, born: Int?, held_until: Moment? = none }
+// `inherited_end` is the end of a grace period that the file took over with another's name.
+data Link { origin: Placeholder, born: Int?, inherited_end: Moment? = none }
+
+// The saved name is from before there were holds, and has nothing to do with them.
+pub Link is Json { inherited_end as "held_until" }
 
 fn Link.fits(self, born: Int?) -> Bool { @born is none or @born == born }
 
-data PathLink { origin: Placeholder, place: Place?, held_until: Moment? }
+data PathLink { origin: Placeholder, place: Place?, inherited_end: Moment? }
 
 pub PathLink is Json {
+  inherited_end as "held_until"
   version = 2
   fn upgrade(take old: Placeholder) -> PathLink {
-    PathLink { origin: old, place: none, held_until: none }
+    PathLink { origin: old, place: none, inherited_end: none }
   }
 }
 
@@ -93,31 +97,33 @@ pub fn Ledger.stays_until(self, file: Sighting) -> Moment? {
   }
 
   claim is_no_sooner(result, @end_by_inode_or_place(file))
-  claim if @by_path.get(file.path) is some(link) { @covers(result, link.origin, link.held_until) }
+  claim if @by_path.get(file.path) is some(link) {
+    @covers(result, link.origin, link.inherited_end)
+  }
 
   later(@end_by_inode_or_place(file), @end_by_path(file))
 }
 
 fn Ledger.end_by_inode_or_place(self, file: Sighting) -> Moment? {
-  claim if @link_by_inode(file) is some(link) { @covers(result, link.origin, link.held_until) }
-  claim if @link_by_place(file) is some(link) { @covers(result, link.origin, link.held_until) }
+  claim if @link_by_inode(file) is some(link) { @covers(result, link.origin, link.inherited_end) }
+  claim if @link_by_place(file) is some(link) { @covers(result, link.origin, link.inherited_end) }
 
   later(@end_of_link(@link_by_inode(file)), @end_of_link(@link_by_place(file)))
 }
 
 fn Ledger.end_of_link(self, link: Link?) -> Moment? {
   found = try link
-  @end_of(found.origin, found.held_until)
+  @end_of(found.origin, found.inherited_end)
 }
 
 fn Ledger.end_by_path(self, file: Sighting) -> Moment? {
   link = try @by_path.get(file.path)
-  @end_of(link.origin, link.held_until)
+  @end_of(link.origin, link.inherited_end)
 }
 
-fn Ledger.end_of(self, origin: Placeholder, held_until: Moment?) -> Moment? {
-  past = @histories.get(origin.episode) else return held_until
-  later(past.grace_ends(), held_until)
+fn Ledger.end_of(self, origin: Placeholder, inherited_end: Moment?) -> Moment? {
+  past = @histories.get(origin.episode) else return inherited_end
+  later(past.grace_ends(), inherited_end)
 }
 
 fn later(a: Moment?, b: Moment?) -> Moment? {
@@ -126,8 +132,8 @@ fn later(a: Moment?, b: Moment?) -> Moment? {
   if first > second { first } else { second }
 }
 
-spec fn Ledger.covers(self, end: Moment?, origin: Placeholder, held_until: Moment?) -> Bool {
-  is_no_sooner(end, held_until)
+spec fn Ledger.covers(self, end: Moment?, origin: Placeholder, inherited_end: Moment?) -> Bool {
+  is_no_sooner(end, inherited_end)
     and if @histories.get(origin.episode) is some(past) {
       is_no_sooner(end, past.recalled_at + 24h * past.grace_days)
     }
@@ -250,16 +256,17 @@ pub fn Ledger.following(self, files: [Sighting], is_complete: Bool, now: Moment)
         next.by_inode.get(done.inode) == Link {
           origin,
           born: done.born,
-          held_until: @beyond_own(origin, @owed_to(done, occupied)),
+          inherited_end: @beyond_own(origin, @owed_to(done, occupied)),
         }
       }
     }
 
     invariant every done in files[..at] {
       if @origin_of(done) is some(origin) and has_own_name(done, files) {
-        held_until = @beyond_own(origin, @owed_to(done, occupied))
-        next.by_path.get(done.path) == PathLink { origin, place: done.place(), held_until }
-          and next.by_place.get(done.place()) == Link { origin, born: done.folder.born, held_until }
+        inherited_end = @beyond_own(origin, @owed_to(done, occupied))
+        next.by_path.get(done.path) == PathLink { origin, place: done.place(), inherited_end }
+          and next.by_place.get(done.place())
+            == Link { origin, born: done.folder.born, inherited_end }
       }
     }
 
@@ -298,9 +305,9 @@ fn Ledger.without_expired(self, now: Moment) -> Ledger {
   }
 
   var kept = copy self
-  kept.by_inode.retain((_, link) => @is_in_grace(link.origin, link.held_until, now))
-  kept.by_place.retain((_, link) => @is_in_grace(link.origin, link.held_until, now))
-  kept.by_path.retain((_, link) => @is_in_grace(link.origin, link.held_until, now))
+  kept.by_inode.retain((_, link) => @is_in_grace(link.origin, link.inherited_end, now))
+  kept.by_place.retain((_, link) => @is_in_grace(link.origin, link.inherited_end, now))
+  kept.by_path.retain((_, link) => @is_in_grace(link.origin, link.inherited_end, now))
   kept
 }
 
@@ -334,15 +341,15 @@ spec fn Ledger.is_saved_over(self, saved: Sighting, file: Sighting) -> Bool {
       or (saved.path == file.path and @link_by_place(saved) is none))
 }
 
-fn Ledger.is_in_grace(self, origin: Placeholder, held_until: Moment?, now: Moment) -> Bool {
-  @end_of(origin, held_until) is some(end) and now < end
+fn Ledger.is_in_grace(self, origin: Placeholder, inherited_end: Moment?, now: Moment) -> Bool {
+  @end_of(origin, inherited_end) is some(end) and now < end
 }
 
 fn Ledger.attach(edit self, file: Sighting, origin: Placeholder, stays_until: Moment?) {
-  held_until = @beyond_own(origin, stays_until)
-  @by_inode[file.inode] = Link { origin, born: file.born, held_until }
-  @by_place[file.place()] = Link { origin, born: file.folder.born, held_until }
-  @by_path[file.path] = PathLink { origin, place: file.place(), held_until }
+  inherited_end = @beyond_own(origin, stays_until)
+  @by_inode[file.inode] = Link { origin, born: file.born, inherited_end }
+  @by_place[file.place()] = Link { origin, born: file.folder.born, inherited_end }
+  @by_path[file.path] = PathLink { origin, place: file.place(), inherited_end }
 }
 
 // Returns none if the episode's own grace period lasts until `end`.

@@ -78,3 +78,9 @@ test "a missing file is forgotten only after its grace period, by a complete sur
 test "a ledger reads back" {
   expect json.decode_saved<Ledger>(json.encode(two_recalled())) == two_recalled()
 }
+
+test "a grace period that came with a name is saved under the key that archives already have" {
+  var ledger = two_recalled()
+  _ = ledger.record_recall(origin("c"), file("2", 3), start, 1)
+  expect json.encode(ledger).count("\"held_until\":{json.encode(start + history.day * 30)}") == 3
+}

@@ -51,7 +51,7 @@ type FolderMove = rename_inner | rename_outer | to_new_outer
 // What happens between two sweeps.
 data Round { before: FolderMove? = none, step: Step, after: FolderMove? = none }
 
-data File { episode: Int, cut: Int, used_on: Int, is_stored: Bool = false, held_until: Int = 0 }
+data File { episode: Int, cut: Int, used_on: Int, is_stored: Bool = false, inherited_end: Int = 0 }
 
 // It's listed by `name`, and covers each of `names`. With no name, it's on the inner folder.
 data Hold { first: Int, last: Int, name: Text?, names: Set<Text> }
@@ -164,11 +164,11 @@ fn Model.act_on(edit self, slot: Slot, name: Str, file: File, step: Step) {
       other = copy @files.get(other_name) else return
       if not @is_recalled(other) { return }
 
-      held_until = max(@stays_until(file), @stays_until(other))
-      @files[other_name] = File { ..file, held_until }
+      inherited_end = max(@stays_until(file), @stays_until(other))
+      @files[other_name] = File { ..file, inherited_end }
       if step is :swap_with_next(_) {
         by_hand(() => { expect io.swap(@on_disk(name), @on_disk(other_name)) })
-        @files[name] = File { ..other, held_until }
+        @files[name] = File { ..other, inherited_end }
         @move_holds([(name, other_name), (other_name, name)])
       } else {
         by_hand(() => io.rename(@on_disk(name), @on_disk(other_name)))
@@ -278,7 +278,7 @@ fn Model.is_recalled(self, file: File) -> Bool { not file.is_stored and @recalls
 
 fn Model.stays_until(self, file: File) -> Int {
   (count, day) = @recalls.get(file.episode) else return 0
-  max(day + 30 * count, file.held_until)
+  max(day + 30 * count, file.inherited_end)
 }
 
 fn Model.sweep(edit self) {

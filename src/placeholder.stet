@@ -12,8 +12,8 @@ pub const max_bytes = 4096
 // A text editor may put this first. It doesn't count toward `max_bytes`.
 const byte_order_mark = "\u{feff}"
 
-const mark = "shelve placeholder"
-const heading = "{mark}: this episode is in storage. Recall it, and don't edit this file.\n"
+const first_words = "shelve placeholder"
+const heading = "{first_words}: this episode is in storage. Recall it, and don't edit this file.\n"
 
 // An episode gets this when it's first stored, and keeps it when it's edited. It's random, since
 // separate files can have the same bytes. In older placeholders it's the first cut's digest.
@@ -47,7 +47,7 @@ pub fn head_of(file: io.File) -> List<u8> {
 
 pub fn parse(contents: [u8]) -> Reading {
   plain = as_plain_utf8(contents)
-  if not plain.starts_with(mark) { return :other_file }
+  if not plain.starts_with(first_words) { return :other_file }
   if (contents.strip_prefix(byte_order_mark) else contents).size > max_bytes { return :damaged }
   text = plain.utf8() else return :damaged
   (_, some(body)) = text.cut('\n') else return :damaged

@@ -41,7 +41,7 @@ test "a placeholder survives a copy that changes its line endings" {
 
 test "a placeholder that was cut short is damaged" {
   contents = sample().contents()
-  expect parse(contents.bytes[..each(mark.size..contents.size - 1)]) == :damaged
+  expect parse(contents.bytes[..each(first_words.size..contents.size - 1)]) == :damaged
 }
 
 test "a placeholder can't name a file outside the stored footage" {

@@ -235,8 +235,8 @@ fn replace_with_footage(
 
   // The grace period begins once the copy is done, and is saved before any sweep can see the file.
   draft = archive.fast.open(exchange.draft)
-  birth.mark(draft.handle, draft.name)
-  seen = survey.sighting(draft, found.path, archive.fast, marks: true)
+  birth.stamp(draft.handle, draft.name)
+  seen = survey.sighting(draft, found.path, archive.fast, stamps: true)
   if loaded_holds is some(holds) and holds.are_on(placeholder_seen) {
     archive.save_holds(holds.passed_on(placeholder_seen, seen))
   }

@@ -1,5 +1,5 @@
 // A placeholder has to be written before its episode's space is freed. So a little of the fast disk
-// is held back, or a disk that was completely full could never be swept.
+// is set aside, or a disk that was completely full could never be swept.
 import io
 
 const path = ".shelve/reserve"

@@ -271,7 +271,7 @@ test "store reports what has to stay in a folder, and stores the rest" with scen
 
 test "a dry run of store lists an episode once, however the paths overlap" with scenarios {
   with_series(() => {
-    remove_file("fast/.shelve/reserve")  // Only a real run holds it back again.
+    remove_file("fast/.shelve/reserve")  // Only a real run refills it.
     expect store_as_foreseen("fast/s1/b fast/s1 fast fast/s1/a")
       == CommandResult { stdout: stored_b + stored_a + "s1/a is already in storage\n" }
   })

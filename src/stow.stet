@@ -294,9 +294,9 @@ fn replace_with_placeholder(
   // A hold that's still far off has to know the placeholder before anyone can rename it.
   if holds.are_on(seen) {
     draft = archive.fast.open(exchange.draft)
-    birth.mark(draft.handle, draft.name)
+    birth.stamp(draft.handle, draft.name)
     archive.save_holds(
-      holds.passed_on(seen, survey.sighting(draft, found.path, archive.fast, marks: true))
+      holds.passed_on(seen, survey.sighting(draft, found.path, archive.fast, stamps: true))
     )
   }
 

@@ -81,30 +81,24 @@ pub fn at(fast: io.Folder, path: Str) -> Survey {
   Survey { files: [Found { path, metadata }] }
 }
 
-// `file` is at `path`, or soon will be. Pass `marks` if the ledger is to remember it.
-pub fn sighting(file: io.File, path: Str, fast: io.Folder, marks: Bool = false) -> Sighting {
+// `file` is at `path`, or soon will be. Pass `stamps` if the ledger is to remember it.
+pub fn sighting(file: io.File, path: Str, fast: io.Folder, stamps: Bool = false) -> Sighting {
   Sighting {
     path,
     inode: file.stat().inode,
-    born: birth.of(file.handle, file.name, marks),
-    folder: folder_id(fast, folder_of(path), marks),
+    born: birth.of(file.handle, file.name, stamps),
+    folder: folder_id(fast, folder_of(path), stamps),
   }
 }
 
 // A folder's path is given a slash at its end, and the top is "./".
-pub fn folder_sighting(fast: io.Folder, path: Str, marks: Bool = false) -> Sighting {
-  FolderId { inode, born } = folder_id(fast, path, marks)
-  Sighting { path: with_slash(path), inode, born, folder: folder_id(fast, folder_of(path), marks) }
+pub fn folder_sighting(fast: io.Folder, path: Str, stamps: Bool = false) -> Sighting {
+  FolderId { inode, born } = folder_id(fast, path, stamps)
+  Sighting { path: with_slash(path), inode, born, folder: folder_id(fast, folder_of(path), stamps) }
 }
 
 pub fn with_slash(folder: Str) -> Text {
   if folder == "" { "./" } else { "{folder}/" }
-}
-
-// `path` is as a sighting of a file or a folder has it.
-pub fn look_at(fast: io.Folder, path: Str, marks: Bool) -> Sighting {
-  folder = path.strip_suffix("/") else return sighting(fast.open(path), path, fast, marks)
-  folder_sighting(fast, if folder == "." { "" } else { folder }, marks)
 }
 
 fn folder_of(path: Str) -> Str {
@@ -112,10 +106,10 @@ fn folder_of(path: Str) -> Str {
   if name is none { "" } else { parent }
 }
 
-fn folder_id(fast: io.Folder, path: Str, marks: Bool) -> FolderId {
+fn folder_id(fast: io.Folder, path: Str, stamps: Bool) -> FolderId {
   inode = fast.stat(path)?.inode else fail fast.error(path, :missing)
   if path == "" {
-    return FolderId { inode, born: birth.of(fast.handle, fast.name, marks) }
+    return FolderId { inode, born: birth.of(fast.handle, fast.name, stamps) }
   }
 
   // A recall by name works in a folder that can't be opened.
@@ -123,17 +117,17 @@ fn folder_id(fast: io.Folder, path: Str, marks: Bool) -> FolderId {
     return FolderId { inode, born: none }
   }
 
-  FolderId { inode, born: birth.of(folder.handle, folder.name, marks) }
+  FolderId { inode, born: birth.of(folder.handle, folder.name, stamps) }
 }
 
 // The files that may have been recalled, by path. No others are opened, as that would interrupt a
-// file server's clients. One that can't be opened is added to the problems. Pass `marks` if the
+// file server's clients. One that can't be opened is added to the problems. Pass `stamps` if the
 // ledger is to remember them.
 pub fn Survey.sightings(
   edit self,
   fast: io.Folder,
   ledger: Ledger,
-  marks: Bool = false,
+  stamps: Bool = false,
 ) -> Map<Text, Sighting> {
   var seen = Map<Text, Sighting>()
   for file in @files {
@@ -141,7 +135,7 @@ pub fn Survey.sightings(
     folder_inode = @inode_above(file.path)
     if not ledger.may_know(file.path, file.metadata.inode, folder_inode) { continue }
     {
-      seen[file.path] = sighting(fast.open(file.path), file.path, fast, marks)
+      seen[file.path] = sighting(fast.open(file.path), file.path, fast, stamps)
     } catch problem {
       if problem.reason is not :missing { @problems.push(problem) }
     }
@@ -162,4 +156,11 @@ pub fn Survey.glimpses(self) -> List<Sighting> {
 
 fn glimpse(path: Str, inode: Int, folder_inode: Int) -> Sighting {
   Sighting { path, inode, born: none, folder: FolderId { inode: folder_inode, born: none } }
+}
+
+// Opens the file or folder that was glimpsed, to find its birth time.
+pub fn full_sighting(fast: io.Folder, glimpsed: Sighting, stamps: Bool) -> Sighting {
+  path = glimpsed.path
+  folder = path.strip_suffix("/") else return sighting(fast.open(path), path, fast, stamps)
+  folder_sighting(fast, if folder == "." { "" } else { folder }, stamps)
 }

@@ -265,7 +265,7 @@ fn take_stock(archive: Archive, is_dry_run: Bool) -> Stock {
   ledger = archive.load_ledger()
   holds = archive.load_holds()
   var found = survey.below(archive.fast)
-  sightings = found.sightings(archive.fast, ledger, marks: not is_dry_run)
+  sightings = found.sightings(archive.fast, ledger, stamps: not is_dry_run)
   now = Clock.now()
   followed = ledger.following(sightings.values(), found.problems.is_empty(), now)
   if followed != ledger and not is_dry_run {
@@ -273,7 +273,7 @@ fn take_stock(archive: Archive, is_dry_run: Bool) -> Stock {
     archive.save_ledger(followed) catch io.Error { reason: :full, .. } {}
   }
 
-  census = hold_coverage.take_census(archive, holds, edit found, marks: not is_dry_run)
+  census = hold_coverage.take_census(archive, holds, edit found, stamps: not is_dry_run)
   if census is some(taken) and taken.holds != holds and not is_dry_run {
     archive.save_holds(taken.holds) catch io.Error { reason: :full, .. } {}
   }
