@@ -12,6 +12,7 @@ import io
 import json { Json }
 import system { FileTime }
 import unix { Metadata }
+import ./fast_path
 import ./fingerprint { Fingerprint }
 import ./reserve
 import ./saved
@@ -373,8 +374,8 @@ pub fn rescued_files(fast: io.Folder) -> List<Text> {
 }
 
 fn sync_folder_of(fast: io.Folder, path: Str) {
-  (parent, name) = path.cut_last('/')
-  (if name is none { sync_top(fast) } else { fast.sync(parent) }) catch e {
+  parent = fast_path.folder_of(path)
+  (if parent == fast_path.top { sync_top(fast) } else { fast.sync(parent) }) catch e {
     if not is_out_of_reach(e) { fail e }
   }
 }

@@ -1,6 +1,7 @@
 // The commands that put holds on files and folders, release them and list them.
 import io
 import ./archive { Archive }
+import ./fast_path
 import ./hold_coverage
 import ./hold_records { Holds }
 import ./ledger { Sighting }
@@ -85,7 +86,7 @@ pub fn update_names(archive: Archive) -> List<Text> {
   if census.holds != holds { archive.save_holds(census.holds) }
   census.holds.all
     .filter(listed => not census.present.has(listed.own.path))
-    .map(gone => Text(gone.own.path.trim_suffix("/")))
+    .map(gone => Text(fast_path.without_slash(gone.own.path)))
 }
 
 pub fn release(archive: Archive, path: Str) {
@@ -152,6 +153,6 @@ pub fn list(archive: Archive) -> Bool {
 }
 
 fn is_within(archive: Archive, problem: io.Error, name: Str) -> Bool {
-  name == survey.with_slash("")
-    or "{problem.path}/".starts_with("{archive.fast.name_of(name.trim_suffix("/"))}/")
+  path = fast_path.without_slash(name)
+  path == fast_path.top or "{problem.path}/".starts_with("{archive.fast.name_of(path)}/")
 }

@@ -2,6 +2,7 @@
 import file_details
 import time { Date }
 import ./archive { Archive }
+import ./fast_path
 import ./hold_records { Holds }
 import ./ledger { Sighting }
 import ./period { Period }
@@ -15,7 +16,7 @@ import ./survey { Survey }
 pub fn must_stay(archive: Archive, holds: Holds, file: Sighting, notice: IdleDays) -> Bool {
   claim if succeeds and not result and not holds.all.is_empty() {
     any period.today returned today {
-      lets_go(holds, file, today, notice) and every above in folders_above(file.path) {
+      lets_go(holds, file, today, notice) and every above in fast_path.folders_above(file.path) {
         any survey.folder_sighting(_, path, _) returned folder {
           path == above and lets_go(holds, folder, today, notice)
         }
@@ -25,7 +26,7 @@ pub fn must_stay(archive: Archive, holds: Holds, file: Sighting, notice: IdleDay
 
   if holds.all.is_empty() { return false }
   today = period.today()
-  folders = folders_above(file.path)
+  folders = fast_path.folders_above(file.path)
   for at, above in folders {
     invariant every done in folders[..at] {
       any survey.folder_sighting(_, path, _) returned folder {
@@ -45,17 +46,6 @@ spec fn lets_go(holds: Holds, seen: Sighting, today: Date, notice: IdleDays) -> 
     not (hold.is_on(seen) and hold.period.stops_storing(today, notice))
   }
 }
-
-fn folders_above(path: Str) -> List<Text> {
-  var folders: List<Text> = [""]
-  for at, byte in path.bytes {
-    if byte == '/' { folders.push(path[..at]) }
-  }
-
-  folders
-}
-
-expect folders_above("a/b/c") == ["", "a", "a/b"]
 
 // The holds, brought up to date with a survey. Each then has the path of all that it's on.
 pub type Census {
@@ -88,7 +78,7 @@ pub fn take_census(archive: Archive, holds: Holds, edit found: Survey, stamps: B
 
 // The positions of the holds on a file of the survey, and on the folders above it.
 pub fn Census.holds_over(self, path: Str) -> Set<Size> {
-  paths = folders_above(path).map(folder => survey.with_slash(folder)) + [Text(path)]
+  paths = fast_path.folders_above(path).map(folder => fast_path.with_slash(folder)) + [Text(path)]
   Set.of(paths.flat_map(held => @by_path.get(held) else []))
 }
 

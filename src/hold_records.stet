@@ -4,6 +4,7 @@
 // path. It's on whatever has one of the marks that it has collected.
 import json { Json }
 import time { Date }
+import ./fast_path
 import ./ledger { FolderId, Sighting }
 import ./period { Period }
 import ./policy { IdleDays }
@@ -11,13 +12,12 @@ import ./policy { IdleDays }
 // A folder's path ends with a slash, so that no file is taken for it.
 type Mark = inode(Int, born: Int?) | place(FolderId, name: Text) | path(Text)
 
-fn name_of(seen: Sighting) -> Str {
-  (parent, name) = seen.path.trim_suffix("/").cut_last('/')
-  if name is none { seen.path } else { seen.path[parent.size + 1..] }
-}
-
 fn marks_of(seen: Sighting) -> List<Mark> {
-  [:inode(seen.inode, seen.born), :place(seen.folder, name_of(seen)), :path(seen.path)]
+  [
+    :inode(seen.inode, seen.born),
+    :place(seen.folder, fast_path.name_of(seen.path)),
+    :path(seen.path),
+  ]
 }
 
 // A mark that was made without a birth time fits any.
@@ -39,7 +39,9 @@ fn Hold.has(self, mark: Mark) -> Bool { @marks.has(mark) or @marks.has(without_b
 
 fn Hold.has_inode(self, seen: Sighting) -> Bool { @has(:inode(seen.inode, seen.born)) }
 
-fn Hold.has_place(self, seen: Sighting) -> Bool { @has(:place(seen.folder, name_of(seen))) }
+fn Hold.has_place(self, seen: Sighting) -> Bool {
+  @has(:place(seen.folder, fast_path.name_of(seen.path)))
+}
 
 pub fn Hold.is_on(self, seen: Sighting) -> Bool {
   @has_inode(seen) or @has_place(seen) or @marks.has(:path(seen.path))
@@ -54,7 +56,9 @@ pub fn Hold.is_own(self, seen: Sighting) -> Bool {
 }
 
 fn Hold.is_own_place(self, seen: Sighting) -> Bool {
-  @has_place(seen) and seen.folder.inode == @own.folder.inode and name_of(seen) == name_of(@own)
+  @has_place(seen)
+    and seen.folder.inode == @own.folder.inode
+    and fast_path.name_of(seen.path) == fast_path.name_of(@own.path)
 }
 
 fn Hold.note(edit self, seen: Sighting) { @marks.extend(marks_of(seen)) }
@@ -64,7 +68,7 @@ fn Hold.forget(edit self, seen: Sighting) {
   @marks.retain(mark => not marks.any(its => mark == its or mark == without_birth(its)))
 }
 
-pub fn Hold.is_listed_at(self, path: Str) -> Bool { @own.path == path or @own.path == "{path}/" }
+pub fn Hold.is_listed_at(self, path: Str) -> Bool { fast_path.without_slash(@own.path) == path }
 
 spec fn Hold.lasts_by_inode_and_place_in(self, later: Hold) -> Bool {
   later.period == @period and every seen: Sighting {

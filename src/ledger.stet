@@ -8,6 +8,7 @@
 // They match different episodes if one recalled file has taken another's name. It then stays until
 // the last of their grace periods ends.
 import json { Json }
+import ./fast_path
 import ./history { History }
 import ./placeholder { EpisodeId, Placeholder }
 import ./policy { GraceDays }
@@ -20,7 +21,7 @@ pub data FolderId { inode: Int, born: Int? }
 data Place { folder: Int, name: Text }
 
 fn place_of(path: Str, folder_inode: Int) -> Place {
-  Place { folder: folder_inode, name: path.cut_last('/').1 else path }
+  Place { folder: folder_inode, name: fast_path.name_of(path) }
 }
 
 fn Sighting.place(self) -> Place { place_of(@path, @folder.inode) }

@@ -3,6 +3,7 @@
 import file_details
 import io
 import ./archive { Archive }
+import ./fast_path
 import ./policy { Policy }
 import ./seen { Seen }
 import ./show
@@ -64,7 +65,7 @@ spec fn is_clear(path: Str, seen: Seen) -> Bool {
 // Stores the episode at `path`, or all those below it.
 pub fn run(archive: Archive, path: Str, edit progress: Progress) {
   // It moves nothing outside that path, and nothing at all in a dry run.
-  claim before stow.attempt(_, tried, _) { tried == path or survey.is_below(tried, path) }
+  claim before stow.attempt(_, tried, _) { tried == path or fast_path.is_below(tried, path) }
   claim if (old progress).is_dry_run { stow.attempt never called }
   claim progress.is_dry_run == (old progress).is_dry_run
 
@@ -237,7 +238,7 @@ fn list_whatever_is_at(archive: Archive, path: Str) -> Listing {
 // The caller has to have the archive's turn.
 fn list_folder(archive: Archive, folder: Str) -> Listing {
   claim if succeeds {
-    every file in result.episodes { survey.is_below(file.path, folder) }
+    every file in result.episodes { fast_path.is_below(file.path, folder) }
   }
 
   // Of the files that the survey found, it leaves out only the hidden, the small and other disks'.
@@ -245,7 +246,7 @@ fn list_folder(archive: Archive, folder: Str) -> Listing {
     any file_details.metadata_of<io.Folder>(_) returned top {
       any survey.below_where(_, _, _) returned found {
         result.problems.size == found.problems.size and every file in found.files {
-          survey.is_hidden(file.path)
+          fast_path.is_hidden(file.path)
             or file.metadata.size < archive.policy.min_bytes
             or file.metadata.device != top.device
             or file.metadata.kind is not :file
@@ -257,7 +258,7 @@ fn list_folder(archive: Archive, folder: Str) -> Listing {
 
   device = file_details.metadata_of(archive.fast).device
   found = survey.below_where(archive.fast, folder, path => {
-    if survey.is_hidden(path) { return false }
+    if fast_path.is_hidden(path) { return false }
 
     // If the folder can't be looked at, the survey will say so.
     metadata = file_details.metadata_in(archive.fast, path) catch _ { none }
@@ -274,7 +275,7 @@ fn list_folder(archive: Archive, folder: Str) -> Listing {
 
 // `device` is the fast disk's.
 fn reason_to_pass_over(found: Found, device: Int, policy: Policy) -> NotAnEpisode? {
-  if survey.is_hidden(found.path) { return :hidden }
+  if fast_path.is_hidden(found.path) { return :hidden }
   if found.metadata.device != device { return :other_disk }
   if found.metadata.kind is :folder { return none }
   if found.metadata.kind is not :file { return :special_file }

@@ -4,6 +4,7 @@ import io
 import unix { Metadata }
 import ./archive { Archive }
 import ./birth
+import ./fast_path
 import ./ledger { FolderId, Ledger, Sighting }
 import ./placeholder
 
@@ -11,9 +12,6 @@ import ./placeholder
 pub data Found { path: Text, metadata: Metadata }
 
 pub fn Found.may_be_placeholder(self) -> Bool { @metadata.size <= placeholder.max_bytes }
-
-// Hidden files belong to other programs, such as a transfer that's under way.
-pub fn is_hidden(path: Str) -> Bool { "/{path}".contains("/.") }
 
 // A file that's large enough to move isn't read, since that would make it look used.
 pub fn Found.read_placeholder(self, archive: Archive) -> placeholder.Reading {
@@ -35,22 +33,18 @@ pub data Survey {
   problems: List<io.Error> = [],
 }
 
-// Lists the regular files below `folder`, by name. "" is the top.
-pub fn below(fast: io.Folder, folder: Str = "") -> Survey {
+// Lists the regular files below `folder`, by name.
+pub fn below(fast: io.Folder, folder: Str = fast_path.top) -> Survey {
   below_where(fast, folder, path => path != archive.state_folder)
-}
-
-pub spec fn is_below(path: Str, folder: Str) -> Bool {
-  folder == "" or path.starts_with(folder + "/")
 }
 
 // Like `below`, but it only enters the folders whose paths `enter` accepts.
 pub fn below_where(fast: io.Folder, folder: Str, enter: fn(Str) -> Bool) -> Survey {
   claim if succeeds {
-    every file in result.files { is_below(file.path, folder) }
+    every file in result.files { fast_path.is_below(file.path, folder) }
   }
 
-  prefix = if folder == "" { "" } else { "{folder}/" }
+  prefix = if folder == fast_path.top { "" } else { "{folder}/" }
   var survey = Survey {}
   entries = fast.walk(folder, enter: name => enter(prefix + name), on_failure: (name, problem) => {
     // ext4 has this at the top of each disk. Only root can read it, so no editor's file is there.
@@ -87,28 +81,23 @@ pub fn sighting(file: io.File, path: Str, fast: io.Folder, stamps: Bool = false)
     path,
     inode: file.stat().inode,
     born: birth.of(file.handle, file.name, stamps),
-    folder: folder_id(fast, folder_of(path), stamps),
+    folder: folder_id(fast, fast_path.folder_of(path), stamps),
   }
 }
 
-// A folder's path is given a slash at its end, and the top is "./".
 pub fn folder_sighting(fast: io.Folder, path: Str, stamps: Bool = false) -> Sighting {
   FolderId { inode, born } = folder_id(fast, path, stamps)
-  Sighting { path: with_slash(path), inode, born, folder: folder_id(fast, folder_of(path), stamps) }
-}
-
-pub fn with_slash(folder: Str) -> Text {
-  if folder == "" { "./" } else { "{folder}/" }
-}
-
-fn folder_of(path: Str) -> Str {
-  (parent, name) = path.cut_last('/')
-  if name is none { "" } else { parent }
+  Sighting {
+    path: fast_path.with_slash(path),
+    inode,
+    born,
+    folder: folder_id(fast, fast_path.folder_of(path), stamps),
+  }
 }
 
 fn folder_id(fast: io.Folder, path: Str, stamps: Bool) -> FolderId {
   inode = fast.stat(path)?.inode else fail fast.error(path, :missing)
-  if path == "" {
+  if path == fast_path.top {
     return FolderId { inode, born: birth.of(fast.handle, fast.name, stamps) }
   }
 
@@ -145,13 +134,14 @@ pub fn Survey.sightings(
 }
 
 fn Survey.inode_above(self, path: Str) -> Int {
-  @folder_inodes.get(folder_of(path)) else panic("a walk lists each folder")
+  @folder_inodes.get(fast_path.folder_of(path)) else panic("a walk lists each folder")
 }
 
 // Each file and folder in a survey of the whole fast folder, without its birth time.
 pub fn Survey.glimpses(self) -> List<Sighting> {
-  @folder_inodes.map((path, inode) => glimpse(with_slash(path), inode, @inode_above(path)))
-    + @files.map(file => glimpse(file.path, file.metadata.inode, @inode_above(file.path)))
+  @folder_inodes.map(
+    (path, inode) => glimpse(fast_path.with_slash(path), inode, @inode_above(path))
+  ) + @files.map(file => glimpse(file.path, file.metadata.inode, @inode_above(file.path)))
 }
 
 fn glimpse(path: Str, inode: Int, folder_inode: Int) -> Sighting {
@@ -161,6 +151,9 @@ fn glimpse(path: Str, inode: Int, folder_inode: Int) -> Sighting {
 // Opens the file or folder that was glimpsed, to find its birth time.
 pub fn full_sighting(fast: io.Folder, glimpsed: Sighting, stamps: Bool) -> Sighting {
   path = glimpsed.path
-  folder = path.strip_suffix("/") else return sighting(fast.open(path), path, fast, stamps)
-  folder_sighting(fast, if folder == "." { "" } else { folder }, stamps)
+  if path.ends_with("/") {
+    folder_sighting(fast, fast_path.without_slash(path), stamps)
+  } else {
+    sighting(fast.open(path), path, fast, stamps)
+  }
 }

@@ -4,6 +4,7 @@ import file_details
 import io
 import ./archive { Archive }
 import ./choice { Episode, Stay, Usage }
+import ./fast_path
 import ./hold_coverage
 import ./ledger { Ledger }
 import ./recall
@@ -281,7 +282,7 @@ fn take_stock(archive: Archive, is_dry_run: Bool) -> Stock {
   // A disk that's mounted inside the fast folder has space of its own.
   device = file_details.metadata_of(archive.fast).device
   var episodes = found.files
-    .filter(file => file.metadata.device == device and not survey.is_hidden(file.path))
+    .filter(file => file.metadata.device == device and not fast_path.is_hidden(file.path))
     .map(file => {
       seen = sightings.get(file.path) else return stow.describe(file, none, none, now)
       stow.describe(file, ledger.history_of(seen), followed.stays_until(seen), now)
