@@ -4,7 +4,7 @@ import ./archive { Archive }
 import ./fast_path
 import ./hold_coverage
 import ./hold_records { Holds }
-import ./ledger { Sighting }
+import ./identity { Sighting }
 import ./output { Output }
 import ./period { Period }
 import ./recall

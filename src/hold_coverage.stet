@@ -4,7 +4,7 @@ import time { Date }
 import ./archive { Archive }
 import ./fast_path
 import ./hold_records { Holds }
-import ./ledger { Sighting }
+import ./identity { Sighting }
 import ./period { Period }
 import ./placeholder { Placeholder }
 import ./policy { IdleDays }

@@ -1,33 +1,12 @@
 // The holds as they're saved: their days, and the files and folders that they're on.
 //
-// A hold knows its file or folder in the ledger's three ways: by its inode, by its place and by its
-// path. It's on whatever has one of the marks that it has collected.
+// A hold is on whatever has one of the marks that it has collected. identity.stet explains those.
 import json { Json }
 import time { Date }
 import ./fast_path
-import ./ledger { FolderId, Sighting }
+import ./identity { Mark, Sighting }
 import ./period { Period }
 import ./policy { IdleDays }
-
-// A folder's path ends with a slash, so that no file is taken for it.
-type Mark = inode(Int, born: Int?) | place(FolderId, name: Text) | path(Text)
-
-fn marks_of(seen: Sighting) -> List<Mark> {
-  [
-    :inode(seen.inode, seen.born),
-    :place(seen.folder, fast_path.name_of(seen.path)),
-    :path(seen.path),
-  ]
-}
-
-// A mark that was made without a birth time fits any.
-fn without_birth(mark: Mark) -> Mark {
-  match mark {
-    :inode(inode, _) => :inode(inode, none)
-    :place(folder, name) => :place(FolderId { ..folder, born: none }, name)
-    :path(_) => mark
-  }
-}
 
 // `own` is the file or folder that it was put on, as that was last seen.
 pub type Hold { pub readonly period: Period, pub readonly own: Sighting, marks: Set<Mark> }
@@ -35,13 +14,11 @@ pub type Hold { pub readonly period: Period, pub readonly own: Sighting, marks: 
 pub Hold is Json
 pub Hold is Equal
 
-fn Hold.has(self, mark: Mark) -> Bool { @marks.has(mark) or @marks.has(without_birth(mark)) }
+fn Hold.has(self, mark: Mark) -> Bool { @marks.has(mark) or @marks.has(mark.without_birth()) }
 
 fn Hold.has_inode(self, seen: Sighting) -> Bool { @has(:inode(seen.inode, seen.born)) }
 
-fn Hold.has_place(self, seen: Sighting) -> Bool {
-  @has(:place(seen.folder, fast_path.name_of(seen.path)))
-}
+fn Hold.has_place(self, seen: Sighting) -> Bool { @has(:place(seen.folder, seen.name())) }
 
 pub fn Hold.is_on(self, seen: Sighting) -> Bool {
   @has_inode(seen) or @has_place(seen) or @marks.has(:path(seen.path))
@@ -52,20 +29,18 @@ pub fn Hold.paths(self) -> List<Text> {
 }
 
 pub fn Hold.is_own(self, seen: Sighting) -> Bool {
-  @own.inode == seen.inode and (@own.born is none or @own.born == seen.born)
+  @own.inode == seen.inode and identity.birth_fits(@own.born, seen.born)
 }
 
 fn Hold.is_own_place(self, seen: Sighting) -> Bool {
-  @has_place(seen)
-    and seen.folder.inode == @own.folder.inode
-    and fast_path.name_of(seen.path) == fast_path.name_of(@own.path)
+  @has_place(seen) and seen.folder.inode == @own.folder.inode and seen.name() == @own.name()
 }
 
-fn Hold.note(edit self, seen: Sighting) { @marks.extend(marks_of(seen)) }
+fn Hold.note(edit self, seen: Sighting) { @marks.extend(seen.marks()) }
 
 fn Hold.forget(edit self, seen: Sighting) {
-  marks = marks_of(seen)
-  @marks.retain(mark => not marks.any(its => mark == its or mark == without_birth(its)))
+  marks = seen.marks()
+  @marks.retain(mark => not marks.any(its => mark == its or mark == its.without_birth()))
 }
 
 pub fn Hold.is_listed_at(self, path: Str) -> Bool { fast_path.without_slash(@own.path) == path }
@@ -128,7 +103,7 @@ pub fn Holds.add(edit self, seen: Sighting, period: Period) {
 
   is_repeat = @all.any(hold => hold.period == period and hold.is_own(seen) and hold.is_on(seen))
   if not is_repeat {
-    @all.push(Hold { period, own: seen, marks: Set.of(marks_of(seen)) })
+    @all.push(Hold { period, own: seen, marks: Set.of(seen.marks()) })
   }
 
   for edit hold in @all {
@@ -173,8 +148,8 @@ pub fn Holds.stop_storing(self, seen: Sighting, today: Date, idle_days: IdleDays
 
 // Finding a birth time means opening the file, so ask this first, of sightings that have none.
 pub fn Holds.may_be_on(self, glimpses: [Sighting]) -> List<Sighting> {
-  known = Set.of(@all.flat_map(hold => hold.marks.map(mark => without_birth(mark))))
-  glimpses.filter(seen => marks_of(seen).any(mark => known.has(mark)))
+  known = Set.of(@all.flat_map(hold => hold.marks.map(mark => mark.without_birth())))
+  glimpses.filter(seen => seen.marks().any(mark => known.has(mark)))
 }
 
 // Notes the names and inodes that what's held has now, so that each can change the other next.
@@ -187,7 +162,7 @@ pub fn Holds.following(self, present: [Sighting], today: Date) -> Holds {
 
   var by_mark = Map<Mark, List<Sighting>>()
   for seen in present {
-    for mark in marks_of(seen) { by_mark.get_or_insert(without_birth(mark), []).push(seen) }
+    for mark in seen.marks() { by_mark.get_or_insert(mark.without_birth(), []).push(seen) }
   }
 
   current = @all.filter(hold => not hold.period.has_ended(today))
@@ -199,6 +174,6 @@ pub fn Holds.following(self, present: [Sighting], today: Date) -> Holds {
 }
 
 fn Hold.matches(self, by_mark: Map<Mark, List<Sighting>>) -> List<Sighting> {
-  near = @marks.keys().flat_map(mark => by_mark.get(without_birth(mark)) else [])
+  near = @marks.keys().flat_map(mark => by_mark.get(mark.without_birth()) else [])
   Set.of(near).keys().filter(seen => @is_on(seen))
 }

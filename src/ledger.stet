@@ -1,30 +1,13 @@
 // Remembers each episode's recalls, and which files on the fast disk came from them.
 //
-// A recalled file is known in three ways, and the first that matches says which episode it is:
-// - by its inode, which survives a rename and an edit in place
-// - by its place, which survives a save that replaces the file, and any move of its folder
-// - by its path, which survives the replacing of its folder
-//
-// They match different episodes if one recalled file has taken another's name. It then stays until
-// the last of their grace periods ends.
+// A recalled file is known by its inode, its place and its path, as identity.stet explains. The
+// first that matches says which episode it is. They match different episodes if one recalled file
+// has taken another's name. It then stays until the last of their grace periods ends.
 import json { Json }
-import ./fast_path
 import ./history { History }
+import ./identity { Place, Sighting }
 import ./placeholder { EpisodeId, Placeholder }
 import ./policy { GraceDays }
-
-// A deleted file's inode is soon reused, so `born`, its birth time, goes with it.
-pub data Sighting { path: Text, inode: Int, born: Int?, folder: FolderId }
-pub data FolderId { inode: Int, born: Int? }
-
-// A name in the folder that has this inode.
-data Place { folder: Int, name: Text }
-
-fn place_of(path: Str, folder_inode: Int) -> Place {
-  Place { folder: folder_inode, name: fast_path.name_of(path) }
-}
-
-fn Sighting.place(self) -> Place { place_of(@path, @folder.inode) }
 
 // `born` goes with the inode in the link's key, which is the file's or its folder's.
 // `inherited_end` is the end of a grace period that the file took over with another's name.
@@ -32,8 +15,6 @@ data Link { origin: Placeholder, born: Int?, inherited_end: Moment? = none }
 
 // The saved name is from before there were holds, and has nothing to do with them.
 pub Link is Json { inherited_end as "held_until" }
-
-fn Link.fits(self, born: Int?) -> Bool { @born is none or @born == born }
 
 data PathLink { origin: Placeholder, place: Place?, inherited_end: Moment? }
 
@@ -66,7 +47,7 @@ pub fn Ledger.may_know(self, path: Str, inode: Int, folder_inode: Int) -> Bool {
     }
   }
 
-  @by_inode.has(inode) or @by_place.has(place_of(path, folder_inode)) or @by_path.has(path)
+  @by_inode.has(inode) or @by_place.has(identity.place_of(path, folder_inode)) or @by_path.has(path)
 }
 
 // The placeholder that this file was recalled from, before any edits.
@@ -78,12 +59,12 @@ pub fn Ledger.origin_of(self, file: Sighting) -> Placeholder? {
 
 fn Ledger.link_by_inode(self, file: Sighting) -> Link? {
   link = try @by_inode.get(file.inode)
-  if link.fits(file.born) { link } else { none }
+  if identity.birth_fits(link.born, file.born) { link } else { none }
 }
 
 fn Ledger.link_by_place(self, file: Sighting) -> Link? {
   link = try @by_place.get(file.place())
-  if link.fits(file.folder.born) { link } else { none }
+  if identity.birth_fits(link.born, file.folder.born) { link } else { none }
 }
 
 pub fn Ledger.history_of(self, file: Sighting) -> History? {

@@ -1,5 +1,6 @@
 import system { FileTime }
 import ./fingerprint
+import ./identity { FolderId }
 
 const start = Moment.from_seconds(1_800_000_000)
 

@@ -7,7 +7,8 @@ import ./exchange
 import ./fingerprint { Fingerprint }
 import ./history { History }
 import ./hold_records { Holds }
-import ./ledger { Ledger, Sighting }
+import ./identity { Sighting }
+import ./ledger { Ledger }
 import ./placeholder { Placeholder }
 import ./reserve
 import ./saved as saved_files

@@ -9,7 +9,8 @@ import ./fingerprint
 import ./hold_coverage
 import ./history { History }
 import ./hold_records { Holds }
-import ./ledger { Ledger, Sighting }
+import ./identity { Sighting }
+import ./ledger { Ledger }
 import ./placeholder { Placeholder }
 import ./policy { IdleDays }
 import ./reserve

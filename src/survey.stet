@@ -5,7 +5,8 @@ import unix { Metadata }
 import ./archive { Archive }
 import ./birth
 import ./fast_path
-import ./ledger { FolderId, Ledger, Sighting }
+import ./identity { FolderId, Sighting }
+import ./ledger { Ledger }
 import ./placeholder
 
 // `path` starts at the top of the fast folder.
