@@ -170,12 +170,8 @@ pub fn Archive.load_holds(self) -> Holds {
 pub fn Archive.save_holds(self, holds: Holds) {
   claim if succeeds { io.Folder.save(_, holds_file, durable: true) returned _ }
 
-  @write_holds(holds) catch io.Error { reason: :full, .. } {
-    // It may be a hold that has filled the disk, so it has to be possible to release one.
-    reserve.release_if_needed(@fast)
-    @write_holds(holds)
-    reserve.refill(@fast)
-  }
+  // It may be a hold that has filled the disk, so it has to be possible to release one.
+  reserve.lend_if_full(@fast, () => @write_holds(holds))
 }
 
 fn Archive.write_holds(self, holds: Holds) {

@@ -1,7 +1,9 @@
-// Finds what the holds cover on the fast disk.
+// Finds what the holds cover on the fast disk, and keeps them on it through a swap.
 import file_details
 import time { Date }
 import ./archive { Archive }
+import ./birth
+import ./exchange
 import ./fast_path
 import ./hold_records { Holds }
 import ./identity { Sighting }
@@ -45,6 +47,19 @@ spec fn lets_go(holds: Holds, seen: Sighting, today: Date, notice: IdleDays) -> 
   every hold in holds.all {
     not (hold.is_on(seen) and hold.period.stops_storing(today, notice))
   }
+}
+
+// Gives the holds on `outgoing` to the draft that's about to take its place at `path`, and saves
+// them. Returns the sighting that the draft will be known by. The caller has to have had the
+// archive's turn since it loaded the holds.
+pub fn pass_to_draft(archive: Archive, holds: Holds, outgoing: Sighting, path: Str) -> Sighting {
+  draft = archive.fast.open(exchange.draft)
+
+  // It has taken the outgoing file's attributes, so any stamp that it has isn't its own.
+  birth.stamp(draft.handle, draft.name)
+  incoming = survey.sighting(draft, path, archive.fast, stamps: true)
+  if holds.are_on(outgoing) { archive.save_holds(holds.passed_on(outgoing, incoming)) }
+  incoming
 }
 
 // The holds, brought up to date with a survey. Each then has the path of all that it's on.

@@ -2,10 +2,10 @@
 import file_details
 import io
 import ./archive { Archive }
-import ./birth
 import ./exchange
 import ./fingerprint { Fingerprint }
 import ./history { History }
+import ./hold_coverage
 import ./hold_records { Holds }
 import ./identity { Sighting }
 import ./ledger { Ledger }
@@ -231,17 +231,11 @@ fn replace_with_footage(
   }
 
   earlier = archive.load_ledger()
-  loaded_holds = holds_unless_lost(archive)
+  holds = holds_unless_lost(archive)
   stage_footage(archive, found.path, origin)
 
   // The grace period begins once the copy is done, and is saved before any sweep can see the file.
-  draft = archive.fast.open(exchange.draft)
-  birth.stamp(draft.handle, draft.name)
-  seen = survey.sighting(draft, found.path, archive.fast, stamps: true)
-  if loaded_holds is some(holds) and holds.are_on(placeholder_seen) {
-    archive.save_holds(holds.passed_on(placeholder_seen, seen))
-  }
-
+  seen = hold_coverage.pass_to_draft(archive, holds, placeholder_seen, found.path)
   var ledger = copy earlier
   past = ledger.record_recall(origin, seen, Clock.now(), archive.policy.grace_days)
   archive.save_ledger(ledger)
@@ -259,20 +253,16 @@ fn replace_with_footage(
 fn take_back_recall(archive: Archive, earlier: Ledger) {
   // The copy goes first, so that no power cut can leave it in place with no grace period.
   _ = exchange.settle(archive.fast)
-  archive.save_ledger(earlier) catch io.Error { reason: :full, .. } {
-    reserve.release_if_needed(archive.fast)
-    archive.save_ledger(earlier)
-    reserve.refill(archive.fast)
-  }
+  reserve.lend_if_full(archive.fast, () => archive.save_ledger(earlier))
 }
 
 // Footage that's due on air mustn't be stuck in storage because the holds are damaged or lost.
 // After any other failure they may be sound, and one of them could lose its file.
-fn holds_unless_lost(archive: Archive) -> Holds? {
+fn holds_unless_lost(archive: Archive) -> Holds {
   archive.load_holds() catch e {
     if e is not saved_files.Unreadable(_) | io.Error { reason: :missing, .. } { fail e }
     Log.line("shelve: warning: a hold may lose track of this recall: {e}")
-    return none
+    Holds.new()  // These are on no file, so they are never saved.
   }
 }
 

@@ -16,6 +16,15 @@ pub fn refill(fast: io.Folder) {
   fast.save(path, Random.bytes(bytes)) catch io.Error { reason: :full, .. } {}
 }
 
+// For a small save that has to work on a full disk. It tries again with the reserve's space.
+pub fn lend_if_full(fast: io.Folder, save: fn() fails io.Error) {
+  save() catch io.Error { reason: :full, .. } {
+    release_if_needed(fast)
+    save()
+    refill(fast)
+  }
+}
+
 fn is_nearly_full(fast: io.Folder) -> Bool {
   Disk.free_space(fast.handle) is :ok(free) and free < bytes
 }

@@ -2,7 +2,6 @@
 import file_details
 import io
 import ./archive { Archive }
-import ./birth
 import ./choice { Mover, Stay }
 import ./exchange
 import ./fingerprint
@@ -294,11 +293,7 @@ fn replace_with_placeholder(
 
   // A hold that's still far off has to know the placeholder before anyone can rename it.
   if holds.are_on(seen) {
-    draft = archive.fast.open(exchange.draft)
-    birth.stamp(draft.handle, draft.name)
-    archive.save_holds(
-      holds.passed_on(seen, survey.sighting(draft, found.path, archive.fast, stamps: true))
-    )
+    _ = hold_coverage.pass_to_draft(archive, holds, seen, found.path)
   }
 
   swap = exchange.Swap {
