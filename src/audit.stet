@@ -81,12 +81,7 @@ fn read_fast_side(archive: Archive) -> FastSide {
   sightings = found.sightings(archive.fast, ledger)
   var side = FastSide { problems: found.problems }
   for file in found.files {
-    reading = file.read_placeholder(archive) catch problem {
-      side.problems.push(problem)
-      continue
-    }
-
-    match reading {
+    match file.read_or_note(archive, edit side.problems) {
       :intact(intact) => side.placeholders.push(reference(file.path, intact.footage))
       :damaged => side.damaged.push(file.path)
       :other_file => if sightings.get(file.path) is some(seen)

@@ -114,13 +114,7 @@ pub fn list(archive: Archive) -> Bool {
   var in_storage = List.filled(census.holds.all.size, 0), problems = copy found.problems
   for file in found.files {
     over = census.holds_over(file.path)
-    if over.is_empty() { continue }
-    reading = file.read_placeholder(archive) catch problem {
-      problems.push(problem)
-      continue
-    }
-
-    if reading is :other_file { continue }
+    if over.is_empty() or file.read_or_note(archive, edit problems) is :other_file { continue }
     for at in over { in_storage[at] += 1 }
   }
 

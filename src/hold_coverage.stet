@@ -110,13 +110,12 @@ pub fn Census.due(self, archive: Archive, edit found: Survey) -> Due {
   for file in found.files {
     begun = @periods_of(file.path).filter(days => days.includes(@today))
     last_day = begun.map(days => days.last_day()).min() else continue
-    {
-      reading = file.read_placeholder(archive)
-      if reading is :other_file { continue }
-      waiting.push((last_day, file.path))
-      bytes += room_for(archive, file, reading)
-    } catch problem {
+    reading = file.read_or_note(archive, edit found.problems)
+    if reading is :other_file { continue }
+    waiting.push((last_day, file.path))
+    bytes += room_for(archive, file, reading) catch problem {
       found.problems.push(problem)
+      continue
     }
   }
 

@@ -56,12 +56,7 @@ fn placeholders_at(archive: Archive, path: Str) -> (List<Text>, List<io.Error>) 
   found = survey.at(archive.fast, path)
   var paths = List<Text>(), problems = copy found.problems
   for file in found.files {
-    reading = file.read_placeholder(archive) catch problem {
-      problems.push(problem)
-      continue
-    }
-
-    if reading is not :other_file { paths.push(file.path) }
+    if file.read_or_note(archive, edit problems) is not :other_file { paths.push(file.path) }
   }
 
   (paths, problems)

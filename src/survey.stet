@@ -27,6 +27,19 @@ pub fn Found.read_placeholder(self, archive: Archive) -> placeholder.Reading {
   placeholder.parse(contents)
 }
 
+// For going through many files. One that can't be read is added to `problems`, and is an
+// `other_file` for now, so the caller mustn't report that all is well if there are any.
+pub fn Found.read_or_note(
+  self,
+  archive: Archive,
+  edit problems: List<io.Error>,
+) -> placeholder.Reading {
+  @read_placeholder(archive) catch problem {
+    problems.push(problem)
+    :other_file
+  }
+}
+
 // A survey with problems may have missed some files.
 pub data Survey {
   files: List<Found> = [],
