@@ -17,6 +17,7 @@ import ./store
 import ./reserve
 import ./stow
 import ./sweep
+import ./typed_path
 
 // The rules are claimed on the functions in these lists, so no other code may go around them.
 claim never uses exchange.commit except [stow.replace_with_placeholder, recall.replace_with_footage]
@@ -138,30 +139,10 @@ fn keep_sweeping(fast: Path, slow: Path, is_dry_run: Bool, interval: Duration) -
   }
 }
 
-data NotInArchive {}
-
-NotInArchive is Shown {
-  fn text(self) -> LogLine { "it isn't among the episodes in the fast folder" }
-}
-
-// Turns a path as an editor typed it into one that starts at the top of the fast folder.
-fn path_in_archive(fast: Path, typed: Path) -> Text {
-  top = io.real_path(fast).trim_suffix("/") + "/"
-  full = io.real_path(typed).trim_suffix("/") + "/"
-  below = full.strip_prefix(top) else fail NotInArchive {}
-  if below.starts_with("{archive.state_folder}/") { fail NotInArchive {} }
-  below.trim_suffix("/")
-}
-
-// Leaves out those that lead nowhere in the fast folder.
-fn paths_in_archive(fast: Path, paths: [cli.File]) -> List<Text> {
-  paths.filter_map(typed => path_in_archive(fast, typed.path()) catch _ { none })
-}
-
 fn run_store(fast: Path, slow: Path, paths: [cli.File], is_dry_run: Bool) -> u8 {
   // It only works on the paths that it was given, and a dry run moves nothing.
   claim before store.run(_, path, _) {
-    any path_in_archive(_, asked) returned found {
+    any typed_path.resolve(_, asked) returned found {
       found == path and any typed in paths { identical(asked, typed.path()) }
     }
   }
@@ -187,7 +168,7 @@ fn run_store(fast: Path, slow: Path, paths: [cli.File], is_dry_run: Bool) -> u8 
   opened = archive.open(fast, slow)
   var progress = store.Progress { is_dry_run }
   if not is_dry_run {
-    store.look_ahead(opened, paths_in_archive(fast, paths), edit progress.seen)
+    store.look_ahead(opened, typed_path.resolve_all(fast, paths), edit progress.seen)
   }
 
   var reached = Set<Text>()
@@ -196,7 +177,7 @@ fn run_store(fast: Path, slow: Path, paths: [cli.File], is_dry_run: Bool) -> u8 
 
     if progress.has_disk_failed { break }
     {
-      path = path_in_archive(fast, typed.path())
+      path = typed_path.resolve(fast, typed.path())
       reached.add(path)
       store.run(opened, path, edit progress)
     } catch e {
@@ -207,7 +188,7 @@ fn run_store(fast: Path, slow: Path, paths: [cli.File], is_dry_run: Bool) -> u8 
 
   if not is_dry_run and not progress.has_disk_failed {
     // A link that was given may lead somewhere else by now.
-    reached.extend(paths_in_archive(fast, paths))
+    reached.extend(typed_path.resolve_all(fast, paths))
     store.report_leftovers(opened, reached, edit progress) catch e {
       Log.line("shelve: {e}")
       progress.had_problems = true
@@ -224,71 +205,54 @@ fn run_store(fast: Path, slow: Path, paths: [cli.File], is_dry_run: Bool) -> u8 
   if progress.had_problems or progress.has_disk_failed { exit_problems } else { 0 }
 }
 
-fn run_recall(fast: Path, slow: Path, paths: [cli.File]) -> u8 {
-  opened = archive.open(fast, slow)
-  var exit_code: u8 = 0
+fn exit_code(is_well: Bool) -> u8 {
+  if is_well { 0 } else { exit_problems }
+}
+
+// Goes on past a path that fails. `act` returns false if it has reported a problem itself.
+fn for_each_path<E: Shown>(
+  paths: [cli.File],
+  verb: LogLine,
+  act: fn(cli.File) -> Bool fails E,
+) -> u8 {
+  var is_well = true
   for typed in paths {
-    is_complete = recall.run(opened, path_in_archive(fast, typed.path())) catch e {
-      Log.line("shelve: can't recall {typed}: {e}")
+    is_done = act(typed) catch e {
+      Log.line("shelve: can't {verb} {typed}: {e}")
       false
     }
 
-    if not is_complete { exit_code = exit_problems }
+    if not is_done { is_well = false }
   }
 
-  exit_code
+  exit_code(is_well)
+}
+
+fn run_recall(fast: Path, slow: Path, paths: [cli.File]) -> u8 {
+  opened = archive.open(fast, slow)
+  for_each_path(
+    paths,
+    "recall",
+    typed => recall.run(opened, typed_path.resolve(fast, typed.path())),
+  )
 }
 
 fn run_hold(fast: Path, slow: Path, paths: [cli.File], days: Period) -> u8 {
   hold_commands.refuse_impossible(days)
   opened = archive.open(fast, slow)
-  var exit_code: u8 = 0
-  for typed in paths {
-    is_ready = hold_commands.hold(opened, path_in_archive(fast, typed.path()), days) catch e {
-      Log.line("shelve: can't hold {typed}: {e}")
-      false
-    }
-
-    if not is_ready { exit_code = exit_problems }
-  }
-
-  exit_code
-}
-
-// A hold that's gone can be named by the path that it had, or just as it's listed.
-fn path_to_release(fast: Path, typed: cli.File, gone: [Text]) -> Text {
-  path_in_archive(fast, typed.path()) catch io.Error { reason: :missing | :not_folder, .. } {
-    text = trim_path("{typed}")
-    for path in gone {
-      if not path.ends_with(text.cut_last('/').1 else text) { continue }
-      had = fast.inside(path) else continue
-      is_spelled_out = text == path or text == "{trim_path(fast.display())}/{path}"
-      if is_spelled_out or is_same_place(typed.path(), had) { return path }
-    }
-
-    fail hold_commands.Refusal.no_hold
-  }
-}
-
-fn trim_path(path: Str) -> Text { path.trim_prefix("./").trim_suffix("/") }
-
-// Neither has to exist. It can't tell if a file has taken the name of one of their folders.
-fn is_same_place(a: Path, b: Path) -> Bool {
-  (io.is_within(a, b) and io.is_within(b, a)) catch io.Error { reason: :not_folder, .. } { false }
+  for_each_path(paths, "hold", typed => {
+    hold_commands.hold(opened, typed_path.resolve(fast, typed.path()), days)
+  })
 }
 
 fn run_release(fast: Path, slow: Path, paths: [cli.File]) -> u8 {
   opened = archive.open(fast, slow)
   gone = hold_commands.update_names(opened)
-  var exit_code: u8 = 0
-  for typed in paths {
-    hold_commands.release(opened, path_to_release(fast, typed, gone)) catch e {
-      Log.line("shelve: can't release {typed}: {e}")
-      exit_code = exit_problems
-    }
-  }
-
-  exit_code
+  for_each_path(paths, "release", typed => {
+    path = typed_path.resolve_hold(fast, typed, gone) else fail hold_commands.Refusal.no_hold
+    hold_commands.release(opened, path)
+    true
+  })
 }
 
 fn run(fast: Path, slow: Path, command: Subcommand) -> u8 {
@@ -319,14 +283,10 @@ fn run(fast: Path, slow: Path, command: Subcommand) -> u8 {
       keep_sweeping(fast, slow, dry_run, interval)
     :store(paths, options) => run_store(fast, slow, paths, options.dry_run)
     :recall(paths) => run_recall(fast, slow, paths)
-    :audit(options) => if audit.run(archive.open(fast, slow), options.deep) {
-      0
-    } else {
-      exit_problems
-    }
+    :audit(options) => exit_code(audit.run(archive.open(fast, slow), options.deep))
     :hold(paths, Days { from, until, .. }) => run_hold(fast, slow, paths, Period { from, until })
     :release(paths) => run_release(fast, slow, paths)
-    :holds => if hold_commands.list(archive.open(fast, slow)) { 0 } else { exit_problems }
+    :holds => exit_code(hold_commands.list(archive.open(fast, slow)))
   }
 }
 
