@@ -168,7 +168,7 @@ fn run_store(fast: Path, slow: Path, paths: [cli.File], is_dry_run: Bool) -> u8 
   opened = archive.open(fast, slow)
   var progress = store.Progress { is_dry_run }
   if not is_dry_run {
-    store.look_ahead(opened, typed_path.resolve_all(fast, paths), edit progress.seen)
+    store.look_ahead(opened, typed_path.resolve_all(fast, paths), edit progress.memory)
   }
 
   var reached = Set<Text>()

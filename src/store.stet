@@ -1,25 +1,13 @@
 // The command `store`, which stores the episodes that it's asked to, however idle they are and
 // however empty the fast disk is.
-import file_details
 import io
 import ./archive { Archive }
 import ./fast_path
-import ./policy { Policy }
-import ./seen { Seen }
 import ./show
+import ./store_listing
+import ./store_memory { Memory }
 import ./stow
 import ./survey { Found }
-
-pub table NotAnEpisode | reason: LogLine {
-  small                | "it's too small"
-  hidden               | "it's hidden"
-  other_disk           | "it's on another disk"
-  special_file         | "it's neither a file nor a folder"
-}
-
-pub NotAnEpisode is Shown {
-  fn text(self) -> LogLine { "not an episode: {@reason}" }
-}
 
 pub data Progress {
   is_dry_run: Bool,
@@ -28,7 +16,7 @@ pub data Progress {
   listed: Set<Text> = Set(),      // what a dry run would have stored by now
   promised: Int = 0,              // the room that those would take on the slow disk
   reported: Set<Text> = Set(),    // the episodes that it has said it can't store
-  seen: Seen = Seen(),
+  memory: Memory = Memory(),
 }
 
 pub spec fn Progress.is_well(self) -> Bool { not @had_problems and not @has_disk_failed }
@@ -42,23 +30,23 @@ spec fn is_stored(path: Str) -> Bool {
   (any stow.attempt(_, tried, _) returned outcome {
     tried == path and outcome is :stored(_, some(_), none)
   })
-    or examine(_, path) returned :in_storage
-    or any Seen.was_placeholder(_, episode) returned was { was and episode.path == path }
+    or store_listing.target_at(_, path) returned :in_storage
+    or any Memory.was_placeholder(_, episode) returned was { was and episode.path == path }
 }
 
 spec fn is_folder_stored(folder: Str) -> Bool {
-  any list_folder(_, listed) returned listing {
+  any store_listing.of_folder(_, listed) returned listing {
     listed == folder
       and listing.problems.is_empty()
       and every episode in listing.episodes { is_stored(episode.path) }
   }
 }
 
-spec fn is_clear(path: Str, seen: Seen) -> Bool {
-  any list_whatever_is_at(_, listed) returned listing {
+spec fn is_clear(path: Str, memory: Memory) -> Bool {
+  any store_listing.of_path(_, listed) returned listing {
     listed == path
       and listing.problems.is_empty()
-      and every episode in listing.episodes { seen.was_placeholder(episode) }
+      and every episode in listing.episodes { memory.was_placeholder(episode) }
   }
 }
 
@@ -86,13 +74,13 @@ pub fn run(archive: Archive, path: Str, edit progress: Progress) {
 }
 
 fn store_path(archive: Archive, path: Str, edit progress: Progress) {
-  was_in_storage = match examine(archive, path) {
+  was_in_storage = match store_listing.target_at(archive, path) {
     :in_storage => {
-      progress.seen.note_placeholder(path)
+      progress.memory.note_placeholder(path)
       true
     }
     :episode(found) => {
-      progress.seen.note_episode(found)
+      progress.memory.note_episode(found)
       store_one(archive, found, edit progress)
     }
     :folder => return store_folder(archive, path, edit progress)
@@ -105,11 +93,9 @@ fn store_folder(archive: Archive, folder: Str, edit progress: Progress) {
   claim if succeeds and progress.is_well() and not progress.is_dry_run { is_folder_stored(folder) }
 
   turn = archive.take_turn()
-  listing = list_folder(archive, folder)
-  if not progress.is_dry_run { remember(archive, listing, edit progress.seen) }
-
-  // If it was renamed during the listing, its files were taken to be gone.
-  if not archive.fast.exists(folder) { fail archive.fast.error(folder, :missing) }
+  listing = store_listing.of_folder(archive, folder)
+  if not progress.is_dry_run { progress.memory.note_listing(archive, listing) }
+  store_listing.require_still_there(archive, folder)
   _ = take turn
 
   report(listing.problems, edit progress)
@@ -129,19 +115,10 @@ fn store_folder(archive: Archive, folder: Str, edit progress: Progress) {
 }
 
 // Notes what's at these paths before any move. Trouble is reported when each one's time comes.
-pub fn look_ahead(archive: Archive, paths: [Text], edit seen: Seen) {
+pub fn look_ahead(archive: Archive, paths: [Text], edit memory: Memory) {
   _turn = archive.take_turn() catch _ { return }
   for path in paths {
-    remember(archive, list_whatever_is_at(archive, path), edit seen)
-  }
-}
-
-fn remember(archive: Archive, listing: Listing, edit seen: Seen) {
-  for episode in listing.episodes { seen.note_episode(episode) }
-  for file in listing.tiny_files {
-    if seen.had_placeholder_at(file.path) { continue }
-    reading = file.read_placeholder(archive) catch _ { continue }
-    if reading is not :other_file { seen.note_placeholder(file.path) }
+    memory.note_listing(archive, store_listing.of_path(archive, path))
   }
 }
 
@@ -151,7 +128,7 @@ pub fn report_leftovers(archive: Archive, paths: Set<Text>, edit progress: Progr
 
   // All is only well if it could list each path, and each episode there had been a placeholder.
   claim if succeeds and progress.is_well() {
-    every path in paths { is_clear(path, (old progress).seen) }
+    every path in paths { is_clear(path, (old progress).memory) }
   }
 
   had_problems = progress.had_problems
@@ -159,10 +136,10 @@ pub fn report_leftovers(archive: Archive, paths: Set<Text>, edit progress: Progr
   all = paths.keys()
   for at, path in all {
     invariant if progress.is_well() {
-      (old progress).is_well() and every done in all[..at] { is_clear(done, progress.seen) }
+      (old progress).is_well() and every done in all[..at] { is_clear(done, progress.memory) }
     }
 
-    listing = list_whatever_is_at(archive, path)
+    listing = store_listing.of_path(archive, path)
 
     // After a failure, this would only say again what couldn't be read.
     if not had_problems { report(listing.problems, edit progress) }
@@ -171,14 +148,14 @@ pub fn report_leftovers(archive: Archive, paths: Set<Text>, edit progress: Progr
 }
 
 fn report_left(episodes: [Found], edit progress: Progress) {
-  claim identical(progress.seen, (old progress).seen)
+  claim identical(progress.memory, (old progress).memory)
   claim if progress.is_well() {
     (old progress).is_well()
-      and every episode in episodes { progress.seen.was_placeholder(episode) }
+      and every episode in episodes { progress.memory.was_placeholder(episode) }
   }
 
   for episode in episodes {
-    if progress.seen.was_placeholder(episode) { continue }
+    if progress.memory.was_placeholder(episode) { continue }
     progress.had_problems = true
     if progress.reported.has(episode.path) { continue }
     Log.line("shelve: can't store {episode.path}: it was put there after its folder was listed")
@@ -189,97 +166,6 @@ fn report_left(episodes: [Found], edit progress: Progress) {
 fn report(problems: [io.Error], edit progress: Progress) {
   for problem in problems { Log.line("shelve: {problem}") }
   if not problems.is_empty() { progress.had_problems = true }
-}
-
-type Named = in_storage | episode(Found) | folder
-
-// This takes the turn, since a placeholder may yet be swapped back until its move is settled.
-fn examine(archive: Archive, path: Str) -> Named {
-  _turn = archive.take_turn()
-  metadata =
-    file_details.metadata_in(archive.fast, path) else fail archive.fast.error(path, :missing)
-  found = Found { path, metadata }
-  if metadata.kind is :file and found.read_placeholder(archive) is not :other_file {
-    return :in_storage
-  }
-
-  device = file_details.metadata_of(archive.fast).device
-  if reason_to_pass_over(found, device, archive.policy) is some(reason) { fail reason }
-  if metadata.kind is :folder { :folder } else { :episode(found) }
-}
-
-data Listing {
-  episodes: List<Found> = [],    // by path
-  tiny_files: List<Found> = [],  // those that may be placeholders
-  problems: List<io.Error> = [],
-}
-
-// Lists a file by itself, a folder, or nothing. The caller has to have the archive's turn.
-fn list_whatever_is_at(archive: Archive, path: Str) -> Listing {
-  {
-    metadata = file_details.metadata_in(archive.fast, path) else return Listing {}
-    found = Found { path, metadata }
-    device = file_details.metadata_of(archive.fast).device
-    match reason_to_pass_over(found, device, archive.policy) {
-      none if metadata.kind is :folder => list_folder(archive, path)
-      none => Listing { episodes: [found] }
-      some(:small) if found.may_be_placeholder() => Listing { tiny_files: [found] }
-      some(_) => Listing {}
-    }
-  } catch problem {
-    if problem.reason is :missing | :not_folder | :link {
-      Listing {}
-    } else {
-      Listing { problems: [problem] }
-    }
-  }
-}
-
-// The caller has to have the archive's turn.
-fn list_folder(archive: Archive, folder: Str) -> Listing {
-  claim if succeeds {
-    every file in result.episodes { fast_path.is_below(file.path, folder) }
-  }
-
-  // Of the files that the survey found, it leaves out only the hidden, the small and other disks'.
-  claim if succeeds {
-    any file_details.metadata_of<io.Folder>(_) returned top {
-      any survey.below_where(_, _, _) returned found {
-        result.problems.size == found.problems.size and every file in found.files {
-          fast_path.is_hidden(file.path)
-            or file.metadata.size < archive.policy.min_bytes
-            or file.metadata.device != top.device
-            or file.metadata.kind is not :file
-            or result.episodes.has(file)
-        }
-      }
-    }
-  }
-
-  device = file_details.metadata_of(archive.fast).device
-  found = survey.below_where(archive.fast, folder, path => {
-    if fast_path.is_hidden(path) { return false }
-
-    // If the folder can't be looked at, the survey will say so.
-    metadata = file_details.metadata_in(archive.fast, path) catch _ { none }
-    metadata is none or metadata?.device == device
-  })
-
-  episodes = found.files.filter(file => reason_to_pass_over(file, device, archive.policy) is none)
-  Listing {
-    episodes: episodes.sorted_by(file => file.path[..]),
-    tiny_files: found.files.filter(file => file.may_be_placeholder()),
-    problems: found.problems,
-  }
-}
-
-// `device` is the fast disk's.
-fn reason_to_pass_over(found: Found, device: Int, policy: Policy) -> NotAnEpisode? {
-  if fast_path.is_hidden(found.path) { return :hidden }
-  if found.metadata.device != device { return :other_disk }
-  if found.metadata.kind is :folder { return none }
-  if found.metadata.kind is not :file { return :special_file }
-  if found.metadata.size < policy.min_bytes { :small } else { none }
 }
 
 // Returns true if it turns out to be in storage already, as when a sweep has got there first.
@@ -302,19 +188,19 @@ fn store_one(archive: Archive, episode: Found, edit progress: Progress) -> Bool 
   stow.report_swap(path, outcome)
   match outcome {
     :stored(_, gain, none) => {
-      progress.seen.note_stored(episode)
+      progress.memory.note_stored(episode)
 
       // With no gain, an edit that raced the swap is still on the fast disk, among the rescued.
       if gain is none { progress.had_problems = true }
     }
     :stored(_, _, some(_)) | :unknown(_) => progress.has_disk_failed = true
     :left(obstacle) => {
-      if obstacle is :rule(:small) and examine(archive, path) is :in_storage {
-        progress.seen.note_placeholder(path)
+      if obstacle is :rule(:small) and store_listing.target_at(archive, path) is :in_storage {
+        progress.memory.note_placeholder(path)
         return true
       }
 
-      if not progress.seen.was_placeholder(episode) { fail obstacle }
+      if not progress.memory.was_placeholder(episode) { fail obstacle }
     }
   }
 
