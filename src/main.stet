@@ -14,7 +14,7 @@ import ./period { Period }
 import ./policy { Policy }
 import ./recall
 import ./store
-import ./reserve
+import ./store_dry_run
 import ./stow
 import ./sweep
 import ./typed_path
@@ -81,6 +81,10 @@ const exit_problems: u8 = 1
 const exit_cannot_run: u8 = 2
 const exit_still_full: u8 = 3
 
+fn exit_code(is_well: Bool) -> u8 {
+  if is_well { 0 } else { exit_problems }
+}
+
 fn measure(disk: Path) -> Usage {
   // These are df's Used and Avail, so space that's reserved for root is neither.
   claim if succeeds {
@@ -141,72 +145,20 @@ fn keep_sweeping(fast: Path, slow: Path, is_dry_run: Bool, interval: Duration) -
 
 fn run_store(fast: Path, slow: Path, paths: [cli.File], is_dry_run: Bool) -> u8 {
   // It only works on the paths that it was given, and a dry run moves nothing.
-  claim before store.run(_, path, _) {
-    any typed_path.resolve(_, asked) returned found {
-      found == path and any typed in paths { identical(asked, typed.path()) }
-    }
-  }
-
+  claim before store.run(_, _, given) { identical(given, paths) }
+  claim before store_dry_run.run(_, _, given) { identical(given, paths) }
   claim if is_dry_run { stow.attempt never called }
-  claim before stow.attempt(_, _, _) { store.has_met_no_failure() }
 
-  // It only reports success if it went through them all, and all was well after each.
+  // Whoever runs it is told of success only if its one run met no trouble.
+  claim store.run.calls.size <= 1
   claim if succeeds and result == 0 {
-    store.run.calls.size == paths.size
-      and store.run never failed
-      and every store.run(_, _, progress) returned _ { progress.is_well() }
-  }
-
-  // Unless it's a dry run, it then looked at them all once more, and made no move after that.
-  claim before stow.attempt(_, _, _) { store.report_leftovers never called }
-  claim if succeeds and result == 0 and not is_dry_run {
-    any store.report_leftovers(_, looked_at, progress) returned _ {
-      progress.is_well() and every store.run(_, path, _) returned _ { looked_at.has(path) }
-    }
+    if is_dry_run { store_dry_run.run returned true } else { store.run returned true }
   }
 
   opened = archive.open(fast, slow)
-  var progress = store.Progress { is_dry_run }
-  if not is_dry_run {
-    store.look_ahead(opened, typed_path.resolve_all(fast, paths), edit progress.memory)
-  }
-
-  var reached = Set<Text>()
-  for typed in paths {
-    invariant every store.run(_, path, _) returned _ { reached.has(path) }
-
-    if progress.has_disk_failed { break }
-    {
-      path = typed_path.resolve(fast, typed.path())
-      reached.add(path)
-      store.run(opened, path, edit progress)
-    } catch e {
-      Log.line("shelve: can't store {typed}: {e}")
-      progress.had_problems = true
-    }
-  }
-
-  if not is_dry_run and not progress.has_disk_failed {
-    // A link that was given may lead somewhere else by now.
-    reached.extend(typed_path.resolve_all(fast, paths))
-    store.report_leftovers(opened, reached, edit progress) catch e {
-      Log.line("shelve: {e}")
-      progress.had_problems = true
-    }
-  }
-
-  if not is_dry_run {
-    reserve.refill(opened.fast) catch e {
-      Log.line("shelve: {e}")
-      progress.had_problems = true
-    }
-  }
-
-  if progress.had_problems or progress.has_disk_failed { exit_problems } else { 0 }
-}
-
-fn exit_code(is_well: Bool) -> u8 {
-  if is_well { 0 } else { exit_problems }
+  exit_code(
+    if is_dry_run { store_dry_run.run(opened, fast, paths) } else { store.run(opened, fast, paths) }
+  )
 }
 
 // Goes on past a path that fails. `act` returns false if it has reported a problem itself.

@@ -18,6 +18,13 @@ pub fn resolve(fast: Path, typed: Path) -> Text {
   below.trim_suffix("/")
 }
 
+// Whether one of the typed `paths` has led to `path`.
+pub spec fn was_resolved_from(path: Str, paths: [cli.File]) -> Bool {
+  any resolve(_, asked) returned found {
+    found == path and any typed in paths { identical(asked, typed.path()) }
+  }
+}
+
 // Leaves out those that lead nowhere in the fast folder.
 pub fn resolve_all(fast: Path, paths: [cli.File]) -> List<Text> {
   paths.filter_map(typed => resolve(fast, typed.path()) catch _ { none })
