@@ -97,8 +97,12 @@ pub fn Census.holds_over(self, path: Str) -> Set<Size> {
   Set.of(paths.flat_map(held => @by_path.get(held) else []))
 }
 
-pub fn Census.periods_of(self, path: Str) -> List<Period> {
+fn Census.periods_of(self, path: Str) -> List<Period> {
   @holds_over(path).map(at => @holds.all[at].period)
+}
+
+pub fn Census.stops_storing(self, path: Str, notice: IdleDays) -> Bool {
+  @periods_of(path).any(days => days.stops_storing(@today, notice))
 }
 
 // The placeholders that are held today, soonest last day first, and the size of their footage.

@@ -65,5 +65,5 @@ fn foresee_folder(archive: Archive, folder: Str, edit forecast: Forecast) {
 fn foresee_episode(archive: Archive, path: Str, edit forecast: Forecast) {
   bytes = stow.foresee(archive, path, edit forecast.promised)
   forecast.listed.add(path)
-  Console.print("would store {show.name(path)} ({show.size(bytes)})")
+  stow.report_foreseen(path, bytes)
 }

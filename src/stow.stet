@@ -323,3 +323,7 @@ pub fn report_swap(path: Str, outcome: Outcome) {
     :left(_) => {}
   }
 }
+
+pub fn report_foreseen(path: Str, bytes: Int) {
+  Console.print("would store {show.name(path)} ({show.size(bytes)})")
+}

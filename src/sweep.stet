@@ -5,13 +5,15 @@ import io
 import ./archive { Archive }
 import ./choice { Episode, Stay, Usage }
 import ./fast_path
-import ./hold_coverage
+import ./hold_coverage { Census }
+import ./hold_records { Holds }
 import ./ledger { Ledger }
 import ./recall
 import ./reserve
 import ./show
 import ./stow
-import ./survey { Survey }
+import ./survey { Found, Survey }
+import ./history { History }
 
 pub type Outcome = done | had_problems | still_full
 
@@ -188,30 +190,54 @@ fn make_room(
   }
 
   now = Clock.now()
+  ranked = choice.ranked(episodes, archive.policy, now)
+  room = if is_dry_run {
+    foresee_room(ranked, needed)
+  } else {
+    free_room(archive, ranked, needed, edit progress)
+  }
 
+  if room.freed < needed { print_stays(archive, episodes, room.newly_held, now) }
+  room.freed
+}
+
+// `newly_held` counts the episodes that were left for a hold that came after they were chosen.
+data Room { freed: Int, newly_held: Int = 0 }
+
+fn foresee_room(ranked: [Episode], needed: Size) -> Room {
+  proved require every episode in ranked { episode.gain > 0 }
+
+  var freed = 0
+  for episode in ranked {
+    invariant freed >= 0
+
+    if freed >= needed { break }
+    freed += episode.gain
+    stow.report_foreseen(episode.path, episode.bytes)
+  }
+
+  print_total("would free", freed, needed)
+  Room { freed }
+}
+
+fn free_room(archive: Archive, ranked: [Episode], needed: Size, edit progress: Progress) -> Room {
   // This adds up the gains in place of measuring the disk again. Space that a reader or a snapshot
-  // still holds isn't freed at once, and the sweep would go on until it had moved everything.
+  // still uses isn't freed at once, and the sweep would go on until it had moved everything.
   var freed = 0, newly_held = 0
-  for episode in choice.ranked(episodes, archive.policy, now) {
-    invariant is_dry_run or freed == freed_so_far()
+  for episode in ranked {
+    invariant freed == freed_so_far()
 
     // A failure after a swap leaves the loop.
     invariant freed >= 0 and has_met_no_failure()
 
     if freed >= needed { break }
-    if is_dry_run {
-      freed += episode.gain
-      Console.print("would store {show.name(episode.path)} ({show.size(episode.bytes)})")
-      continue
-    }
-
     outcome = stow.attempt(archive, episode.path, :sweep) catch e {
       Log.line("shelve: can't store {episode.path}: {e}")
       progress.had_problems = true
       continue
     }
 
-    stow.report_swap(episode.path, outcome)
+    print_outcome(episode.path, outcome)
     match outcome {
       :stored(_, gain, failure) => {
         freed += gain else 0
@@ -225,19 +251,12 @@ fn make_room(
         progress.has_disk_failed = true
         break
       }
-      :left(:rule(:held)) => {
-        newly_held += 1
-        Console.print("left {show.name(episode.path)}: it's held")
-      }
-      :left(_) => Console.print("left {show.name(episode.path)}: it's in use")
+      :left(obstacle) => if obstacle is :rule(:held) { newly_held += 1 }
     }
   }
 
-  Console.print(
-    "{if is_dry_run { "would free" } else { "freed" }} {show.size(freed)}, with {show.size(needed)} needed"
-  )
-  if freed < needed { print_stays(archive, episodes, newly_held, now) }
-  freed
+  print_total("freed", freed, needed)
+  Room { freed, newly_held }
 }
 
 data Stock { episodes: List<Episode>, due: hold_coverage.Due, problems: List<io.Error> }
@@ -266,37 +285,72 @@ fn take_stock(archive: Archive, is_dry_run: Bool) -> Stock {
   ledger = archive.load_ledger()
   holds = archive.load_holds()
   var found = survey.below(archive.fast)
-  sightings = found.sightings(archive.fast, ledger, stamps: not is_dry_run)
-  now = Clock.now()
-  followed = ledger.following(sightings.values(), found.problems.is_empty(), now)
+  standings = follow_recalled_files(archive, ledger, edit found, is_dry_run)
+  census = follow_held_files(archive, holds, edit found, is_dry_run)
+  episodes = describe_episodes(archive, found.files, standings, census)
+  due = if census is some(taken) { taken.due(archive, edit found) } else { hold_coverage.Due {} }
+  Stock { episodes, due, problems: found.problems }
+}
+
+// What the ledger says of a file that may have been recalled.
+data Standing { history: History?, stays_until: Moment? }
+
+// Brings the ledger up to date, and returns those files' standings by path.
+fn follow_recalled_files(
+  archive: Archive,
+  ledger: Ledger,
+  edit found: Survey,
+  is_dry_run: Bool,
+) -> Map<Text, Standing> {
+  sightings = found.sightings(archive.fast, ledger, stamps: not is_dry_run).values()
+  followed = ledger.following(sightings, found.problems.is_empty(), Clock.now())
   if followed != ledger and not is_dry_run {
     // A full disk mustn't stop the sweep that would make room. The next one saves this.
     archive.save_ledger(followed) catch io.Error { reason: :full, .. } {}
   }
 
-  census = hold_coverage.take_census(archive, holds, edit found, stamps: not is_dry_run)
-  if census is some(taken) and taken.holds != holds and not is_dry_run {
-    archive.save_holds(taken.holds) catch io.Error { reason: :full, .. } {}
+  Map.of(sightings, seen => {
+    (
+      seen.path,
+      Standing { history: ledger.history_of(seen), stays_until: followed.stays_until(seen) },
+    )
+  })
+}
+
+// Brings the holds up to date in the same way. Returns none if there are no holds.
+fn follow_held_files(
+  archive: Archive,
+  holds: Holds,
+  edit found: Survey,
+  is_dry_run: Bool,
+) -> Census? {
+  census = try hold_coverage.take_census(archive, holds, edit found, stamps: not is_dry_run)
+  if census.holds != holds and not is_dry_run {
+    archive.save_holds(census.holds) catch io.Error { reason: :full, .. } {}
   }
+
+  census
+}
+
+fn describe_episodes(
+  archive: Archive,
+  files: [Found],
+  standings: Map<Text, Standing>,
+  census: Census?,
+) -> List<Episode> {
+  now = Clock.now()
 
   // A disk that's mounted inside the fast folder has space of its own.
   device = file_details.metadata_of(archive.fast).device
-  var episodes = found.files
+  files
     .filter(file => file.metadata.device == device and not fast_path.is_hidden(file.path))
     .map(file => {
-      seen = sightings.get(file.path) else return stow.describe(file, none, none, now)
-      stow.describe(file, ledger.history_of(seen), followed.stays_until(seen), now)
+      standing = standings.get(file.path)
+      var episode = stow.describe(file, standing?.history, standing?.stays_until, now)
+      episode.is_held =
+        census is some(taken) and taken.stops_storing(file.path, archive.policy.idle_days)
+      episode
     })
-
-  if census is some(taken) {
-    for edit episode in episodes {
-      episode.is_held = taken.periods_of(episode.path)
-        .any(days => days.stops_storing(taken.today, archive.policy.idle_days))
-    }
-  }
-
-  due = if census is some(taken) { taken.due(archive, edit found) } else { hold_coverage.Due {} }
-  Stock { episodes, due, problems: found.problems }
 }
 
 fn is_still_full(archive: Archive, before: Usage, freed: Int) -> Bool {
@@ -306,6 +360,18 @@ fn is_still_full(archive: Archive, before: Usage, freed: Int) -> Bool {
 
   used = Size.of(before.used - freed) else return false
   choice.bytes_to_free(Usage { used, available: before.available + freed }, archive.policy) > 0
+}
+
+fn print_outcome(path: Str, outcome: stow.Outcome) {
+  match outcome {
+    :stored(_, _, _) | :unknown(_) => stow.report_swap(path, outcome)
+    :left(:rule(:held)) => Console.print("left {show.name(path)}: it's held")
+    :left(_) => Console.print("left {show.name(path)}: it's in use")
+  }
+}
+
+fn print_total(verb: Str, freed: Int, needed: Size) {
+  Console.print("{verb} {show.size(freed)}, with {show.size(needed)} needed")
 }
 
 fn print_stays(archive: Archive, episodes: [Episode], newly_held: Int, now: Moment) {
