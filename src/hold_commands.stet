@@ -1,8 +1,9 @@
 // The commands that put holds on files and folders, release them and list them.
 import io
+import time { Date }
 import ./archive { Archive }
 import ./fast_path
-import ./hold_coverage
+import ./hold_coverage { Census }
 import ./hold_records { Holds }
 import ./identity { Sighting }
 import ./output { Output }
@@ -72,7 +73,7 @@ fn sighting_if_there(archive: Archive, path: Str) -> Sighting? {
   }
 }
 
-fn survey_holds(archive: Archive, holds: Holds) -> hold_coverage.Census? {
+fn survey_holds(archive: Archive, holds: Holds) -> Census? {
   var found = survey.below(archive.fast)
   hold_coverage.take_census(archive, holds, edit found, stamps: true)
 }
@@ -106,11 +107,26 @@ pub fn release(archive: Archive, path: Str) {
 
 // Returns false if a hold is gone, or has begun and isn't ready, or if it can't tell.
 pub fn list(archive: Archive) -> Bool {
-  turn = archive.take_turn()
+  tally = count_placeholders(archive) else return true
+  statuses = List.filled_by(tally.census.holds.all.size, at => tally.status_of(archive, at))
+  print_statuses(statuses)
+  for problem in tally.problems { Log.line("shelve: {problem}") }
+  tally.problems.is_empty() and statuses.all(status => status.is_well(tally.census.today))
+}
+
+data Tally {
+  census: Census,
+  in_storage: List<Int>,  // the placeholders under each of its holds
+  problems: List<io.Error>,
+}
+
+// Returns none if there are no holds.
+fn count_placeholders(archive: Archive) -> Tally? {
+  _turn = archive.take_turn()
   holds = archive.load_holds()
-  if holds.all.is_empty() { return true }
+  if holds.all.is_empty() { return none }
   var found = survey.below(archive.fast)
-  census = hold_coverage.take_census(archive, holds, edit found, stamps: false) else return true
+  census = try hold_coverage.take_census(archive, holds, edit found, stamps: false)
   var in_storage = List.filled(census.holds.all.size, 0), problems = copy found.problems
   for file in found.files {
     over = census.holds_over(file.path)
@@ -118,35 +134,60 @@ pub fn list(archive: Archive) -> Bool {
     for at in over { in_storage[at] += 1 }
   }
 
-  _ = take turn  // Whoever reads the list may be slow.
+  Tally { census, in_storage, problems }
+}
 
-  var lines = List<(Text, Int, Int, Text)>(), is_well = problems.is_empty()
-  for at, listed in census.holds.all {
-    (name, days) = (listed.own.path, listed.period)
-    is_there = census.present.has(name)
-    if not is_there or (in_storage[at] > 0 and days.includes(census.today)) { is_well = false }
-    state = if not is_there {
-      if problems.is_empty() { "gone" } else { "unknown" }
-    } else if in_storage[at] > 0 {
-      "{in_storage[at]} in storage"
-    } else if problems.any(problem => is_within(archive, problem, name)) {
-      "unknown"
-    } else {
-      "ready"
-    }
+type State = ready | in_storage(Int) | gone | unknown
 
-    lines.push((name, days.first_day(), days.last_day(), "{show.name(name)} {days}: {state}"))
+data Status { name: Text, days: Period, state: State }
+
+fn Tally.status_of(self, archive: Archive, at: Size) -> Status {
+  listed = @census.holds.all[at]
+  name = listed.own.path
+  state: State = if not @census.present.has(name) {
+    if @problems.is_empty() { :gone } else { :unknown }
+  } else if @in_storage[at] > 0 {
+    :in_storage(@in_storage[at])
+  } else if @problems.any(problem => is_within(archive, problem, name)) {
+    :unknown
+  } else {
+    :ready
   }
 
-  // Two holds are alike if they have the same days, and one's file was moved over the other's.
-  lines.sort()
-  lines.dedup()
-  for (_, _, _, line) in lines { Console.print(line) }
-  for problem in problems { Log.line("shelve: {problem}") }
-  is_well
+  Status { name, days: listed.period, state }
 }
 
 fn is_within(archive: Archive, problem: io.Error, name: Str) -> Bool {
   path = fast_path.without_slash(name)
   path == fast_path.top or "{problem.path}/".starts_with("{archive.fast.name_of(path)}/")
+}
+
+fn Status.is_well(self, today: Date) -> Bool {
+  match @state {
+    :ready => true
+    :in_storage(_) => not @days.includes(today)
+    :gone | :unknown => false
+  }
+}
+
+fn Status.line(self) -> Text {
+  words = match @state {
+    :ready => "ready"
+    :in_storage(count) => "{count} in storage"
+    :gone => "gone"
+    :unknown => "unknown"
+  }
+
+  "{show.name(@name)} {@days}: {words}"
+}
+
+fn print_statuses(statuses: [Status]) {
+  var lines = statuses.map(
+    status => (status.name, status.days.first_day(), status.days.last_day(), status.line())
+  )
+
+  // Two holds are alike if they have the same days, and one's file was moved over the other's.
+  lines.sort()
+  lines.dedup()
+  for (_, _, _, line) in lines { Console.print(line) }
 }
