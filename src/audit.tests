@@ -2,11 +2,9 @@ import file_details
 import server/scenarios { CommandResult, remove_file, write_file }
 import ./moments { at_each_operation, fail_each_call }
 import ./scenes {
-  by_hand, contents_of, cut, pass_days, printed, save, shelve, stored_path, sweep_all,
+  by_hand, contents_of, cut, pass_days, printed, save, shelve, stored_at, stored_path, sweep_all,
   with_stored_episode,
 }
-
-fn stored_at() -> Text { stored_path(cut("a")).trim_prefix("slow/") }
 
 test "a placeholder counts wherever it's moved, and so does a recalled file until it's edited"
     with scenarios {
@@ -21,7 +19,7 @@ test "a placeholder counts wherever it's moved, and so does a recalled file unti
 
     save("2", cut("b"))
     expect shelve("audit") == printed(1, [
-      "unreferenced: {stored_at()} (10.0 kB), stored from news/1",
+      "unreferenced: {stored_at(cut("a"))} (10.0 kB), stored from news/1",
       "checked 0 placeholders and 1 stored cut: 1 finding",
     ])
   })
@@ -32,8 +30,8 @@ test "every placeholder for missing footage is reported, whatever its name" with
     by_hand(() => io.copy_file("fast/news/1", "fast/a\nb"))
     remove_file(stored_path(cut("a")))
     expect shelve("audit") == printed(1, [
-      "leads nowhere: a\u{fffd}b, as {stored_at()} is missing",
-      "leads nowhere: news/1, as {stored_at()} is missing",
+      "leads nowhere: a\u{fffd}b, as {stored_at(cut("a"))} is missing",
+      "leads nowhere: news/1, as {stored_at(cut("a"))} is missing",
       "checked 2 placeholders and 0 stored cuts: 2 findings",
     ])
   })
@@ -42,7 +40,7 @@ test "every placeholder for missing footage is reported, whatever its name" with
 test "footage of the wrong size is always found, and other damage by a deep audit" with scenarios {
   with_stored_episode(() => {
     damaged = printed(1, [
-      "leads nowhere: news/1, as {stored_at()} is damaged",
+      "leads nowhere: news/1, as {stored_at(cut("a"))} is damaged",
       "checked 1 placeholder and 1 stored cut: 1 finding",
     ])
 
@@ -62,7 +60,7 @@ test "a recalled file stops referring to its cut if only its size has changed" w
       file_details.set_times("fast/news/1", was.modified, was.accessed)
     })
 
-    expect shelve("audit").stdout.starts_with("unreferenced: {stored_at()}")
+    expect shelve("audit").stdout.starts_with("unreferenced: {stored_at(cut("a"))}")
   })
 }
 
@@ -82,7 +80,7 @@ test "a placeholder among the program's own files doesn't hide unreferenced foot
     with scenarios {
   with_stored_episode(() => {
     by_hand(() => io.rename("fast/news/1", "fast/.shelve/1"))
-    expect shelve("audit").stdout.starts_with("unreferenced: {stored_at()}")
+    expect shelve("audit").stdout.starts_with("unreferenced: {stored_at(cut("a"))}")
   })
 }
 
@@ -92,7 +90,7 @@ test "damaged placeholders and rescued edits are reported" with scenarios {
     save(".shelve/rescued/1", cut("e"))
     expect shelve("audit") == printed(1, [
       "damaged placeholder: news/1",
-      "unreferenced: {stored_at()} (10.0 kB), stored from news/1",
+      "unreferenced: {stored_at(cut("a"))} (10.0 kB), stored from news/1",
       "rescued edit: .shelve/rescued/1",
       "checked 1 placeholder and 1 stored cut: 3 findings",
     ])
@@ -190,15 +188,15 @@ test "stored footage that can't be read is reported, and a deep audit goes on" w
   with_stored_episode(() => {
     by_hand(() => {
       slow = io.Folder.open_to_edit("slow")
-      file_details.set_metadata(slow, stored_at(), mode: 0)
+      file_details.set_metadata(slow, stored_at(cut("a")), mode: 0)
     })
 
     expect shelve("audit --deep") == CommandResult {
       ..printed(1, [
-        "leads nowhere: news/1, as {stored_at()} is unreadable",
+        "leads nowhere: news/1, as {stored_at(cut("a"))} is unreadable",
         "checked 1 placeholder and 1 stored cut: 1 finding",
       ]),
-      stderr: "shelve: \"slow/{stored_at()}\": access is denied\n",
+      stderr: "shelve: \"slow/{stored_at(cut("a"))}\": access is denied\n",
     }
   })
 }
@@ -211,11 +209,11 @@ test "whichever stored file can't be read, an audit still lists all that's wrong
     remove_file(stored_path(cut("b")))
     remove_file("fast/c")
 
-    locked = stored_path(cut(each("a", "c"))).trim_prefix("slow/") + each("", ".name")
+    locked = stored_at(cut(each("a", "c"))) + each("", ".name")
     by_hand(() => file_details.set_metadata(io.Folder.open_to_edit("slow"), locked, mode: 0))
     result = shelve(each("audit", "audit --deep"))
     expect result.exit_code == 1 and result.stdout.contains("leads nowhere: b,")
-    expect result.stdout.contains("unreferenced: {stored_path(cut("c")).trim_prefix("slow/")}")
+    expect result.stdout.contains("unreferenced: {stored_at(cut("c"))}")
   })
 }
 

@@ -4,7 +4,7 @@ import server/scenarios { CommandResult, read_file, remove_file, run_command, wr
 import ./moments { at_each_operation }
 import ./scenes {
   by_hand, contents_of, cut, first_placeholder, is_placeholder, overfill, pass_days, printed,
-  refusal, save, shelve, stored_path, with_archive, with_disks, with_stored_episode,
+  refusal, save, shelve, stored_at, stored_path, with_archive, with_disks, with_stored_episode,
 }
 
 test "init saves the settings, once" with scenarios {
@@ -218,19 +218,17 @@ fn with_damaged_old_archive(story: fn()) {
   })
 }
 
-fn stored_at(letter: Str) -> Text { stored_path(cut(letter, 5)).trim_prefix("slow/") }
-
 test "an old archive with damaged footage is audited, recalled, held, stored and swept"
     with scenarios {
   with_damaged_old_archive(() => {
     plain: List<Text> = [
       "damaged placeholder: s1/broken.mxf",
-      "leads nowhere: s1/lost.mxf, as {stored_at("l")} is missing",
-      "leads nowhere: s1/short.mxf, as {stored_at("s")} is damaged",
+      "leads nowhere: s1/lost.mxf, as {stored_at(cut("l", 5))} is missing",
+      "leads nowhere: s1/short.mxf, as {stored_at(cut("s", 5))} is damaged",
     ]
 
-    deep: Text = "leads nowhere: s1/flipped.mxf, as {stored_at("f")} is damaged"
-    pilot: Text = "unreferenced: {stored_at("u")} (5.0 kB), stored from s0/pilot.mxf"
+    deep: Text = "leads nowhere: s1/flipped.mxf, as {stored_at(cut("f", 5))} is damaged"
+    pilot: Text = "unreferenced: {stored_at(cut("u", 5))} (5.0 kB), stored from s0/pilot.mxf"
     checked = "checked 5 placeholders and 4 stored cuts"
     expect shelve("audit") == printed(1, plain + [pilot, "{checked}: 4 findings"])
     expect shelve("audit --deep") == printed(1, plain + [deep, pilot, "{checked}: 5 findings"])

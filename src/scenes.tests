@@ -130,6 +130,9 @@ pub fn stored_path(contents: Str) -> Text {
   "slow/footage/{digest[..2]}/{digest}"
 }
 
+// The same path, as an audit prints it.
+pub fn stored_at(contents: Str) -> Text { stored_path(contents).trim_prefix("slow/") }
+
 // What a person could get back by hand: the file, or the stored copy that it names.
 pub fn footage_at(path: Str) -> Text? {
   text = try contents_of(path)
